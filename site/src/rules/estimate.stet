@@ -1,0 +1,87 @@
+// What's in the soil now, and how sure of that we can be. The balance is run three times from the
+// last thing that was known about the field: as it likely went, and with every doubt on the dry
+// side, and on the wet.
+import ./agronomy { Percent }
+import ./balance { Day, Depth, Forcing, RootZone }
+
+// A watering or a squeeze that's older than this says nothing about today.
+pub const max_days_known = 60
+
+// Past this, the crop and the weather have changed too much to go by the books alone.
+pub const max_days_trusted = 21
+
+// A squeeze places the soil within a quarter of its capacity, so it can improve any wider range.
+pub const max_spread_percent = 25
+
+pub type DaysAgo = Int where 0 <= it <= max_days_known
+
+// Each is a percentage of the stated figure.
+pub table Case | demand: Int | gauged_rain: Int | guessed_rain: Int {
+  driest       | 120         | 90               | 50
+  likely       | 100         | 100              | 100
+  wettest      | 80          | 110              | 150
+}
+
+// How full the root zone is in each case.
+pub data Band { driest: Percent, likely: Percent, wettest: Percent }
+
+pub data Rainfall { days_ago: Int, depth: Depth }
+
+// The root zone was within `band` on the day that's `days_ago`.
+pub data Estimate {
+  zone: RootZone,
+  band: Band,
+  days_ago: DaysAgo,
+  rain: List<Rainfall> = [],
+  is_rain_gauged: Bool = false,
+  past_demand: Depth,
+  coming_demand: Depth,
+}
+
+fn Estimate.start(self, case: Case) -> Depth {
+  percent = match case {
+    :driest => @band.driest
+    :likely => @band.likely
+    :wettest => @band.wettest
+  }
+
+  @zone.capacity * percent / 100
+}
+
+// Days are counted from today, so yesterday is -1.
+fn Estimate.forcing(self, case: Case, day: Int, canal: Depth = 0) -> Forcing {
+  rain = @rain.filter(fall => fall.days_ago == -day).sum(fall => Int(fall.depth))
+  rain_percent = if @is_rain_gauged { case.gauged_rain } else { case.guessed_rain }
+  demand = if day < 0 { @past_demand } else { @coming_demand }
+  Forcing { rain: rain * rain_percent / 100, canal, demand: demand * case.demand / 100 }
+}
+
+// The days up to and including yesterday.
+pub fn Estimate.past(self, case: Case) -> List<Day> {
+  @zone.run(@start(case), List.filled_by(@days_ago, i => @forcing(case, i - @days_ago)))
+}
+
+fn Estimate.this_morning(self, case: Case) -> Depth {
+  @past(case).last()?.evening else @start(case)
+}
+
+// The days from today on, if the canal brings `canal[i]` on day i.
+pub fn Estimate.ahead(self, case: Case, canal: [Depth]) -> List<Day> {
+  claim result.size == canal.size
+
+  forcings = List.filled_by(canal.size, day => @forcing(case, day, canal: canal[day]))
+  @zone.run(@this_morning(case), forcings)
+}
+
+// The reserve today, with today's rain in it.
+pub fn Estimate.reserve(self, case: Case) -> Depth {
+  @zone.run_day(@this_morning(case), @forcing(case, 0)).peak()
+}
+
+pub fn Estimate.percent(self, case: Case) -> Int { @zone.percent(@reserve(case)) }
+
+pub fn Estimate.is_too_wide(self) -> Bool {
+  @percent(:wettest) - @percent(:driest) > max_spread_percent
+}
+
+pub fn Estimate.is_too_uncertain(self) -> Bool { @is_too_wide() or @days_ago > max_days_trusted }
