@@ -1,0 +1,39 @@
+import ./samples { district }
+
+fn with_allotment(allotment: AcreFeet) -> District { District { ..district(), allotment } }
+
+test "an order is cut to the whole hours that the allotment pays for" {
+  // Ten acre-feet last 12.1 hours at 10 cfs.
+  order = with_allotment(10).order(6, 10, 20) else panic("no order")
+  expect order.hours == 12
+  expect order.volume() == 9.92 and order.allotment_left() == 0.08
+}
+
+test "an order is cut to the district's longest run" {
+  expect district().order(6, 5, 100)?.hours == 48
+}
+
+test "there's no order unless the allotment covers a whole hour" {
+  expect with_allotment(0.41).order(6, 5, 20) is none
+  expect with_allotment(0.42).order(6, 5, 20)?.hours == 1
+}
+
+test "a run starts only within the district's hours" {
+  expect [0, 6, 13, 18, 19].map(hour => district().next_start(hour)) == [6, 6, 13, 18, 30]
+}
+
+test "a longer canal means an earlier start" {
+  expect District { ..district(), travel: 18 }.start_for(120, 0) == 102
+  expect District { ..district(), travel: 19 }.start_for(120, 0) == 78
+}
+
+test "when that morning is too soon for the district, the run starts as soon as it can" {
+  expect district().start_for(72, 58) == 58
+  expect district().start_for(0, 68) == 78
+}
+
+test "a saved order that's over its allotment can't be loaded" {
+  saved = json.encode(with_allotment(10).order(6, 10, 12) else panic("no order"))
+  expect json.try_decode<Order>(saved) is not none
+  expect json.try_decode<Order>(saved.replace(`"hours":12`, `"hours":13`)) is none
+}
