@@ -89,3 +89,18 @@ pub proof fn excess_rain_is_never_counted(
     excess_rain_is_never_counted(zone, start, wet, wetter, storm, day - 1)
   }
 }
+
+// What comes later can't change a day that's over.
+pub proof fn runs_begin_alike(
+  zone: RootZone,
+  start: Depth,
+  a: [Forcing],
+  b: [Forcing],
+  count: Size,
+) {
+  require count <= a.size and count <= b.size
+  require every i in 0..count { a[i] == b[i] }
+  claim every i in 0..count { zone.run(start, a)[i] == zone.run(start, b)[i] }
+
+  if count > 0 { runs_begin_alike(zone, start, a, b, count - 1) }
+}

@@ -65,12 +65,27 @@ fn Estimate.this_morning(self, case: Case) -> Depth {
   @past(case).last()?.evening else @start(case)
 }
 
+fn Estimate.forcings_ahead(self, case: Case, canal: [Depth]) -> List<Forcing> {
+  List.filled_by(canal.size, day => @forcing(case, day, canal: canal[day]))
+}
+
 // The days from today on, if the canal brings `canal[i]` on day i.
 pub fn Estimate.ahead(self, case: Case, canal: [Depth]) -> List<Day> {
   claim result.size == canal.size
 
-  forcings = List.filled_by(canal.size, day => @forcing(case, day, canal: canal[day]))
-  @zone.run(@this_morning(case), forcings)
+  @zone.run(@this_morning(case), @forcings_ahead(case, canal))
+}
+
+// Two forecasts agree for as long as their canal water does.
+pub proof fn forecasts_begin_alike(estimate: Estimate, a: [Depth], b: [Depth], count: Size) {
+  require count <= a.size and count <= b.size
+  require every i in 0..count { a[i] == b[i] }
+  claim if estimate.ahead(:likely, a) returns after_a {
+    if estimate.ahead(:likely, b) returns after_b { after_a[..count] == after_b[..count] }
+  }
+
+  (with_a, with_b) = (estimate.forcings_ahead(:likely, a), estimate.forcings_ahead(:likely, b))
+  balance.runs_begin_alike(estimate.zone, estimate.this_morning(:likely), with_a, with_b, count)
 }
 
 // The reserve today, with today's rain in it.

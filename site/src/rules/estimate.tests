@@ -1,13 +1,4 @@
-// Corn on loam, which was soaked some days ago and has used 0.3 inches a day since.
-fn soaked(days_ago: DaysAgo) -> Estimate {
-  Estimate {
-    zone: RootZone { capacity: 7200, stress_line: 3600 },
-    band: Band { driest: 90, likely: 100, wettest: 100 },
-    days_ago,
-    past_demand: 300,
-    coming_demand: 400,
-  }
-}
+import ./samples { soaked }
 
 fn reserves(estimate: Estimate) -> List<Depth> { Case.all.map(case => estimate.reserve(case)) }
 
@@ -19,7 +10,8 @@ test "the doubt grows by the day, until it's worth a squeeze" {
 }
 
 test "the days ahead have their own weather" {
-  expect soaked(5).ahead(:likely, [0, 1000]).map(day => day.evening) == [5300, 5900]
+  hotter = Estimate { ..soaked(5), coming_demand: 400 }
+  expect hotter.ahead(:likely, [0, 1000]).map(day => day.evening) == [5300, 5900]
 }
 
 test "rain that was guessed at leaves more doubt than rain in a gauge" {

@@ -1,0 +1,142 @@
+// Turns an estimate into an order: when the water is needed, and how long each flow has to run.
+// Days are counted from today.
+import ./agronomy { Efficiency }
+import ./balance { Day, Depth }
+import ./canal { District, Flow, Hour, Order, RunHours }
+import ./estimate { Estimate, forecasts_begin_alike }
+
+// How far ahead a shortage is looked for. It's longer than any notice and travel time together.
+pub const horizon_days = 30
+
+pub type Acres = Decimal(2) where 0.1 <= it <= 10_000, "Enter from 0.1 to 10,000 acres."
+
+// All that an order depends on. `soonest` is the hour at which notice that's given now runs out.
+pub data Job {
+  estimate: Estimate,
+  acres: Acres,
+  efficiency: Efficiency,
+  district: District,
+  soonest: Hour,
+}
+
+// Why a run stops when it does.
+pub type Stop = soil_full | longest_run | allotment
+
+// An order and what comes of it. `days` goes from today to the last day that water comes. Of the
+// dry ones, `dry_waiting` are before the day that it arrives, and `dry_filling` are the rest.
+pub data Plan { order: Order, stop: Stop, days: List<Day>, dry_waiting: Int, dry_filling: Int }
+
+pub fn Plan.dry_days(self) -> Int { @dry_waiting + @dry_filling }
+
+// The days ahead if no water is ordered.
+pub fn Job.unwatered(self, count: Size = horizon_days) -> List<Day> {
+  @estimate.ahead(:likely, List.filled(count, 0))
+}
+
+pub fn Job.count_dry(self, days: [Day]) -> Int {
+  claim result == days.count(day => day.evening < @estimate.zone.stress_line)
+
+  days.count(day => @estimate.zone.is_dry(day))
+}
+
+// The first day that would be dry with no order.
+pub fn Job.short_day(self) -> Size? { @unwatered().find_where(day => @estimate.zone.is_dry(day)) }
+
+// The depth that reaches the roots in so many hours. An inch on an acre is 3,630 cubic feet.
+fn Job.depth_after(self, flow: Flow, hours: Int) -> Int {
+  flow.units * 3600 * hours * @efficiency * 1000 / (@acres.units * 3630 * 100)
+}
+
+// What a run brings on each day. Subtracting running totals keeps the rounding from adding up.
+fn Job.deliveries(self, arrival: Hour, flow: Flow, hours: RunHours) -> List<Depth> {
+  claim result.size == (arrival + hours).ceil_div(24)
+  claim every day in 0..arrival / 24 { result[day] == 0 }
+
+  List.filled_by((arrival + hours).ceil_div(24), day => {
+    by_morning = (day * 24 - arrival).clamp(0, hours)
+    by_evening = (day * 24 + 24 - arrival).clamp(0, hours)
+    @depth_after(flow, by_evening) - @depth_after(flow, by_morning)
+  })
+}
+
+fn Job.watered(self, arrival: Hour, flow: Flow, hours: RunHours) -> List<Day> {
+  @estimate.ahead(:likely, @deliveries(arrival, flow, hours))
+}
+
+// The fewest hours that fill the root zone, or none if the district's longest run wouldn't.
+fn Job.hours_to_fill(self, arrival: Hour, flow: Flow) -> RunHours? {
+  for hours in 1..=@district.longest_run {
+    if @watered(arrival, flow, hours).last()?.peak() == @estimate.zone.capacity { return hours }
+  }
+
+  none
+}
+
+// A grower may choose the day. Otherwise the water is timed to arrive before the first dry day.
+pub fn Job.start(self, short_day: Size, chosen_day: Int?) -> Hour {
+  claim result >= @soonest and @district.first_start <= result % 24 <= @district.last_start
+
+  day = chosen_day else return @district.start_for(short_day * 24, @soonest)
+  @district.next_start(max(day * 24, @soonest))
+}
+
+// It's none if the allotment doesn't cover an hour of this flow.
+fn Job.plan(self, start: Hour, flow: Flow) -> Plan? {
+  claim if result is some(plan) {
+    plan.order.district == @district and plan.order.start == start
+  }
+
+  // No day is left out on which the crop would be short while it waits for the water.
+  claim if result is some(plan) {
+    if @unwatered(count: plan.order.arrival() / 24) returns wait {
+      plan.dry_waiting == @count_dry(wait)
+    }
+  }
+
+  claim if result is some(plan) { plan.dry_days() == @count_dry(plan.days) }
+
+  arrival = start + @district.travel
+  needed = @hours_to_fill(arrival, flow)
+  order = try @district.order(start, flow, needed else @district.longest_run)
+  days = @watered(arrival, flow, order.hours)
+  waiting = arrival / 24
+  spec canal = @deliveries(arrival, flow, order.hours)
+  proof forecasts_begin_alike(@estimate, canal, List.filled(waiting, 0), waiting)
+  Plan {
+    order,
+    stop: why_it_stops(order, needed),
+    days,
+    dry_waiting: @count_dry(days[..waiting]),
+    dry_filling: @count_dry(days[waiting..]),
+  }
+}
+
+fn why_it_stops(order: Order, needed: RunHours?) -> Stop {
+  if needed == order.hours { return :soil_full }
+  if order.hours == order.district.longest_run { :longest_run } else { :allotment }
+}
+
+// The reserve when the run ends.
+pub fn Plan.filled_to(self) -> Depth { @days[@days.size - 1].peak() }
+
+// A plan for each flow that can be had. The best is first: it has the fewest dry days, then leaves
+// the soil fullest, then takes the least water, and then the least time.
+pub fn Job.plans(self, start: Hour) -> List<Plan> {
+  claim every plan in result {
+    plan.order.district == @district and plan.order.start == start
+  }
+
+  plans = @district.flows.filter_map(flow => @plan(start, flow))
+  plans.sorted_by(it => (it.dry_days(), -it.filled_to(), it.order.volume(), it.order.hours))
+}
+
+// The canal water on each of `count` days, which may go on past the end of the run.
+pub fn Plan.canal(self, count: Size) -> List<Depth> {
+  List.filled_by(count, day => @days.get(day)?.canal else 0)
+}
+
+// The first dry day after the run, if there's one within the horizon.
+pub fn Job.next_short_day(self, plan: Plan) -> Size? {
+  days = @estimate.ahead(:likely, plan.canal(plan.days.size + horizon_days))
+  plan.days.size + (try days[plan.days.size..].find_where(day => @estimate.zone.is_dry(day)))
+}
