@@ -1,0 +1,144 @@
+// What the grower has told us, as it's saved, and the estimate and the job that follow from it.
+// Answers have real dates, so they still mean the same thing on a later visit.
+import json { Json }
+import time { Date, days_between }
+import ./agronomy { Crop, Method, Soil, Stage, Weather, daily_demand, root_zone }
+import ./canal { AcreFeet, ClockHour, District, Flow, Hour, RunHours, WaitHours }
+import ./estimate { Band, DaysAgo, Estimate, Rainfall }
+import ./plan { Acres, Job }
+
+pub type Inches = Decimal(2) where 0 <= it <= 50, "Enter from 0 to 50 inches."
+
+// How well the last watering filled the root zone.
+pub type Soak = soaked | mostly | light | forgotten
+
+// How a handful of soil behaves when it's squeezed.
+pub type Feel = dry | damp | moist | wet
+
+// The date and the amount are blank while a row is being filled in.
+pub data Rain { key id: Int, date: Date?, inches: Inches? = none }
+
+pub data Squeeze { date: Date, soil: Soil, feel: Feel }
+
+pub data Answers {
+  soil: Soil? = none,
+  crop: Crop? = none,
+  stage: Stage? = none,
+  soak: Soak? = none,
+  watered_on: Date? = none,
+  rain: List<Rain> = [],
+  is_rain_gauged: Bool = false,
+  rain_checked_on: Date? = none,
+  past_weather: Weather? = none,
+  coming_weather: Weather? = none,
+  squeeze: Squeeze? = none,
+  squeeze_skipped_on: Date? = none,
+  name: Text = "",
+  acres: Acres? = none,
+  method: Method? = none,
+  flows: List<Flow> = [],
+  allotment: AcreFeet? = none,
+  travel: WaitHours? = none,
+  notice: WaitHours? = 48,
+  longest_run: RunHours? = 48,
+  first_start: ClockHour = 6,
+  last_start: ClockHour = 18,
+}
+
+pub Soak is Json
+pub Feel is Json
+pub Rain is Json
+pub Squeeze is Json
+pub Answers is Json
+
+table soak_band(soak: Soak) -> Band? {
+  :soaked    => Band { driest: 90, likely: 100, wettest: 100 }
+  :mostly    => Band { driest: 70, likely: 80, wettest: 90 }
+  :light     => Band { driest: 50, likely: 60, wettest: 70 }
+  :forgotten => none
+}
+
+pub table feel_band(feel: Feel) -> Band {
+  :dry   => Band { driest: 0, likely: 12, wettest: 25 }
+  :damp  => Band { driest: 25, likely: 37, wettest: 50 }
+  :moist => Band { driest: 50, likely: 62, wettest: 75 }
+  :wet   => Band { driest: 75, likely: 87, wettest: 100 }
+}
+
+pub fn Answers.last_watered(self) -> Date? {
+  if @soak == :forgotten { none } else { @watered_on }
+}
+
+// A squeeze counts until the field is watered. Each soil has its own signs, so one that was read
+// against another soil's doesn't count either.
+pub fn Answers.standing_squeeze(self) -> Squeeze? {
+  squeeze = try @squeeze
+  if @last_watered() is some(date) and date >= squeeze.date { return none }
+  if @soil == squeeze.soil { squeeze } else { none }
+}
+
+// The last day on which the soil's state was known, and what it was.
+fn Answers.last_known(self) -> (Date, Band)? {
+  if @standing_squeeze() is some(squeeze) { return (squeeze.date, feel_band(squeeze.feel)) }
+  (try @watered_on, try soak_band(try @soak))
+}
+
+// A squeeze has already felt the rain of its own day, but rain adds to that day's watering.
+pub fn Answers.counts_rain_on(self, date: Date) -> Bool {
+  if @standing_squeeze() is some(squeeze) { return date > squeeze.date }
+  @last_watered() is some(watered) and date >= watered
+}
+
+fn Answers.rainfall(self, rain: Rain, today: Date) -> Rainfall? {
+  (date, inches) = (try rain.date, try rain.inches)
+  if not @counts_rain_on(date) { return none }
+  Rainfall { days_ago: days_between(date, today), depth: inches.units * 10 }
+}
+
+pub fn Answers.add_rain(edit self, date: Date?) {
+  id = (@rain.map(rain => rain.id).max() else 0) + 1
+  @rain.push(Rain { id, date })
+}
+
+// It's none while an answer is missing, or if nothing recent is known about the soil.
+pub fn Answers.estimate(self, today: Date) -> Estimate? {
+  (crop, stage) = (try @crop, try @stage)
+  (known_on, band) = try @last_known()
+  Estimate {
+    zone: root_zone(try @soil, crop, stage),
+    band,
+    days_ago: try DaysAgo.of(days_between(known_on, today)),
+    rain: @rain.filter_map(rain => @rainfall(rain, today)),
+    is_rain_gauged: @is_rain_gauged,
+    past_demand: daily_demand(crop, stage, try @past_weather),
+    coming_demand: daily_demand(crop, stage, try @coming_weather),
+  }
+}
+
+pub fn Answers.district(self) -> District? {
+  if @flows.is_empty() or @first_start > @last_start { return none }
+  District {
+    flows: @flows,
+    allotment: try @allotment,
+    notice: try @notice,
+    travel: try @travel,
+    longest_run: try @longest_run,
+    first_start: @first_start,
+    last_start: @last_start,
+  }
+}
+
+pub fn Answers.job(self, today: Date, soonest: Hour) -> Job? {
+  // The flows and the allotment that an order is held to are the ones that the grower gave.
+  claim if result is some(job) {
+    job.district.flows == @flows and job.district.allotment == @allotment
+  }
+
+  Job {
+    estimate: try @estimate(today),
+    acres: try @acres,
+    efficiency: (try @method).efficiency,
+    district: try @district(),
+    soonest,
+  }
+}
