@@ -1,0 +1,72 @@
+// The pieces that every question is made of.
+import icons { Icon }
+import ../rules/interview
+import ../session
+
+// `on.confirm` runs when Next is pressed, before the step's answers are checked.
+pub view Question(title: Str, lead: Str, next_label: Str = "Next", on.confirm, children: view()) {
+  var has_tried = false
+  live problem = interview.missing(session.given, session.step, session.today)
+
+  fn submit() {
+    on.confirm()
+    if @problem is none { session.go_on() } else { @has_tried = true }
+  }
+
+  <form class="question" on.submit={submit()}>
+    <hgroup>
+      <h2 tabindex="-1" autofocus>{title}</h2>
+      <p>{lead}</p>
+    </hgroup>
+    children()
+    if @has_tried and @problem is some(problem) {
+      <p class="alert danger" role="alert">{problem}</p>
+    }
+    <footer>
+      if session.step != :soil {
+        <button type="button" class="ghost" on.click={session.go_back()}>"Back"</button>
+      }
+      <button class="primary">{next_label}<Icon name={icons.arrow_right}/></button>
+    </footer>
+  </form>
+}
+
+pub view Choices(legend: Str, children: view()) {
+  <fieldset>
+    <legend>{legend}</legend>
+    <div class="choices">children()</div>
+  </fieldset>
+}
+
+// A radio button that's drawn as a card. Its children are its picture.
+pub view Choice(
+  group: Literal,
+  label: Str,
+  hint: Str = "",
+  is_chosen: Bool,
+  on.choose,
+  children: view(),
+) {
+  <label class="choice">
+    <input
+      type="radio"
+      name={group}
+      aria-label={label}
+      aria-description={hint}
+      checked={is_chosen}
+      on.change={on.choose()}
+    />
+    children()
+    <strong>{label}</strong>
+    if not hint.is_empty() { <small>{hint}</small> }
+  </label>
+}
+
+// A labeled field with its unit. Its children are the input, which has to have this `id`.
+pub view Measure(id: Literal, label: Str, unit: Str, hint: Str = "", children: view()) {
+  <div class="measure">
+    <label for={id}>{label}</label>
+    <span class="input">children()<span class="muted">{unit}</span></span>
+    if not hint.is_empty() { <small class="muted">{hint}</small> }
+  </div>
+}

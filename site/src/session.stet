@@ -1,0 +1,43 @@
+// The page's state: the saved answers, the time, and the step that's showing.
+import locale
+import router
+import storage
+import time
+import ./rules/answers { Answers }
+import ./rules/interview { Step }
+
+live saved = storage.slot("answers", Answers {})
+pub live given = @saved.value
+
+pub var now = Clock.now()
+pub live today = locale.local_date(@now) else time.date(@now)
+
+// Notice runs from the moment of ordering, so a page that's left open has to follow the clock.
+task keep_time {
+  loop {
+    await sleep(15s)
+    @now = Clock.now()
+  }
+}
+
+// The step is in the address, so that Back works, but no address gets past an open question.
+pub live furthest = interview.first_open(@given, @today)
+live requested = Step.from_name(router.query("step") else "") else Step.order
+pub live step = if Int(@requested) < Int(@furthest) { @requested } else { @furthest }
+pub live steps = interview.steps(@given, @today, @step)
+
+pub fn go_to(to: Step) { router.push("?step={to.name}") }
+
+pub fn go_on() {
+  if @steps.first_where(other => Int(other) > Int(@step)) is some(next) { go_to(next) }
+}
+
+pub fn go_back() {
+  if @steps.last_where(other => Int(other) < Int(@step)) is some(previous) { go_to(previous) }
+}
+
+pub fn answer(change: pure fn(edit Answers)) {
+  // Without this, answering an open question would move the page on before Next was pressed.
+  if @requested != @step { router.replace("?step={@step.name}") }
+  @saved.change(it => change(edit it))
+}
