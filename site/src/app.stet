@@ -1,5 +1,6 @@
 import icons { Icon }
 import ./questions/ground { CropQuestion, SoilQuestion }
+import ./questions/history { RainQuestion, WateringQuestion, WeatherQuestion }
 import ./session
 
 view Page() {
@@ -45,6 +46,9 @@ view CurrentQuestion() {
   match session.step {
     :soil => <SoilQuestion/>
     :crop => <CropQuestion/>
+    :watering => <WateringQuestion/>
+    :rain => <RainQuestion/>
+    :weather => <WeatherQuestion/>
     else => <h2>{session.step.label}</h2>
   }
 }

@@ -100,6 +100,10 @@ pub fn Answers.add_rain(edit self, date: Date?) {
   @rain.push(Rain { id, date })
 }
 
+pub fn Answers.replace_rain(edit self, changed: Rain) {
+  if @rain.find_where(rain => rain.id == changed.id) is some(index) { @rain[index] = changed }
+}
+
 // It's none while an answer is missing, or if nothing recent is known about the soil.
 pub fn Answers.estimate(self, today: Date) -> Estimate? {
   (crop, stage) = (try @crop, try @stage)

@@ -1,0 +1,166 @@
+// The questions about what has gone into the soil, and what has come out.
+import icons { Icon }
+import ../rules/agronomy { Weather }
+import ../rules/answers { Rain, Soak }
+import ../session
+import ./parts { Choice, Choices, Question }
+
+table soak_words(soak: Soak) -> (Str, Str) {
+  :soaked    => ("Soaked", "A full set. It was wet to the bottom of the roots.")
+  :mostly    => ("Mostly", "Cut off early, or the far end came up short.")
+  :light     => ("Lightly", "A quick pass that wet the top half.")
+  :forgotten => ("I don't know", "You'll squeeze the soil instead.")
+}
+
+table weather_hint(weather: Weather) -> Str {
+  :cool => "Highs under 70°F"
+  :mild => "Highs in the 70s"
+  :warm => "Highs of 80 to 95°F"
+  :hot  => "Over 95°F, or windy"
+}
+
+pub view WateringQuestion() {
+  <Question title="When did you last water?" lead="The moisture balance starts from that day.">
+    if session.given.soak != :forgotten {
+      <label class="date">
+        "The watering ended on"
+        <input
+          type="date"
+          max="{session.today}"
+          value={session.given.watered_on}
+          on.change={session.answer(it => it.watered_on = value)}
+        />
+      </label>
+    }
+    <Choices legend="How well did it soak in?">
+      for soak in Soak.all {
+        (label, hint) = soak_words(soak)
+        <Choice
+          group="soak"
+          label={label}
+          hint={hint}
+          is_chosen={session.given.soak == soak}
+          on.choose={session.answer(it => it.soak = soak)}
+        />
+      }
+    </Choices>
+  </Question>
+}
+
+pub view RainQuestion() {
+  fn confirm() {
+    today = session.today
+    session.answer(it => it.rain_checked_on = today)
+  }
+
+  fn add() {
+    yesterday = session.today.plus_days(-1)
+    session.answer(it => it.add_rain(yesterday))
+  }
+
+  <Question
+    title="Has it rained since?"
+    lead="Give each day's rain by itself. What the soil couldn't hold that day is gone, and isn't counted later."
+    next_label={if session.given.rain.is_empty() { "No rain" } else { "Next" }}
+    on.confirm={confirm()}
+  >
+    <div class="rains" tabindex="-1">
+      for index, rain in session.given.rain { <RainRow rain={rain} number={index + 1}/> }
+      <button type="button" on.click={add()}><Icon name={icons.cloud_rain}/>"Add a rain"</button>
+    </div>
+    if not session.given.rain.is_empty() {
+      <label>
+        <input
+          type="checkbox"
+          checked={session.given.is_rain_gauged}
+          on.change={session.answer(it => it.is_rain_gauged = checked)}
+        />
+        "I read this from a rain gauge"
+      </label>
+    }
+  </Question>
+}
+
+view RainRow(rain: Rain, number: Int) {
+  fn save(changed: Rain) { session.answer(it => it.replace_rain(changed)) }
+
+  fn remove(id: Int) {
+    session.answer(it => it.rain.retain(other => other.id != id))
+  }
+
+  <div class="rain">
+    <input
+      type="date"
+      aria-label="Day of rain {number}"
+      max="{session.today}"
+      value={rain.date}
+      on.change={save(Rain { ..rain, date: value })}
+    />
+    <span class="input">
+      <input
+        inputmode="decimal"
+        aria-label="Inches of rain {number}"
+        autofocus={rain.inches is none}
+        value={rain.inches}
+        on.change={save(Rain { ..rain, inches: value })}
+      />
+      <span class="muted">"in"</span>
+    </span>
+    <button
+      type="button"
+      class="ghost icon"
+      aria-label="Remove rain {number}"
+      on.click={remove(rain.id)}
+    >
+      <Icon name={icons.x}/>
+    </button>
+    if rain.date is some(date) and not session.given.counts_rain_on(date) {
+      <small class="muted">
+        "This isn't added, since the balance starts from a later watering or squeeze."
+      </small>
+    }
+  </div>
+}
+
+pub view WeatherQuestion() {
+  <Question
+    title="How has the weather been?"
+    lead="A crop drinks nearly three times as much on a hot day as on a cool one."
+  >
+    <WeatherChoices
+      group="past"
+      legend="Lately"
+      chosen={session.given.past_weather}
+      on.choose={session.answer(it => it.past_weather = value)}
+    />
+    <WeatherChoices
+      group="coming"
+      legend="In the forecast"
+      chosen={session.given.coming_weather}
+      on.choose={session.answer(it => it.coming_weather = value)}
+    />
+  </Question>
+}
+
+view WeatherChoices(group: Literal, legend: Str, chosen: Weather?, on.choose: Weather) {
+  <Choices legend={legend}>
+    for weather in Weather.all {
+      <Choice
+        group={group}
+        label={weather.label}
+        hint={weather_hint(weather)}
+        is_chosen={chosen == weather}
+        on.choose={on.choose(weather)}
+      >
+        <span class="weather weather-{weather.name}">
+          match weather {
+            :cool => <Icon name={icons.cloud}/>
+            :mild => <Icon name={icons.cloud_sun}/>
+            :warm => <Icon name={icons.sun}/>
+            :hot => <Icon name={icons.thermometer_sun}/>
+          }
+        </span>
+      </Choice>
+    }
+  </Choices>
+}

@@ -1,0 +1,38 @@
+import test_tabs { css, role }
+import ../helpers { open_with, usual }
+import ../rules/answers { Answers }
+
+with test_tabs
+
+test "a watering needs a day, unless it's forgotten" {
+  tab = open_with(Answers { ..usual, watered_on: none })
+  tab.click("Next")
+  expect tab.texts(role(:alert)) == ["Enter the day that the watering ended."]
+  tab.type("The watering ended on", "2027-03-02")
+  tab.press("tab")
+  expect tab.texts(role(:alert)) == ["That day hasn't come yet."]
+  tab.click("I don't know")
+  tab.click("Next")
+  expect tab.texts(css("h2")) == ["Has it rained since?"]
+}
+
+test "a rain that's left half filled holds up the order until it's finished or removed" {
+  tab = open_with(usual, step: "rain")
+  tab.click("Add a rain")
+  tab.click("Next")
+  expect tab.texts(role(:alert)) == ["Give each rain a day and an amount, or remove it."]
+  expect tab.is_disabled("Order")
+  tab.type("Inches of rain 2", ".25")
+  tab.click("Remove rain 1")
+  expect tab.value("Day of rain 1") == "2027-02-28" and tab.is_enabled("Order")
+  tab.reload()
+  expect tab.value("Inches of rain 1") == "0.25"
+}
+
+test "rain from before the watering is marked as not counted" {
+  tab = open_with(usual, step: "rain")
+  expect tab.count(css(".rain small")) == 0
+  tab.type("Day of rain 1", "2027-02-21")
+  tab.press("tab")
+  expect tab.has_text(css(".rain small"), "This isn't added")
+}
