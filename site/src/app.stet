@@ -1,6 +1,7 @@
 import icons { Icon }
 import ./questions/ground { CropQuestion, SoilQuestion }
 import ./questions/history { RainQuestion, WateringQuestion, WeatherQuestion }
+import ./questions/squeeze { SqueezeQuestion }
 import ./session
 
 view Page() {
@@ -49,6 +50,7 @@ view CurrentQuestion() {
     :watering => <WateringQuestion/>
     :rain => <RainQuestion/>
     :weather => <WeatherQuestion/>
+    :squeeze => if session.given.soil is some(soil) { <SqueezeQuestion soil={soil}/> }
     else => <h2>{session.step.label}</h2>
   }
 }

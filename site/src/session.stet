@@ -20,6 +20,8 @@ task keep_time {
   }
 }
 
+pub live estimated = @given.estimate(@today)
+
 // The step is in the address, so that Back works, but no address gets past an open question.
 pub live furthest = interview.first_open(@given, @today)
 live requested = Step.from_name(router.query("step") else "") else Step.order

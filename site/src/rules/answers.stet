@@ -77,6 +77,12 @@ pub fn Answers.standing_squeeze(self) -> Squeeze? {
   if @soil == squeeze.soil { squeeze } else { none }
 }
 
+// Going without a squeeze also takes back one that was given today.
+pub fn Answers.skip_squeeze(edit self, today: Date) {
+  if @squeeze?.date == today { @squeeze = none }
+  @squeeze_skipped_on = today
+}
+
 // The last day on which the soil's state was known, and what it was.
 fn Answers.last_known(self) -> (Date, Band)? {
   if @standing_squeeze() is some(squeeze) { return (squeeze.date, feel_band(squeeze.feel)) }

@@ -1,0 +1,38 @@
+import test_tabs { css, role }
+import ../helpers { february, open_with, usual }
+
+with test_tabs
+
+test "a close estimate goes past the squeeze" {
+  tab = open_with(usual, step: "weather")
+  tab.click("Next")
+  expect tab.address() == "/?step=field" and not tab.is_visible("Squeeze")
+}
+
+test "an estimate that's just as close as a squeeze doesn't ask for one" {
+  // It's from 55% to 80% full.
+  tab = open_with(Answers { ..usual, soak: :mostly, watered_on: february(26), rain: [] })
+  expect tab.is_enabled("Order")
+}
+
+test "a wide estimate asks for a squeeze, and says how wide it is" {
+  // Four days from 70% at 0.36 leave 3.6 of 7.2 inches, and from 90% at 0.24 they leave 5.52.
+  tab = open_with(Answers { ..usual, soak: :mostly, watered_on: february(25), rain: [] })
+  why = "The soil could be anywhere from 50% to 77% full, which is too uncertain to order on."
+  expect tab.is_visible(why) and tab.is_visible("Squeeze") and tab.is_disabled("Order")
+  tab.click("50–75% full")
+  expect tab.is_visible(why) and tab.is_enabled("Order")
+
+  tab.click("Go on without a squeeze")
+  expect tab.address() == "/?step=field"
+  tab.click("Squeeze")
+  expect not tab.is_checked("50–75% full")
+}
+
+test "a forgotten watering can't go on without one" {
+  tab = open_with(Answers { ..usual, soak: :forgotten, soil: :clay })
+  expect tab.is_visible("Hard clods that are tough to crumble.")
+  expect not tab.is_visible("Go on without a squeeze")
+  tab.click("Next")
+  expect tab.texts(role(:alert)) == ["Choose the handful that's most like yours."]
+}
