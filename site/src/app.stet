@@ -2,6 +2,7 @@ import icons { Icon }
 import ./questions/ground { CropQuestion, SoilQuestion }
 import ./questions/history { RainQuestion, WateringQuestion, WeatherQuestion }
 import ./questions/squeeze { SqueezeQuestion }
+import ./questions/supply { CanalQuestion, FieldQuestion }
 import ./session
 
 view Page() {
@@ -51,6 +52,8 @@ view CurrentQuestion() {
     :rain => <RainQuestion/>
     :weather => <WeatherQuestion/>
     :squeeze => if session.given.soil is some(soil) { <SqueezeQuestion soil={soil}/> }
-    else => <h2>{session.step.label}</h2>
+    :field => <FieldQuestion/>
+    :canal => <CanalQuestion/>
+    :order => <h2>{session.step.label}</h2>
   }
 }

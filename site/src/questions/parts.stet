@@ -63,7 +63,7 @@ pub view Choice(
 }
 
 // A labeled field with its unit. Its children are the input, which has to have this `id`.
-pub view Measure(id: Literal, label: Str, unit: Str, hint: Str = "", children: view()) {
+pub view Measure(id: Literal, label: Str, unit: Str = "", hint: Str = "", children: view()) {
   <div class="measure">
     <label for={id}>{label}</label>
     <span class="input">children()<span class="muted">{unit}</span></span>

@@ -2,9 +2,11 @@
 // that began today, so hour 30 is six tomorrow morning.
 import json { Json }
 
+pub type Hundredths = Decimal(2)
+
 // A flow is in cubic feet a second. The upper limits only catch slips of the finger.
-pub type Flow = Decimal(2) where 0 < it <= 500, "Enter a flow from 0.01 to 500 cfs."
-pub type AcreFeet = Decimal(2) where 0 <= it <= 100_000, "Enter from 0 to 100,000 acre-feet."
+pub type Flow = Hundredths where 0 < it <= 500, "Enter a flow from 0.01 to 500 cfs."
+pub type AcreFeet = Hundredths where 0 <= it <= 100_000, "Enter from 0 to 100,000 acre-feet."
 pub type WaitHours = Int where 0 <= it <= 240, "Enter whole hours, from 0 to 240."
 pub type RunHours = Int where 1 <= it <= 240, "Enter whole hours, from 1 to 240."
 pub type ClockHour = Int where 0 <= it <= 23

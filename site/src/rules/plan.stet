@@ -2,13 +2,13 @@
 // Days are counted from today.
 import ./agronomy { Efficiency }
 import ./balance { Day, Depth }
-import ./canal { District, Flow, Hour, Order, RunHours }
+import ./canal { District, Flow, Hour, Hundredths, Order, RunHours }
 import ./estimate { Estimate, forecasts_begin_alike }
 
 // How far ahead a shortage is looked for. It's longer than any notice and travel time together.
 pub const horizon_days = 30
 
-pub type Acres = Decimal(2) where 0.1 <= it <= 10_000, "Enter from 0.1 to 10,000 acres."
+pub type Acres = Hundredths where 0.1 <= it <= 10_000, "Enter from 0.1 to 10,000 acres."
 
 // All that an order depends on. `soonest` is the hour at which notice that's given now runs out.
 pub data Job {

@@ -1,0 +1,161 @@
+// The questions about how water gets to the field.
+import widgets/combobox { MultiSelect, Option }
+import ../rules/agronomy { Method }
+import ../rules/canal { ClockHour, Flow, Hundredths }
+import ../session
+import ../words
+import ./parts { Choice, Choices, Measure, Question }
+
+const common_flows: List<Flow> = [1, 2, 3, 4, 5, 6, 8, 10, 12, 15, 20, 25, 30]
+
+pub view FieldQuestion() {
+  <Question
+    title="How big is the field?"
+    lead="Not all of the water reaches the roots, so the order allows for what's lost."
+  >
+    <div class="fields">
+      <Measure id="acres" label="Size" unit="acres">
+        <input
+          id="acres"
+          inputmode="decimal"
+          value={session.given.acres}
+          on.change={session.answer(it => it.acres = value)}
+        />
+      </Measure>
+      <Measure id="field-name" label="Name or gate number" hint="Optional. It goes on the slip.">
+        <input
+          id="field-name"
+          maxlength="60"
+          value={session.given.name}
+          on.input={session.answer(it => it.name = copy value)}
+        />
+      </Measure>
+    </div>
+    <Choices legend="How do you water it?">
+      for method in Method.all {
+        <Choice
+          group="method"
+          label={method.label}
+          hint="About {method.efficiency}% reaches the roots"
+          is_chosen={session.given.method == method}
+          on.choose={session.answer(it => it.method = method)}
+        />
+      }
+    </Choices>
+  </Question>
+}
+
+pub view CanalQuestion() {
+  <Question
+    title="What does your district offer?"
+    lead="These are kept for next time."
+    next_label="Write my order"
+  >
+    <Flows/>
+    <div class="fields">
+      <Measure
+        id="allotment"
+        label="Allotment left"
+        unit="acre-feet"
+        hint="The total, and not per acre."
+      >
+        <input
+          id="allotment"
+          inputmode="decimal"
+          value={session.given.allotment}
+          on.change={session.answer(it => it.allotment = value)}
+        />
+      </Measure>
+      <Measure
+        id="travel"
+        label="Canal travel time"
+        unit="hours"
+        hint="From the district's gate to your field."
+      >
+        <input
+          id="travel"
+          inputmode="numeric"
+          value={session.given.travel}
+          on.change={session.answer(it => it.travel = value)}
+        />
+      </Measure>
+      <Measure id="notice" label="Notice required" unit="hours">
+        <input
+          id="notice"
+          inputmode="numeric"
+          value={session.given.notice}
+          on.change={session.answer(it => it.notice = value)}
+        />
+      </Measure>
+      <Measure id="longest" label="Longest run" unit="hours">
+        <input
+          id="longest"
+          inputmode="numeric"
+          value={session.given.longest_run}
+          on.change={session.answer(it => it.longest_run = value)}
+        />
+      </Measure>
+      <HourSelect
+        label="Earliest start"
+        hour={session.given.first_start}
+        on.choose={session.answer(it => it.first_start = value)}
+      />
+      <HourSelect
+        label="Latest start"
+        hour={session.given.last_start}
+        on.choose={session.answer(it => it.last_start = value)}
+      />
+    </div>
+  </Question>
+}
+
+fn flow_option(flow: Flow) -> Option {
+  Option { value: words.trimmed(flow), label: "{words.trimmed(flow)} cfs" }
+}
+
+fn read_flow(option: Option) -> Flow? {
+  Flow.of(try Hundredths.read(option.value.lower_ascii().replace("cfs", "").trim()))
+}
+
+view Flows() {
+  var typed = ""
+  var refused: Option? = none
+  live options = common_flows.map(flow_option).filter(option => option.value.starts_with(@typed))
+
+  fn choose(chosen: [Option]) {
+    @refused = chosen.first_where(option => read_flow(option) is none)
+    var flows = chosen.filter_map(read_flow).sorted()
+    flows.dedup()
+    session.answer(it => it.flows = copy flows)
+  }
+
+  <div class="flows">
+    <label for="flows">"Flows on offer"</label>
+    <MultiSelect
+      id="flows"
+      allows_custom={true}
+      chosen={session.given.flows.map(flow_option)}
+      options={@options}
+      on.search={@typed = value}
+      on.change={choose(value)}
+    />
+    if @refused is some(option) {
+      <small class="danger" role="alert">
+        "“{option.value}” was left out. A flow is a number from 0.01 to 500."
+      </small>
+    } else {
+      <small class="muted">
+        "In cubic feet a second, such as 5, 10, 15. Leave out any that your ditch can't carry."
+      </small>
+    }
+  </div>
+}
+
+view HourSelect(label: Str, hour: ClockHour, on.choose: ClockHour) {
+  <label>
+    {label}
+    <select value={hour} on.change={on.choose(value)}>
+      for choice in 0..24 { <option value="{choice}">{words.o_clock(choice)}</option> }
+    </select>
+  </label>
+}
