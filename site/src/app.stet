@@ -1,4 +1,5 @@
 import icons { Icon }
+import ./order/outcome { Outcome }
 import ./questions/ground { CropQuestion, SoilQuestion }
 import ./questions/history { RainQuestion, WateringQuestion, WeatherQuestion }
 import ./questions/squeeze { SqueezeQuestion }
@@ -9,7 +10,11 @@ view Page() {
   <div class="page">
     <Masthead/>
     <Progress/>
-    <main class="interview"><CurrentQuestion/></main>
+    if session.step == :order {
+      <Outcome/>
+    } else {
+      <main class="interview"><CurrentQuestion/></main>
+    }
   </div>
 }
 
@@ -54,6 +59,6 @@ view CurrentQuestion() {
     :squeeze => if session.given.soil is some(soil) { <SqueezeQuestion soil={soil}/> }
     :field => <FieldQuestion/>
     :canal => <CanalQuestion/>
-    :order => <h2>{session.step.label}</h2>
+    :order => {}
   }
 }

@@ -1,18 +1,28 @@
 // A page test begins at nine in the morning on Monday, March 1, 2027.
 import json
-import test_tabs { BrowserTab, open_tab }
+import test_tabs { BrowserTab, css, open_blank_tab }
 import time { Date }
 import ./rules/answers { Answers }
 import ./rules/example { example }
 
+pub const today = Date { year: 2027, month: 3, day: 1 }
+
 pub fn february(day: Int) -> Date { Date { year: 2027, month: 2, day } }
 
 // Corn on loam that holds 7.2 inches and runs short at 3.6. It has 5.7, and uses 0.3 a day.
-pub const usual = example(Date { year: 2027, month: 3, day: 1 })
+pub const usual = example(today)
 
-pub fn open_with(answers: Answers, step: Str = "order") -> BrowserTab {
-  tab = open_tab("/")
+pub fn open_with(answers: Answers, step: Str = "order", zone: Str = "UTC") -> BrowserTab {
+  tab = open_blank_tab()
+  tab.set_time_zone(zone)
+  tab.visit("/")
   tab.store(:local, "answers", json.encode(answers))
   tab.visit("/?step={step}")
   tab
+}
+
+// The value on one line of the order slip.
+pub fn on_slip(tab: BrowserTab, label: Str) -> Text {
+  line = tab.texts(css(".slip dt")).find(label) else panic("the slip has no such line")
+  tab.texts(css(".slip dd"))[line]
 }

@@ -1,6 +1,6 @@
 // How quantities and times are written.
 import locale
-import time { TimeOfDay }
+import time { Date, TimeOfDay }
 import ./rules/canal { ClockHour, Hundredths }
 
 // A number without the zeros at its end, so that 2.50 is "2.5".
@@ -11,4 +11,21 @@ pub fn trimmed(number: Hundredths) -> Text {
 
 pub fn o_clock(hour: ClockHour) -> Text {
   locale.time(TimeOfDay { hour, minute: 0, second: 0, ms: 0 })
+}
+
+pub fn cfs(flow: Hundredths) -> Text { "{trimmed(flow)} cfs" }
+
+pub fn hours(count: Int) -> Text { count.with_noun("hour", "hours") }
+
+pub fn dry_days(count: Int) -> Text { count.with_noun("dry day", "dry days") }
+
+// Thousandths of an inch, to the nearest hundredth.
+pub fn inches(depth: Int) -> Hundredths { Hundredths.units((depth + 5) / 10) }
+
+pub fn day(date: Date) -> Text {
+  "{locale.date(date, :short_weekday)}, {locale.date(date, :month_and_day)}"
+}
+
+pub fn day_and_time(at: Moment) -> Text {
+  "{day(locale.local_date(at) else time.date(at))} at {locale.moment_time(at)}"
 }

@@ -110,7 +110,7 @@ pub view CanalQuestion() {
 }
 
 fn flow_option(flow: Flow) -> Option {
-  Option { value: words.trimmed(flow), label: "{words.trimmed(flow)} cfs" }
+  Option { value: words.trimmed(flow), label: words.cfs(flow) }
 }
 
 fn read_flow(option: Option) -> Flow? {

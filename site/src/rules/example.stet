@@ -14,7 +14,7 @@ pub fn example(today: Date) -> Answers {
     rain_checked_on: today,
     past_weather: :warm,
     coming_weather: :warm,
-    name: "Example field",
+    name: "Example",
     acres: 40,
     method: :furrows,
     flows: [5, 10, 15],

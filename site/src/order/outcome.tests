@@ -1,0 +1,104 @@
+import test_tabs { css, wait }
+import ../helpers { february, on_slip, open_with, usual }
+import ../rules/answers { Answers, Squeeze }
+
+with test_tabs
+
+// Today's squeeze found 2.664 inches, which is well under the line.
+const parched = Answers {
+  ..usual,
+  squeeze: Squeeze { date: helpers.today, soil: :loam, feel: :damp },
+}
+
+test "the whole interview ends in a slip" {
+  tab = test_tabs.open_tab("/")
+  for target in ["Sandy loam", "Next", "Tomatoes", "Fruit sizing", "Next"] { tab.click(target) }
+  tab.type("The watering ended on", "2027-02-27")
+  for target in ["Soaked", "Next", "No rain"] { tab.click(target) }
+  tab.click(css("[name=past][aria-label=Mild]"))
+  tab.click(css("[name=coming][aria-label=Hot]"))
+  tab.click("Next")
+  tab.type("Size", "20")
+  tab.type("Name or gate number", "Gate 7")
+  for target in ["Level basins", "Next"] { tab.click(target) }
+  tab.type("Flows on offer", "4")
+  tab.type("Allotment left", "30")
+  tab.type("Canal travel time", "3")
+  tab.click("Write my order")
+
+  // The soil holds 4.5 inches and can spare 1.8. Two days of 0.207 and four of 0.368 pass that on
+  // Thursday. On Wednesday morning it's 1.15 down, which is 7.2 hours at 0.159 an hour.
+  expect tab.texts(css(".verdict h2")) == ["Order by Mon, Mar 1 at 9:00 AM"]
+  expect tab.has_text(css(".verdict"), "runs short on Thu, Mar 4.")
+  expect tab.is_visible("Gate 7 · 20-acre field")
+  expect tab.texts(css(".request dd")) == ["Wed, Mar 3 at 9:00 AM", "4 cfs", "8 hours"]
+  expect tab.texts(css(".stub dd")) == [
+    "Mon, Mar 1 at 9:00 AM",
+    "Wed, Mar 3 at 12:00 PM",
+    "Wed, Mar 3 at 8:00 PM",
+    "2.65 acre-feet",
+    "27.35 acre-feet",
+    "0",
+  ]
+}
+
+test "dry days are stated when water can't come in time" {
+  tab = open_with(parched)
+  expect tab.texts(css(".verdict > *")) == [
+    "2 dry days. Order by Mon, Mar 1 at 9:00 AM",
+    "The crop is short of water today. Water can't reach it until Wed, Mar 3 at 3:00 PM. That leaves 2 dry days.",
+  ]
+  expect on_slip(tab, "Dry days") == "2" and on_slip(tab, "Flow") == "15 cfs"
+}
+
+test "a run that the allotment cuts short says so, and that the drought goes on" {
+  // An acre-foot is two hours of 5 cfs, which adds 0.148 inches to Wednesday's 2.239.
+  tab = open_with(Answers { ..parched, allotment: 1, flows: [5] })
+  expect on_slip(tab, "Duration") == "2 hours"
+    and on_slip(tab, "Allotment after") == "0.17 acre-feet"
+  expect tab.has_text(css(".verdict"), "2 dry days before it comes, and 1 more while it runs.")
+  expect on_slip(tab, "Dry days") == "3"
+  expect tab.texts(css(".afterward")) == [
+    "Your allotment cuts the run short, with the root zone 33% full. The crop is still short when it ends, so more dry days follow.",
+  ]
+}
+
+test "with no allotment there's no slip, and the dry days are still stated" {
+  tab = open_with(Answers { ..usual, allotment: 0.4 })
+  expect tab.texts(css(".verdict h2")) == ["23 dry days in the next 30"]
+  expect tab.count(css(".slip")) == 0
+}
+
+test "a reserve that lasts the month needs no order" {
+  tab = open_with(Answers { ..usual, stage: :late, coming_weather: :cool })
+  expect tab.texts(css(".verdict h2")) == ["No need to order yet"]
+}
+
+test "a page that's left open never offers a start that it's too late to order" {
+  tab = open_with(parched)
+  wait(2m)
+  expect on_slip(tab, "Start") == "Wed, Mar 3 at 10:00 AM"
+  wait(9h)
+  expect on_slip(tab, "Start") == "Thu, Mar 4 at 6:00 AM" and on_slip(tab, "Dry days") == "3"
+}
+
+test "old rain and a skipped squeeze are both pointed out" {
+  tab = open_with(Answers {
+    ..usual,
+    soak: :light,
+    squeeze_skipped_on: helpers.today,
+    rain_checked_on: february(27),
+  })
+
+  expect tab.texts(css(".doubt span")) == [
+    "You last checked the rain on Sat, Feb 27.",
+    "This rests on a rough estimate, since the squeeze was skipped.",
+  ]
+}
+
+test "notice is its full length when the clocks go forward" {
+  // This reserve lasts until March 15, and California loses an hour early on the 14th.
+  tab = open_with(Answers { ..usual, coming_weather: :cool }, zone: "America/Los_Angeles")
+  expect on_slip(tab, "Start") == "Sun, Mar 14 at 6:00 AM"
+  expect on_slip(tab, "Order by") == "Fri, Mar 12 at 5:00 AM"
+}

@@ -1,0 +1,46 @@
+// The order slip.
+import time { Date }
+import ../rules/canal { Order }
+import ../wall_clock
+import ../words
+
+// The order's hours count from the start of `day`.
+pub data Slip { field: Text, day: Date, order: Order, dry_days: Int }
+
+data Line { key label: Text, value: Text }
+
+pub fn Slip.start(self) -> Moment { wall_clock.moment(@day, @order.start) }
+pub fn Slip.deadline(self) -> Moment { @start() - 1h * @order.district.notice }
+pub fn Slip.arrival(self) -> Moment { @start() + 1h * @order.district.travel }
+pub fn Slip.finish(self) -> Moment { @arrival() + 1h * @order.hours }
+
+fn Slip.for_district(self) -> List<Line> {
+  [
+    Line { label: "Start", value: words.day_and_time(@start()) },
+    Line { label: "Flow", value: words.cfs(@order.flow) },
+    Line { label: "Duration", value: words.hours(@order.hours) },
+  ]
+}
+
+fn Slip.for_grower(self) -> List<Line> {
+  [
+    Line { label: "Order by", value: words.day_and_time(@deadline()) },
+    Line { label: "Reaches the field", value: words.day_and_time(@arrival()) },
+    Line { label: "Ends at the field", value: words.day_and_time(@finish()) },
+    Line { label: "Water used", value: "{@order.volume()} acre-feet" },
+    Line { label: "Allotment after", value: "{@order.allotment_left()} acre-feet" },
+    Line { label: "Dry days", value: "{@dry_days}" },
+  ]
+}
+
+pub view SlipPaper(slip: Slip) {
+  <article class="slip" aria-label="Order slip">
+    <header><h3>"Canal water order"</h3><p>{slip.field}</p></header>
+    <dl class="request"><Lines lines={slip.for_district()}/></dl>
+    <dl class="stub"><Lines lines={slip.for_grower()}/></dl>
+  </article>
+}
+
+view Lines(lines: [Line]) {
+  for line in lines { <div><dt>{line.label}</dt><dd>{line.value}</dd></div> }
+}

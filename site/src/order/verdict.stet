@@ -1,0 +1,69 @@
+// Says in words what a plan means for the crop.
+import time { Date }
+import ../rules/plan { Job, Plan, horizon_days }
+import ../wall_clock { date_after }
+import ../words
+import ./slip { Slip }
+
+pub data Verdict { headline: Text, detail: Text, is_bad: Bool = false }
+
+pub fn without_order(job: Job, today: Date) -> Verdict {
+  short_day = job.short_day() else {
+    detail = "In this weather the reserve lasts at least {horizon_days} days. Look again when it warms up, or the crop moves on."
+    return Verdict { headline: "No need to order yet", detail }
+  }
+
+  Verdict {
+    headline: "{words.dry_days(job.count_dry(job.unwatered()))} in the next {horizon_days}",
+    detail: "{shortage(today, short_day)} Nothing can be ordered, since {job.district.allotment} acre-feet won't cover an hour of the smallest flow.",
+    is_bad: true,
+  }
+}
+
+pub fn with_order(job: Job, short_day: Size, plan: Plan, slip: Slip) -> Verdict {
+  opening = shortage(slip.day, short_day)
+  (deadline, arrival) = (words.day_and_time(slip.deadline()), words.day_and_time(slip.arrival()))
+  if plan.dry_days() == 0 {
+    return Verdict {
+      headline: "Order by {deadline}",
+      detail: "{opening} This order reaches it on {arrival}.",
+    }
+  }
+
+  Verdict {
+    headline: "{words.dry_days(plan.dry_days())}. Order by {deadline}",
+    detail: "{opening} Water can't reach it until {arrival}. {dry_spell(plan)}",
+    is_bad: true,
+  }
+}
+
+fn shortage(today: Date, short_day: Size) -> Text {
+  if short_day == 0 { return "The crop is short of water today." }
+  "Without water, the crop runs short on {words.day(date_after(today, short_day))}."
+}
+
+fn dry_spell(plan: Plan) -> Text {
+  match (plan.dry_waiting, plan.dry_filling) {
+    (waiting, 0) => "That leaves {words.dry_days(waiting)}."
+    (0, filling) => "There will be {words.dry_days(filling)} while it runs."
+    (waiting, filling) =>
+      "That leaves {words.dry_days(waiting)} before it comes, and {filling} more while it runs."
+  }
+}
+
+// How full the run leaves the soil, and how long that lasts.
+pub fn afterward(job: Job, plan: Plan, today: Date) -> Text {
+  percent = job.estimate.zone.percent(plan.filled_to())
+  filling = match plan.stop {
+    :soil_full => "The run fills the root zone."
+    :allotment => "Your allotment cuts the run short, with the root zone {percent}% full."
+    :longest_run => "The district's longest run only gets the root zone {percent}% full."
+  }
+
+  next = job.next_short_day(plan) else return "{filling} That lasts at least {horizon_days} days."
+  if next == plan.days.size and job.count_dry(plan.days[next - 1..]) > 0 {
+    return "{filling} The crop is still short when it ends, so more dry days follow."
+  }
+
+  "{filling} The crop next runs short on {words.day(date_after(today, next))}."
+}

@@ -1,0 +1,21 @@
+// The rules count wall-clock hours from a day's midnight. This relates them to real moments, so
+// that notice and travel time are their true length on the days when the clocks change.
+import locale
+import time { Date, TimeOfDay }
+import ./rules/canal { Hour, WaitHours }
+
+pub fn date_after(today: Date, days: Int) -> Date {
+  Date.from_day_number(today.day_number() + days)
+}
+
+pub fn moment(today: Date, hour: Hour) -> Moment {
+  of_day = TimeOfDay { hour: hour % 24, minute: 0, second: 0, ms: 0 }
+  locale.moment_at(date_after(today, hour / 24), of_day) else panic("the device has no time zone")
+}
+
+// The first whole hour for which there's still time to give notice, to the minute.
+pub fn soonest(today: Date, now: Moment, notice: WaitHours) -> Hour {
+  var hour = max(0, notice - 1)
+  while moment(today, hour) + 1m <= now + 1h * notice { hour += 1 }
+  hour
+}
