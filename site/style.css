@@ -11,3 +11,5 @@
   --water: light-dark(#2389b3, #5bb8de);
   --drought: light-dark(#b0460f, #f39a5e);
 }
+
+h2, h3 { font-family: var(--font-heading) }

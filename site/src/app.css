@@ -6,10 +6,10 @@
 .masthead p { margin: 0; color: var(--muted-foreground) }
 .logo { display: grid; place-items: center; width: 1.9em; aspect-ratio: 1; border-radius: 50%; font-size: 1.6rem; color: var(--primary-foreground); background: var(--primary) }
 
-.gates { display: flex; margin: 0; padding: 0; list-style: none }
+.gates { display: flex; flex-wrap: nowrap; align-items: start; gap: 0; margin: 0; padding: 0; list-style: none }
 .gates li { --channel: var(--border); position: relative; flex: 1; min-width: 0; margin: 0 }
 .gates li.reached { --channel: var(--water) }
-.gates li::before { content: ""; position: absolute; inset: 8px 0 auto; height: 6px; background: var(--channel); transition: background .5s }
+.gates li::before { content: ""; position: absolute; inset: 8px 0 auto; height: 6px; margin: 0; background: var(--channel); transition: background .5s }
 .gates li:first-child::before { border-radius: 3px 0 0 3px }
 .gates li:last-child::before { border-radius: 0 3px 3px 0 }
 .gates button { position: relative; display: flex; flex-direction: column; align-items: center; gap: .25rem; width: 100%; font-size: .85rem; color: var(--muted-foreground); background: none; opacity: 1 }

@@ -2,7 +2,7 @@
 import json
 import test_tabs { BrowserTab, css, open_blank_tab }
 import time { Date }
-import ./rules/answers { Answers }
+import ./rules/answers { Answers, Squeeze }
 import ./rules/example { example }
 
 pub const today = Date { year: 2027, month: 3, day: 1 }
@@ -11,6 +11,9 @@ pub fn february(day: Int) -> Date { Date { year: 2027, month: 2, day } }
 
 // Corn on loam that holds 7.2 inches and runs short at 3.6. It has 5.7, and uses 0.3 a day.
 pub const usual = example(today)
+
+// Today's squeeze found 2.664 inches, which is well under the line.
+pub const parched = Answers { ..usual, squeeze: Squeeze { date: today, soil: :loam, feel: :damp } }
 
 pub fn open_with(answers: Answers, step: Str = "order", zone: Str = "UTC") -> BrowserTab {
   tab = open_blank_tab()

@@ -1,7 +1,9 @@
 // The last screen, which has the order and what comes of it.
 import ../rules/plan { Job, Plan }
+import ../rules/timeline { Timeline }
 import ../session
 import ../words
+import ./chart { Chart }
 import ./draft
 import ./slip { Slip, SlipPaper }
 import ./verdict { Verdict }
@@ -15,6 +17,7 @@ pub view Outcome() {
     } else {
       <Headline said={verdict.without_order(job, session.today)}/>
       <Doubts job={job}/>
+      <Chart shown={Timeline(job, none)} order={none} today={session.today}/>
     }
   </main>
 }
@@ -33,6 +36,7 @@ view Proposal(job: Job, plan: Plan, short_day: Size) {
   <div class="spread">
     <div class="stack"><SlipPaper slip={@written}/></div>
     <div class="stack">
+      <Chart shown={Timeline(job, plan)} order={plan.order} today={session.today}/>
       <p class="afterward alert" class.warning={plan.stop != :soil_full}>
         {verdict.afterward(job, plan, session.today)}
       </p>

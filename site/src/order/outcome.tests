@@ -1,14 +1,8 @@
 import test_tabs { css, wait }
-import ../helpers { february, on_slip, open_with, usual }
-import ../rules/answers { Answers, Squeeze }
+import ../helpers { february, on_slip, open_with, parched, usual }
+import ../rules/answers { Answers }
 
 with test_tabs
-
-// Today's squeeze found 2.664 inches, which is well under the line.
-const parched = Answers {
-  ..usual,
-  squeeze: Squeeze { date: helpers.today, soil: :loam, feel: :damp },
-}
 
 test "the whole interview ends in a slip" {
   tab = test_tabs.open_tab("/")
