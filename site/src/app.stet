@@ -1,4 +1,5 @@
 import icons { Icon }
+import ./field_card { FieldCard }
 import ./order/outcome { Outcome }
 import ./questions/ground { CropQuestion, SoilQuestion }
 import ./questions/history { RainQuestion, WateringQuestion, WeatherQuestion }
@@ -13,7 +14,10 @@ view Page() {
     if session.step == :order {
       <Outcome/>
     } else {
-      <main class="interview"><CurrentQuestion/></main>
+      <main class="interview">
+        <CurrentQuestion/>
+        <FieldCard given={session.given} estimated={session.estimated}/>
+      </main>
     }
   </div>
 }

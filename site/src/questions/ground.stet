@@ -1,4 +1,6 @@
 // The questions about what's in the ground.
+import ../pictures/plants { CropPortrait }
+import ../pictures/soil { SoilPatch }
 import ../rules/agronomy { Crop, Soil, Stage }
 import ../session
 import ./parts { Choice, Choices, Question }
@@ -35,7 +37,9 @@ pub view SoilQuestion() {
           hint={soil_hint(soil)}
           is_chosen={session.given.soil == soil}
           on.choose={session.answer(it => it.soil = soil)}
-        ></Choice>
+        >
+          <SoilPatch soil={soil}/>
+        </Choice>
       }
     </Choices>
   </Question>
@@ -53,7 +57,9 @@ pub view CropQuestion() {
           label={crop.label}
           is_chosen={session.given.crop == crop}
           on.choose={session.answer(it => it.crop = crop)}
-        ></Choice>
+        >
+          <CropPortrait crop={crop}/>
+        </Choice>
       }
     </Choices>
     if session.given.crop is some(crop) {

@@ -22,6 +22,7 @@ legend { padding: 0; margin-bottom: .5rem; font-weight: 600 }
   line-height: 1.25;
   transition: box-shadow .15s, background .15s;
 }
+.choice:not(:has(small)) { text-align: center }
 .choice:hover { border-color: var(--primary) }
 .choice:has(:checked) {
   border-color: var(--primary);
