@@ -3,7 +3,7 @@ import locale
 import router
 import storage
 import time
-import ./rules/answers { Answers }
+import ./rules/answers { Answers, Wishes }
 import ./rules/interview { Step }
 
 live saved = storage.slot("answers", Answers {})
@@ -41,5 +41,13 @@ pub fn go_back() {
 pub fn answer(change: pure fn(edit Answers)) {
   // Without this, answering an open question would move the page on before Next was pressed.
   if @requested != @step { router.replace("?step={@step.name}") }
-  @saved.change(it => change(edit it))
+  @saved.change(it => {
+    before = copy it
+    change(edit it)
+
+    // A start or a flow that was chosen for the old answers may be a bad one for the new.
+    if it != before { it.wishes = Wishes {} }
+  })
 }
+
+pub fn wish(wishes: Wishes) { @saved.change(it => it.wishes = wishes) }

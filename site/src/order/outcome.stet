@@ -3,6 +3,7 @@ import ../rules/plan { Job, Plan }
 import ../rules/timeline { Timeline }
 import ../session
 import ../words
+import ./adjust { Adjustments }
 import ./chart { Chart }
 import ./draft
 import ./slip { Slip, SlipPaper }
@@ -42,6 +43,7 @@ view Proposal(job: Job, plan: Plan, short_day: Size) {
       </p>
     </div>
   </div>
+  <Adjustments job={job} plans={draft.plans} chosen={plan.order}/>
 }
 
 view Headline(said: Verdict) {

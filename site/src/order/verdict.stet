@@ -1,5 +1,6 @@
 // Says in words what a plan means for the crop.
 import time { Date }
+import ../rules/canal { Order }
 import ../rules/plan { Job, Plan, horizon_days }
 import ../wall_clock { date_after }
 import ../words
@@ -32,7 +33,7 @@ pub fn with_order(job: Job, short_day: Size, plan: Plan, slip: Slip) -> Verdict 
 
   Verdict {
     headline: "{words.dry_days(plan.dry_days())}. Order by {deadline}",
-    detail: "{opening} Water can't reach it until {arrival}. {dry_spell(plan)}",
+    detail: "{opening} {lateness(job, short_day, plan.order, arrival)} {dry_spell(plan)}",
     is_bad: true,
   }
 }
@@ -40,6 +41,18 @@ pub fn with_order(job: Job, short_day: Size, plan: Plan, slip: Slip) -> Verdict 
 fn shortage(today: Date, short_day: Size) -> Text {
   if short_day == 0 { return "The crop is short of water today." }
   "Without water, the crop runs short on {words.day(date_after(today, short_day))}."
+}
+
+fn lateness(job: Job, short_day: Size, order: Order, arrival: Str) -> Text {
+  if order.arrival() <= short_day * 24 {
+    return "This order reaches it on {arrival}, but is too little to keep up."
+  }
+
+  if order.start == job.district.next_start(job.soonest) {
+    return "Water can't reach it until {arrival}."
+  }
+
+  "With the start that you chose, water doesn't reach it until {arrival}."
 }
 
 fn dry_spell(plan: Plan) -> Text {

@@ -20,6 +20,11 @@ pub data Rain { key id: Int, date: Date?, inches: Inches? = none }
 
 pub data Squeeze { date: Date, soil: Soil, feel: Feel }
 
+pub data Start { date: Date, hour: ClockHour }
+
+// Where the grower wants something other than what's suggested.
+pub data Wishes { flow: Flow? = none, start: Start? = none }
+
 pub data Answers {
   soil: Soil? = none,
   crop: Crop? = none,
@@ -43,12 +48,15 @@ pub data Answers {
   longest_run: RunHours? = 48,
   first_start: ClockHour = 6,
   last_start: ClockHour = 18,
+  wishes: Wishes = Wishes {},
 }
 
 pub Soak is Json
 pub Feel is Json
 pub Rain is Json
 pub Squeeze is Json
+pub Start is Json
+pub Wishes is Json
 pub Answers is Json
 
 table soak_band(soak: Soak) -> Band? {

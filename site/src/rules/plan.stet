@@ -72,12 +72,12 @@ fn Job.hours_to_fill(self, arrival: Hour, flow: Flow) -> RunHours? {
   none
 }
 
-// A grower may choose the day. Otherwise the water is timed to arrive before the first dry day.
-pub fn Job.start(self, short_day: Size, chosen_day: Int?) -> Hour {
+// A grower may choose the hour. Otherwise the water is timed to arrive before the first dry day.
+pub fn Job.start(self, short_day: Size, chosen: Int?) -> Hour {
   claim result >= @soonest and @district.first_start <= result % 24 <= @district.last_start
 
-  day = chosen_day else return @district.start_for(short_day * 24, @soonest)
-  @district.next_start(max(day * 24, @soonest))
+  hour = chosen else return @district.start_for(short_day * 24, @soonest)
+  @district.next_start(max(hour, @soonest))
 }
 
 // It's none if the allotment doesn't cover an hour of this flow.

@@ -42,8 +42,8 @@ test "a garden gets one hour of the smallest flow" {
   expect (best.order.flow, best.order.hours) == (5, 1)
 }
 
-test "a chosen day is never sooner than the notice allows" {
-  expect [-3, 2, 3].map(day => job(5).start(7, day)) == [57, 57, 78]
+test "a chosen start is never sooner than the notice allows" {
+  expect [-72, 48, 72].map(hour => job(5).start(7, hour)) == [57, 57, 78]
 }
 
 test "a crop that uses little needs no order yet" {

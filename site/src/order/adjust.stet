@@ -1,0 +1,69 @@
+// Lets the grower weigh the district's other flows, and try another start.
+import ../questions/parts { Choice, Choices }
+import ../rules/answers { Start, Wishes }
+import ../rules/canal { ClockHour, Order }
+import ../rules/plan { Job, Plan, horizon_days }
+import ../session
+import ../wall_clock { date_after }
+import ../words
+
+fn summary(job: Job, plan: Plan) -> Text {
+  cost = "{words.hours(plan.order.hours)} and {plan.order.volume()} acre-feet."
+  filling = "Fills to {job.estimate.zone.percent(plan.filled_to())}%"
+  if plan.dry_days() == 0 { return "{cost} {filling}." }
+  "{cost} {filling}, with {words.dry_days(plan.dry_days())}."
+}
+
+// The first of `plans` is the one to suggest.
+pub view Adjustments(job: Job, plans: [Plan], chosen: Order) {
+  <section class="adjust" aria-label="Change the order">
+    <StartPicker job={job} chosen={chosen}/>
+    <Choices legend="Try another flow">
+      for plan in plans.sorted_by(it => it.order.flow) key plan.order.flow {
+        flow = plan.order.flow
+        <Choice
+          group="flow"
+          label={
+            if flow == plans[0].order.flow {
+              "{words.cfs(flow)}, best fit"
+            } else {
+              words.cfs(flow)
+            }
+          }
+          hint={summary(job, plan)}
+          is_chosen={flow == chosen.flow}
+          on.choose={session.wish(Wishes { ..session.given.wishes, flow })}
+        />
+      }
+    </Choices>
+  </section>
+}
+
+view StartPicker(job: Job, chosen: Order) {
+  fn choose(day: Int, hour: ClockHour) {
+    start = Start { date: date_after(session.today, day), hour }
+    session.wish(Wishes { ..session.given.wishes, start })
+  }
+
+  first = job.district.next_start(job.soonest)
+  (day, hour) = (chosen.start / 24, chosen.start % 24)
+
+  <fieldset>
+    <legend>"Try another start"</legend>
+    <select aria-label="Start day" value={day} on.change={choose(value, hour)}>
+      for other in first / 24..=horizon_days {
+        <option value="{other}">{words.day(date_after(session.today, other))}</option>
+      }
+    </select>
+    <select aria-label="Start hour" value={hour} on.change={choose(day, value)}>
+      for other in job.district.first_start..=job.district.last_start if day * 24 + other >= first {
+        <option value="{other}">{words.o_clock(other)}</option>
+      }
+    </select>
+    if session.given.wishes != (Wishes {}) {
+      <button class="link" on.click={session.wish(Wishes {})}>
+        "Go back to the suggested order"
+      </button>
+    }
+  </fieldset>
+}

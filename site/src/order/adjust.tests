@@ -1,0 +1,52 @@
+import test_tabs { css, wait }
+import ../helpers { on_slip, open_with, usual }
+import ../rules/answers { Answers }
+
+with test_tabs
+
+test "each flow is compared, and choosing one rewrites the slip" {
+  tab = open_with(usual)
+  expect tab.texts(css(".choice small")) == [
+    "48 hours and 19.84 acre-feet. Fills to 95%.",
+    "25 hours and 20.67 acre-feet. Fills to 100%.",
+    "17 hours and 21.08 acre-feet. Fills to 100%.",
+  ]
+  expect tab.is_checked("10 cfs, best fit")
+  tab.click("5 cfs")
+  tab.reload()
+  expect tab.texts(css(".request dd")) == ["Sun, Mar 7 at 6:00 AM", "5 cfs", "48 hours"]
+  expect tab.has_text(css(".afterward"), "longest run only gets the root zone 95% full.")
+}
+
+test "a later start costs dry days, which aren't blamed on the canal" {
+  tab = open_with(usual)
+  tab.type("Start day", "Wed, Mar 10")
+  tab.type("Start hour", "8:00 AM")
+  expect on_slip(tab, "Start") == "Wed, Mar 10 at 8:00 AM" and on_slip(tab, "Dry days") == "2"
+  expect tab.has_text(css(".verdict"), "With the start that you chose")
+  tab.click("Go back to the suggested order")
+  expect on_slip(tab, "Start") == "Sun, Mar 7 at 6:00 AM"
+}
+
+test "a chosen start is dropped when an answer changes" {
+  tab = open_with(usual)
+  tab.type("Start day", "Wed, Mar 10")
+  for target in ["Field", "Level basins", "Order"] { tab.click(target) }
+  expect on_slip(tab, "Start") == "Sun, Mar 7 at 6:00 AM"
+}
+
+test "a chosen start moves on once it's too late to give notice" {
+  tab = open_with(usual)
+  tab.type("Start day", "Wed, Mar 3")
+  expect on_slip(tab, "Start") == "Wed, Mar 3 at 9:00 AM"
+  wait(2m)
+  expect on_slip(tab, "Start") == "Wed, Mar 3 at 10:00 AM" and tab.value("Start hour") == "10"
+}
+
+test "a trickle that can't keep up with the crop has dry days too" {
+  tab = open_with(Answers { ..usual, flows: [0.1] })
+  expect tab.has_text(
+    css(".verdict"),
+    "too little to keep up. There will be 2 dry days while it runs.",
+  )
+}
