@@ -6,6 +6,7 @@ import ../words
 import ./adjust { Adjustments }
 import ./chart { Chart }
 import ./draft
+import ./ledger { Ledger }
 import ./slip { Slip, SlipPaper }
 import ./verdict { Verdict }
 
@@ -16,11 +17,18 @@ pub view Outcome() {
     if draft.chosen is some(plan) and draft.short_day is some(short_day) {
       <Proposal job={job} plan={plan} short_day={short_day}/>
     } else {
-      <Headline said={verdict.without_order(job, session.today)}/>
-      <Doubts job={job}/>
-      <Chart shown={Timeline(job, none)} order={none} today={session.today}/>
+      <NoOrder job={job}/>
     }
   </main>
+}
+
+view NoOrder(job: Job) {
+  live shown = Timeline(job, none)
+
+  <Headline said={verdict.without_order(job, session.today)}/>
+  <Doubts job={job}/>
+  <Chart shown={@shown} order={none} today={session.today}/>
+  <Ledger shown={@shown} today={session.today}/>
 }
 
 fn slip_for(job: Job, plan: Plan) -> Slip {
@@ -31,19 +39,21 @@ fn slip_for(job: Job, plan: Plan) -> Slip {
 
 view Proposal(job: Job, plan: Plan, short_day: Size) {
   live written = slip_for(job, plan)
+  live shown = Timeline(job, plan)
 
   <Headline said={verdict.with_order(job, short_day, plan, @written)}/>
   <Doubts job={job}/>
   <div class="spread">
     <div class="stack"><SlipPaper slip={@written}/></div>
     <div class="stack">
-      <Chart shown={Timeline(job, plan)} order={plan.order} today={session.today}/>
+      <Chart shown={@shown} order={plan.order} today={session.today}/>
       <p class="afterward alert" class.warning={plan.stop != :soil_full}>
         {verdict.afterward(job, plan, session.today)}
       </p>
     </div>
   </div>
   <Adjustments job={job} plans={draft.plans} chosen={plan.order}/>
+  <Ledger shown={@shown} today={session.today}/>
 }
 
 view Headline(said: Verdict) {

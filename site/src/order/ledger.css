@@ -1,0 +1,2 @@
+.ledger p { margin-block: .5rem }
+.nothing { opacity: .45 }
