@@ -13,3 +13,8 @@
 }
 
 h2, h3 { font-family: var(--font-heading) }
+
+@media print {
+  :root { --background: #fff }
+  .screen-only, details:not([open]) { display: none !important }
+}

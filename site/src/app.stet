@@ -1,4 +1,5 @@
 import icons { Icon }
+import widgets/toasts
 import ./field_card { FieldCard }
 import ./order/outcome { Outcome }
 import ./questions/ground { CropQuestion, SoilQuestion }
@@ -19,6 +20,7 @@ view Page() {
         <FieldCard given={session.given} estimated={session.estimated}/>
       </main>
     }
+    <toasts.ToastList/>
   </div>
 }
 
@@ -34,7 +36,7 @@ view Masthead() {
 
 // The steps are drawn as gates along a canal, with water as far as the answers have got.
 view Progress() {
-  <nav aria-label="Steps">
+  <nav class="screen-only" aria-label="Steps">
     <ol class="gates">
       for step in session.steps {
         is_open = Int(step) <= Int(session.furthest)

@@ -16,7 +16,7 @@ fn summary(job: Job, plan: Plan) -> Text {
 
 // The first of `plans` is the one to suggest.
 pub view Adjustments(job: Job, plans: [Plan], chosen: Order) {
-  <section class="adjust" aria-label="Change the order">
+  <section class="adjust screen-only" aria-label="Change the order">
     <StartPicker job={job} chosen={chosen}/>
     <Choices legend="Try another flow">
       for plan in plans.sorted_by(it => it.order.flow) key plan.order.flow {

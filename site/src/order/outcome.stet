@@ -7,6 +7,7 @@ import ./adjust { Adjustments }
 import ./chart { Chart }
 import ./draft
 import ./ledger { Ledger }
+import ./sharing { Sharing }
 import ./slip { Slip, SlipPaper }
 import ./verdict { Verdict }
 
@@ -44,7 +45,10 @@ view Proposal(job: Job, plan: Plan, short_day: Size) {
   <Headline said={verdict.with_order(job, short_day, plan, @written)}/>
   <Doubts job={job}/>
   <div class="spread">
-    <div class="stack"><SlipPaper slip={@written}/></div>
+    <div class="stack">
+      <SlipPaper slip={@written}/>
+      <Sharing slip={@written}/>
+    </div>
     <div class="stack">
       <Chart shown={@shown} order={plan.order} today={session.today}/>
       <p class="afterward alert" class.warning={plan.stop != :soil_full}>

@@ -33,6 +33,11 @@ fn Slip.for_grower(self) -> List<Line> {
   ]
 }
 
+pub fn Slip.plain_text(self) -> Text {
+  lines = (@for_district() + @for_grower()).map(line => "{line.label}: {line.value}")
+  "Canal water order\n{@field}\n{lines.join("\n")}"
+}
+
 pub view SlipPaper(slip: Slip) {
   <article class="slip" aria-label="Order slip">
     <header><h3>"Canal water order"</h3><p>{slip.field}</p></header>

@@ -1,0 +1,43 @@
+import test_tabs { css }
+import ../helpers { open_with, usual }
+import ../rules/answers { Answers }
+
+with test_tabs
+
+test "the slip is copied as text" {
+  tab = open_with(usual)
+  tab.click("Copy")
+  expect tab.copied() == """
+    Canal water order
+    Example · 40-acre field
+    Start: Sun, Mar 7 at 6:00 AM
+    Flow: 10 cfs
+    Duration: 25 hours
+    Order by: Fri, Mar 5 at 6:00 AM
+    Reaches the field: Sun, Mar 7 at 12:00 PM
+    Ends at the field: Mon, Mar 8 at 1:00 PM
+    Water used: 20.67 acre-feet
+    Allotment after: 39.33 acre-feet
+    Dry days: 0
+    """
+}
+
+test "the calendar file has the deadline and the run" {
+  tab = open_with(Answers { ..usual, name: "Peña; east, top" }, zone: "America/Phoenix")
+  tab.click("Calendar")
+  file = tab.downloads()[0].text()
+  lines = file.lines()
+  expect lines.filter(line => line.starts_with("DTSTART") or line.starts_with("DURATION"))
+    == ["DTSTART:20270305T130000Z", "DURATION:PT0H", "DTSTART:20270307T190000Z", "DURATION:PT25H"]
+  expect lines.all(line => line.size <= 75)
+  expect file.replace("\r\n ", "")
+    .contains(`\nPeña\; east\, top · 40-acre field\nStart: Sun\, Mar 7`)
+}
+
+test "a printout has the slip and the chart, without the controls" {
+  tab = open_with(usual)
+  expect tab.is_visible("Print") and tab.is_visible("Start day")
+  tab.set_printing(true)
+  expect tab.is_visible(css(".slip")) and tab.is_visible(css(".chart"))
+  expect not tab.is_visible("Print") and not tab.is_visible("Start day")
+}
