@@ -1,4 +1,5 @@
 import icons { Icon }
+import widgets/dialog
 import widgets/toasts
 import ./field_card { FieldCard }
 import ./order/outcome { Outcome }
@@ -11,7 +12,7 @@ import ./session
 view Page() {
   <div class="page">
     <Masthead/>
-    <Progress/>
+    if session.given.placed is none { <Progress/> }
     if session.step == :order {
       <Outcome/>
     } else {
@@ -20,6 +21,7 @@ view Page() {
         <FieldCard given={session.given} estimated={session.estimated}/>
       </main>
     }
+    <dialog.ConfirmDialog/>
     <toasts.ToastList/>
   </div>
 }

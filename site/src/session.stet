@@ -1,16 +1,15 @@
 // The page's state: the saved answers, the time, and the step that's showing.
-import locale
 import router
 import storage
-import time
 import ./rules/answers { Answers, Wishes }
 import ./rules/interview { Step }
+import ./wall_clock
 
 live saved = storage.slot("answers", Answers {})
 pub live given = @saved.value
 
 pub var now = Clock.now()
-pub live today = locale.local_date(@now) else time.date(@now)
+pub live today = wall_clock.date_of(@now)
 
 // Notice runs from the moment of ordering, so a page that's left open has to follow the clock.
 task keep_time {
@@ -25,7 +24,10 @@ pub live estimated = @given.estimate(@today)
 // The step is in the address, so that Back works, but no address gets past an open question.
 pub live furthest = interview.first_open(@given, @today)
 live requested = Step.from_name(router.query("step") else "") else Step.order
-pub live step = if Int(@requested) < Int(@furthest) { @requested } else { @furthest }
+live allowed = if Int(@requested) < Int(@furthest) { @requested } else { @furthest }
+
+// The questions are closed while an order is placed.
+pub live step = if @given.placed is none { @allowed } else { Step.order }
 pub live steps = interview.steps(@given, @today, @step)
 
 pub fn go_to(to: Step) { router.push("?step={to.name}") }

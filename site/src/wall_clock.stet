@@ -4,6 +4,10 @@ import locale
 import time { Date, TimeOfDay }
 import ./rules/canal { Hour, WaitHours }
 
+pub fn date_of(at: Moment) -> Date {
+  locale.local_date(at) else panic("the device has no time zone")
+}
+
 pub fn date_after(today: Date, days: Int) -> Date {
   Date.from_day_number(today.day_number() + days)
 }

@@ -2,6 +2,7 @@
 import locale
 import time { Date, TimeOfDay }
 import ./rules/canal { ClockHour, Hundredths }
+import ./wall_clock
 
 // A number without the zeros at its end, so that 2.50 is "2.5".
 pub fn trimmed(number: Hundredths) -> Text {
@@ -27,5 +28,5 @@ pub fn day(date: Date) -> Text {
 }
 
 pub fn day_and_time(at: Moment) -> Text {
-  "{day(locale.local_date(at) else time.date(at))} at {locale.moment_time(at)}"
+  "{day(wall_clock.date_of(at))} at {locale.moment_time(at)}"
 }

@@ -32,7 +32,7 @@ fn across(shown: Timeline, day: F64) -> F64 { day * 100.0 / F64(shown.likely.siz
 
 fn up(shown: Timeline, reserve: Depth) -> F64 { F64(reserve) * 100.0 / F64(shown.zone.capacity) }
 
-pub view Chart(shown: Timeline, order: Order?, today: Date) {
+pub view Chart(shown: Timeline, order: Order?, today: Date, today_label: Str = "Today") {
   var pointed: Int? = none
   live index = min(@pointed else shown.today, shown.likely.size - 1)
 
@@ -52,7 +52,7 @@ pub view Chart(shown: Timeline, order: Order?, today: Date) {
       on.mouseleave={@pointed = none}
     >
       <Drawing shown={shown} order={order}/>
-      <Labels shown={shown} today={today}/>
+      <Labels shown={shown} today={today} today_label={today_label}/>
       <span
         class="dot"
         style.left="{across(shown, F64(@index + 1))}%"
@@ -116,7 +116,7 @@ view Drawing(shown: Timeline, order: Order?) {
   </svg>
 }
 
-view Labels(shown: Timeline, today: Date) {
+view Labels(shown: Timeline, today: Date, today_label: Str) {
   spacing = shown.likely.size.ceil_div(most_date_labels)
 
   for level in [shown.zone.capacity, shown.zone.stress_line, 0] {
@@ -127,7 +127,7 @@ view Labels(shown: Timeline, today: Date) {
   <span class="short-label" style.top="{100.0 - up(shown, shown.zone.stress_line)}%">
     "Crop runs short"
   </span>
-  <span class="now-label" style.left="{across(shown, F64(shown.today))}%">"Today"</span>
+  <span class="now-label" style.left="{across(shown, F64(shown.today))}%">{today_label}</span>
   for index, day in shown.likely key index {
     middle = across(shown, F64(index) + 0.5)
     if (index - shown.today) % spacing == 0 {

@@ -6,6 +6,7 @@
 
 .doubt { display: flex; flex-flow: row wrap; justify-content: space-between; align-items: center; gap: .5rem }
 .spread { display: grid; grid-template-columns: var(--outcome-columns); gap: 1.5rem 2rem; align-items: start }
+.column { display: grid; grid-template-columns: minmax(0, 1fr); gap: .75rem }
 
 @media (max-width: 58rem) {
   .outcome { --outcome-columns: minmax(0, 1fr) }

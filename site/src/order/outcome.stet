@@ -1,4 +1,5 @@
 // The last screen, which has the order and what comes of it.
+import ../rules/answers { Placed }
 import ../rules/plan { Job, Plan }
 import ../rules/timeline { Timeline }
 import ../session
@@ -10,15 +11,18 @@ import ./ledger { Ledger }
 import ./sharing { Sharing }
 import ./slip { Slip, SlipPaper }
 import ./verdict { Verdict }
+import ./waiting { Waiting }
 
 pub view Outcome() {
-  job = draft.job else return
-
   <main class="outcome">
-    if draft.chosen is some(plan) and draft.short_day is some(short_day) {
-      <Proposal job={job} plan={plan} short_day={short_day}/>
-    } else {
-      <NoOrder job={job}/>
+    if session.given.placed is some(placed) {
+      <Waiting placed={placed}/>
+    } else if draft.job is some(job) {
+      if draft.chosen is some(plan) and draft.short_day is some(short_day) {
+        <Proposal job={job} plan={plan} short_day={short_day}/>
+      } else {
+        <NoOrder job={job}/>
+      }
     }
   </main>
 }
@@ -32,35 +36,39 @@ view NoOrder(job: Job) {
   <Ledger shown={@shown} today={session.today}/>
 }
 
-fn slip_for(job: Job, plan: Plan) -> Slip {
-  (name, size) = (session.given.name.trim(), "{words.trimmed(job.acres)}-acre field")
-  field = if name.is_empty() { size } else { "{name} · {size}" }
-  Slip { field, day: session.today, order: plan.order, dry_days: plan.dry_days() }
-}
-
 view Proposal(job: Job, plan: Plan, short_day: Size) {
-  live written = slip_for(job, plan)
+  live proposed = Placed { day: session.today, order: plan.order, dry_days: plan.dry_days() }
+  live written = Slip(session.given, @proposed)
   live shown = Timeline(job, plan)
+
+  fn place(placed: Placed) { session.answer(it => it.placed = placed) }
 
   <Headline said={verdict.with_order(job, short_day, plan, @written)}/>
   <Doubts job={job}/>
-  <div class="spread">
-    <div class="stack">
-      <SlipPaper slip={@written}/>
-      <Sharing slip={@written}/>
-    </div>
-    <div class="stack">
-      <Chart shown={@shown} order={plan.order} today={session.today}/>
-      <p class="afterward alert" class.warning={plan.stop != :soil_full}>
-        {verdict.afterward(job, plan, session.today)}
-      </p>
-    </div>
-  </div>
+  <Spread slip={@written}>
+    view button() {
+      <button class="primary screen-only" on.click={place(@proposed)}>
+        "I've placed this order"
+      </button>
+    }
+    <Chart shown={@shown} order={plan.order} today={session.today}/>
+    <p class="afterward alert" class.warning={plan.stop != :soil_full}>
+      {verdict.afterward(job, plan, session.today)}
+    </p>
+  </Spread>
   <Adjustments job={job} plans={draft.plans} chosen={plan.order}/>
   <Ledger shown={@shown} today={session.today}/>
 }
 
-view Headline(said: Verdict) {
+// The slip and its buttons, with the children beside them.
+pub view Spread(slip: Slip, button: view(), children: view()) {
+  <div class="spread">
+    <div class="column"><SlipPaper slip={slip}/><Sharing slip={slip}/>button()</div>
+    <div class="column">children()</div>
+  </div>
+}
+
+pub view Headline(said: Verdict) {
   <hgroup class="verdict" class.bad={said.is_bad}>
     <h2 tabindex="-1" autofocus>{said.headline}</h2>
     <p>{said.detail}</p>

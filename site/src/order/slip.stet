@@ -1,5 +1,6 @@
 // The order slip.
 import time { Date }
+import ../rules/answers { Answers, Placed }
 import ../rules/canal { Order }
 import ../wall_clock
 import ../words
@@ -8,6 +9,12 @@ import ../words
 pub data Slip { field: Text, day: Date, order: Order, dry_days: Int }
 
 data Line { key label: Text, value: Text }
+
+pub fn Slip.new(given: Answers, placed: Placed) -> Slip {
+  size = given.acres.map(acres => "{words.trimmed(acres)}-acre field") else ""
+  field = if given.name.is_blank() { size } else { "{given.name.trim()} · {size}" }
+  Slip { field, day: placed.day, order: placed.order, dry_days: placed.dry_days }
+}
 
 pub fn Slip.start(self) -> Moment { wall_clock.moment(@day, @order.start) }
 pub fn Slip.deadline(self) -> Moment { @start() - 1h * @order.district.notice }

@@ -3,7 +3,7 @@
 import json { Json }
 import time { Date, days_between }
 import ./agronomy { Crop, Method, Soil, Stage, Weather, daily_demand, root_zone }
-import ./canal { AcreFeet, ClockHour, District, Flow, Hour, RunHours, WaitHours }
+import ./canal { AcreFeet, ClockHour, District, Flow, Hour, Order, RunHours, WaitHours }
 import ./estimate { Band, DaysAgo, Estimate, Rainfall }
 import ./plan { Acres, Job }
 
@@ -24,6 +24,9 @@ pub data Start { date: Date, hour: ClockHour }
 
 // Where the grower wants something other than what's suggested.
 pub data Wishes { flow: Flow? = none, start: Start? = none }
+
+// An order as it's given to the district. Its hours count from the start of `day`.
+pub data Placed { day: Date, order: Order, dry_days: Int }
 
 pub data Answers {
   soil: Soil? = none,
@@ -49,6 +52,7 @@ pub data Answers {
   first_start: ClockHour = 6,
   last_start: ClockHour = 18,
   wishes: Wishes = Wishes {},
+  placed: Placed? = none,
 }
 
 pub Soak is Json
@@ -57,6 +61,7 @@ pub Rain is Json
 pub Squeeze is Json
 pub Start is Json
 pub Wishes is Json
+pub Placed is Json
 pub Answers is Json
 
 table soak_band(soak: Soak) -> Band? {
@@ -116,6 +121,17 @@ pub fn Answers.add_rain(edit self, date: Date?) {
 
 pub fn Answers.replace_rain(edit self, changed: Rain) {
   if @rain.find_where(rain => rain.id == changed.id) is some(index) { @rain[index] = changed }
+}
+
+// The placed order has run, so it becomes the last watering, and the grower is asked how it went.
+pub fn Answers.record_delivery(edit self, ended_on: Date) {
+  placed = @placed.take() else return
+  @allotment = placed.order.allotment_left()
+  @watered_on = ended_on
+  @soak = none
+  @squeeze = none
+  @rain = []
+  @rain_checked_on = none
 }
 
 // It's none while an answer is missing, or if nothing recent is known about the soil.

@@ -1,0 +1,72 @@
+// The screen for an order that's been placed. It stays as it was until the water has run.
+import widgets/dialog
+import ../rules/answers { Placed }
+import ../rules/timeline { Timeline }
+import ../session
+import ../wall_clock
+import ../words
+import ./chart { Chart }
+import ./outcome { Headline, Spread }
+import ./slip { Slip }
+import ./verdict { Verdict }
+
+fn status(slip: Slip, now: Moment) -> Verdict {
+  (arrival, finish) = (words.day_and_time(slip.arrival()), words.day_and_time(slip.finish()))
+  afterward = "Come back once it has run, to record it and plan the next order."
+  if now < slip.arrival() {
+    return Verdict { headline: "Water is due {arrival}", detail: afterward }
+  }
+
+  if now < slip.finish() {
+    return Verdict { headline: "Water runs until {finish}", detail: afterward }
+  }
+
+  Verdict {
+    headline: "Did the water run?",
+    detail: "It was due to end on {finish}. If it did, {slip.order.volume()} acre-feet come off your allotment.",
+  }
+}
+
+// The answers can't change while an order is placed, so they still give the same forecast.
+fn forecast(placed: Placed) -> Timeline? {
+  job = try session.given.job(placed.day, placed.order.start)
+  plans = job.plans(placed.order.start)
+  Timeline(job, try plans.first_where(plan => plan.order == placed.order))
+}
+
+action cancel() {
+  skip if running
+
+  detail = "This page can't reach your district, so tell them yourself."
+  if await dialog.confirm(
+    "Drop this order?",
+    detail: detail,
+    accept: "Drop it",
+    decline: "Keep it",
+    is_destructive: true,
+  ) {
+    session.answer(it => it.placed = none)
+  }
+}
+
+fn record_delivery(slip: Slip) {
+  ended_on = wall_clock.date_of(slip.finish())
+  session.answer(it => it.record_delivery(ended_on))
+}
+
+pub view Waiting(placed: Placed) {
+  live written = Slip(session.given, placed)
+
+  <Headline said={status(@written, session.now)}/>
+  <div class="row screen-only">
+    if session.now >= @written.finish() {
+      <button class="primary" on.click={record_delivery(@written)}>"Yes, the water ran"</button>
+    }
+    <button on.click={cancel()}>"Drop this order"</button>
+  </div>
+  <Spread slip={@written}>
+    if forecast(placed) is some(shown) {
+      <Chart shown={shown} order={placed.order} today={placed.day} today_label="Ordered"/>
+    }
+  </Spread>
+}
