@@ -28,7 +28,7 @@ pub view WateringQuestion() {
           type="date"
           max="{session.today}"
           value={session.given.watered_on}
-          on.change={session.answer(it => it.watered_on = value)}
+          on.change={session.answer(it => it.set_watered_on(value))}
         />
       </label>
     }

@@ -1,5 +1,6 @@
 import test_tabs { css, role }
-import ../helpers { february, open_with, usual }
+import ../helpers { february, open_with, parched, today, usual }
+import ../rules/answers { Rain }
 
 with test_tabs
 
@@ -35,4 +36,26 @@ test "a forgotten watering can't go on without one" {
   expect not tab.is_visible("Go on without a squeeze")
   tab.click("Next")
   expect tab.texts(role(:alert)) == ["Choose the handful that's most like yours."]
+}
+
+test "a squeeze can follow a watering on the same day" {
+  guess = Rain { id: 1, date: today, inches: 1 }
+  tab = open_with(Answers {
+    ..usual,
+    soak: :light,
+    watered_on: today,
+    rain: [guess],
+    is_rain_gauged: false,
+  })
+
+  expect tab.is_disabled("Order")
+  tab.click("75–100% full")
+  expect tab.is_enabled("Order") and tab.is_visible("About 87% full today")
+}
+
+test "a watering can follow a squeeze on the same day" {
+  tab = open_with(parched, step: "watering")
+  tab.type("The watering ended on", "2027-03-01")
+  tab.click("Next")
+  expect tab.is_visible("About 100% full today")
 }

@@ -86,8 +86,14 @@ pub fn Answers.last_watered(self) -> Date? {
 // against another soil's doesn't count either.
 pub fn Answers.standing_squeeze(self) -> Squeeze? {
   squeeze = try @squeeze
-  if @last_watered() is some(date) and date >= squeeze.date { return none }
+  if @last_watered() is some(date) and date > squeeze.date { return none }
   if @soil == squeeze.soil { squeeze } else { none }
+}
+
+// Of a watering and a squeeze on the same day, the one that's entered last is taken as the later.
+pub fn Answers.set_watered_on(edit self, date: Date?) {
+  if @squeeze?.date == date { @squeeze = none }
+  @watered_on = date
 }
 
 // Going without a squeeze also takes back one that was given today.

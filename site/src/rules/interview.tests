@@ -44,7 +44,7 @@ test "a squeeze replaces the books, and the rain that it felt isn't added again"
 }
 
 test "a squeeze lapses at the next watering, or with another soil" {
-  expect percent(squeezed_on(july(8))) == 79
+  expect percent(squeezed_on(july(7))) == 79
   expect Answers { ..squeezed_on(today), soil: :clay }.standing_squeeze() is none
 }
 
