@@ -19,6 +19,7 @@
 .gates button[aria-current]::before { border-color: var(--foreground); background: var(--foreground) }
 
 .interview { display: grid; grid-template-columns: minmax(0, 3fr) minmax(0, 2fr); gap: 2.5rem; align-items: start; padding: 0 }
+footer { font-size: .8rem }
 
 @media (max-width: 58rem) {
   .interview { grid-template-columns: minmax(0, 1fr) }

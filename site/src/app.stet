@@ -1,4 +1,5 @@
 import icons { Icon }
+import site
 import widgets/dialog
 import widgets/toasts
 import ./field_card { FieldCard }
@@ -8,6 +9,8 @@ import ./questions/history { RainQuestion, WateringQuestion, WeatherQuestion }
 import ./questions/squeeze { SqueezeQuestion }
 import ./questions/supply { CanalQuestion, FieldQuestion }
 import ./session
+
+const config = site.Config { base: "./" }
 
 view Page() {
   <div class="page">
@@ -21,9 +24,21 @@ view Page() {
         <FieldCard given={session.given} estimated={session.estimated}/>
       </main>
     }
+    <footer class="muted">
+      "These are estimates from textbook figures, so trust your shovel over them. Your answers stay in this browser, and nothing is sent to your district."
+    </footer>
     <dialog.ConfirmDialog/>
     <toasts.ToastList/>
   </div>
+}
+
+action start_over() {
+  skip if running
+
+  detail = "This erases your answers, your district's terms and any order that's kept here."
+  if await dialog.confirm("Start over?", detail: detail, accept: "Erase", is_destructive: true) {
+    session.start_over()
+  }
 }
 
 view Masthead() {
@@ -33,6 +48,11 @@ view Masthead() {
       <h1>"When to Order Water"</h1>
       <p>"A few questions about your field, and you have an order for the canal."</p>
     </hgroup>
+    if session.is_blank {
+      <button class="small" on.click={session.show_example()}>"See an example"</button>
+    } else {
+      <button class="small ghost screen-only" on.click={start_over()}>"Start over"</button>
+    }
   </header>
 }
 

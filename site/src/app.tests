@@ -1,4 +1,6 @@
 import test_tabs { css, open_tab, role }
+import ./helpers { on_slip, open_with, parched }
+import ./rules/interview { Step }
 
 with test_tabs
 
@@ -24,4 +26,29 @@ test "answers survive a reload and the browser's Back" {
   expect tab.is_checked("Cotton") and tab.is_checked("Squaring")
   tab.back()
   expect tab.is_checked("Clay")
+}
+
+test "the example is offered only while there are no answers to lose" {
+  tab = open_tab("/")
+  tab.click("See an example")
+  expect on_slip(tab, "Flow") == "10 cfs" and not tab.is_visible("See an example")
+  for target in ["Start over", "Cancel"] { tab.click(target) }
+  expect on_slip(tab, "Flow") == "10 cfs"
+  for target in ["Start over", "Erase"] { tab.click(target) }
+  expect tab.is_visible("See an example") and not tab.is_checked("Loam")
+}
+
+test "every step fits a phone" {
+  tab = open_with(parched)
+  tab.resize(360, 740)
+  for step in Step.all {
+    tab.click(role(:button, step.label))
+    expect not tab.overflows_horizontally(css("html"))
+  }
+}
+
+test "clicking and typing at random breaks nothing" {
+  set_time_limit(120s)
+  tab = open_with(parched, step: each("order", "rain", "canal"))
+  expect tab.run_random_steps(80) succeeds
 }

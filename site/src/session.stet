@@ -2,11 +2,13 @@
 import router
 import storage
 import ./rules/answers { Answers, Wishes }
+import ./rules/example { example }
 import ./rules/interview { Step }
 import ./wall_clock
 
 live saved = storage.slot("answers", Answers {})
 pub live given = @saved.value
+pub live is_blank = @given == Answers {}
 
 pub var now = Clock.now()
 pub live today = wall_clock.date_of(@now)
@@ -50,6 +52,16 @@ pub fn answer(change: pure fn(edit Answers)) {
     // A start or a flow that was chosen for the old answers may be a bad one for the new.
     if it != before { it.wishes = Wishes {} }
   })
+}
+
+pub fn show_example() {
+  @saved.set(example(@today))
+  go_to(:order)
+}
+
+pub fn start_over() {
+  @saved.set(Answers {})
+  go_to(:soil)
 }
 
 pub fn wish(wishes: Wishes) { @saved.change(it => it.wishes = wishes) }

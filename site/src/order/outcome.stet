@@ -33,6 +33,7 @@ view NoOrder(job: Job) {
   <Headline said={verdict.without_order(job, session.today)}/>
   <Doubts job={job}/>
   <Chart shown={@shown} order={none} today={session.today}/>
+  <Confidence job={job}/>
   <Ledger shown={@shown} today={session.today}/>
 }
 
@@ -55,6 +56,7 @@ view Proposal(job: Job, plan: Plan, short_day: Size) {
     <p class="afterward alert" class.warning={plan.stop != :soil_full}>
       {verdict.afterward(job, plan, session.today)}
     </p>
+    <Confidence job={job}/>
   </Spread>
   <Adjustments job={job} plans={draft.plans} chosen={plan.order}/>
   <Ledger shown={@shown} today={session.today}/>
@@ -73,6 +75,14 @@ pub view Headline(said: Verdict) {
     <h2 tabindex="-1" autofocus>{said.headline}</h2>
     <p>{said.detail}</p>
   </hgroup>
+}
+
+view Confidence(job: Job) {
+  <p class="confidence muted">
+    <span>{verdict.confidence(job, session.today)}</span>
+    " "
+    <button class="link screen-only" on.click={session.go_to(:squeeze)}>"Check it by hand"</button>
+  </p>
 }
 
 // What the grower could do to make the estimate better.

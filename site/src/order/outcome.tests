@@ -96,3 +96,12 @@ test "notice is its full length when the clocks go forward" {
   expect on_slip(tab, "Start") == "Sun, Mar 14 at 6:00 AM"
   expect on_slip(tab, "Order by") == "Fri, Mar 12 at 5:00 AM"
 }
+
+test "the order says how sure it is, and a squeeze that wasn't asked for still corrects it" {
+  tab = open_with(usual)
+  expect tab.texts(css(".confidence span")) == [
+    "The root zone is about 79% full today, and could be 63–86%. At the dry end, the crop would run short on Wed, Mar 3.",
+  ]
+  for target in ["Check it by hand", "25–50% full", "Order"] { tab.click(target) }
+  expect on_slip(tab, "Dry days") == "2"
+}

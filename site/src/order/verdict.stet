@@ -64,6 +64,15 @@ fn dry_spell(plan: Plan) -> Text {
   }
 }
 
+// How sure today's estimate is, and how much sooner trouble could come.
+pub fn confidence(job: Job, today: Date) -> Text {
+  known = job.estimate
+  range = "The root zone is about {known.percent(:likely)}% full today, and could be {known.percent(:driest)}–{known.percent(:wettest)}%."
+  worst = job.worst_short_day() else return range
+  if worst == job.short_day() { return range }
+  "{range} At the dry end, the crop would run short on {words.day(date_after(today, worst))}."
+}
+
 // How full the run leaves the soil, and how long that lasts.
 pub fn afterward(job: Job, plan: Plan, today: Date) -> Text {
   percent = job.estimate.zone.percent(plan.filled_to())

@@ -42,6 +42,12 @@ pub fn Job.count_dry(self, days: [Day]) -> Int {
 // The first day that would be dry with no order.
 pub fn Job.short_day(self) -> Size? { @unwatered().find_where(day => @estimate.zone.is_dry(day)) }
 
+// The same, with every doubt on the dry side.
+pub fn Job.worst_short_day(self) -> Size? {
+  days = @estimate.ahead(:driest, List.filled(horizon_days, 0))
+  days.find_where(day => @estimate.zone.is_dry(day))
+}
+
 // The depth that reaches the roots in so many hours. An inch on an acre is 3,630 cubic feet.
 fn Job.depth_after(self, flow: Flow, hours: Int) -> Int {
   flow.units * 3600 * hours * @efficiency * 1000 / (@acres.units * 3630 * 100)
