@@ -1,4 +1,4 @@
-import test_tabs { css, open_tab, role }
+import test_tabs { css, open_tab, role, wait }
 import ./helpers { on_slip, open_with, parched }
 import ./rules/interview { Step }
 
@@ -51,4 +51,12 @@ test "clicking and typing at random breaks nothing" {
   set_time_limit(120s)
   tab = open_with(parched, step: each("order", "rain", "canal"))
   expect tab.run_random_steps(80) succeeds
+}
+
+test "on a phone, the next question starts at its top" {
+  tab = open_with(parched, step: "crop")
+  tab.resize(360, 600)
+  tab.click("Next")
+  wait(1s)
+  expect 0.0 <= tab.bounding_box(css("h2")).y <= 300.0
 }

@@ -1,6 +1,6 @@
 import test_tabs { css, wait }
 import ../helpers { february, on_slip, open_with, parched, usual }
-import ../rules/answers { Answers }
+import ../rules/answers { Answers, Rain }
 
 with test_tabs
 
@@ -104,4 +104,21 @@ test "the order says how sure it is, and a squeeze that wasn't asked for still c
   ]
   for target in ["Check it by hand", "25–50% full", "Order"] { tab.click(target) }
   expect on_slip(tab, "Dry days") == "2"
+}
+
+test "the largest and smallest answers still make a slip" {
+  tab = open_with(Answers {
+    ..usual,
+    watered_on: helpers.today.plus_days(-60),
+    squeeze_skipped_on: helpers.today,
+    rain: List.filled_by(20, id => Rain { id, date: february(id + 1), inches: 50 }),
+    acres: each(0.1, 10_000),
+    flows: [0.01, 1, 2, 3, 4, 5, 6, 8, 10, 12, 15, 500],
+    allotment: 100_000,
+    travel: 240,
+    notice: 240,
+    longest_run: 240,
+  })
+
+  expect on_slip(tab, "Reaches the field") == "Sun, Mar 21 at 9:00 AM"
 }

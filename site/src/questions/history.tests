@@ -36,3 +36,12 @@ test "rain from before the watering is marked as not counted" {
   tab.press("tab")
   expect tab.has_text(css(".rain small"), "This isn't added")
 }
+
+test "a date can be corrected a key at a time" {
+  tab = open_with(usual, step: "watering")
+  tab.focus("The watering ended on")
+  for key in ["0", "2", "0", "9", "tab"] { tab.press(key) }
+  tab.click("Next")
+  tab.click("Watering")
+  expect tab.value("The watering ended on") == "2027-02-09"
+}

@@ -37,3 +37,10 @@ test "a number is kept when its step is left without pressing Next" {
   tab.click("Canal")
   expect tab.value("Allotment left") == "12.50"
 }
+
+test "a mistyped allotment doesn't fall back to the old one and write an order" {
+  tab = open_with(usual, step: "canal")
+  tab.type("Allotment left", "1o")
+  tab.click("Write my order")
+  expect tab.address() == "/?step=canal"
+}
