@@ -50,6 +50,7 @@ test "a run that the allotment cuts short says so, and that the drought goes on"
   tab = open_with(Answers { ..parched, allotment: 1, flows: [5] })
   expect on_slip(tab, "Duration") == "2 hours"
     and on_slip(tab, "Allotment after") == "0.17 acre-feet"
+  expect tab.texts(css(".verdict h2")) == ["At least 3 dry days. Order by Mon, Mar 1 at 9:00 AM"]
   expect tab.has_text(css(".verdict"), "2 dry days before it comes, and 1 more while it runs.")
   expect on_slip(tab, "Dry days") == "3"
   expect tab.texts(css(".afterward")) == [

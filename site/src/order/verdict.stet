@@ -31,8 +31,9 @@ pub fn with_order(job: Job, short_day: Size, plan: Plan, slip: Slip) -> Verdict 
     }
   }
 
+  caveat = if job.stays_short(plan) { "At least " } else { "" }
   Verdict {
-    headline: "{words.dry_days(plan.dry_days())}. Order by {deadline}",
+    headline: "{caveat}{words.dry_days(plan.dry_days())}. Order by {deadline}",
     detail: "{opening} {lateness(job, short_day, plan.order, arrival)} {dry_spell(plan)}",
     is_bad: true,
   }
@@ -82,10 +83,10 @@ pub fn afterward(job: Job, plan: Plan, today: Date) -> Text {
     :longest_run => "The district's longest run only gets the root zone {percent}% full."
   }
 
-  next = job.next_short_day(plan) else return "{filling} That lasts at least {horizon_days} days."
-  if next == plan.days.size and job.count_dry(plan.days[next - 1..]) > 0 {
+  if job.stays_short(plan) {
     return "{filling} The crop is still short when it ends, so more dry days follow."
   }
 
+  next = job.next_short_day(plan) else return "{filling} That lasts at least {horizon_days} days."
   "{filling} The crop next runs short on {words.day(date_after(today, next))}."
 }

@@ -125,6 +125,11 @@ fn why_it_stops(order: Order, needed: RunHours?) -> Stop {
 // The reserve when the run ends.
 pub fn Plan.filled_to(self) -> Depth { @days[@days.size - 1].peak() }
 
+// Whether the run ends with the crop still short, so that more dry days follow those it counts.
+pub fn Job.stays_short(self, plan: Plan) -> Bool {
+  @estimate.zone.is_dry(plan.days[plan.days.size - 1])
+}
+
 // A plan for each flow that can be had. The best is first: it has the fewest dry days, then leaves
 // the soil fullest, then takes the least water, and then the least time.
 pub fn Job.plans(self, start: Hour) -> List<Plan> {
