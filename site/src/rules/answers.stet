@@ -131,6 +131,9 @@ pub fn Answers.replace_rain(edit self, changed: Rain) {
 
 // The placed order has run, so it becomes the last watering, and the grower is asked how it went.
 pub fn Answers.record_delivery(edit self, ended_on: Date) {
+  // An order comes off the allotment just once.
+  claim @placed is none and (old @placed is not none or identical(self, old self))
+
   placed = @placed.take() else return
   @allotment = placed.order.allotment_left()
   @watered_on = ended_on

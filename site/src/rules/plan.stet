@@ -40,7 +40,17 @@ pub fn Job.count_dry(self, days: [Day]) -> Int {
 }
 
 // The first day that would be dry with no order.
-pub fn Job.short_day(self) -> Size? { @unwatered().find_where(day => @estimate.zone.is_dry(day)) }
+pub fn Job.short_day(self) -> Size? {
+  claim if @unwatered() returns days {
+    every day in 0..(result else days.size) { days[day].evening >= @estimate.zone.stress_line }
+  }
+
+  claim if @unwatered() returns days {
+    if result is some(day) { days[day].evening < @estimate.zone.stress_line }
+  }
+
+  @unwatered().find_where(day => @estimate.zone.is_dry(day))
+}
 
 // The same, with every doubt on the dry side.
 pub fn Job.worst_short_day(self) -> Size? {
@@ -81,6 +91,9 @@ fn Job.hours_to_fill(self, arrival: Hour, flow: Flow) -> RunHours? {
 // A grower may choose the hour. Otherwise the water is timed to arrive before the first dry day.
 pub fn Job.start(self, short_day: Size, chosen: Int?) -> Hour {
   claim result >= @soonest and @district.first_start <= result % 24 <= @district.last_start
+  claim if chosen is none and result + @district.travel > short_day * 24 {
+    result == @district.next_start(@soonest)
+  }
 
   hour = chosen else return @district.start_for(short_day * 24, @soonest)
   @district.next_start(max(hour, @soonest))
@@ -88,6 +101,7 @@ pub fn Job.start(self, short_day: Size, chosen: Int?) -> Hour {
 
 // It's none if the allotment doesn't cover an hour of this flow.
 fn Job.plan(self, start: Hour, flow: Flow) -> Plan? {
+  claim (result is none) == (flow.units * 3600 > @district.allotment.units * 43_560)
   claim if result is some(plan) {
     plan.order.district == @district and plan.order.start == start
   }
@@ -136,6 +150,8 @@ pub fn Job.plans(self, start: Hour) -> List<Plan> {
   claim every plan in result {
     plan.order.district == @district and plan.order.start == start
   }
+
+  claim every plan in result { plan.dry_days() == @count_dry(plan.days) }
 
   plans = @district.flows.filter_map(flow => @plan(start, flow))
   plans.sorted_by(it => (it.dry_days(), -it.filled_to(), it.order.volume(), it.order.hours))
