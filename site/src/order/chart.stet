@@ -47,6 +47,7 @@ pub view Chart(shown: Timeline, order: Order?, today: Date, today_label: Str = "
     </figcaption>
     <div
       class="plot"
+      role="presentation"
       on.pointermove={point_at(event.x / event.width)}
       on.click={point_at(event.x / event.width)}
       on.mouseleave={@pointed = none}

@@ -52,7 +52,7 @@ view Proposal(job: Job, plan: Plan, short_day: Size) {
         "I've placed this order"
       </button>
     }
-    <Chart shown={@shown} order={plan.order} today={session.today}/>
+    <Chart shown={@shown} order={copy plan.order} today={session.today}/>
     <p class="afterward alert" class.warning={plan.stop != :soil_full}>
       {verdict.afterward(job, plan, session.today)}
     </p>

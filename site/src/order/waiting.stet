@@ -31,7 +31,8 @@ fn status(slip: Slip, now: Moment) -> Verdict {
 fn forecast(placed: Placed) -> Timeline? {
   job = try session.given.job(placed.day, placed.order.start)
   plans = job.plans(placed.order.start)
-  Timeline(job, try plans.first_where(plan => plan.order == placed.order))
+  plan = try plans.first_where(it => it.order == placed.order)
+  Timeline(job, copy plan)
 }
 
 action cancel() {
@@ -66,7 +67,7 @@ pub view Waiting(placed: Placed) {
   </div>
   <Spread slip={@written}>
     if forecast(placed) is some(shown) {
-      <Chart shown={shown} order={placed.order} today={placed.day} today_label="Ordered"/>
+      <Chart shown={shown} order={copy placed.order} today={placed.day} today_label="Ordered"/>
     }
   </Spread>
 }

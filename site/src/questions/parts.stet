@@ -62,11 +62,11 @@ pub view Choice(
   </label>
 }
 
-// A labeled field with its unit. Its children are the input, which has to have this `id`.
-pub view Measure(id: Literal, label: Str, unit: Str = "", hint: Str = "", children: view()) {
-  <div class="measure">
-    <label for={id}>{label}</label>
+// A labeled field with its unit. Its children are the input.
+pub view Measure(label: Str, unit: Str = "", hint: Str = "", children: view()) {
+  <label class="measure">
+    {label}
     <span class="input">children()<span class="muted">{unit}</span></span>
     if not hint.is_empty() { <small class="muted">{hint}</small> }
-  </div>
+  </label>
 }

@@ -14,17 +14,17 @@ pub view FieldQuestion() {
     lead="Not all of the water reaches the roots, so the order allows for what's lost."
   >
     <div class="fields">
-      <Measure id="acres" label="Size" unit="acres">
+      <Measure label="Size" unit="acres">
         <input
-          id="acres"
+          aria-label="Size"
           inputmode="decimal"
           value={session.given.acres}
           on.change={session.answer(it => it.acres = value)}
         />
       </Measure>
-      <Measure id="field-name" label="Name or gate number" hint="Optional. It goes on the slip.">
+      <Measure label="Name or gate number" hint="Optional. It goes on the slip.">
         <input
-          id="field-name"
+          aria-label="Name or gate number"
           maxlength="60"
           value={session.given.name}
           on.input={session.answer(it => it.name = copy value)}
@@ -53,43 +53,37 @@ pub view CanalQuestion() {
   >
     <Flows/>
     <div class="fields">
-      <Measure
-        id="allotment"
-        label="Allotment left"
-        unit="acre-feet"
-        hint="The total, and not per acre."
-      >
+      <Measure label="Allotment left" unit="acre-feet" hint="The total, and not per acre.">
         <input
-          id="allotment"
+          aria-label="Allotment left"
           inputmode="decimal"
           value={session.given.allotment}
           on.change={session.answer(it => it.allotment = value)}
         />
       </Measure>
       <Measure
-        id="travel"
         label="Canal travel time"
         unit="hours"
         hint="From the district's gate to your field."
       >
         <input
-          id="travel"
+          aria-label="Canal travel time"
           inputmode="numeric"
           value={session.given.travel}
           on.change={session.answer(it => it.travel = value)}
         />
       </Measure>
-      <Measure id="notice" label="Notice required" unit="hours">
+      <Measure label="Notice required" unit="hours">
         <input
-          id="notice"
+          aria-label="Notice required"
           inputmode="numeric"
           value={session.given.notice}
           on.change={session.answer(it => it.notice = value)}
         />
       </Measure>
-      <Measure id="longest" label="Longest run" unit="hours">
+      <Measure label="Longest run" unit="hours">
         <input
-          id="longest"
+          aria-label="Longest run"
           inputmode="numeric"
           value={session.given.longest_run}
           on.change={session.answer(it => it.longest_run = value)}
