@@ -1,5 +1,5 @@
-// Textbook figures for soils, crops and weather. The crops' are rounded from FAO paper 56, and the
-// soils are the four groups in the NRCS guide to judging moisture by feel.
+// Typical figures for soils, crops and weather. The crops follow the method of FAO paper 56, and
+// the soils are the four groups in the NRCS guide to judging moisture by feel.
 import json { Json }
 import ./balance { Depth, RootZone }
 
