@@ -114,6 +114,9 @@ fn Job.plan(self, start: Hour, flow: Flow) -> Plan? {
   }
 
   claim if result is some(plan) { plan.dry_days() == @count_dry(plan.days) }
+  claim if result is some(plan) {
+    plan.days.size == (plan.order.arrival() + plan.order.hours + 23) / 24
+  }
 
   arrival = start + @district.travel
   needed = @hours_to_fill(arrival, flow)
