@@ -20,7 +20,8 @@ view Page() {
       <Outcome/>
     } else {
       <main class="interview">
-        <CurrentQuestion/>
+        // Its fields hold what was typed in them, so they start over when that's out of date.
+        <CurrentQuestion key={session.outside_changes}/>
         <FieldCard given={session.given} estimated={session.estimated}/>
       </main>
     }

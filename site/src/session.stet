@@ -6,7 +6,10 @@ import ./rules/example { example }
 import ./rules/interview { Step }
 import ./wall_clock
 
-live saved = storage.slot("answers", Answers {})
+// How often another tab has changed the answers.
+pub var outside_changes = 0
+
+live saved = storage.slot("answers", Answers {}, on.outside_change: @outside_changes += 1)
 pub live given = @saved.value
 pub live is_blank = @given == Answers {}
 

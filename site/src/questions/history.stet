@@ -1,5 +1,6 @@
 // The questions about what has gone into the soil, and what has come out.
 import icons { Icon }
+import time { Date }
 import ../rules/agronomy { Weather }
 import ../rules/answers { Rain, Soak }
 import ../session
@@ -20,6 +21,10 @@ table weather_hint(weather: Weather) -> Str {
 }
 
 pub view WateringQuestion() {
+  var watered_on = session.given.watered_on
+
+  fn save(date: Date?) { session.answer(it => it.set_watered_on(date)) }
+
   <Question title="When did you last water?" lead="The moisture balance starts from that day.">
     if session.given.soak != :forgotten {
       <label class="date">
@@ -27,8 +32,8 @@ pub view WateringQuestion() {
         <input
           type="date"
           max="{session.today}"
-          value={session.given.watered_on}
-          on.change={session.answer(it => it.set_watered_on(value))}
+          value={edit @watered_on}
+          on.input={save(@watered_on)}
         />
       </label>
     }
@@ -82,6 +87,8 @@ pub view RainQuestion() {
 }
 
 view RainRow(rain: Rain, number: Int) {
+  var typed = rain
+
   fn save(changed: Rain) { session.answer(it => it.replace_rain(changed)) }
 
   fn remove(id: Int) {
@@ -93,16 +100,16 @@ view RainRow(rain: Rain, number: Int) {
       type="date"
       aria-label="Day of rain {number}"
       max="{session.today}"
-      value={rain.date}
-      on.change={save(Rain { ..rain, date: value })}
+      value={edit @typed.date}
+      on.input={save(@typed)}
     />
     <span class="input">
       <input
         inputmode="decimal"
         aria-label="Inches of rain {number}"
         autofocus={rain.inches is none}
-        value={rain.inches}
-        on.change={save(Rain { ..rain, inches: value })}
+        value={edit @typed.inches}
+        on.input={save(@typed)}
       />
       <span class="muted">"in"</span>
     </span>

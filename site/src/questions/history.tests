@@ -45,3 +45,12 @@ test "a date can be corrected a key at a time" {
   tab.click("Watering")
   expect tab.value("The watering ended on") == "2027-02-09"
 }
+
+test "a date that's left half erased doesn't fall back to the old one" {
+  (step, field) = each(("watering", "The watering ended on"), ("rain", "Day of rain 1"))
+  tab = open_with(usual, step: step)
+  tab.focus(field)
+  tab.press("backspace")
+  tab.click("Soil")
+  expect tab.is_disabled("Order")
+}

@@ -1,4 +1,7 @@
 // The pieces that every question is made of.
+//
+// A field for a number or a date is tied to an optional var, which is saved at each key. Text that
+// can't be read is then saved as no answer, so however the step is left, the old one isn't used.
 import icons { Icon }
 import ../rules/interview
 import ../session

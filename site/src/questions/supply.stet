@@ -1,7 +1,9 @@
 // The questions about how water gets to the field.
 import widgets/combobox { MultiSelect, Option }
 import ../rules/agronomy { Method }
+import ../rules/answers { Answers }
 import ../rules/canal { ClockHour, Flow, Hundredths }
+import ../rules/plan { Acres }
 import ../session
 import ../words
 import ./parts { Choice, Choices, Measure, Question }
@@ -9,18 +11,17 @@ import ./parts { Choice, Choices, Measure, Question }
 const common_flows: List<Flow> = [1, 2, 3, 4, 5, 6, 8, 10, 12, 15, 20, 25, 30]
 
 pub view FieldQuestion() {
+  var acres = session.given.acres
+
+  fn save(size: Acres?) { session.answer(it => it.acres = size) }
+
   <Question
     title="How big is the field?"
     lead="Not all of the water reaches the roots, so the order allows for what's lost."
   >
     <div class="fields">
       <Measure label="Size" unit="acres">
-        <input
-          aria-label="Size"
-          inputmode="decimal"
-          value={session.given.acres}
-          on.change={session.answer(it => it.acres = value)}
-        />
+        <input aria-label="Size" inputmode="decimal" value={edit @acres} on.input={save(@acres)}/>
       </Measure>
       <Measure label="Name or gate number" hint="Optional. It goes on the slip.">
         <input
@@ -46,6 +47,17 @@ pub view FieldQuestion() {
 }
 
 pub view CanalQuestion() {
+  var typed = session.given
+
+  fn save(terms: Answers) {
+    session.answer(it => {
+      it.allotment = terms.allotment
+      it.travel = terms.travel
+      it.notice = terms.notice
+      it.longest_run = terms.longest_run
+    })
+  }
+
   <Question
     title="What does your district offer?"
     lead="These are kept for next time."
@@ -57,8 +69,8 @@ pub view CanalQuestion() {
         <input
           aria-label="Allotment left"
           inputmode="decimal"
-          value={session.given.allotment}
-          on.change={session.answer(it => it.allotment = value)}
+          value={edit @typed.allotment}
+          on.input={save(@typed)}
         />
       </Measure>
       <Measure
@@ -69,24 +81,24 @@ pub view CanalQuestion() {
         <input
           aria-label="Canal travel time"
           inputmode="numeric"
-          value={session.given.travel}
-          on.change={session.answer(it => it.travel = value)}
+          value={edit @typed.travel}
+          on.input={save(@typed)}
         />
       </Measure>
       <Measure label="Notice required" unit="hours">
         <input
           aria-label="Notice required"
           inputmode="numeric"
-          value={session.given.notice}
-          on.change={session.answer(it => it.notice = value)}
+          value={edit @typed.notice}
+          on.input={save(@typed)}
         />
       </Measure>
       <Measure label="Longest run" unit="hours">
         <input
           aria-label="Longest run"
           inputmode="numeric"
-          value={session.given.longest_run}
-          on.change={session.answer(it => it.longest_run = value)}
+          value={edit @typed.longest_run}
+          on.input={save(@typed)}
         />
       </Measure>
       <HourSelect

@@ -1,8 +1,19 @@
-import test_tabs { css, role }
-import ../helpers { open_with, usual }
+import test_tabs { BrowserTab, css, open_tab, role, wait }
+import ../helpers { on_slip, open_with, usual }
 import ../rules/answers { Answers }
 
 with test_tabs
+
+type Exit = row_of_steps | browser_back | address
+
+// Tries to get back to the order, from the step that was opened from it.
+fn head_for_order(tab: BrowserTab, exit: Exit) {
+  match exit {
+    :row_of_steps => if tab.is_enabled("Order") { tab.click("Order") }
+    :browser_back => tab.back()
+    :address => tab.visit("/?step=order")
+  }
+}
 
 test "flows are sorted, kept once each, and refused if they aren't flows" {
   tab = open_with(Answers { ..usual, flows: [] })
@@ -43,4 +54,56 @@ test "a mistyped allotment doesn't fall back to the old one and write an order" 
   tab.type("Allotment left", "1o")
   tab.click("Write my order")
   expect tab.address() == "/?step=canal"
+}
+
+test "no way out of its step gets an order past a mistyped allotment" {
+  tab = open_with(usual)
+  tab.click("Canal")
+  tab.type("Allotment left", each("5.555", "5 af"))
+  head_for_order(tab, each(Exit.all))
+  expect tab.count(css(".slip")) == 0 and tab.is_visible("Allotment left")
+}
+
+test "no other mistyped number falls back to the old one either" {
+  (step, field, text) = each(
+    ("canal", "Canal travel time", "36.5"),
+    ("canal", "Notice required", "3 days"),
+    ("canal", "Longest run", "0"),
+    ("field", "Size", "4o"),
+    ("rain", "Inches of rain 1", "0.125"),
+  )
+
+  tab = open_with(usual, step: step)
+  tab.type(field, text)
+  tab.click("Soil")
+  expect tab.is_disabled("Order")
+}
+
+test "an order is held to the allotment that was just typed, however its step is left" {
+  tab = open_with(usual)
+  tab.click("Canal")
+  tab.type("Allotment left", "5")
+  head_for_order(tab, each(Exit.all))
+  expect on_slip(tab, "Water used") == "4.96 acre-feet"
+}
+
+test "a number isn't changed as it's typed, and isn't cut to the part that could be read" {
+  tab = open_with(usual, step: "canal")
+  tab.type("Allotment left", "")
+  for key in ["5", ".", "5"] { tab.press(key) }
+  expect tab.value("Allotment left") == "5.5" and tab.is_enabled("Order")
+  for key in ["5", "5", "tab"] { tab.press(key) }
+  expect tab.value("Allotment left") == "5.555" and tab.is_disabled("Order")
+}
+
+test "two tabs that both change the terms keep each other's numbers" {
+  tab = open_with(usual, step: "canal")
+  other = open_tab("/?step=canal")
+  other.type("Allotment left", "5")
+  wait(1s)
+  expect tab.value("Allotment left") == "5.00"
+  tab.type("Canal travel time", "7")
+  tab.click("Order")
+  wait(1s)
+  expect on_slip(tab, "Water used") == "4.96 acre-feet" and other.value("Canal travel time") == "7"
 }
