@@ -11,7 +11,8 @@ fn summary(job: Job, plan: Plan) -> Text {
   cost = "{words.hours(plan.order.hours)} and {plan.order.volume()} acre-feet."
   filling = "Fills to {job.estimate.zone.percent(plan.filled_to())}%"
   if plan.dry_days() == 0 { return "{cost} {filling}." }
-  "{cost} {filling}, with {words.dry_days(plan.dry_days())}."
+  caveat = if job.stays_short(plan) { "at least " } else { "" }
+  "{cost} {filling}, with {caveat}{words.dry_days(plan.dry_days())}."
 }
 
 // The first of `plans` is the one to suggest.

@@ -38,7 +38,7 @@ view NoOrder(job: Job) {
 }
 
 view Proposal(job: Job, plan: Plan, short_day: Size) {
-  live proposed = Placed { day: session.today, order: plan.order, dry_days: plan.dry_days() }
+  live proposed = Placed(job, plan, session.today)
   live written = Slip(session.given, @proposed)
   live shown = Timeline(job, plan)
 

@@ -52,10 +52,27 @@ test "a run that the allotment cuts short says so, and that the drought goes on"
     and on_slip(tab, "Allotment after") == "0.17 acre-feet"
   expect tab.texts(css(".verdict h2")) == ["At least 3 dry days. Order by Mon, Mar 1 at 9:00 AM"]
   expect tab.has_text(css(".verdict"), "2 dry days before it comes, and 1 more while it runs.")
-  expect on_slip(tab, "Dry days") == "3"
+  expect on_slip(tab, "Dry days") == "At least 3"
   expect tab.texts(css(".afterward")) == [
     "Your allotment cuts the run short, with the root zone 33% full. The crop is still short when it ends, so more dry days follow.",
   ]
+}
+
+test "wherever dry days are stated, it says if more are to follow" {
+  tab = open_with(Answers { ..parched, allotment: 1, flows: [5] })
+  expect tab.texts(css(".choice small"))
+    == ["2 hours and 0.83 acre-feet. Fills to 33%, with at least 3 dry days."]
+  tab.click("I've placed this order")
+  tab.reload()
+  expect on_slip(tab, "Dry days") == "At least 3"
+  for target in ["Copy", "Calendar"] { tab.click(target) }
+  expect (tab.copied() else "").ends_with("\nDry days: At least 3")
+  expect tab.downloads()[0].text().replace("\r\n ", "").contains("Dry days: At least 3\r\n")
+}
+
+test "a flow that ends the shortage has an exact count" {
+  tab = open_with(Answers { ..parched, flows: [15] })
+  expect tab.texts(css(".choice small"))[0].ends_with("Fills to 100%, with 2 dry days.")
 }
 
 test "with no allotment there's no slip, and the dry days are still stated" {

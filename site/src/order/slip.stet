@@ -6,14 +6,14 @@ import ../wall_clock
 import ../words
 
 // The order's hours count from the start of `day`.
-pub data Slip { field: Text, day: Date, order: Order, dry_days: Int }
+pub data Slip { field: Text, day: Date, order: Order, dry_days: Int, stays_short: Bool }
 
 data Line { key label: Text, value: Text }
 
 pub fn Slip.new(given: Answers, placed: Placed) -> Slip {
   size = given.acres.map(acres => "{words.trimmed(acres)}-acre field") else ""
   field = if given.name.is_blank() { size } else { "{given.name.trim()} · {size}" }
-  Slip { field, day: placed.day, order: placed.order, dry_days: placed.dry_days }
+  Slip { field, day: placed.day, order: placed.order, dry_days: placed.dry_days, stays_short: placed.stays_short }
 }
 
 pub fn Slip.start(self) -> Moment { wall_clock.moment(@day, @order.start) }
@@ -36,7 +36,7 @@ fn Slip.for_grower(self) -> List<Line> {
     Line { label: "Ends at the field", value: words.day_and_time(@finish()) },
     Line { label: "Water used", value: "{@order.volume()} acre-feet" },
     Line { label: "Allotment after", value: "{@order.allotment_left()} acre-feet" },
-    Line { label: "Dry days", value: "{@dry_days}" },
+    Line { label: "Dry days", value: if @stays_short { "At least {@dry_days}" } else { "{@dry_days}" } },
   ]
 }
 

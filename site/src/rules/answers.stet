@@ -5,7 +5,7 @@ import time { Date, days_between }
 import ./agronomy { Crop, Method, Soil, Stage, Weather, daily_demand, root_zone }
 import ./canal { AcreFeet, ClockHour, District, Flow, Hour, Order, RunHours, WaitHours }
 import ./estimate { Band, DaysAgo, Estimate, Rainfall }
-import ./plan { Acres, Job }
+import ./plan { Acres, Job, Plan }
 
 pub type Inches = Decimal(2) where 0 <= it <= 50, "Enter from 0 to 50 inches."
 
@@ -25,8 +25,9 @@ pub data Start { date: Date, hour: ClockHour }
 // Where the grower wants something other than what's suggested.
 pub data Wishes { flow: Flow? = none, start: Start? = none }
 
-// An order as it's given to the district. Its hours count from the start of `day`.
-pub data Placed { day: Date, order: Order, dry_days: Int }
+// An order as it's given to the district. Its hours count from the start of `day`. If the crop
+// `stays_short` when the run ends, more dry days follow those that are counted.
+pub data Placed { day: Date, order: Order, dry_days: Int, stays_short: Bool = false }
 
 pub data Answers {
   soil: Soil? = none,
@@ -63,6 +64,10 @@ pub Start is Json
 pub Wishes is Json
 pub Placed is Json
 pub Answers is Json
+
+pub fn Placed.new(job: Job, plan: Plan, today: Date) -> Placed {
+  Placed { day: today, order: plan.order, dry_days: plan.dry_days(), stays_short: job.stays_short(plan) }
+}
 
 table soak_band(soak: Soak) -> Band? {
   :soaked    => Band { driest: 90, likely: 100, wettest: 100 }
