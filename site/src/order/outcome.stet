@@ -42,7 +42,7 @@ view Proposal(job: Job, plan: Plan, short_day: Size) {
   live written = Slip(session.given, @proposed)
   live shown = Timeline(job, plan)
 
-  fn place(placed: Placed) { session.answer(it => it.placed = placed) }
+  fn place(placed: Placed) { session.answer(it => it.place(placed)) }
 
   <Headline said={verdict.with_order(job, short_day, plan, @written)}/>
   <Doubts job={job}/>

@@ -35,7 +35,7 @@ fn forecast(placed: Placed) -> Timeline? {
   Timeline(job, copy plan)
 }
 
-action cancel() {
+action cancel(placed: Placed) {
   skip if running
 
   detail = "This page can't reach your district, so tell them yourself."
@@ -46,7 +46,8 @@ action cancel() {
     decline: "Keep it",
     is_destructive: true,
   ) {
-    session.answer(it => it.placed = none)
+    // Another tab may have placed a different order while the question was open.
+    session.answer(it => if it.placed == placed { it.placed = none })
   }
 }
 
@@ -63,7 +64,7 @@ pub view Waiting(placed: Placed) {
     if session.now >= @written.finish() {
       <button class="primary" on.click={record_delivery(@written)}>"Yes, the water ran"</button>
     }
-    <button on.click={cancel()}>"Drop this order"</button>
+    <button on.click={cancel(placed)}>"Drop this order"</button>
   </div>
   <Spread slip={@written}>
     if forecast(placed) is some(shown) {

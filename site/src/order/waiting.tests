@@ -48,3 +48,32 @@ test "another tab can't change the answers under a placed order" {
   wait(1s)
   expect not other.is_visible("Allotment left") and on_slip(other, "Dry days") == "2"
 }
+
+test "two tabs that are open on a delivery take it off the allotment once" {
+  var tab = open_with(usual)
+  tab.click("I've placed this order")
+  tab = come_back(tab, 200h)
+  other = open_tab("/")
+  expect other.is_visible("Yes, the water ran")
+
+  // The other tab's question is still open when the delivery is recorded.
+  other.click("Drop this order")
+  tab.click("Yes, the water ran")
+  other.click("Drop it")
+  for target in ["Soaked", "Next", "No rain", "Canal"] { other.click(target) }
+  expect other.value("Allotment left") == "39.33"
+}
+
+test "a tab that was asked to drop one order doesn't drop the next" {
+  tab = open_with(usual)
+  tab.click("I've placed this order")
+  other = open_tab("/")
+  other.click("Drop this order")
+  for target in ["Drop this order", "Drop it", "15 cfs", "I've placed this order"] {
+    tab.click(target)
+  }
+
+  if other.is_visible("Drop it") { other.click("Drop it") }
+  wait(1s)
+  expect tab.is_visible("Drop this order") and on_slip(tab, "Flow") == "15 cfs"
+}

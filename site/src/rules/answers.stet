@@ -66,7 +66,12 @@ pub Placed is Json
 pub Answers is Json
 
 pub fn Placed.new(job: Job, plan: Plan, today: Date) -> Placed {
-  Placed { day: today, order: plan.order, dry_days: plan.dry_days(), stays_short: job.stays_short(plan) }
+  Placed {
+    day: today,
+    order: plan.order,
+    dry_days: plan.dry_days(),
+    stays_short: job.stays_short(plan),
+  }
 }
 
 table soak_band(soak: Soak) -> Band? {
@@ -134,13 +139,29 @@ pub fn Answers.replace_rain(edit self, changed: Rain) {
   if @rain.find_where(rain => rain.id == changed.id) is some(index) { @rain[index] = changed }
 }
 
+// Keeps an order, unless another tab has placed one or changed the terms since it was written.
+pub fn Answers.place(edit self, placed: Placed) {
+  spec is_current = old @placed is none and old @district() == placed.order.district
+  claim identical(self, if is_current { Answers { ..old self, placed } } else { old self })
+
+  // No order is kept that the allotment can't pay for.
+  claim if @placed != old @placed { @allotment is some(left) and placed.order.volume() <= left }
+
+  if @placed is none and @district() == placed.order.district { @placed = placed }
+}
+
 // The placed order has run, so it becomes the last watering, and the grower is asked how it went.
 pub fn Answers.record_delivery(edit self, ended_on: Date) {
   // An order comes off the allotment just once.
   claim @placed is none and (old @placed is not none or identical(self, old self))
 
+  // Just its volume comes off, or all that's left if that's less.
+  claim if old @placed is some(ran) and old @allotment is some(had) {
+    @allotment is some(left) and left.units == max(0, had.units - ran.order.volume().units)
+  }
+
   placed = @placed.take() else return
-  @allotment = placed.order.allotment_left()
+  @allotment = @allotment.map(left => left - min(left, placed.order.volume()))
   @watered_on = ended_on
   @soak = none
   @squeeze = none

@@ -1,0 +1,36 @@
+import ./example { example }
+
+const today = Date { year: 2027, month: 7, day: 15 }
+const usual = example(today)
+
+// An hour of 10 cfs is 0.826 acre-feet.
+fn order_of(hours: RunHours) -> Placed {
+  order = usual.district()?.order(54, 10, hours) else panic("no order")
+  Placed { day: today, order, dry_days: 0 }
+}
+
+test "a delivery comes off the allotment once, and leaves what the slip said" {
+  var given = usual
+  given.place(order_of(25))
+  expect given.allotment == 60
+  given.record_delivery(today)
+  given.record_delivery(today)
+  expect given.allotment == 39.33 and order_of(25).order.allotment_left() == 39.33
+}
+
+test "a delivery doesn't bring back an allotment that was lowered under it" {
+  (lowered, left): (AcreFeet, AcreFeet) = each((30, 9.33), (5, 0))
+  var given = Answers { ..usual, allotment: lowered, placed: order_of(25) }
+  given.record_delivery(today)
+  expect given.allotment == left
+}
+
+test "an order isn't kept over another, or once the terms have changed" {
+  var given = Answers { ..usual, placed: order_of(25) }
+  given.place(order_of(3))
+  expect given.placed == order_of(25)
+
+  given = Answers { ..usual, allotment: 5 }
+  given.place(order_of(25))
+  expect given.placed is none
+}
