@@ -13,7 +13,13 @@ data Line { key label: Text, value: Text }
 pub fn Slip.new(given: Answers, placed: Placed) -> Slip {
   size = given.acres.map(acres => "{words.trimmed(acres)}-acre field") else ""
   field = if given.name.is_blank() { size } else { "{given.name.trim()} · {size}" }
-  Slip { field, day: placed.day, order: placed.order, dry_days: placed.dry_days, stays_short: placed.stays_short }
+  Slip {
+    field,
+    day: placed.day,
+    order: placed.order,
+    dry_days: placed.dry_days,
+    stays_short: placed.stays_short,
+  }
 }
 
 pub fn Slip.start(self) -> Moment { wall_clock.moment(@day, @order.start) }
@@ -36,7 +42,10 @@ fn Slip.for_grower(self) -> List<Line> {
     Line { label: "Ends at the field", value: words.day_and_time(@finish()) },
     Line { label: "Water used", value: "{@order.volume()} acre-feet" },
     Line { label: "Allotment after", value: "{@order.allotment_left()} acre-feet" },
-    Line { label: "Dry days", value: if @stays_short { "At least {@dry_days}" } else { "{@dry_days}" } },
+    Line {
+      label: "Dry days",
+      value: if @stays_short { "At least {@dry_days}" } else { "{@dry_days}" },
+    },
   ]
 }
 

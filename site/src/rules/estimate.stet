@@ -69,9 +69,22 @@ fn Estimate.forcings_ahead(self, case: Case, canal: [Depth]) -> List<Forcing> {
   List.filled_by(canal.size, day => @forcing(case, day, canal: canal[day]))
 }
 
+// Whether `days` are what the balance gives from this morning on, with the canal water that they
+// list.
+pub spec fn Estimate.foresees(self, case: Case, days: [Day]) -> Bool {
+  every i in 0..days.size {
+    days[i] == @zone.run_day(
+      if i == 0 { @this_morning(case) } else { days[i - 1].evening },
+      @forcing(case, i, canal: days[i].canal),
+    )
+  }
+}
+
 // The days from today on, if the canal brings `canal[i]` on day i.
 pub fn Estimate.ahead(self, case: Case, canal: [Depth]) -> List<Day> {
   claim result.size == canal.size
+  claim every i in 0..result.size { result[i].canal == canal[i] }
+  claim @foresees(case, result)
 
   @zone.run(@this_morning(case), @forcings_ahead(case, canal))
 }

@@ -59,14 +59,27 @@ pub fn Job.worst_short_day(self) -> Size? {
 }
 
 // The depth that reaches the roots in so many hours. An inch on an acre is 3,630 cubic feet.
-fn Job.depth_after(self, flow: Flow, hours: Int) -> Int {
+fn Job.depth_after(self, flow: Flow, hours: Size) -> Int {
+  claim result == flow.units * 3600 * hours * @efficiency * 12_000 / (@acres.units * 43_560 * 100)
+
   flow.units * 3600 * hours * @efficiency * 1000 / (@acres.units * 3630 * 100)
+}
+
+// The depth that a run has brought to the roots by the start of `day`. It's the cubic feet that
+// have come, less what's lost, over the field's square feet. A foot is a Depth of 12,000.
+spec fn Job.brought_by(self, day: Int, arrival: Int, flow: Flow, hours: Int) -> Int {
+  so_far = max(0, min(day * 24, arrival + hours) - arrival)
+  flow.units * 3600 * so_far * @efficiency * 12_000 / (@acres.units * 43_560 * 100)
 }
 
 // What a run brings on each day. Subtracting running totals keeps the rounding from adding up.
 fn Job.deliveries(self, arrival: Hour, flow: Flow, hours: RunHours) -> List<Depth> {
   claim result.size == (arrival + hours).ceil_div(24)
   claim every day in 0..arrival / 24 { result[day] == 0 }
+  claim every day in 0..result.size {
+    result[day]
+      == @brought_by(day + 1, arrival, flow, hours) - @brought_by(day, arrival, flow, hours)
+  }
 
   List.filled_by((arrival + hours).ceil_div(24), day => {
     by_morning = (day * 24 - arrival).clamp(0, hours)
@@ -99,11 +112,22 @@ pub fn Job.start(self, short_day: Size, chosen: Int?) -> Hour {
   @district.next_start(max(hour, @soonest))
 }
 
+// Whether `days` go to the end of this order's run, and are the forecast with just its water.
+spec fn Job.is_forecast_for(self, order: Order, days: [Day]) -> Bool {
+  (arrival, flow, hours) = (order.start + @district.travel, order.flow, order.hours)
+  days.size == (arrival + hours + 23) / 24
+    and @estimate.foresees(:likely, days)
+    and every day in 0..days.size {
+      days[day].canal
+        == @brought_by(day + 1, arrival, flow, hours) - @brought_by(day, arrival, flow, hours)
+    }
+}
+
 // It's none if the allotment doesn't cover an hour of this flow.
 fn Job.plan(self, start: Hour, flow: Flow) -> Plan? {
   claim (result is none) == (flow.units * 3600 > @district.allotment.units * 43_560)
   claim if result is some(plan) {
-    plan.order.district == @district and plan.order.start == start
+    plan.order.district == @district and plan.order.start == start and plan.order.flow == flow
   }
 
   // No day is left out on which the crop would be short while it waits for the water.
@@ -114,9 +138,7 @@ fn Job.plan(self, start: Hour, flow: Flow) -> Plan? {
   }
 
   claim if result is some(plan) { plan.dry_days() == @count_dry(plan.days) }
-  claim if result is some(plan) {
-    plan.days.size == (plan.order.arrival() + plan.order.hours + 23) / 24
-  }
+  claim if result is some(plan) { @is_forecast_for(plan.order, plan.days) }
 
   arrival = start + @district.travel
   needed = @hours_to_fill(arrival, flow)
@@ -154,7 +176,25 @@ pub fn Job.plans(self, start: Hour) -> List<Plan> {
     plan.order.district == @district and plan.order.start == start
   }
 
+  // A flow is only refused if the allotment won't cover an hour of it.
+  claim every flow in @district.flows {
+    flow.units * 3600 > @district.allotment.units * 43_560
+      or any plan in result { plan.order.flow == flow }
+  }
+
+  // The dry days are counted in the forecast for the plan's own order, to the end of its run.
+  claim every plan in result { @is_forecast_for(plan.order, plan.days) }
   claim every plan in result { plan.dry_days() == @count_dry(plan.days) }
+
+  // No day is left out on which the crop would be short while it waits for the water.
+  claim every plan in result {
+    if @unwatered(count: plan.order.arrival() / 24) returns wait {
+      plan.dry_waiting == @count_dry(wait)
+    }
+  }
+
+  // No other flow would spare the crop a dry day.
+  claim every plan in result { result[0].dry_days() <= plan.dry_days() }
 
   plans = @district.flows.filter_map(flow => @plan(start, flow))
   plans.sorted_by(it => (it.dry_days(), -it.filled_to(), it.order.volume(), it.order.hours))
