@@ -3,7 +3,11 @@
 import ./agronomy { Efficiency }
 import ./balance { Day, Depth }
 import ./canal { District, Flow, Hour, Hundredths, Order, RunHours }
-import ./estimate { Estimate, forecasts_begin_alike }
+import ./estimate {
+  DaysAgo, Estimate, excess_rain_is_never_forecast, forecasts_begin_alike, has_more_rain,
+}
+
+part proofs/plan
 
 // How far ahead a shortage is looked for. It's longer than any notice and travel time together.
 pub const horizon_days = 30
@@ -92,10 +96,26 @@ fn Job.watered(self, arrival: Hour, flow: Flow, hours: RunHours) -> List<Day> {
   @estimate.ahead(:likely, @deliveries(arrival, flow, hours))
 }
 
+fn Job.fills(self, arrival: Hour, flow: Flow, hours: RunHours) -> Bool {
+  @watered(arrival, flow, hours).last()?.peak() == @estimate.zone.capacity
+}
+
 // The fewest hours that fill the root zone, or none if the district's longest run wouldn't.
 fn Job.hours_to_fill(self, arrival: Hour, flow: Flow) -> RunHours? {
+  claim if result is some(hours) {
+    hours <= @district.longest_run and @fills(arrival, flow, hours)
+  }
+
+  claim every fewer in 1..(result else (@district.longest_run + 1)) {
+    not @fills(arrival, flow, fewer)
+  }
+
+  claim every tried in 1..=(result else @district.longest_run) {
+    @fills(arrival, flow, tried) returns _
+  }
+
   for hours in 1..=@district.longest_run {
-    if @watered(arrival, flow, hours).last()?.peak() == @estimate.zone.capacity { return hours }
+    if @fills(arrival, flow, hours) { return hours }
   }
 
   none
@@ -123,6 +143,15 @@ spec fn Job.is_forecast_for(self, order: Order, days: [Day]) -> Bool {
     }
 }
 
+// Whether the run stops as soon as the soil is full, and only sooner if another hour can't be had.
+spec fn Job.runs_just_long_enough(self, order: Order) -> Bool {
+  (arrival, flow, hours) = (order.arrival(), order.flow, order.hours)
+  is_at_limit = hours == @district.longest_run
+    or flow.units * 3600 * (hours + 1) > @district.allotment.units * 43_560
+  (is_at_limit or @fills(arrival, flow, hours))
+    and every fewer in 1..hours { not @fills(arrival, flow, fewer) }
+}
+
 // It's none if the allotment doesn't cover an hour of this flow.
 fn Job.plan(self, start: Hour, flow: Flow) -> Plan? {
   claim (result is none) == (flow.units * 3600 > @district.allotment.units * 43_560)
@@ -139,6 +168,7 @@ fn Job.plan(self, start: Hour, flow: Flow) -> Plan? {
 
   claim if result is some(plan) { plan.dry_days() == @count_dry(plan.days) }
   claim if result is some(plan) { @is_forecast_for(plan.order, plan.days) }
+  claim if result is some(plan) { @runs_just_long_enough(plan.order) }
 
   arrival = start + @district.travel
   needed = @hours_to_fill(arrival, flow)
@@ -181,6 +211,8 @@ pub fn Job.plans(self, start: Hour) -> List<Plan> {
     flow.units * 3600 > @district.allotment.units * 43_560
       or any plan in result { plan.order.flow == flow }
   }
+
+  claim every plan in result { @runs_just_long_enough(plan.order) }
 
   // The dry days are counted in the forecast for the plan's own order, to the end of its run.
   claim every plan in result { @is_forecast_for(plan.order, plan.days) }
