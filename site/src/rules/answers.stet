@@ -66,6 +66,10 @@ pub Placed is Json
 pub Answers is Json
 
 pub fn Placed.new(job: Job, plan: Plan, today: Date) -> Placed {
+  claim result.order == plan.order and result.dry_days == plan.dry_waiting + plan.dry_filling
+  claim plan.days.last() is some(last)
+    and result.stays_short == (last.evening < job.estimate.zone.stress_line)
+
   Placed {
     day: today,
     order: plan.order,
@@ -126,8 +130,9 @@ pub fn Answers.counts_rain_on(self, date: Date) -> Bool {
 
 fn Answers.rainfall(self, rain: Rain, today: Date) -> Rainfall? {
   (date, inches) = (try rain.date, try rain.inches)
-  if not @counts_rain_on(date) { return none }
-  Rainfall { days_ago: days_between(date, today), depth: inches.units * 10 }
+  days_ago = days_between(date, today)
+  if days_ago < 0 or not @counts_rain_on(date) { return none }
+  Rainfall { days_ago, depth: inches.units * 10 }
 }
 
 pub fn Answers.add_rain(edit self, date: Date?) {
@@ -171,6 +176,11 @@ pub fn Answers.record_delivery(edit self, ended_on: Date) {
 
 // It's none while an answer is missing, or if nothing recent is known about the soil.
 pub fn Answers.estimate(self, today: Date) -> Estimate? {
+  // Rain that's yet to fall is never counted.
+  claim if result is some(known) {
+    every fall in known.rain { fall.days_ago >= 0 }
+  }
+
   (crop, stage) = (try @crop, try @stage)
   (known_on, band) = try @last_known()
   Estimate {
@@ -201,6 +211,18 @@ pub fn Answers.job(self, today: Date, soonest: Hour) -> Job? {
   // The flows and the allotment that an order is held to are the ones that the grower gave.
   claim if result is some(job) {
     job.district.flows == @flows and job.district.allotment == @allotment
+  }
+
+  // So are the district's other terms.
+  claim if result is some(job) {
+    (job.district.travel == @travel
+        and job.district.notice == @notice
+        and job.district.longest_run == @longest_run)
+      and (job.district.first_start, job.district.last_start) == (@first_start, @last_start)
+  }
+
+  claim if result is some(job) {
+    job.estimate == @estimate(today) and job.acres == @acres and job.soonest == soonest
   }
 
   Job {

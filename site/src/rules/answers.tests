@@ -34,3 +34,9 @@ test "an order isn't kept over another, or once the terms have changed" {
   given.place(order_of(25))
   expect given.placed is none
 }
+
+test "rain that's dated tomorrow doesn't put off the shortage" {
+  var given = usual
+  given.rain.push(Rain { id: 2, date: today.plus_days(1), inches: 2 })
+  expect given.job(today, 0)?.short_day() == 7
+}

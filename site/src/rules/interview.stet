@@ -1,6 +1,7 @@
 // Which questions are asked, and what each still needs before the grower can go on.
 import time { Date }
 import ./answers { Answers }
+import ./canal { Hour }
 
 pub table Step | label: Str {
   soil         | "Soil"
@@ -67,7 +68,17 @@ fn missing_canal(answers: Answers) -> Text? {
 
 // The furthest step that the answers allow.
 pub fn first_open(answers: Answers, today: Date) -> Step {
+  claim every step: Step {
+    if Int(step) < Int(result) { missing(answers, step, today) is none }
+  }
+
   Step.all.first_where(step => missing(answers, step, today) is not none) else :order
+}
+
+// The last screen is never blank: answers that leave no step open are enough to plan with.
+pub proof fn finished_answers_make_a_job(answers: Answers, today: Date, soonest: Hour) {
+  require first_open(answers, today) == :order
+  claim if answers.job(today, soonest) returns job { job is not none }
 }
 
 // The steps to list. The squeeze is among them only once it's been asked for or taken.
