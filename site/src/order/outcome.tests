@@ -1,6 +1,6 @@
 import test_tabs { css, wait }
 import ../helpers { february, on_slip, open_with, parched, usual }
-import ../rules/answers { Answers, Rain }
+import ../rules/answers { Answers, Rain, Squeeze }
 
 with test_tabs
 
@@ -139,4 +139,28 @@ test "the largest and smallest answers still make a slip" {
   })
 
   expect on_slip(tab, "Reaches the field") == "Sun, Mar 21 at 9:00 AM"
+}
+
+test "a storm's excess doesn't reach the slip" {
+  // Either storm fills the soil on February 26. Twelve days of 0.3 inches then take it to the line.
+  rain = Rain { id: 1, date: february(26), inches: each(1.2, 50) }
+  tab = open_with(Answers { ..usual, rain: [rain] })
+  expect tab.has_text(css(".verdict"), "runs short on Wed, Mar 10.")
+  expect tab.texts(css(".request dd")) == ["Tue, Mar 9 at 6:00 AM", "10 cfs", "25 hours"]
+}
+
+test "the first start leaves the full notice when the clocks change before it" {
+  // It's nine in the morning in California, two days before the clocks go forward, and then back.
+  (later, day, offset, start) = each(
+    (11, "Fri, Mar 12", 8h, "Sun, Mar 14 at 10:00 AM"),
+    (249, "Fri, Nov 5", 7h, "Sun, Nov 7 at 8:00 AM"),
+  )
+
+  // A wait before a test's first tab moves the page's clock twice as far.
+  open_with(usual).close()
+  wait(24h * later + offset)
+  date = helpers.today.plus_days(later) else panic("no such day")
+  squeeze = Squeeze { date, soil: :loam, feel: :damp }
+  tab = open_with(Answers { ..usual, squeeze }, zone: "America/Los_Angeles")
+  expect on_slip(tab, "Order by") == "{day} at 9:00 AM" and on_slip(tab, "Start") == start
 }

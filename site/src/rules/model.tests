@@ -1,0 +1,189 @@
+// Compares everything from the answers to the order with a plain model of README.md's rules. The
+// two share only the figures in agronomy.stet.
+import time { Date }
+import ./agronomy { Crop, Method, Soil, Stage, Weather, daily_demand, root_zone }
+import ./answers { Answers, Feel, Inches, Placed, Rain, Soak, Squeeze }
+import ./canal { AcreFeet, ClockHour, Flow }
+import ./plan { Acres }
+import ./timeline { Timeline }
+
+const today = Date { year: 2028, month: 3, day: 4 }
+
+type Ago = Int where 0 <= it <= 20
+type Amount = Int where 1 <= it <= 40
+
+// Rain and flows are in tenths. Few values are drawn, so that dates often fall together.
+data Farm {
+  soil: Soil,
+  crop: Crop,
+  stage: Stage,
+  past: Weather,
+  coming: Weather,
+  method: Method,
+  soak: Soak,
+  watered: Ago,
+  squeeze: (Ago, Feel)?,
+  rain: List<(Ago, Amount)>,
+  acres: Amount,
+  flows: [Amount; 3],
+  allotment_tenths: u8,
+  travel: Amount,
+  longest_run: Amount,
+  gate_hours: (ClockHour, ClockHour),
+  soonest: u8,
+}
+
+data Offer {
+  start: Int,
+  flow: Int,
+  hours: Int,
+  volume: Int,
+  dry_days: Int,
+  stays_short: Bool,
+  filled_to: Int,
+}
+
+fn date(ago: Ago) -> Date { today.plus_days(-ago) else panic("no such day") }
+
+fn Farm.opens(self) -> ClockHour { min(@gate_hours.0, @gate_hours.1) }
+fn Farm.closes(self) -> ClockHour { max(@gate_hours.0, @gate_hours.1) }
+
+fn Farm.answers(self) -> Answers {
+  Answers {
+    soil: @soil,
+    crop: @crop,
+    stage: @stage,
+    past_weather: @past,
+    coming_weather: @coming,
+    method: @method,
+    soak: @soak,
+    watered_on: date(@watered),
+    squeeze: @squeeze.map(it => Squeeze { date: date(it.0), soil: @soil, feel: it.1 }),
+    rain: List.filled_by(@rain.size, id => Rain {
+      id,
+      date: date(@rain[id].0),
+      inches: Inches.units(@rain[id].1 * 10),
+    }),
+    acres: Acres.units(@acres * 100),
+    flows: @flows.map(flow => Flow.units(flow * 10)),
+    allotment: AcreFeet.units(Int(@allotment_tenths) * 10),
+    travel: @travel,
+    longest_run: @longest_run,
+    first_start: @opens(),
+    last_start: @closes(),
+  }
+}
+
+// How many days ago the books open, how full the soil was, and whether a squeeze found that.
+fn Farm.opening(self) -> (Int, Int, Bool)? {
+  if @squeeze is some((ago, feel)) and (ago <= @watered or @soak == :forgotten) {
+    return (ago, 12 + 25 * Int(feel), true)
+  }
+
+  if @soak == :forgotten { none } else { (@watered, 100 - 20 * Int(@soak), false) }
+}
+
+// Each day from today on: the most that the soil holds, and whether it ends dry. The canal's water
+// is added an hour at a time.
+fn Farm.days(
+  self,
+  count: Int,
+  arrival: Int = 0,
+  flow: Int = 0,
+  hours: Int = 0,
+) -> List<(Int, Bool)> {
+  zone = root_zone(@soil, @crop, @stage)
+  (ago, percent, is_squeeze) = @opening() else panic("nothing is known")
+  var reserve: Int = zone.capacity * percent / 100, cubic_feet = 0, soaked_in = 0
+  var days = List<(Int, Bool)>()
+  for day in -ago..count {
+    for (fell, tenths) in @rain {
+      if fell == -day and not (is_squeeze and fell == ago) { reserve += tenths * 100 }
+    }
+
+    for hour in day * 24..day * 24 + 24 {
+      if arrival <= hour < arrival + hours { cubic_feet += flow * 360 }
+    }
+
+    depth = cubic_feet * 120 * @method.efficiency / (@acres * 43_560)
+    peak: Int = min(reserve + depth - soaked_in, zone.capacity)
+    soaked_in = depth
+    demand = daily_demand(@crop, @stage, if day < 0 { @past } else { @coming })
+    reserve = max(0, peak - demand * min(peak, zone.stress_line) / zone.stress_line)
+    if day >= 0 { days.push((peak, reserve < zone.stress_line)) }
+  }
+
+  days
+}
+
+fn Farm.start(self, short_day: Int) -> Int {
+  var start = Int(@soonest)
+  while not (@opens() <= start % 24 <= @closes()) { start += 1 }
+  for hour in start..=short_day * 24 - @travel {
+    if hour % 24 == @opens() { start = hour }
+  }
+
+  start
+}
+
+// Adds an hour at a time, until the soil is full or another can't be had.
+fn Farm.offer(self, start: Int, flow: Int) -> Offer? {
+  var offer: Offer? = none
+  arrival = start + @travel
+  for hours in 1..=@longest_run {
+    if flow * 3600 * hours > Int(@allotment_tenths) * 43_560 { break }
+    days = @days((arrival + hours - 1) / 24 + 1, arrival: arrival, flow: flow, hours: hours)
+    (filled_to, stays_short) = days[days.size - 1]
+    volume = (flow * 36_000 * hours).ceil_div(43_560)
+    offer = Offer {
+      start,
+      flow,
+      hours,
+      volume,
+      dry_days: days.count(day => day.1),
+      stays_short,
+      filled_to,
+    }
+
+    if filled_to == root_zone(@soil, @crop, @stage).capacity { break }
+  }
+
+  offer
+}
+
+test "the orders agree with a plain model, and the chart shades the days that they state" (
+  farm: Farm,
+) {
+  found = farm.answers().job(today, farm.soonest)
+  expect (found is none) == (farm.opening() is none)
+  job = found else return
+
+  unwatered = farm.days(30)
+  expect job.count_dry(job.unwatered()) == unwatered.count(day => day.1)
+  expect job.short_day() == unwatered.find_where(day => day.1)
+  short_day = job.short_day() else return
+
+  plans = job.plans(job.start(short_day, none))
+  offers = plans.map(plan => {
+    Placed { order, dry_days, stays_short, .. } = Placed(job, plan, today)
+    Offer {
+      start: order.start,
+      flow: order.flow.units / 10,
+      hours: order.hours,
+      volume: order.volume().units,
+      dry_days,
+      stays_short,
+      filled_to: plan.filled_to(),
+    }
+  })
+
+  modeled = farm.flows.filter_map(flow => farm.offer(farm.start(short_day), flow))
+  expect offers == modeled.sorted_by(it => (it.dry_days, -it.filled_to, it.volume, it.hours))
+
+  for plan in plans {
+    shown = Timeline(job, plan)
+    expect List.filled_by(shown.likely.size, day => shown.is_dry(day)).count(it => it)
+      == plan.dry_days()
+    expect shown.likely[shown.today..shown.today + plan.days.size] == plan.days
+  }
+}
