@@ -57,18 +57,13 @@ proof fn excess_rain_is_gone_by_morning(
   claim wetter.this_morning(case) == wet.this_morning(case)
 
   (less, more) = (wet.past_forcings(case), wetter.past_forcings(case))
-  prove less.size == wet.days_ago and more.size == wet.days_ago
   prove every i in 0..wet.days_ago {
     is_same_but_for_storm(less[i], more[i], wet.days_ago - i == storm)
   } by {
-    prove less[i] == wet.forcing(case, i - wet.days_ago)
-    prove more[i] == wetter.forcing(case, i - wet.days_ago)
     only_the_storm_differs(wet, wetter, case, storm, i - wet.days_ago, 0)
   }
 
-  if storm == 0 {
-    balance.runs_begin_alike(wet.zone, wet.start(case), less, more, wet.days_ago)
-  } else {
+  if storm > 0 {
     balance.excess_rain_is_never_counted(
       wet.zone,
       wet.start(case),
@@ -96,7 +91,6 @@ pub proof fn excess_rain_is_never_forecast(
   claim wetter.ahead(case, canal)[day].evening == wet.ahead(case, canal)[day].evening
   claim wetter.ahead(case, canal)[day].used == wet.ahead(case, canal)[day].used
 
-  only_the_storm_differs(wet, wetter, case, storm, day, canal[day])
   if day == 0 {
     excess_rain_is_gone_by_morning(wet, wetter, case, storm)
   } else {
