@@ -68,6 +68,7 @@ fn missing_canal(answers: Answers) -> Text? {
 
 // The furthest step that the answers allow.
 pub fn first_open(answers: Answers, today: Date) -> Step {
+  claim result == :order or missing(answers, result, today) is not none
   claim every step: Step {
     if Int(step) < Int(result) { missing(answers, step, today) is none }
   }

@@ -34,6 +34,9 @@ pub fn Plan.dry_days(self) -> Int { @dry_waiting + @dry_filling }
 
 // The days ahead if no water is ordered.
 pub fn Job.unwatered(self, count: Size = horizon_days) -> List<Day> {
+  claim result.size == count and @estimate.foresees(:likely, result)
+  claim every day in result { day.canal == 0 }
+
   @estimate.ahead(:likely, List.filled(count, 0))
 }
 
@@ -97,6 +100,11 @@ fn Job.watered(self, arrival: Hour, flow: Flow, hours: RunHours) -> List<Day> {
 }
 
 fn Job.fills(self, arrival: Hour, flow: Flow, hours: RunHours) -> Bool {
+  claim if @watered(arrival, flow, hours) returns days {
+    days.last() is some(day)
+      and result == (day.morning + day.rain + day.canal >= @estimate.zone.capacity)
+  }
+
   @watered(arrival, flow, hours).last()?.peak() == @estimate.zone.capacity
 }
 
