@@ -1,5 +1,5 @@
 import test_tabs { css, wait }
-import ../helpers { on_slip, open_with, usual }
+import ../helpers { on_slip, open_with, parched, usual }
 import ../rules/answers { Answers }
 
 with test_tabs
@@ -49,4 +49,23 @@ test "a trickle that can't keep up with the crop has dry days too" {
     css(".verdict"),
     "too little to keep up. There will be 2 dry days while it runs.",
   )
+}
+
+test "a flow that ends the shortage is suggested over one that stops sooner and doesn't" {
+  // An hour of 15 cfs leaves the crop short from Wednesday on. The trickle ends that on Friday.
+  tab = open_with(Answers { ..parched, acres: 6, allotment: 2.4, flows: [0.5, 15] })
+  expect tab.texts(css(".choice small")) == [
+    "48 hours and 1.99 acre-feet. Fills to 57%, with 4 dry days.",
+    "1 hour and 1.24 acre-feet. Fills to 52%, with at least 3 dry days.",
+  ]
+  expect on_slip(tab, "Flow") == "0.5 cfs"
+}
+
+test "if no flow ends the shortage, one isn't suggested just because its count stops sooner" {
+  tab = open_with(Answers { ..parched, acres: 10, allotment: 2.4, flows: [1, 15] })
+  expect tab.texts(css(".choice small")) == [
+    "29 hours and 2.40 acre-feet. Fills to 52%, with at least 4 dry days.",
+    "1 hour and 1.24 acre-feet. Fills to 43%, with at least 3 dry days.",
+  ]
+  expect on_slip(tab, "Flow") == "1 cfs"
 }
