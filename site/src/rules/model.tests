@@ -151,6 +151,13 @@ fn Farm.offer(self, start: Int, flow: Int) -> Offer? {
   offer
 }
 
+// A crop that stays short goes on having dry days, so those are counted well past any run's end.
+fn Farm.dry_days_in_all(self, offer: Offer) -> Int {
+  if not offer.stays_short { return offer.dry_days }
+  days = @days(45, arrival: offer.start + @travel, flow: offer.flow, hours: offer.hours)
+  days.count(day => day.1)
+}
+
 test "the orders agree with a plain model, and the chart shades the days that they state" (
   farm: Farm,
 ) {
@@ -178,7 +185,9 @@ test "the orders agree with a plain model, and the chart shades the days that th
   })
 
   modeled = farm.flows.filter_map(flow => farm.offer(farm.start(short_day), flow))
-  expect offers == modeled.sorted_by(it => (it.dry_days, -it.filled_to, it.volume, it.hours))
+  expect offers == modeled.sorted_by(
+    it => (it.stays_short, farm.dry_days_in_all(it), -it.filled_to, it.volume, it.hours)
+  )
 
   for plan in plans {
     shown = Timeline(job, plan)

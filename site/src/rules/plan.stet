@@ -233,8 +233,20 @@ pub fn Job.plans(self, start: Hour) -> List<Plan> {
     }
   }
 
-  // No other flow would spare the crop a dry day.
-  claim every plan in result { result[0].dry_days() <= plan.dry_days() }
+  // The suggested flow only leaves the crop short if every flow would.
+  claim every plan in result { @stays_short(plan) or not @stays_short(result[0]) }
+
+  // No other flow ends the shortage with fewer dry days.
+  claim every plan in result {
+    @stays_short(plan) or result[0].dry_days() <= plan.dry_days()
+  }
+
+  // If none ends it, no other flow gives the crop more days with enough water.
+  claim every plan in result {
+    if @stays_short(result[0]) {
+      result[0].days.size - result[0].dry_days() >= plan.days.size - plan.dry_days()
+    }
+  }
 
   plans = @district.flows.filter_map(flow => @plan(start, flow))
   plans.sorted_by(it => (it.dry_days(), -it.filled_to(), it.order.volume(), it.order.hours))
