@@ -207,8 +207,18 @@ pub fn Job.stays_short(self, plan: Plan) -> Bool {
   @estimate.zone.is_dry(plan.days[plan.days.size - 1])
 }
 
-// A plan for each flow that can be had. The best is first: it has the fewest dry days, then leaves
-// the soil fullest, then takes the least water, and then the least time.
+// Lower is better. A count that stops with the crop still short favors a run that ends soon, so
+// such runs come last, and are compared by the days on which the crop has enough.
+fn Job.hardship(self, plan: Plan) -> (Bool, Int) {
+  if @stays_short(plan) {
+    (true, plan.dry_days() - plan.days.size)
+  } else {
+    (false, plan.dry_days())
+  }
+}
+
+// A plan for each flow that can be had. The best is first: it brings the least hardship, then
+// leaves the soil fullest, then takes the least water, and then the least time.
 pub fn Job.plans(self, start: Hour) -> List<Plan> {
   claim every plan in result {
     plan.order.district == @district and plan.order.start == start
@@ -248,8 +258,17 @@ pub fn Job.plans(self, start: Hour) -> List<Plan> {
     }
   }
 
+  // Of the flows that do as well as that, none leaves the soil fuller, or as full with less water.
+  claim every plan in result {
+    if @hardship(plan) == @hardship(result[0]) {
+      plan.filled_to() < result[0].filled_to()
+        or (plan.filled_to() == result[0].filled_to()
+          and plan.order.volume() >= result[0].order.volume())
+    }
+  }
+
   plans = @district.flows.filter_map(flow => @plan(start, flow))
-  plans.sorted_by(it => (it.dry_days(), -it.filled_to(), it.order.volume(), it.order.hours))
+  plans.sorted_by(it => (@hardship(it), -it.filled_to(), it.order.volume(), it.order.hours))
 }
 
 // The canal water on each of `count` days, which may go on past the end of the run.
