@@ -107,3 +107,18 @@ test "two tabs that both change the terms keep each other's numbers" {
   wait(1s)
   expect on_slip(tab, "Water used") == "4.96 acre-feet" and other.value("Canal travel time") == "7"
 }
+
+test "Enter doesn't add a flow that wasn't typed" {
+  tab = open_with(Answers { ..usual, flows: [2, 5] }, step: "canal")
+  tab.click("Flows on offer")
+  for key in each("enter", "2 enter").words() { tab.press(key) }
+  tab.click("Canal")
+  expect tab.texts(css(".chip")) == ["2 cfs ×", "5 cfs ×"]
+}
+
+test "the down arrow goes to the first flow in the list, and Enter then adds it" {
+  tab = open_with(Answers { ..usual, flows: [2, 5] }, step: "canal")
+  tab.focus("Flows on offer")
+  for key in ["2", "down", "enter"] { tab.press(key) }
+  expect tab.texts(css(".chip")) == ["2 cfs ×", "5 cfs ×", "20 cfs ×"]
+}
