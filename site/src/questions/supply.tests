@@ -116,9 +116,21 @@ test "Enter doesn't add a flow that wasn't typed" {
   expect tab.texts(css(".chip")) == ["2 cfs ×", "5 cfs ×"]
 }
 
-test "the down arrow goes to the first flow in the list, and Enter then adds it" {
-  tab = open_with(Answers { ..usual, flows: [2, 5] }, step: "canal")
-  tab.focus("Flows on offer")
-  for key in ["2", "down", "enter"] { tab.press(key) }
-  expect tab.texts(css(".chip")) == ["2 cfs ×", "5 cfs ×", "20 cfs ×"]
+// Few are drawn, so that they're often repeated.
+type Entry = Int where 1 <= it <= 4
+
+test "the flows are just those that were typed, whatever is repeated or left blank" (
+  entries: [Entry?; 4],
+) {
+  tab = open_with(Answers { ..usual, flows: [] }, step: "canal")
+  for entry in entries {
+    tab.click("Canal")
+    tab.click("Flows on offer")
+    if entry is some(flow) { tab.press("{flow}") }
+    tab.press("enter")
+  }
+
+  tab.click("Canal")
+  typed = [1, 2, 3, 4].filter(flow => entries.has(flow))
+  expect tab.texts(css(".chip")) == typed.map(flow => "{flow} cfs ×")
 }
