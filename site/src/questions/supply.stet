@@ -8,8 +8,6 @@ import ../session
 import ../words
 import ./parts { Choice, Choices, Measure, Question }
 
-const common_flows: List<Flow> = [1, 2, 3, 4, 5, 6, 8, 10, 12, 15, 20, 25, 30]
-
 pub view FieldQuestion() {
   var acres = session.given.acres
 
@@ -123,10 +121,9 @@ fn read_flow(option: Option) -> Flow? {
   Flow.of(try Hundredths.read(option.value.lower_ascii().replace("cfs", "").trim()))
 }
 
+// No flows are suggested, since Enter would add the first, which the district may not offer.
 view Flows() {
-  var typed = ""
   var refused: Option? = none
-  live options = common_flows.map(flow_option).filter(option => option.value.starts_with(@typed))
 
   fn choose(chosen: [Option]) {
     @refused = chosen.first_where(option => read_flow(option) is none)
@@ -141,8 +138,8 @@ view Flows() {
       id="flows"
       allows_custom={true}
       chosen={session.given.flows.map(flow_option)}
-      options={@options}
-      on.search={@typed = value}
+      options={[]}
+      no_options=""
       on.change={choose(value)}
     />
     if @refused is some(option) {

@@ -116,21 +116,17 @@ test "Enter doesn't add a flow that wasn't typed" {
   expect tab.texts(css(".chip")) == ["2 cfs ×", "5 cfs ×"]
 }
 
-// Few are drawn, so that they're often repeated.
-type Entry = Int where 1 <= it <= 4
-
-test "the flows are just those that were typed, whatever is repeated or left blank" (
-  entries: [Entry?; 4],
-) {
+test "the flows are just those that were typed, whatever is repeated or left blank" {
+  keys = ["", "1", "2", "3"]
+  entries = [each(keys), each(keys)]
   tab = open_with(Answers { ..usual, flows: [] }, step: "canal")
   for entry in entries {
-    tab.click("Canal")
     tab.click("Flows on offer")
-    if entry is some(flow) { tab.press("{flow}") }
+    if not entry.is_empty() { tab.press(entry) }
     tab.press("enter")
+    tab.click("Canal")
   }
 
-  tab.click("Canal")
-  typed = [1, 2, 3, 4].filter(flow => entries.has(flow))
+  typed = keys[1..].filter(key => entries.has(key))
   expect tab.texts(css(".chip")) == typed.map(flow => "{flow} cfs ×")
 }
