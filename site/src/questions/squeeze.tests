@@ -1,6 +1,6 @@
 import test_tabs { css, role }
 import ../helpers { february, open_with, parched, today, usual }
-import ../rules/answers { Rain }
+import ../rules/answers { Rain, Soak }
 
 with test_tabs
 
@@ -58,4 +58,27 @@ test "a watering can follow a squeeze on the same day" {
   tab.type("The watering ended on", "2027-03-01")
   tab.click("Next")
   expect tab.is_visible("About 100% full today")
+}
+
+// On February 24 the soil was damp, which leaves it 24% full by today.
+const squeezed = Answers {
+  ..usual,
+  watered_on: february(10),
+  rain: [],
+  squeeze: Squeeze { date: february(24), soil: :loam, feel: :damp },
+}
+
+test "a squeeze isn't lost when the watering's date passes through its day" {
+  tab = open_with(squeezed, step: "watering")
+  for day in [24, 23] { tab.type("The watering ended on", "{february(day)}") }
+  expect tab.texts(css(".gauge strong")) == ["About 24% full today"]
+}
+
+test "taking back today's squeeze goes back to the one before it" {
+  tab = open_with(Answers { ..squeezed, soak: each(Soak.soaked, Soak.forgotten) }, step: "squeeze")
+  why = tab.texts(css(".question hgroup p"))
+  for target in ["75–100% full", "50–75% full"] { tab.click(target) }
+  expect tab.texts(css(".question hgroup p")) == why
+  tab.click("Go on without a squeeze")
+  expect tab.texts(css(".gauge strong")) == ["About 24% full today"]
 }
