@@ -57,7 +57,7 @@ pub view SqueezeQuestion(soil: Soil) {
 
   fn record(feel: Feel) {
     squeeze = Squeeze { date: session.today, soil, feel }
-    session.answer(it => it.squeeze = squeeze)
+    session.answer(it => it.record_squeeze(squeeze))
   }
 
   fn go_without() {

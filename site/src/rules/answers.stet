@@ -7,6 +7,8 @@ import ./canal { AcreFeet, ClockHour, District, Flow, Hour, Order, RunHours, Wai
 import ./estimate { Band, DaysAgo, Estimate, Rainfall }
 import ./plan { Acres, Job, Plan }
 
+part proofs/answers
+
 pub type Inches = Decimal(2) where 0 <= it <= 50, "Enter from 0 to 50 inches."
 
 // How well the last watering filled the root zone.
@@ -109,6 +111,8 @@ pub fn Answers.set_watered_on(edit self, date: Date?) {
   if @squeeze?.date == date { @squeeze = none }
   @watered_on = date
 }
+
+pub fn Answers.record_squeeze(edit self, squeeze: Squeeze) { @squeeze = squeeze }
 
 // Going without a squeeze also takes back one that was given today.
 pub fn Answers.skip_squeeze(edit self, today: Date) {

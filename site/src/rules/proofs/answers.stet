@@ -1,0 +1,30 @@
+// An answer that's corrected or taken back leaves no trace.
+part of answers
+
+// A date is saved at each key, so it passes through other days on the way to the one that's meant.
+pub proof fn only_the_last_date_typed_counts(given: Answers, on_the_way: Date?, meant: Date?) {
+  claim watered(watered(given, on_the_way), meant) == watered(given, meant)
+}
+
+// Going without a squeeze comes to the same, whether or not one was tried first.
+pub proof fn a_squeeze_can_be_taken_back(given: Answers, tried: Squeeze) {
+  claim skipped(squeezed(given, tried), tried.date).squeeze == skipped(given, tried.date).squeeze
+}
+
+spec fn watered(given: Answers, date: Date?) -> Answers {
+  var changed = given
+  changed.set_watered_on(date)
+  changed
+}
+
+spec fn squeezed(given: Answers, squeeze: Squeeze) -> Answers {
+  var changed = given
+  changed.record_squeeze(squeeze)
+  changed
+}
+
+spec fn skipped(given: Answers, today: Date) -> Answers {
+  var changed = given
+  changed.skip_squeeze(today)
+  changed
+}
