@@ -52,7 +52,7 @@ pub view SqueezeQuestion(soil: Soil) {
   live unsqueezed = if @todays_feel is none {
     session.estimated
   } else {
-    Answers { ..session.given, squeeze: none }.estimate(session.today)
+    Answers { ..session.given, squeeze: session.given.replaced_squeeze }.estimate(session.today)
   }
 
   fn record(feel: Feel) {

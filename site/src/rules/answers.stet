@@ -20,7 +20,8 @@ pub type Feel = dry | damp | moist | wet
 // The date and the amount are blank while a row is being filled in.
 pub data Rain { key id: Int, date: Date?, inches: Inches? = none }
 
-pub data Squeeze { date: Date, soil: Soil, feel: Feel }
+// `is_watering_newer` says that the watering's date was entered after the squeeze was.
+pub data Squeeze { date: Date, soil: Soil, feel: Feel, is_watering_newer: Bool = false }
 
 pub data Start { date: Date, hour: ClockHour }
 
@@ -43,6 +44,8 @@ pub data Answers {
   past_weather: Weather? = none,
   coming_weather: Weather? = none,
   squeeze: Squeeze? = none,
+  // The one from an earlier day that it replaced, in case it's taken back.
+  replaced_squeeze: Squeeze? = none,
   squeeze_skipped_on: Date? = none,
   name: Text = "",
   acres: Acres? = none,
@@ -98,25 +101,33 @@ pub fn Answers.last_watered(self) -> Date? {
   if @soak == :forgotten { none } else { @watered_on }
 }
 
+// Of a watering and a squeeze on the same day, the one that's entered last is taken as the later.
+fn Squeeze.is_before(self, watered_on: Date) -> Bool {
+  @date < watered_on or (@date == watered_on and @is_watering_newer)
+}
+
 // A squeeze counts until the field is watered. Each soil has its own signs, so one that was read
 // against another soil's doesn't count either.
 pub fn Answers.standing_squeeze(self) -> Squeeze? {
   squeeze = try @squeeze
-  if @last_watered() is some(date) and date > squeeze.date { return none }
+  if @last_watered() is some(date) and squeeze.is_before(date) { return none }
   if @soil == squeeze.soil { squeeze } else { none }
 }
 
-// Of a watering and a squeeze on the same day, the one that's entered last is taken as the later.
 pub fn Answers.set_watered_on(edit self, date: Date?) {
-  if @squeeze?.date == date { @squeeze = none }
   @watered_on = date
+  if edit @squeeze is some(squeeze) { squeeze.is_watering_newer = true }
+  if edit @replaced_squeeze is some(squeeze) { squeeze.is_watering_newer = true }
 }
 
-pub fn Answers.record_squeeze(edit self, squeeze: Squeeze) { @squeeze = squeeze }
+pub fn Answers.record_squeeze(edit self, squeeze: Squeeze) {
+  if @squeeze?.date != squeeze.date { @replaced_squeeze = @squeeze }
+  @squeeze = squeeze
+}
 
 // Going without a squeeze also takes back one that was given today.
 pub fn Answers.skip_squeeze(edit self, today: Date) {
-  if @squeeze?.date == today { @squeeze = none }
+  if @squeeze?.date == today { @squeeze = @replaced_squeeze.take() }
   @squeeze_skipped_on = today
 }
 
