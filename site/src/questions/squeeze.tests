@@ -82,3 +82,18 @@ test "taking back today's squeeze goes back to the one before it" {
   tab.click("Go on without a squeeze")
   expect tab.texts(css(".gauge strong")) == ["About 24% full today"]
 }
+
+test "a watering that isn't known needs a new squeeze, and not one from before it" {
+  tab = open_with(squeezed, step: "watering")
+  if each(true, false) { tab.type("The watering ended on", "2027-02-28") }
+  for target in ["I don't know", "Next", "No rain", "Next"] { tab.click(target) }
+  expect tab.address() == "/?step=squeeze" and tab.is_disabled("Order")
+  tab.click("75–100% full")
+  expect tab.is_enabled("Order") and tab.is_visible("About 87% full today")
+}
+
+test "passing over \"I don't know\" doesn't cost a squeeze" {
+  tab = open_with(squeezed, step: "watering")
+  for target in ["I don't know", "Mostly"] { tab.click(target) }
+  expect tab.is_visible("About 24% full today")
+}
