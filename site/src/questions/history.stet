@@ -25,6 +25,11 @@ pub view WateringQuestion() {
 
   fn save(date: Date?) { session.answer(it => it.set_watered_on(date)) }
 
+  fn choose(soak: Soak) {
+    today = session.today
+    session.answer(it => it.set_soak(soak, today))
+  }
+
   <Question title="When did you last water?" lead="The moisture balance starts from that day.">
     if session.given.soak != :forgotten {
       <label class="date">
@@ -45,7 +50,7 @@ pub view WateringQuestion() {
           label={label}
           hint={hint}
           is_chosen={session.given.soak == soak}
-          on.choose={session.answer(it => it.soak = soak)}
+          on.choose={choose(soak)}
         />
       }
     </Choices>

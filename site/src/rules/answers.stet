@@ -120,6 +120,19 @@ pub fn Answers.set_watered_on(edit self, date: Date?) {
   if edit @replaced_squeeze is some(squeeze) { squeeze.is_watering_newer = true }
 }
 
+pub fn Answers.set_soak(edit self, soak: Soak, today: Date) {
+  // The estimate never starts from a squeeze that the watering could have followed.
+  claim if @standing_squeeze() is some(squeeze) {
+    if soak == :forgotten {
+      squeeze.date >= today
+    } else if @watered_on is some(date) {
+      squeeze.date >= date
+    }
+  }
+
+  @soak = soak
+}
+
 pub fn Answers.record_squeeze(edit self, squeeze: Squeeze) {
   if @squeeze?.date != squeeze.date { @replaced_squeeze = @squeeze }
   @squeeze = squeeze
