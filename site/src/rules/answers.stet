@@ -38,6 +38,8 @@ pub data Answers {
   stage: Stage? = none,
   soak: Soak? = none,
   watered_on: Date? = none,
+  // The day that the grower said that the last watering wasn't known.
+  forgotten_on: Date? = none,
   rain: List<Rain> = [],
   is_rain_gauged: Bool = false,
   rain_checked_on: Date? = none,
@@ -106,11 +108,13 @@ fn Squeeze.is_before(self, watered_on: Date) -> Bool {
   @date < watered_on or (@date == watered_on and @is_watering_newer)
 }
 
-// A squeeze counts until the field is watered. Each soil has its own signs, so one that was read
-// against another soil's doesn't count either.
+// A squeeze counts until the field is watered, and a watering that isn't known may have been as
+// late as the day that was said. Each soil has its own signs, so a squeeze that was read against
+// another soil's doesn't count either.
 pub fn Answers.standing_squeeze(self) -> Squeeze? {
   squeeze = try @squeeze
-  if @last_watered() is some(date) and squeeze.is_before(date) { return none }
+  watered_by = if @soak == :forgotten { @forgotten_on } else { @watered_on }
+  if watered_by is some(date) and squeeze.is_before(date) { return none }
   if @soil == squeeze.soil { squeeze } else { none }
 }
 
@@ -131,6 +135,7 @@ pub fn Answers.set_soak(edit self, soak: Soak, today: Date) {
   }
 
   @soak = soak
+  if soak == :forgotten { @forgotten_on = today }
 }
 
 pub fn Answers.record_squeeze(edit self, squeeze: Squeeze) {
