@@ -97,3 +97,16 @@ test "passing over \"I don't know\" doesn't cost a squeeze" {
   for target in ["I don't know", "Mostly"] { tab.click(target) }
   expect tab.is_visible("About 24% full today")
 }
+
+test "a storm that may have come after yesterday's squeeze asks for another" {
+  squeeze = Squeeze { date: february(28), soil: :loam, feel: :damp }
+  tab = open_with(Answers { ..squeezed, squeeze }, step: "rain")
+  expect tab.is_enabled("Order")
+  tab.click("Add a rain")
+  tab.type("Inches of rain 1", "3")
+
+  // Three inches are 42 points on top of the squeeze's 50, and a day at the wet end uses 3.
+  expect tab.is_visible("Could be 23–89%") and tab.is_disabled("Order")
+  expect tab.texts(css(".rain small"))
+    == ["That day's squeeze is taken to have felt this. If it fell afterward, squeeze again."]
+}
