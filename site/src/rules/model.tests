@@ -84,13 +84,14 @@ fn Farm.opening(self) -> (Int, Int, Bool)? {
 }
 
 // Each day from today on: the most that the soil holds, and whether it ends dry. The canal's water
-// is added an hour at a time.
+// is added an hour at a time. Rain that's late falls after its day's squeeze.
 fn Farm.days(
   self,
   count: Int,
   arrival: Int = 0,
   flow: Int = 0,
   hours: Int = 0,
+  is_rain_late: Bool = false,
 ) -> List<(Int, Bool)> {
   zone = root_zone(@soil, @crop, @stage)
   (ago, percent, is_squeeze) = @opening() else panic("nothing is known")
@@ -98,7 +99,8 @@ fn Farm.days(
   var days = List<(Int, Bool)>()
   for day in -ago..count {
     for (fell, tenths) in @rain {
-      if fell == -day and not (is_squeeze and fell == ago) { reserve += tenths * 100 }
+      was_felt = is_squeeze and fell == ago and not is_rain_late
+      if fell == -day and not was_felt { reserve += tenths * 100 }
     }
 
     for hour in day * 24..day * 24 + 24 {
@@ -195,4 +197,15 @@ test "the orders agree with a plain model, and the chart shades the days that th
       == plan.dry_days()
     expect shown.likely[shown.today..shown.today + plan.days.size] == plan.days
   }
+}
+
+test "the range has the reserve in it, whether a day's rain came before its squeeze or after" (
+  farm: Farm,
+  is_rain_late: Bool,
+) {
+  known = farm.answers().estimate(today) else return
+
+  // A squeeze that was taken today has the last word.
+  (reserve, _) = farm.days(1, is_rain_late: is_rain_late and known.days_ago > 0)[0]
+  expect known.reserve(:driest) <= reserve <= known.reserve(:wettest)
 }
