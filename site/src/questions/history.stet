@@ -128,7 +128,11 @@ view RainRow(rain: Rain, number: Int) {
     </button>
     if rain.date is some(date) and not session.given.counts_rain_on(date) {
       <small class="muted">
-        "This isn't added, since the balance starts from a later watering or squeeze."
+        if session.given.standing_squeeze()?.date == date {
+          "That day's squeeze is taken to have felt this. If it fell afterward, squeeze again."
+        } else {
+          "This isn't added, since the balance starts from a later watering or squeeze."
+        }
       </small>
     }
   </div>

@@ -3,6 +3,7 @@
 import json { Json }
 import time { Date, days_between }
 import ./agronomy { Crop, Method, Soil, Stage, Weather, daily_demand, root_zone }
+import ./balance { Depth }
 import ./canal { AcreFeet, ClockHour, District, Flow, Hour, Order, RunHours, WaitHours }
 import ./estimate { Band, DaysAgo, Estimate, Rainfall }
 import ./plan { Acres, Job, Plan }
@@ -155,10 +156,18 @@ fn Answers.last_known(self) -> (Date, Band)? {
   (try @watered_on, try soak_band(try @soak))
 }
 
-// A squeeze has already felt the rain of its own day, but rain adds to that day's watering.
+// A squeeze is taken to have felt the rain of its own day, but rain adds to that day's watering.
 pub fn Answers.counts_rain_on(self, date: Date) -> Bool {
   if @standing_squeeze() is some(squeeze) { return date > squeeze.date }
   @last_watered() is some(watered) and date >= watered
+}
+
+// The rain that may have fallen just after the squeeze, on the same day. One that was taken today
+// has the last word, since it can be taken again.
+fn Answers.doubtful_rain(self, today: Date) -> Depth {
+  squeeze = @standing_squeeze() else return 0
+  if squeeze.date == today { return 0 }
+  @rain.filter(rain => rain.date == squeeze.date).sum(rain => (rain.inches?.units else 0) * 10)
 }
 
 fn Answers.rainfall(self, rain: Rain, today: Date) -> Rainfall? {
@@ -216,9 +225,10 @@ pub fn Answers.estimate(self, today: Date) -> Estimate? {
 
   (crop, stage) = (try @crop, try @stage)
   (known_on, band) = try @last_known()
+  zone = root_zone(try @soil, crop, stage)
   Estimate {
-    zone: root_zone(try @soil, crop, stage),
-    band,
+    zone,
+    band: Band { ..band, wettest: min(100, band.wettest + zone.percent(@doubtful_rain(today))) },
     days_ago: try DaysAgo.of(days_between(known_on, today)),
     rain: @rain.filter_map(rain => @rainfall(rain, today)),
     is_rain_gauged: @is_rain_gauged,
