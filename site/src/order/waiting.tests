@@ -77,3 +77,16 @@ test "a tab that was asked to drop one order doesn't drop the next" {
   wait(1s)
   expect tab.is_visible("Drop this order") and on_slip(tab, "Flow") == "15 cfs"
 }
+
+test "an order that was phoned in just before its deadline can be kept just after" {
+  tab = open_with(parched)
+  wait(8h + 58m)
+  expect tab.texts(css(".request dd")) == ["Wed, Mar 3 at 6:00 PM", "15 cfs", "24 hours"]
+  expect not tab.is_visible("Did you place an earlier slip?")
+  wait(5m)
+  expect tab.texts(css(".request dd")) == ["Thu, Mar 4 at 6:00 AM", "15 cfs", "25 hours"]
+  tab.click("Did you place an earlier slip?")
+  tab.click("Wed, Mar 3 at 6:00 PM, 15 cfs for 24 hours")
+  expect tab.is_visible("Water is due Thu, Mar 4 at 12:00 AM")
+  expect on_slip(tab, "Water used") == "29.76 acre-feet"
+}
