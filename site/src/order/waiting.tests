@@ -1,5 +1,6 @@
 import test_tabs { BrowserTab, css, open_tab, role, wait }
-import ../helpers { on_slip, open_with, parched, usual }
+import ../helpers { february, on_slip, open_with, parched, usual }
+import ../rules/answers { Answers }
 
 with test_tabs
 
@@ -89,4 +90,20 @@ test "an order that was phoned in just before its deadline can be kept just afte
   tab.click("Wed, Mar 3 at 6:00 PM, 15 cfs for 24 hours")
   expect tab.is_visible("Water is due Thu, Mar 4 at 12:00 AM")
   expect on_slip(tab, "Water used") == "29.76 acre-feet"
+}
+
+test "a slip that was shown can be kept as it was, however the clock has changed it" {
+  // This one's order changes overnight, though there's still time to give notice.
+  cooling = Answers { ..usual, watered_on: february(26), rain: [], past_weather: :hot }
+  (answers, later) = each((parched, 2m), (parched, 3h), (parched, 16h), (cooling, 16h))
+
+  tab = open_with(answers)
+  if each(false, true) { tab.click("5 cfs") }
+  slip = tab.texts(css(".slip dd"))
+  wait(later)
+  expect tab.texts(css(".slip dd")) != slip
+  for target in ["Field", "Order", "Did you place an earlier slip?"] { tab.click(target) }
+  tab.click("{slip[0]}, {slip[1]} for {slip[2]}")
+  tab.reload()
+  expect tab.is_visible("Drop this order") and tab.texts(css(".slip dd")) == slip
 }
