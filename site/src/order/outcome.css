@@ -8,6 +8,8 @@
 .confidence, .confidence button { font-size: .9rem }
 .spread { display: grid; grid-template-columns: var(--outcome-columns); gap: 1.5rem 2rem; align-items: start }
 .column { display: grid; grid-template-columns: minmax(0, 1fr); gap: .75rem }
+.earlier summary { color: var(--drought) }
+.earlier button { width: 100%; margin-top: .4rem; white-space: normal }
 
 @media (max-width: 58rem) {
   .outcome { --outcome-columns: minmax(0, 1fr) }

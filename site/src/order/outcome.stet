@@ -37,12 +37,12 @@ view NoOrder(job: Job) {
   <Ledger shown={@shown} today={session.today}/>
 }
 
+fn place(placed: Placed) { session.answer(it => it.place(placed)) }
+
 view Proposal(job: Job, plan: Plan, short_day: Size) {
   live proposed = Placed(job, plan, session.today)
   live written = Slip(session.given, @proposed)
   live shown = Timeline(job, plan)
-
-  fn place(placed: Placed) { session.answer(it => it.place(placed)) }
 
   <Headline said={verdict.with_order(job, short_day, plan, @written)}/>
   <Doubts job={job}/>
@@ -51,6 +51,7 @@ view Proposal(job: Job, plan: Plan, short_day: Size) {
       <button class="primary screen-only" on.click={place(@proposed)}>
         "I've placed this order"
       </button>
+      if not draft.earlier.is_empty() { <EarlierSlips/> }
     }
     <Chart shown={@shown} order={copy plan.order} today={session.today}/>
     <p class="afterward alert" class.warning={plan.stop != :soil_full}>
@@ -60,6 +61,16 @@ view Proposal(job: Job, plan: Plan, short_day: Size) {
   </Spread>
   <Adjustments job={job} plans={draft.plans} chosen={plan.order}/>
   <Ledger shown={@shown} today={session.today}/>
+}
+
+view EarlierSlips() {
+  <details class="earlier screen-only">
+    <summary>"Did you place an earlier slip?"</summary>
+    <p class="muted">"The slip has changed with the time. Choose the one that your district has."</p>
+    for placed in draft.earlier.reversed() key placed.request() {
+      <button class="small" on.click={place(placed)}>{Slip(session.given, placed).summary()}</button>
+    }
+  </details>
 }
 
 // The slip and its buttons, with the children beside them.

@@ -49,6 +49,10 @@ fn Slip.for_grower(self) -> List<Line> {
   ]
 }
 
+pub fn Slip.summary(self) -> Text {
+  "{words.day_and_time(@start())}, {words.cfs(@order.flow)} for {words.hours(@order.hours)}"
+}
+
 pub fn Slip.plain_text(self) -> Text {
   lines = (@for_district() + @for_grower()).map(line => "{line.label}: {line.value}")
   "Canal water order\n{@field}\n{lines.join("\n")}"

@@ -81,9 +81,9 @@ test "a tab that was asked to drop one order doesn't drop the next" {
 
 test "an order that was phoned in just before its deadline can be kept just after" {
   tab = open_with(parched)
+  expect not tab.is_visible("Did you place an earlier slip?")
   wait(8h + 58m)
   expect tab.texts(css(".request dd")) == ["Wed, Mar 3 at 6:00 PM", "15 cfs", "24 hours"]
-  expect not tab.is_visible("Did you place an earlier slip?")
   wait(5m)
   expect tab.texts(css(".request dd")) == ["Thu, Mar 4 at 6:00 AM", "15 cfs", "25 hours"]
   tab.click("Did you place an earlier slip?")
@@ -106,4 +106,14 @@ test "a slip that was shown can be kept as it was, however the clock has changed
   tab.click("{slip[0]}, {slip[1]} for {slip[2]}")
   tab.reload()
   expect tab.is_visible("Drop this order") and tab.texts(css(".slip dd")) == slip
+}
+
+test "an earlier slip isn't offered once the allotment has changed under it" {
+  tab = open_with(parched)
+  wait(2m)
+  expect tab.is_visible("Did you place an earlier slip?")
+  tab.click("Canal")
+  tab.type("Allotment left", "5")
+  tab.click("Order")
+  expect not tab.is_visible("Did you place an earlier slip?")
 }

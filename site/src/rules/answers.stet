@@ -86,6 +86,11 @@ pub fn Placed.new(job: Job, plan: Plan, today: Date) -> Placed {
   }
 }
 
+// What the district is asked for: the start, in hours from a fixed day, the flow and the duration.
+pub fn Placed.request(self) -> (Int, Flow, RunHours) {
+  (@day.day_number() * 24 + @order.start, @order.flow, @order.hours)
+}
+
 table soak_band(soak: Soak) -> Band? {
   :soaked    => Band { driest: 90, likely: 100, wettest: 100 }
   :mostly    => Band { driest: 70, likely: 80, wettest: 90 }
