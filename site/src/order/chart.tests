@@ -35,3 +35,11 @@ test "pointing at a day reads it out" {
   tab.point_at(css(".plot"), 2.0, 50.0)
   expect tab.texts(css(".readout")) == ["End of Mon, Feb 22: 6.90 in (6.12 to 6.96)"]
 }
+
+test "the arrow keys read out a day, even once the order is placed and the ledger has gone" {
+  tab = open_with(usual)
+  tab.click("I've placed this order")
+  tab.focus("Calendar")
+  for key in ["tab", "right"] { tab.press(key) }
+  expect tab.texts(css(".readout")) == ["End of Tue, Mar 2: 5.10 in (3.78 to 5.70)"]
+}
