@@ -43,3 +43,25 @@ test "the arrow keys read out a day, even once the order is placed and the ledge
   for key in ["tab", "right"] { tab.press(key) }
   expect tab.texts(css(".readout")) == ["End of Tue, Mar 2: 5.10 in (3.78 to 5.70)"]
 }
+
+test "the keys read out every day that the pointer can, and stop at each end" {
+  tab = open_with(each(usual, Answers { ..usual, allotment: 0 }))
+  width = tab.bounding_box(css(".plot")).width
+  var pointed = List<Text>()
+  for step in 0..40 {
+    tab.point_at(css(".plot"), (F64(step) + 0.5) * width / 40.0, 50.0)
+    pointed += tab.texts(css(".readout"))
+  }
+
+  pointed.dedup()
+  tab.hover(css("h3", text: "Expected reserve"))
+  tab.focus(css(".plot"))
+  for key in ["home", "left"] { tab.press(key) }
+  for readout in pointed {
+    expect tab.texts(css(".readout")) == [readout]
+    tab.press("right")
+  }
+
+  for key in ["right", "left"] { tab.press(key) }
+  expect tab.texts(css(".readout")) == [pointed[pointed.size - 2]]
+}
