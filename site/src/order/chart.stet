@@ -35,19 +35,40 @@ fn up(shown: Timeline, reserve: Depth) -> F64 { F64(reserve) * 100.0 / F64(shown
 pub view Chart(shown: Timeline, order: Order?, today: Date, today_label: Str = "Today") {
   var pointed: Int? = none
   live index = min(@pointed else shown.today, shown.likely.size - 1)
+  live date = date_after(today, @index - shown.today)
 
   fn point_at(fraction: F64) {
     @pointed = (fraction * F64(shown.likely.size)).floor().to_int_clamped(0, shown.likely.size - 1)
   }
 
+  fn press(key: KeyEvent) {
+    if key.alt or key.meta { return }
+    last = shown.likely.size - 1
+    @pointed = match key.key {
+      "ArrowLeft" | "ArrowDown" => max(@index - 1, 0)
+      "ArrowRight" | "ArrowUp" => min(@index + 1, last)
+      "Home" => 0
+      "End" => last
+      else => return
+    }
+
+    key.prevent_default()
+  }
+
   <figure class="chart">
     <figcaption>
       <h3>"Expected reserve"</h3>
-      <Readout shown={shown} index={@index} date={date_after(today, @index - shown.today)}/>
+      <Readout shown={shown} index={@index} date={@date}/>
     </figcaption>
     <div
       class="plot"
-      role="presentation"
+      role="slider"
+      tabindex="0"
+      aria-label="Day to read out"
+      aria-valuemax={shown.likely.size - 1}
+      aria-valuenow={@index}
+      aria-valuetext="{words.day(@date)}, {words.inches(shown.likely[@index].evening)} inches"
+      on.keydown={press(event)}
       on.pointermove={point_at(event.x / event.width)}
       on.click={point_at(event.x / event.width)}
       on.mouseleave={@pointed = none}
