@@ -66,9 +66,13 @@ view Proposal(job: Job, plan: Plan, short_day: Size) {
 view EarlierSlips() {
   <details class="earlier screen-only">
     <summary>"Did you place an earlier slip?"</summary>
-    <p class="muted">"The slip has changed with the time. Choose the one that your district has."</p>
+    <p class="muted">
+      "The slip has changed with the time. Choose the one that your district has."
+    </p>
     for placed in draft.earlier.reversed() key placed.request() {
-      <button class="small" on.click={place(placed)}>{Slip(session.given, placed).summary()}</button>
+      <button class="small" on.click={place(placed)}>
+        {Slip(session.given, placed).summary()}
+      </button>
     }
   </details>
 }

@@ -1,4 +1,4 @@
-import test_tabs { css, wait }
+import test_tabs { BrowserTab, css, wait }
 import ../helpers { february, on_slip, open_with, parched, usual }
 import ../rules/answers { Answers, Rain, Squeeze }
 
@@ -149,6 +149,17 @@ test "a storm's excess doesn't reach the slip" {
   expect tab.texts(css(".request dd")) == ["Tue, Mar 9 at 6:00 AM", "10 cfs", "25 hours"]
 }
 
+// Opens the page so many days and hours after the usual time, on a field that's just been found
+// damp.
+fn open_in_california(answers: Answers, days: Int, offset: Duration) -> BrowserTab {
+  // A wait before a test's first tab moves the page's clock twice as far.
+  open_with(usual).close()
+  wait(24h * days + offset)
+  date = helpers.today.plus_days(days) else panic("no such day")
+  squeeze = Squeeze { date, soil: :loam, feel: :damp }
+  open_with(Answers { ..answers, squeeze }, zone: "America/Los_Angeles")
+}
+
 test "the first start leaves the full notice when the clocks change before it" {
   // It's nine in the morning in California, two days before the clocks go forward, and then back.
   (later, day, offset, start) = each(
@@ -156,11 +167,13 @@ test "the first start leaves the full notice when the clocks change before it" {
     (249, "Fri, Nov 5", 7h, "Sun, Nov 7 at 8:00 AM"),
   )
 
-  // A wait before a test's first tab moves the page's clock twice as far.
-  open_with(usual).close()
-  wait(24h * later + offset)
-  date = helpers.today.plus_days(later) else panic("no such day")
-  squeeze = Squeeze { date, soil: :loam, feel: :damp }
-  tab = open_with(Answers { ..usual, squeeze }, zone: "America/Los_Angeles")
+  tab = open_in_california(usual, later, offset)
   expect on_slip(tab, "Order by") == "{day} at 9:00 AM" and on_slip(tab, "Start") == start
+}
+
+test "a day isn't rescued by water that the change of clocks holds up until the next" {
+  // It's Thursday, March 11. The water leaves on Saturday at six, and Sunday has 23 hours.
+  tab = open_in_california(Answers { ..usual, acres: 2, travel: 29, first_start: 18 }, 10, 8h)
+  expect on_slip(tab, "Reaches the field") == "Mon, Mar 15 at 12:00 AM"
+  expect on_slip(tab, "Dry days") == "4"
 }
