@@ -177,3 +177,31 @@ test "a day isn't rescued by water that the change of clocks holds up until the 
   expect on_slip(tab, "Reaches the field") == "Mon, Mar 15 at 12:00 AM"
   expect on_slip(tab, "Dry days") == "4"
 }
+
+// Each is a Thursday at nine, before the clocks go forward or back that Sunday.
+const before_changes: List<(Int, Duration)> = [(10, 8h), (248, 7h)]
+
+test "whenever water arrives around a change of clocks, the days before the slip's are dry" {
+  // An hour fills so small a field. The water leaves on Saturday at six.
+  (days, offset) = each(before_changes)
+  answers = Answers { ..usual, acres: 0.5, first_start: 18, travel: each(5, 6, 29, 30, 31) }
+  tab = open_in_california(answers, days, offset)
+  waited = ["Thu", "Fri", "Sat", "Sun", "Mon"].find(on_slip(tab, "Reaches the field")[..3])
+  expect on_slip(tab, "Dry days").to_int() == waited
+}
+
+test "a run brings an hour less or more on the day that the clocks change" {
+  // Each hour brings 0.0149 inches, and the run lasts from Saturday until Tuesday.
+  (change, sunday) = each((0, "0.34"), (1, "0.37"))
+  (days, offset) = before_changes[change]
+  tab = open_in_california(Answers { ..usual, flows: [1], longest_run: 72 }, days, offset)
+  tab.click("See the balance, day by day")
+  expect tab.texts(css(".ledger td")).chunks(6).map(cells => cells[2])[3..5] == [sunday, "0.36"]
+}
+
+test "the suggested start allows for an hour that's lost on the way" {
+  // The crop runs short on March 15, and the 14th has 23 hours.
+  (travel, start) = each((41, "Sat, Mar 13"), (42, "Fri, Mar 12"))
+  tab = open_with(Answers { ..usual, coming_weather: :cool, travel }, zone: "America/Los_Angeles")
+  expect on_slip(tab, "Start") == "{start} at 6:00 AM"
+}
