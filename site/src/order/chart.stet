@@ -120,7 +120,7 @@ view Drawing(shown: Timeline, order: Order?) {
     if order is some(run) {
       <rect
         class="run"
-        x={F64(shown.today) + F64(run.arrival()) / 24.0}
+        x={F64(shown.today) + F64(run.start + run.district.travel) / 24.0}
         width={F64(run.hours) / 24.0}
         height={full}
       />

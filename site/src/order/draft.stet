@@ -5,7 +5,8 @@ import ../session
 import ../wall_clock
 
 live soonest = wall_clock.soonest(session.today, session.now, session.given.notice else 0)
-pub live job = session.given.job(session.today, @soonest)
+live clocks = wall_clock.clocks(session.today)
+pub live job = session.given.job(session.today, @soonest, clocks: @clocks)
 pub live short_day = if @job is some(job) { job.short_day() } else { none }
 
 live wishes = session.given.wishes

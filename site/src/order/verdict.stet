@@ -45,7 +45,7 @@ fn shortage(today: Date, short_day: Size) -> Text {
 }
 
 fn lateness(job: Job, short_day: Size, order: Order, arrival: Str) -> Text {
-  if order.arrival() <= short_day * 24 {
+  if job.arrival(order.start) <= job.clocks.midnight(short_day) {
     return "This order reaches it on {arrival}, but is too little to keep up."
   }
 

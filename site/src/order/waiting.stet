@@ -30,7 +30,7 @@ fn status(slip: Slip, now: Moment) -> Verdict {
 // The answers can't change while an order is placed, so they still give the same forecast.
 // An earlier slip may have been written on other answers, and then it has none.
 fn forecast(placed: Placed) -> Timeline? {
-  job = try session.given.job(placed.day, placed.order.start)
+  job = try session.given.job(placed.day, placed.order.start, clocks: wall_clock.clocks(placed.day))
   plans = job.plans(placed.order.start)
   plan = try plans.first_where(it => it.order == placed.order and it.dry_days() == placed.dry_days)
   Timeline(job, copy plan)

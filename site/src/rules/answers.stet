@@ -5,6 +5,7 @@ import time { Date, days_between }
 import ./agronomy { Crop, Method, Soil, Stage, Weather, daily_demand, root_zone }
 import ./balance { Depth }
 import ./canal { AcreFeet, ClockHour, District, Flow, Hour, Order, RunHours, WaitHours }
+import ./clocks { Clocks }
 import ./estimate { Band, DaysAgo, Estimate, Rainfall }
 import ./plan { Acres, Job, Plan }
 
@@ -255,7 +256,7 @@ pub fn Answers.district(self) -> District? {
   }
 }
 
-pub fn Answers.job(self, today: Date, soonest: Hour) -> Job? {
+pub fn Answers.job(self, today: Date, soonest: Hour, clocks: Clocks = Clocks {}) -> Job? {
   // The flows and the allotment that an order is held to are the ones that the grower gave.
   claim if result is some(job) {
     job.district.flows == @flows and job.district.allotment == @allotment
@@ -270,7 +271,9 @@ pub fn Answers.job(self, today: Date, soonest: Hour) -> Job? {
   }
 
   claim if result is some(job) {
-    job.estimate == @estimate(today) and job.acres == @acres and job.soonest == soonest
+    job.estimate == @estimate(today)
+      and job.acres == @acres
+      and (job.soonest, job.clocks) == (soonest, clocks)
   }
 
   Job {
@@ -279,5 +282,6 @@ pub fn Answers.job(self, today: Date, soonest: Hour) -> Job? {
     efficiency: (try @method).efficiency,
     district: try @district(),
     soonest,
+    clocks,
   }
 }

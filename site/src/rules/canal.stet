@@ -71,19 +71,16 @@ pub fn District.next_start(self, hour: Hour) -> Hour {
   max(hour, midnight + @first_start)
 }
 
-// The last morning's start that gets water to the field by `due`, or else the first start there is.
-pub fn District.start_for(self, due: Hour, soonest: Hour) -> Hour {
+// The last morning's start that's no later than `latest`, or else the first start there is.
+pub fn District.start_by(self, latest: Int, soonest: Hour) -> Hour {
   claim result >= soonest and @first_start <= result % 24 <= @last_start
 
   // Water is only late if no start could have got it there any sooner.
-  claim result + @travel <= due or result == @next_start(soonest)
+  claim result <= latest or result == @next_start(soonest)
 
-  day = (due - @travel - @first_start).floor_div(24)
+  day = (latest - @first_start).floor_div(24)
   max(day * 24 + @first_start, @next_start(soonest))
 }
-
-// The hour at which the water reaches the field.
-pub fn Order.arrival(self) -> Hour { @start + @district.travel }
 
 // What the order takes from the allotment, rounded up to a hundredth.
 pub fn Order.volume(self) -> AcreFeet {

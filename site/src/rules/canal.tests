@@ -22,14 +22,9 @@ test "a run starts only within the district's hours" {
   expect [0, 6, 13, 18, 19].map(hour => district().next_start(hour)) == [6, 6, 13, 18, 30]
 }
 
-test "a longer canal means an earlier start" {
-  expect District { ..district(), travel: 18 }.start_for(120, 0) == 102
-  expect District { ..district(), travel: 19 }.start_for(120, 0) == 78
-}
-
 test "when that morning is too soon for the district, the run starts as soon as it can" {
-  expect district().start_for(72, 58) == 58
-  expect district().start_for(0, 68) == 78
+  expect district().start_by(66, 58) == 58
+  expect district().start_by(-6, 68) == 78
 }
 
 test "a saved order that's over its allotment can't be loaded" {

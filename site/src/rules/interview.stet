@@ -2,6 +2,7 @@
 import time { Date }
 import ./answers { Answers }
 import ./canal { Hour }
+import ./clocks { Clocks }
 
 pub table Step | label: Str {
   soil         | "Soil"
@@ -77,9 +78,14 @@ pub fn first_open(answers: Answers, today: Date) -> Step {
 }
 
 // The last screen is never blank: answers that leave no step open are enough to plan with.
-pub proof fn finished_answers_make_a_job(answers: Answers, today: Date, soonest: Hour) {
+pub proof fn finished_answers_make_a_job(
+  answers: Answers,
+  today: Date,
+  soonest: Hour,
+  clocks: Clocks,
+) {
   require first_open(answers, today) == :order
-  claim if answers.job(today, soonest) returns job { job is not none }
+  claim if answers.job(today, soonest, clocks: clocks) returns job { job is not none }
 }
 
 // The steps to list. The squeeze is among them only once it's been asked for or taken.

@@ -3,6 +3,7 @@
 import ./agronomy { Efficiency }
 import ./balance { Day, Depth }
 import ./canal { District, Flow, Hour, Hundredths, Order, RunHours }
+import ./clocks { Clocks }
 import ./estimate {
   DaysAgo, Estimate, excess_rain_is_never_forecast, forecasts_begin_alike, has_more_rain,
 }
@@ -21,6 +22,7 @@ pub data Job {
   efficiency: Efficiency,
   district: District,
   soonest: Hour,
+  clocks: Clocks = Clocks {},
 }
 
 // Why a run stops when it does.
@@ -65,6 +67,9 @@ pub fn Job.worst_short_day(self) -> Size? {
   days.find_where(day => @estimate.zone.is_dry(day))
 }
 
+// The true hour at which water that's let go at `start` reaches the field.
+pub fn Job.arrival(self, start: Hour) -> Hour { @clocks.true_hour(start) + @district.travel }
+
 // The depth that reaches the roots in so many hours. An inch on an acre is 3,630 cubic feet.
 fn Job.depth_after(self, flow: Flow, hours: Size) -> Int {
   claim result == flow.units * 3600 * hours * @efficiency * 12_000 / (@acres.units * 43_560 * 100)
@@ -75,22 +80,27 @@ fn Job.depth_after(self, flow: Flow, hours: Size) -> Int {
 // The depth that a run has brought to the roots by the start of `day`. It's the cubic feet that
 // have come, less what's lost, over the field's square feet. A foot is a Depth of 12,000.
 spec fn Job.brought_by(self, day: Int, arrival: Int, flow: Flow, hours: Int) -> Int {
-  so_far = max(0, min(day * 24, arrival + hours) - arrival)
+  so_far = max(0, min(@clocks.reached_at(day * 24), arrival + hours) - arrival)
   flow.units * 3600 * so_far * @efficiency * 12_000 / (@acres.units * 43_560 * 100)
+}
+
+// Whether the last hour of a run that stops at `end` is on `day`.
+spec fn Job.ends_on(self, day: Int, end: Int) -> Bool {
+  @clocks.reached_at(day * 24) < end <= @clocks.reached_at(day * 24 + 24)
 }
 
 // What a run brings on each day. Subtracting running totals keeps the rounding from adding up.
 fn Job.deliveries(self, arrival: Hour, flow: Flow, hours: RunHours) -> List<Depth> {
-  claim result.size == (arrival + hours).ceil_div(24)
-  claim every day in 0..arrival / 24 { result[day] == 0 }
+  claim @ends_on(result.size - 1, arrival + hours)
+  claim every day in 0..@clocks.day_of(arrival) { result[day] == 0 }
   claim every day in 0..result.size {
     result[day]
       == @brought_by(day + 1, arrival, flow, hours) - @brought_by(day, arrival, flow, hours)
   }
 
-  List.filled_by((arrival + hours).ceil_div(24), day => {
-    by_morning = (day * 24 - arrival).clamp(0, hours)
-    by_evening = (day * 24 + 24 - arrival).clamp(0, hours)
+  List.filled_by(@clocks.day_of(arrival + hours - 1) + 1, day => {
+    by_morning = (@clocks.midnight(day) - arrival).clamp(0, hours)
+    by_evening = (@clocks.midnight(day + 1) - arrival).clamp(0, hours)
     @depth_after(flow, by_evening) - @depth_after(flow, by_morning)
   })
 }
@@ -132,18 +142,21 @@ fn Job.hours_to_fill(self, arrival: Hour, flow: Flow) -> RunHours? {
 // A grower may choose the hour. Otherwise the water is timed to arrive before the first dry day.
 pub fn Job.start(self, short_day: Size, chosen: Int?) -> Hour {
   claim result >= @soonest and @district.first_start <= result % 24 <= @district.last_start
-  claim if chosen is none and result + @district.travel > short_day * 24 {
+  claim if chosen is none
+      and @clocks.reached_at(result) + @district.travel > @clocks.reached_at(short_day * 24) {
     result == @district.next_start(@soonest)
   }
 
-  hour = chosen else return @district.start_for(short_day * 24, @soonest)
+  latest = @clocks.wall_hour(@clocks.midnight(short_day) - @district.travel)
+  hour = chosen else return @district.start_by(latest, @soonest)
   @district.next_start(max(hour, @soonest))
 }
 
 // Whether `days` go to the end of this order's run, and are the forecast with just its water.
 spec fn Job.is_forecast_for(self, order: Order, days: [Day]) -> Bool {
-  (arrival, flow, hours) = (order.start + @district.travel, order.flow, order.hours)
-  days.size == (arrival + hours + 23) / 24
+  (arrival, flow, hours) =
+    (@clocks.reached_at(order.start) + @district.travel, order.flow, order.hours)
+  @ends_on(days.size - 1, arrival + hours)
     and @estimate.foresees(:likely, days)
     and every day in 0..days.size {
       days[day].canal
@@ -153,7 +166,7 @@ spec fn Job.is_forecast_for(self, order: Order, days: [Day]) -> Bool {
 
 // Whether the run stops as soon as the soil is full, and only sooner if another hour can't be had.
 spec fn Job.runs_just_long_enough(self, order: Order) -> Bool {
-  (arrival, flow, hours) = (order.arrival(), order.flow, order.hours)
+  (arrival, flow, hours) = (@arrival(order.start), order.flow, order.hours)
   is_at_limit = hours == @district.longest_run
     or flow.units * 3600 * (hours + 1) > @district.allotment.units * 43_560
   (is_at_limit or @fills(arrival, flow, hours))
@@ -169,7 +182,7 @@ fn Job.plan(self, start: Hour, flow: Flow) -> Plan? {
 
   // No day is left out on which the crop would be short while it waits for the water.
   claim if result is some(plan) {
-    if @unwatered(count: plan.order.arrival() / 24) returns wait {
+    if @unwatered(count: @clocks.day_of(@arrival(start))) returns wait {
       plan.dry_waiting == @count_dry(wait)
     }
   }
@@ -178,11 +191,11 @@ fn Job.plan(self, start: Hour, flow: Flow) -> Plan? {
   claim if result is some(plan) { @is_forecast_for(plan.order, plan.days) }
   claim if result is some(plan) { @runs_just_long_enough(plan.order) }
 
-  arrival = start + @district.travel
+  arrival = @arrival(start)
   needed = @hours_to_fill(arrival, flow)
   order = try @district.order(start, flow, needed else @district.longest_run)
   days = @watered(arrival, flow, order.hours)
-  waiting = arrival / 24
+  waiting = @clocks.day_of(arrival)
   spec canal = @deliveries(arrival, flow, order.hours)
   proof forecasts_begin_alike(@estimate, canal, List.filled(waiting, 0), waiting)
   Plan {
@@ -238,7 +251,7 @@ pub fn Job.plans(self, start: Hour) -> List<Plan> {
 
   // No day is left out on which the crop would be short while it waits for the water.
   claim every plan in result {
-    if @unwatered(count: plan.order.arrival() / 24) returns wait {
+    if @unwatered(count: @clocks.day_of(@arrival(start))) returns wait {
       plan.dry_waiting == @count_dry(wait)
     }
   }

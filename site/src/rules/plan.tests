@@ -42,6 +42,11 @@ test "a garden gets one hour of the smallest flow" {
   expect (best.order.flow, best.order.hours) == (5, 1)
 }
 
+test "a longer canal means an earlier start" {
+  (travel, start) = each((18, 102), (19, 78))
+  expect Job { ..job(5), district: District { ..district(), travel } }.start(5, none) == start
+}
+
 test "a chosen start is never sooner than the notice allows" {
   expect [-72, 48, 72].map(hour => job(5).start(7, hour)) == [57, 57, 78]
 }

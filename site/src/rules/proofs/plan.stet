@@ -102,9 +102,14 @@ pub proof fn excess_rain_never_changes_an_order(
       and more.filled_to() == less.filled_to()
   }
 
-  arrival = start + wet.district.travel
+  arrival = wet.arrival(start)
   hours_agree(wet, wetter, storm, arrival, flow)
   if wet.plan(start, flow) is some(less) {
     runs_agree(wet, wetter, storm, arrival, flow, less.order.hours)
+    if wetter.plan(start, flow) is some(more) {
+      prove more.order == less.order
+      prove have_same_reserves(less.days, more.days)
+      prove wet.count_dry(less.days) == wetter.count_dry(more.days)
+    }
   }
 }
