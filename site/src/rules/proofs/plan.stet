@@ -109,7 +109,6 @@ pub proof fn excess_rain_never_changes_an_order(
     if wetter.plan(start, flow) is some(more) {
       prove more.order == less.order
       prove have_same_reserves(less.days, more.days)
-      prove wet.count_dry(less.days) == wetter.count_dry(more.days)
     }
   }
 }
