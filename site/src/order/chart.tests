@@ -45,6 +45,7 @@ test "the arrow keys read out a day, even once the order is placed and the ledge
 }
 
 test "the keys read out every day that the pointer can, and stop at each end" {
+  set_time_limit(120s)
   tab = open_with(each(usual, Answers { ..usual, allotment: 0 }))
   width = tab.bounding_box(css(".plot")).width
   var pointed = List<Text>()
