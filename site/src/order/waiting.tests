@@ -117,3 +117,56 @@ test "an earlier slip isn't offered once the allotment has changed under it" {
   tab.click("Order")
   expect not tab.is_visible("Did you place an earlier slip?")
 }
+
+// The example's order is 10 cfs for 25 hours, and reaches the field on Sunday, March 7 at noon.
+const until_arrival = 147h
+
+fn place_and_wait(answers: Answers, time: Duration) -> BrowserTab {
+  tab = open_with(answers)
+  tab.click("I've placed this order")
+  come_back(tab, time)
+}
+
+fn record_hours(tab: BrowserTab, hours: Str) {
+  tab.type("Hours that ran", hours)
+  tab.click("Record these hours")
+}
+
+// Gives the answers that a delivery leaves open, and reads the allotment.
+fn allotment_left(tab: BrowserTab) -> Text {
+  if tab.is_visible("Soaked") {
+    for target in ["Soaked", "Next"] { tab.click(target) }
+  }
+
+  for target in ["No rain", "Next"] { tab.click(target) }
+  if tab.is_visible("50–75% full") { tab.click("50–75% full") }
+  tab.click("Canal")
+  tab.value("Allotment left")
+}
+
+test "a run that's cut off costs the hours that ran, once they're over" {
+  tab = place_and_wait(usual, until_arrival + 10h + 30m)
+  saved = tab.stored(:local, "answers")
+  for (hours, why) in [
+    ("0", "Enter at least 1 hour. If no water came, drop the order."),
+    ("2.5", "Enter a whole number of hours, from 1 to 25."),
+    ("11", "A run of 11 hours wouldn't be over until Sun, Mar 7 at 11:00 PM."),
+  ] {
+    record_hours(tab, hours)
+    expect tab.texts(role(:alert)) == [why] and tab.stored(:local, "answers") == saved
+  }
+
+  record_hours(tab, "10")
+  expect tab.value("The watering ended on") == "2027-03-07"
+  expect tab.is_visible("How well did it soak in?") and allotment_left(tab) == "51.73"
+}
+
+test "after the run was due to end, all of it or a part can be recorded, but no more" {
+  tab = place_and_wait(usual, until_arrival + 26h)
+  record_hours(tab, "26")
+  expect tab.texts(role(:alert)) == ["The order was only for 25 hours."]
+
+  (hours, left) = each(("all", "39.33"), ("20", "43.47"))
+  if hours == "all" { tab.click("Yes, the water ran") } else { record_hours(tab, hours) }
+  expect tab.value("The watering ended on") == "2027-03-08" and allotment_left(tab) == left
+}
