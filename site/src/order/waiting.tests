@@ -1,6 +1,8 @@
+import json
 import test_tabs { BrowserTab, css, open_tab, role, wait }
 import ../helpers { february, on_slip, open_with, parched, usual }
 import ../rules/answers { Answers }
+import ../rules/canal { AcreFeet, Flow }
 
 with test_tabs
 
@@ -169,4 +171,27 @@ test "after the run was due to end, all of it or a part can be recorded, but no 
   (hours, left) = each(("all", "39.33"), ("20", "43.47"))
   if hours == "all" { tab.click("Yes, the water ran") } else { record_hours(tab, hours) }
   expect tab.value("The watering ended on") == "2027-03-08" and allotment_left(tab) == left
+}
+
+type Few = Int where 0 <= it <= 12
+
+test "hours are taken just if they were ordered and are over, and cost just their water" (
+  ordered: Few,
+  passed: Few,
+  entered: Few,
+  tenths: Few,
+) {
+  set_time_limit(120s)
+
+  // None of these flows fills the soil, so each gets the longest run.
+  flow = Flow.units(70 + tenths * 10)
+  answers = Answers { ..usual, flows: [flow], longest_run: ordered + 1 }
+  tab = place_and_wait(answers, until_arrival + 1h * passed + 59m)
+  record_hours(tab, "{entered}")
+
+  is_possible = 1 <= entered <= min(ordered + 1, passed)
+  expect tab.is_visible("Drop this order") != is_possible
+  cubic_feet = if is_possible { flow.units * 36 * entered } else { 0 }
+  left = AcreFeet.units(6000 - (cubic_feet * 100).ceil_div(43_560))
+  expect json.decode<Answers>(tab.stored(:local, "answers") else "").allotment == left
 }
