@@ -25,7 +25,8 @@ pub fn Slip.new(given: Answers, placed: Placed) -> Slip {
 pub fn Slip.start(self) -> Moment { wall_clock.moment(@day, @order.start) }
 pub fn Slip.deadline(self) -> Moment { @start() - 1h * @order.district.notice }
 pub fn Slip.arrival(self) -> Moment { @start() + 1h * @order.district.travel }
-pub fn Slip.finish(self) -> Moment { @arrival() + 1h * @order.hours }
+pub fn Slip.after(self, hours: Int) -> Moment { @arrival() + 1h * hours }
+pub fn Slip.finish(self) -> Moment { @after(@order.hours) }
 
 fn Slip.for_district(self) -> List<Line> {
   [

@@ -1,5 +1,6 @@
 // The screen for an order that's been placed. It stays as it was until the water has run.
 import widgets/dialog
+import ../questions/parts { Measure }
 import ../rules/answers { Placed }
 import ../rules/timeline { Timeline }
 import ../session
@@ -52,9 +53,23 @@ action cancel(placed: Placed) {
   }
 }
 
-fn record_delivery(slip: Slip) {
-  ended_on = wall_clock.date_of(slip.finish())
-  session.answer(it => it.record_delivery(ended_on))
+fn record_delivery(placed: Placed, hours: Int) {
+  ended_on = wall_clock.date_of(Slip(session.given, placed).after(hours))
+  session.answer(it => it.record_delivery(placed, hours, ended_on))
+}
+
+// Why so many hours can't have run, or none if they can.
+fn objection(slip: Slip, hours: Int, now: Moment) -> Text? {
+  if hours < 1 {
+    return "Enter at least 1 hour. If no water came, drop the order."
+  }
+
+  if hours > slip.order.hours {
+    return "The order was only for {words.hours(slip.order.hours)}."
+  }
+
+  if slip.after(hours) <= now { return none }
+  "A run of {words.hours(hours)} wouldn't be over until {words.day_and_time(slip.after(hours))}."
 }
 
 pub view Waiting(placed: Placed) {
@@ -63,13 +78,49 @@ pub view Waiting(placed: Placed) {
   <Headline said={status(@written, session.now)}/>
   <div class="row screen-only">
     if session.now >= @written.finish() {
-      <button class="primary" on.click={record_delivery(@written)}>"Yes, the water ran"</button>
+      <button class="primary" on.click={record_delivery(placed, placed.order.hours)}>
+        "Yes, the water ran"
+      </button>
     }
     <button on.click={cancel(placed)}>"Drop this order"</button>
   </div>
+  if session.now >= @written.arrival() { <CutOff placed={placed}/> }
   <Spread slip={@written}>
     if forecast(placed) is some(shown) {
       <Chart shown={shown} order={copy placed.order} today={placed.day} today_label="Ordered"/>
     }
   </Spread>
+}
+
+view CutOff(placed: Placed) {
+  var typed = ""
+  var problem: Text? = none
+
+  fn submit() {
+    hours = @typed.trim().to_int() else {
+      @problem = "Enter a whole number of hours, from 1 to {placed.order.hours}."
+      return
+    }
+
+    @problem = objection(Slip(session.given, placed), hours, session.now)
+    if @problem is none { record_delivery(placed, hours) }
+  }
+
+  <form class="cut-off screen-only" on.submit={submit()}>
+    <p class="muted">
+      "If the water was shut off early, only the hours that ran come off your allotment."
+    </p>
+    <div class="row">
+      <Measure label="Hours that ran" unit="of {placed.order.hours}">
+        <input
+          aria-label="Hours that ran"
+          inputmode="numeric"
+          value={edit @typed}
+          on.input={@problem = none}
+        />
+      </Measure>
+      <button>"Record these hours"</button>
+    </div>
+    if @problem is some(problem) { <p class="alert danger" role="alert">{problem}</p> }
+  </form>
 }

@@ -1,5 +1,5 @@
 import json
-import test_tabs { BrowserTab, css, open_tab, role, wait }
+import test_tabs { BrowserTab, css, open_blank_tab, open_tab, role, wait }
 import ../helpers { february, on_slip, open_with, parched, usual }
 import ../rules/answers { Answers }
 import ../rules/canal { AcreFeet, Flow }
@@ -194,4 +194,43 @@ test "hours are taken just if they were ordered and are over, and cost just thei
   cubic_feet = if is_possible { flow.units * 36 * entered } else { 0 }
   left = AcreFeet.units(6000 - (cubic_feet * 100).ceil_div(43_560))
   expect json.decode<Answers>(tab.stored(:local, "answers") else "").allotment == left
+}
+
+test "hours can't be given before the water is due, or as anything but a whole number" {
+  tab = place_and_wait(usual, until_arrival - 1m)
+  expect not tab.is_visible("Hours that ran")
+  wait(2h)
+  record_hours(tab, each("", "one", "1 1", "-1", "1e0", "99999999999999999999"))
+  expect tab.count(role(:alert)) == 1 and tab.is_visible("Drop this order")
+}
+
+test "two tabs that both give the hours take them off once" {
+  tab = place_and_wait(usual, 200h)
+  other = open_tab("/")
+  saved = tab.stored(:local, "answers")
+  record_hours(tab, "10")
+
+  // The other tab has yet to hear of that when its button is pressed.
+  recorded = tab.stored(:local, "answers")
+  tab.close()
+  other.store(:local, "answers", saved)
+  other.store(:local, "answers", recorded, is_heard: false)
+  record_hours(other, "20")
+  expect allotment_left(other) == "51.73"
+}
+
+test "the hours that ran are true hours when the clocks change under them" {
+  // The water reaches the field at noon on March 13, and the 14th has 23 hours.
+  answers = Answers { ..usual, coming_weather: :cool, flows: [5] }
+  var tab = open_with(answers, zone: "America/Los_Angeles")
+  tab.type("Start day", "Sat, Mar 13")
+  tab.click("I've placed this order")
+  tab.close()
+  wait(24h * 15)
+  tab = open_blank_tab()
+  tab.set_time_zone("America/Los_Angeles")
+  tab.visit("/")
+  (hours, ended_on) = each(("34", "2027-03-14"), ("35", "2027-03-15"))
+  record_hours(tab, hours)
+  expect tab.value("The watering ended on") == ended_on
 }

@@ -203,18 +203,29 @@ pub fn Answers.place(edit self, placed: Placed) {
   if @placed is none and @district() == placed.order.district { @placed = placed }
 }
 
-// The placed order has run, so it becomes the last watering, and the grower is asked how it went.
-pub fn Answers.record_delivery(edit self, ended_on: Date) {
-  // An order comes off the allotment just once.
-  claim @placed is none and (old @placed is not none or identical(self, old self))
+// So many hours of the placed order have run, so they become the last watering, and the grower is
+// asked how it went. Nothing changes if another tab has recorded or dropped that order.
+pub fn Answers.record_delivery(edit self, placed: Placed, hours: Int, ended_on: Date) {
+  spec is_taken = old @placed == placed and 1 <= hours <= placed.order.hours
 
-  // Just its volume comes off, or all that's left if that's less.
-  claim if old @placed is some(ran) and old @allotment is some(had) {
-    @allotment is some(left) and left.units == max(0, had.units - ran.order.volume().units)
+  // An order comes off the allotment just once.
+  claim if is_taken { @placed is none } else { identical(self, old self) }
+
+  // Just the water that ran comes off, rounded up, or all that's left if that's less.
+  spec used = (placed.order.flow.units * 3600 * hours + 43_559) / 43_560
+  claim if is_taken and old @allotment is some(had) {
+    @allotment is some(left) and left.units == max(0, had.units - used)
   }
 
-  placed = @placed.take() else return
-  @allotment = @allotment.map(left => left - min(left, placed.order.volume()))
+  // Whatever the hours, it never adds to the allotment, or costs more than the slip said.
+  claim if old @allotment is some(had) {
+    @allotment is some(left) and 0 <= had.units - left.units <= placed.order.volume().units
+  }
+
+  if @placed != placed { return }
+  ran = placed.order.cut_to(hours) else return
+  @placed = none
+  @allotment = @allotment.map(left => left - min(left, ran.volume()))
   @watered_on = ended_on
   @soak = none
   @squeeze = none

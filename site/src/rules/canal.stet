@@ -90,4 +90,10 @@ pub fn Order.volume(self) -> AcreFeet {
   AcreFeet.units((@flow.units * @hours * 10).ceil_div(121))
 }
 
+// The part of the order that ran, if it was shut off after so many hours.
+pub fn Order.cut_to(self, hours: Int) -> Order? {
+  if not (1 <= hours <= @hours) { return none }
+  Order { ..self, hours }
+}
+
 pub fn Order.allotment_left(self) -> AcreFeet { @district.allotment - @volume() }
