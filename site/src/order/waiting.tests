@@ -234,3 +234,41 @@ test "the hours that ran are true hours when the clocks change under them" {
   record_hours(tab, hours)
   expect tab.value("The watering ended on") == ended_on
 }
+
+test "a delivery that was forecast to leave the soil dry is followed by a squeeze" {
+  tab = place_and_wait(Answers { ..parched, flows: [5], longest_run: 2 }, 57h)
+  tab.click("Yes, the water ran")
+  expect not tab.is_visible("How well did it soak in?")
+  for target in ["No rain", "Next"] { tab.click(target) }
+  expect tab.texts(css("h2")) == ["Go and squeeze the soil"] and tab.is_disabled("Order")
+  expect not tab.is_visible("Go on without a squeeze")
+  tab.click("25–50% full")
+  expect tab.is_visible("About 37% full today")
+  tab.click("Order")
+  expect on_slip(tab, "Dry days") == "At least 4"
+}
+
+test "it's the forecast for the hours that ran that counts, and not the whole order's" {
+  // Sunday begins with 3.9 of 7.2 inches, and each hour brings 0.149. That's 56%, 58% and 60%.
+  (hours, is_asked, left) = each(("1", false, "59.17"), ("2", false, "58.34"), ("3", true, "57.52"))
+  tab = place_and_wait(usual, until_arrival + 26h)
+  record_hours(tab, hours)
+  expect tab.is_visible("How well did it soak in?") == is_asked
+  expect tab.is_disabled("Order") and allotment_left(tab) == left
+}
+
+test "a delivery that the page has no forecast for is followed by a squeeze" {
+  tab = open_with(parched)
+  wait(2m)
+  for target in ["Field", "Level basins", "Order", "Did you place an earlier slip?"] {
+    tab.click(target)
+  }
+
+  tab.click("Wed, Mar 3 at 9:00 AM, 15 cfs for 24 hours")
+  expect tab.count(css(".chart")) == 0
+  later = come_back(tab, 96h)
+  later.click("Yes, the water ran")
+  expect not later.is_visible("How well did it soak in?")
+  for target in ["No rain", "Next"] { later.click(target) }
+  expect later.texts(css("h2")) == ["Go and squeeze the soil"] and later.is_disabled("Order")
+}
