@@ -272,3 +272,16 @@ test "a delivery that the page has no forecast for is followed by a squeeze" {
   for target in ["No rain", "Next"] { later.click(target) }
   expect later.texts(css("h2")) == ["Go and squeeze the soil"] and later.is_disabled("Order")
 }
+
+test "how it soaked in only makes an order after a run that the page said would reach 60%" {
+  tab = open_with(Answers { ..parched, flows: [15], longest_run: each(1, 8, 9, 10, 11, 20) })
+  forecast = tab.texts(css(".choice small"))[0].cut_text("Fills to ").1?.cut('%').0 else ""
+  tab.click("I've placed this order")
+  later = come_back(tab, 75h)
+  for target in ["Yes, the water ran", "Watering", each("Soaked", "Lightly"), "Next"] {
+    later.click(target)
+  }
+
+  if later.is_visible("No rain") { later.click("No rain") }
+  expect later.is_enabled("Order") == ((forecast.to_int() else panic("no forecast")) >= 60)
+}
