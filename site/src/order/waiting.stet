@@ -28,13 +28,9 @@ fn status(slip: Slip, now: Moment) -> Verdict {
   }
 }
 
-// The answers can't change while an order is placed, so they still give the same forecast.
-// An earlier slip may have been written on other answers, and then it has none.
 fn forecast(placed: Placed) -> Timeline? {
-  job = try session.given.job(placed.day, placed.order.start, clocks: wall_clock.clocks(placed.day))
-  plans = job.plans(placed.order.start)
-  plan = try plans.first_where(it => it.order == placed.order and it.dry_days() == placed.dry_days)
-  Timeline(job, copy plan)
+  (job, plan) = try session.given.forecast(placed, wall_clock.clocks(placed.day))
+  Timeline(job, plan)
 }
 
 action cancel(placed: Placed) {
@@ -55,7 +51,8 @@ action cancel(placed: Placed) {
 
 fn record_delivery(placed: Placed, hours: Int) {
   ended_on = wall_clock.date_of(Slip(session.given, placed).after(hours))
-  session.answer(it => it.record_delivery(placed, hours, ended_on))
+  clocks = wall_clock.clocks(placed.day)
+  session.answer(it => it.record_delivery(placed, hours, ended_on, clocks: clocks))
 }
 
 // Why so many hours can't have run, or none if they can.

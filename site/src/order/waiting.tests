@@ -285,3 +285,16 @@ test "how it soaked in only makes an order after a run that the page said would 
   if later.is_visible("No rain") { later.click("No rain") }
   expect later.is_enabled("Order") == ((forecast.to_int() else panic("no forecast")) >= 60)
 }
+
+test "after a short delivery the page says why it needs a squeeze, and takes a watering by hand" {
+  tab = place_and_wait(Answers { ..parched, flows: [5], longest_run: 2 }, 81h)
+  for target in ["Yes, the water ran", "No rain", "Next"] { tab.click(target) }
+  why = "Your last watering ended on Wed, Mar 3, but there's no forecast that it got the root zone 60% full. So the balance starts from a squeeze, unless you enter a watering yourself."
+  expect tab.is_visible(why)
+  for target in ["Watering", "Lightly"] { tab.click(target) }
+  expect tab.is_visible(why) and tab.is_disabled("Order")
+  tab.type("The watering ended on", "2027-03-04")
+  expect not tab.is_visible(why)
+    and tab.is_visible("About 60% full today")
+    and tab.is_enabled("Order")
+}

@@ -2,8 +2,9 @@
 import icons { Icon }
 import time { Date }
 import ../rules/agronomy { Weather }
-import ../rules/answers { Rain, Soak }
+import ../rules/answers { Rain, Soak, least_soak_percent }
 import ../session
+import ../words
 import ./parts { Choice, Choices, Question }
 
 table soak_words(soak: Soak) -> (Str, Str) {
@@ -31,6 +32,7 @@ pub view WateringQuestion() {
   }
 
   <Question title="When did you last water?" lead="The moisture balance starts from that day.">
+    <DoubtfulRun/>
     if session.given.soak != :forgotten {
       <label class="date">
         "The watering ended on"
@@ -55,6 +57,14 @@ pub view WateringQuestion() {
       }
     </Choices>
   </Question>
+}
+
+pub view DoubtfulRun() {
+  date = session.given.doubtful_run_on else return
+
+  <p class="alert warning">
+    "Your last watering ended on {words.day(date)}, but there's no forecast that it got the root zone {least_soak_percent}% full. So the balance starts from a squeeze, unless you enter a watering yourself."
+  </p>
 }
 
 pub view RainQuestion() {

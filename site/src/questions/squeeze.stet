@@ -4,6 +4,7 @@ import ../rules/agronomy { Soil }
 import ../rules/answers { Answers, Feel, Squeeze, feel_band }
 import ../rules/estimate { Estimate }
 import ../session
+import ./history { DoubtfulRun }
 import ./parts { Choice, Choices, Question }
 
 table signs(soil: Soil, feel: Feel) -> Str {
@@ -67,6 +68,7 @@ pub view SqueezeQuestion(soil: Soil) {
   }
 
   <Question title="Go and squeeze the soil" lead={reason(@unsqueezed)}>
+    if @unsqueezed is none { <DoubtfulRun/> }
     <ol class="how">
       <li><strong>"Dig "</strong>"halfway down the roots, in a typical spot."</li>
       <li><strong>"Squeeze "</strong>"a handful firmly, and open your hand."</li>

@@ -13,6 +13,9 @@ part proofs/answers
 
 pub type Inches = Decimal(2) where 0 <= it <= 50, "Enter from 0 to 50 inches."
 
+// How full "Lightly" takes the root zone to be, which is the least that a grower can answer.
+pub const least_soak_percent = 60
+
 // How well the last watering filled the root zone.
 pub type Soak = soaked | mostly | light | forgotten
 
@@ -42,6 +45,8 @@ pub data Answers {
   watered_on: Date? = none,
   // The day that the grower said that the last watering wasn't known.
   forgotten_on: Date? = none,
+  // The day that the last watering ended, if it was a delivery that can't be counted from.
+  doubtful_run_on: Date? = none,
   rain: List<Rain> = [],
   is_rain_gauged: Bool = false,
   rain_checked_on: Date? = none,
@@ -95,7 +100,7 @@ pub fn Placed.request(self) -> (Int, Flow, RunHours) {
 table soak_band(soak: Soak) -> Band? {
   :soaked    => Band { driest: 90, likely: 100, wettest: 100 }
   :mostly    => Band { driest: 70, likely: 80, wettest: 90 }
-  :light     => Band { driest: 50, likely: 60, wettest: 70 }
+  :light     => Band { driest: 50, likely: least_soak_percent, wettest: 70 }
   :forgotten => none
 }
 
@@ -127,6 +132,7 @@ pub fn Answers.standing_squeeze(self) -> Squeeze? {
 
 pub fn Answers.set_watered_on(edit self, date: Date?) {
   @watered_on = date
+  @doubtful_run_on = none
   if edit @squeeze is some(squeeze) { squeeze.is_watering_newer = true }
   if edit @replaced_squeeze is some(squeeze) { squeeze.is_watering_newer = true }
 }
@@ -203,9 +209,31 @@ pub fn Answers.place(edit self, placed: Placed) {
   if @placed is none and @district() == placed.order.district { @placed = placed }
 }
 
+// The answers can't change while an order is placed, so they still give the same forecast.
+// An earlier slip may have been written on other answers, and then it has none.
+pub fn Answers.forecast(self, placed: Placed, clocks: Clocks) -> (Job, Plan)? {
+  job = try @job(placed.day, placed.order.start, clocks: clocks)
+  plans = job.plans(placed.order.start)
+  plan = try plans.first_where(it => it.order == placed.order and it.dry_days() == placed.dry_days)
+  (job, copy plan)
+}
+
+// Whether the part that ran was forecast to leave the soil as full as "Lightly" would say.
+fn Answers.is_soak_worth_asking(self, placed: Placed, ran: Order, clocks: Clocks) -> Bool {
+  (job, _) = @forecast(placed, clocks) else return false
+  job.filled_by(ran) * 100 >= job.estimate.zone.capacity * least_soak_percent
+}
+
 // So many hours of the placed order have run, so they become the last watering, and the grower is
-// asked how it went. Nothing changes if another tab has recorded or dropped that order.
-pub fn Answers.record_delivery(edit self, placed: Placed, hours: Int, ended_on: Date) {
+// asked how it went. Nothing changes if another tab has recorded or dropped that order. `clocks`
+// counts from the order's day.
+pub fn Answers.record_delivery(
+  edit self,
+  placed: Placed,
+  hours: Int,
+  ended_on: Date,
+  clocks: Clocks = Clocks {},
+) {
   spec is_taken = old @placed == placed and 1 <= hours <= placed.order.hours
 
   // An order comes off the allotment just once.
@@ -222,13 +250,30 @@ pub fn Answers.record_delivery(edit self, placed: Placed, hours: Int, ended_on: 
     @allotment is some(left) and 0 <= had.units - left.units <= placed.order.volume().units
   }
 
+  // Unless those hours were forecast to get the soil 60% full, nothing is left to estimate from.
+  spec is_enough = old @forecast(placed, clocks) is some((job, _))
+    and placed.order.cut_to(hours) is some(part)
+    and job.filled_by(part) * 100 >= job.estimate.zone.capacity * 60
+  claim if is_taken { @squeeze is none and @replaced_squeeze is none }
+  claim if is_taken and not is_enough { @watered_on is none and @soak == :forgotten }
+  claim if is_taken and is_enough { @watered_on == ended_on and @soak is none }
+
   if @placed != placed { return }
   ran = placed.order.cut_to(hours) else return
+  if @is_soak_worth_asking(placed, ran, clocks) {
+    @set_watered_on(ended_on)
+    @soak = none
+  } else {
+    // With no date, a press on "Lightly" can't count this run. It takes a watering that's entered.
+    @set_watered_on(none)
+    @set_soak(:forgotten, ended_on)
+    @doubtful_run_on = ended_on
+  }
+
   @placed = none
   @allotment = @allotment.map(left => left - min(left, ran.volume()))
-  @watered_on = ended_on
-  @soak = none
   @squeeze = none
+  @replaced_squeeze = none
   @rain = []
   @rain_checked_on = none
 }
@@ -286,6 +331,9 @@ pub fn Answers.job(self, today: Date, soonest: Hour, clocks: Clocks = Clocks {})
       and job.acres == @acres
       and (job.soonest, job.clocks) == (soonest, clocks)
   }
+
+  // There's no order without a squeeze or a watering's date, whatever else is answered or skipped.
+  claim if @squeeze is none and @watered_on is none { result is none }
 
   Job {
     estimate: try @estimate(today),

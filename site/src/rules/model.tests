@@ -4,6 +4,7 @@ import time { Date }
 import ./agronomy { Crop, Method, Soil, Stage, Weather, daily_demand, root_zone }
 import ./answers { Answers, Feel, Inches, Placed, Rain, Soak, Squeeze }
 import ./canal { AcreFeet, ClockHour, Flow }
+import ./interview
 import ./plan { Acres }
 import ./timeline { Timeline }
 
@@ -208,4 +209,28 @@ test "the range has the reserve in it, whether a day's rain came before its sque
   // A squeeze that was taken today has the last word.
   (reserve, _) = farm.days(1, is_rain_late: is_rain_late and known.days_ago > 0)[0]
   expect known.reserve(:driest) <= reserve <= known.reserve(:wettest)
+}
+
+test "a delivery costs the hours that ran, and asks how it soaked in just if they reach 60%" (
+  farm: Farm,
+  cut_after: Amount,
+) {
+  var given = farm.answers()
+  job = given.job(today, farm.soonest) else return
+  start = job.start(job.short_day() else return, none)
+  placed = Placed(job, job.plans(start).last() else return, today)
+  (arrival, flow) = (start + farm.travel, placed.order.flow.units / 10)
+  hours = min(cut_after, placed.order.hours)
+  given.place(placed)
+  given.record_delivery(placed, hours, today)
+
+  used = (flow * 36_000 * hours).ceil_div(43_560)
+  expect given.allotment?.units == Int(farm.allotment_tenths) * 10 - used
+
+  days = farm.days((arrival + hours - 1) / 24 + 1, arrival: arrival, flow: flow, hours: hours)
+  is_short = days[days.size - 1].0 * 5 < root_zone(farm.soil, farm.crop, farm.stage).capacity * 3
+  expect (interview.first_open(given, today) == :watering) != is_short
+  given.set_soak(:light, today)
+  given.skip_squeeze(today)
+  expect (given.job(today, 0) is none) == is_short
 }

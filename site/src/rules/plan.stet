@@ -215,6 +215,16 @@ fn why_it_stops(order: Order, needed: RunHours?) -> Stop {
 // The reserve when the run ends.
 pub fn Plan.filled_to(self) -> Depth { @days[@days.size - 1].peak() }
 
+// The same for any order, such as the part of one that ran.
+pub fn Job.filled_by(self, order: Order) -> Depth {
+  claim if @watered(@arrival(order.start), order.flow, order.hours) returns days {
+    @is_forecast_for(order, days) and result == days[days.size - 1].peak()
+  }
+
+  days = @watered(@arrival(order.start), order.flow, order.hours)
+  days[days.size - 1].peak()
+}
+
 // Whether the run ends with the crop still short, so that more dry days follow those it counts.
 pub fn Job.stays_short(self, plan: Plan) -> Bool {
   @estimate.zone.is_dry(plan.days[plan.days.size - 1])
