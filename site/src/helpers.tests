@@ -1,6 +1,6 @@
 // A page test begins at nine in the morning on Monday, March 1, 2027.
 import json
-import test_tabs { BrowserTab, css, open_blank_tab }
+import test_tabs { BrowserTab, css, open_blank_tab, open_tab, wait }
 import time { Date }
 import ./rules/answers { Answers, Squeeze }
 import ./rules/example { example }
@@ -22,6 +22,12 @@ pub fn open_with(answers: Answers, step: Str = "order", zone: Str = "UTC") -> Br
   tab.store(:local, "answers", json.encode(answers))
   tab.visit("/?step={step}")
   tab
+}
+
+pub fn come_back(tab: BrowserTab, after: Duration) -> BrowserTab {
+  tab.close()
+  wait(after)
+  open_tab("/")
 }
 
 // The value on one line of the order slip.

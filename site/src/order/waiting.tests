@@ -1,16 +1,10 @@
 import json
 import test_tabs { BrowserTab, css, open_blank_tab, open_tab, role, wait }
-import ../helpers { february, on_slip, open_with, parched, usual }
+import ../helpers { come_back, february, on_slip, open_with, parched, usual }
 import ../rules/answers { Answers }
 import ../rules/canal { AcreFeet, Flow }
 
 with test_tabs
-
-fn come_back(tab: BrowserTab, after: Duration) -> BrowserTab {
-  tab.close()
-  wait(after)
-  open_tab("/")
-}
 
 test "a placed order stays as it was, and then becomes the last watering" {
   var tab = open_with(usual)
