@@ -1,5 +1,7 @@
-import test_tabs { BrowserTab, css }
-import ../helpers { come_back, on_slip, open_with, parched }
+import json
+import test_tabs { BrowserTab, css, open_tab, wait }
+import ../helpers { come_back, on_slip, open_with, parched, usual }
+import ../rules/answers { Answers }
 
 with test_tabs
 
@@ -11,4 +13,87 @@ test "a slip that was phoned in can be kept after the page is closed" {
   expect on_slip(tab, "Start") == "Wed, Mar 3 at 10:00 AM"
   for target in [offer, first_slip] { tab.click(target) }
   expect tab.is_visible("Water is due Wed, Mar 3 at 3:00 PM")
+}
+
+// The earlier slips on the last screen. After some days away, it takes a squeeze to get there.
+fn offered(tab: BrowserTab) -> List<Text> {
+  if tab.is_visible("25–50% full") { tab.click("25–50% full") }
+  tab.click("Order")
+  if not tab.is_visible(offer) { return [] }
+  if tab.count(css(".earlier[open]")) == 0 { tab.click(offer) }
+  tab.texts(css(".earlier button"))
+}
+
+test "a slip is on offer until 14 days after it was last shown, however long it was up" {
+  // The example's slip is the same all day.
+  tab = open_with(usual)
+  wait(each(0m, 40m))
+  (away, is_offered) = each((24h, true), (24h * 14 - 2m, true), (24h * 14 + 2m, false))
+  later = come_back(tab, away)
+  expect offered(later).has("Sun, Mar 7 at 6:00 AM, 10 cfs for 25 hours") == is_offered
+}
+
+test "time on another step doesn't count as showing a slip" {
+  tab = open_with(parched)
+  tab.click("Field")
+  wait(40m)
+  expect not offered(come_back(tab, 24h * 14 - 20m)).has(first_slip)
+}
+
+test "a slip is on offer even when the page has no order to propose" {
+  tab = come_back(open_with(parched), 5m)
+  for target in ["Squeeze", "75–100% full", "Crop", "Dented", "Weather"] { tab.click(target) }
+  tab.click(css("[name=coming][aria-label=Cool]"))
+  expect offered(tab).has(first_slip) and tab.is_visible("No need to order yet")
+}
+
+test "a slip is on offer just while the terms are those that it was written on" {
+  tab = open_with(parched)
+  tab.click("Canal")
+  tab.type("Allotment left", "50")
+  tab.click("Order")
+  later = come_back(tab, 5m)
+  for (allotment, slips) in [("50", 1), ("40", 0), ("60", 1)] {
+    later.click("Canal")
+    later.type("Allotment left", allotment)
+    expect offered(later).count(slip => slip == first_slip) == slips
+  }
+}
+
+test "two tabs keep each other's slips" {
+  tab = open_with(Answers { ..parched, notice: 47 })
+  other = open_tab("/")
+  wait(2m)
+  other.click("5 cfs")
+  wait(1h)
+  other.close()
+  expect offered(come_back(tab, 1m)) == [
+    "Wed, Mar 3 at 9:00 AM, 5 cfs for 48 hours",
+    first_slip,
+    "Wed, Mar 3 at 8:00 AM, 15 cfs for 24 hours",
+  ]
+}
+
+type Ending = delivery | start_over | example
+
+test "a delivery, starting over and opening the example each forget the slips" {
+  var tab = come_back(open_with(parched), 5m)
+  expect offered(tab) == [first_slip]
+  match each(Ending.all) {
+    :delivery => {
+      tab.click(first_slip)
+      tab = come_back(tab, 96h)
+      tab.click("Yes, the water ran")
+    }
+    :start_over => for target in ["Start over", "Erase"] { tab.click(target) }
+    :example => {
+      tab.store(:local, "answers", none)
+      tab.click("See an example")
+    }
+  }
+
+  // The same terms are given again.
+  tab.store(:local, "answers", json.encode(parched))
+  tab.reload()
+  expect offered(tab).is_empty()
 }
