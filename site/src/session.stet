@@ -1,9 +1,10 @@
-// The page's state: the saved answers, the time, and the step that's showing.
+// The page's state: the saved answers and slips, the time, and the step that's showing.
 import router
 import storage
-import ./rules/answers { Answers, Wishes }
+import ./rules/answers { Answers, Placed, Wishes }
 import ./rules/example { example }
 import ./rules/interview { Step }
+import ./rules/slips { Slips }
 import ./wall_clock
 
 // How often another tab has changed the answers.
@@ -12,6 +13,11 @@ pub var outside_changes = 0
 live saved = storage.slot("answers", Answers {}, on.outside_change: @outside_changes += 1)
 pub live given = @saved.value
 pub live is_blank = @given == Answers {}
+
+// They're saved as the clock ticks, and not as the grower answers. So they're kept apart from the
+// answers, and a save that fails doesn't bring a notice each minute.
+live saved_slips = storage.slot("slips", Slips {}, shows_notice: false)
+pub live shown_slips = @saved_slips.value
 
 pub var now = Clock.now()
 pub live today = wall_clock.date_of(@now)
@@ -45,24 +51,34 @@ pub fn go_back() {
   if @steps.last_where(other => Int(other) < Int(@step)) is some(previous) { go_to(previous) }
 }
 
-pub fn answer(change: pure fn(edit Answers)) {
+pub fn answer<R: Owned>(change: pure fn(edit Answers) -> R) -> R {
   // Without this, answering an open question would move the page on before Next was pressed.
   if @requested != @step { router.replace("?step={@step.name}") }
   @saved.change(it => {
     before = copy it
-    change(edit it)
+    outcome = change(edit it)
 
     // A start or a flow that was chosen for the old answers may be a bad one for the new.
     if it != before { it.wishes = Wishes {} }
+    outcome
   })
 }
 
+pub fn remember_slip(placed: Placed) {
+  at = @now
+  @saved_slips.change(it => it.remember(placed, at))
+}
+
+pub fn forget_slips() { @saved_slips.set(Slips {}) }
+
 pub fn show_example() {
+  forget_slips()
   @saved.set(example(@today))
   go_to(:order)
 }
 
 pub fn start_over() {
+  forget_slips()
   @saved.set(Answers {})
   go_to(:soil)
 }

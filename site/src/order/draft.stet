@@ -30,20 +30,15 @@ live showing = if session.step == :order
   none
 }
 
-// Any order that was shown may have been phoned in, just before the clock moved the slip on.
-var shown: List<Placed> = []
-
+// The page can't tell when it's closed, so the slip is noted again each minute.
 task remember_shown {
-  restart on @showing
+  restart on @showing, session.now.ms() / 1m.ms()
 
-  latest = @showing else return
-  @shown.retain(other => other.request() != latest.request())
-  @shown.push(latest)
+  if @showing is some(latest) { session.remember_slip(latest) }
 }
 
-// Those that the page would no longer write, though the district's terms are the same.
-pub live earlier = @shown.filter(it => {
-  (it.day < session.today or it.order.start < @soonest)
-    and it.order.district == session.given.district()
-    and it.request() != @showing?.request()
-})
+// The slips on offer that the page would no longer write.
+pub live earlier = session.shown_slips.on_offer(session.given.district(), session.now)
+  .filter(it => {
+    (it.day < session.today or it.order.start < @soonest) and it.request() != @showing?.request()
+  })

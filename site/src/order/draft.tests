@@ -28,7 +28,7 @@ test "a slip is on offer until 14 days after it was last shown, however long it 
   // The example's slip is the same all day.
   tab = open_with(usual)
   wait(each(0m, 40m))
-  (away, is_offered) = each((24h, true), (24h * 14 - 2m, true), (24h * 14 + 2m, false))
+  (away, is_offered) = each((96h, true), (24h * 14 - 2m, true), (24h * 14 + 2m, false))
   later = come_back(tab, away)
   expect offered(later).has("Sun, Mar 7 at 6:00 AM, 10 cfs for 25 hours") == is_offered
 }

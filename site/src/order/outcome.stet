@@ -32,6 +32,7 @@ view NoOrder(job: Job) {
 
   <Headline said={verdict.without_order(job, session.today)}/>
   <Doubts job={job}/>
+  if not draft.earlier.is_empty() { <EarlierSlips/> }
   <Chart shown={@shown} order={none} today={session.today}/>
   <Confidence job={job}/>
   <Ledger shown={@shown} today={session.today}/>

@@ -52,7 +52,8 @@ action cancel(placed: Placed) {
 fn record_delivery(placed: Placed, hours: Int) {
   ended_on = wall_clock.date_of(Slip(session.given, placed).after(hours))
   clocks = wall_clock.clocks(placed.day)
-  session.answer(it => it.record_delivery(placed, hours, ended_on, clocks: clocks))
+  is_recorded = session.answer(it => it.record_delivery(placed, hours, ended_on, clocks: clocks))
+  if is_recorded { session.forget_slips() }
 }
 
 // Why so many hours can't have run, or none if they can.

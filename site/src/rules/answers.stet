@@ -233,8 +233,9 @@ pub fn Answers.record_delivery(
   hours: Int,
   ended_on: Date,
   clocks: Clocks = Clocks {},
-) {
+) -> ignorable Bool {
   spec is_taken = old @placed == placed and 1 <= hours <= placed.order.hours
+  claim result == is_taken
 
   // An order comes off the allotment just once.
   claim if is_taken { @placed is none } else { identical(self, old self) }
@@ -258,8 +259,8 @@ pub fn Answers.record_delivery(
   claim if is_taken and not is_enough { @watered_on is none and @soak == :forgotten }
   claim if is_taken and is_enough { @watered_on == ended_on and @soak is none }
 
-  if @placed != placed { return }
-  ran = placed.order.cut_to(hours) else return
+  if @placed != placed { return false }
+  ran = placed.order.cut_to(hours) else return false
   if @is_soak_worth_asking(placed, ran, clocks) {
     @set_watered_on(ended_on)
     @soak = none
@@ -276,6 +277,7 @@ pub fn Answers.record_delivery(
   @replaced_squeeze = none
   @rain = []
   @rain_checked_on = none
+  true
 }
 
 // It's none while an answer is missing, or if nothing recent is known about the soil.
