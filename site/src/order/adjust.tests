@@ -69,3 +69,14 @@ test "if no flow ends the shortage, one isn't suggested just because its count s
   ]
   expect on_slip(tab, "Flow") == "1 cfs"
 }
+
+// In California this crop runs short on March 15, and the clocks skip 2 AM on the 14th.
+const night_starts = Answers { ..usual, coming_weather: :cool, first_start: 2, last_start: 2 }
+
+test "a start that the clocks skip is neither suggested nor offered" {
+  tab = open_with(night_starts, zone: "America/Los_Angeles")
+  expect tab.has_text(css(".verdict"), "runs short on Mon, Mar 15.")
+  expect on_slip(tab, "Start") == "Sat, Mar 13 at 2:00 AM"
+  days = tab.texts(css("[aria-label='Start day'] option"))
+  expect days.has("Sat, Mar 13") and not days.has("Sun, Mar 14") and days.has("Mon, Mar 15")
+}
