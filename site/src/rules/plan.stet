@@ -142,6 +142,9 @@ fn Job.hours_to_fill(self, arrival: Hour, flow: Flow) -> RunHours? {
 // A grower may choose the hour. Otherwise the water is timed to arrive before the first dry day.
 pub fn Job.start(self, short_day: Size, chosen: Int?) -> Hour {
   claim result >= @soonest and @district.first_start <= result % 24 <= @district.last_start
+
+  // The wall clock does show that hour when the run starts, and not a later one.
+  claim @clocks.wall_hour(@clocks.true_hour(result)) == result
   claim if chosen is none
       and @clocks.reached_at(result) + @district.travel > @clocks.reached_at(short_day * 24) {
     result == @district.next_start(@soonest)
