@@ -46,18 +46,22 @@ view StartPicker(job: Job, chosen: Order) {
     session.wish(Wishes { ..session.given.wishes, start })
   }
 
-  first = job.district.next_start(job.soonest)
+  // The clocks may skip a day's last start, and the order mustn't slide to the day after.
+  fn choose_day(day: Int, hour: ClockHour) {
+    choose(day, min(hour, job.start_hours(day).last() else hour))
+  }
+
   (day, hour) = (chosen.start / 24, chosen.start % 24)
 
   <fieldset>
     <legend>"Try another start"</legend>
-    <select aria-label="Start day" value={day} on.change={choose(value, hour)}>
-      for other in first / 24..=horizon_days {
+    <select aria-label="Start day" value={day} on.change={choose_day(value, hour)}>
+      for other in 0..=horizon_days if not job.start_hours(other).is_empty() {
         <option value="{other}">{words.day(date_after(session.today, other))}</option>
       }
     </select>
     <select aria-label="Start hour" value={hour} on.change={choose(day, value)}>
-      for other in job.district.first_start..=job.district.last_start if day * 24 + other >= first {
+      for other in job.start_hours(day) {
         <option value="{other}">{words.o_clock(other)}</option>
       }
     </select>

@@ -1,6 +1,8 @@
 import test_tabs { css, wait }
+import time { Date }
 import ../helpers { on_slip, open_with, parched, usual }
-import ../rules/answers { Answers }
+import ../rules/answers { Answers, Start, Wishes }
+import ../rules/canal { ClockHour }
 
 with test_tabs
 
@@ -79,4 +81,41 @@ test "a start that the clocks skip is neither suggested nor offered" {
   expect on_slip(tab, "Start") == "Sat, Mar 13 at 2:00 AM"
   days = tab.texts(css("[aria-label='Start day'] option"))
   expect days.has("Sat, Mar 13") and not days.has("Sun, Mar 14") and days.has("Mon, Mar 15")
+}
+
+test "the other hours of that night can be chosen, and the start stays on the day that's chosen" {
+  (first_start, last_start, hours, start): (ClockHour, ClockHour, List<Text>, Text) = each(
+    (1, 2, ["1:00 AM"], "1:00 AM"),
+    (2, 3, ["3:00 AM"], "3:00 AM"),
+    (1, 3, ["1:00 AM", "3:00 AM"], "3:00 AM"),
+  )
+
+  tab = open_with(Answers { ..night_starts, first_start, last_start }, zone: "America/Los_Angeles")
+  tab.type("Start day", "Sat, Mar 13")
+  tab.type("Start hour", "2:00 AM")
+  tab.type("Start day", "Sun, Mar 14")
+  expect on_slip(tab, "Start") == "Sun, Mar 14 at {start}"
+  expect tab.texts(css("[aria-label='Start hour'] option")) == hours
+}
+
+test "a skipped start that was chosen on an earlier visit moves to the next that's allowed" {
+  start = Start { date: Date { year: 2027, month: 3, day: 14 }, hour: 2 }
+  tab = open_with(Answers { ..night_starts, wishes: Wishes { start } }, zone: "America/Los_Angeles")
+  expect on_slip(tab, "Start") == "Mon, Mar 15 at 2:00 AM"
+}
+
+test "every start that can be chosen is at the district's hour, wherever the clocks skip it" {
+  (zone, hour, time, skipped): (Text, ClockHour, Text, Text) = each(
+    ("America/Havana", 0, "12:00 AM", "Sun, Mar 14"),
+    ("Europe/London", 1, "1:00 AM", "Sun, Mar 28"),
+    ("America/Nuuk", 23, "11:00 PM", "Sat, Mar 27"),
+  )
+
+  tab = open_with(Answers { ..usual, first_start: hour, last_start: hour }, zone: zone)
+  days = tab.texts(css("[aria-label='Start day'] option"))
+  expect days.size >= 27 and not days.has(skipped)
+  for day in days {
+    tab.type("Start day", day)
+    expect on_slip(tab, "Start") == "{day} at {time}"
+  }
 }

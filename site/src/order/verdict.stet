@@ -49,7 +49,7 @@ fn lateness(job: Job, short_day: Size, order: Order, arrival: Str) -> Text {
     return "This order reaches it on {arrival}, but is too little to keep up."
   }
 
-  if order.start == job.district.next_start(job.soonest) {
+  if order.start == job.district.next_start(job.soonest, job.clocks) {
     return "Water can't reach it until {arrival}."
   }
 

@@ -1,6 +1,7 @@
 // What the district will deliver, and when. Hours are counted on the wall clock from the midnight
 // that began today, so hour 30 is six tomorrow morning.
 import json { Json }
+import ./clocks { Clocks }
 
 pub type Hundredths = Decimal(2)
 
@@ -61,25 +62,41 @@ pub fn District.order(self, start: Hour, flow: Flow, wanted: RunHours) -> Order?
   Order { district: self, start, flow, hours }
 }
 
-// The first hour, from `hour` on, at which a run can start.
-pub fn District.next_start(self, hour: Hour) -> Hour {
-  claim result >= hour and @first_start <= result % 24 <= @last_start
-  claim every other in hour..result { not (@first_start <= other % 24 <= @last_start) }
+// Whether a run can start at this hour. It can't at one that the clocks skip.
+pub fn District.allows(self, hour: Hour, clocks: Clocks) -> Bool {
+  claim result
+    == (@first_start <= hour % 24 <= @last_start
+      and clocks.reached_at(hour) < clocks.reached_at(hour + 1))
 
+  @first_start <= hour % 24 <= @last_start and not clocks.skips(hour)
+}
+
+// The first hour, from `hour` on, at which a run can start.
+pub fn District.next_start(self, hour: Hour, clocks: Clocks) -> Hour {
+  claim result >= hour and @allows(result, clocks)
+  claim every other in hour..result { not @allows(other, clocks) }
+
+  start = @next_in_hours(hour)
+  if clocks.skips(start) { @next_in_hours(start + 1) } else { start }
+}
+
+fn District.next_in_hours(self, hour: Hour) -> Hour {
   midnight = hour - hour % 24
   if hour % 24 > @last_start { return midnight + 24 + @first_start }
   max(hour, midnight + @first_start)
 }
 
 // The last morning's start that's no later than `latest`, or else the first start there is.
-pub fn District.start_by(self, latest: Int, soonest: Hour) -> Hour {
-  claim result >= soonest and @first_start <= result % 24 <= @last_start
+pub fn District.start_by(self, latest: Int, soonest: Hour, clocks: Clocks) -> Hour {
+  claim result >= soonest and @allows(result, clocks)
 
   // Water is only late if no start could have got it there any sooner.
-  claim result <= latest or result == @next_start(soonest)
+  claim result <= latest or result == @next_start(soonest, clocks)
 
-  day = (latest - @first_start).floor_div(24)
-  max(day * 24 + @first_start, @next_start(soonest))
+  // If the clocks skip that morning's start, the day may have no other that's in time.
+  morning = (latest - @first_start).floor_div(24) * 24 + @first_start
+  start = @next_start(max(morning, soonest), clocks)
+  if start <= latest { start } else { @next_start(max(morning - 24, soonest), clocks) }
 }
 
 // What the order takes from the allotment, rounded up to a hundredth.

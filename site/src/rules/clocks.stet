@@ -30,6 +30,13 @@ pub fn Clocks.wall_hour(self, true_hour: Int) -> Int {
   }
 }
 
+// Whether the clocks jump over this hour.
+pub fn Clocks.skips(self, on_wall: Int) -> Bool {
+  claim result == (@reached_at(on_wall) == @reached_at(on_wall + 1))
+
+  @shift == 1 and on_wall == @changed_at - 1
+}
+
 pub fn Clocks.midnight(self, day: Int) -> Int { @true_hour(day * 24) }
 
 pub fn Clocks.day_of(self, true_hour: Hour) -> Int {

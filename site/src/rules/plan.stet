@@ -2,7 +2,7 @@
 // Days are counted from today.
 import ./agronomy { Efficiency }
 import ./balance { Day, Depth }
-import ./canal { District, Flow, Hour, Hundredths, Order, RunHours }
+import ./canal { ClockHour, District, Flow, Hour, Hundredths, Order, RunHours }
 import ./clocks { Clocks }
 import ./estimate {
   DaysAgo, Estimate, excess_rain_is_never_forecast, forecasts_begin_alike, has_more_rain,
@@ -143,16 +143,28 @@ fn Job.hours_to_fill(self, arrival: Hour, flow: Flow) -> RunHours? {
 pub fn Job.start(self, short_day: Size, chosen: Int?) -> Hour {
   claim result >= @soonest and @district.first_start <= result % 24 <= @district.last_start
 
-  // The wall clock does show that hour when the run starts, and not a later one.
-  claim @clocks.wall_hour(@clocks.true_hour(result)) == result
+  // The wall clock does show that hour when the run starts, and has yet to reach the next.
+  claim @clocks.reached_at(result) < @clocks.reached_at(result + 1)
+
   claim if chosen is none
       and @clocks.reached_at(result) + @district.travel > @clocks.reached_at(short_day * 24) {
-    result == @district.next_start(@soonest)
+    result == @district.next_start(@soonest, @clocks)
   }
 
   latest = @clocks.wall_hour(@clocks.midnight(short_day) - @district.travel)
-  hour = chosen else return @district.start_by(latest, @soonest)
-  @district.next_start(max(hour, @soonest))
+  hour = chosen else return @district.start_by(latest, @soonest, @clocks)
+  @district.next_start(max(hour, @soonest), @clocks)
+}
+
+// The hours of that day at which a run can still start.
+pub fn Job.start_hours(self, day: Size) -> List<ClockHour> {
+  var hours = List<ClockHour>()
+  for hour in 0..24 {
+    start = day * 24 + hour
+    if start >= @soonest and @district.allows(start, @clocks) { hours.push(hour) }
+  }
+
+  hours
 }
 
 // Whether `days` go to the end of this order's run, and are the forecast with just its water.

@@ -34,5 +34,7 @@ pub fn Slips.remember(edit self, placed: Placed, now: Moment) {
 
 // Those that can still be kept as placed.
 pub fn Slips.on_offer(self, terms: District?, now: Moment) -> List<Placed> {
-  @shown.filter(slip => slip.is_recent(now) and slip.placed.order.district == terms).map(slip => slip.placed)
+  @shown
+    .filter(slip => slip.is_recent(now) and slip.placed.order.district == terms)
+    .map(slip => slip.placed)
 }
