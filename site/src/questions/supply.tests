@@ -130,3 +130,21 @@ test "the flows are just those that were typed, whatever is repeated or left bla
   typed = keys[1..].filter(key => entries.has(key))
   expect tab.texts(css(".chip")) == typed.map(flow => "{flow} cfs ×")
 }
+
+const left_out = "“7x” was left out. A flow is a number from 0.01 to 500."
+
+test "a mistyped flow holds up the first press of the button, and not the second" {
+  tab = open_with(usual, step: "canal")
+  tab.type("Flows on offer", "7x")
+  tab.click("Write my order")
+  expect tab.address() == "/?step=canal" and tab.texts(role(:alert)) == [left_out]
+  tab.click("Write my order")
+  expect on_slip(tab, "Flow") == "10 cfs"
+}
+
+test "a flow that's typed well goes into the order at the first press" {
+  tab = open_with(usual, step: "canal")
+  tab.type("Flows on offer", "7")
+  tab.click("Write my order")
+  expect on_slip(tab, "Flow") == "7 cfs" and on_slip(tab, "Duration") == "35 hours"
+}
