@@ -148,3 +148,22 @@ test "a flow that's typed well goes into the order at the first press" {
   tab.click("Write my order")
   expect on_slip(tab, "Flow") == "7 cfs" and on_slip(tab, "Duration") == "35 hours"
 }
+
+test "no press gets an order past a mistyped flow without saying so, wherever it was typed" {
+  tab = open_with(usual, step: "canal")
+  tab.type("Flows on offer", each("7x", "7x,", "3, 7x", "7x, 3", "7x, 0", "7x, 3, 4"))
+  button = each("Write my order", "Order", "Back")
+  tab.click(button)
+  expect tab.has_text(css("body"), "“7x” was left out.")
+  expect (tab.address() == "/?step=canal") == (button == "Write my order")
+}
+
+test "once a refusal has been seen, the order is written at the first press" {
+  tab = open_with(usual, step: "canal")
+  tab.type("Flows on offer", "7x")
+  tab.press(each("enter", "tab"))
+  expect tab.texts(role(:alert)) == [left_out]
+  if each(false, true) { tab.type("Flows on offer", "7") }
+  tab.click("Write my order")
+  expect tab.address() == "/?step=order" and not tab.has_text(css("body"), left_out)
+}
