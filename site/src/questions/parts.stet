@@ -6,14 +6,23 @@ import icons { Icon }
 import ../rules/interview
 import ../session
 
-// `on.confirm` runs when Next is pressed, before the step's answers are checked.
-pub view Question(title: Str, lead: Str, next_label: Str = "Next", on.confirm, children: view()) {
+// `on.confirm` runs when Next is pressed, before the step's answers are checked. A press that
+// comes while the step `is_held` stays on it.
+pub view Question(
+  title: Str,
+  lead: Str,
+  next_label: Str = "Next",
+  is_held: Bool = false,
+  on.confirm,
+  children: view(),
+) {
   var has_tried = false
   live problem = interview.missing(session.given, session.step, session.today)
 
   fn submit() {
+    may_leave = not is_held
     on.confirm()
-    if @problem is none { session.go_on() } else { @has_tried = true }
+    if @problem is none and may_leave { session.go_on() } else { @has_tried = true }
   }
 
   <form class="question" on.submit={submit()}>

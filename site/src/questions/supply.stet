@@ -1,5 +1,6 @@
 // The questions about how water gets to the field.
 import widgets/combobox { MultiSelect, Option }
+import widgets/toasts
 import ../rules/agronomy { Method }
 import ../rules/answers { Answers }
 import ../rules/canal { ClockHour, Flow, Hundredths }
@@ -44,6 +45,30 @@ pub view FieldQuestion() {
   </Question>
 }
 
+// What was typed among the flows and isn't one.
+var refused: List<Text> = []
+
+live refusal =
+  "{@refused.map(text => "“{text}” was left out.").join(" ")} A flow is a number from 0.01 to 500."
+
+// Leaving the field enters what's in it, so the press that leaves the step may be what refuses a
+// flow. A refusal only counts as seen after Enter, or once another field has the focus.
+var is_refusal_unseen = false
+
+task report_on_leaving {
+  restart on session.step
+
+  if @is_refusal_unseen { toasts.show(@refusal, kind: :warning, duration: 10s) }
+  @refused = []
+  @is_refusal_unseen = false
+}
+
+// On a phone, the flows may have scrolled out of sight.
+fn point_out_refusal() {
+  if @is_refusal_unseen { Window.focus("flows") }
+  @is_refusal_unseen = false
+}
+
 pub view CanalQuestion() {
   var typed = session.given
 
@@ -60,9 +85,11 @@ pub view CanalQuestion() {
     title="What does your district offer?"
     lead="These are kept for next time."
     next_label="Write my order"
+    is_held={@is_refusal_unseen}
+    on.confirm={point_out_refusal()}
   >
     <Flows/>
-    <div class="fields">
+    <div class="fields" on.focusin={@is_refusal_unseen = false}>
       <Measure label="Allotment left" unit="acre-feet" hint="The total, and not per acre.">
         <input
           aria-label="Allotment left"
@@ -123,16 +150,17 @@ fn read_flow(option: Option) -> Flow? {
 
 // No flows are suggested, since Enter would add the first, which the district may not offer.
 view Flows() {
-  var refused: Option? = none
-
   fn choose(chosen: [Option]) {
-    @refused = chosen.first_where(option => read_flow(option) is none)
+    if not @is_refusal_unseen { @refused = [] }
+    @refused += chosen.filter(option => read_flow(option) is none).map(option => option.value)
+    @is_refusal_unseen = not @refused.is_empty()
+
     var flows = chosen.filter_map(read_flow).sorted()
     flows.dedup()
     session.answer(it => it.flows = copy flows)
   }
 
-  <div class="flows">
+  <div class="flows" on.keyup={if event.key == "Enter" { @is_refusal_unseen = false }}>
     <label for="flows">"Flows on offer"</label>
     <MultiSelect
       id="flows"
@@ -142,10 +170,8 @@ view Flows() {
       no_options=""
       on.change={choose(value)}
     />
-    if @refused is some(option) {
-      <small class="danger" role="alert">
-        "“{option.value}” was left out. A flow is a number from 0.01 to 500."
-      </small>
+    if not @refused.is_empty() {
+      <small class="danger" role="alert">{@refusal}</small>
     } else {
       <small class="muted">
         "In cubic feet a second, such as 5, 10, 15. Leave out any that your ditch can't carry."

@@ -167,3 +167,17 @@ test "once a refusal has been seen, the order is written at the first press" {
   tab.click("Write my order")
   expect tab.address() == "/?step=order" and not tab.has_text(css("body"), left_out)
 }
+
+test "a slow press is the first press too, and brings the refusal into sight" {
+  tab = open_with(usual, step: "canal")
+  tab.resize(each(360, 520, 1280), 400)
+  tab.type("Flows on offer", "7x")
+  tab.point_at("Write my order", 20.0, each(4.0, 40.0))
+  tab.pointer_down()
+  wait(300ms)
+  tab.pointer_up()
+  wait(1s)
+  expect tab.address() == "/?step=canal" and 0.0 <= tab.bounding_box(role(:alert)).y <= 370.0
+  tab.click("Write my order")
+  expect tab.address() == "/?step=order"
+}
