@@ -1,4 +1,4 @@
-import test_tabs { css, open_tab, role, wait }
+import test_tabs { BrowserTab, css, open_tab, role, wait }
 import ./helpers { on_slip, open_with, parched }
 import ./rules/interview { Step }
 
@@ -59,4 +59,23 @@ test "on a phone, the next question starts at its top" {
   tab.click("Next")
   wait(1s)
   expect 0.0 <= tab.bounding_box(css("h2")).y <= 300.0
+}
+
+const unreadable = "Your saved answers couldn't be read, so the interview starts over. Check your allotment, and any order that you've placed, with your district."
+
+fn open_with_text(saved: Str) -> BrowserTab {
+  tab = open_tab("/")
+  expect not tab.is_visible(unreadable)
+  tab.store(:local, "answers", saved)
+  tab.reload()
+  tab
+}
+
+test "answers that can't be read are said to be, until an answer is given" {
+  tab = open_with_text(`{oops`)
+  expect tab.is_visible("What's the soil like?") and tab.is_visible(unreadable)
+  tab.reload()
+  expect tab.is_visible(unreadable)
+  tab.click("Loam")
+  expect not tab.is_visible(unreadable)
 }
