@@ -15,6 +15,11 @@ const config = site.Config { base: "./" }
 view Page() {
   <div class="page">
     <Masthead/>
+    if session.is_unreadable {
+      <p class="alert warning" role="alert">
+        "Your saved answers couldn't be read, so the interview starts over. Check your allotment, and any order that you've placed, with your district."
+      </p>
+    }
     if session.given.placed is none { <Progress/> }
     if session.step == :order {
       <Outcome/>

@@ -13,6 +13,7 @@ pub var outside_changes = 0
 live saved = storage.slot("answers", Answers {}, on.outside_change: @outside_changes += 1)
 pub live given = @saved.value
 pub live is_blank = @given == Answers {}
+pub live is_unreadable = @saved.is_unreadable
 
 // They're saved as the clock ticks, and not as the grower answers. So they're kept apart from the
 // answers, and a save that fails doesn't bring a notice each minute.
