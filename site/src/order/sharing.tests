@@ -1,4 +1,4 @@
-import test_tabs { css }
+import test_tabs { BrowserTab, css }
 import ../helpers { open_with, usual }
 import ../rules/answers { Answers }
 
@@ -40,4 +40,18 @@ test "a printout has the slip and the chart, without the controls" {
   tab.set_printing(true)
   expect tab.is_visible(css(".slip")) and tab.is_visible(css(".chart"))
   expect not tab.is_visible("Print") and not tab.is_visible("Start day")
+}
+
+// The titles of the events in a calendar file that's downloaded now.
+fn events(tab: BrowserTab) -> List<Text> {
+  tab.click("Calendar")
+  file = tab.downloads().last()?.text() else ""
+  file.lines().filter_map(line => line.strip_prefix("SUMMARY:").map(title => "{title}"))
+}
+
+test "the calendar file of a placed order has only the run" {
+  tab = open_with(usual)
+  expect events(tab) == ["Last chance to order water", "Canal water at the field"]
+  tab.click("I've placed this order")
+  expect events(tab) == ["Canal water at the field"]
 }
