@@ -1,5 +1,5 @@
-import test_tabs { BrowserTab, css }
-import ../helpers { open_with, usual }
+import test_tabs { BrowserTab, css, wait }
+import ../helpers { open_with, parched, usual }
 import ../rules/answers { Answers }
 
 with test_tabs
@@ -54,4 +54,15 @@ test "the calendar file of a placed order has only the run" {
   expect events(tab) == ["Last chance to order water", "Canal water at the field"]
   tab.click("I've placed this order")
   expect events(tab) == ["Canal water at the field"]
+}
+
+test "the file says to order just while no order is placed, whichever slip was kept" {
+  tab = open_with(parched)
+  wait(2m)
+  tab.click("Did you place an earlier slip?")
+  tab.click(each("I've placed this order", "Wed, Mar 3 at 9:00 AM, 15 cfs for 24 hours"))
+  if each(false, true) { tab.reload() }
+  expect events(tab) == ["Canal water at the field"]
+  for target in ["Drop this order", "Drop it"] { tab.click(target) }
+  expect events(tab) == ["Last chance to order water", "Canal water at the field"]
 }
