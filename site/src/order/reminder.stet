@@ -1,4 +1,5 @@
-// An iCalendar file (RFC 5545) that reminds the grower to order, and to meet the water.
+// An iCalendar file (RFC 5545) that reminds the grower to meet the water, and to order it if
+// that's yet to be done.
 import time
 import ./slip { Slip }
 
@@ -6,7 +7,10 @@ const max_line_bytes = 75
 
 pub fn calendar(slip: Slip, now: Moment) -> Text {
   var lines: List<Text> = ["BEGIN:VCALENDAR", "VERSION:2.0", "PRODID:-//When to Order Water//EN"]
-  lines += event(slip, "Last chance to order water", slip.deadline(), 0, now)
+  if not slip.is_placed {
+    lines += event(slip, "Last chance to order water", slip.deadline(), 0, now)
+  }
+
   lines += event(slip, "Canal water at the field", slip.arrival(), slip.order.hours, now)
   lines.push("END:VCALENDAR")
   lines.map(line => "{folded(line)}\r\n").join("")

@@ -6,7 +6,14 @@ import ../wall_clock
 import ../words
 
 // The order's hours count from the start of `day`.
-pub data Slip { field: Text, day: Date, order: Order, dry_days: Int, stays_short: Bool }
+pub data Slip {
+  field: Text,
+  day: Date,
+  order: Order,
+  dry_days: Int,
+  stays_short: Bool,
+  is_placed: Bool,
+}
 
 data Line { key label: Text, value: Text }
 
@@ -19,6 +26,7 @@ pub fn Slip.new(given: Answers, placed: Placed) -> Slip {
     order: placed.order,
     dry_days: placed.dry_days,
     stays_short: placed.stays_short,
+    is_placed: given.placed == placed,
   }
 }
 
