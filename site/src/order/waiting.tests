@@ -1,7 +1,7 @@
 import json
 import test_tabs { BrowserTab, css, open_blank_tab, open_tab, role, wait }
 import ../helpers { come_back, february, on_slip, open_with, parched, usual }
-import ../rules/answers { Answers }
+import ../rules/answers { Answers, Placed }
 import ../rules/canal { AcreFeet, Flow }
 
 with test_tabs
@@ -291,4 +291,30 @@ test "after a short delivery the page says why it needs a squeeze, and takes a w
   expect not tab.is_visible(why)
     and tab.is_visible("About 60% full today")
     and tab.is_enabled("Order")
+}
+
+test "an order that an older page placed at a skipped hour still opens, as it was given" {
+  answers = Answers { ..usual, coming_weather: :cool, first_start: 2, last_start: 2 }
+  order = answers.district()?.order(13 * 24 + 2, 15, 16) else panic("no order")
+  placed = Placed { day: helpers.today, order, dry_days: 0 }
+  tab = open_with(Answers { ..answers, placed }, zone: "America/Los_Angeles")
+  expect on_slip(tab, "Start") == "Sun, Mar 14 at 3:00 AM" and tab.is_visible(css(".chart"))
+}
+
+test "the longest run on the largest terms can be cut off in its last hour" {
+  answers = Answers {
+    ..usual,
+    acres: 10_000,
+    flows: [0.01, 1, 2, 3, 4, 5, 6, 8, 10, 12, 15, 500],
+    allotment: 100_000,
+    travel: 240,
+    notice: 240,
+    longest_run: 240,
+  }
+
+  // That's 239 hours of 500 cfs, or 9,876.04 acre-feet.
+  tab = place_and_wait(answers, 24h * 31)
+  record_hours(tab, "239")
+  expect tab.value("The watering ended on") == "2027-03-31"
+  expect json.decode<Answers>(tab.stored(:local, "answers") else "").allotment == 90_123.96
 }
