@@ -60,6 +60,16 @@ test "a slip is on offer just while the terms are those that it was written on" 
   }
 }
 
+test "yesterday's slip stays on offer, once, though it's shown again before an answer changes it" {
+  var tab = come_back(open_with(usual), 24h)
+  slip = "Sun, Mar 7 at 6:00 AM, 10 cfs for 25 hours"
+  expect on_slip(tab, "Duration") == "25 hours" and offered(tab).is_empty()
+  for target in ["Field", "Level basins"] { tab.click(target) }
+  expect offered(tab) == [slip]
+  tab = come_back(tab, 24h)
+  expect offered(tab).count(other => other == slip) == 1
+}
+
 test "two tabs keep each other's slips" {
   tab = open_with(Answers { ..parched, notice: 47 })
   other = open_tab("/")
