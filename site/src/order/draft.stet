@@ -37,8 +37,7 @@ task remember_shown {
   if @showing is some(latest) { session.remember_slip(latest) }
 }
 
-// The slips on offer that the page would no longer write.
-pub live earlier = session.shown_slips.on_offer(session.given.district(), session.now)
-  .filter(it => {
-    (it.day < session.today or it.order.start < @soonest) and it.request() != @showing?.request()
-  })
+live on_offer =
+  session.shown_slips.on_offer(session.given.district(), session.now, session.today, @soonest)
+
+pub live earlier = @on_offer.filter(it => it.request() != @showing?.request())
