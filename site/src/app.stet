@@ -20,7 +20,7 @@ view Page() {
         "Your saved answers couldn't be read, so the interview starts over. Check your allotment, and any order that you've placed, with your district."
       </p>
     }
-    if session.given.placed is none { <Progress/> }
+    if session.booking is none { <Progress/> }
     if session.step == :order {
       <Outcome/>
     } else {

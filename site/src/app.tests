@@ -111,3 +111,12 @@ test "however the answers are damaged, the notice stays until they're replaced, 
   tab.reload()
   expect not tab.is_visible(unreadable)
 }
+
+test "a damaged farm doesn't pass for blank answers" {
+  tab = open_with(parched)
+  tab.click("I've placed this order")
+  saved = tab.stored(:local, "answers") else ""
+  tab.store(:local, "answers", saved.replace(each("loam", `"fields"`, "60.00"), "1"))
+  tab.reload()
+  expect tab.is_visible(unreadable)
+}

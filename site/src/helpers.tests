@@ -4,6 +4,7 @@ import test_tabs { BrowserTab, css, open_blank_tab, open_tab, wait }
 import time { Date }
 import ./rules/answers { Answers, Squeeze }
 import ./rules/example { example }
+import ./rules/farm { Farm }
 
 pub const today = Date { year: 2027, month: 3, day: 1 }
 
@@ -34,4 +35,8 @@ pub fn come_back(tab: BrowserTab, after: Duration) -> BrowserTab {
 pub fn on_slip(tab: BrowserTab, label: Str) -> Text {
   line = tab.texts(css(".slip dt")).find(label) else panic("the slip has no such line")
   tab.texts(css(".slip dd"))[line]
+}
+
+pub fn saved_farm(tab: BrowserTab) -> Farm {
+  json.decode<Farm>(tab.stored(:local, "answers") else "")
 }

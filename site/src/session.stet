@@ -1,8 +1,10 @@
-// The page's state: the saved answers and slips, the time, and the step that's showing.
+// The page's state: the saved farm and slips, the time, and the step that's showing.
+import json
 import router
 import storage
 import ./rules/answers { Answers, Placed, Wishes }
 import ./rules/example { example }
+import ./rules/farm { Farm }
 import ./rules/interview { Step }
 import ./rules/slips { Slips }
 import ./wall_clock
@@ -10,9 +12,29 @@ import ./wall_clock
 // How often another tab has changed the answers.
 pub var outside_changes = 0
 
-live saved = storage.slot("answers", Answers {}, on.outside_change: @outside_changes += 1)
-pub live given = @saved.value
-pub live is_blank = @given == Answers {}
+// The one-field page saved its answers under the same key. They're read strictly, so that a damaged
+// farm doesn't pass for blank answers.
+pub fn read_farm(text: Str) -> Farm? {
+  if json.try_decode<Farm>(text) is some(found) { return found }
+  earlier = json.decode_strict<Answers>(text) catch _ { return none }
+  placed = earlier.placed else return Farm(earlier)
+  Farm(earlier, clocks: wall_clock.clocks(placed.day))
+}
+
+live saved = storage.slot(
+  "answers",
+  Farm(Answers {}),
+  from_text: read_farm,
+  on.outside_change: @outside_changes += 1,
+)
+
+pub live farm = @saved.value
+
+// The field that's showing.
+pub live number = @farm.fields.key_at(0)
+pub live given = @farm.answers(@number)
+pub live booking = copy @farm.bookings.get(@number)
+pub live is_blank = @given == Answers {} and @booking is none
 pub live is_unreadable = @saved.is_unreadable
 
 // They're saved as the clock ticks, and not as the grower answers. So they're kept apart from the
@@ -39,7 +61,7 @@ live requested = Step.from_name(router.query("step") else "") else Step.order
 live allowed = if Int(@requested) < Int(@furthest) { @requested } else { @furthest }
 
 // The questions are closed while an order is placed.
-pub live step = if @given.placed is none { @allowed } else { Step.order }
+pub live step = if @booking is none { @allowed } else { Step.order }
 pub live steps = interview.steps(@given, @today, @step)
 
 pub fn go_to(to: Step) { router.push("?step={to.name}") }
@@ -52,16 +74,19 @@ pub fn go_back() {
   if @steps.last_where(other => Int(other) < Int(@step)) is some(previous) { go_to(previous) }
 }
 
-pub fn answer<R: Owned>(change: pure fn(edit Answers) -> R) -> R {
+// `change` is given the newest farm, and the number of the field that's showing.
+pub fn change_farm<R: Owned>(change: pure fn(edit Farm, Int) -> R) -> R {
   // Without this, answering an open question would move the page on before Next was pressed.
   if @requested != @step { router.replace("?step={@step.name}") }
-  @saved.change(it => {
-    before = copy it
-    outcome = change(edit it)
+  field = @number
+  @saved.change(it => change(edit it, field))
+}
 
-    // A start or a flow that was chosen for the old answers may be a bad one for the new.
-    if it != before { it.wishes = Wishes {} }
-    outcome
+pub fn answer(change: pure fn(edit Answers)) {
+  _ = change_farm((it, field) => {
+    var changed = it.answers(field)
+    change(edit changed)
+    it.answer(field, changed)
   })
 }
 
@@ -74,14 +99,14 @@ pub fn forget_slips() { @saved_slips.set(Slips {}) }
 
 pub fn show_example() {
   forget_slips()
-  @saved.set(example(@today))
+  @saved.set(Farm(example(@today)))
   go_to(:order)
 }
 
 pub fn start_over() {
   forget_slips()
-  @saved.set(Answers {})
+  @saved.set(Farm(Answers {}))
   go_to(:soil)
 }
 
-pub fn wish(wishes: Wishes) { @saved.change(it => it.wishes = wishes) }
+pub fn wish(wishes: Wishes) { change_farm((it, field) => it.wish(field, wishes)) }

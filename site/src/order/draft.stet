@@ -22,7 +22,7 @@ pub live chosen = @plans.get(@plans.find_where(plan => plan.order.flow == @wishe
 
 // The order that's on the screen, if one is being proposed.
 live showing = if session.step == :order
-    and session.given.placed is none
+    and session.booking is none
     and @job is some(job)
     and @chosen is some(plan) {
   some(Placed(job, plan, session.today))

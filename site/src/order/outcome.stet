@@ -3,6 +3,7 @@ import ../rules/answers { Placed }
 import ../rules/plan { Job, Plan }
 import ../rules/timeline { Timeline }
 import ../session
+import ../wall_clock
 import ../words
 import ./adjust { Adjustments }
 import ./chart { Chart }
@@ -15,8 +16,8 @@ import ./waiting { Waiting }
 
 pub view Outcome() {
   <main class="outcome">
-    if session.given.placed is some(placed) {
-      <Waiting placed={placed}/>
+    if session.booking is some(booking) {
+      <Waiting booking={booking}/>
     } else if draft.job is some(job) {
       if draft.chosen is some(plan) and draft.short_day is some(short_day) {
         <Proposal job={job} plan={plan} short_day={short_day}/>
@@ -38,7 +39,10 @@ view NoOrder(job: Job) {
   <Ledger shown={@shown} today={session.today}/>
 }
 
-fn place(placed: Placed) { session.answer(it => it.place(placed)) }
+fn place(placed: Placed) {
+  clocks = wall_clock.clocks(placed.day)
+  session.change_farm((it, field) => it.place(field, placed, clocks: clocks))
+}
 
 view Proposal(job: Job, plan: Plan, short_day: Size) {
   live proposed = Placed(job, plan, session.today)

@@ -2,6 +2,7 @@
 import time { Date }
 import ../rules/answers { Answers, Placed }
 import ../rules/canal { Order }
+import ../rules/farm { Booking }
 import ../wall_clock
 import ../words
 
@@ -12,7 +13,7 @@ pub data Slip {
   order: Order,
   dry_days: Int,
   stays_short: Bool,
-  is_placed: Bool,
+  is_placed: Bool = false,
 }
 
 data Line { key label: Text, value: Text }
@@ -26,8 +27,11 @@ pub fn Slip.new(given: Answers, placed: Placed) -> Slip {
     order: placed.order,
     dry_days: placed.dry_days,
     stays_short: placed.stays_short,
-    is_placed: given.placed == placed,
   }
+}
+
+pub fn Slip.kept(booking: Booking) -> Slip {
+  Slip { ..Slip(booking.given, booking.placed), is_placed: true }
 }
 
 pub fn Slip.start(self) -> Moment { wall_clock.moment(@day, @order.start) }

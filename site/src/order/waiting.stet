@@ -2,6 +2,7 @@
 import widgets/dialog
 import ../questions/parts { Measure }
 import ../rules/answers { Placed }
+import ../rules/farm { Booking }
 import ../rules/timeline { Timeline }
 import ../session
 import ../wall_clock
@@ -28,8 +29,8 @@ fn status(slip: Slip, now: Moment) -> Verdict {
   }
 }
 
-fn forecast(placed: Placed) -> Timeline? {
-  (job, plan) = try session.given.forecast(placed, wall_clock.clocks(placed.day))
+fn forecast(booking: Booking) -> Timeline? {
+  (job, plan) = try booking.given.forecast(booking.placed, wall_clock.clocks(booking.placed.day))
   Timeline(job, plan)
 }
 
@@ -44,15 +45,17 @@ action cancel(placed: Placed) {
     decline: "Keep it",
     is_destructive: true,
   ) {
-    // Another tab may have placed a different order while the question was open.
-    session.answer(it => if it.placed == placed { it.placed = none })
+    session.change_farm((it, field) => it.drop_order(field, placed))
   }
 }
 
-fn record_delivery(placed: Placed, hours: Int) {
-  ended_on = wall_clock.date_of(Slip(session.given, placed).after(hours))
+fn record_delivery(booking: Booking, hours: Int) {
+  placed = booking.placed
+  ended_on = wall_clock.date_of(Slip.kept(booking).after(hours))
   clocks = wall_clock.clocks(placed.day)
-  is_recorded = session.answer(it => it.record_delivery(placed, hours, ended_on, clocks: clocks))
+  is_recorded = session.change_farm(
+    (it, field) => it.record_delivery(field, placed, hours, ended_on, clocks: clocks)
+  )
   if is_recorded { session.forget_slips() }
 }
 
@@ -70,38 +73,40 @@ fn objection(slip: Slip, hours: Int, now: Moment) -> Text? {
   "A run of {words.hours(hours)} wouldn't be over until {words.day_and_time(slip.after(hours))}."
 }
 
-pub view Waiting(placed: Placed) {
-  live written = Slip(session.given, placed)
+pub view Waiting(booking: Booking) {
+  live written = Slip.kept(booking)
+
+  placed = booking.placed
 
   <Headline said={status(@written, session.now)}/>
   <div class="row screen-only">
     if session.now >= @written.finish() {
-      <button class="primary" on.click={record_delivery(placed, placed.order.hours)}>
+      <button class="primary" on.click={record_delivery(booking, placed.order.hours)}>
         "Yes, the water ran"
       </button>
     }
     <button on.click={cancel(placed)}>"Drop this order"</button>
   </div>
-  if session.now >= @written.arrival() { <CutOff placed={placed}/> }
+  if session.now >= @written.arrival() { <CutOff booking={booking}/> }
   <Spread slip={@written}>
-    if forecast(placed) is some(shown) {
+    if forecast(booking) is some(shown) {
       <Chart shown={shown} order={copy placed.order} today={placed.day} today_label="Ordered"/>
     }
   </Spread>
 }
 
-view CutOff(placed: Placed) {
+view CutOff(booking: Booking) {
   var typed = ""
   var problem: Text? = none
 
   fn submit() {
     hours = @typed.trim().to_int() else {
-      @problem = "Enter a whole number of hours, from 1 to {placed.order.hours}."
+      @problem = "Enter a whole number of hours, from 1 to {booking.placed.order.hours}."
       return
     }
 
-    @problem = objection(Slip(session.given, placed), hours, session.now)
-    if @problem is none { record_delivery(placed, hours) }
+    @problem = objection(Slip.kept(booking), hours, session.now)
+    if @problem is none { record_delivery(booking, hours) }
   }
 
   <form class="cut-off screen-only" on.submit={submit()}>
@@ -109,7 +114,7 @@ view CutOff(placed: Placed) {
       "If the water was shut off early, only the hours that ran come off your allotment."
     </p>
     <div class="row">
-      <Measure label="Hours that ran" unit="of {placed.order.hours}">
+      <Measure label="Hours that ran" unit="of {booking.placed.order.hours}">
         <input
           aria-label="Hours that ran"
           inputmode="numeric"

@@ -1,6 +1,5 @@
-import json
 import test_tabs { BrowserTab, css, open_blank_tab, open_tab, role, wait }
-import ../helpers { come_back, february, on_slip, open_with, parched, usual }
+import ../helpers { come_back, february, on_slip, open_with, parched, saved_farm, usual }
 import ../rules/answers { Answers, Placed }
 import ../rules/canal { AcreFeet, Flow }
 
@@ -187,7 +186,7 @@ test "hours are taken just if they were ordered and are over, and cost just thei
   expect tab.is_visible("Drop this order") != is_possible
   cubic_feet = if is_possible { flow.units * 36 * entered } else { 0 }
   left = AcreFeet.units(6000 - (cubic_feet * 100).ceil_div(43_560))
-  expect json.decode<Answers>(tab.stored(:local, "answers") else "").allotment == left
+  expect saved_farm(tab).shared.allotment == left
 }
 
 test "hours can't be given before the water is due, or as anything but a whole number" {
@@ -316,5 +315,5 @@ test "the longest run on the largest terms can be cut off in its last hour" {
   tab = place_and_wait(answers, 24h * 31)
   record_hours(tab, "239")
   expect tab.value("The watering ended on") == "2027-03-31"
-  expect json.decode<Answers>(tab.stored(:local, "answers") else "").allotment == 90_123.96
+  expect saved_farm(tab).shared.allotment == 90_123.96
 }

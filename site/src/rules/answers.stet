@@ -1,4 +1,4 @@
-// What the grower has told us, as it's saved, and the estimate and the job that follow from it.
+// What the grower has told us about a field, and the estimate and the job that follow from it.
 // Answers have real dates, so they still mean the same thing on a later visit.
 import json { Json }
 import time { Date, days_between }
@@ -6,6 +6,7 @@ import ./agronomy { Crop, Method, Soil, Stage, Weather, daily_demand, root_zone 
 import ./balance { Depth }
 import ./canal { AcreFeet, ClockHour, District, Flow, Hour, Order, RunHours, WaitHours }
 import ./clocks { Clocks }
+import ./ditch { Run }
 import ./estimate { Band, DaysAgo, Estimate, Rainfall }
 import ./plan { Acres, Job, Plan }
 
@@ -67,6 +68,7 @@ pub data Answers {
   first_start: ClockHour = 6,
   last_start: ClockHour = 18,
   wishes: Wishes = Wishes {},
+  // Only the one-field page kept its order here. A farm keeps it as a Booking.
   placed: Placed? = none,
 }
 
@@ -96,6 +98,9 @@ pub fn Placed.new(job: Job, plan: Plan, today: Date) -> Placed {
 pub fn Placed.request(self) -> (Int, Flow, RunHours) {
   (@day.day_number() * 24 + @order.start, @order.flow, @order.hours)
 }
+
+// When it has the ditch, in hours from that same day. `clocks` counts from the order's own.
+pub fn Placed.run(self, clocks: Clocks) -> Run { Run(@order, clocks).shifted(@day.day_number()) }
 
 table soak_band(soak: Soak) -> Band? {
   :soaked    => Band { driest: 90, likely: 100, wettest: 100 }
@@ -198,18 +203,7 @@ pub fn Answers.replace_rain(edit self, changed: Rain) {
   if @rain.find_where(rain => rain.id == changed.id) is some(index) { @rain[index] = changed }
 }
 
-// Keeps an order, unless another tab has placed one or changed the terms since it was written.
-pub fn Answers.place(edit self, placed: Placed) {
-  spec is_current = old @placed is none and old @district() == placed.order.district
-  claim identical(self, if is_current { Answers { ..old self, placed } } else { old self })
-
-  // No order is kept that the allotment can't pay for.
-  claim if @placed != old @placed { @allotment is some(left) and placed.order.volume() <= left }
-
-  if @placed is none and @district() == placed.order.district { @placed = placed }
-}
-
-// The answers can't change while an order is placed, so they still give the same forecast.
+// The answers that an order was placed with still give the same forecast.
 // An earlier slip may have been written on other answers, and then it has none.
 pub fn Answers.forecast(self, placed: Placed, clocks: Clocks) -> (Job, Plan)? {
   job = try @job(placed.day, placed.order.start, clocks: clocks)
@@ -224,43 +218,14 @@ fn Answers.is_soak_worth_asking(self, placed: Placed, ran: Order, clocks: Clocks
   job.filled_by(ran) * 100 >= job.estimate.zone.capacity * least_soak_percent
 }
 
-// So many hours of the placed order have run, so they become the last watering, and the grower is
-// asked how it went. Nothing changes if another tab has recorded or dropped that order. `clocks`
-// counts from the order's day.
-pub fn Answers.record_delivery(
+// The part of the order that ran becomes the last watering, and the grower is asked how it went.
+pub fn Answers.count_as_watering(
   edit self,
   placed: Placed,
-  hours: Int,
+  ran: Order,
   ended_on: Date,
-  clocks: Clocks = Clocks {},
-) -> ignorable Bool {
-  spec is_taken = old @placed == placed and 1 <= hours <= placed.order.hours
-  claim result == is_taken
-
-  // An order comes off the allotment just once.
-  claim if is_taken { @placed is none } else { identical(self, old self) }
-
-  // Just the water that ran comes off, rounded up, or all that's left if that's less.
-  spec used = (placed.order.flow.units * 3600 * hours + 43_559) / 43_560
-  claim if is_taken and old @allotment is some(had) {
-    @allotment is some(left) and left.units == max(0, had.units - used)
-  }
-
-  // Whatever the hours, it never adds to the allotment, or costs more than the slip said.
-  claim if old @allotment is some(had) {
-    @allotment is some(left) and 0 <= had.units - left.units <= placed.order.volume().units
-  }
-
-  // Unless those hours were forecast to get the soil 60% full, nothing is left to estimate from.
-  spec is_enough = old @forecast(placed, clocks) is some((job, _))
-    and placed.order.cut_to(hours) is some(part)
-    and job.filled_by(part) * 100 >= job.estimate.zone.capacity * 60
-  claim if is_taken { @squeeze is none and @replaced_squeeze is none }
-  claim if is_taken and not is_enough { @watered_on is none and @soak == :forgotten }
-  claim if is_taken and is_enough { @watered_on == ended_on and @soak is none }
-
-  if @placed != placed { return false }
-  ran = placed.order.cut_to(hours) else return false
+  clocks: Clocks,
+) {
   if @is_soak_worth_asking(placed, ran, clocks) {
     @set_watered_on(ended_on)
     @soak = none
@@ -271,13 +236,9 @@ pub fn Answers.record_delivery(
     @doubtful_run_on = ended_on
   }
 
-  @placed = none
-  @allotment = @allotment.map(left => left - min(left, ran.volume()))
   @squeeze = none
   @replaced_squeeze = none
-  @rain = []
   @rain_checked_on = none
-  true
 }
 
 // It's none while an answer is missing, or if nothing recent is known about the soil.

@@ -4,6 +4,7 @@ import time { Date }
 import ./agronomy { Crop, Method, Soil, Stage, Weather, daily_demand, root_zone }
 import ./answers { Answers, Feel, Inches, Placed, Rain, Soak, Squeeze }
 import ./canal { AcreFeet, ClockHour, Flow }
+import ./farm { Farm }
 import ./interview
 import ./plan { Acres }
 import ./timeline { Timeline }
@@ -14,7 +15,7 @@ type Ago = Int where 0 <= it <= 20
 type Amount = Int where 1 <= it <= 40
 
 // Rain and flows are in tenths. Few values are drawn, so that dates often fall together.
-data Farm {
+data Model {
   soil: Soil,
   crop: Crop,
   stage: Stage,
@@ -46,10 +47,10 @@ data Offer {
 
 fn date(ago: Ago) -> Date { today.plus_days(-ago) else panic("no such day") }
 
-fn Farm.opens(self) -> ClockHour { min(@gate_hours.0, @gate_hours.1) }
-fn Farm.closes(self) -> ClockHour { max(@gate_hours.0, @gate_hours.1) }
+fn Model.opens(self) -> ClockHour { min(@gate_hours.0, @gate_hours.1) }
+fn Model.closes(self) -> ClockHour { max(@gate_hours.0, @gate_hours.1) }
 
-fn Farm.answers(self) -> Answers {
+fn Model.answers(self) -> Answers {
   Answers {
     soil: @soil,
     crop: @crop,
@@ -76,7 +77,7 @@ fn Farm.answers(self) -> Answers {
 }
 
 // How many days ago the books open, how full the soil was, and whether a squeeze found that.
-fn Farm.opening(self) -> (Int, Int, Bool)? {
+fn Model.opening(self) -> (Int, Int, Bool)? {
   if @squeeze is some((ago, feel)) and (ago <= @watered or @soak == :forgotten) {
     return (ago, 12 + 25 * Int(feel), true)
   }
@@ -86,7 +87,7 @@ fn Farm.opening(self) -> (Int, Int, Bool)? {
 
 // Each day from today on: the most that the soil holds, and whether it ends dry. The canal's water
 // is added an hour at a time. Rain that's late falls after its day's squeeze.
-fn Farm.days(
+fn Model.days(
   self,
   count: Int,
   arrival: Int = 0,
@@ -119,7 +120,7 @@ fn Farm.days(
   days
 }
 
-fn Farm.start(self, short_day: Int) -> Int {
+fn Model.start(self, short_day: Int) -> Int {
   var start = Int(@soonest)
   while not (@opens() <= start % 24 <= @closes()) { start += 1 }
   for hour in start..=short_day * 24 - @travel {
@@ -130,7 +131,7 @@ fn Farm.start(self, short_day: Int) -> Int {
 }
 
 // Adds an hour at a time, until the soil is full or another can't be had.
-fn Farm.offer(self, start: Int, flow: Int) -> Offer? {
+fn Model.offer(self, start: Int, flow: Int) -> Offer? {
   var offer: Offer? = none
   arrival = start + @travel
   for hours in 1..=@longest_run {
@@ -155,20 +156,20 @@ fn Farm.offer(self, start: Int, flow: Int) -> Offer? {
 }
 
 // A crop that stays short goes on having dry days, so those are counted well past any run's end.
-fn Farm.dry_days_in_all(self, offer: Offer) -> Int {
+fn Model.dry_days_in_all(self, offer: Offer) -> Int {
   if not offer.stays_short { return offer.dry_days }
   days = @days(45, arrival: offer.start + @travel, flow: offer.flow, hours: offer.hours)
   days.count(day => day.1)
 }
 
 test "the orders agree with a plain model, and the chart shades the days that they state" (
-  farm: Farm,
+  model: Model,
 ) {
-  found = farm.answers().job(today, farm.soonest)
-  expect (found is none) == (farm.opening() is none)
+  found = model.answers().job(today, model.soonest)
+  expect (found is none) == (model.opening() is none)
   job = found else return
 
-  unwatered = farm.days(30)
+  unwatered = model.days(30)
   expect job.count_dry(job.unwatered()) == unwatered.count(day => day.1)
   expect job.short_day() == unwatered.find_where(day => day.1)
   short_day = job.short_day() else return
@@ -187,9 +188,9 @@ test "the orders agree with a plain model, and the chart shades the days that th
     }
   })
 
-  modeled = farm.flows.filter_map(flow => farm.offer(farm.start(short_day), flow))
+  modeled = model.flows.filter_map(flow => model.offer(model.start(short_day), flow))
   expect offers == modeled.sorted_by(
-    it => (it.stays_short, farm.dry_days_in_all(it), -it.filled_to, it.volume, it.hours)
+    it => (it.stays_short, model.dry_days_in_all(it), -it.filled_to, it.volume, it.hours)
   )
 
   for plan in plans {
@@ -201,34 +202,35 @@ test "the orders agree with a plain model, and the chart shades the days that th
 }
 
 test "the range has the reserve in it, whether a day's rain came before its squeeze or after" (
-  farm: Farm,
+  model: Model,
   is_rain_late: Bool,
 ) {
-  known = farm.answers().estimate(today) else return
+  known = model.answers().estimate(today) else return
 
   // A squeeze that was taken today has the last word.
-  (reserve, _) = farm.days(1, is_rain_late: is_rain_late and known.days_ago > 0)[0]
+  (reserve, _) = model.days(1, is_rain_late: is_rain_late and known.days_ago > 0)[0]
   expect known.reserve(:driest) <= reserve <= known.reserve(:wettest)
 }
 
 test "a delivery costs the hours that ran, and asks how it soaked in just if they reach 60%" (
-  farm: Farm,
+  model: Model,
   cut_after: Amount,
 ) {
-  var given = farm.answers()
-  job = given.job(today, farm.soonest) else return
+  job = model.answers().job(today, model.soonest) else return
   start = job.start(job.short_day() else return, none)
   placed = Placed(job, job.plans(start).last() else return, today)
-  (arrival, flow) = (start + farm.travel, placed.order.flow.units / 10)
+  (arrival, flow) = (start + model.travel, placed.order.flow.units / 10)
   hours = min(cut_after, placed.order.hours)
-  given.place(placed)
-  given.record_delivery(placed, hours, today)
+  var saved = Farm(model.answers())
+  saved.place(1, placed)
+  saved.record_delivery(1, placed, hours, today)
+  var given = saved.answers(1)
 
   used = (flow * 36_000 * hours).ceil_div(43_560)
-  expect given.allotment?.units == Int(farm.allotment_tenths) * 10 - used
+  expect given.allotment?.units == Int(model.allotment_tenths) * 10 - used
 
-  days = farm.days((arrival + hours - 1) / 24 + 1, arrival: arrival, flow: flow, hours: hours)
-  is_short = days[days.size - 1].0 * 5 < root_zone(farm.soil, farm.crop, farm.stage).capacity * 3
+  days = model.days((arrival + hours - 1) / 24 + 1, arrival: arrival, flow: flow, hours: hours)
+  is_short = days[days.size - 1].0 * 5 < root_zone(model.soil, model.crop, model.stage).capacity * 3
   expect (interview.first_open(given, today) == :watering) != is_short
   given.set_soak(:light, today)
   given.skip_squeeze(today)
