@@ -31,7 +31,7 @@ live saved = storage.slot(
 pub live farm = @saved.value
 
 // The field that's showing.
-pub live number = @farm.fields.key_at(0)
+pub live number = @farm.numbers()[0]
 pub live given = @farm.answers(@number)
 pub live booking = copy @farm.bookings.get(@number)
 pub live is_blank = @given == Answers {} and @booking is none

@@ -41,7 +41,7 @@ view NoOrder(job: Job) {
 
 fn place(placed: Placed) {
   clocks = wall_clock.clocks(placed.day)
-  session.change_farm((it, field) => it.place(field, placed, clocks: clocks))
+  _ = session.change_farm((it, field) => it.place(field, placed, clocks: clocks))
 }
 
 view Proposal(job: Job, plan: Plan, short_day: Size) {

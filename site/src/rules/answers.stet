@@ -4,7 +4,7 @@ import json { Json }
 import time { Date, days_between }
 import ./agronomy { Crop, Method, Soil, Stage, Weather, daily_demand, root_zone }
 import ./balance { Depth }
-import ./canal { AcreFeet, ClockHour, District, Flow, Hour, Order, RunHours, WaitHours }
+import ./canal { AcreFeet, ClockHour, District, Flow, Hour, Hundredths, Order, RunHours, WaitHours }
 import ./clocks { Clocks }
 import ./ditch { Run }
 import ./estimate { Band, DaysAgo, Estimate, Rainfall }
@@ -35,8 +35,15 @@ pub data Start { date: Date, hour: ClockHour }
 pub data Wishes { flow: Flow? = none, start: Start? = none }
 
 // An order as it's given to the district. Its hours count from the start of `day`. If the crop
-// `stays_short` when the run ends, more dry days follow those that are counted.
-pub data Placed { day: Date, order: Order, dry_days: Int, stays_short: Bool = false }
+// `stays_short` when the run ends, more dry days follow those that are counted. The order's
+// allotment is what was free when it was written, and other fields had `spoken_for` the rest.
+pub data Placed {
+  day: Date,
+  order: Order,
+  dry_days: Int,
+  stays_short: Bool = false,
+  spoken_for: Hundredths = 0,
+}
 
 pub data Answers {
   soil: Soil? = none,
@@ -179,6 +186,11 @@ pub fn Answers.counts_rain_on(self, date: Date) -> Bool {
   @last_watered() is some(watered) and date >= watered
 }
 
+// Rain on the day of a squeeze isn't added, but it does widen the range.
+pub fn Answers.needs_rain_on(self, date: Date) -> Bool {
+  @counts_rain_on(date) or @standing_squeeze()?.date == date
+}
+
 // The rain that may have fallen just after the squeeze, on the same day. One that was taken today
 // has the last word, since it can be taken again.
 fn Answers.doubtful_rain(self, today: Date) -> Depth {
@@ -213,20 +225,14 @@ pub fn Answers.forecast(self, placed: Placed, clocks: Clocks) -> (Job, Plan)? {
 }
 
 // Whether the part that ran was forecast to leave the soil as full as "Lightly" would say.
-fn Answers.is_soak_worth_asking(self, placed: Placed, ran: Order, clocks: Clocks) -> Bool {
+pub fn Answers.is_soak_worth_asking(self, placed: Placed, ran: Order, clocks: Clocks) -> Bool {
   (job, _) = @forecast(placed, clocks) else return false
   job.filled_by(ran) * 100 >= job.estimate.zone.capacity * least_soak_percent
 }
 
-// The part of the order that ran becomes the last watering, and the grower is asked how it went.
-pub fn Answers.count_as_watering(
-  edit self,
-  placed: Placed,
-  ran: Order,
-  ended_on: Date,
-  clocks: Clocks,
-) {
-  if @is_soak_worth_asking(placed, ran, clocks) {
+// A delivery becomes the last watering, and the grower is asked how it went.
+pub fn Answers.count_as_watering(edit self, ended_on: Date, is_soak_worth_asking: Bool) {
+  if is_soak_worth_asking {
     @set_watered_on(ended_on)
     @soak = none
   } else {

@@ -1,29 +1,57 @@
 // The farm as it's saved: its fields, the answers that they share, and the orders that are placed.
 import json { Json }
 import time { Date }
-import ./answers { Answers, Placed, Wishes }
-import ./canal { AcreFeet }
+import ./answers { Answers, Placed, Rain, Wishes }
+import ./canal { AcreFeet, District, Hundredths }
 import ./clocks { Clocks }
 import ./ditch { Run }
-import ./field { Field, Shared }
+import ./field { Field, Shared, Terms }
 
 pub const first_field = 1
+pub const max_fields = 12
 
-// A placed order. `given` has the answers as they stood, which its slip, chart and forecast are
-// drawn from, whatever changes on the farm later.
-pub data Booking { placed: Placed, run: Run, given: Answers }
+// A placed order. Its slip, chart and forecast are drawn from this alone. `given` has the answers
+// as they stood, with the name that was on the slip.
+pub data Booking { placed: Placed, run: Run, given: Answers, free_after: AcreFeet }
 
-// Both maps are by the field's number.
+// Why a slip can't be placed. `ditch_taken` has the fields whose runs it overlaps.
+pub type Refusal =
+  | field_removed
+  | already_placed
+  | terms_changed
+  | ditch_taken(fields: List<Int>)
+  | too_little_free
+
+// Both maps are by the field's number. No number is used twice, so that a tab that's out of date
+// can't take one field for another.
 pub type Farm {
   pub readonly fields: Map<Int, Field>,
   pub readonly shared: Shared,
   pub readonly bookings: Map<Int, Booking>,
+  last_number: Int,
 }
-  claim @fields.size >= 1
+  claim 1 <= @fields.size <= 12
+  claim every number, _ in @fields { number <= @last_number }
   claim every number, _ in @bookings { @fields.has(number) }
+
+  // No two placed runs ever share an hour of the ditch.
+  // allow(slow-guard): there are at most 12.
+  claim every one, a in @bookings {
+    every other, b in @bookings {
+      one == other or a.run.until <= b.run.from or b.run.until <= a.run.from
+    }
+  }
 
   // Placed orders together never hold more than the allotment left.
   claim @bookings.values().sum(volume) <= (@shared.allotment?.units else 0)
+
+  // A placed order stays as it was placed, and the terms are locked, whatever else changes.
+  claim every pub method except [drop_order, record_delivery] {
+    every number, booking in old @bookings { @bookings.get(number) == booking }
+  }
+  claim every pub method {
+    old @bookings.is_empty() or @shared.terms == old @shared.terms
+  }
 
 pub Booking is Json
 pub Farm is Json
@@ -31,16 +59,20 @@ pub Farm is Json
 // In hundredths of an acre-foot.
 fn volume(booking: Booking) -> Int { booking.placed.order.volume().units }
 
-fn Booking.new(given: Answers, placed: Placed, clocks: Clocks) -> Booking {
-  allotment = placed.order.district.allotment
-  Booking { placed, run: placed.run(clocks), given: Answers { ..given, allotment, placed: none } }
+fn Booking.new(given: Answers, placed: Placed, free: AcreFeet, clocks: Clocks) -> Booking {
+  Booking {
+    placed,
+    run: placed.run(clocks),
+    given: Answers { ..given, allotment: placed.order.district.allotment, placed: none },
+    free_after: free - placed.order.volume(),
+  }
 }
 
 // A farm of one field. `clocks` counts from the day of its order, if that's placed.
 pub fn Farm.new(given: Answers, clocks: Clocks = Clocks {}) -> Farm {
   var shared = Shared(given), bookings = Map<Int, Booking>()
   if given.placed is some(placed) {
-    bookings[first_field] = Booking(given, placed, clocks)
+    bookings[first_field] = Booking(given, placed, placed.order.district.allotment, clocks)
 
     // A tab that was out of date could lower the allotment under an order, which has to be covered.
     shared.allotment = max(given.allotment else 0, placed.order.volume())
@@ -48,19 +80,87 @@ pub fn Farm.new(given: Answers, clocks: Clocks = Clocks {}) -> Farm {
 
   var fields = Map<Int, Field>()
   fields[first_field] = Field(given)
-  Farm { fields, shared, bookings }
+  Farm { fields, shared, bookings, last_number: first_field }
 }
+
+// In the order that the fields were added.
+pub fn Farm.numbers(self) -> List<Int> { @fields.keys().sorted() }
 
 pub fn Farm.answers(self, number: Int) -> Answers { @fields[number].answers(@shared) }
 
-// Saves a field's answers, unless its questions are closed.
+// What goes on the slip. Among several fields, one with no name goes by its number.
+pub fn Farm.name(self, number: Int) -> Text {
+  name = @fields[number].name.trim()
+  if name.is_empty() and @fields.size > 1 { "Field {number}" } else { name }
+}
+
+pub fn Farm.held(self) -> AcreFeet { AcreFeet.units(@bookings.values().sum(volume)) }
+
+pub fn Farm.free(self) -> AcreFeet { (@shared.allotment else 0) - @held() }
+
+// The fields whose placed runs overlap this one.
+pub fn Farm.in_the_way_of(self, run: Run) -> List<Int> {
+  @bookings.filter((_, booking) => booking.run.overlaps(run)).keys()
+}
+
+// Returns the new field's number, or none if the farm has all that it can.
+pub fn Farm.add_field(edit self) -> Int? {
+  claim (result is none) == (old @fields.size == 12)
+  claim if result is some(number) {
+    not old @fields.has(number) and @fields.get(number) == Field {}
+  }
+
+  claim every number, field in old @fields { @fields.get(number) == field }
+
+  if @fields.size == max_fields { return none }
+  @last_number += 1
+  @fields[@last_number] = Field {}
+  @last_number
+}
+
+pub fn Farm.can_remove(self, number: Int) -> Bool { @fields.size > 1 and not @bookings.has(number) }
+
+// Returns whether the field is gone.
+pub fn Farm.remove_field(edit self, number: Int) -> ignorable Bool {
+  claim @fields.has(number)
+    == (old @fields.has(number) and (old @fields.size == 1 or old @bookings.has(number)))
+  claim every other, field in old @fields { other == number or @fields.get(other) == field }
+
+  if @can_remove(number) { @fields.swap_remove(number) }
+  not @fields.has(number)
+}
+
+// Whether this can be saved as the allotment.
+pub fn Farm.is_covered_by(self, allotment: AcreFeet?) -> Bool {
+  @bookings.is_empty() or (allotment is some(left) and left >= @held())
+}
+
+// Saves a field's answers, and returns false if it may not.
 pub fn Farm.answer(edit self, number: Int, changed: Answers) -> ignorable Bool {
-  if not @fields.has(number) or not @bookings.is_empty() { return false }
+  spec keeps_terms = Terms(changed) == old @shared.terms
+    and changed.allotment is some(left)
+    and left.units >= old @bookings.values().sum(volume)
+  spec is_open = old @fields.has(number) and not old @bookings.has(number)
+  claim result == (is_open and (old @bookings.is_empty() or keeps_terms))
+  claim if result { @shared.allotment == changed.allotment } else { identical(self, old self) }
+
+  if not @fields.has(number) or @bookings.has(number) { return false }
+  if not @bookings.is_empty() and Terms(changed) != @shared.terms { return false }
+  if not @is_covered_by(changed.allotment) { return false }
   if changed == @answers(number) { return true }
 
-  // A start or a flow that was chosen for the old answers may be a bad one for the new.
-  @fields[number] = Field { ..Field(changed), wishes: Wishes {} }
-  @shared = Shared(changed)
+  // An answer that the fields share drops what was chosen for any of them.
+  shared = Shared { ..Shared(changed), rain_checked_on: @shared.rain_checked_on }
+  if shared != @shared {
+    for _, edit field in @fields { field.wishes = Wishes {} }
+  }
+
+  @fields[number].take_in(changed)
+  @shared = Shared {
+    ..shared,
+    rain_checked_on: changed.rain_checked_on else shared.rain_checked_on,
+  }
+
   true
 }
 
@@ -68,23 +168,81 @@ pub fn Farm.wish(edit self, number: Int, wishes: Wishes) {
   if edit @fields.get(number) is some(field) { field.wishes = wishes }
 }
 
-// Keeps an order, unless another tab has placed one or changed the terms since it was written.
-// `clocks` counts from the order's day.
-pub fn Farm.place(edit self, number: Int, placed: Placed, clocks: Clocks = Clocks {}) {
-  spec is_current = old @fields.has(number)
-    and old @bookings.is_empty()
-    and old @answers(number).district() == placed.order.district
-  claim if is_current { @bookings.get(number)?.placed == placed } else { identical(self, old self) }
+// How much of the allotment that was last entered isn't this field's to order, since other fields
+// hold it or have used it.
+pub fn Farm.spoken_for(self, number: Int) -> Hundredths { @fields[number].used_elsewhere + @held() }
 
-  if not @fields.has(number) or not @bookings.is_empty() { return }
-  if @answers(number).district() != placed.order.district { return }
+// Whether the terms are those that a slip was written on, apart from what other fields have done.
+fn Farm.has_terms_of(self, number: Int, placed: Placed) -> Bool {
+  terms = @answers(number).district() else return false
+  written_on = placed.order.district
+  terms == District { ..written_on, allotment: terms.allotment }
+    and @free() + @spoken_for(number) == written_on.allotment + placed.spoken_for
+}
+
+// It's none if the slip still fits. `clocks` counts from the slip's day.
+pub fn Farm.refusal(self, number: Int, placed: Placed, clocks: Clocks) -> Refusal? {
+  spec run = placed.run(clocks)
+  spec is_clear = every _, other in @bookings {
+    run.until <= other.run.from or other.run.until <= run.from
+  }
+
+  claim (result is none)
+    == (@fields.has(number)
+      and not @bookings.has(number)
+      and @has_terms_of(number, placed)
+      and is_clear
+      and placed.order.volume() <= @free())
+
+  if not @fields.has(number) { return :field_removed }
+  if @bookings.has(number) { return :already_placed }
+  if not @has_terms_of(number, placed) { return :terms_changed }
+  in_the_way = @in_the_way_of(placed.run(clocks))
+  if not in_the_way.is_empty() { return :ditch_taken(in_the_way) }
+  if placed.order.volume() > @free() { :too_little_free } else { none }
+}
+
+// Keeps an order, or else says why it can't.
+pub fn Farm.place(
+  edit self,
+  number: Int,
+  placed: Placed,
+  clocks: Clocks = Clocks {},
+) -> ignorable Refusal? {
+  claim (result is none) == (old @refusal(number, placed, clocks) is none)
+  claim if result is none {
+    @bookings.get(number) is some(kept)
+      and (kept.placed == placed
+        and kept.run == placed.run(clocks)
+        and kept.free_after == old @free() - placed.order.volume())
+      and @shared == old @shared
+  } else {
+    identical(self, old self)
+  }
+
+  if @refusal(number, placed, clocks) is some(refusal) { return refusal }
   @wish(number, Wishes {})
-  @bookings[number] = Booking(@answers(number), placed, clocks)
+  given = Answers { ..@answers(number), name: @name(number) }
+  @bookings[number] = Booking(given, placed, @free(), clocks)
+  none
 }
 
 // Nothing changes if another tab has placed a different order since.
 pub fn Farm.drop_order(edit self, number: Int, placed: Placed) {
+  claim every other, booking in old @bookings {
+    @bookings.get(other)
+      == if other == number and booking.placed == placed { none } else { some(booking) }
+  }
+
+  claim @shared == old @shared
+
   if @bookings.get(number)?.placed == placed { @bookings.swap_remove(number) }
+}
+
+// Whether any field but this one has the rain in its estimate.
+fn Farm.is_counted_elsewhere(self, number: Int, rain: Rain) -> Bool {
+  date = rain.date else return false
+  @fields.any((other, field) => other != number and field.answers(@shared).needs_rain_on(date))
 }
 
 // So many hours of the placed order have run, so they come off the allotment and become the last
@@ -103,6 +261,7 @@ pub fn Farm.record_delivery(
 
   // An order comes off the allotment just once.
   claim if is_taken { not @bookings.has(number) } else { identical(self, old self) }
+  claim every other, booking in old @bookings { other == number or @bookings.get(other) == booking }
 
   // Just the water that ran comes off, rounded up.
   spec used = (placed.order.flow.units * 3600 * hours + 43_559) / 43_560
@@ -130,14 +289,23 @@ pub fn Farm.record_delivery(
       }
   }
 
+  // Just the rain that another field counts is kept.
+  claim if is_taken {
+    @shared.rain == old @shared.rain.filter(rain => @is_counted_elsewhere(number, rain))
+  }
+
   booking = @bookings.get(number) else return false
   if booking.placed != placed { return false }
   ran = placed.order.cut_to(hours) else return false
-  var given = copy booking.given
-  given.count_as_watering(placed, ran, ended_on, clocks)
-  @fields[number] = Field(given)
+  @shared.rain = @shared.rain.filter(rain => @is_counted_elsewhere(number, rain))
+  for other, edit field in @fields {
+    if other != number { field.used_elsewhere += ran.volume() }
+  }
+
+  var given = @answers(number)
+  given.count_as_watering(ended_on, booking.given.is_soak_worth_asking(placed, ran, clocks))
+  @fields[number].take_in(given)
   @bookings.swap_remove(number)
   @shared.allotment = @shared.allotment.map(left => left - ran.volume())
-  @shared.rain = []
   true
 }

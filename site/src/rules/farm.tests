@@ -1,12 +1,13 @@
-import ./canal { RunHours }
+import ./answers { Squeeze }
+import ./canal { Hour, RunHours }
 import ./example { example }
 
 const today = Date { year: 2027, month: 7, day: 15 }
 const usual = example(today)
 
 // An hour of 10 cfs is 0.826 acre-feet.
-fn order_of(hours: RunHours) -> Placed {
-  order = usual.district()?.order(54, 10, hours) else panic("no order")
+fn order_of(hours: RunHours, start: Hour = 54) -> Placed {
+  order = usual.district()?.order(start, 10, hours) else panic("no order")
   Placed { day: today, order, dry_days: 0 }
 }
 
@@ -49,4 +50,86 @@ test "any answers that the one-field page saved are read strictly, and saved as 
   expect json.decode_strict<Answers>(json.encode(given)) == given
   farm = Farm(Answers { ..given, placed: none })
   expect json.try_decode<Farm>(json.encode(farm))?.answers(1) == Answers { ..given, placed: none }
+}
+
+fn july(day: Int) -> Date { Date { year: 2027, month: 7, day } }
+
+fn two_fields(second: Answers = usual) -> Farm {
+  var farm = Farm(usual)
+  farm.answer(farm.add_field() else panic("no room"), second)
+  farm
+}
+
+test "a farm has up to 12 fields, whose numbers aren't used again" {
+  var farm = Farm(Answers { ..usual, name: " " })
+  expect farm.name(1) == "" and not farm.remove_field(1)
+  for number in 2..=12 { expect farm.add_field() == number }
+  expect farm.add_field() is none and farm.name(1) == "Field 1"
+  expect farm.remove_field(12) and farm.remove_field(1) and farm.add_field() == 13
+  expect farm.numbers() == [2, 3, 4, 5, 6, 7, 8, 9, 10, 11, 13]
+}
+
+test "a run may start as another ends, and not an hour sooner, whichever day it was written on" {
+  var farm = two_fields()
+  farm.place(1, order_of(4, start: 58))
+  for (day, start, hours, fits) in [
+    (15, 54, 4, true), (15, 54, 5, false), (15, 54, 12, false), (15, 61, 1, false),
+    (15, 62, 1, true), (16, 37, 1, false), (16, 38, 1, true), (14, 82, 1, false),
+  ] {
+    slip = Placed { ..order_of(RunHours(hours), start: Hour(start)), day: july(day) }
+    expect farm.refusal(2, slip, Clocks {}) == if fits { none } else { some(:ditch_taken([1])) }
+  }
+}
+
+test "an order is only kept if what's free covers it" {
+  var farm = two_fields()
+  farm.place(1, order_of(48))
+  expect (farm.held(), farm.free()) == (39.67, 20.33)
+  expect farm.place(2, order_of(25, start: 102)) == :too_little_free
+  expect farm.place(2, order_of(24, start: 102)) is none and farm.bookings[2].free_after == 0.49
+}
+
+test "a placed order locks the terms and its own field, and the allotment has to cover it" {
+  var farm = two_fields()
+  farm.place(1, order_of(25))
+  expect not farm.answer(1, Answers { ..usual, acres: 2 }) and not farm.remove_field(1)
+  expect not farm.answer(2, Answers { ..usual, travel: 7 })
+  expect not farm.answer(2, Answers { ..usual, allotment: 20.66 })
+  expect not farm.answer(2, Answers { ..usual, allotment: none })
+  expect farm.answer(2, Answers { ..usual, allotment: 20.67, acres: 2 }) and farm.free() == 0
+}
+
+test "a slip outlasts another field's delivery, but not its own" {
+  var farm = two_fields()
+  farm.place(1, order_of(25))
+  farm.record_delivery(1, order_of(25), 10, july(17))
+  expect farm.place(1, order_of(25)) == :terms_changed
+  expect farm.place(2, order_of(25)) is none and farm.bookings[2].free_after == 31.06
+}
+
+test "a delivery keeps the rain that another field counts, or that widens its range" {
+  rain = List.filled_by(3, id => Rain { id, date: july(10 + id), inches: 1 })
+  squeeze = Squeeze { date: july(12), soil: :loam, feel: :wet }
+  (second, kept) = each(
+    (Answers { ..usual, rain, watered_on: july(11) }, 2),
+    (Answers { ..usual, rain, squeeze }, 1),
+    (Answers { ..usual, rain, soak: :forgotten }, 0),
+  )
+
+  var farm = two_fields(second: second)
+  farm.place(1, order_of(25))
+  farm.record_delivery(1, order_of(25), 25, july(18))
+  expect farm.shared.rain == rain[3 - kept..]
+  expect farm.answers(1).rain_checked_on is none and farm.answers(2).rain_checked_on == today
+}
+
+test "a chosen flow is dropped by a shared answer, and not by another field's own" {
+  var farm = two_fields()
+  farm.wish(2, Wishes { flow: 5 })
+  farm.answer(1, Answers { ..usual, acres: 2, rain_checked_on: july(16) })
+  farm.place(1, order_of(25))
+  farm.drop_order(1, order_of(25))
+  expect farm.answers(2).wishes.flow == 5
+  farm.answer(1, Answers { ..usual, coming_weather: :hot })
+  expect farm.answers(2).wishes.flow is none
 }

@@ -3,7 +3,7 @@ import json { Json }
 import time { Date }
 import ./agronomy { Crop, Method, Soil, Stage, Weather }
 import ./answers { Answers, Rain, Soak, Squeeze, Wishes }
-import ./canal { AcreFeet, ClockHour, Flow, RunHours, WaitHours }
+import ./canal { AcreFeet, ClockHour, Flow, Hundredths, RunHours, WaitHours }
 import ./plan { Acres }
 
 pub data Field {
@@ -24,6 +24,8 @@ pub data Field {
   acres: Acres? = none,
   method: Method? = none,
   wishes: Wishes = Wishes {},
+  // The acre-feet that other fields' deliveries have taken off the allotment.
+  used_elsewhere: Hundredths = 0,
 }
 
 // The district's terms, apart from the allotment.
@@ -68,6 +70,11 @@ pub fn Field.new(given: Answers) -> Field {
     method: given.method,
     wishes: given.wishes,
   }
+}
+
+// A start or a flow that was chosen for the old answers may be a bad one for the new.
+pub fn Field.take_in(edit self, changed: Answers) {
+  self = Field { ..Field(changed), wishes: Wishes {}, used_elsewhere: @used_elsewhere }
 }
 
 pub fn Terms.new(given: Answers) -> Terms {
