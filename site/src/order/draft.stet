@@ -1,31 +1,15 @@
 // The order as it stands, which follows the answers and the clock.
-import time { days_between }
-import ../rules/answers { Placed }
+import ../rules/outlook { Outlook }
 import ../session
 import ../wall_clock
 
-live soonest = wall_clock.soonest(session.today, session.now, session.given.notice else 0)
-live clocks = wall_clock.clocks(session.today)
-pub live job = session.given.job(session.today, @soonest, clocks: @clocks)
-pub live short_day = if @job is some(job) { job.short_day() } else { none }
-
-live wishes = session.given.wishes
-live wished_hour = @wishes.start.map(it => days_between(session.today, it.date) * 24 + it.hour)
-
-pub live plans = if @job is some(job) and @short_day is some(day) {
-  job.plans(job.start(day, @wished_hour))
-} else {
-  []
-}
-
-pub live chosen = @plans.get(@plans.find_where(plan => plan.order.flow == @wishes.flow) else 0)
+pub live soonest = wall_clock.soonest(session.today, session.now, session.given.notice else 0)
+pub live clocks = wall_clock.clocks(session.today)
+pub live outlook = Outlook.of(session.farm, session.number, session.today, @soonest, @clocks)
 
 // The order that's on the screen, if one is being proposed.
-live showing = if session.step == :order
-    and session.booking is none
-    and @job is some(job)
-    and @chosen is some(plan) {
-  some(Placed(job, plan, session.today))
+live showing = if session.step == :order and session.booking is none {
+  @outlook?.slip
 } else {
   none
 }

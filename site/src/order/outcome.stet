@@ -18,11 +18,19 @@ pub view Outcome() {
   <main class="outcome">
     if session.booking is some(booking) {
       <Waiting booking={booking}/>
-    } else if draft.job is some(job) {
-      if draft.chosen is some(plan) and draft.short_day is some(short_day) {
-        <Proposal job={job} plan={plan} short_day={short_day}/>
+    } else if draft.outlook is some(ahead) {
+      if ahead.chosen is some(plan)
+          and ahead.slip is some(proposed)
+          and ahead.short_day is some(day) {
+        <Proposal
+          job={ahead.job}
+          plans={ahead.plans}
+          plan={plan}
+          proposed={proposed}
+          short_day={day}
+        />
       } else {
-        <NoOrder job={job}/>
+        <NoOrder job={ahead.job}/>
       }
     }
   </main>
@@ -44,16 +52,15 @@ fn place(placed: Placed) {
   _ = session.change_farm((it, field) => it.place(field, placed, clocks: clocks))
 }
 
-view Proposal(job: Job, plan: Plan, short_day: Size) {
-  live proposed = Placed(job, plan, session.today)
-  live written = Slip(session.given, @proposed)
+view Proposal(job: Job, plans: [Plan], plan: Plan, proposed: Placed, short_day: Size) {
+  live written = Slip(session.given, proposed)
   live shown = Timeline(job, plan)
 
   <Headline said={verdict.with_order(job, short_day, plan, @written)}/>
   <Doubts job={job}/>
   <Spread slip={@written}>
     view button() {
-      <button class="primary screen-only" on.click={place(@proposed)}>
+      <button class="primary screen-only" on.click={place(proposed)}>
         "I've placed this order"
       </button>
       if not draft.earlier.is_empty() { <EarlierSlips/> }
@@ -64,7 +71,7 @@ view Proposal(job: Job, plan: Plan, short_day: Size) {
     </p>
     <Confidence job={job}/>
   </Spread>
-  <Adjustments job={job} plans={draft.plans} chosen={plan.order}/>
+  <Adjustments job={job} plans={plans} chosen={plan.order}/>
   <Ledger shown={@shown} today={session.today}/>
 }
 

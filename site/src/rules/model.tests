@@ -2,10 +2,12 @@
 // two share only the figures in agronomy.stet.
 import time { Date }
 import ./agronomy { Crop, Method, Soil, Stage, Weather, daily_demand, root_zone }
-import ./answers { Answers, Feel, Inches, Placed, Rain, Soak, Squeeze }
+import ./answers { Answers, Feel, Inches, Placed, Rain, Soak, Squeeze, Start, Wishes }
 import ./canal { AcreFeet, ClockHour, Flow }
+import ./clocks { Clocks }
 import ./farm { Farm }
 import ./interview
+import ./outlook { Outlook }
 import ./plan { Acres }
 import ./timeline { Timeline }
 
@@ -235,4 +237,71 @@ test "a delivery costs the hours that ran, and asks how it soaked in just if the
   given.set_soak(:light, today)
   given.skip_squeeze(today)
   expect (given.job(today, 0) is none) == is_short
+}
+
+// Another field's order, which starts within a few days of the usual start.
+data Neighbor { days: Ago, hour: ClockHour, hours: Amount }
+
+// The offers from a start whose whole run is clear of the hours that are taken, with the best
+// first.
+fn Model.clear_offers(self, start: Int, taken: Set<Int>) -> List<Offer> {
+  if start < @soonest or not (@opens() <= start % 24 <= @closes()) { return [] }
+  offers = @flows
+    .filter_map(flow => @offer(start, flow))
+    .filter(offer => not List.filled_by(offer.hours, hour => start + hour).any(it => taken.has(it)))
+  offers.sorted_by(it => (it.stays_short, @dry_days_in_all(it), -it.filled_to, it.volume, it.hours))
+}
+
+fn Model.open_start(self, short_day: Int, chosen: Int?, taken: Set<Int>) -> Int? {
+  hours = List.filled_by(31 * 24, hour => hour)
+  if chosen is some(from)
+      and hours.first_where(it => it >= from and not @clear_offers(it, taken).is_empty())
+        is some(hour) {
+    return hour
+  }
+
+  timely = hours.filter(hour => hour + @travel <= short_day * 24).reversed()
+  ([@start(short_day)] + timely + hours).first_where(it => not @clear_offers(it, taken).is_empty())
+}
+
+test "beside other fields' orders, the start and the flows agree with the plain model" (
+  model: Model,
+  neighbors: [Neighbor; 4],
+  chosen: (Ago, ClockHour)?,
+) {
+  set_time_limit(120s)
+
+  if model.opening() is none { return }
+  short_day = model.days(30).find_where(day => day.1) else return
+  var farm = Farm(model.answers()), taken = Set<Int>()
+  farm.answer(1, Answers { ..model.answers(), allotment: 1000 })
+  for neighbor in neighbors {
+    number = farm.add_field() else panic("no room")
+    terms = farm.answers(1).district() else panic("no terms")
+    near = model.start(short_day) + (neighbor.days % 5 - 2) * 24 + neighbor.hour - 12
+    start = terms.next_start(max(0, near), Clocks {})
+    order = terms.order(start, terms.flows[0], neighbor.hours) else panic("no order")
+    hours = List.filled_by(order.hours, hour => start + hour)
+    slip = Placed { day: today, order, dry_days: 0 }
+    expect (farm.place(number, slip) is none) == not hours.any(hour => taken.has(hour))
+    if farm.bookings.has(number) {
+      for hour in hours { taken.add(hour) }
+    }
+  }
+
+  // What's free is the model's allotment.
+  free = AcreFeet.units(Int(model.allotment_tenths) * 10)
+  farm.answer(1, Answers { ..model.answers(), allotment: farm.held() + free })
+  wished = chosen.map(it => Start { date: today.plus_days(it.0) else today, hour: it.1 })
+  farm.wish(1, Wishes { start: wished })
+
+  ahead = Outlook.of(farm, 1, today, model.soonest, Clocks {}) else panic("no job")
+  start = model.open_start(short_day, chosen.map(it => it.0 * 24 + it.1), taken)
+  expect ahead.slip?.order.start == start
+  offers = model.clear_offers(start else return, taken)
+  expect ahead.plans.map(it => (it.order.flow.units / 10, Int(it.order.hours), it.dry_days()))
+    == offers.map(it => (it.flow, it.hours, it.dry_days))
+
+  // Whatever is proposed can be placed.
+  expect farm.place(1, ahead.slip else panic("no slip")) is none
 }

@@ -4,6 +4,7 @@ import ./agronomy { Efficiency }
 import ./balance { Day, Depth }
 import ./canal { ClockHour, District, Flow, Hour, Hundredths, Order, RunHours }
 import ./clocks { Clocks }
+import ./ditch { Run }
 import ./estimate {
   DaysAgo, Estimate, excess_rain_is_never_forecast, forecasts_begin_alike, has_more_rain,
 }
@@ -16,6 +17,7 @@ pub const horizon_days = 30
 pub type Acres = Hundredths where 0.1 <= it <= 10_000, "Enter from 0.1 to 10,000 acres."
 
 // All that an order depends on. `soonest` is the hour at which notice that's given now runs out.
+// The district's allotment is what's free, and the ditch is `taken` by other fields' runs.
 pub data Job {
   estimate: Estimate,
   acres: Acres,
@@ -23,6 +25,7 @@ pub data Job {
   district: District,
   soonest: Hour,
   clocks: Clocks = Clocks {},
+  taken: List<Run> = [],
 }
 
 // Why a run stops when it does.
@@ -139,7 +142,13 @@ fn Job.hours_to_fill(self, arrival: Hour, flow: Flow) -> RunHours? {
   none
 }
 
-// A grower may choose the hour. Otherwise the water is timed to arrive before the first dry day.
+// The last hour at which water can be let go and be there by the beginning of that day.
+pub fn Job.latest_start(self, day: Size) -> Int {
+  @clocks.wall_hour(@clocks.midnight(day) - @district.travel)
+}
+
+// The start if the ditch were free. A grower may choose the hour. Otherwise the water is timed to
+// arrive before the first dry day.
 pub fn Job.start(self, short_day: Size, chosen: Int?) -> Hour {
   claim result >= @soonest and @district.first_start <= result % 24 <= @district.last_start
 
@@ -151,7 +160,7 @@ pub fn Job.start(self, short_day: Size, chosen: Int?) -> Hour {
     result == @district.next_start(@soonest, @clocks)
   }
 
-  latest = @clocks.wall_hour(@clocks.midnight(short_day) - @district.travel)
+  latest = @latest_start(short_day)
   hour = chosen else return @district.start_by(latest, @soonest, @clocks)
   @district.next_start(max(hour, @soonest), @clocks)
 }
@@ -255,6 +264,24 @@ fn Job.hardship(self, plan: Plan) -> (Bool, Int) {
   }
 }
 
+pub fn Job.is_clear(self, order: Order) -> Bool {
+  run = Run(order, @clocks)
+  not @taken.any(other => other.overlaps(run))
+}
+
+// Whether `plans` would have this flow. A search may try hundreds of starts, so this runs just one
+// forecast, for the hours until the ditch is next taken, and sees if the soil fills on the way.
+pub fn Job.offers(self, start: Hour, flow: Flow) -> Bool {
+  most = @district.most_hours(flow)
+  next = @taken.filter(run => run.until > start).map(run => run.from).min() else return most >= 1
+  room = @clocks.true_hour(next) - @clocks.true_hour(start)
+  if min(most, room) < 1 { return false }
+  if most <= room { return true }
+  arrival = @arrival(start)
+  days = @watered(arrival, flow, room)
+  days[@clocks.day_of(arrival)..].any(day => day.peak() == @estimate.zone.capacity)
+}
+
 // A plan for each flow that can be had. The best is first: it brings the least hardship, then
 // leaves the soil fullest, then takes the least water, and then the least time.
 pub fn Job.plans(self, start: Hour) -> List<Plan> {
@@ -262,9 +289,12 @@ pub fn Job.plans(self, start: Hour) -> List<Plan> {
     plan.order.district == @district and plan.order.start == start
   }
 
-  // A flow is only refused if the allotment won't cover an hour of it.
+  claim every plan in result { @is_clear(plan.order) }
+
+  // A flow is only refused if the allotment won't cover an hour of it, or its run meets another.
   claim every flow in @district.flows {
     flow.units * 3600 > @district.allotment.units * 43_560
+      or (@plan(start, flow) is some(whole) and not @is_clear(whole.order))
       or any plan in result { plan.order.flow == flow }
   }
 
@@ -305,7 +335,7 @@ pub fn Job.plans(self, start: Hour) -> List<Plan> {
     }
   }
 
-  plans = @district.flows.filter_map(flow => @plan(start, flow))
+  plans = @district.flows.filter_map(flow => @plan(start, flow)).filter(it => @is_clear(it.order))
   plans.sorted_by(it => (@hardship(it), -it.filled_to(), it.order.volume(), it.order.hours))
 }
 
