@@ -91,20 +91,20 @@ pub fn answer(change: pure fn(edit Answers)) {
 }
 
 pub fn remember_slip(placed: Placed) {
-  at = @now
-  @saved_slips.change(it => it.remember(placed, at))
+  (field, at) = (@number, @now)
+  @saved_slips.change(it => it.remember(field, placed, at))
 }
 
-pub fn forget_slips() { @saved_slips.set(Slips {}) }
+pub fn forget_slips(field: Int) { @saved_slips.change(it => it.forget(field)) }
 
 pub fn show_example() {
-  forget_slips()
+  @saved_slips.set(Slips {})
   @saved.set(Farm(example(@today)))
   go_to(:order)
 }
 
 pub fn start_over() {
-  forget_slips()
+  @saved_slips.set(Slips {})
   @saved.set(Farm(Answers {}))
   go_to(:soil)
 }

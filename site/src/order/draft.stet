@@ -21,7 +21,16 @@ task remember_shown {
   if @showing is some(latest) { session.remember_slip(latest) }
 }
 
-live on_offer =
-  session.shown_slips.on_offer(session.given.district(), session.now, session.today, @soonest)
+// There may be hundreds of slips, but they're from a few days.
+live slip_days = Set.of(session.shown_slips.shown.map(slip => slip.placed.day))
+live clocks_from = Map.of(@slip_days.keys(), day => (day, wall_clock.clocks(day)))
+
+live on_offer = session.shown_slips.on_offer(
+  session.number,
+  session.now,
+  session.today,
+  @soonest,
+  placed => session.farm.refusal(session.number, placed, @clocks_from[placed.day]) is none,
+)
 
 pub live earlier = @on_offer.filter(it => it.request() != @showing?.request())

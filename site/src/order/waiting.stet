@@ -56,7 +56,7 @@ fn record_delivery(booking: Booking, hours: Int) {
   is_recorded = session.change_farm(
     (it, field) => it.record_delivery(field, placed, hours, ended_on, clocks: clocks)
   )
-  if is_recorded { session.forget_slips() }
+  if is_recorded { session.forget_slips(session.number) }
 }
 
 // Why so many hours can't have run, or none if they can.

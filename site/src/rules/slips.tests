@@ -1,0 +1,33 @@
+import json
+import ./samples { district }
+
+const today = Date { year: 2027, month: 7, day: 15 }
+
+fn slip_of(hours: Int) -> Placed {
+  order = district().order(54, 10, hours) else panic("no order")
+  Placed { day: today, order, dry_days: 0 }
+}
+
+fn hours_on_offer(slips: Slips, field: Int) -> List<Int> {
+  slips
+    .on_offer(field, Clock.now(), today, 55, it => it.order.hours != 3)
+    .map(it => Int(it.order.hours))
+}
+
+test "each field has its own slips, even for the same order, and just those that fit are offered" {
+  var slips = Slips {}
+  for (field, hours) in [(1, 1), (2, 1), (2, 2), (2, 3)] {
+    slips.remember(field, slip_of(hours), Clock.now())
+  }
+
+  expect hours_on_offer(slips, 1) == [1] and hours_on_offer(slips, 2) == [1, 2]
+  slips.forget(2)
+  expect hours_on_offer(slips, 1) == [1] and hours_on_offer(slips, 2).is_empty()
+}
+
+test "a slip that the one-field page saved is the first field's" {
+  placed = json.encode(slip_of(1)).replace(`,"spoken_for":0.00`, "")
+  slips =
+    json.decode<Slips>("\{\"shown\":[\{\"placed\":{placed},\"last_shown\":\"{Clock.now()}\"}]}")
+  expect not placed.contains("spoken_for") and hours_on_offer(slips, 1) == [1]
+}
