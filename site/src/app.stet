@@ -2,6 +2,7 @@ import icons { Icon }
 import site
 import widgets/dialog
 import widgets/toasts
+import ./field_bar { FieldBar }
 import ./field_card { FieldCard }
 import ./order/outcome { Outcome }
 import ./questions/ground { CropQuestion, SoilQuestion }
@@ -20,13 +21,14 @@ view Page() {
         "Your saved answers couldn't be read, so the interview starts over. Check your allotment, and any order that you've placed, with your district."
       </p>
     }
+    if not session.is_blank { <FieldBar/> }
     if session.booking is none { <Progress/> }
     if session.step == :order {
-      <Outcome/>
+      <Outcome key={session.number}/>
     } else {
       <main class="interview">
         // Its fields hold what was typed in them, so they start over when that's out of date.
-        <CurrentQuestion key={session.outside_changes}/>
+        <CurrentQuestion key={(session.number, session.outside_changes)}/>
         <FieldCard given={session.given} estimated={session.estimated}/>
       </main>
     }
@@ -41,7 +43,7 @@ view Page() {
 action start_over() {
   skip if running
 
-  detail = "This erases your answers, your district's terms and any order that's kept here."
+  detail = "This erases the whole farm: every field's answers, your district's terms and any order that's kept here."
   if await dialog.confirm("Start over?", detail: detail, accept: "Erase", is_destructive: true) {
     session.start_over()
   }

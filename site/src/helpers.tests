@@ -40,3 +40,37 @@ pub fn on_slip(tab: BrowserTab, label: Str) -> Text {
 pub fn saved_farm(tab: BrowserTab) -> Farm {
   json.decode<Farm>(tab.stored(:local, "answers") else "")
 }
+
+pub fn click_all(tab: BrowserTab, targets: [Str]) {
+  for target in targets { tab.click(target) }
+}
+
+pub fn show_field(tab: BrowserTab, name: Str) { tab.type("Field to show", name) }
+
+// The start, the flow and the duration on the slip.
+pub fn request(tab: BrowserTab) -> Text { tab.texts(css(".request dd")).join(", ") }
+
+// The first field, and others that have its answers but for their names.
+pub fn farm_of(first: Answers, names: [Str]) -> Farm {
+  var farm = Farm(first)
+  for name in names {
+    farm.answer(farm.add_field() else panic("no room"), Answers { ..first, name })
+  }
+
+  farm
+}
+
+pub fn open_farm(farm: Farm, zone: Str = "UTC") -> BrowserTab {
+  tab = open_with(Answers {}, zone: zone)
+  tab.store(:local, "answers", json.encode(farm))
+  tab.visit("/")
+  tab
+}
+
+// Places the first field's order, and goes to North, which is just like it.
+pub fn north_beside_placed(first: Answers) -> BrowserTab {
+  tab = open_farm(farm_of(first, ["North"]))
+  tab.click("I've placed this order")
+  show_field(tab, "North")
+  tab
+}

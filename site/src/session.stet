@@ -1,10 +1,11 @@
-// The page's state: the saved farm and slips, the time, and the step that's showing.
+// The page's state: the saved farm and slips, the time, and the field and step that are showing.
 import json
 import router
 import storage
+import widgets/toasts
 import ./rules/answers { Answers, Placed, Wishes }
 import ./rules/example { example }
-import ./rules/farm { Farm }
+import ./rules/farm { Farm, first_field }
 import ./rules/interview { Step }
 import ./rules/slips { Slips }
 import ./wall_clock
@@ -30,11 +31,19 @@ live saved = storage.slot(
 
 pub live farm = @saved.value
 
-// The field that's showing.
-pub live number = @farm.numbers()[0]
+// The field that's showing is in the address, so that each tab has its own.
+live requested_field = router.query("field")?.to_int() else first_field
+
+pub live number = if @farm.fields.has(@requested_field) {
+  @requested_field
+} else {
+  @farm.numbers()[0]
+}
+
+pub live has_several = @farm.fields.size > 1
 pub live given = @farm.answers(@number)
 pub live booking = copy @farm.bookings.get(@number)
-pub live is_blank = @given == Answers {} and @booking is none
+pub live is_blank = not @has_several and @given == Answers {} and @booking is none
 pub live is_unreadable = @saved.is_unreadable
 
 // They're saved as the clock ticks, and not as the grower answers. So they're kept apart from the
@@ -64,7 +73,14 @@ live allowed = if Int(@requested) < Int(@furthest) { @requested } else { @furthe
 pub live step = if @booking is none { @allowed } else { Step.order }
 pub live steps = interview.steps(@given, @today, @step)
 
-pub fn go_to(to: Step) { router.push("?step={to.name}") }
+fn address(field: Int, to: Step) -> Href {
+  if field == first_field { "?step={to.name}" } else { "?field={field}&step={to.name}" }
+}
+
+pub fn go_to(to: Step) { router.push(address(@number, to)) }
+
+// It opens at its order, or else at its first open question.
+pub fn show_field(field: Int) { router.push(address(field, :order)) }
 
 pub fn go_on() {
   if @steps.first_where(other => Int(other) > Int(@step)) is some(next) { go_to(next) }
@@ -77,17 +93,38 @@ pub fn go_back() {
 // `change` is given the newest farm, and the number of the field that's showing.
 pub fn change_farm<R: Owned>(change: pure fn(edit Farm, Int) -> R) -> R {
   // Without this, answering an open question would move the page on before Next was pressed.
-  if @requested != @step { router.replace("?step={@step.name}") }
+  if @requested != @step { router.replace(address(@number, @step)) }
   field = @number
   @saved.change(it => change(edit it, field))
 }
 
 pub fn answer(change: pure fn(edit Answers)) {
-  _ = change_farm((it, field) => {
+  is_saved = change_farm((it, field) => {
+    if not it.fields.has(field) { return false }
     var changed = it.answers(field)
     change(edit changed)
     it.answer(field, changed)
   })
+
+  if not is_saved {
+    toasts.show(
+      "That wasn't saved, since another tab has placed an order or removed this field.",
+      kind: :error,
+      duration: 10s,
+    )
+  }
+}
+
+pub fn add_field() {
+  if @saved.change(it => it.add_field()) is some(added) { show_field(added) }
+}
+
+// Returns false if it has to stay.
+pub fn remove_field(field: Int) -> Bool {
+  if not @saved.change(it => it.remove_field(field)) { return false }
+  forget_slips(field)
+  show_field(@farm.numbers()[0])
+  true
 }
 
 pub fn remember_slip(placed: Placed) {

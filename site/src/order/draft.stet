@@ -16,7 +16,7 @@ live showing = if session.step == :order and session.booking is none {
 
 // The page can't tell when it's closed, so the slip is noted again each minute.
 task remember_shown {
-  restart on @showing, session.now.ms() / 1m.ms()
+  restart on @showing, session.number, session.now.ms() / 1m.ms()
 
   if @showing is some(latest) { session.remember_slip(latest) }
 }

@@ -1,7 +1,11 @@
 import json
 import test_tabs { BrowserTab, css, open_tab, wait }
-import ../helpers { come_back, on_slip, open_with, parched, usual }
+import ../helpers {
+  click_all, come_back, farm_of, on_slip, open_farm, open_with, parched, show_field, usual,
+}
 import ../rules/answers { Answers }
+import ../rules/canal { AcreFeet }
+import ../rules/slips { Slips }
 
 with test_tabs
 
@@ -106,4 +110,49 @@ test "a delivery, starting over and opening the example each forget the slips" {
   tab.store(:local, "answers", json.encode(parched))
   tab.reload()
   expect offered(tab).is_empty()
+}
+
+// North's slip was shown at nine, and it's five past.
+fn after_north_was_shown(answers: Answers) -> BrowserTab {
+  tab = open_farm(farm_of(answers, ["North"]))
+  show_field(tab, "North")
+  wait(5m)
+  expect offered(tab) == [first_slip]
+  show_field(tab, "Example")
+  tab
+}
+
+test "an earlier slip is off offer just while another field's run overlaps it" {
+  tab = after_north_was_shown(parched)
+  expect on_slip(tab, "Start") == "Wed, Mar 3 at 10:00 AM"
+  tab.click("I've placed this order")
+  show_field(tab, "North")
+  expect offered(tab).is_empty()
+  show_field(tab, "Example")
+  click_all(tab, ["Drop this order", "Drop it"])
+  show_field(tab, "North")
+  expect offered(tab) == [first_slip]
+}
+
+test "an earlier slip that's clear of another field's run is on offer just if it's covered" {
+  // North's slip takes 29.76 acre-feet, and so does Example's from Thursday.
+  (allotment, is_offered): (AcreFeet, Bool) = each((59.52, true), (59.51, false))
+  tab = after_north_was_shown(Answers { ..parched, allotment, flows: [15], longest_run: 24 })
+  tab.type("Start day", "Thu, Mar 4")
+  tab.click("I've placed this order")
+  show_field(tab, "North")
+  expect offered(tab).has(first_slip) == is_offered
+  if not is_offered { return }
+  tab.click(first_slip)
+  expect on_slip(tab, "Allotment after") == "0.00 acre-feet" and tab.is_visible(css(".chart"))
+}
+
+test "a delivery forgets its own field's slips, and leaves another's on offer" {
+  var tab = after_north_was_shown(parched)
+  tab.click("I've placed this order")
+  tab = come_back(tab, 96h)
+  tab.click("Yes, the water ran")
+  expect json.decode<Slips>(tab.stored(:local, "slips") else "").shown.all(slip => slip.field == 2)
+  show_field(tab, "North")
+  expect offered(tab).has(first_slip)
 }

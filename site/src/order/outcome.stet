@@ -53,7 +53,7 @@ fn place(placed: Placed) {
 }
 
 view Proposal(job: Job, plans: [Plan], plan: Plan, proposed: Placed, short_day: Size) {
-  live written = Slip(session.given, proposed)
+  live written = Slip(session.farm.named_answers(session.number), proposed)
   live shown = Timeline(job, plan)
 
   <Headline said={verdict.with_order(job, short_day, plan, @written)}/>

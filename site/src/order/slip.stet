@@ -1,7 +1,7 @@
 // The order slip.
 import time { Date }
 import ../rules/answers { Answers, Placed }
-import ../rules/canal { Order }
+import ../rules/canal { AcreFeet, Order }
 import ../rules/farm { Booking }
 import ../wall_clock
 import ../words
@@ -11,6 +11,7 @@ pub data Slip {
   field: Text,
   day: Date,
   order: Order,
+  free_after: AcreFeet,
   dry_days: Int,
   stays_short: Bool,
   is_placed: Bool = false,
@@ -25,13 +26,14 @@ pub fn Slip.new(given: Answers, placed: Placed) -> Slip {
     field,
     day: placed.day,
     order: placed.order,
+    free_after: placed.order.allotment_left(),
     dry_days: placed.dry_days,
     stays_short: placed.stays_short,
   }
 }
 
 pub fn Slip.kept(booking: Booking) -> Slip {
-  Slip { ..Slip(booking.given, booking.placed), is_placed: true }
+  Slip { ..Slip(booking.given, booking.placed), free_after: booking.free_after, is_placed: true }
 }
 
 pub fn Slip.start(self) -> Moment { wall_clock.moment(@day, @order.start) }
@@ -54,7 +56,7 @@ fn Slip.for_grower(self) -> List<Line> {
     Line { label: "Reaches the field", value: words.day_and_time(@arrival()) },
     Line { label: "Ends at the field", value: words.day_and_time(@finish()) },
     Line { label: "Water used", value: "{@order.volume()} acre-feet" },
-    Line { label: "Allotment after", value: "{@order.allotment_left()} acre-feet" },
+    Line { label: "Allotment after", value: "{@free_after} acre-feet" },
     Line {
       label: "Dry days",
       value: if @stays_short { "At least {@dry_days}" } else { "{@dry_days}" },

@@ -84,6 +84,11 @@ pub view RainQuestion() {
     next_label={if session.given.rain.is_empty() { "No rain" } else { "Next" }}
     on.confirm={confirm()}
   >
+    if session.has_several {
+      <p class="muted">
+        "This list is for the whole farm, so give any rain that isn't on it yet. Each field counts it from its own watering or squeeze."
+      </p>
+    }
     <div class="rains" tabindex="-1">
       for index, rain in session.given.rain { <RainRow rain={rain} number={index + 1}/> }
       <button type="button" on.click={add()}><Icon name={icons.cloud_rain}/>"Add a rain"</button>
@@ -140,6 +145,8 @@ view RainRow(rain: Rain, number: Int) {
       <small class="muted">
         if session.given.standing_squeeze()?.date == date {
           "That day's squeeze is taken to have felt this. If it fell afterward, squeeze again."
+        } else if session.has_several {
+          "This isn't added here, since this field starts from a later watering or squeeze."
         } else {
           "This isn't added, since the balance starts from a later watering or squeeze."
         }

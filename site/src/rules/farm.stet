@@ -88,10 +88,15 @@ pub fn Farm.numbers(self) -> List<Int> { @fields.keys().sorted() }
 
 pub fn Farm.answers(self, number: Int) -> Answers { @fields[number].answers(@shared) }
 
-// What goes on the slip. Among several fields, one with no name goes by its number.
+// Among several fields, one with no name goes by its number.
 pub fn Farm.name(self, number: Int) -> Text {
   name = @fields[number].name.trim()
   if name.is_empty() and @fields.size > 1 { "Field {number}" } else { name }
+}
+
+// What a slip is written from.
+pub fn Farm.named_answers(self, number: Int) -> Answers {
+  Answers { ..@answers(number), name: @name(number) }
 }
 
 pub fn Farm.held(self) -> AcreFeet { AcreFeet.units(@bookings.values().sum(volume)) }
@@ -222,8 +227,7 @@ pub fn Farm.place(
 
   if @refusal(number, placed, clocks) is some(refusal) { return refusal }
   @wish(number, Wishes {})
-  given = Answers { ..@answers(number), name: @name(number) }
-  @bookings[number] = Booking(given, placed, @free(), clocks)
+  @bookings[number] = Booking(@named_answers(number), placed, @free(), clocks)
   none
 }
 

@@ -1,0 +1,134 @@
+import json
+import test_tabs { BrowserTab, css, open_tab }
+import ./helpers {
+  click_all, come_back, farm_of, february, north_beside_placed, on_slip, open_farm, open_with,
+  request, saved_farm, show_field, usual,
+}
+import ./rules/answers { Answers }
+
+with test_tabs
+
+fn names(tab: BrowserTab) -> List<Text> { tab.texts(css(".field-bar option")) }
+
+test "a new field is asked its own questions and about rain, and the rest is filled in" {
+  (watered_on, full, start) =
+    each(("2027-02-22", 79, "Sun, Mar 7"), ("2027-02-28", 96, "Thu, Mar 11"))
+  tab = open_with(usual)
+  click_all(tab, ["Add a field", "Loam", "Next", "Corn", "Tassel to milk", "Next"])
+  tab.type("The watering ended on", watered_on)
+  click_all(tab, ["Soaked", "Next"])
+  expect tab.value("Day of rain 1") == "2027-02-26" and tab.value("Inches of rain 1") == "0.60"
+  expect tab.is_disabled("Weather") and tab.is_visible("About {full}% full today")
+  click_all(tab, ["Next", "Next"])
+  expect tab.value("Size") == ""
+  tab.type("Size", "40")
+  tab.type("Name or gate number", "North")
+  click_all(tab, ["Furrows", "Next", "Write my order"])
+  tab.reload()
+  expect tab.is_visible("North · 40-acre field")
+  expect request(tab) == "{start} at 6:00 AM, 10 cfs, 25 hours"
+  expect on_slip(tab, "Allotment after") == "39.33 acre-feet"
+
+  show_field(tab, "Example")
+  expect request(tab) == "Sun, Mar 7 at 6:00 AM, 10 cfs, 25 hours"
+  expect tab.has_text(css(".confidence"), "about 79% full")
+}
+
+test "what's typed for one field isn't shown for another at the same step" {
+  tab = open_farm(farm_of(usual, ["North"]))
+  tab.visit("/?step=field")
+  tab.type("Size", "12")
+  show_field(tab, "North")
+  tab.click("Field")
+  expect tab.value("Size") == "40.00"
+  for _ in 0..2 { tab.back() }
+  expect tab.value("Size") == "12.00"
+}
+
+test "a field with no name has a number among several, and a placed slip keeps its heading" {
+  tab = open_farm(farm_of(Answers { ..usual, name: "" }, [" ", ""]))
+  expect names(tab) == ["Field 1", "Field 2", "Field 3"]
+    and tab.is_visible("Field 1 · 40-acre field")
+  click_all(tab, ["Remove this field", "Remove"])
+  expect names(tab) == ["Field 2", "Field 3"] and tab.is_visible("Field 2 · 40-acre field")
+  tab.click("I've placed this order")
+  show_field(tab, "Field 3")
+  click_all(tab, ["Remove this field", "Remove"])
+  expect tab.is_visible("Field 2 · 40-acre field") and not tab.is_visible("Remove this field")
+  click_all(tab, ["Drop this order", "Drop it"])
+  expect tab.texts(css(".slip header p")) == ["40-acre field"]
+}
+
+test "a field is only removed once that's confirmed, and not if it has a placed order by then" {
+  tab = open_farm(farm_of(usual, ["North"]))
+  click_all(tab, ["Remove this field", "Cancel", "Remove this field"])
+  other = open_tab("/")
+  other.click("I've placed this order")
+  expect other.is_disabled("Remove this field")
+  tab.click("Remove")
+  expect names(tab) == ["Example", "North"]
+  expect tab.has_text(css(".toasts"), "Example wasn't removed")
+}
+
+test "there's no thirteenth field, and starting over erases them all" {
+  tab = open_with(usual)
+  tab.click("I've placed this order")
+  for _ in 0..11 { tab.click("Add a field") }
+  expect names(tab).size == 12 and not tab.is_visible("Add a field")
+  click_all(tab, ["Start over", "Erase"])
+  expect tab.is_visible("See an example") and saved_farm(tab) == farm_of(Answers {}, [])
+}
+
+test "a placed order keeps its slip and chart, and its delivery leaves the rain to other fields" {
+  var tab = open_farm(farm_of(usual, ["North"]))
+  tab.click("I've placed this order")
+  placed =
+    (tab.texts(css(".slip")), tab.attribute(css(".range"), "points"), tab.texts(css(".chart")))
+  show_field(tab, "North")
+  click_all(tab, ["Rain", "Add a rain"])
+  tab.type("Day of rain 2", "2027-03-01")
+  tab.type("Inches of rain 2", "1")
+  tab.click("Order")
+  expect request(tab) == "Wed, Mar 10 at 6:00 AM, 15 cfs, 16 hours"
+  expect on_slip(tab, "Allotment after") == "19.49 acre-feet"
+  show_field(tab, "Example")
+  expect (tab.texts(css(".slip")), tab.attribute(css(".range"), "points"), tab.texts(css(".chart")))
+    == placed
+
+  tab = come_back(tab, 24h * 7 + 5h)
+  tab.click("Yes, the water ran")
+  expect tab.is_visible("How well did it soak in?")
+  click_all(tab, ["Soaked", "Next"])
+  expect tab.texts(css("h2")) == ["Has it rained since?"] and tab.is_disabled("Weather")
+
+  // Fourteen days have used 4.2 of its 7.2 inches, and the rains put back 1.6.
+  show_field(tab, "North")
+  tab.click("Rain")
+  expect tab.count(css(".rain")) == 2 and tab.is_visible("About 64% full today")
+}
+
+test "a delivery is judged by the forecast that it was placed with" {
+  // Two hours were forecast to reach 58%, and the storm would make that 100%.
+  var tab = north_beside_placed(usual)
+  tab.click("Rain")
+  tab.type("Inches of rain 1", "5")
+  tab = come_back(tab, 200h)
+  tab.type("Hours that ran", "2")
+  tab.click("Record these hours")
+  expect saved_farm(tab).answers(1).soak == :forgotten
+}
+
+test "checking the rain from one field checks it for the farm" {
+  tab = open_farm(farm_of(Answers { ..usual, rain_checked_on: february(27) }, ["North"]))
+  click_all(tab, ["Update rain and weather", "Next"])
+  show_field(tab, "North")
+  expect tab.is_visible(css(".slip")) and not tab.is_visible("Update rain and weather")
+}
+
+test "a tab that's out of date can't answer for a field that's gone" {
+  tab = open_farm(farm_of(usual, ["North"]))
+  tab.visit("/?field=2&step=soil")
+  tab.store(:local, "answers", json.encode(farm_of(usual, [])), is_heard: false)
+  tab.click("Clay")
+  expect saved_farm(tab) == farm_of(usual, []) and tab.has_text(css(".toasts"), "That wasn't saved")
+}
