@@ -15,7 +15,7 @@
 h2, h3 { font-family: var(--font-heading) }
 
 /* A mistyped answer closes the steps after it, so it has to stand out. */
-.question :is(.input:has(:invalid), [type=date]:invalid) { box-shadow: 0 0 0 3px var(--drought) }
+.question :is(.input:has(:invalid, [aria-invalid=true]), [type=date]:invalid) { box-shadow: 0 0 0 3px var(--drought) }
 
 @media print {
   :root { --background: #fff }

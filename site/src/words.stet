@@ -2,6 +2,7 @@
 import locale
 import time { Date, TimeOfDay }
 import ./rules/canal { ClockHour, Hundredths }
+import ./rules/farm { Farm }
 import ./wall_clock
 
 // A number without the zeros at its end, so that 2.50 is "2.5".
@@ -29,4 +30,16 @@ pub fn day(date: Date) -> Text {
 
 pub fn day_and_time(at: Moment) -> Text {
   "{day(wall_clock.date_of(at))} at {locale.moment_time(at)}"
+}
+
+// As in "A, B and C".
+pub fn listed(items: [Text]) -> Text {
+  if items.size < 2 { return items.join("") }
+  "{items[..items.size - 1].join(", ")} and {items[items.size - 1]}"
+}
+
+// As in "North's order", or "North's and West's orders".
+pub fn orders_of(farm: Farm, numbers: [Int]) -> Text {
+  owners = listed(numbers.sorted().map(number => "{farm.name(number)}'s"))
+  if numbers.size == 1 { "{owners} order" } else { "{owners} orders" }
 }

@@ -3,7 +3,7 @@ import widgets/combobox { MultiSelect, Option }
 import widgets/toasts
 import ../rules/agronomy { Method }
 import ../rules/answers { Answers }
-import ../rules/canal { ClockHour, Flow, Hundredths }
+import ../rules/canal { AcreFeet, ClockHour, Flow, Hundredths }
 import ../rules/plan { Acres }
 import ../session
 import ../words
@@ -71,6 +71,8 @@ fn point_out_refusal() {
 
 pub view CanalQuestion() {
   var typed = session.given
+  var is_allotment_refused = false
+  live is_locked = not session.farm.bookings.is_empty()
 
   fn save(terms: Answers) {
     session.answer(it => {
@@ -85,19 +87,28 @@ pub view CanalQuestion() {
     title="What does your district offer?"
     lead="These are kept for next time."
     next_label="Write my order"
-    is_held={@is_refusal_unseen}
+    is_held={@is_refusal_unseen or @is_allotment_refused}
     on.confirm={point_out_refusal()}
   >
-    <Flows/>
+    if @is_locked { <LockedFlows/> } else { <Flows/> }
     <div class="fields" on.focusin={@is_refusal_unseen = false}>
       <Measure label="Allotment left" unit="acre-feet" hint="The total, and not per acre.">
-        <input
-          aria-label="Allotment left"
-          inputmode="decimal"
-          value={edit @typed.allotment}
-          on.input={save(@typed)}
-        />
+        if @is_locked {
+          <HeldAllotment is_refused={edit @is_allotment_refused}/>
+        } else {
+          <input
+            aria-label="Allotment left"
+            inputmode="decimal"
+            value={edit @typed.allotment}
+            on.input={save(@typed)}
+          />
+        }
       </Measure>
+      if @is_allotment_refused {
+        <p class="refused alert danger" role="alert">
+          "That isn't saved, so the allotment stays at {session.given.allotment else 0}. Enter from {session.farm.held()} acre-feet, which is held for placed orders, to 100,000, with at most two decimals."
+        </p>
+      }
       <Measure
         label="Canal travel time"
         unit="hours"
@@ -106,6 +117,7 @@ pub view CanalQuestion() {
         <input
           aria-label="Canal travel time"
           inputmode="numeric"
+          disabled={@is_locked}
           value={edit @typed.travel}
           on.input={save(@typed)}
         />
@@ -114,6 +126,7 @@ pub view CanalQuestion() {
         <input
           aria-label="Notice required"
           inputmode="numeric"
+          disabled={@is_locked}
           value={edit @typed.notice}
           on.input={save(@typed)}
         />
@@ -122,6 +135,7 @@ pub view CanalQuestion() {
         <input
           aria-label="Longest run"
           inputmode="numeric"
+          disabled={@is_locked}
           value={edit @typed.longest_run}
           on.input={save(@typed)}
         />
@@ -129,15 +143,56 @@ pub view CanalQuestion() {
       <HourSelect
         label="Earliest start"
         hour={session.given.first_start}
+        is_locked={@is_locked}
         on.choose={session.answer(it => it.first_start = value)}
       />
       <HourSelect
         label="Latest start"
         hour={session.given.last_start}
+        is_locked={@is_locked}
         on.choose={session.answer(it => it.last_start = value)}
       />
     </div>
   </Question>
+}
+
+// While an order is placed there has to be an allotment, so text that's refused can't be saved as
+// no answer. The last settled one is put back instead, and not one that the text only passed
+// through.
+view HeldAllotment(edit is_refused: Bool) {
+  var typed = session.given.allotment
+  var settled = session.given.allotment
+
+  // An entry is over when it's left, or typed over.
+  fn settle() { @settled = session.given.allotment }
+
+  fn save() {
+    @is_refused = not session.farm.is_covered_by(@typed)
+    allotment = if @is_refused { @settled } else { @typed }
+    session.answer(it => it.allotment = allotment)
+  }
+
+  <input
+    aria-label="Allotment left"
+    aria-invalid={@is_refused}
+    inputmode="decimal"
+    value={edit @typed}
+    on.beforeinput={if event.selection is some((from, to)) and from != to { settle() }}
+    on.input={save()}
+    on.change={settle()}
+  />
+}
+
+view LockedFlows() {
+  orders = words.orders_of(session.farm, session.farm.bookings.keys())
+
+  <p class="alert">
+    "The terms are locked for {orders}, with {session.farm.held()} acre-feet held. Only the allotment can change while an order is placed."
+  </p>
+  <label>
+    "Flows on offer"
+    <input disabled value={session.given.flows.map(flow => words.cfs(flow)).join(", ")}/>
+  </label>
 }
 
 fn flow_option(flow: Flow) -> Option {
@@ -180,10 +235,10 @@ view Flows() {
   </div>
 }
 
-view HourSelect(label: Str, hour: ClockHour, on.choose: ClockHour) {
+view HourSelect(label: Str, hour: ClockHour, is_locked: Bool, on.choose: ClockHour) {
   <label>
     {label}
-    <select value={hour} on.change={on.choose(value)}>
+    <select disabled={is_locked} value={hour} on.change={on.choose(value)}>
       for choice in 0..24 { <option value="{choice}">{words.o_clock(choice)}</option> }
     </select>
   </label>

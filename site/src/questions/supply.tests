@@ -1,6 +1,11 @@
+import json
 import test_tabs { BrowserTab, css, open_tab, role, wait }
-import ../helpers { on_slip, open_with, usual }
+import ../helpers {
+  click_all, farm_of, north_beside_placed, on_slip, open_with, request, saved_farm, show_field,
+  usual,
+}
 import ../rules/answers { Answers }
+import ../rules/canal { AcreFeet }
 
 with test_tabs
 
@@ -180,4 +185,79 @@ test "a slow press is the first press too, and brings the refusal into sight" {
   expect tab.address() == "/?step=canal" and 0.0 <= tab.bounding_box(role(:alert)).y <= 370.0
   tab.click("Write my order")
   expect tab.address() == "/?step=order"
+}
+
+fn set_allotment(tab: BrowserTab, text: Str) {
+  tab.click("Canal")
+  tab.type("Allotment left", text)
+  tab.click("Write my order")
+}
+
+test "while an order is placed, only the allotment can change, and it has to cover that order" {
+  tab = north_beside_placed(usual)
+  tab.click("Canal")
+  terms = [
+    "Flows on offer", "Canal travel time", "Notice required", "Longest run", "Earliest start",
+    "Latest start",
+  ]
+  expect terms.all(term => tab.is_disabled(term))
+  expect tab.value("Flows on offer") == "5 cfs, 10 cfs, 15 cfs"
+
+  set_allotment(tab, "30")
+  expect request(tab) == "Sat, Mar 6 at 6:00 PM, 10 cfs, 11 hours"
+  expect on_slip(tab, "Allotment after") == "0.23 acre-feet"
+  set_allotment(tab, "21")
+  expect tab.texts(css(".verdict h2")) == ["23 dry days in the next 30"]
+  for text in ["20.66", "x", "", "100001"] {
+    set_allotment(tab, text)
+    expect tab.texts(role(:alert)) == [
+      "That isn't saved, so the allotment stays at 21.00. Enter from 20.67 acre-feet, which is held for placed orders, to 100,000, with at most two decimals.",
+    ]
+  }
+
+  tab.reload()
+  expect tab.value("Allotment left") == "21.00"
+  set_allotment(tab, "20.67")
+  show_field(tab, "Example")
+  expect on_slip(tab, "Allotment after") == "39.33 acre-feet" and tab.is_visible(css(".chart"))
+  click_all(tab, ["Drop this order", "Drop it", "Canal"])
+  expect terms.all(term => tab.is_enabled(term)) and tab.value("Allotment left") == "20.67"
+}
+
+test "a refused allotment isn't cut to the part that could be read" {
+  tab = north_beside_placed(usual)
+  tab.click("Canal")
+  (keys, saved): (Text, AcreFeet) = each(
+    ("3 0 0 x", 60),
+    ("3 0 0 x backspace", 300),
+    ("3 0 0 tab shift+tab end backspace backspace", 300),
+  )
+
+  tab.type("Allotment left", "")
+  for key in keys.words() { tab.press(key) }
+  expect saved_farm(tab).shared.allotment == saved
+}
+
+test "a tab that hasn't heard of an order can't change the terms under it" {
+  tab = north_beside_placed(usual)
+  placed = tab.stored(:local, "answers")
+  tab.store(:local, "answers", json.encode(farm_of(usual, ["North"])))
+  tab.click("Canal")
+  tab.store(:local, "answers", placed, is_heard: false)
+  tab.type(each("Allotment left", "Canal travel time"), "7")
+  expect tab.stored(:local, "answers") == placed
+    and tab.has_text(css(".toasts"), "That wasn't saved")
+  expect tab.value("Allotment left") == "60.00" and tab.value("Canal travel time") == "6"
+}
+
+test "the allotment that was changed under the lock isn't undone once the order is dropped" {
+  tab = north_beside_placed(usual)
+  tab.click("Canal")
+  tab.type("Allotment left", "30")
+  tab.type("Allotment left", "x")
+  click_all(open_tab("/"), ["Drop this order", "Drop it"])
+  wait(1s)
+  tab.type("Canal travel time", "7")
+  tab.click("Write my order")
+  expect saved_farm(tab).shared.allotment == 30 and tab.is_visible(css(".slip"))
 }
