@@ -2,6 +2,7 @@
 import ../questions/parts { Choice, Choices }
 import ../rules/answers { Start, Wishes }
 import ../rules/canal { ClockHour, Order }
+import ../rules/hindrances { Clash }
 import ../rules/plan { Job, Plan, horizon_days }
 import ../session
 import ../wall_clock { date_after }
@@ -16,12 +17,21 @@ fn summary(job: Job, plan: Plan) -> Text {
 }
 
 // The first of `plans` is the one to suggest.
-pub view Adjustments(job: Job, plans: [Plan], chosen: Order) {
+pub view Adjustments(job: Job, plans: [Plan], clashes: [Clash], chosen: Order) {
   <section class="adjust screen-only" aria-label="Change the order">
     <StartPicker job={job} chosen={chosen}/>
     <Choices legend="Try another flow">
-      for plan in plans.sorted_by(it => it.order.flow) key plan.order.flow {
-        flow = plan.order.flow
+      for flow in job.district.flows.sorted() {
+        if clashes.first_where(it => it.flow == flow) is some(clash) {
+          <Choice
+            group="flow"
+            label={words.cfs(flow)}
+            hint="It would run into {words.orders_of(session.farm, clash.fields)}."
+            is_chosen={false}
+            is_disabled={true}
+          />
+        }
+        plan = plans.first_where(it => it.order.flow == flow) else continue
         <Choice
           group="flow"
           label={

@@ -1,11 +1,16 @@
 // The order as it stands, which follows the answers and the clock.
+import widgets/toasts
+import ../rules/answers { Wishes }
+import ../rules/hindrances { Hindrances }
 import ../rules/outlook { Outlook }
 import ../session
 import ../wall_clock
+import ../words
 
 pub live soonest = wall_clock.soonest(session.today, session.now, session.given.notice else 0)
 pub live clocks = wall_clock.clocks(session.today)
 pub live outlook = Outlook.of(session.farm, session.number, session.today, @soonest, @clocks)
+pub live hindered = Hindrances.of(session.farm, try @outlook, session.today)
 
 // The order that's on the screen, if one is being proposed.
 live showing = if session.step == :order and session.booking is none {
@@ -19,6 +24,26 @@ task remember_shown {
   restart on @showing, session.number, session.now.ms() / 1m.ms()
 
   if @showing is some(latest) { session.remember_slip(latest) }
+}
+
+live is_start_closed =
+  @showing is not none and session.given.wishes.start is not none and @outlook?.wished is none
+
+// A start that was chosen is dropped if none is open from then on.
+task drop_closed_start {
+  restart on @is_start_closed, session.number
+
+  if not @is_start_closed { return }
+  (some(ahead), some(start)) = (@outlook, session.given.wishes.start) else return
+  fields =
+    hindrances.closed_by(session.farm, ahead.job, session.today, start.hour_from(session.today))
+  session.wish(Wishes { ..session.given.wishes, start: none })
+  if fields.is_empty() { return }
+  toasts.show(
+    "The start that you chose is dropped, since none from then on is clear of {words.orders_of(session.farm, fields)}.",
+    kind: :warning,
+    duration: 10s,
+  )
 }
 
 // There may be hundreds of slips, but they're from a few days.

@@ -5,6 +5,8 @@
 .verdict.bad h2 { color: var(--drought) }
 
 .doubt { display: flex; flex-flow: row wrap; justify-content: space-between; align-items: center; gap: .5rem }
+.hindered { display: grid; gap: .25rem; overflow-wrap: anywhere }
+.hindered p { margin: 0 }
 .confidence, .confidence button { font-size: .9rem }
 .spread { display: grid; grid-template-columns: var(--outcome-columns); gap: 1.5rem 2rem; align-items: start }
 .column { display: grid; grid-template-columns: minmax(0, 1fr); gap: .75rem }

@@ -1,4 +1,5 @@
 // The last screen, which has the order and what comes of it.
+import widgets/toasts
 import ../rules/answers { Placed }
 import ../rules/plan { Job, Plan }
 import ../rules/timeline { Timeline }
@@ -9,6 +10,7 @@ import ./adjust { Adjustments }
 import ./chart { Chart }
 import ./draft
 import ./ledger { Ledger }
+import ./neighbors
 import ./sharing { Sharing }
 import ./slip { Slip, SlipPaper }
 import ./verdict { Verdict }
@@ -39,7 +41,7 @@ pub view Outcome() {
 view NoOrder(job: Job) {
   live shown = Timeline(job, none)
 
-  <Headline said={verdict.without_order(job, session.today)}/>
+  <Headline said={verdict.without_order(session.farm, job, session.today)}/>
   <Doubts job={job}/>
   if not draft.earlier.is_empty() { <EarlierSlips/> }
   <Chart shown={@shown} order={none} today={session.today}/>
@@ -48,15 +50,31 @@ view NoOrder(job: Job) {
 }
 
 fn place(placed: Placed) {
+  (number, summary) = (session.number, Slip(session.given, placed).summary())
   clocks = wall_clock.clocks(placed.day)
-  _ = session.change_farm((it, field) => it.place(field, placed, clocks: clocks))
+  refusal = session.change_farm((it, field) => it.place(field, placed, clocks: clocks)) else return
+
+  // Another tab may have kept this very order.
+  if session.farm.bookings.get(number)?.placed.request() == placed.request() { return }
+  why = neighbors.why_not_kept(session.farm, refusal)
+  toasts.show(
+    "The order for {summary} wasn't kept. {why} If your district has it, tell them.",
+    kind: :error,
+    duration: 0s,
+  )
 }
 
 view Proposal(job: Job, plans: [Plan], plan: Plan, proposed: Placed, short_day: Size) {
   live written = Slip(session.farm.named_answers(session.number), proposed)
   live shown = Timeline(job, plan)
+  live held_up_by = if draft.hindered is some(found) and not found.held_up_by.is_empty() {
+    some(words.orders_of(session.farm, found.held_up_by))
+  } else {
+    none
+  }
 
-  <Headline said={verdict.with_order(job, short_day, plan, @written)}/>
+  <Headline said={verdict.with_order(job, short_day, plan, @written, @held_up_by)}/>
+  <Hindered/>
   <Doubts job={job}/>
   <Spread slip={@written}>
     view button() {
@@ -71,8 +89,23 @@ view Proposal(job: Job, plans: [Plan], plan: Plan, proposed: Placed, short_day: 
     </p>
     <Confidence job={job}/>
   </Spread>
-  <Adjustments job={job} plans={plans} chosen={plan.order}/>
+  <Adjustments
+    job={job}
+    plans={plans}
+    clashes={draft.hindered?.clashes else []}
+    chosen={plan.order}
+  />
   <Ledger shown={@shown} today={session.today}/>
+}
+
+view Hindered() {
+  notes = neighbors.notes(session.farm, draft.hindered else return, session.today)
+
+  if not notes.is_empty() {
+    <div class="hindered alert" role="status">
+      for note in notes { <p>{note}</p> }
+    </div>
+  }
 }
 
 view EarlierSlips() {

@@ -1,14 +1,17 @@
 // Says in words what a plan means for the crop.
 import time { Date }
 import ../rules/canal { Order }
+import ../rules/farm { Farm }
+import ../rules/hindrances
 import ../rules/plan { Job, Plan, horizon_days }
 import ../wall_clock { date_after }
 import ../words
+import ./neighbors
 import ./slip { Slip }
 
 pub data Verdict { headline: Text, detail: Text, is_bad: Bool = false }
 
-pub fn without_order(job: Job, today: Date) -> Verdict {
+pub fn without_order(farm: Farm, job: Job, today: Date) -> Verdict {
   short_day = job.short_day() else {
     detail = "In this weather the reserve lasts at least {horizon_days} days. Look again when it warms up, or the crop moves on."
     return Verdict { headline: "No need to order yet", detail }
@@ -16,12 +19,24 @@ pub fn without_order(job: Job, today: Date) -> Verdict {
 
   Verdict {
     headline: "{words.dry_days(job.count_dry(job.unwatered()))} in the next {horizon_days}",
-    detail: "{shortage(today, short_day)} Nothing can be ordered, since {job.district.allotment} acre-feet won't cover an hour of the smallest flow.",
+    detail: "{shortage(today, short_day)} {obstacle(farm, job, today)}",
     is_bad: true,
   }
 }
 
-pub fn with_order(job: Job, short_day: Size, plan: Plan, slip: Slip) -> Verdict {
+// Why a crop that runs short has no order.
+pub fn obstacle(farm: Farm, job: Job, today: Date) -> Text {
+  if job.district.can_pay_for_an_hour() {
+    orders = words.orders_of(farm, hindrances.closed_by(farm, job, today, 0))
+    return "Nothing can be ordered, since no start in the next {horizon_days} days is clear of {orders}."
+  }
+
+  lack = "Nothing can be ordered, since {job.district.allotment} acre-feet won't cover an hour of the smallest flow."
+  if farm.bookings.is_empty() { lack } else { "{neighbors.holding(farm)} {lack}" }
+}
+
+// `held_up_by` names the other orders, if it's they that keep the water from coming sooner.
+pub fn with_order(job: Job, short_day: Size, plan: Plan, slip: Slip, held_up_by: Text?) -> Verdict {
   opening = shortage(slip.day, short_day)
   (deadline, arrival) = (words.day_and_time(slip.deadline()), words.day_and_time(slip.arrival()))
   if plan.dry_days() == 0 {
@@ -34,7 +49,7 @@ pub fn with_order(job: Job, short_day: Size, plan: Plan, slip: Slip) -> Verdict 
   caveat = if job.stays_short(plan) { "At least " } else { "" }
   Verdict {
     headline: "{caveat}{words.dry_days(plan.dry_days())}. Order by {deadline}",
-    detail: "{opening} {lateness(job, short_day, plan.order, arrival)} {dry_spell(plan)}",
+    detail: "{opening} {lateness(job, short_day, plan.order, arrival, held_up_by)} {dry_spell(plan)}",
     is_bad: true,
   }
 }
@@ -44,13 +59,17 @@ fn shortage(today: Date, short_day: Size) -> Text {
   "Without water, the crop runs short on {words.day(date_after(today, short_day))}."
 }
 
-fn lateness(job: Job, short_day: Size, order: Order, arrival: Str) -> Text {
+fn lateness(job: Job, short_day: Size, order: Order, arrival: Str, held_up_by: Text?) -> Text {
   if job.arrival(order.start) <= job.clocks.midnight(short_day) {
     return "This order reaches it on {arrival}, but is too little to keep up."
   }
 
   if order.start == job.district.next_start(job.soonest, job.clocks) {
     return "Water can't reach it until {arrival}."
+  }
+
+  if held_up_by is some(orders) {
+    return "Because of {orders}, water doesn't reach it until {arrival}."
   }
 
   "With the start that you chose, water doesn't reach it until {arrival}."
@@ -79,6 +98,8 @@ pub fn afterward(job: Job, plan: Plan, today: Date) -> Text {
   percent = job.estimate.zone.percent(plan.filled_to())
   filling = match plan.stop {
     :soil_full => "The run fills the root zone."
+    :allotment if not job.taken.is_empty() =>
+      "The water that's free only gets the root zone {percent}% full."
     :allotment => "Your allotment cuts the run short, with the root zone {percent}% full."
     :longest_run => "The district's longest run only gets the root zone {percent}% full."
   }

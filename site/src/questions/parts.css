@@ -29,9 +29,11 @@ legend { padding: 0; margin-bottom: .5rem; font-weight: 600 }
   box-shadow: 0 0 0 2px var(--primary);
   background: color-mix(in srgb, var(--water) 10%, var(--paper));
 }
+.choice:has(:disabled) { border-style: dashed; border-color: var(--border); color: var(--muted-foreground); background: none }
 .choice:has(:focus-visible) { outline: 2px solid var(--foreground); outline-offset: 3px }
 .choice input { position: absolute; inset: 0; z-index: 1; width: 100%; height: 100%; margin: 0; opacity: 0; cursor: pointer }
-.choice small { color: var(--muted-foreground); font-weight: 400; line-height: 1.35 }
+.choice input:disabled { cursor: not-allowed }
+.choice small { overflow-wrap: anywhere; color: var(--muted-foreground); font-weight: 400; line-height: 1.35 }
 
 .measure { display: grid; gap: .35rem; align-content: start }
 .measure .input span { white-space: nowrap }

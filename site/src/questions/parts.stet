@@ -56,6 +56,7 @@ pub view Choice(
   label: Str,
   hint: Str = "",
   is_chosen: Bool,
+  is_disabled: Bool = false,
   on.choose,
   children: view(),
 ) {
@@ -66,6 +67,7 @@ pub view Choice(
       aria-label={label}
       aria-description={hint}
       checked={is_chosen}
+      disabled={is_disabled}
       on.change={on.choose()}
     />
     children()

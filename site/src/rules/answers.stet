@@ -88,6 +88,8 @@ pub Wishes is Json
 pub Placed is Json
 pub Answers is Json
 
+pub fn Start.hour_from(self, today: Date) -> Int { days_between(today, @date) * 24 + @hour }
+
 pub fn Placed.new(job: Job, plan: Plan, today: Date) -> Placed {
   claim result.order == plan.order and result.dry_days == plan.dry_waiting + plan.dry_filling
   claim plan.days.last() is some(last)

@@ -45,6 +45,8 @@ pub fn District.most_hours(self, flow: Flow) -> Int {
   min(@longest_run, @allotment.units * 121 / (flow.units * 10))
 }
 
+pub fn District.can_pay_for_an_hour(self) -> Bool { @flows.any(flow => @most_hours(flow) > 0) }
+
 // Orders the hours that are wanted, or else as many of them as can be had.
 pub fn District.order(self, start: Hour, flow: Flow, wanted: RunHours) -> Order? {
   require @flows.has(flow) and @first_start <= start % 24 <= @last_start

@@ -1,5 +1,5 @@
 // What one field can order, given what the rest of the farm has placed.
-import time { Date, days_between }
+import time { Date }
 import ./answers { Answers, Placed }
 import ./canal { Hour }
 import ./clocks { Clocks }
@@ -29,7 +29,7 @@ pub fn Outlook.of(farm: Farm, number: Int, today: Date, soonest: Hour, clocks: C
   job = Job { ..try given.job(today, soonest, clocks: clocks), taken }
   short_day = job.short_day() else return Outlook { job, short_day: none }
 
-  wished = given.wishes.start.map(it => days_between(today, it.date) * 24 + it.hour)
+  wished = given.wishes.start.map(it => it.hour_from(today))
   moved_to = if wished is some(hour) { starts.next_open(job, hour) } else { none }
   start = moved_to else starts.suggested(job, short_day) else return Outlook { job, short_day }
   plans = job.plans(start)

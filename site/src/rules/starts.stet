@@ -3,7 +3,7 @@ import ./canal { Hour }
 import ./plan { Job, horizon_days }
 
 // A run can start on any day up to the horizon.
-const end_of_horizon = (horizon_days + 1) * 24
+pub const end_of_horizon = (horizon_days + 1) * 24
 
 pub fn is_open(job: Job, start: Hour) -> Bool {
   start >= job.soonest

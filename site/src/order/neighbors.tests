@@ -1,0 +1,154 @@
+import json
+import test_tabs { BrowserTab, css, open_tab }
+import ../helpers {
+  click_all, farm_of, north_beside_placed, on_slip, open_farm, open_with, parched, request,
+  saved_farm, show_field, usual,
+}
+import ../rules/answers { Answers, Placed }
+
+with test_tabs
+
+fn said(tab: BrowserTab) -> List<Text> { tab.texts(css(".hindered p")) }
+
+test "a run that's in the way moves the start and rules out flows, and its field is named" {
+  tab = north_beside_placed(usual)
+  expect request(tab) == "Sat, Mar 6 at 3:00 PM, 15 cfs, 15 hours"
+  expect tab.texts(css(".stub dd"))[3..] == ["18.60 acre-feet", "20.73 acre-feet", "0"]
+  expect tab.is_disabled("5 cfs") and tab.is_disabled("10 cfs")
+  expect tab.texts(css(".choice small"))[0] == "It would run into Example's order."
+  expect said(tab) == [
+    "The start has moved from Sun, Mar 7 at 6:00 AM, to keep clear of Example's order.",
+    "From this start, 5 and 10 cfs would run into Example's order.",
+  ]
+
+  // The second time, the start stays where it is, and the list has to go back to it.
+  for wanted in ["3:00 PM", "7:00 AM"] {
+    tab.type("Start day", "Sun, Mar 7")
+    expect request(tab) == "Mon, Mar 8 at 7:00 AM, 15 cfs, 18 hours"
+      and tab.value("Start day") == "7"
+    expect tab.count(css("[name=flow]:enabled")) == 3
+    expect said(tab)
+      == ["The start has moved from Sun, Mar 7 at {wanted}, to keep clear of Example's order."]
+  }
+}
+
+test "a wait for the ditch is put down to the other field, unless a later start was chosen" {
+  tab = north_beside_placed(parched)
+  expect request(tab) == "Thu, Mar 4 at 9:00 AM, 15 cfs, 24 hours"
+  expect on_slip(tab, "Allotment after") == "0.48 acre-feet" and on_slip(tab, "Dry days") == "3"
+  waiting = "Because of Example's order, water doesn't reach it until Thu, Mar 4 at 3:00 PM."
+  expect tab.has_text(css(".verdict"), waiting)
+  tab.type("Start hour", "6:00 AM")
+  expect tab.has_text(css(".verdict"), waiting)
+  tab.type("Start hour", "10:00 AM")
+  expect tab.has_text(css(".verdict"), "With the start that you chose")
+  tab.click("Go back to the suggested order")
+
+  show_field(tab, "Example")
+  expect request(tab) == "Wed, Mar 3 at 9:00 AM, 15 cfs, 24 hours"
+  click_all(tab, ["Drop this order", "Drop it"])
+  show_field(tab, "North")
+  expect on_slip(tab, "Start") == "Wed, Mar 3 at 9:00 AM" and on_slip(tab, "Dry days") == "2"
+  expect said(tab).is_empty()
+}
+
+test "water that's held is said to limit a run, or to leave no order" {
+  tab = north_beside_placed(Answers { ..usual, allotment: 21.6 })
+  expect said(tab).last()
+    == "Example's order holds 20.67 acre-feet, which leaves 0.93 free. That cuts short the run at 5 and 10 cfs, and won't cover an hour of 15 cfs."
+  expect tab.has_text(css(".afterward"), "The water that's free only gets")
+  tab.click("Canal")
+  tab.type("Allotment left", "21")
+  tab.click("Order")
+  expect tab.texts(css(".verdict p")) == [
+    "Without water, the crop runs short on Mon, Mar 8. Example's order holds 20.67 acre-feet, which leaves 0.33 free. Nothing can be ordered, since 0.33 acre-feet won't cover an hour of the smallest flow.",
+  ]
+}
+
+test "a field whose order is out of the way isn't named" {
+  tab = open_farm(farm_of(Answers { ..usual, allotment: 100 }, ["West", "North"]))
+  tab.type("Start day", "Sat, Mar 20")
+  tab.click("I've placed this order")
+  show_field(tab, "West")
+  expect said(tab).is_empty()
+  tab.click("I've placed this order")
+  show_field(tab, "North")
+  expect said(tab)[0].ends_with("to keep clear of West's order.")
+}
+
+// Each field needs the ditch for ten days, and the first start there is is Wednesday's at nine.
+const thirsty = Answers { ..parched, acres: 4000, allotment: 9000, longest_run: 240 }
+
+test "with no start open there's no order, and the dry days are stated" {
+  tab = open_farm(farm_of(thirsty, ["B", "C", "North"]))
+  for next in ["B", "C", "North"] {
+    tab.click("I've placed this order")
+    show_field(tab, next)
+  }
+
+  expect tab.texts(css(".verdict > *")) == [
+    "30 dry days in the next 30",
+    "The crop is short of water today. Nothing can be ordered, since no start in the next 30 days is clear of Example's, B's and C's orders.",
+  ]
+}
+
+test "a chosen start with none open after it is dropped, and doesn't come back" {
+  tab = open_farm(farm_of(thirsty, ["North"]))
+  tab.type("Start day", "Thu, Mar 25")
+  tab.click("I've placed this order")
+  show_field(tab, "North")
+  tab.type("Start day", "Sat, Mar 20")
+  expect on_slip(tab, "Start") == "Wed, Mar 3 at 9:00 AM"
+    and saved_farm(tab).answers(2).wishes.start is none
+  expect tab.has_text(
+    css(".toasts"),
+    "is dropped, since none from then on is clear of Example's order.",
+  )
+}
+
+test "of two tabs that place slips that don't both fit, the second says that its own wasn't kept" {
+  (answers, day, why, start): (Answers, Text, Text, Text) = each(
+    (usual, "Sun, Mar 7", "It would run into Example's order.", "Sat, Mar 6 at 3:00 PM"),
+    (
+      Answers { ..usual, allotment: 41 },
+      "Wed, Mar 10",
+      "It needs more water than is free.",
+      "Sun, Mar 7 at 6:00 AM",
+    ),
+  )
+
+  tab = open_farm(farm_of(answers, ["North"]))
+  tab.type("Start day", day)
+  north = open_tab("/?field=2")
+  before = tab.stored(:local, "answers")
+  tab.click("I've placed this order")
+  after = tab.stored(:local, "answers")
+  held = saved_farm(tab).held()
+  tab.close()
+
+  // North's tab has yet to hear of that when its button is pressed.
+  north.store(:local, "answers", before)
+  north.store(:local, "answers", after, is_heard: false)
+  expect request(north) == "Sun, Mar 7 at 6:00 AM, 10 cfs, 25 hours"
+  north.click("I've placed this order")
+  expect saved_farm(north).bookings.keys() == [1] and saved_farm(north).held() == held
+  expect north.has_text(
+    css(".toasts"),
+    "The order for Sun, Mar 7 at 6:00 AM, 10 cfs for 25 hours wasn't kept. {why}",
+  )
+  expect on_slip(north, "Start") == start and north.is_visible("I've placed this order")
+}
+
+test "the ditch is taken for true hours, even by an order that the one-field page saved" {
+  // Twenty-five hours from six on March 13 end at eight, since the 14th has 23 hours.
+  cool = Answers { ..usual, coming_weather: :cool }
+  order = cool.district()?.order(12 * 24 + 6, 10, 25) else panic("no order")
+  placed = Placed { day: helpers.today, order, dry_days: 0 }
+  tab = open_with(Answers { ..cool, placed }, zone: "America/Los_Angeles")
+  tab.click("Add a field")
+  var farm = saved_farm(tab)
+  farm.answer(2, cool)
+  tab.store(:local, "answers", json.encode(farm))
+  tab.type("Start day", "Sat, Mar 13")
+  expect on_slip(tab, "Start") == "Sun, Mar 14 at 8:00 AM"
+}
