@@ -2,6 +2,7 @@ import icons { Icon }
 import site
 import widgets/dialog
 import widgets/toasts
+import ./farm_list { FarmList }
 import ./field_bar { FieldBar }
 import ./field_card { FieldCard }
 import ./order/outcome { Outcome }
@@ -22,8 +23,10 @@ view Page() {
       </p>
     }
     if not session.is_blank { <FieldBar/> }
-    if session.booking is none { <Progress/> }
-    if session.step == :order {
+    if session.booking is none and not session.is_listing { <Progress/> }
+    if session.is_listing {
+      <FarmList/>
+    } else if session.step == :order {
       <Outcome key={session.number}/>
     } else {
       <main class="interview">

@@ -31,7 +31,11 @@ action remove(number: Int) {
 
 pub view FieldBar() {
   <nav class="field-bar screen-only" aria-label="Fields">
-    if session.has_several {
+    if session.is_listing {
+      <button class="back" on.click={session.show_field(session.number)}>
+        <Icon name={icons.arrow_left}/><span>"Back to {session.farm.name(session.number)}"</span>
+      </button>
+    } else if session.has_several {
       <select
         aria-label="Field to show"
         value={session.number}
@@ -41,6 +45,7 @@ pub view FieldBar() {
           <option value="{number}">{session.farm.name(number)}</option>
         }
       </select>
+      <button on.click={session.show_list()}><Icon name={icons.list}/>"Farm list"</button>
     }
     <div class="manage">
       if session.farm.fields.size < max_fields {
@@ -50,7 +55,7 @@ pub view FieldBar() {
       } else {
         <small class="muted">"A farm has up to {max_fields} fields."</small>
       }
-      if session.has_several {
+      if session.has_several and not session.is_listing {
         <button
           class="small ghost"
           disabled={not session.farm.can_remove(session.number)}

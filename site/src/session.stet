@@ -82,6 +82,11 @@ pub fn go_to(to: Step) { router.push(address(@number, to)) }
 // It opens at its order, or else at its first open question.
 pub fn show_field(field: Int) { router.push(address(field, :order)) }
 
+// With several fields, the farm list can show in place of a step.
+pub live is_listing = @has_several and router.query("list") == "farm"
+
+pub fn show_list() { router.push("?field={@number}&list=farm") }
+
 pub fn go_on() {
   if @steps.first_where(other => Int(other) > Int(@step)) is some(next) { go_to(next) }
 }

@@ -13,7 +13,7 @@ pub live outlook = Outlook.of(session.farm, session.number, session.today, @soon
 pub live hindered = Hindrances.of(session.farm, try @outlook, session.today)
 
 // The order that's on the screen, if one is being proposed.
-live showing = if session.step == :order and session.booking is none {
+live showing = if session.step == :order and session.booking is none and not session.is_listing {
   @outlook?.slip
 } else {
   none

@@ -56,7 +56,7 @@ live refusal =
 var is_refusal_unseen = false
 
 task report_on_leaving {
-  restart on session.step, session.number
+  restart on session.step, session.number, session.is_listing
 
   if @is_refusal_unseen { toasts.show(@refusal, kind: :warning, duration: 10s) }
   @refused = []

@@ -1,0 +1,166 @@
+import test_tabs { BrowserTab, css, wait }
+import ./helpers {
+  click_all, come_back, farm_of, february, north_beside_placed, open_farm, open_with, parched,
+  show_field, usual,
+}
+import ./rules/answers { Answers, Placed, Rain }
+import ./rules/canal { AcreFeet }
+import ./rules/farm { Farm }
+
+with test_tabs
+
+// The allotment left, held and free.
+fn figures(tab: BrowserTab) -> List<Text> { tab.texts(css(".stats dd:not(.muted)")) }
+
+fn lines(tab: BrowserTab) -> List<Text> {
+  tab.texts(css(".farm li :is(button, p)")).chunks(2).map(parts => parts.join(": "))
+}
+
+fn warnings(tab: BrowserTab) -> List<Text> { tab.texts(css(".farm .warning")) }
+
+test "one field has no list" {
+  tab = open_with(usual)
+  tab.visit("/?list=farm")
+  expect tab.is_visible(css(".slip")) and not tab.is_visible("Farm list")
+}
+
+test "slips that overlap hold nothing, and are warned of" {
+  var farm = farm_of(usual, ["North"])
+  is_later = each(false, true)
+  if is_later {
+    farm.answer(2, Answers { ..farm.answers(2), watered_on: february(28) })
+  }
+
+  tab = open_farm(farm)
+  tab.click("Farm list")
+  expect figures(tab) == ["60.00", "0.00", "60.00"]
+  expect lines(tab) == [
+    "Example: Order by Fri, Mar 5 at 6:00 AM, with 0 dry days",
+    "North: Order by {if is_later { "Tue, Mar 9" } else { "Fri, Mar 5" }} at 6:00 AM, with 0 dry days",
+  ]
+
+  overlaps: List<Text> = [
+    "The slips for Example and North overlap on the ditch. A slip holds nothing until it's placed, so place one before you order the next.",
+    "It overlaps North.",
+    "It overlaps Example.",
+  ]
+  expect warnings(tab) == if is_later { [] } else { overlaps }
+}
+
+test "slips that only touch don't overlap, and are warned of just if they need more than is free" {
+  // Example's takes 20.67 acre-feet, and North's takes 22.32 from the hour that it ends.
+  (allotment, is_short): (AcreFeet, Bool) = each((42.99, false), (42.98, true))
+  tab = open_farm(farm_of(Answers { ..usual, allotment }, ["North"]))
+  show_field(tab, "North")
+  tab.type("Start day", "Mon, Mar 8")
+  tab.type("Start hour", "7:00 AM")
+  tab.click("Farm list")
+  shortage: List<Text> = ["Together the slips need 42.99 acre-feet, and only 42.98 are free."]
+  expect warnings(tab) == if is_short { shortage } else { [] }
+}
+
+test "slips come first, by soonest deadline, and every other field says why it has none" {
+  var farm = farm_of(usual, ["Late", "Easy", "Usual", "Parched"])
+  farm.answer(2, Answers { ..farm.answers(2), watered_on: february(28) })
+  farm.answer(3, Answers { ..farm.answers(3), stage: :late, soil: :clay, crop: :grain })
+  farm.answer(5, Answers { ..parched, name: "Parched", acres: 400 })
+  _ = farm.add_field()
+  tab = open_farm(farm)
+  click_all(tab, ["I've placed this order", "Farm list"])
+  expect lines(tab) == [
+    "Parched: Order by Mon, Mar 1 at 9:00 AM, with at least 4 dry days",
+    "Usual: Order by Thu, Mar 4 at 3:00 PM, with 0 dry days",
+    "Late: Order by Tue, Mar 9 at 6:00 AM, with 0 dry days",
+    "Field 6: No slip until the Soil step is done",
+    "Example: Placed for Sun, Mar 7 at 6:00 AM, 10 cfs for 25 hours",
+    "Easy: No need to order yet",
+  ]
+
+  click_all(tab, ["Usual", "Canal"])
+  tab.type("Allotment left", "21")
+  tab.click("Farm list")
+  expect lines(tab).has("Usual: 23 dry days in the next 30")
+  expect tab.has_text(
+    css(".farm"),
+    "Example's order holds 20.67 acre-feet, which leaves 0.33 free.",
+  )
+}
+
+test "each order holds its water until it's recorded" {
+  var tab = north_beside_placed(usual)
+  tab.click("I've placed this order")
+  expect tab.is_disabled("Remove this field")
+  tab.click("Farm list")
+  expect figures(tab) == ["60.00", "39.27", "20.73"] and warnings(tab).is_empty()
+  tab.click("Example")
+  expect tab.is_disabled("Remove this field")
+
+  tab = come_back(tab, 24h * 6 + 13h + 30m)
+  tab.type("Hours that ran", "10")
+  click_all(tab, ["Record these hours", "Farm list"])
+  expect figures(tab) == ["51.73", "18.60", "33.13"]
+  click_all(tab, ["North", "Yes, the water ran", "Farm list"])
+  expect figures(tab) == ["33.13", "0.00", "33.13"]
+}
+
+test "time on the list doesn't count as showing a slip" {
+  tab = open_farm(farm_of(parched, ["North"]))
+  tab.click("Farm list")
+  shown = tab.stored(:local, "slips")
+  wait(2h)
+  expect tab.stored(:local, "slips") == shown
+}
+
+test "the list is one press from any step, and fits a phone with 12 long names" {
+  set_time_limit(120s)
+  long = List.filled_by(11, number => "{"W".repeat(58)}{number}")
+  tab = open_farm(farm_of(Answers { ..usual, allotment: 100_000 }, long.map(name => name[..])))
+  tab.resize(360, 740)
+  show_field(tab, long[0])
+  tab.click("I've placed this order")
+  show_field(tab, long[1])
+  for step in ["Order", "Canal"] {
+    tab.click(step)
+    expect not tab.overflows_horizontally(css("html")) and tab.bounding_box("Farm list").y < 200.0
+    tab.click("Farm list")
+    expect not tab.overflows_horizontally(css("html")) and lines(tab).size == 12
+    tab.click("Back to {long[1]}")
+  }
+}
+
+// Nothing fills so large a field, so each needs the ditch for ten days, which no gap here has.
+fn largest_farm(placed: Int) -> Farm {
+  answers = Answers {
+    ..usual,
+    watered_on: helpers.today.plus_days(-60),
+    squeeze_skipped_on: helpers.today,
+    rain: List.filled_by(20, id => Rain { id, date: february(id + 1), inches: 0.1 }),
+    acres: 10_000,
+    flows: [0.01, 1, 2, 3, 4, 5, 6, 8, 10, 12, 15, 50],
+    allotment: 100_000,
+    travel: 240,
+    notice: 0,
+    longest_run: 240,
+    first_start: 0,
+    last_start: 23,
+  }
+
+  var farm = farm_of(answers, [""; 11])
+  for number in 1..=placed {
+    order = answers.district()?.order(number * 186, 1, 1) else panic("no order")
+    farm.place(number, Placed { day: helpers.today, order, dry_days: 0 })
+  }
+
+  farm
+}
+
+test "the largest farm is listed, even if every start has to be tried for most of its fields" {
+  set_time_limit(120s)
+  (placed, line) = each(
+    (0, "Field 12: Order by Mon, Mar 1 at 9:00 AM, with at least 21 dry days"),
+    (4, "Field 12: 30 dry days in the next 30"),
+  )
+  tab = open_farm(largest_farm(placed))
+  tab.click("Farm list")
+  expect lines(tab).has(line)
+}
