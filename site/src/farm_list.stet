@@ -16,7 +16,8 @@ fn names(numbers: [Int]) -> Text {
   words.listed(numbers.map(number => session.farm.name(number)))
 }
 
-// What a field's line says, and then in smaller letters.
+// What a field's line says, and then in smaller letters. It leaves out what a slip asks of the
+// district, since only a slip that's been opened is remembered as one that may have been phoned in.
 fn summary(entry: Entry) -> (Text, Text) {
   given = session.farm.answers(entry.number)
   match entry.standing {
@@ -25,7 +26,7 @@ fn summary(entry: Entry) -> (Text, Text) {
       caveat = if slip.stays_short { "at least " } else { "" }
       (
         "Order by {words.day_and_time(slip.deadline())}, with {caveat}{words.dry_days(slip.dry_days)}",
-        "For {slip.summary()}. It takes {slip.order.volume()} acre-feet.",
+        "It would take {slip.order.volume()} acre-feet.",
       )
     }
     :placed(booking) => {

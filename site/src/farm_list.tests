@@ -1,7 +1,7 @@
-import test_tabs { BrowserTab, css, wait }
+import test_tabs { BrowserTab, css, open_tab, wait }
 import ./helpers {
-  click_all, come_back, farm_of, february, north_beside_placed, open_farm, open_with, parched,
-  show_field, usual,
+  click_all, come_back, farm_of, february, north_beside_placed, on_slip, open_farm, open_with,
+  parched, show_field, usual,
 }
 import ./rules/answers { Answers, Placed, Rain }
 import ./rules/canal { AcreFeet }
@@ -163,4 +163,24 @@ test "the largest farm is listed, even if every start has to be tried for most o
   tab = open_farm(largest_farm(placed))
   tab.click("Farm list")
   expect lines(tab).has(line)
+}
+
+test "the list and a slip follow another tab, even as it removes a field that they name" {
+  tab = north_beside_placed(usual)
+  listing = open_tab("/?list=farm")
+  other = open_tab("/")
+  click_all(other, ["Add a field", "Farm list", "Example", "Drop this order", "Drop it"])
+  click_all(other, ["Remove this field", "Remove"])
+  wait(1s)
+  expect on_slip(tab, "Start") == "Sun, Mar 7 at 6:00 AM"
+    and figures(listing) == ["60.00", "0.00", "60.00"]
+  expect lines(listing).map(line => line[..5]) == ["North", "Field"]
+}
+
+test "clicking and typing at random on a farm breaks nothing" {
+  set_time_limit(120s)
+  tab = open_farm(farm_of(parched, ["North", ""]))
+  tab.click("I've placed this order")
+  tab.visit(each("/?field=2", "/?field=3&step=canal", "/?list=farm"))
+  expect tab.run_random_steps(60) succeeds
 }
