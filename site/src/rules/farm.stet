@@ -101,7 +101,11 @@ pub fn Farm.named_answers(self, number: Int) -> Answers {
 
 pub fn Farm.held(self) -> AcreFeet { AcreFeet.units(@bookings.values().sum(volume)) }
 
-pub fn Farm.free(self) -> AcreFeet { (@shared.allotment else 0) - @held() }
+pub fn Farm.free(self) -> AcreFeet {
+  claim result.units + @bookings.values().sum(volume) == (@shared.allotment?.units else 0)
+
+  (@shared.allotment else 0) - @held()
+}
 
 // The fields whose placed runs overlap this one.
 pub fn Farm.in_the_way_of(self, run: Run) -> List<Int> {
@@ -179,6 +183,16 @@ pub fn Farm.spoken_for(self, number: Int) -> Hundredths { @fields[number].used_e
 
 // Whether the terms are those that a slip was written on, apart from what other fields have done.
 fn Farm.has_terms_of(self, number: Int, placed: Placed) -> Bool {
+  spec now = @shared.terms
+  spec then = placed.order.district
+  claim result
+    == (@shared.allotment is some(left)
+      and left.units + @fields[number].used_elsewhere.units
+        == then.allotment.units + placed.spoken_for.units
+      and (now.flows == then.flows and now.notice == then.notice and now.travel == then.travel)
+      and now.longest_run == then.longest_run
+      and (now.first_start, now.last_start) == (then.first_start, then.last_start))
+
   terms = @answers(number).district() else return false
   written_on = placed.order.district
   terms == District { ..written_on, allotment: terms.allotment }

@@ -20,6 +20,12 @@ pub data Outlook {
 
 // It's none while an answer is missing.
 pub fn Outlook.of(farm: Farm, number: Int, today: Date, soonest: Hour, clocks: Clocks) -> Outlook? {
+  // No slip is proposed that takes water or ditch from an order that's placed.
+  claim if result is some(ahead) and ahead.slip is some(slip) { slip.order.volume() <= farm.free() }
+  claim if result is some(ahead) and ahead.slip is some(slip) {
+    every _, booking in farm.bookings { not booking.run.overlaps(slip.run(clocks)) }
+  }
+
   given = Answers {
     ..farm.answers(number),
     allotment: try farm.shared.allotment.map(_ => farm.free()),
