@@ -115,4 +115,11 @@ pub fn Order.cut_to(self, hours: Int) -> Order? {
   Order { ..self, hours }
 }
 
+// The same run from another start.
+pub fn Order.moved_to(self, start: Hour) -> Order {
+  require @district.first_start <= start % 24 <= @district.last_start
+
+  Order { ..self, start }
+}
+
 pub fn Order.allotment_left(self) -> AcreFeet { @district.allotment - @volume() }

@@ -2,17 +2,25 @@
 import json { Json }
 import time { Date }
 import ./answers { Answers, Placed, Rain, Wishes }
-import ./canal { AcreFeet, District, Hundredths }
+import ./canal { AcreFeet, District, Hour, Hundredths, Order }
 import ./clocks { Clocks }
 import ./ditch { Run }
 import ./field { Field, Shared, Terms }
+import ./starts { end_of_horizon }
 
 pub const first_field = 1
 pub const max_fields = 12
 
 // A placed order. Its slip, chart and forecast are drawn from this alone. `given` has the answers
-// as they stood, with the name that was on the slip.
-pub data Booking { placed: Placed, run: Run, given: Answers, free_after: AcreFeet }
+// as they stood, with the name that was on the slip. `placed` keeps the first start, and `moved_to`
+// is none while the order is there.
+pub data Booking {
+  placed: Placed,
+  run: Run,
+  given: Answers,
+  free_after: AcreFeet,
+  moved_to: Hour? = none,
+} where moved_to is none or (moved_to is some(start) and is_sound_move(placed, start, run))
 
 // Why a slip can't be placed. `ditch_taken` has the fields whose runs it overlaps.
 pub type Refusal =
@@ -21,6 +29,9 @@ pub type Refusal =
   | terms_changed
   | ditch_taken(fields: List<Int>)
   | too_little_free
+
+// Why a placed order can't be moved.
+pub type MoveRefusal = order_gone | start_not_allowed | ditch_taken(fields: List<Int>)
 
 // Both maps are by the field's number. No number is used twice, so that a tab that's out of date
 // can't take one field for another.
@@ -46,7 +57,7 @@ pub type Farm {
   claim @bookings.values().sum(volume) <= (@shared.allotment?.units else 0)
 
   // A placed order stays as it was placed, and the terms are locked, whatever else changes.
-  claim every pub method except [drop_order, record_delivery] {
+  claim every pub method except [drop_order, record_delivery, move_order] {
     every number, booking in old @bookings { @bookings.get(number) == booking }
   }
   claim every pub method {
@@ -66,6 +77,32 @@ fn Booking.new(given: Answers, placed: Placed, free: AcreFeet, clocks: Clocks) -
     given: Answers { ..given, allotment: placed.order.district.allotment, placed: none },
     free_after: free - placed.order.volume(),
   }
+}
+
+// A move is to another of the district's start hours within the horizon, and takes the run with it.
+fn is_sound_move(placed: Placed, start: Hour, run: Run) -> Bool {
+  terms = placed.order.district
+  start != placed.order.start
+    and (start < end_of_horizon and terms.first_start <= start % 24 <= terms.last_start)
+    and run.from == placed.day.day_number() * 24 + start
+}
+
+// The order as it stands.
+pub fn Booking.order(self) -> Order {
+  claim result.start == (@moved_to else @placed.order.start)
+
+  // A move never changes an order's flow, its hours or the water that it holds.
+  claim result.flow == @placed.order.flow and result.hours == @placed.order.hours
+  claim result.district == @placed.order.district and result.volume().units == volume(self)
+
+  @placed.order.moved_to(@moved_to else @placed.order.start)
+}
+
+// It can always go back to its first start, which an older page may have put at a skipped hour.
+// Here and below, `clocks` counts from the slip's day.
+fn Booking.can_start_at(self, start: Hour, clocks: Clocks) -> Bool {
+  start == @placed.order.start
+    or (start < end_of_horizon and @placed.order.district.allows(start, clocks))
 }
 
 // A farm of one field. `clocks` counts from the day of its order, if that's placed.
@@ -255,6 +292,56 @@ pub fn Farm.drop_order(edit self, number: Int, placed: Placed) {
   claim @shared == old @shared
 
   if @bookings.get(number)?.placed == placed { @bookings.swap_remove(number) }
+}
+
+// Gives a placed order another start, or else says why it can't. `clocks` counts from the order's
+// day.
+pub fn Farm.move_order(
+  edit self,
+  number: Int,
+  placed: Placed,
+  start: Hour,
+  clocks: Clocks = Clocks {},
+) -> ignorable MoveRefusal? {
+  spec midnight = placed.day.day_number() * 24
+  spec is_allowed =
+    start == placed.order.start or (start < 31 * 24 and placed.order.district.allows(start, clocks))
+  spec until = midnight + clocks.wall_hour(clocks.reached_at(start) + placed.order.hours - 1) + 1
+  spec is_clear = every other, booking in old @bookings {
+    other == number or until <= booking.run.from or booking.run.until <= midnight + start
+  }
+
+  claim (result is none)
+    == (old @bookings.get(number)?.placed == placed and is_allowed and is_clear)
+
+  // Just that order's times change, and a move that's refused changes nothing.
+  claim if result is none {
+    old @bookings.get(number) is some(before)
+      and @bookings.get(number) is some(after)
+      and (after.placed == placed
+        and after.given == before.given
+        and after.free_after == before.free_after)
+      and after.order().start == start
+      and (after.run.from == midnight + start and after.run.until == until)
+  } else {
+    identical(self, old self)
+  }
+
+  claim every other: Int {
+    other == number or @bookings.get(other) == old @bookings.get(other)
+  }
+
+  claim @fields == old @fields and @shared == old @shared and @held() == old @held()
+
+  booking = @bookings.get(number) else return :order_gone
+  if booking.placed != placed { return :order_gone }
+  if not booking.can_start_at(start, clocks) { return :start_not_allowed }
+  run = Run(placed.order.moved_to(start), clocks).shifted(placed.day.day_number())
+  in_the_way = @in_the_way_of(run).filter(other => other != number)
+  if not in_the_way.is_empty() { return :ditch_taken(in_the_way) }
+  moved_to = if start == placed.order.start { none } else { some(start) }
+  @bookings[number] = Booking { ..copy booking, run, moved_to }
+  none
 }
 
 // Whether any field but this one has the rain in its estimate.

@@ -133,3 +133,62 @@ test "a chosen flow is dropped by a shared answer, and not by another field's ow
   farm.answer(1, Answers { ..usual, coming_weather: :hot })
   expect farm.answers(2).wishes.flow is none
 }
+
+test "an order moves to the district's hours, from its slip's day to 30 days after that" {
+  var farm = Farm(usual)
+  farm.place(1, order_of(25))
+  placed = copy farm
+  for start in [5, 19, 30 * 24 + 19, 31 * 24 + 6] {
+    expect farm.move_order(1, order_of(25), start) == :start_not_allowed and farm == placed
+  }
+
+  for start in [6, 55, 30 * 24 + 18] {
+    expect farm.move_order(1, order_of(25), start) is none and farm.held() == 20.67
+    expect farm.bookings[1].order() == order_of(25, start: start).order
+  }
+
+  expect farm.move_order(1, order_of(25), 54) is none and farm == placed
+}
+
+test "a move keeps clear of other fields' runs, and frees the hours that it had" {
+  var farm = two_fields()
+  farm.place(1, order_of(4, start: 58))
+  yesterday = Placed { ..order_of(4, start: 30), day: july(14) }
+  farm.place(2, yesterday)
+  for (start, fits) in [(78, true), (79, false), (85, false), (86, true)] {
+    expect farm.move_order(2, yesterday, start) == if fits { none } else { some(:ditch_taken([1])) }
+  }
+
+  expect farm.move_order(1, order_of(4, start: 58), 6) is none
+  expect farm.move_order(2, yesterday, 30) == :ditch_taken([1]) and farm.bookings[2].moved_to == 86
+}
+
+test "a moved run has the ditch for true hours, and can't start in one that's skipped" {
+  (shift, until) = each((1, 59), (-1, 57))
+  clocks = Clocks { changed_at: 56, shift }
+  var farm = Farm(usual)
+  farm.place(1, order_of(4, start: 6), clocks: clocks)
+  expect (farm.move_order(1, order_of(4, start: 6), 55, clocks: clocks) is none) == (shift == -1)
+  farm.move_order(1, order_of(4, start: 6), 54, clocks: clocks)
+  expect farm.bookings[1].run == Run { from: 54, until }.shifted(today.day_number())
+}
+
+test "a tab that's out of date doesn't move another order" {
+  var farm = Farm(Answers { ..usual, placed: each(none, some(order_of(20))) })
+  before = copy farm
+  expect farm.move_order(1, order_of(25), 78) == :order_gone and farm == before
+}
+
+test "a saved move is only read if the terms allow it, and the ditch agrees" {
+  midnight = today.day_number() * 24
+  saved = json.encode(Farm(Answers { ..usual, placed: order_of(25) }))
+  for (start, from, is_read) in [
+    (55, 55, true), (55, 54, false), (53, 53, false), (750, 750, false),
+  ] {
+    text = saved
+      .replace(`"free_after"`, "\"moved_to\":{start},\"free_after\"")
+      .replace("\"from\":{midnight + 54}", "\"from\":{midnight + from}")
+    expect json.try_decode<Farm>(text)?.bookings[1].order().start
+      == if is_read { some(start) } else { none }
+  }
+}

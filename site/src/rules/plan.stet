@@ -177,7 +177,7 @@ pub fn Job.start_hours(self, day: Size) -> List<ClockHour> {
 }
 
 // Whether `days` go to the end of this order's run, and are the forecast with just its water.
-spec fn Job.is_forecast_for(self, order: Order, days: [Day]) -> Bool {
+pub spec fn Job.is_forecast_for(self, order: Order, days: [Day]) -> Bool {
   (arrival, flow, hours) =
     (@clocks.reached_at(order.start) + @district.travel, order.flow, order.hours)
   @ends_on(days.size - 1, arrival + hours)
@@ -215,16 +215,24 @@ fn Job.plan(self, start: Hour, flow: Flow) -> Plan? {
   claim if result is some(plan) { @is_forecast_for(plan.order, plan.days) }
   claim if result is some(plan) { @runs_just_long_enough(plan.order) }
 
-  arrival = @arrival(start)
-  needed = @hours_to_fill(arrival, flow)
+  needed = @hours_to_fill(@arrival(start), flow)
   order = try @district.order(start, flow, needed else @district.longest_run)
-  days = @watered(arrival, flow, order.hours)
+  @plan_for(order, why_it_stops(order, needed))
+}
+
+// What comes of an order whose hours are settled, whether or not they suit its start.
+pub fn Job.plan_for(self, order: Order, stop: Stop) -> Plan {
+  claim result.order == order and @is_forecast_for(order, result.days)
+  claim result.dry_days() == @count_dry(result.days)
+
+  arrival = @arrival(order.start)
+  days = @watered(arrival, order.flow, order.hours)
   waiting = @clocks.day_of(arrival)
-  spec canal = @deliveries(arrival, flow, order.hours)
+  spec canal = @deliveries(arrival, order.flow, order.hours)
   proof forecasts_begin_alike(@estimate, canal, List.filled(waiting, 0), waiting)
   Plan {
     order,
-    stop: why_it_stops(order, needed),
+    stop,
     days,
     dry_waiting: @count_dry(days[..waiting]),
     dry_filling: @count_dry(days[waiting..]),
