@@ -45,6 +45,9 @@ pub data Placed {
   spoken_for: Hundredths = 0,
 }
 
+// The dry days that a slip states.
+pub data DryDays { count: Int, is_at_least: Bool }
+
 pub data Answers {
   soil: Soil? = none,
   crop: Crop? = none,
@@ -102,6 +105,8 @@ pub fn Placed.new(job: Job, plan: Plan, today: Date) -> Placed {
     stays_short: job.stays_short(plan),
   }
 }
+
+pub fn Placed.stated(self) -> DryDays { DryDays { count: @dry_days, is_at_least: @stays_short } }
 
 // What the district is asked for: the start, in hours from a fixed day, the flow and the duration.
 pub fn Placed.request(self) -> (Int, Flow, RunHours) {

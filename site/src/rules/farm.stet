@@ -1,11 +1,12 @@
 // The farm as it's saved: its fields, the answers that they share, and the orders that are placed.
 import json { Json }
 import time { Date }
-import ./answers { Answers, Placed, Rain, Wishes }
+import ./answers { Answers, DryDays, Placed, Rain, Wishes }
 import ./canal { AcreFeet, District, Hour, Hundredths, Order }
 import ./clocks { Clocks }
 import ./ditch { Run }
 import ./field { Field, Shared, Terms }
+import ./plan { Job, Plan }
 import ./starts { end_of_horizon }
 
 pub const first_field = 1
@@ -98,8 +99,49 @@ pub fn Booking.order(self) -> Order {
   @placed.order.moved_to(@moved_to else @placed.order.start)
 }
 
+// The forecast for the start that it has now, from the answers that it was placed with. Here and
+// below, `clocks` counts from the slip's day.
+pub fn Booking.forecast(self, clocks: Clocks) -> (Job, Plan)? {
+  // A move neither gains a forecast nor loses one, and at its first start it has the one it had.
+  spec first = @given.forecast(@placed, clocks)
+  claim (result is none) == (first is none)
+  claim if @moved_to is none { result == first }
+
+  claim if result is some((job, plan)) {
+    first is some((first_job, _))
+      and job == first_job
+      and plan.order == @order()
+      and job.is_forecast_for(@order(), plan.days)
+      and plan.dry_days() == job.count_dry(plan.days)
+  }
+
+  (job, plan) = try @given.forecast(@placed, clocks)
+  if @moved_to is none { (job, plan) } else { (job, job.plan_for(@order(), plan.stop)) }
+}
+
+// What its slip states. It's none if that isn't known.
+pub fn Booking.dry_days(self, clocks: Clocks) -> DryDays? {
+  // An order with a forecast states the dry days of the start that it has now.
+  claim if @forecast(clocks) is some((job, plan)) {
+    result is some(stated)
+      and stated.count == plan.days.count(day => day.evening < job.estimate.zone.stress_line)
+  }
+
+  claim if @moved_to is none {
+    result == @placed.stated()
+  } else if @forecast(clocks) is some((job, plan)) {
+    plan.days.last() is some(last)
+      and result?.is_at_least == (last.evening < job.estimate.zone.stress_line)
+  } else {
+    result is none
+  }
+
+  if @moved_to is none { return @placed.stated() }
+  (job, plan) = try @forecast(clocks)
+  Placed(job, plan, @placed.day).stated()
+}
+
 // It can always go back to its first start, which an older page may have put at a skipped hour.
-// Here and below, `clocks` counts from the slip's day.
 fn Booking.can_start_at(self, start: Hour, clocks: Clocks) -> Bool {
   start == @placed.order.start
     or (start < end_of_horizon and @placed.order.district.allows(start, clocks))
@@ -351,17 +393,20 @@ fn Farm.is_counted_elsewhere(self, number: Int, rain: Rain) -> Bool {
 }
 
 // So many hours of the placed order have run, so they come off the allotment and become the last
-// watering. Nothing changes if another tab has recorded or dropped that order. `clocks` counts from
-// the order's day.
+// watering. Nothing changes if another tab has recorded, dropped or moved that order, since the
+// hours were judged by its times. `clocks` counts from the order's day.
 pub fn Farm.record_delivery(
   edit self,
   number: Int,
   placed: Placed,
   hours: Int,
   ended_on: Date,
+  moved_to: Hour? = none,
   clocks: Clocks = Clocks {},
 ) -> ignorable Bool {
-  spec is_taken = old @bookings.get(number)?.placed == placed and 1 <= hours <= placed.order.hours
+  spec is_taken = old @bookings.get(number) is some(kept)
+    and (kept.placed == placed and kept.moved_to == moved_to)
+    and 1 <= hours <= placed.order.hours
   claim result == is_taken
 
   // An order comes off the allotment just once.
@@ -379,10 +424,11 @@ pub fn Farm.record_delivery(
     @shared.allotment is some(left) and 0 <= had.units - left.units <= placed.order.volume().units
   }
 
-  // Unless those hours were forecast to get the soil 60% full, nothing is left to estimate from.
+  // Unless those hours, from the start that it has now, were forecast to get the soil 60% full,
+  // nothing is left to estimate from.
   spec is_enough = old @bookings.get(number) is some(booking)
     and booking.given.forecast(placed, clocks) is some((job, _))
-    and placed.order.cut_to(hours) is some(part)
+    and booking.order().cut_to(hours) is some(part)
     and job.filled_by(part) * 100 >= job.estimate.zone.capacity * 60
   claim if is_taken {
     @fields.get(number) is some(field)
@@ -400,8 +446,8 @@ pub fn Farm.record_delivery(
   }
 
   booking = @bookings.get(number) else return false
-  if booking.placed != placed { return false }
-  ran = placed.order.cut_to(hours) else return false
+  if booking.placed != placed or booking.moved_to != moved_to { return false }
+  ran = booking.order().cut_to(hours) else return false
   @shared.rain = @shared.rain.filter(rain => @is_counted_elsewhere(number, rain))
   for other, edit field in @fields {
     if other != number { field.used_elsewhere += ran.volume() }

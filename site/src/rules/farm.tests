@@ -192,3 +192,20 @@ test "a saved move is only read if the terms allow it, and the ditch agrees" {
       == if is_read { some(start) } else { none }
   }
 }
+
+test "a tab that hasn't heard of a move can drop the order, but not record it at its old times" {
+  var farm = Farm(Answers { ..usual, placed: order_of(25) })
+  farm.move_order(1, order_of(25), 78)
+  expect not farm.record_delivery(1, order_of(25), 25, today, moved_to: each(none, some(79)))
+  farm.drop_order(1, order_of(25))
+  expect farm.bookings.is_empty() and farm.shared.allotment == 60
+}
+
+test "an order with no forecast gains none by moving to a start that its hours would suit" {
+  // Two days from now, 25 hours are more than it takes, and in six they're just right.
+  var farm = Farm(Answers { ..usual, placed: order_of(25) })
+  expect usual.forecast(order_of(25, start: 150), Clocks {}) is not none
+  farm.move_order(1, order_of(25), 150)
+  expect farm.bookings[1].forecast(Clocks {}) is none
+    and farm.bookings[1].dry_days(Clocks {}) is none
+}

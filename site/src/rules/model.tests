@@ -2,7 +2,7 @@
 // two share only the figures in agronomy.stet.
 import time { Date }
 import ./agronomy { Crop, Method, Soil, Stage, Weather, daily_demand, root_zone }
-import ./answers { Answers, Feel, Inches, Placed, Rain, Soak, Squeeze, Start, Wishes }
+import ./answers { Answers, DryDays, Feel, Inches, Placed, Rain, Soak, Squeeze, Start, Wishes }
 import ./canal { AcreFeet, ClockHour, Flow }
 import ./clocks { Clocks }
 import ./farm { Farm }
@@ -237,6 +237,52 @@ test "a delivery costs the hours that ran, and asks how it soaked in just if the
   given.set_soak(:light, today)
   given.skip_squeeze(today)
   expect (given.job(today, 0) is none) == is_short
+}
+
+type DaysAhead = Int where 0 <= it <= 30
+
+test "a moved order's dry days, chart and delivery agree with the plain model" (
+  model: Model,
+  moves: [(DaysAhead, ClockHour); 3],
+  cut_after: Amount,
+) {
+  job = model.answers().job(today, model.soonest) else return
+  first_plan = job.plans(job.start(job.short_day() else return, none)).last() else return
+  placed = Placed(job, first_plan, today)
+  (flow, hours) = (placed.order.flow.units / 10, placed.order.hours)
+  var saved = Farm(model.answers())
+  saved.place(1, placed)
+  unmoved = copy saved
+
+  var start: Int = placed.order.start
+  for (day, hour) in moves {
+    is_allowed = model.opens() <= hour <= model.closes()
+    expect (saved.move_order(1, placed, day * 24 + hour) is none) == is_allowed
+    if is_allowed { start = day * 24 + hour }
+
+    arrival = start + model.travel
+    days = model.days((arrival + hours - 1) / 24 + 1, arrival: arrival, flow: flow, hours: hours)
+    expect saved.bookings[1].dry_days(Clocks {})
+      == DryDays { count: days.count(it => it.1), is_at_least: days[days.size - 1].1 }
+    (_, plan) = saved.bookings[1].forecast(Clocks {}) else panic("no forecast")
+    shown = Timeline(job, plan)
+    expect List
+        .filled_by(shown.likely.size, it => it - shown.today)
+        .filter(it => shown.is_dry(it + shown.today))
+      == List.filled_by(days.size, it => it).filter(it => days[it].1)
+  }
+
+  var back = copy saved
+  back.move_order(1, placed, placed.order.start)
+  expect back == unmoved and back.bookings[1].forecast(Clocks {})?.1 == first_plan
+
+  (arrival, ran) = (start + model.travel, min(cut_after, hours))
+  expect saved.record_delivery(1, placed, ran, today, moved_to: saved.bookings[1].moved_to)
+  days = model.days((arrival + ran - 1) / 24 + 1, arrival: arrival, flow: flow, hours: ran)
+  is_short = days[days.size - 1].0 * 5 < root_zone(model.soil, model.crop, model.stage).capacity * 3
+  expect (saved.answers(1).watered_on is none) == is_short
+  used = (flow * 36_000 * ran).ceil_div(43_560)
+  expect saved.shared.allotment?.units == Int(model.allotment_tenths) * 10 - used
 }
 
 // Another field's order, which starts within a few days of the usual start.
