@@ -23,9 +23,9 @@ fn summary(entry: Entry) -> (Text, Text) {
   match entry.standing {
     :slip(proposed) => {
       slip = Slip(given, proposed)
-      caveat = if slip.stays_short { "at least " } else { "" }
+      caveat = if proposed.stays_short { "at least " } else { "" }
       (
-        "Order by {words.day_and_time(slip.deadline())}, with {caveat}{words.dry_days(slip.dry_days)}",
+        "Order by {words.day_and_time(slip.deadline())}, with {caveat}{words.dry_days(proposed.dry_days)}",
         "It would take {slip.order.volume()} acre-feet.",
       )
     }

@@ -67,6 +67,17 @@ pub fn open_farm(farm: Farm, zone: Str = "UTC") -> BrowserTab {
   tab
 }
 
+// Has `tab` miss what another tab does, so that it's out of date when its next button is pressed.
+pub fn unheard_by(tab: BrowserTab, act: fn(BrowserTab)) {
+  before = tab.stored(:local, "answers")
+  other = open_tab("/")
+  act(other)
+  after = other.stored(:local, "answers")
+  other.close()
+  tab.store(:local, "answers", before)
+  tab.store(:local, "answers", after, is_heard: false)
+}
+
 // Places the first field's order, and goes to North, which is just like it.
 pub fn north_beside_placed(first: Answers) -> BrowserTab {
   tab = open_farm(farm_of(first, ["North"]))

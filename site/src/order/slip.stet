@@ -1,20 +1,20 @@
 // The order slip.
 import time { Date }
-import ../rules/answers { Answers, Placed }
-import ../rules/canal { AcreFeet, Order }
+import ../rules/answers { Answers, DryDays, Placed }
+import ../rules/canal { AcreFeet, Hour, Order }
 import ../rules/farm { Booking }
 import ../wall_clock
 import ../words
 
-// The order's hours count from the start of `day`.
+// The order's hours count from the start of `day`. `dry_days` is none if they aren't known.
 pub data Slip {
   field: Text,
   day: Date,
   order: Order,
   free_after: AcreFeet,
-  dry_days: Int,
-  stays_short: Bool,
+  dry_days: DryDays?,
   is_placed: Bool = false,
+  moved_from: Hour? = none,
 }
 
 data Line { key label: Text, value: Text }
@@ -27,13 +27,20 @@ pub fn Slip.new(given: Answers, placed: Placed) -> Slip {
     day: placed.day,
     order: placed.order,
     free_after: placed.order.allotment_left(),
-    dry_days: placed.dry_days,
-    stays_short: placed.stays_short,
+    dry_days: placed.stated(),
   }
 }
 
 pub fn Slip.kept(booking: Booking) -> Slip {
-  Slip { ..Slip(booking.given, booking.placed), free_after: booking.free_after, is_placed: true }
+  placed = booking.placed
+  Slip {
+    ..Slip(booking.given, placed),
+    order: booking.order(),
+    free_after: booking.free_after,
+    dry_days: booking.dry_days(wall_clock.clocks(placed.day)),
+    is_placed: true,
+    moved_from: booking.moved_to.map(_ => placed.order.start),
+  }
 }
 
 pub fn Slip.start(self) -> Moment { wall_clock.moment(@day, @order.start) }
@@ -52,14 +59,24 @@ fn Slip.for_district(self) -> List<Line> {
 
 fn Slip.for_grower(self) -> List<Line> {
   [
-    Line { label: "Order by", value: words.day_and_time(@deadline()) },
+    match @moved_from {
+      some(first) => Line {
+        label: "Moved from",
+        value: words.day_and_time(wall_clock.moment(@day, first)),
+      }
+      none => Line { label: "Order by", value: words.day_and_time(@deadline()) }
+    },
     Line { label: "Reaches the field", value: words.day_and_time(@arrival()) },
     Line { label: "Ends at the field", value: words.day_and_time(@finish()) },
     Line { label: "Water used", value: "{@order.volume()} acre-feet" },
     Line { label: "Allotment after", value: "{@free_after} acre-feet" },
     Line {
       label: "Dry days",
-      value: if @stays_short { "At least {@dry_days}" } else { "{@dry_days}" },
+      value: match @dry_days {
+        some(dry) if dry.is_at_least => "At least {dry.count}"
+        some(dry) => "{dry.count}"
+        none => "Not known"
+      },
     },
   ]
 }

@@ -1,5 +1,7 @@
-// The screen for an order that's been placed. It stays as it was until the water has run.
+// The screen for an order that's been placed. Unless it's moved, it stays as it was until the water
+// has run.
 import widgets/dialog
+import widgets/toasts
 import ../questions/parts { Measure }
 import ../rules/answers { Placed }
 import ../rules/farm { Booking }
@@ -30,7 +32,7 @@ fn status(slip: Slip, now: Moment) -> Verdict {
 }
 
 fn forecast(booking: Booking) -> Timeline? {
-  (job, plan) = try booking.given.forecast(booking.placed, wall_clock.clocks(booking.placed.day))
+  (job, plan) = try booking.forecast(wall_clock.clocks(booking.placed.day))
   Timeline(job, plan)
 }
 
@@ -50,13 +52,29 @@ action cancel(placed: Placed) {
 }
 
 fn record_delivery(booking: Booking, hours: Int) {
-  placed = booking.placed
+  (placed, moved_to) = (booking.placed, booking.moved_to)
   ended_on = wall_clock.date_of(Slip.kept(booking).after(hours))
   clocks = wall_clock.clocks(placed.day)
   is_recorded = session.change_farm(
-    (it, field) => it.record_delivery(field, placed, hours, ended_on, clocks: clocks)
+    (it, field) => it.record_delivery(
+      field,
+      placed,
+      hours,
+      ended_on,
+      moved_to: moved_to,
+      clocks: clocks,
+    )
   )
-  if is_recorded { session.forget_slips(session.number) }
+
+  if is_recorded {
+    session.forget_slips(session.number)
+  } else if session.booking?.placed == placed {
+    toasts.show(
+      "That wasn't recorded, since another tab has moved the order.",
+      kind: :error,
+      duration: 10s,
+    )
+  }
 }
 
 // Why so many hours can't have run, or none if they can.
@@ -87,10 +105,13 @@ pub view Waiting(booking: Booking) {
     }
     <button on.click={cancel(placed)}>"Drop this order"</button>
   </div>
-  if session.now >= @written.arrival() { <CutOff booking={booking}/> }
+  if session.now >= @written.arrival() {
+    // Hours that were typed or refused for one start say nothing of another.
+    <CutOff key={booking.run.from} booking={booking}/>
+  }
   <Spread slip={@written}>
     if forecast(booking) is some(shown) {
-      <Chart shown={shown} order={copy placed.order} today={placed.day} today_label="Ordered"/>
+      <Chart shown={shown} order={booking.order()} today={placed.day} today_label="Ordered"/>
     }
   </Spread>
 }

@@ -1,0 +1,73 @@
+// What the page shows of an order that was saved as moved.
+import json
+import test_tabs { BrowserTab, css }
+import ../helpers { come_back, on_slip, open_with, saved_farm, unheard_by, usual }
+
+with test_tabs
+
+fn save_move(tab: BrowserTab, day: Int, hour: Int) {
+  var farm = saved_farm(tab)
+  placed = copy farm.bookings[1].placed
+  farm.move_order(1, placed, (day - 1) * 24 + hour)
+  tab.store(:local, "answers", json.encode(farm))
+}
+
+fn moved_example(day: Int, hour: Int) -> BrowserTab {
+  tab = open_with(usual)
+  tab.click("I've placed this order")
+  save_move(tab, day, hour)
+  tab
+}
+
+test "the headline, the slip, the chart, the copy and the calendar file have the new start" {
+  tab = moved_example(9, 8)
+  expect tab.texts(css("h2")) == ["Water is due Tue, Mar 9 at 2:00 PM"]
+  expect on_slip(tab, "Moved from") == "Sun, Mar 7 at 6:00 AM" and not tab.is_visible("Order by")
+
+  // The chart begins on February 22.
+  expect tab.attribute(css("rect.dry"), "x") == "14" and tab.count(css("rect.dry")) == 1
+  expect tab.attribute(css(".run"), "x")?.starts_with("15.583") == true
+
+  tab.click("Copy")
+  expect tab.copied() == """
+    Canal water order
+    Example · 40-acre field
+    Start: Tue, Mar 9 at 8:00 AM
+    Flow: 10 cfs
+    Duration: 25 hours
+    Moved from: Sun, Mar 7 at 6:00 AM
+    Reaches the field: Tue, Mar 9 at 2:00 PM
+    Ends at the field: Wed, Mar 10 at 3:00 PM
+    Water used: 20.67 acre-feet
+    Allotment after: 39.33 acre-feet
+    Dry days: 1
+    """
+
+  tab.click("Calendar")
+  expect tab.downloads()[0].text().lines().filter(line => line.starts_with("DTSTART"))
+    == ["DTSTART:20270309T140000Z"]
+}
+
+test "a delivery is judged by the forecast for the new start" {
+  var tab = moved_example(12, 6)
+  expect on_slip(tab, "Dry days") == "4"
+  tab = come_back(tab, 24h * 11 + 12h)
+  tab.type("Hours that ran", "8")
+  tab.click("Record these hours")
+  expect saved_farm(tab).shared.allotment == 53.38
+  for target in ["No rain", "Next"] { tab.click(target) }
+  expect tab.texts(css("h2")) == ["Go and squeeze the soil"]
+  expect tab.has_text(css("main"), "Your last watering ended on Fri, Mar 12, but")
+}
+
+test "a tab that hasn't heard of a move doesn't record the run at its old times" {
+  tab = come_back(moved_example(7, 6), 200h)
+  unheard_by(tab, other => save_move(other, 12, 6))
+  tab.click("Yes, the water ran")
+  expect tab.has_text(
+    css(".toasts"),
+    "That wasn't recorded, since another tab has moved the order.",
+  )
+  expect tab.is_visible("Water is due Fri, Mar 12 at 12:00 PM")
+    and saved_farm(tab).shared.allotment == 60
+}
