@@ -10,6 +10,7 @@ import ../session
 import ../wall_clock
 import ../words
 import ./chart { Chart }
+import ./move { MoveForm }
 import ./outcome { Headline, Spread }
 import ./slip { Slip }
 import ./verdict { Verdict }
@@ -109,6 +110,7 @@ pub view Waiting(booking: Booking) {
     // Hours that were typed or refused for one start say nothing of another.
     <CutOff key={booking.run.from} booking={booking}/>
   }
+  <MoveForm key={placed} booking={booking}/>
   <Spread slip={@written}>
     if forecast(booking) is some(shown) {
       <Chart shown={shown} order={booking.order()} today={placed.day} today_label="Ordered"/>

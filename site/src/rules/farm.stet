@@ -2,7 +2,7 @@
 import json { Json }
 import time { Date }
 import ./answers { Answers, DryDays, Placed, Rain, Wishes }
-import ./canal { AcreFeet, District, Hour, Hundredths, Order }
+import ./canal { AcreFeet, ClockHour, District, Hour, Hundredths, Order }
 import ./clocks { Clocks }
 import ./ditch { Run }
 import ./field { Field, Shared, Terms }
@@ -145,6 +145,16 @@ pub fn Booking.dry_days(self, clocks: Clocks) -> DryDays? {
 fn Booking.can_start_at(self, start: Hour, clocks: Clocks) -> Bool {
   start == @placed.order.start
     or (start < end_of_horizon and @placed.order.district.allows(start, clocks))
+}
+
+// The hours of that day that it can be moved to, if the ditch is clear.
+pub fn Booking.start_hours(self, day: Size, clocks: Clocks) -> List<ClockHour> {
+  var hours = List<ClockHour>()
+  for hour in 0..24 {
+    if @can_start_at(day * 24 + hour, clocks) { hours.push(hour) }
+  }
+
+  hours
 }
 
 // A farm of one field. `clocks` counts from the day of its order, if that's placed.
