@@ -1,9 +1,9 @@
-import test_tabs { BrowserTab, css, role }
+import test_tabs { BrowserTab, css, open_tab, role, wait }
 import ../helpers {
   click_all, come_back, farm_of, north_beside_placed, on_slip, open_farm, open_with, parched,
   request, saved_farm, show_field, unheard_by, usual,
 }
-import ../rules/answers { Answers }
+import ../rules/answers { Answers, Placed }
 
 with test_tabs
 
@@ -136,4 +136,119 @@ test "a move onto another field's run is refused, even if the tab hasn't heard o
   expect tab.stored(:local, "answers") == saved and on_slip(tab, "Start") == "Sun, Mar 7 at 6:00 AM"
   move_to(tab, "Fri, Mar 5", "2:00 PM")
   expect tab.count(role(:alert)) == 0 and on_slip(tab, "Start") == "Fri, Mar 5 at 2:00 PM"
+}
+
+test "other fields plan around the start that an order has now" {
+  tab = north_beside_placed(usual)
+  expect on_slip(tab, "Start") == "Sat, Mar 6 at 3:00 PM"
+  show_field(tab, "Example")
+  move_to(tab, "Tue, Mar 9", "8:00 AM")
+  show_field(tab, "North")
+  expect request(tab) == "Sun, Mar 7 at 6:00 AM, 10 cfs, 25 hours"
+  tab.type("Start day", "Tue, Mar 9")
+  expect on_slip(tab, "Start") == "Wed, Mar 10 at 9:00 AM"
+
+  // Once North has Example's first start, Example can't go back to it.
+  click_all(tab, ["Go back to the suggested order", "I've placed this order"])
+  show_field(tab, "Example")
+  move_to(tab, "Sun, Mar 7", "6:00 AM")
+  expect tab.has_text(role(:alert), "It would run into North's order.")
+  expect on_slip(tab, "Start") == "Tue, Mar 9 at 8:00 AM"
+}
+
+test "the lists follow another tab's move, and what's chosen for one order doesn't move the next" {
+  tab = open_placed(usual)
+  move_to(open_tab("/"), "Fri, Mar 12", "7:00 AM")
+  wait(1s)
+  expect (tab.value("Start day"), tab.value("Start hour")) == ("11", "7")
+  unheard_by(tab, other => {
+    click_all(other, ["Drop this order", "Drop it", "15 cfs", "I've placed this order"])
+  })
+
+  move_to(tab, "Tue, Mar 9", "8:00 AM")
+  expect tab.has_text(css(".toasts"), "The order wasn't moved to Tue, Mar 9 at 8:00 AM.")
+  expect request(tab) == "Sun, Mar 7 at 6:00 AM, 15 cfs, 17 hours" and tab.value("Start day") == "6"
+}
+
+test "an order with no forecast has dry days that aren't known, until it's moved back" {
+  // It's placed a day after its slip was written, on other answers.
+  tab = come_back(open_with(parched), 24h)
+  click_all(tab, ["Field", "Level basins", "Order", "Did you place an earlier slip?"])
+  tab.click("Wed, Mar 3 at 9:00 AM, 15 cfs for 24 hours")
+  first = tab.texts(css(".slip"))
+  expect on_slip(tab, "Dry days") == "2" and options(tab, "Start day")[0] == "Mon, Mar 1"
+  move_to(tab, "Thu, Mar 4", "6:00 AM")
+  expect on_slip(tab, "Dry days") == "Not known" and tab.count(css(".chart")) == 0
+  move_to(tab, "Wed, Mar 3", "9:00 AM")
+  expect tab.texts(css(".slip")) == first
+}
+
+// The example's order, as the page saved it before orders could be moved.
+const saved_before = `{"fields":[[1,{"soil":"loam","crop":"corn","stage":"peak","soak":"soaked","watered_on":"2027-02-22","has_checked_rain":true,"name":"Example","acres":40.00,"method":"furrows","wishes":{},"used_elsewhere":0.00}]],"shared":{"rain":[{"id":1,"date":"2027-02-26","inches":0.60}],"is_rain_gauged":true,"rain_checked_on":"2027-03-01","past_weather":"warm","coming_weather":"warm","terms":{"flows":[5.00,10.00,15.00],"travel":6,"notice":48,"longest_run":48,"first_start":6,"last_start":18},"allotment":60.00},"bookings":[[1,{"placed":{"day":"2027-03-01","order":{"district":{"flows":[5.00,10.00,15.00],"allotment":60.00,"notice":48,"travel":6,"longest_run":48,"first_start":6,"last_start":18},"start":150,"flow":10.00,"hours":25},"dry_days":0,"stays_short":false,"spoken_for":0.00},"run":{"from":501222,"until":501247},"given":{"soil":"loam","crop":"corn","stage":"peak","soak":"soaked","watered_on":"2027-02-22","rain":[{"id":1,"date":"2027-02-26","inches":0.60}],"is_rain_gauged":true,"rain_checked_on":"2027-03-01","past_weather":"warm","coming_weather":"warm","name":"Example","acres":40.00,"method":"furrows","flows":[5.00,10.00,15.00],"allotment":60.00,"travel":6,"notice":48,"longest_run":48,"first_start":6,"last_start":18,"wishes":{}},"free_after":39.33}]],"last_number":1}`
+
+test "an order that an older page saved can be moved" {
+  tab = open_tab("/")
+  tab.store(:local, "answers", saved_before)
+  tab.reload()
+  move_to(tab, "Fri, Mar 12", "6:00 AM")
+  expect on_slip(tab, "Moved from") == "Sun, Mar 7 at 6:00 AM" and on_slip(tab, "Dry days") == "4"
+}
+
+test "an hour that the clocks skip isn't offered, and a run across it lasts true hours" {
+  tab = open_placed(Answers { ..usual, first_start: 1, last_start: 3 }, zone: "America/Los_Angeles")
+  expect on_slip(tab, "Duration") == "15 hours"
+  tab.type("Start hour", "2:00 AM")
+  tab.type("Start day", "Sun, Mar 14")
+  expect options(tab, "Start hour") == ["1:00 AM", "3:00 AM"] and tab.value("Start hour") == "3"
+  move_to(tab, "Sun, Mar 14", "1:00 AM")
+  expect on_slip(tab, "Ends at the field") == "Sun, Mar 14 at 11:00 PM"
+  run = saved_farm(tab).bookings[1].run
+  expect run.until - run.from == 16
+}
+
+test "an order that the one-field page placed at a skipped hour can be moved back to it" {
+  answers = Answers { ..usual, coming_weather: :cool, first_start: 2, last_start: 2 }
+  order = answers.district()?.order(13 * 24 + 2, 15, 16) else panic("no order")
+  placed = Placed { day: helpers.today, order, dry_days: 0 }
+  tab = open_with(Answers { ..answers, placed }, zone: "America/Los_Angeles")
+  first = paper(tab)
+  move_to(tab, "Mon, Mar 15", "2:00 AM")
+  expect on_slip(tab, "Moved from") == "Sun, Mar 14 at 3:00 AM"
+  move_to(tab, "Sun, Mar 14", "2:00 AM")
+  expect paper(tab) == first
+}
+
+test "the longest run on the largest terms can be moved to the last start, and recorded" {
+  answers = Answers {
+    ..usual,
+    acres: 10_000,
+    flows: [0.01, 1, 2, 3, 4, 5, 6, 8, 10, 12, 15, 500],
+    allotment: 100_000,
+    travel: 240,
+    notice: 240,
+    longest_run: 240,
+    first_start: 0,
+    last_start: 23,
+  }
+
+  var tab = open_placed(answers)
+  move_to(tab, "Wed, Mar 31", "11:00 PM")
+  expect on_slip(tab, "Ends at the field") == "Tue, Apr 20 at 11:00 PM"
+  tab = come_back(tab, 24h * 51)
+  tab.click("Yes, the water ran")
+  expect saved_farm(tab).shared.allotment == 90_082.64
+}
+
+test "on a phone, the form and the slip's start are on the first screen, and it isn't printed" {
+  tab = open_placed(usual)
+  tab.resize(360, 740)
+  move_to(tab, "Wed, Mar 31", "10:00 AM")
+  expect not tab.overflows_horizontally(css("html"))
+  expect tab.bounding_box(css(".request")).y < 600.0
+  for control in ["Start day", "Start hour", "Move the order"] {
+    expect tab.bounding_box(control).height >= 44.0
+  }
+
+  tab.set_printing(true)
+  expect tab.is_visible("Moved from") and not tab.is_visible("Move the order")
 }
