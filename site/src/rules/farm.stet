@@ -379,6 +379,11 @@ pub fn Farm.move_order(
     identical(self, old self)
   }
 
+  // Back at its first start, it's saved as one that never moved, so it's drawn as it was placed.
+  claim if result is none and start == placed.order.start {
+    @bookings.get(number) is some(back) and back.moved_to is none and back.run == placed.run(clocks)
+  }
+
   claim every other: Int {
     other == number or @bookings.get(other) == old @bookings.get(other)
   }
