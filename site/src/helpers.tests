@@ -85,3 +85,9 @@ pub fn north_beside_placed(first: Answers) -> BrowserTab {
   show_field(tab, "North")
   tab
 }
+
+// The percent that the last screen, or the card beside a question, gives for today.
+pub fn fullness(tab: BrowserTab) -> Int? {
+  said = tab.texts(css(".confidence span, .gauge strong")).join("")
+  (try said.cut_text("bout ").1).cut('%').0.to_int()
+}
