@@ -3,6 +3,7 @@ import json
 import test_tabs { BrowserTab, css, open_blank_tab, open_tab, wait }
 import time { Date }
 import ./rules/answers { Answers, Squeeze }
+import ./rules/balance { Depth }
 import ./rules/example { example }
 import ./rules/farm { Farm }
 
@@ -15,6 +16,11 @@ pub const usual = example(today)
 
 // Today's squeeze found 2.664 inches, which is well under the line.
 pub const parched = Answers { ..usual, squeeze: Squeeze { date: today, soil: :loam, feel: :damp } }
+
+// Alfalfa on clay that was soaked two days ago. Twelve hot days don't make it short, so each uses
+// all that the crop wants.
+pub const deep_rooted =
+  Answers { ..usual, soil: :clay, crop: :alfalfa, watered_on: february(27), rain: [] }
 
 pub fn open_with(answers: Answers, step: Str = "order", zone: Str = "UTC") -> BrowserTab {
   tab = open_blank_tab()
@@ -90,4 +96,11 @@ pub fn north_beside_placed(first: Answers) -> BrowserTab {
 pub fn fullness(tab: BrowserTab) -> Int? {
   said = tab.texts(css(".confidence span, .gauge strong")).join("")
   (try said.cut_text("bout ").1).cut('%').0.to_int()
+}
+
+// What the first field uses on each day from its watering to today, which is so many days on.
+pub fn daily_use(tab: BrowserTab, days_on: Int) -> List<Depth> {
+  date = today.plus_days(days_on) else panic("no such day")
+  known = saved_farm(tab).answers(1).estimate(date) else panic("no estimate")
+  (known.past(:likely) + known.ahead(:likely, [0])).map(day => day.used)
 }
