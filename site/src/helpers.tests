@@ -19,8 +19,13 @@ pub const parched = Answers { ..usual, squeeze: Squeeze { date: today, soil: :lo
 
 // Alfalfa on clay that was soaked two days ago. Twelve hot days don't make it short, so each uses
 // all that the crop wants.
-pub const deep_rooted =
-  Answers { ..usual, soil: :clay, crop: :alfalfa, watered_on: february(27), rain: [] }
+pub const deep_rooted = Answers {
+  ..usual,
+  soil: :clay,
+  crop: :alfalfa,
+  watered_on: february(27),
+  rain: [],
+}
 
 pub fn open_with(answers: Answers, step: Str = "order", zone: Str = "UTC") -> BrowserTab {
   tab = open_blank_tab()
@@ -31,10 +36,12 @@ pub fn open_with(answers: Answers, step: Str = "order", zone: Str = "UTC") -> Br
   tab
 }
 
-pub fn come_back(tab: BrowserTab, after: Duration) -> BrowserTab {
+fn address(step: Str?) -> Text { step.map(name => "/?step={name}") else "/" }
+
+pub fn come_back(tab: BrowserTab, after: Duration, step: Str? = none) -> BrowserTab {
   tab.close()
   wait(after)
-  open_tab("/")
+  open_tab(address(step))
 }
 
 // The value on one line of the order slip.
@@ -66,10 +73,10 @@ pub fn farm_of(first: Answers, names: [Str]) -> Farm {
   farm
 }
 
-pub fn open_farm(farm: Farm, zone: Str = "UTC") -> BrowserTab {
+pub fn open_farm(farm: Farm, zone: Str = "UTC", step: Str? = none) -> BrowserTab {
   tab = open_with(Answers {}, zone: zone)
   tab.store(:local, "answers", json.encode(farm))
-  tab.visit("/")
+  tab.visit(address(step))
   tab
 }
 

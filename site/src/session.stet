@@ -2,6 +2,7 @@
 import json
 import router
 import storage
+import time { Date }
 import widgets/toasts
 import ./rules/answers { Answers, Placed, Wishes }
 import ./rules/example { example }
@@ -29,7 +30,21 @@ live saved = storage.slot(
   on.outside_change: @outside_changes += 1,
 )
 
-pub live farm = @saved.value
+fn upgraded(take found: Farm, on: Date) -> Farm {
+  var newer = found
+  newer.upgrade(on)
+  newer
+}
+
+pub live farm = upgraded(@saved.value, @today)
+
+// What an older page saved is upgraded for good, on the day that it's first seen.
+task save_upgrade {
+  restart on @outside_changes
+
+  on = @today
+  if @farm != @saved.value { @saved.change(it => it.upgrade(on)) }
+}
 
 // The field that's showing is in the address, so that each tab has its own.
 live requested_field = router.query("field")?.to_int() else first_field
@@ -60,6 +75,13 @@ task keep_time {
     await sleep(15s)
     @now = Clock.now()
   }
+}
+
+// `today` may be behind the clock, as when a laptop has just woken. An answer that counts from
+// today is dated by this, so that it can't reach back to a day that's over.
+pub fn read_today() -> Date {
+  @now = Clock.now()
+  @today
 }
 
 pub live estimated = @given.estimate(@today)
@@ -99,8 +121,11 @@ pub fn go_back() {
 pub fn change_farm<R: Owned>(change: pure fn(edit Farm, Int) -> R) -> R {
   // Without this, answering an open question would move the page on before Next was pressed.
   if @requested != @step { router.replace(address(@number, @step)) }
-  field = @number
-  @saved.change(it => change(edit it, field))
+  (field, on) = (@number, @today)
+  @saved.change(it => {
+    it.upgrade(on)
+    change(edit it, field)
+  })
 }
 
 pub fn answer(change: pure fn(edit Answers)) {

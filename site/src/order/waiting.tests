@@ -88,11 +88,8 @@ test "an order that was phoned in just before its deadline can be kept just afte
 }
 
 test "a slip that was shown can be kept as it was, however the clock has changed it" {
-  // This one's order changes overnight, though there's still time to give notice.
-  cooling = Answers { ..usual, watered_on: february(26), rain: [], past_weather: :hot }
-  (answers, later) = each((parched, 2m), (parched, 3h), (parched, 16h), (cooling, 16h))
-
-  tab = open_with(answers)
+  later = each(2m, 3h, 16h)
+  tab = open_with(parched)
   if each(false, true) { tab.click("5 cfs") }
   slip = tab.texts(css(".slip dd"))
   wait(later)
@@ -101,6 +98,14 @@ test "a slip that was shown can be kept as it was, however the clock has changed
   tab.click("{slip[0]}, {slip[1]} for {slip[2]}")
   tab.reload()
   expect tab.is_visible("Drop this order") and tab.texts(css(".slip dd")) == slip
+}
+
+test "a slip doesn't change overnight while there's still time to give notice" {
+  tab = open_with(Answers { ..usual, watered_on: february(26), rain: [], past_weather: :hot })
+  if each(false, true) { tab.click("5 cfs") }
+  slip = tab.texts(css(".slip dd"))
+  wait(16h)
+  expect tab.is_visible("Update rain and weather") and tab.texts(css(".slip dd")) == slip
 }
 
 test "an earlier slip isn't offered once the allotment has changed under it" {

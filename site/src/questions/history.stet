@@ -156,21 +156,33 @@ view RainRow(rain: Rain, number: Int) {
 }
 
 pub view WeatherQuestion() {
+  live lately = session.given.lately(session.today)
+
+  fn set_lately(weather: Weather) {
+    today = session.read_today()
+    session.answer(it => it.set_lately(weather, today))
+  }
+
+  fn set_forecast(weather: Weather) {
+    today = session.read_today()
+    session.answer(it => it.set_forecast(weather, today))
+  }
+
   <Question
     title="How has the weather been?"
     lead="A crop drinks nearly three times as much on a hot day as on a cool one."
   >
     <WeatherChoices
       group="past"
-      legend="Lately"
-      chosen={session.given.past_weather}
-      on.choose={session.answer(it => it.past_weather = value)}
+      legend={@lately.since.map(since => "Lately, since {words.day(since)}") else "Lately"}
+      chosen={@lately.weather}
+      on.choose={set_lately(value)}
     />
     <WeatherChoices
       group="coming"
       legend="In the forecast"
       chosen={session.given.coming_weather}
-      on.choose={session.answer(it => it.coming_weather = value)}
+      on.choose={set_forecast(value)}
     />
   </Question>
 }

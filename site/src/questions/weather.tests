@@ -1,8 +1,13 @@
-import test_tabs { BrowserTab, css, open_tab }
+import json
+import random
+import test_tabs { BrowserTab, css, open_tab, wait }
 import ../helpers {
-  click_all, come_back, daily_use, fullness, on_slip, open_farm, farm_of, request, deep_rooted,
+  click_all, come_back, daily_use, february, fullness, on_slip, open_farm, farm_of, open_with,
+  request, deep_rooted, saved_farm, today, usual,
 }
 import ../rules/agronomy { Weather, daily_demand }
+import ../rules/answers { Answers, Placed }
+import ../rules/clocks { Clocks }
 
 with test_tabs
 
@@ -57,42 +62,104 @@ test "a new forecast counts from today, and Lately is about the days since the l
   expect used[..12].join(" ") == "0.14 ".repeat(7) + "0.30 ".repeat(4) + "0.22"
 }
 
-type Gap = Int where 0 <= it <= 2
-type Entry = lately(Weather) | forecast(Weather) | rain_check
-data Visit { days_later: Gap, entries: [Entry; 2] }
-
-test "whatever is entered on which days, each day has the weather that was last given for it" (
-  visits: [Visit; 4],
-) {
+// Opening a tab is slow, so this draws a few long histories and not many short ones.
+test "whatever is entered on which days, each day has the weather that was last given for it" {
   set_time_limit(120s)
+  var draws = random.new(each(0..8))
 
   // The diary has a line for each day from the watering on, and today's is the last.
   var diary = List.filled(3, Weather.warm), since = 0, changed_on = 2
-  var tab = open_farm(farm_of(deep_rooted, []))
-  for visit in visits {
-    tab = come_back(tab, 24h * visit.days_later)
-    diary.grow_by(visit.days_later, diary[diary.size - 1])
+  var tab = open_farm(farm_of(deep_rooted, []), step: "weather")
+  while diary.size <= 12 {
+    days_later = draws.below(3)
+    tab = come_back(tab, 24h * days_later, step: "weather")
+    diary.grow_by(days_later, diary[diary.size - 1])
     now = diary.size - 1
     if changed_on < now { since = changed_on }
-    for entry in visit.entries {
-      before = copy diary
-      tab.click("Weather")
-      match entry {
-        :lately(weather) => {
+    for _ in 0..draws.below(4) {
+      (before, weather) = (copy diary, Weather.all[draws.below(4)])
+      match draws.below(3) {
+        0 => {
           choose(tab, "past", weather.label)
           diary[since..now].fill(weather)
         }
-        :forecast(weather) => {
+        1 => {
           choose(tab, "coming", weather.label)
           diary[now] = weather
         }
-        :rain_check => click_all(tab, ["Rain", "No rain"])
+        else => click_all(tab, ["Rain", "No rain"])
       }
 
       if diary != before { changed_on = now }
-      expect daily_use(tab, now - 2) == diary.map(it => daily_demand(:alfalfa, :peak, it))
-      expect chosen(tab, "past") == diary[now - 1].label
-      expect chosen(tab, "coming") == diary[now].label
     }
+
+    expect daily_use(tab, now - 2) == diary.map(it => daily_demand(:alfalfa, :peak, it))
+    expect chosen(tab, "past") == diary[now - 1].label and chosen(tab, "coming") == diary[now].label
   }
+}
+
+test "a forecast that's given just after midnight doesn't reach back to yesterday" {
+  // The page last looked at the clock eight seconds before midnight.
+  tab = come_back(open_farm(farm_of(deep_rooted, [])), 15h - 8s, step: "weather")
+  wait(10s)
+  choose(tab, "coming", "Cool")
+  expect daily_use(tab, 1) == [300, 300, 300, 144]
+}
+
+test "days that no forecast was given for are asked about" {
+  var tab = open_with(Answers { ..deep_rooted, past_weather: none, coming_weather: none })
+  choose(tab, "past", "Cool")
+  tab = come_back(tab, 48h)
+  expect tab.is_visible("Lately, since Mon, Mar 1") and chosen(tab, "past") is none
+  choose(tab, "coming", "Hot")
+  tab.click("Next")
+  expect tab.is_visible("Choose the weather that you've had.")
+  tab = come_back(tab, 24h)
+  choose(tab, "past", "Mild")
+  expect daily_use(tab, 3) == [144, 144, 216, 216, 216, 384]
+}
+
+test "an earlier slip's forecast has the weather that its days had" {
+  // The allotment sets the hours, so the order is the same in any weather.
+  var tab = come_back(open_with(Answers { ..usual, allotment: 5, flows: [10] }), 24h)
+  tab.click("Weather")
+  choose(tab, "coming", "Cool")
+  click_all(tab, [
+    "Order",
+    "Did you place an earlier slip?",
+    "Sun, Mar 7 at 6:00 AM, 10 cfs for 6 hours",
+  ])
+  (_, plan) = saved_farm(tab).bookings[1].forecast(Clocks {}) else panic("no forecast")
+  expect plan.days[..4].map(day => day.used) == [300, 144, 144, 144]
+}
+
+// As an older page saved them.
+const undated = Answers {
+  ..usual,
+  past_weather: :cool,
+  coming_weather: :hot,
+  weather_given_on: none,
+}
+
+test "an older page's weather was given on the day that the rain was last checked" {
+  var tab = come_back(open_tab("/"), 96h)
+  saved = each(json.encode(undated), json.encode(farm_of(undated, [])))
+  tab.store(:local, "answers", saved, is_heard: false)
+  tab.visit("/")
+  expect fullness(tab) == 73
+  click_all(tab, ["Update rain and weather", "Next"])
+  tab.reload()
+  expect tab.is_visible("Lately, since Mon, Mar 1") and fullness(tab) == 73
+}
+
+test "an order that an older page placed keeps its slip and chart" {
+  // This slip was written on March 1, when the rain had last been checked on February 27.
+  job = undated.job(today, 57) else panic("no job")
+  placed = Placed(job, job.plans(job.start(8, none))[0], today)
+  var tab = open_with(Answers { ..undated, rain_checked_on: february(27), placed })
+  tab = come_back(tab, 96h)
+  expect request(tab) == "Mon, Mar 8 at 6:00 AM, 15 cfs, 16 hours"
+  expect tab.is_visible(css(".chart"))
+  (_, plan) = saved_farm(tab).bookings[1].forecast(Clocks {}) else panic("no forecast")
+  expect plan.days[0].morning == 7200 - 7 * 144 + 600 - 24 and plan.days[0].used == 384
 }

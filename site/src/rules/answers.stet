@@ -1,7 +1,7 @@
 // What the grower has told us about a field, and the estimate and the job that follow from it.
 // Answers have real dates, so they still mean the same thing on a later visit.
 import json { Json }
-import time { Date, days_between }
+import time { Date, DayNumber, days_between }
 import ./agronomy { Crop, Method, Soil, Stage, Weather, daily_demand, root_zone }
 import ./balance { Depth }
 import ./canal { AcreFeet, ClockHour, District, Flow, Hour, Hundredths, Order, RunHours, WaitHours }
@@ -10,7 +10,7 @@ import ./ditch { Run }
 import ./estimate { Band, DaysAgo, Estimate, Rainfall }
 import ./plan { Acres, Job, Plan }
 
-part proofs/answers
+part weather, proofs/answers
 
 pub type Inches = Decimal(2) where 0 <= it <= 50, "Enter from 0 to 50 inches."
 
@@ -63,6 +63,8 @@ pub data Answers {
   rain_checked_on: Date? = none,
   past_weather: Weather? = none,
   coming_weather: Weather? = none,
+  weather_given_on: Date? = none,
+  earlier_weather: List<Spell> = [],
   squeeze: Squeeze? = none,
   // The one from an earlier day that it replaced, in case it's taken back.
   replaced_squeeze: Squeeze? = none,
@@ -254,6 +256,11 @@ pub fn Answers.count_as_watering(edit self, ended_on: Date, is_soak_worth_asking
   @rain_checked_on = none
 }
 
+// What the crop wants on the day with this number.
+fn Answers.demand_on(self, day: Int, today: Date) -> Depth? {
+  daily_demand(try @crop, try @stage, try @weather_on(day, today))
+}
+
 // It's none while an answer is missing, or if nothing recent is known about the soil.
 pub fn Answers.estimate(self, today: Date) -> Estimate? {
   // Rain that's yet to fall is never counted.
@@ -261,17 +268,36 @@ pub fn Answers.estimate(self, today: Date) -> Estimate? {
     every fall in known.rain { fall.days_ago >= 0 }
   }
 
-  (crop, stage) = (try @crop, try @stage)
+  // Each day has its own weather, whichever day it's seen from.
+  claim if result is some(known) {
+    every day: DayNumber {
+      if day >= today.day_number() - known.days_ago {
+        known.demand(day - today.day_number()) == @demand_on(day, today)
+      }
+    }
+  }
+
+  (crop, stage, _) = (try @crop, try @stage, try @past_weather)
+  coming_demand = daily_demand(crop, stage, try @coming_weather)
   (known_on, band) = try @last_known()
+  days_ago = try DaysAgo.of(days_between(known_on, today))
   zone = root_zone(try @soil, crop, stage)
+
+  // An earlier slip's forecast is seen from its own day, and the answers may have changed since.
+  last_change = max(today, @weather_given_on else today)
+  demands = List.filled_by(
+    days_between(known_on, last_change),
+    i => @demand_on(known_on.day_number() + i, today) else panic("the weather is given"),
+  )
+
   Estimate {
     zone,
     band: Band { ..band, wettest: min(100, band.wettest + zone.percent(@doubtful_rain(today))) },
-    days_ago: try DaysAgo.of(days_between(known_on, today)),
+    days_ago,
     rain: @rain.filter_map(rain => @rainfall(rain, today)),
     is_rain_gauged: @is_rain_gauged,
-    past_demand: daily_demand(crop, stage, try @past_weather),
-    coming_demand: daily_demand(crop, stage, try @coming_weather),
+    demands,
+    coming_demand,
   }
 }
 

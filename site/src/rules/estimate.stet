@@ -29,14 +29,15 @@ pub data Band { driest: Percent, likely: Percent, wettest: Percent }
 
 pub data Rainfall { days_ago: Int, depth: Depth }
 
-// The root zone was within `band` on the day that's `days_ago`.
+// The root zone was within `band` on the day that's `days_ago`. `demands` has what the crop wants
+// on each day from that one on, and after those it wants `coming_demand`.
 pub data Estimate {
   zone: RootZone,
   band: Band,
   days_ago: DaysAgo,
   rain: List<Rainfall> = [],
   is_rain_gauged: Bool = false,
-  past_demand: Depth,
+  demands: List<Depth>,
   coming_demand: Depth,
 }
 
@@ -55,14 +56,17 @@ pub spec fn Estimate.rain_on(self, days_ago: Int) -> Int {
 }
 
 // Days are counted from today, so yesterday is -1.
+pub fn Estimate.demand(self, day: Int) -> Depth {
+  @demands.get(@days_ago + day) else @coming_demand
+}
+
 fn Estimate.forcing(self, case: Case, day: Int, canal: Depth = 0) -> Forcing {
   claim result.rain
     == @rain_on(-day) * (if @is_rain_gauged { case.gauged_rain } else { case.guessed_rain }) / 100
 
   rain = @rain.filter(fall => fall.days_ago == -day).sum(fall => Int(fall.depth))
   rain_percent = if @is_rain_gauged { case.gauged_rain } else { case.guessed_rain }
-  demand = if day < 0 { @past_demand } else { @coming_demand }
-  Forcing { rain: rain * rain_percent / 100, canal, demand: demand * case.demand / 100 }
+  Forcing { rain: rain * rain_percent / 100, canal, demand: @demand(day) * case.demand / 100 }
 }
 
 fn Estimate.past_forcings(self, case: Case) -> List<Forcing> {

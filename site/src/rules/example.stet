@@ -14,6 +14,7 @@ pub fn example(today: Date) -> Answers {
     rain_checked_on: today,
     past_weather: :warm,
     coming_weather: :warm,
+    weather_given_on: today,
     name: "Example",
     acres: 40,
     method: :furrows,

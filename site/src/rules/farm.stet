@@ -172,6 +172,15 @@ pub fn Farm.new(given: Answers, clocks: Clocks = Clocks {}) -> Farm {
   Farm { fields, shared, bookings, last_number: first_field }
 }
 
+// An older page didn't save when the weather was given. That's taken to be when the rain was last
+// checked, or today if it never was.
+pub fn Farm.upgrade(edit self, today: Date) {
+  has_weather = @shared.past_weather is not none or @shared.coming_weather is not none
+  if has_weather and @shared.weather_given_on is none {
+    @shared.weather_given_on = @shared.rain_checked_on else today
+  }
+}
+
 // In the order that the fields were added.
 pub fn Farm.numbers(self) -> List<Int> { @fields.keys().sorted() }
 

@@ -2,7 +2,7 @@
 import json { Json }
 import time { Date }
 import ./agronomy { Crop, Method, Soil, Stage, Weather }
-import ./answers { Answers, Rain, Soak, Squeeze, Wishes }
+import ./answers { Answers, Rain, Soak, Spell, Squeeze, Wishes }
 import ./canal { AcreFeet, ClockHour, Flow, Hundredths, RunHours, WaitHours }
 import ./plan { Acres }
 
@@ -44,6 +44,8 @@ pub data Shared {
   rain_checked_on: Date? = none,
   past_weather: Weather? = none,
   coming_weather: Weather? = none,
+  weather_given_on: Date? = none,
+  earlier_weather: List<Spell> = [],
   terms: Terms = Terms {},
   allotment: AcreFeet? = none,
 }
@@ -95,6 +97,8 @@ pub fn Shared.new(given: Answers) -> Shared {
     rain_checked_on: given.rain_checked_on,
     past_weather: given.past_weather,
     coming_weather: given.coming_weather,
+    weather_given_on: given.weather_given_on,
+    earlier_weather: given.earlier_weather,
     terms: Terms(given),
     allotment: given.allotment,
   }
@@ -114,6 +118,8 @@ pub fn Field.answers(self, shared: Shared) -> Answers {
     rain_checked_on: if @has_checked_rain { shared.rain_checked_on } else { none },
     past_weather: shared.past_weather,
     coming_weather: shared.coming_weather,
+    weather_given_on: shared.weather_given_on,
+    earlier_weather: shared.earlier_weather,
     squeeze: @squeeze,
     replaced_squeeze: @replaced_squeeze,
     squeeze_skipped_on: @squeeze_skipped_on,

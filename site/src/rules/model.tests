@@ -21,8 +21,11 @@ data Model {
   soil: Soil,
   crop: Crop,
   stage: Stage,
+  // The weather was first given so many days ago, and then the forecast may have been changed.
   past: Weather,
   coming: Weather,
+  weather_given: Ago,
+  new_forecast: (Ago, Weather)?,
   method: Method,
   soak: Soak,
   watered: Ago,
@@ -53,12 +56,10 @@ fn Model.opens(self) -> ClockHour { min(@gate_hours.0, @gate_hours.1) }
 fn Model.closes(self) -> ClockHour { max(@gate_hours.0, @gate_hours.1) }
 
 fn Model.answers(self) -> Answers {
-  Answers {
+  var given = Answers {
     soil: @soil,
     crop: @crop,
     stage: @stage,
-    past_weather: @past,
-    coming_weather: @coming,
     method: @method,
     soak: @soak,
     watered_on: date(@watered),
@@ -76,6 +77,19 @@ fn Model.answers(self) -> Answers {
     first_start: @opens(),
     last_start: @closes(),
   }
+
+  given.set_lately(@past, date(@weather_given))
+  given.set_forecast(@coming, date(@weather_given))
+  if @new_forecast is some((ago, weather)) and ago <= @weather_given {
+    given.set_forecast(weather, date(ago))
+  }
+
+  given
+}
+
+fn Model.weather(self, day: Int) -> Weather {
+  if @new_forecast is some((ago, weather)) and -@weather_given <= -ago <= day { return weather }
+  if day < -@weather_given { @past } else { @coming }
 }
 
 // How many days ago the books open, how full the soil was, and whether a squeeze found that.
@@ -114,7 +128,7 @@ fn Model.days(
     depth = cubic_feet * 120 * @method.efficiency / (@acres * 43_560)
     peak: Int = min(reserve + depth - soaked_in, zone.capacity)
     soaked_in = depth
-    demand = daily_demand(@crop, @stage, if day < 0 { @past } else { @coming })
+    demand = daily_demand(@crop, @stage, @weather(day))
     reserve = max(0, peak - demand * min(peak, zone.stress_line) / zone.stress_line)
     if day >= 0 { days.push((peak, reserve < zone.stress_line)) }
   }

@@ -22,7 +22,7 @@ pub fn soaked(days_ago: DaysAgo) -> Estimate {
     zone: RootZone { capacity: 7200, stress_line: 3600 },
     band: Band { driest: 90, likely: 100, wettest: 100 },
     days_ago,
-    past_demand: 300,
+    demands: List.filled(days_ago, 300),
     coming_demand: 300,
   }
 }
