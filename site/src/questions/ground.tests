@@ -1,5 +1,9 @@
+import random
 import test_tabs { BrowserTab, css, open_tab }
-import ../helpers { click_all, come_back, fullness, on_slip }
+import ../helpers {
+  click_all, come_back, daily_use, deep_rooted, farm_of, fullness, on_slip, open_farm,
+}
+import ../rules/agronomy { daily_demand }
 
 with test_tabs
 
@@ -28,4 +32,34 @@ test "another stage on the same day is a correction" {
   tab = alfalfa_at_full_cover()
   tab.click("Just cut")
   expect fullness(tab) == 97
+}
+
+// Opening a tab is slow, so this draws a few long histories and not many short ones.
+test "whatever is chosen on which days, each day uses the thirstiest stage from then on" {
+  set_time_limit(120s)
+  var draws = random.new(each(0..8))
+
+  // The diary has each day's last stage, from the watering to today. The crop was chosen on day
+  // `began`, and that day's stage stands for those before it.
+  var diary = List.filled(3, Stage.peak), crop = Crop.alfalfa, began = 2
+  var tab = open_farm(farm_of(deep_rooted, []), step: "crop")
+  while diary.size <= 12 {
+    days_later = draws.below(3)
+    tab = come_back(tab, 24h * days_later, step: "crop")
+    diary.grow_by(days_later, diary[diary.size - 1])
+    now = diary.size - 1
+    for _ in 0..draws.below(4) {
+      if draws.below(6) == 0 {
+        (crop, began) = (if crop == :alfalfa { Crop.orchard } else { Crop.alfalfa }, now)
+        tab.click(crop.label)
+      } else {
+        diary[now] = Stage.all[draws.below(4)]
+        tab.click(stage_names(crop)[Int(diary[now])])
+      }
+    }
+
+    wanted = diary.map(stage => daily_demand(crop, stage, :warm))
+    expect daily_use(tab, now - 2)
+      == List.filled_by(diary.size, day => wanted[max(day, began)..].max() else panic("no days"))
+  }
 }
