@@ -46,6 +46,16 @@ pub view SoilQuestion() {
 }
 
 pub view CropQuestion() {
+  fn set_crop(crop: Crop) {
+    today = session.read_today()
+    session.answer(it => it.set_crop(crop, today))
+  }
+
+  fn set_stage(stage: Stage) {
+    today = session.read_today()
+    session.answer(it => it.set_stage(stage, today))
+  }
+
   <Question
     title="What's growing?"
     lead="The crop and its stage set how deep the roots reach, and how fast they drink."
@@ -56,7 +66,7 @@ pub view CropQuestion() {
           group="crop"
           label={crop.label}
           is_chosen={session.given.crop == crop}
-          on.choose={session.answer(it => it.crop = crop)}
+          on.choose={set_crop(crop)}
         >
           <CropPortrait crop={crop}/>
         </Choice>
@@ -69,7 +79,7 @@ pub view CropQuestion() {
             group="stage"
             label={stage_names(crop)[Int(stage)]}
             is_chosen={session.given.stage == stage}
-            on.choose={session.answer(it => it.stage = stage)}
+            on.choose={set_stage(stage)}
           />
         }
       </Choices>

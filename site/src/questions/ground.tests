@@ -1,8 +1,11 @@
+import json
 import random
 import test_tabs { BrowserTab, css, open_tab }
 import ../helpers {
-  click_all, come_back, daily_use, deep_rooted, farm_of, fullness, on_slip, open_farm,
+  click_all, come_back, daily_use, deep_rooted, farm_of, fullness, on_slip, open_farm, show_field,
+  usual,
 }
+import ../rules/answers { Answers }
 import ../rules/agronomy { daily_demand }
 
 with test_tabs
@@ -32,6 +35,26 @@ test "another stage on the same day is a correction" {
   tab = alfalfa_at_full_cover()
   tab.click("Just cut")
   expect fullness(tab) == 97
+}
+
+test "the roots are today's throughout, and another field keeps its own stage" {
+  // Waist high, corn reaches 4.95 inches. Eight days at the old stage use 2.4, and rain gave 0.6.
+  tab = come_back(open_farm(farm_of(usual, ["North"])), 24h, step: "crop")
+  tab.click("Waist high")
+  expect tab.is_visible("Roots 33 in deep can reach") and fullness(tab) == 64
+  show_field(tab, "North")
+  expect fullness(tab) == 75
+}
+
+test "an older page's stage was chosen on the day that the rain was last checked" {
+  (away, full) = each((0h, 97), (72h, 73))
+  undated = Answers { ..usual, crop: :alfalfa, stage_chosen_on: none, weather_given_on: none }
+  tab = come_back(open_tab("/"), away)
+  saved = each(json.encode(undated), json.encode(farm_of(undated, [])))
+  tab.store(:local, "answers", saved, is_heard: false)
+  tab.visit("/?step=rain")
+  click_all(tab, ["Next", "Crop", "Just cut"])
+  expect fullness(tab) == full
 }
 
 // Opening a tab is slow, so this draws a few long histories and not many short ones.

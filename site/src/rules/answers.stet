@@ -10,7 +10,7 @@ import ./ditch { Run }
 import ./estimate { Band, DaysAgo, Estimate, Rainfall }
 import ./plan { Acres, Job, Plan }
 
-part weather, proofs/answers
+part stages, weather, proofs/answers
 
 pub type Inches = Decimal(2) where 0 <= it <= 50, "Enter from 0 to 50 inches."
 
@@ -52,6 +52,8 @@ pub data Answers {
   soil: Soil? = none,
   crop: Crop? = none,
   stage: Stage? = none,
+  stage_chosen_on: Date? = none,
+  earlier_stages: List<EarlierStage> = [],
   soak: Soak? = none,
   watered_on: Date? = none,
   // The day that the grower said that the last watering wasn't known.
@@ -256,11 +258,6 @@ pub fn Answers.count_as_watering(edit self, ended_on: Date, is_soak_worth_asking
   @rain_checked_on = none
 }
 
-// What the crop wants on the day with this number.
-fn Answers.demand_on(self, day: Int, today: Date) -> Depth? {
-  daily_demand(try @crop, try @stage, try @weather_on(day, today))
-}
-
 // It's none while an answer is missing, or if nothing recent is known about the soil.
 pub fn Answers.estimate(self, today: Date) -> Estimate? {
   // Rain that's yet to fall is never counted.
@@ -268,7 +265,7 @@ pub fn Answers.estimate(self, today: Date) -> Estimate? {
     every fall in known.rain { fall.days_ago >= 0 }
   }
 
-  // Each day has its own weather, whichever day it's seen from.
+  // Each day has its own weather and stage, whichever day it's seen from.
   claim if result is some(known) {
     every day: DayNumber {
       if day >= today.day_number() - known.days_ago {
@@ -284,7 +281,8 @@ pub fn Answers.estimate(self, today: Date) -> Estimate? {
   zone = root_zone(try @soil, crop, stage)
 
   // An earlier slip's forecast is seen from its own day, and the answers may have changed since.
-  last_change = max(today, @weather_given_on else today)
+  last_replaced = @earlier_stages.map(it => it.until).max() else today
+  last_change = max(today, max(@weather_given_on else today, last_replaced))
   demands = List.filled_by(
     days_between(known_on, last_change),
     i => @demand_on(known_on.day_number() + i, today) else panic("the weather is given"),

@@ -7,6 +7,7 @@ pub fn example(today: Date) -> Answers {
     soil: :loam,
     crop: :corn,
     stage: :peak,
+    stage_chosen_on: today,
     soak: :soaked,
     watered_on: today.plus_days(-7),
     rain: [Rain { id: 1, date: today.plus_days(-3), inches: 0.6 }],

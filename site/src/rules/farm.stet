@@ -172,12 +172,17 @@ pub fn Farm.new(given: Answers, clocks: Clocks = Clocks {}) -> Farm {
   Farm { fields, shared, bookings, last_number: first_field }
 }
 
-// An older page didn't save when the weather was given. That's taken to be when the rain was last
-// checked, or today if it never was.
+// An older page didn't save when the weather or a stage was given. That's taken to be when the rain
+// was last checked, or today if it never was.
 pub fn Farm.upgrade(edit self, today: Date) {
+  given_on = @shared.rain_checked_on else today
   has_weather = @shared.past_weather is not none or @shared.coming_weather is not none
-  if has_weather and @shared.weather_given_on is none {
-    @shared.weather_given_on = @shared.rain_checked_on else today
+  if has_weather and @shared.weather_given_on is none { @shared.weather_given_on = given_on }
+
+  for _, edit field in @fields {
+    if field.stage is not none and field.stage_chosen_on is none {
+      field.stage_chosen_on = given_on
+    }
   }
 }
 

@@ -2,7 +2,7 @@
 import json { Json }
 import time { Date }
 import ./agronomy { Crop, Method, Soil, Stage, Weather }
-import ./answers { Answers, Rain, Soak, Spell, Squeeze, Wishes }
+import ./answers { Answers, EarlierStage, Rain, Soak, Spell, Squeeze, Wishes }
 import ./canal { AcreFeet, ClockHour, Flow, Hundredths, RunHours, WaitHours }
 import ./plan { Acres }
 
@@ -10,6 +10,8 @@ pub data Field {
   soil: Soil? = none,
   crop: Crop? = none,
   stage: Stage? = none,
+  stage_chosen_on: Date? = none,
+  earlier_stages: List<EarlierStage> = [],
   soak: Soak? = none,
   watered_on: Date? = none,
   forgotten_on: Date? = none,
@@ -59,6 +61,8 @@ pub fn Field.new(given: Answers) -> Field {
     soil: given.soil,
     crop: given.crop,
     stage: given.stage,
+    stage_chosen_on: given.stage_chosen_on,
+    earlier_stages: given.earlier_stages,
     soak: given.soak,
     watered_on: given.watered_on,
     forgotten_on: given.forgotten_on,
@@ -109,6 +113,8 @@ pub fn Field.answers(self, shared: Shared) -> Answers {
     soil: @soil,
     crop: @crop,
     stage: @stage,
+    stage_chosen_on: @stage_chosen_on,
+    earlier_stages: @earlier_stages,
     soak: @soak,
     watered_on: @watered_on,
     forgotten_on: @forgotten_on,

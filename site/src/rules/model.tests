@@ -21,6 +21,8 @@ data Model {
   soil: Soil,
   crop: Crop,
   stage: Stage,
+  // The stage that was chosen three weeks ago, and how long ago `stage` replaced it.
+  first_stage: (Stage, Ago)?,
   // The weather was first given so many days ago, and then the forecast may have been changed.
   past: Weather,
   coming: Weather,
@@ -59,7 +61,6 @@ fn Model.answers(self) -> Answers {
   var given = Answers {
     soil: @soil,
     crop: @crop,
-    stage: @stage,
     method: @method,
     soak: @soak,
     watered_on: date(@watered),
@@ -78,6 +79,8 @@ fn Model.answers(self) -> Answers {
     last_start: @closes(),
   }
 
+  if @first_stage is some((stage, _)) { given.set_stage(stage, today.plus_days(-21) else today) }
+  given.set_stage(@stage, date(@first_stage?.1 else 0))
   given.set_lately(@past, date(@weather_given))
   given.set_forecast(@coming, date(@weather_given))
   if @new_forecast is some((ago, weather)) and ago <= @weather_given {
@@ -128,7 +131,9 @@ fn Model.days(
     depth = cubic_feet * 120 * @method.efficiency / (@acres * 43_560)
     peak: Int = min(reserve + depth - soaked_in, zone.capacity)
     soaked_in = depth
-    demand = daily_demand(@crop, @stage, @weather(day))
+    had = if @first_stage is some((stage, replaced)) and day < -replaced { stage } else { @stage }
+    demand =
+      max(daily_demand(@crop, had, @weather(day)), daily_demand(@crop, @stage, @weather(day)))
     reserve = max(0, peak - demand * min(peak, zone.stress_line) / zone.stress_line)
     if day >= 0 { days.push((peak, reserve < zone.stress_line)) }
   }
