@@ -1,5 +1,5 @@
 import test_tabs { css, role }
-import ../helpers { open_with, usual }
+import ../helpers { come_back, fullness, on_slip, open_with, parched, usual }
 import ../rules/answers { Answers }
 
 with test_tabs
@@ -53,4 +53,30 @@ test "a date that's left half erased doesn't fall back to the old one" {
   tab.press("backspace")
   tab.click("Soil")
   expect tab.is_disabled("Order")
+}
+
+test "rain that was refused doesn't count once its day has come, until it's entered again" {
+  var tab = open_with(usual, step: "rain")
+  tab.click("Add a rain")
+  tab.type("Day of rain 2", "2027-03-02")
+  tab.type("Inches of rain 2", "2")
+  tab.click("Next")
+  expect tab.address() == "/?step=rain"
+
+  tab = come_back(tab, 24h)
+  expect tab.texts(css("h2")) == ["Has it rained since?"] and tab.is_disabled("Order")
+  (did_fall, deadline) = each((false, "Fri, Mar 5"), (true, "Thu, Mar 11"))
+  if did_fall { tab.type("Day of rain 2", "2027-03-02") } else { tab.click("Remove rain 2") }
+  tab.click("Order")
+  expect on_slip(tab, "Order by") == "{deadline} at 6:00 AM"
+}
+
+test "a watering that was refused doesn't overrule a squeeze once its day has come" {
+  var tab = open_with(parched, step: "watering")
+  tab.type("The watering ended on", "2027-03-02")
+  tab = come_back(tab, 24h)
+  expect tab.texts(css("h2")) == ["When did you last water?"] and tab.is_disabled("Order")
+  tab.type("The watering ended on", "2027-02-22")
+  tab.click("Order")
+  expect fullness(tab) == 34 and on_slip(tab, "Dry days") == "2"
 }
