@@ -1,5 +1,5 @@
-import test_tabs { css, role }
-import ../helpers { come_back, fullness, on_slip, open_with, parched, usual }
+import test_tabs { css, role, wait }
+import ../helpers { come_back, fullness, on_slip, open_with, parched, today, usual }
 import ../rules/answers { Answers }
 
 with test_tabs
@@ -79,4 +79,21 @@ test "a watering that was refused doesn't overrule a squeeze once its day has co
   tab.type("The watering ended on", "2027-02-22")
   tab.click("Order")
   expect fullness(tab) == 34 and on_slip(tab, "Dry days") == "2"
+}
+
+test "a date counts just if it had come when it was typed, whatever is done on a later day" {
+  (step, field) = each(("watering", "The watering ended on"), ("rain", "Day of rain 1"))
+  (days_ahead, is_left_open) = (each(-1, 0, 1, 2), each(false, true))
+
+  // It's a minute before midnight.
+  var tab = come_back(open_with(usual), 15h - 1m, step: step)
+  tab.type(field, "{today.plus_days(days_ahead) else today}")
+  if is_left_open { wait(2m) } else { tab = come_back(tab, 48h, step: step) }
+
+  // The step's other answer is changed, and Next is pressed.
+  if step == "rain" { tab.type("Inches of rain 1", "2") } else { tab.click("Mostly") }
+  tab.click("Next")
+  expect (tab.address() != "/?step={step}") == (days_ahead <= 0)
+  tab = come_back(tab, 48h)
+  expect tab.is_enabled("Weather") == (days_ahead <= 0)
 }
