@@ -92,8 +92,9 @@ view CurrentQuestion() {
   match session.step {
     :soil => <SoilQuestion/>
     :crop => <CropQuestion/>
-    :watering => <WateringQuestion/>
-    :rain => <RainQuestion/>
+    // A refused date is cleared from its field when its day comes.
+    :watering => <WateringQuestion key={session.today}/>
+    :rain => <RainQuestion key={session.today}/>
     :weather => <WeatherQuestion/>
     :squeeze => if session.given.soil is some(soil) { <SqueezeQuestion soil={soil}/> }
     :field => <FieldQuestion/>

@@ -2,7 +2,7 @@
 import icons { Icon }
 import time { Date }
 import ../rules/agronomy { Weather }
-import ../rules/answers { Rain, Soak, least_soak_percent }
+import ../rules/answers { Inches, Rain, Soak, least_soak_percent }
 import ../session
 import ../words
 import ./parts { Choice, Choices, Question }
@@ -22,9 +22,12 @@ table weather_hint(weather: Weather) -> Str {
 }
 
 pub view WateringQuestion() {
-  var watered_on = session.given.watered_on
+  var watered_on = session.given.typed_watering(session.today)
 
-  fn save(date: Date?) { session.answer(it => it.set_watered_on(date)) }
+  fn save(date: Date?) {
+    today = session.read_today()
+    session.answer(it => it.set_watered_on(date, today))
+  }
 
   fn choose(soak: Soak) {
     today = session.today
@@ -43,6 +46,7 @@ pub view WateringQuestion() {
           on.input={save(@watered_on)}
         />
       </label>
+      <RefusedDate refused={session.given.refused_watering}/>
     }
     <Choices legend="How well did it soak in?">
       for soak in Soak.all {
@@ -57,6 +61,18 @@ pub view WateringQuestion() {
       }
     </Choices>
   </Question>
+}
+
+view RefusedDate(refused: Date?) {
+  date = refused else return
+
+  <small class="danger">
+    if date > session.today {
+      "{words.day(date)} hasn't come yet, so it doesn't count."
+    } else {
+      "{words.day(date)} hadn't come when you entered it, so it doesn't count until you enter it again."
+    }
+  </small>
 }
 
 pub view DoubtfulRun() {
@@ -107,9 +123,20 @@ pub view RainQuestion() {
 }
 
 view RainRow(rain: Rain, number: Int) {
-  var typed = rain
+  var typed_date = rain.typed_date(session.today)
+  var typed_inches = rain.inches
 
-  fn save(changed: Rain) { session.answer(it => it.replace_rain(changed)) }
+  fn save_date(date: Date?) {
+    today = session.read_today()
+    save(it => it.set_date(date, today))
+  }
+
+  fn save_inches(inches: Inches?) { save(it => it.inches = inches) }
+
+  fn save(change: pure fn(edit Rain)) {
+    id = rain.id
+    session.answer(it => it.change_rain(id, change))
+  }
 
   fn remove(id: Int) {
     session.answer(it => it.rain.retain(other => other.id != id))
@@ -120,16 +147,16 @@ view RainRow(rain: Rain, number: Int) {
       type="date"
       aria-label="Day of rain {number}"
       max="{session.today}"
-      value={edit @typed.date}
-      on.input={save(@typed)}
+      value={edit @typed_date}
+      on.input={save_date(@typed_date)}
     />
     <span class="input">
       <input
         inputmode="decimal"
         aria-label="Inches of rain {number}"
         autofocus={rain.inches is none}
-        value={edit @typed.inches}
-        on.input={save(@typed)}
+        value={edit @typed_inches}
+        on.input={save_inches(@typed_inches)}
       />
       <span class="muted">"in"</span>
     </span>
@@ -141,6 +168,7 @@ view RainRow(rain: Rain, number: Int) {
     >
       <Icon name={icons.x}/>
     </button>
+    <RefusedDate refused={rain.refused_date}/>
     if rain.date is some(date) and not session.given.counts_rain_on(date) {
       <small class="muted">
         if session.given.standing_squeeze()?.date == date {

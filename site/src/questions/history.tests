@@ -1,6 +1,7 @@
+import json
 import test_tabs { css, role, wait }
-import ../helpers { come_back, fullness, on_slip, open_with, parched, today, usual }
-import ../rules/answers { Answers }
+import ../helpers { come_back, fullness, on_slip, open_with, parched, today, usual, farm_of }
+import ../rules/answers { Answers, Rain }
 
 with test_tabs
 
@@ -96,4 +97,36 @@ test "a date counts just if it had come when it was typed, whatever is done on a
   expect (tab.address() != "/?step={step}") == (days_ahead <= 0)
   tab = come_back(tab, 48h)
   expect tab.is_enabled("Weather") == (days_ahead <= 0)
+}
+
+test "a refused date stays in its field until its day comes, and the page says why it's no answer" {
+  (step, field) = each(("watering", "The watering ended on"), ("rain", "Day of rain 1"))
+  tab = come_back(open_with(usual), 15h - 1m, step: step)
+  tab.type(field, "2027-03-02")
+  if each(false, true) { tab.reload() }
+  expect tab.value(field) == "2027-03-02"
+  expect tab.texts(css("small.danger")) == ["Tue, Mar 2 hasn't come yet, so it doesn't count."]
+  wait(2m)
+  expect tab.value(field) == ""
+  expect tab.texts(css("small.danger"))
+    == ["Tue, Mar 2 hadn't come when you entered it, so it doesn't count until you enter it again."]
+  tab.type(field, "2027-03-02")
+  expect tab.count(css("small.danger")) == 0 and tab.is_enabled("Order")
+}
+
+test "a date that an older page saved before its day had come is refused for good" {
+  undated = Answers { ..usual, stage_chosen_on: none, weather_given_on: none }
+  tomorrow = today.plus_days(1)
+  (answers, question) = each(
+    (Answers { ..undated, watered_on: tomorrow }, "When did you last water?"),
+    (
+      Answers { ..undated, rain: [Rain { id: 1, date: tomorrow, inches: 2 }] },
+      "Has it rained since?",
+    ),
+  )
+
+  tab = open_with(Answers {})
+  tab.store(:local, "answers", each(json.encode(answers), json.encode(farm_of(answers, []))))
+  if each(false, true) { tab.reload() }
+  expect come_back(tab, 24h).texts(css("h2")) == [question]
 }

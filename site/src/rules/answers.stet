@@ -23,8 +23,9 @@ pub type Soak = soaked | mostly | light | forgotten
 // How a handful of soil behaves when it's squeezed.
 pub type Feel = dry | damp | moist | wet
 
-// The date and the amount are blank while a row is being filled in.
-pub data Rain { key id: Int, date: Date?, inches: Inches? = none }
+// The date and the amount are blank while a row is being filled in. A date that hadn't come when it
+// was typed is no answer, and is only kept in `refused_date` to say so.
+pub data Rain { key id: Int, date: Date?, inches: Inches? = none, refused_date: Date? = none }
 
 // `is_watering_newer` says that the watering's date was entered after the squeeze was.
 pub data Squeeze { date: Date, soil: Soil, feel: Feel, is_watering_newer: Bool = false }
@@ -56,6 +57,8 @@ pub data Answers {
   earlier_stages: List<EarlierStage> = [],
   soak: Soak? = none,
   watered_on: Date? = none,
+  // What was typed for it, if that day hadn't come.
+  refused_watering: Date? = none,
   // The day that the grower said that the last watering wasn't known.
   forgotten_on: Date? = none,
   // The day that the last watering ended, if it was a delivery that can't be counted from.
@@ -153,8 +156,27 @@ pub fn Answers.standing_squeeze(self) -> Squeeze? {
   if @soil == squeeze.soil { squeeze } else { none }
 }
 
-pub fn Answers.set_watered_on(edit self, date: Date?) {
-  @watered_on = date
+// Sorts a date that's typed today into one that counts and one that's refused.
+pub fn judge_date(typed: Date?, today: Date) -> (Date?, Date?) {
+  if typed is some(date) and date > today { (none, typed) } else { (typed, none) }
+}
+
+// What a date's field holds. A refused one is cleared when its day comes, to be entered again.
+fn showing(counted: Date?, refused: Date?, today: Date) -> Date? {
+  if counted is none and refused is some(date) and date > today { refused } else { counted }
+}
+
+pub fn Answers.typed_watering(self, today: Date) -> Date? {
+  showing(@watered_on, @refused_watering, today)
+}
+
+pub fn Rain.typed_date(self, today: Date) -> Date? { showing(@date, @refused_date, today) }
+
+pub fn Answers.set_watered_on(edit self, typed: Date?, today: Date) {
+  // It's the last watering just if its day has come, and otherwise there's none.
+  claim @watered_on == if typed is some(date) and date <= today { typed } else { none }
+
+  (@watered_on, @refused_watering) = judge_date(typed, today)
   @doubtful_run_on = none
   if edit @squeeze is some(squeeze) { squeeze.is_watering_newer = true }
   if edit @replaced_squeeze is some(squeeze) { squeeze.is_watering_newer = true }
@@ -211,6 +233,9 @@ fn Answers.doubtful_rain(self, today: Date) -> Depth {
 }
 
 fn Answers.rainfall(self, rain: Rain, today: Date) -> Rainfall? {
+  // Rain whose date was refused has none, so it's left out on every day.
+  claim if rain.date is none { result is none }
+
   (date, inches) = (try rain.date, try rain.inches)
   days_ago = days_between(date, today)
   if days_ago < 0 or not @counts_rain_on(date) { return none }
@@ -222,8 +247,16 @@ pub fn Answers.add_rain(edit self, date: Date?) {
   @rain.push(Rain { id, date })
 }
 
-pub fn Answers.replace_rain(edit self, changed: Rain) {
-  if @rain.find_where(rain => rain.id == changed.id) is some(index) { @rain[index] = changed }
+pub fn Rain.set_date(edit self, typed: Date?, today: Date) {
+  // It has a day just if that has come.
+  claim @date == if typed is some(date) and date <= today { typed } else { none }
+  claim @inches == old @inches
+
+  (@date, @refused_date) = judge_date(typed, today)
+}
+
+pub fn Answers.change_rain(edit self, id: Int, change: pure fn(edit Rain)) {
+  if @rain.find_where(rain => rain.id == id) is some(index) { change(edit @rain[index]) }
 }
 
 // The answers that an order was placed with still give the same forecast.
@@ -244,11 +277,11 @@ pub fn Answers.is_soak_worth_asking(self, placed: Placed, ran: Order, clocks: Cl
 // A delivery becomes the last watering, and the grower is asked how it went.
 pub fn Answers.count_as_watering(edit self, ended_on: Date, is_soak_worth_asking: Bool) {
   if is_soak_worth_asking {
-    @set_watered_on(ended_on)
+    @set_watered_on(ended_on, ended_on)
     @soak = none
   } else {
     // With no date, a press on "Lightly" can't count this run. It takes a watering that's entered.
-    @set_watered_on(none)
+    @set_watered_on(none, ended_on)
     @set_soak(:forgotten, ended_on)
     @doubtful_run_on = ended_on
   }

@@ -1,7 +1,7 @@
 // The farm as it's saved: its fields, the answers that they share, and the orders that are placed.
 import json { Json }
 import time { Date }
-import ./answers { Answers, DryDays, Placed, Rain, Wishes }
+import ./answers { Answers, DryDays, Placed, Rain, Wishes, judge_date }
 import ./canal { AcreFeet, ClockHour, District, Hour, Hundredths, Order }
 import ./clocks { Clocks }
 import ./ditch { Run }
@@ -172,16 +172,25 @@ pub fn Farm.new(given: Answers, clocks: Clocks = Clocks {}) -> Farm {
   Farm { fields, shared, bookings, last_number: first_field }
 }
 
-// An older page didn't save when the weather or a stage was given. That's taken to be when the rain
-// was last checked, or today if it never was.
+// An older page didn't save when the weather or a stage was given.
+fn Farm.is_from_older_page(self) -> Bool {
+  @shared.has_undated_weather() or @fields.any((_, field) => field.has_undated_stage())
+}
+
+// They're taken as given when the rain was last checked, or today if it never was. That page also
+// saved the dates that it refused, so those that still haven't come are refused for good.
 pub fn Farm.upgrade(edit self, today: Date) {
+  if not @is_from_older_page() { return }
   given_on = @shared.rain_checked_on else today
-  has_weather = @shared.past_weather is not none or @shared.coming_weather is not none
-  if has_weather and @shared.weather_given_on is none { @shared.weather_given_on = given_on }
+  if @shared.has_undated_weather() { @shared.weather_given_on = given_on }
+  for edit rain in @shared.rain {
+    if rain.date is some(date) { rain.set_date(date, today) }
+  }
 
   for _, edit field in @fields {
-    if field.stage is not none and field.stage_chosen_on is none {
-      field.stage_chosen_on = given_on
+    if field.has_undated_stage() { field.stage_chosen_on = given_on }
+    if field.watered_on is some(date) {
+      (field.watered_on, field.refused_watering) = judge_date(date, today)
     }
   }
 }

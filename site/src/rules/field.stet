@@ -14,6 +14,7 @@ pub data Field {
   earlier_stages: List<EarlierStage> = [],
   soak: Soak? = none,
   watered_on: Date? = none,
+  refused_watering: Date? = none,
   forgotten_on: Date? = none,
   doubtful_run_on: Date? = none,
   // The rain is the farm's, but each field is asked about it when it's new or has just been
@@ -65,6 +66,7 @@ pub fn Field.new(given: Answers) -> Field {
     earlier_stages: given.earlier_stages,
     soak: given.soak,
     watered_on: given.watered_on,
+    refused_watering: given.refused_watering,
     forgotten_on: given.forgotten_on,
     doubtful_run_on: given.doubtful_run_on,
     has_checked_rain: given.rain_checked_on is not none,
@@ -81,6 +83,12 @@ pub fn Field.new(given: Answers) -> Field {
 // A start or a flow that was chosen for the old answers may be a bad one for the new.
 pub fn Field.take_in(edit self, changed: Answers) {
   self = Field { ..Field(changed), wishes: Wishes {}, used_elsewhere: @used_elsewhere }
+}
+
+pub fn Field.has_undated_stage(self) -> Bool { @stage is not none and @stage_chosen_on is none }
+
+pub fn Shared.has_undated_weather(self) -> Bool {
+  (@past_weather is not none or @coming_weather is not none) and @weather_given_on is none
 }
 
 pub fn Terms.new(given: Answers) -> Terms {
@@ -117,6 +125,7 @@ pub fn Field.answers(self, shared: Shared) -> Answers {
     earlier_stages: @earlier_stages,
     soak: @soak,
     watered_on: @watered_on,
+    refused_watering: @refused_watering,
     forgotten_on: @forgotten_on,
     doubtful_run_on: @doubtful_run_on,
     rain: shared.rain,

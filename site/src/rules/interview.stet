@@ -41,14 +41,14 @@ pub fn missing(answers: Answers, step: Step, today: Date) -> Text? {
 fn missing_watering(answers: Answers, today: Date) -> Text? {
   if answers.soak is none { return "Choose how well it soaked in." }
   if answers.soak == :forgotten { return none }
-  date = answers.watered_on else return "Enter the day that the watering ended."
+  date = answers.typed_watering(today) else return "Enter the day that the watering ended."
   if date > today { "That day hasn't come yet." } else { none }
 }
 
 fn missing_rain(answers: Answers, today: Date) -> Text? {
   for rain in answers.rain {
-    (some(date), some(_)) =
-      (rain.date, rain.inches) else return "Give each rain a day and an amount, or remove it."
+    (some(date), some(_)) = (rain.typed_date(today), rain.inches)
+      else return "Give each rain a day and an amount, or remove it."
     if date > today { return "Only count rain that has already fallen." }
   }
 

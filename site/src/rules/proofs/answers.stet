@@ -2,8 +2,13 @@
 part of answers
 
 // A date is saved at each key, so it passes through other days on the way to the one that's meant.
-pub proof fn only_the_last_date_typed_counts(given: Answers, on_the_way: Date?, meant: Date?) {
-  claim watered(watered(given, on_the_way), meant) == watered(given, meant)
+pub proof fn only_the_last_date_typed_counts(
+  given: Answers,
+  on_the_way: Date?,
+  meant: Date?,
+  today: Date,
+) {
+  claim watered(watered(given, on_the_way, today), meant, today) == watered(given, meant, today)
 }
 
 // Going without a squeeze comes to the same, whether or not one was tried first.
@@ -21,9 +26,9 @@ pub proof fn time_passing_changes_no_day(given: Answers, today: Date, later: Dat
   }
 }
 
-spec fn watered(given: Answers, date: Date?) -> Answers {
+spec fn watered(given: Answers, date: Date?, today: Date) -> Answers {
   var changed = given
-  changed.set_watered_on(date)
+  changed.set_watered_on(date, today)
   changed
 }
 
