@@ -55,13 +55,14 @@ action cancel(placed: Placed) {
 fn record_delivery(booking: Booking, hours: Int) {
   (placed, moved_to) = (booking.placed, booking.moved_to)
   ended_on = wall_clock.date_of(Slip.kept(booking).after(hours))
-  clocks = wall_clock.clocks(placed.day)
+  (clocks, today) = (wall_clock.clocks(placed.day), session.today)
   is_recorded = session.change_farm(
     (it, field) => it.record_delivery(
       field,
       placed,
       hours,
       ended_on,
+      today,
       moved_to: moved_to,
       clocks: clocks,
     )

@@ -1,6 +1,6 @@
 // The farm as it's saved: its fields, the answers that they share, and the orders that are placed.
 import json { Json }
-import time { Date }
+import time { Date, days_between }
 import ./answers { Answers, DryDays, Placed, Rain, Wishes, judge_date }
 import ./canal { AcreFeet, ClockHour, District, Hour, Hundredths, Order }
 import ./clocks { Clocks }
@@ -439,6 +439,7 @@ pub fn Farm.record_delivery(
   placed: Placed,
   hours: Int,
   ended_on: Date,
+  today: Date,
   moved_to: Hour? = none,
   clocks: Clocks = Clocks {},
 ) -> ignorable Bool {
@@ -476,6 +477,14 @@ pub fn Farm.record_delivery(
       } else {
         field.watered_on is none and field.soak == :forgotten
       }
+  }
+
+  // No rain is lost that could still count. Another field's answers may yet be put back as far as
+  // 60 days, and a lone field starts again from the day that its run ended.
+  claim every rain in old @shared.rain {
+    @shared.rain.has(rain)
+      or (rain.date is some(date)
+        and if @fields.size > 1 { days_between(date, today) > 60 } else { date < ended_on })
   }
 
   // Just the rain that another field counts is kept.

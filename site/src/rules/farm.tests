@@ -15,21 +15,21 @@ test "a delivery comes off the allotment once, and leaves what the slip said" {
   var farm = Farm(usual)
   farm.place(1, order_of(25))
   expect farm.shared.allotment == 60
-  farm.record_delivery(1, order_of(25), 25, today)
-  farm.record_delivery(1, order_of(25), 25, today)
+  farm.record_delivery(1, order_of(25), 25, today, today)
+  farm.record_delivery(1, order_of(25), 25, today, today)
   expect farm.shared.allotment == 39.33 and order_of(25).order.allotment_left() == 39.33
 }
 
 test "a delivery doesn't bring back an allotment that was lowered under it" {
   (lowered, left): (AcreFeet, AcreFeet) = each((30, 9.33), (5, 0))
   var farm = Farm(Answers { ..usual, allotment: lowered, placed: order_of(25) })
-  farm.record_delivery(1, order_of(25), 25, today)
+  farm.record_delivery(1, order_of(25), 25, today, today)
   expect farm.shared.allotment == left
 }
 
 test "a tab that's out of date doesn't charge its hours to another order" {
   var farm = Farm(Answers { ..usual, placed: order_of(20) })
-  farm.record_delivery(1, order_of(25), 10, today)
+  farm.record_delivery(1, order_of(25), 10, today, today)
   expect farm == Farm(Answers { ..usual, placed: order_of(20) })
 }
 
@@ -102,7 +102,7 @@ test "a placed order locks the terms and its own field, and the allotment has to
 test "a slip outlasts another field's delivery, but not its own" {
   var farm = two_fields()
   farm.place(1, order_of(25))
-  farm.record_delivery(1, order_of(25), 10, july(17))
+  farm.record_delivery(1, order_of(25), 10, july(17), july(17))
   expect farm.place(1, order_of(25)) == :terms_changed
   expect farm.place(2, order_of(25)) is none and farm.bookings[2].free_after == 31.06
 }
@@ -118,7 +118,7 @@ test "a delivery keeps the rain that another field counts, or that widens its ra
 
   var farm = two_fields(second: second)
   farm.place(1, order_of(25))
-  farm.record_delivery(1, order_of(25), 25, july(18))
+  farm.record_delivery(1, order_of(25), 25, july(18), july(18))
   expect farm.shared.rain == rain[3 - kept..]
   expect farm.answers(1).rain_checked_on is none and farm.answers(2).rain_checked_on == today
 }
@@ -196,7 +196,7 @@ test "a saved move is only read if the terms allow it, and the ditch agrees" {
 test "a tab that hasn't heard of a move can drop the order, but not record it at its old times" {
   var farm = Farm(Answers { ..usual, placed: order_of(25) })
   farm.move_order(1, order_of(25), 78)
-  expect not farm.record_delivery(1, order_of(25), 25, today, moved_to: each(none, some(79)))
+  expect not farm.record_delivery(1, order_of(25), 25, today, today, moved_to: each(none, some(79)))
   farm.drop_order(1, order_of(25))
   expect farm.bookings.is_empty() and farm.shared.allotment == 60
 }

@@ -244,7 +244,7 @@ test "a delivery costs the hours that ran, and asks how it soaked in just if the
   hours = min(cut_after, placed.order.hours)
   var saved = Farm(model.answers())
   saved.place(1, placed)
-  saved.record_delivery(1, placed, hours, today)
+  saved.record_delivery(1, placed, hours, today, today)
   var given = saved.answers(1)
 
   used = (flow * 36_000 * hours).ceil_div(43_560)
@@ -296,7 +296,7 @@ test "a moved order's dry days, chart and delivery agree with the plain model" (
   expect back == unmoved and back.bookings[1].forecast(Clocks {})?.1 == first_plan
 
   (arrival, ran) = (start + model.travel, min(cut_after, hours))
-  expect saved.record_delivery(1, placed, ran, today, moved_to: saved.bookings[1].moved_to)
+  expect saved.record_delivery(1, placed, ran, today, today, moved_to: saved.bookings[1].moved_to)
   days = model.days((arrival + ran - 1) / 24 + 1, arrival: arrival, flow: flow, hours: ran)
   is_short = days[days.size - 1].0 * 5 < root_zone(model.soil, model.crop, model.stage).capacity * 3
   expect (saved.answers(1).watered_on is none) == is_short
