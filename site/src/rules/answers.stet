@@ -219,11 +219,6 @@ pub fn Answers.counts_rain_on(self, date: Date) -> Bool {
   @last_watered() is some(watered) and date >= watered
 }
 
-// Rain on the day of a squeeze isn't added, but it does widen the range.
-pub fn Answers.needs_rain_on(self, date: Date) -> Bool {
-  @counts_rain_on(date) or @standing_squeeze()?.date == date
-}
-
 // The rain that may have fallen just after the squeeze, on the same day. One that was taken today
 // has the last word, since it can be taken again.
 fn Answers.doubtful_rain(self, today: Date) -> Depth {

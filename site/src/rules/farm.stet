@@ -5,6 +5,7 @@ import ./answers { Answers, DryDays, Placed, Rain, Wishes, judge_date }
 import ./canal { AcreFeet, ClockHour, District, Hour, Hundredths, Order }
 import ./clocks { Clocks }
 import ./ditch { Run }
+import ./estimate { max_days_known }
 import ./field { Field, Shared, Terms }
 import ./plan { Job, Plan }
 import ./starts { end_of_horizon }
@@ -424,10 +425,10 @@ pub fn Farm.move_order(
   none
 }
 
-// Whether any field but this one has the rain in its estimate.
-fn Farm.is_counted_elsewhere(self, number: Int, rain: Rain) -> Bool {
+// Whether a delivery erases this rain.
+fn Farm.is_done_with(self, rain: Rain, ended_on: Date, today: Date) -> Bool {
   date = rain.date else return false
-  @fields.any((other, field) => other != number and field.answers(@shared).needs_rain_on(date))
+  if @fields.size > 1 { days_between(date, today) > max_days_known } else { date < ended_on }
 }
 
 // So many hours of the placed order have run, so they come off the allotment and become the last
@@ -487,15 +488,15 @@ pub fn Farm.record_delivery(
         and if @fields.size > 1 { days_between(date, today) > 60 } else { date < ended_on })
   }
 
-  // Just the rain that another field counts is kept.
+  // The rest is erased, and what's kept stays as it was.
   claim if is_taken {
-    @shared.rain == old @shared.rain.filter(rain => @is_counted_elsewhere(number, rain))
+    @shared.rain == old @shared.rain.filter(rain => not @is_done_with(rain, ended_on, today))
   }
 
   booking = @bookings.get(number) else return false
   if booking.placed != placed or booking.moved_to != moved_to { return false }
   ran = booking.order().cut_to(hours) else return false
-  @shared.rain = @shared.rain.filter(rain => @is_counted_elsewhere(number, rain))
+  @shared.rain = @shared.rain.filter(rain => not @is_done_with(rain, ended_on, today))
   for other, edit field in @fields {
     if other != number { field.used_elsewhere += ran.volume() }
   }

@@ -107,20 +107,28 @@ test "a slip outlasts another field's delivery, but not its own" {
   expect farm.place(2, order_of(25)) is none and farm.bookings[2].free_after == 31.06
 }
 
-test "a delivery keeps the rain that another field counts, or that widens its range" {
-  rain = List.filled_by(3, id => Rain { id, date: july(10 + id), inches: 1 })
+test "among several fields, a delivery erases just the rain that's over 60 days old" {
+  rain = [61, 60, 8, 6, 0].map(ago => Rain { id: ago, date: july(20).plus_days(-ago), inches: 1 })
   squeeze = Squeeze { date: july(12), soil: :loam, feel: :wet }
-  (second, kept) = each(
-    (Answers { ..usual, rain, watered_on: july(11) }, 2),
-    (Answers { ..usual, rain, squeeze }, 1),
-    (Answers { ..usual, rain, soak: :forgotten }, 0),
+  var farm = two_fields(
+    second: each(
+      Answers { ..usual, rain, watered_on: july(11) },
+      Answers { ..usual, rain, squeeze },
+      Answers { ..usual, rain, soak: :forgotten },
+    )
   )
 
-  var farm = two_fields(second: second)
   farm.place(1, order_of(25))
-  farm.record_delivery(1, order_of(25), 25, july(18), july(18))
-  expect farm.shared.rain == rain[3 - kept..]
+  farm.record_delivery(1, order_of(25), 25, july(18), july(20))
+  expect farm.shared.rain == rain[1..]
   expect farm.answers(1).rain_checked_on is none and farm.answers(2).rain_checked_on == today
+}
+
+test "with one field, it erases just the rain from before the day that the run ended" {
+  rain = [17, 18, 19].map(day => Rain { id: day, date: july(day), inches: 1 })
+  var farm = Farm(Answers { ..usual, rain, placed: order_of(25) })
+  farm.record_delivery(1, order_of(25), 25, july(18), july(20))
+  expect farm.shared.rain == rain[1..]
 }
 
 test "a chosen flow is dropped by a shared answer, and not by another field's own" {
