@@ -1,9 +1,14 @@
 // What a tab saves when it hasn't heard of another's changes.
+import json
 import test_tabs { BrowserTab, css, open_tab }
+import time { Date }
 import ./helpers {
-  click_all, come_back, farm_of, on_slip, open_farm, open_with, request, saved_farm, unheard_by,
-  usual,
+  click_all, come_back, farm_of, north_beside_placed, on_slip, open_farm, open_with, request,
+  saved_farm, unheard_by, usual, february, today,
 }
+import ./rules/answers { Answers, Rain, Squeeze, Start, Wishes }
+import ./rules/canal { Hundredths }
+import ./rules/farm { Farm }
 
 with test_tabs
 
@@ -43,4 +48,160 @@ test "the example doesn't replace a farm that another tab has begun" {
   tab.click("See an example")
   expect (tab.stored(:local, "answers"), tab.stored(:local, "slips")) == saved
   expect says_not_saved(tab) and tab.is_visible("Start over")
+}
+
+// Another tab has changed the answers that no other builds on.
+const retyped = Answers {
+  ..usual,
+  stage: :late,
+  soak: :mostly,
+  watered_on: february(25),
+  is_rain_gauged: false,
+  past_weather: :hot,
+  coming_weather: :cool,
+  name: "West",
+  acres: 80,
+  method: :basins,
+  allotment: 10,
+  travel: 9,
+  notice: 24,
+  longest_run: 30,
+  first_start: 5,
+  last_start: 20,
+}
+
+// It has changed the rest too, and its rain has the id of the one that it removed.
+const overhauled = Answers {
+  ..retyped,
+  soil: :clay,
+  crop: :cotton,
+  rain: [Rain { id: 1, date: february(27), inches: 1 }],
+  squeeze: Squeeze { date: today, soil: :clay, feel: :damp },
+  flows: [5, 12],
+  wishes: Wishes { flow: 12, start: Start { date: today, hour: 20 } },
+}
+
+// Every control that saves an answer, with what's typed in it, or none if it's pressed.
+table Control  | step: Str  | target: Str                      | typed: Str? {
+  soil         | "soil"     | "Sand"                           | none
+  crop         | "crop"     | "Orchard"                        | none
+  stage        | "crop"     | "Seedling"                       | none
+  watered_on   | "watering" | "The watering ended on"          | "2027-02-20"
+  soak         | "watering" | "Lightly"                        | none
+  add_rain     | "rain"     | "Add a rain"                     | none
+  rain_date    | "rain"     | "Day of rain 1"                  | "2027-02-28"
+  rain_inches  | "rain"     | "Inches of rain 1"               | "2"
+  remove_rain  | "rain"     | "Remove rain 1"                  | none
+  gauge        | "rain"     | "I read this from a rain gauge"  | none
+  check_rain   | "rain"     | "Next"                           | none
+  lately       | "weather"  | "[name=past][aria-label=Mild]"   | none
+  forecast     | "weather"  | "[name=coming][aria-label=Mild]" | none
+  squeeze      | "squeeze"  | "75–100% full"                   | none
+  skip_squeeze | "squeeze"  | "Go on without a squeeze"        | none
+  acres        | "field"    | "Size"                           | "3"
+  field_name   | "field"    | "Name or gate number"            | "E"
+  method       | "field"    | "Sprinklers"                     | none
+  add_flow     | "canal"    | "Flows on offer"                 | "7,"
+  allotment    | "canal"    | "Allotment left"                 | "5"
+  travel       | "canal"    | "Canal travel time"              | "7"
+  notice       | "canal"    | "Notice required"                | "7"
+  longest_run  | "canal"    | "Longest run"                    | "7"
+  first_start  | "canal"    | "Earliest start"                 | "7"
+  last_start   | "canal"    | "Latest start"                   | "7"
+  flow         | "order"    | "5 cfs"                          | none
+  start        | "order"    | "Start hour"                     | "7:00 AM"
+}
+
+// What a grower who sees the usual answers means by it.
+fn Control.change(self, edit given: Answers) {
+  // Any answer drops the flow and the start that were chosen.
+  if self is not :flow | :start | :check_rain | :gauge { given.wishes = Wishes {} }
+  edit rain = given.rain
+  is_same_rain = rain == usual.rain
+  match self {
+    :soil => given.soil = :sand
+    :crop => given.crop = :orchard
+    :stage => if given.crop == :corn { given.stage = :early }
+    :watered_on => given.set_watered_on(february(20), today)
+    :soak => given.soak = :light
+    :add_rain => rain.push(Rain { id: 2, date: february(28) })
+    :rain_date => if is_same_rain { rain[0].date = february(28) }
+    :rain_inches => if is_same_rain { rain[0].inches = 2 }
+    :remove_rain => if is_same_rain { rain.clear() }
+    :gauge | :check_rain => {}
+    :lately => given.past_weather = :mild
+    :forecast => given.coming_weather = :mild
+    :squeeze => given.squeeze = Squeeze { date: today, soil: :loam, feel: :wet }
+    :skip_squeeze => given.squeeze_skipped_on = today
+    :acres => given.acres = 3
+    :field_name => given.name = "E"
+    :method => given.method = :sprinklers
+    :add_flow => given.flows = (given.flows + [7]).sorted()
+    :allotment => given.allotment = 5
+    :travel => given.travel = 7
+    :notice => given.notice = 7
+    :longest_run => given.longest_run = 7
+    :first_start => given.first_start = 7
+    :last_start => given.last_start = 7
+    :flow => given.wishes.flow = 5
+    :start => given.wishes.start = Start { date: Date { year: 2027, month: 3, day: 7 }, hour: 7 }
+  }
+}
+
+test "whatever is entered in a tab that's out of date, it saves just that or says that it didn't" {
+  (newest, control) = (each(retyped, overhauled), each(Control.all))
+  tab = open_farm(Farm(usual), step: control.step)
+  tab.store(:local, "answers", json.encode(Farm(newest)), is_heard: false)
+  match control.typed {
+    some(text) => tab.type(control.target, text)
+    none if control.step == "weather" => tab.click(css(control.target))
+    none => tab.click(control.target)
+  }
+
+  // It may only refuse what builds on another answer that has changed.
+  var expected = copy newest
+  if says_not_saved(tab) { expect newest == overhauled } else { control.change(edit expected) }
+  expect saved_farm(tab).answers(1) == expected
+}
+
+test "a number that's typed a key at a time is saved whole, though the first key brings the news" {
+  control = each(Control.acres, :rain_inches, :allotment, :travel, :notice, :longest_run)
+  tab = open_farm(Farm(usual), step: control.step)
+  tab.type(control.target, "")
+  var newest = saved_farm(tab)
+  newest.answer(1, Answers { ..newest.answers(1), name: "West" })
+  tab.store(:local, "answers", json.encode(newest), is_heard: false)
+  for key in ["2", "5"] { tab.press(key) }
+  tab.reload()
+  expect tab.value(control.target).to_float() == 25.0 and saved_farm(tab).name(1) == "West"
+}
+
+test "under a placed order, an allotment is saved as typed, or refused with the newest one kept" {
+  tab = north_beside_placed(usual)
+  tab.click("Canal")
+  unheard_by(tab, other => match each(0, 1, 2) {
+    0 => click_all(other, ["Drop this order", "Drop it"])
+    1 => other.click("Add a field")
+    else => {
+      other.visit("/?field=2&step=canal")
+      other.type("Allotment left", "25")
+    }
+  })
+
+  (newest, text) = (saved_farm(tab).shared.allotment, each("x", "5", "30"))
+  tab.type("Allotment left", text)
+  expect saved_farm(tab).shared.allotment
+    == if says_not_saved(tab) { newest } else { Hundredths.read(text) }
+}
+
+test "a move with no start chosen doesn't undo another tab's" {
+  tab = open_with(usual)
+  tab.click("I've placed this order")
+  unheard_by(tab, other => {
+    other.type("Start day", "Tue, Mar 9")
+    other.click("Move the order")
+  })
+
+  tab.click("Move the order")
+  expect on_slip(tab, "Start") == "Tue, Mar 9 at 6:00 AM"
 }
