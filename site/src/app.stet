@@ -30,8 +30,8 @@ view Page() {
       <Outcome key={session.number}/>
     } else {
       <main class="interview">
-        // Its fields hold what was typed in them, so they start over when that's out of date.
-        <CurrentQuestion key={(session.number, session.outside_changes)}/>
+        // Its fields hold what was typed in them, so they start over when that wasn't saved.
+        <CurrentQuestion key={(session.number, session.refusals)}/>
         <FieldCard given={session.given} estimated={session.estimated}/>
       </main>
     }

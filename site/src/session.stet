@@ -4,7 +4,7 @@ import router
 import storage
 import time { Date }
 import widgets/toasts
-import ./rules/answers { Answers, Placed, Wishes }
+import ./rules/answers { Answers, Placed, Start, Wishes }
 import ./rules/example { example }
 import ./rules/farm { Farm, first_field }
 import ./rules/interview { Step }
@@ -13,6 +13,9 @@ import ./wall_clock
 
 // How often another tab has changed the answers.
 pub var outside_changes = 0
+
+// How often an answer wasn't saved because of that.
+pub var refusals = 0
 
 // The one-field page saved its answers under the same key. They're read strictly, so that a damaged
 // farm doesn't pass for blank answers.
@@ -58,7 +61,7 @@ pub live number = if @farm.fields.has(@requested_field) {
 pub live has_several = @farm.fields.size > 1
 pub live given = @farm.answers(@number)
 pub live booking = copy @farm.bookings.get(@number)
-pub live is_blank = not @has_several and @given == Answers {} and @booking is none
+pub live is_blank = @farm.is_blank()
 pub live is_unreadable = @saved.is_unreadable
 
 // They're saved as the clock ticks, and not as the grower answers. So they're kept apart from the
@@ -128,21 +131,49 @@ pub fn change_farm<R: Owned>(change: pure fn(edit Farm, Int) -> R) -> R {
   })
 }
 
-pub fn answer(change: pure fn(edit Answers)) {
-  is_saved = change_farm((it, field) => {
-    if not it.fields.has(field) { return false }
+fn refuse(why: Str) {
+  @refusals += 1
+  toasts.show("That wasn't saved, since another tab has {why}.", kind: :error, duration: 10s)
+}
+
+type Saving = done | closed | out_of_date
+
+// This tab may not have heard of another's changes. So `basis` picks out whatever `change` takes
+// from the screen, and nothing is saved unless that's still so.
+fn save<T: Equal + Owned>(
+  basis: pure fn(Farm, Int) -> T,
+  change: pure fn(edit Farm, Int) -> Bool,
+) -> ignorable Bool {
+  shown = basis(@farm, @number)
+  saving = change_farm((it, field) => {
+    if not it.fields.has(field) { return Saving.closed }
+    if basis(it, field) != shown { return Saving.out_of_date }
+    if change(edit it, field) { Saving.done } else { Saving.closed }
+  })
+
+  match saving {
+    :done => {}
+    :closed => refuse("placed an order or removed this field")
+    :out_of_date => refuse("changed your answers. Look them over, and try again")
+  }
+
+  saving == :done
+}
+
+// `change` is given the newest answers, and may only put in them what the grower has just entered.
+pub fn answer(change: pure fn(edit Answers)) { answer_on((_, field) => field, change) }
+
+// For an entry that builds on other answers, such as a flow that's added to those on the screen.
+// Returns whether it's saved.
+pub fn answer_on<T: Equal + Owned>(
+  basis: pure fn(Farm, Int) -> T,
+  change: pure fn(edit Answers),
+) -> ignorable Bool {
+  save(basis, (it, field) => {
     var changed = it.answers(field)
     change(edit changed)
     it.answer(field, changed)
   })
-
-  if not is_saved {
-    toasts.show(
-      "That wasn't saved, since another tab has placed an order or removed this field.",
-      kind: :error,
-      duration: 10s,
-    )
-  }
 }
 
 pub fn add_field() {
@@ -165,8 +196,15 @@ pub fn remember_slip(placed: Placed) {
 pub fn forget_slips(field: Int) { @saved_slips.change(it => it.forget(field)) }
 
 pub fn show_example() {
+  sample = Farm(example(@today))
+  is_opened = @saved.change(it => {
+    if not it.is_blank() { return false }
+    it = copy sample
+    true
+  })
+
+  if not is_opened { return refuse("answers that the example would replace") }
   @saved_slips.set(Slips {})
-  @saved.set(Farm(example(@today)))
   go_to(:order)
 }
 
@@ -176,4 +214,20 @@ pub fn start_over() {
   go_to(:soil)
 }
 
-pub fn wish(wishes: Wishes) { change_farm((it, field) => it.wish(field, wishes)) }
+pub fn wish(wishes: Wishes) {
+  save(
+    (it, field) => it.answers(field).wishes,
+    (it, field) => {
+      it.wish(field, wishes)
+      true
+    },
+  )
+}
+
+// Nothing changes if another tab has chosen a different start since.
+pub fn drop_start(start: Start) {
+  change_farm((it, field) => {
+    wishes = it.fields.get(field)?.wishes else return
+    if wishes.start == start { it.wish(field, Wishes { ..wishes, start: none }) }
+  })
+}

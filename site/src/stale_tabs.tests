@@ -89,7 +89,7 @@ table Control  | step: Str  | target: Str                      | typed: Str? {
   watered_on   | "watering" | "The watering ended on"          | "2027-02-20"
   soak         | "watering" | "Lightly"                        | none
   add_rain     | "rain"     | "Add a rain"                     | none
-  rain_date    | "rain"     | "Day of rain 1"                  | "2027-02-28"
+  rain_date    | "rain"     | "Day of rain 1"                  | none
   rain_inches  | "rain"     | "Inches of rain 1"               | "2"
   remove_rain  | "rain"     | "Remove rain 1"                  | none
   gauge        | "rain"     | "I read this from a rain gauge"  | none
@@ -125,7 +125,7 @@ fn Control.change(self, edit given: Answers) {
     :watered_on => given.set_watered_on(february(20), today)
     :soak => given.soak = :light
     :add_rain => rain.push(Rain { id: 2, date: february(28) })
-    :rain_date => if is_same_rain { rain[0].date = february(28) }
+    :rain_date => if is_same_rain { rain[0].date = none }
     :rain_inches => if is_same_rain { rain[0].inches = 2 }
     :remove_rain => if is_same_rain { rain.clear() }
     :gauge | :check_rain => {}
@@ -149,11 +149,13 @@ fn Control.change(self, edit given: Answers) {
 }
 
 test "whatever is entered in a tab that's out of date, it saves just that or says that it didn't" {
+  set_time_limit(120s)
   (newest, control) = (each(retyped, overhauled), each(Control.all))
   tab = open_farm(Farm(usual), step: control.step)
   tab.store(:local, "answers", json.encode(Farm(newest)), is_heard: false)
   match control.typed {
     some(text) => tab.type(control.target, text)
+    none if control == :rain_date => tab.press_in(control.target, "backspace")
     none if control.step == "weather" => tab.click(css(control.target))
     none => tab.click(control.target)
   }
@@ -204,4 +206,14 @@ test "a move with no start chosen doesn't undo another tab's" {
 
   tab.click("Move the order")
   expect on_slip(tab, "Start") == "Tue, Mar 9 at 6:00 AM"
+}
+
+test "Lately isn't saved for other days than the tab asked about" {
+  tab = come_back(open_farm(Farm(usual)), 96h, step: "weather")
+  var newest = usual
+  newest.set_forecast(:hot, Date { year: 2027, month: 3, day: 3 })
+  tab.store(:local, "answers", json.encode(Farm(newest)), is_heard: false)
+  tab.click(css("[name=past][aria-label=Cool]"))
+  expect says_not_saved(tab) and saved_farm(tab) == Farm(newest)
+  expect tab.is_visible("Lately, since Wed, Mar 3")
 }

@@ -1,6 +1,5 @@
 // The order as it stands, which follows the answers and the clock.
 import widgets/toasts
-import ../rules/answers { Wishes }
 import ../rules/hindrances { Hindrances }
 import ../rules/outlook { Outlook }
 import ../session
@@ -37,7 +36,7 @@ task drop_closed_start {
   (some(ahead), some(start)) = (@outlook, session.given.wishes.start) else return
   fields =
     hindrances.closed_by(session.farm, ahead.job, session.today, start.hour_from(session.today))
-  session.wish(Wishes { ..session.given.wishes, start: none })
+  session.drop_start(start)
   if fields.is_empty() { return }
   toasts.show(
     "The start that you chose is dropped, since none from then on is clear of {words.orders_of(session.farm, fields)}.",

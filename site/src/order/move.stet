@@ -22,10 +22,12 @@ pub view MoveForm(booking: Booking) {
   }
 
   fn submit() {
-    (placed, to, change) = (booking.placed, @start, @clocks)
-    refusal = session.change_farm(
-      (it, field) => it.move_order(field, placed, to, clocks: change)
-    ) else {
+    (placed, to, change, is_chosen) = (booking.placed, @start, @clocks, @chosen is not none)
+    refusal = session.change_farm((it, field) => {
+      // With nothing chosen, it stays where it is, even if another tab has moved it.
+      latest = it.bookings.get(field)?.order().start else to
+      it.move_order(field, placed, if is_chosen { to } else { latest }, clocks: change)
+    }) else {
       (@chosen, @problem) = (none, none)
       return
     }

@@ -53,7 +53,7 @@ pub view CropQuestion() {
 
   fn set_stage(stage: Stage) {
     today = session.read_today()
-    session.answer(it => it.set_stage(stage, today))
+    session.answer_on((farm, field) => farm.fields[field].crop, it => it.set_stage(stage, today))
   }
 
   <Question

@@ -22,7 +22,14 @@ table weather_hint(weather: Weather) -> Str {
 }
 
 pub view WateringQuestion() {
-  var watered_on = session.given.typed_watering(session.today)
+  live saved = session.given.typed_watering(session.today)
+  var watered_on = @saved
+
+  task follow {
+    restart on @saved
+
+    @watered_on = @saved
+  }
 
   fn save(date: Date?) {
     today = session.read_today()
@@ -126,20 +133,30 @@ view RainRow(rain: Rain, number: Int) {
   var typed_date = rain.typed_date(session.today)
   var typed_inches = rain.inches
 
+  task follow {
+    restart on rain
+
+    (@typed_date, @typed_inches) = (rain.typed_date(session.today), rain.inches)
+  }
+
   fn save_date(date: Date?) {
     today = session.read_today()
-    save(it => it.set_date(date, today))
+    save((it, row) => it[row].set_date(date, today))
   }
 
-  fn save_inches(inches: Inches?) { save(it => it.inches = inches) }
+  fn save_inches(inches: Inches?) { save((it, row) => it[row].inches = inches) }
 
-  fn save(change: pure fn(edit Rain)) {
+  fn remove() { save((it, row) => _ = it.remove(row)) }
+
+  // Another tab may have removed this rain, and given its id to a new one.
+  fn save(change: pure fn(edit List<Rain>, Size)) {
     id = rain.id
-    session.answer(it => it.change_rain(id, change))
-  }
-
-  fn remove(id: Int) {
-    session.answer(it => it.rain.retain(other => other.id != id))
+    session.answer_on(
+      (farm, _) => farm.shared.rain.filter(other => other.id == id),
+      it => if it.rain.find_where(other => other.id == id) is some(row) {
+        change(edit it.rain, row)
+      },
+    )
   }
 
   <div class="rain">
@@ -160,12 +177,7 @@ view RainRow(rain: Rain, number: Int) {
       />
       <span class="muted">"in"</span>
     </span>
-    <button
-      type="button"
-      class="ghost icon"
-      aria-label="Remove rain {number}"
-      on.click={remove(rain.id)}
-    >
+    <button type="button" class="ghost icon" aria-label="Remove rain {number}" on.click={remove()}>
       <Icon name={icons.x}/>
     </button>
     <RefusedDate refused={rain.refused_date}/>
@@ -188,7 +200,10 @@ pub view WeatherQuestion() {
 
   fn set_lately(weather: Weather) {
     today = session.read_today()
-    session.answer(it => it.set_lately(weather, today))
+    session.answer_on(
+      (farm, field) => farm.answers(field).lately(today).since,
+      it => it.set_lately(weather, today),
+    )
   }
 
   fn set_forecast(weather: Weather) {

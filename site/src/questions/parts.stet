@@ -2,6 +2,8 @@
 //
 // A field for a number or a date is tied to an optional var, which is saved at each key. Text that
 // can't be read is then saved as no answer, so however the step is left, the old one isn't used.
+// A task has that var follow what's saved. Starting the field over would lose the keys that come
+// after the one at which a tab hears of another's changes.
 import icons { Icon }
 import ../rules/interview
 import ../session

@@ -58,13 +58,14 @@ pub view SqueezeQuestion(soil: Soil) {
 
   fn record(feel: Feel) {
     squeeze = Squeeze { date: session.today, soil, feel }
-    session.answer(it => it.record_squeeze(squeeze))
+    session.answer_on((farm, field) => farm.fields[field].soil, it => it.record_squeeze(squeeze))
   }
 
   fn go_without() {
     today = session.today
-    session.answer(it => it.skip_squeeze(today))
-    session.go_on()
+    is_saved =
+      session.answer_on((farm, field) => farm.fields[field].squeeze, it => it.skip_squeeze(today))
+    if is_saved { session.go_on() }
   }
 
   <Question title="Go and squeeze the soil" lead={reason(@unsqueezed)}>

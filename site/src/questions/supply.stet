@@ -12,6 +12,12 @@ import ./parts { Choice, Choices, Measure, Question }
 pub view FieldQuestion() {
   var acres = session.given.acres
 
+  task follow {
+    restart on session.given.acres
+
+    @acres = session.given.acres
+  }
+
   fn save(size: Acres?) { session.answer(it => it.acres = size) }
 
   <Question
@@ -74,13 +80,22 @@ pub view CanalQuestion() {
   var is_allotment_refused = false
   live is_locked = not session.farm.bookings.is_empty()
 
-  fn save(terms: Answers) {
-    session.answer(it => {
-      it.allotment = terms.allotment
-      it.travel = terms.travel
-      it.notice = terms.notice
-      it.longest_run = terms.longest_run
-    })
+  task follow {
+    restart on session.given
+
+    @typed = session.given
+  }
+
+  task forget_refusal {
+    restart on session.outside_changes
+
+    @is_allotment_refused = false
+  }
+
+  // `change` copies one number from what's typed.
+  fn save(change: pure fn(edit Answers, Answers)) {
+    terms = copy @typed
+    session.answer(it => change(edit it, terms))
   }
 
   <Question
@@ -94,13 +109,13 @@ pub view CanalQuestion() {
     <div class="fields" on.focusin={@is_refusal_unseen = false}>
       <Measure label="Allotment left" unit="acre-feet" hint="The total, and not per acre.">
         if @is_locked {
-          <HeldAllotment is_refused={edit @is_allotment_refused}/>
+          <HeldAllotment key={session.outside_changes} is_refused={edit @is_allotment_refused}/>
         } else {
           <input
             aria-label="Allotment left"
             inputmode="decimal"
             value={edit @typed.allotment}
-            on.input={save(@typed)}
+            on.input={save((it, terms) => it.allotment = terms.allotment)}
           />
         }
       </Measure>
@@ -119,7 +134,7 @@ pub view CanalQuestion() {
           inputmode="numeric"
           disabled={@is_locked}
           value={edit @typed.travel}
-          on.input={save(@typed)}
+          on.input={save((it, terms) => it.travel = terms.travel)}
         />
       </Measure>
       <Measure label="Notice required" unit="hours">
@@ -128,7 +143,7 @@ pub view CanalQuestion() {
           inputmode="numeric"
           disabled={@is_locked}
           value={edit @typed.notice}
-          on.input={save(@typed)}
+          on.input={save((it, terms) => it.notice = terms.notice)}
         />
       </Measure>
       <Measure label="Longest run" unit="hours">
@@ -137,7 +152,7 @@ pub view CanalQuestion() {
           inputmode="numeric"
           disabled={@is_locked}
           value={edit @typed.longest_run}
-          on.input={save(@typed)}
+          on.input={save((it, terms) => it.longest_run = terms.longest_run)}
         />
       </Measure>
       <HourSelect
@@ -169,7 +184,9 @@ view HeldAllotment(edit is_refused: Bool) {
   fn save() {
     @is_refused = not session.farm.is_covered_by(@typed)
     allotment = if @is_refused { @settled } else { @typed }
-    session.answer(it => it.allotment = allotment)
+
+    // Both the verdict and what's put back come from the farm as this tab has it.
+    session.answer_on((farm, _) => copy farm, it => it.allotment = allotment)
   }
 
   <input
@@ -212,7 +229,7 @@ view Flows() {
 
     var flows = chosen.filter_map(read_flow).sorted()
     flows.dedup()
-    session.answer(it => it.flows = copy flows)
+    session.answer_on((farm, _) => copy farm.shared.terms.flows, it => it.flows = copy flows)
   }
 
   <div class="flows" on.keyup={if event.key == "Enter" { @is_refusal_unseen = false }}>

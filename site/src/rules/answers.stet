@@ -250,10 +250,6 @@ pub fn Rain.set_date(edit self, typed: Date?, today: Date) {
   (@date, @refused_date) = judge_date(typed, today)
 }
 
-pub fn Answers.change_rain(edit self, id: Int, change: pure fn(edit Rain)) {
-  if @rain.find_where(rain => rain.id == id) is some(index) { change(edit @rain[index]) }
-}
-
 // The answers that an order was placed with still give the same forecast.
 // An earlier slip may have been written on other answers, and then it has none.
 pub fn Answers.forecast(self, placed: Placed, clocks: Clocks) -> (Job, Plan)? {

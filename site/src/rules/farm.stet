@@ -196,6 +196,11 @@ pub fn Farm.upgrade(edit self, today: Date) {
   }
 }
 
+// Whether there are no answers to lose.
+pub fn Farm.is_blank(self) -> Bool {
+  @fields.size == 1 and @bookings.is_empty() and @answers(@numbers()[0]) == Answers {}
+}
+
 // In the order that the fields were added.
 pub fn Farm.numbers(self) -> List<Int> { @fields.keys().sorted() }
 
