@@ -1,5 +1,7 @@
 # Reviews
 
+The five bugs below have since been mended, and each has its tests.
+
 ## January 9, 2027, at d9e882a
 
 Each case begins at 9:00 AM on Monday, March 1, 2027, with the example. "North" is a second field with the example's answers.
