@@ -24,6 +24,16 @@ test "one field has no list" {
   expect tab.is_visible(css(".slip")) and not tab.is_visible("Farm list")
 }
 
+test "a farm that's barely begun has no allotment, and each field names its open step" {
+  tab = open_tab("/")
+  click_all(tab, ["Loam", "Add a field", "Farm list"])
+  expect tab.is_visible("There's no allotment yet. It's entered on the Canal step.")
+  expect lines(tab) == [
+    "Field 1: No slip until the Crop step is done",
+    "Field 2: No slip until the Soil step is done",
+  ]
+}
+
 test "slips that overlap hold nothing, and are warned of" {
   var farm = farm_of(usual, ["North"])
   is_later = each(false, true)

@@ -208,6 +208,20 @@ test "a move with no start chosen doesn't undo another tab's" {
   expect on_slip(tab, "Start") == "Tue, Mar 9 at 6:00 AM"
 }
 
+test "a tab that hasn't heard of a move moves the order to the day and hour that its lists show" {
+  tab = open_with(usual)
+  tab.click("I've placed this order")
+  unheard_by(tab, other => {
+    other.type("Start day", "Tue, Mar 9")
+    other.click("Move the order")
+  })
+
+  tab.type("Start hour", "8:00 AM")
+  tab.click("Move the order")
+  expect request(tab) == "Sun, Mar 7 at 8:00 AM, 10 cfs, 25 hours"
+  expect on_slip(tab, "Moved from") == "Sun, Mar 7 at 6:00 AM"
+}
+
 test "Lately isn't saved for other days than the tab asked about" {
   tab = come_back(open_farm(Farm(usual)), 96h, step: "weather")
   var newest = usual

@@ -1,5 +1,5 @@
 import test_tabs { BrowserTab, css, wait }
-import ../helpers { february, on_slip, open_with, parched, usual }
+import ../helpers { february, on_slip, open_with, parched, request, usual }
 import ../rules/answers { Answers, Rain, Squeeze }
 
 with test_tabs
@@ -204,4 +204,20 @@ test "the suggested start allows for an hour that's lost on the way" {
   (travel, start) = each((41, "Sat, Mar 13"), (42, "Fri, Mar 12"))
   tab = open_with(Answers { ..usual, coming_weather: :cool, travel }, zone: "America/Los_Angeles")
   expect on_slip(tab, "Start") == "{start} at 6:00 AM"
+}
+
+test "the page says when the crop runs short, when the water comes, and how long it lasts" {
+  tab = test_tabs.open_tab("/")
+  tab.click("See an example")
+  expect tab.texts(css(".verdict p")) == [
+    "Without water, the crop runs short on Mon, Mar 8. This order reaches it on Sun, Mar 7 at 12:00 PM.",
+  ]
+  expect tab.texts(css(".afterward"))
+    == ["The run fills the root zone. The crop next runs short on Sat, Mar 20."]
+
+  tab.click("Weather")
+  tab.click(css("[name=coming][aria-label=Cool]"))
+  tab.click("Order")
+  expect request(tab) == "Sun, Mar 14 at 6:00 AM, 15 cfs, 16 hours"
+  expect tab.has_text(css(".afterward"), "The crop next runs short on Fri, Apr 9.")
 }

@@ -2,8 +2,8 @@ import json
 import random
 import test_tabs { BrowserTab, css, open_tab }
 import ../helpers {
-  click_all, come_back, daily_use, deep_rooted, farm_of, fullness, on_slip, open_farm, show_field,
-  usual,
+  click_all, come_back, daily_use, deep_rooted, farm_of, fullness, on_slip, open_farm, request,
+  show_field, usual,
 }
 import ../rules/answers { Answers }
 import ../rules/agronomy { daily_demand }
@@ -29,6 +29,16 @@ test "nor does it get out of a squeeze" {
   tab = come_back(alfalfa_at_full_cover(), 24h * 7)
   click_all(tab, ["Crop", "Just cut"])
   expect fullness(tab) == 60 and tab.is_disabled("Order")
+}
+
+test "another crop starts afresh, even if the first is then chosen again" {
+  tab = come_back(alfalfa_at_full_cover(), 72h)
+  click_all(tab, ["Crop", "Just cut", "Order"])
+  expect request(tab) == "Sun, Mar 28 at 6:00 AM, 15 cfs, 22 hours"
+  expect tab.texts(css(".afterward"))
+    == ["The run fills the root zone. That lasts at least 30 days."]
+  click_all(tab, ["Crop", "Corn", "Alfalfa", "Order"])
+  expect fullness(tab) == 93 and tab.is_visible("No need to order yet")
 }
 
 test "another stage on the same day is a correction" {

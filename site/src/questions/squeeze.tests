@@ -30,6 +30,14 @@ test "a wide estimate asks for a squeeze, and says how wide it is" {
   expect not tab.is_checked("50–75% full")
 }
 
+test "an old estimate asks for a squeeze, and says how old it is" {
+  tab = open_with(usual, step: "watering")
+  tab.type("The watering ended on", "2027-02-01")
+  tab.click("Squeeze")
+  expect tab.is_visible("The estimate goes back 28 days, which is too long to trust.")
+  expect tab.texts(css(".gauge p > *")) == ["About 19% full today", "Could be 12–28%"]
+}
+
 test "a forgotten watering can't go on without one" {
   tab = open_with(Answers { ..usual, soak: :forgotten, soil: :clay })
   expect tab.is_visible("Hard clods that are tough to crumble.")

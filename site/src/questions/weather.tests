@@ -62,6 +62,16 @@ test "a new forecast counts from today, and Lately is about the days since the l
   expect used[..12].join(" ") == "0.14 ".repeat(7) + "0.30 ".repeat(4) + "0.22"
 }
 
+test "the day after a new forecast, Lately is about just that day" {
+  var tab = come_back(open_with(usual), 96h, step: "weather")
+  choose(tab, "coming", "Mild")
+  tab = come_back(tab, 24h, step: "weather")
+  expect tab.is_visible("Lately, since Fri, Mar 5") and chosen(tab, "past") == "Mild"
+  expect fullness(tab) == 60
+  choose(tab, "past", "Hot")
+  expect fullness(tab) == 57
+}
+
 // Opening a tab is slow, so this draws a few long histories and not many short ones.
 test "whatever is entered on which days, each day has the weather that was last given for it" {
   set_time_limit(120s)

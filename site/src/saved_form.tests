@@ -1,0 +1,33 @@
+// What's saved keeps its form. The texts here came from the page, so don't edit them to fit the
+// code.
+import json
+import test_tabs { css, open_tab }
+import ./helpers { click_all, come_back, fullness, on_slip, request, show_field }
+import ./rules/farm { Farm }
+import ./rules/slips { Slips }
+
+// Example and North were cool lately, and hot in the forecast. On March 5 the forecast became mild,
+// and Example was dented, placed and moved to March 29. North then entered rain for March 6.
+const farm_text = `{"fields":[[1,{"soil":"loam","crop":"corn","stage":"late","stage_chosen_on":"2027-03-05","earlier_stages":[{"until":"2027-03-05","stage":"peak"}],"soak":"soaked","watered_on":"2027-02-22","has_checked_rain":true,"name":"Example","acres":40.00,"method":"furrows","wishes":{},"used_elsewhere":0.00}],[2,{"soil":"loam","crop":"corn","stage":"peak","stage_chosen_on":"2027-03-01","earlier_stages":[],"soak":"soaked","watered_on":"2027-02-22","has_checked_rain":true,"name":"North","acres":40.00,"method":"furrows","wishes":{},"used_elsewhere":0.00}]],"shared":{"rain":[{"id":1,"date":"2027-02-26","inches":0.60},{"id":2,"inches":2.00,"refused_date":"2027-03-06"}],"is_rain_gauged":true,"rain_checked_on":"2027-03-01","past_weather":"hot","coming_weather":"mild","weather_given_on":"2027-03-05","earlier_weather":[{"until":"2027-03-01","weather":"cool"}],"terms":{"flows":[5.00,10.00,15.00],"travel":6,"notice":48,"longest_run":48,"first_start":6,"last_start":18},"allotment":60.00},"bookings":[[1,{"placed":{"day":"2027-03-05","order":{"district":{"flows":[5.00,10.00,15.00],"allotment":60.00,"notice":48,"travel":6,"longest_run":48,"first_start":6,"last_start":18},"start":342,"flow":10.00,"hours":25},"dry_days":0,"stays_short":false,"spoken_for":0.00},"run":{"from":501750,"until":501775},"given":{"soil":"loam","crop":"corn","stage":"late","stage_chosen_on":"2027-03-05","earlier_stages":[{"until":"2027-03-05","stage":"peak"}],"soak":"soaked","watered_on":"2027-02-22","rain":[{"id":1,"date":"2027-02-26","inches":0.60}],"is_rain_gauged":true,"rain_checked_on":"2027-03-01","past_weather":"hot","coming_weather":"mild","weather_given_on":"2027-03-05","earlier_weather":[{"until":"2027-03-01","weather":"cool"}],"name":"Example","acres":40.00,"method":"furrows","flows":[5.00,10.00,15.00],"allotment":60.00,"travel":6,"notice":48,"longest_run":48,"first_start":6,"last_start":18,"wishes":{}},"free_after":39.33,"moved_to":582}]],"last_number":2}`
+const slips_text = `{"shown":[{"placed":{"day":"2027-03-01","order":{"district":{"flows":[5.00,10.00,15.00],"allotment":60.00,"notice":48,"travel":6,"longest_run":48,"first_start":6,"last_start":18},"start":150,"flow":10.00,"hours":25},"dry_days":0,"stays_short":false,"spoken_for":0.00},"last_shown":"2027-03-01T09:00:00.000252Z","field":1},{"placed":{"day":"2027-03-05","order":{"district":{"flows":[5.00,10.00,15.00],"allotment":60.00,"notice":48,"travel":6,"longest_run":48,"first_start":6,"last_start":18},"start":342,"flow":10.00,"hours":25},"dry_days":0,"stays_short":false,"spoken_for":0.00},"last_shown":"2027-03-05T09:00:00.000252Z","field":1},{"placed":{"day":"2027-03-05","order":{"district":{"flows":[5.00,10.00,15.00],"allotment":39.33,"notice":48,"travel":6,"longest_run":48,"first_start":6,"last_start":18},"start":150,"flow":15.00,"hours":16},"dry_days":0,"stays_short":false,"spoken_for":20.67},"last_shown":"2027-03-05T09:00:00.000252Z","field":2}]}`
+
+test "a farm that was saved opens with its moved order, its history and its refused rain"
+    with test_tabs {
+  tab = come_back(open_tab("/"), 120h)
+  tab.store(:local, "answers", farm_text)
+  tab.reload()
+  expect request(tab) == "Mon, Mar 29 at 6:00 AM, 10 cfs, 25 hours"
+  expect on_slip(tab, "Moved from") == "Fri, Mar 19 at 6:00 AM" and on_slip(tab, "Dry days") == "9"
+
+  show_field(tab, "North")
+  expect tab.texts(css("h2")) == ["Has it rained since?"]
+  expect tab.has_text(css(".rain small"), "Sat, Mar 6 hadn't come when you entered it")
+  click_all(tab, ["Remove rain 2", "Order"])
+  expect fullness(tab) == 70 and request(tab) == "Thu, Mar 11 at 6:00 AM, 15 cfs, 16 hours"
+  expect on_slip(tab, "Allotment after") == "19.49 acre-feet"
+}
+
+test "a farm and its slips are saved again with the same names and values" {
+  expect json.normalize(json.encode(json.decode<Farm>(farm_text))) == json.normalize(farm_text)
+  expect json.normalize(json.encode(json.decode<Slips>(slips_text))) == json.normalize(slips_text)
+}
