@@ -1,5 +1,5 @@
 import test_tabs { BrowserTab, css, open_tab, role, wait }
-import ./helpers { on_slip, open_with, parched }
+import ./helpers { click_all, on_slip, open_placed, open_with, parched }
 import ./rules/interview { Step }
 
 with test_tabs
@@ -21,7 +21,7 @@ test "a question has to be answered before the next one, and says what's missing
 
 test "answers survive a reload and the browser's Back" {
   tab = open_tab("/")
-  for target in ["Clay", "Next", "Cotton", "Squaring"] { tab.click(target) }
+  click_all(tab, ["Clay", "Next", "Cotton", "Squaring"])
   tab.reload()
   expect tab.is_checked("Cotton") and tab.is_checked("Squaring")
   tab.back()
@@ -32,9 +32,9 @@ test "the example is offered only while there are no answers to lose" {
   tab = open_tab("/")
   tab.click("See an example")
   expect on_slip(tab, "Flow") == "10 cfs" and not tab.is_visible("See an example")
-  for target in ["Start over", "Cancel"] { tab.click(target) }
+  click_all(tab, ["Start over", "Cancel"])
   expect on_slip(tab, "Flow") == "10 cfs"
-  for target in ["Start over", "Erase"] { tab.click(target) }
+  click_all(tab, ["Start over", "Erase"])
   expect tab.is_visible("See an example") and not tab.is_checked("Loam")
 }
 
@@ -107,14 +107,13 @@ test "however the answers are damaged, the notice stays until they're replaced, 
   expect tab.is_visible(unreadable)
   tab.click(each("Clay", "See an example"))
   expect not tab.is_visible(unreadable)
-  for target in ["Start over", "Erase"] { tab.click(target) }
+  click_all(tab, ["Start over", "Erase"])
   tab.reload()
   expect not tab.is_visible(unreadable)
 }
 
 test "a damaged farm doesn't pass for blank answers" {
-  tab = open_with(parched)
-  tab.click("I've placed this order")
+  tab = open_placed(parched)
   saved = tab.stored(:local, "answers") else ""
   tab.store(:local, "answers", saved.replace(each("loam", `"fields"`, "60.00"), "1"))
   tab.reload()

@@ -1,6 +1,6 @@
 import test_tabs { BrowserTab, css, open_tab, wait }
 import ./helpers {
-  click_all, come_back, farm_of, february, north_beside_placed, on_slip, open_farm, open_with,
+  click_all, come_back, farm_of, february, largest, on_slip, open_farm, open_placed, open_with,
   parched, show_field, usual,
 }
 import ./rules/answers { Answers, Placed, Rain }
@@ -97,7 +97,8 @@ test "slips come first, by soonest deadline, and every other field says why it h
 }
 
 test "each order holds its water until it's recorded" {
-  var tab = north_beside_placed(usual)
+  var tab = open_placed(usual, others: ["North"])
+  show_field(tab, "North")
   tab.click("I've placed this order")
   expect tab.is_disabled("Remove this field")
   tab.click("Farm list")
@@ -141,16 +142,12 @@ test "the list is one press from any step, and fits a phone with 12 long names" 
 // Nothing fills so large a field, so each needs the ditch for ten days, which no gap here has.
 fn largest_farm(placed: Int) -> Farm {
   answers = Answers {
-    ..usual,
+    ..largest,
     watered_on: helpers.today.plus_days(-60),
     squeeze_skipped_on: helpers.today,
     rain: List.filled_by(20, id => Rain { id, date: february(id + 1), inches: 0.1 }),
-    acres: 10_000,
     flows: [0.01, 1, 2, 3, 4, 5, 6, 8, 10, 12, 15, 50],
-    allotment: 100_000,
-    travel: 240,
     notice: 0,
-    longest_run: 240,
     first_start: 0,
     last_start: 23,
   }
@@ -176,7 +173,8 @@ test "the largest farm is listed, even if every start has to be tried for most o
 }
 
 test "the list and a slip follow another tab, even as it removes a field that they name" {
-  tab = north_beside_placed(usual)
+  tab = open_placed(usual, others: ["North"])
+  show_field(tab, "North")
   listing = open_tab("/?list=farm")
   other = open_tab("/")
   click_all(other, ["Add a field", "Farm list", "Example", "Drop this order", "Drop it"])
@@ -189,8 +187,7 @@ test "the list and a slip follow another tab, even as it removes a field that th
 
 test "clicking and typing at random on a farm breaks nothing" {
   set_time_limit(120s)
-  tab = open_farm(farm_of(parched, ["North", ""]))
-  tab.click("I've placed this order")
+  tab = open_placed(parched, others: ["North", ""])
   tab.visit(each("/?field=2", "/?field=3&step=canal", "/?list=farm"))
   expect tab.run_random_steps(60) succeeds
 }

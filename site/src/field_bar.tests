@@ -1,8 +1,8 @@
 import json
 import test_tabs { BrowserTab, css, open_tab }
 import ./helpers {
-  click_all, come_back, farm_of, february, north_beside_placed, on_slip, open_farm, open_with,
-  request, saved_farm, show_field, usual,
+  click_all, come_back, farm_of, february, on_slip, open_farm, open_placed, open_with, request,
+  saved_farm, show_field, usual,
 }
 import ./rules/answers { Answers }
 
@@ -71,8 +71,7 @@ test "a field is only removed once that's confirmed, and not if it has a placed 
 }
 
 test "there's no thirteenth field, and starting over erases them all" {
-  tab = open_with(usual)
-  tab.click("I've placed this order")
+  tab = open_placed(usual)
   for _ in 0..11 { tab.click("Add a field") }
   expect names(tab).size == 12 and not tab.is_visible("Add a field")
   click_all(tab, ["Start over", "Erase"])
@@ -80,8 +79,7 @@ test "there's no thirteenth field, and starting over erases them all" {
 }
 
 test "a placed order keeps its slip and chart, and its delivery leaves the rain to other fields" {
-  var tab = open_farm(farm_of(usual, ["North"]))
-  tab.click("I've placed this order")
+  var tab = open_placed(usual, others: ["North"])
   placed =
     (tab.texts(css(".slip")), tab.attribute(css(".range"), "points"), tab.texts(css(".chart")))
   show_field(tab, "North")
@@ -109,7 +107,8 @@ test "a placed order keeps its slip and chart, and its delivery leaves the rain 
 
 test "a delivery is judged by the forecast that it was placed with" {
   // Two hours were forecast to reach 58%, and the storm would make that 100%.
-  var tab = north_beside_placed(usual)
+  var tab = open_placed(usual, others: ["North"])
+  show_field(tab, "North")
   tab.click("Rain")
   tab.type("Inches of rain 1", "5")
   tab = come_back(tab, 200h)

@@ -27,6 +27,17 @@ pub const deep_rooted = Answers {
   rain: [],
 }
 
+// The largest field and terms that can be entered.
+pub const largest = Answers {
+  ..usual,
+  acres: 10_000,
+  flows: [0.01, 1, 2, 3, 4, 5, 6, 8, 10, 12, 15, 500],
+  allotment: 100_000,
+  travel: 240,
+  notice: 240,
+  longest_run: 240,
+}
+
 pub fn open_with(answers: Answers, step: Str = "order", zone: Str = "UTC") -> BrowserTab {
   tab = open_blank_tab()
   tab.set_time_zone(zone)
@@ -80,6 +91,19 @@ pub fn open_farm(farm: Farm, zone: Str = "UTC", step: Str? = none) -> BrowserTab
   tab
 }
 
+// Places the first field's order, on a farm whose other fields are just like it.
+pub fn open_placed(first: Answers, others: [Str] = [], zone: Str = "UTC") -> BrowserTab {
+  tab = open_farm(farm_of(first, others), zone: zone)
+  tab.click("I've placed this order")
+  tab
+}
+
+pub fn move_to(tab: BrowserTab, day: Str, hour: Str) {
+  tab.type("Start day", day)
+  tab.type("Start hour", hour)
+  tab.click("Move the order")
+}
+
 // Has `tab` miss what another tab does, so that it's out of date when its next button is pressed.
 pub fn unheard_by(tab: BrowserTab, act: fn(BrowserTab)) {
   before = tab.stored(:local, "answers")
@@ -89,14 +113,6 @@ pub fn unheard_by(tab: BrowserTab, act: fn(BrowserTab)) {
   other.close()
   tab.store(:local, "answers", before)
   tab.store(:local, "answers", after, is_heard: false)
-}
-
-// Places the first field's order, and goes to North, which is just like it.
-pub fn north_beside_placed(first: Answers) -> BrowserTab {
-  tab = open_farm(farm_of(first, ["North"]))
-  tab.click("I've placed this order")
-  show_field(tab, "North")
-  tab
 }
 
 // The percent that the last screen, or the card beside a question, gives for today.

@@ -3,8 +3,8 @@ import json
 import test_tabs { BrowserTab, css, open_tab }
 import time { Date }
 import ./helpers {
-  click_all, come_back, farm_of, north_beside_placed, on_slip, open_farm, open_with, request,
-  saved_farm, unheard_by, usual, february, today,
+  click_all, come_back, february, move_to, on_slip, open_farm, open_placed, open_with, request,
+  saved_farm, show_field, today, unheard_by, usual,
 }
 import ./rules/answers { Answers, Rain, Squeeze, Start, Wishes }
 import ./rules/canal { Hundredths }
@@ -29,10 +29,8 @@ test "changing the travel time doesn't put back an allotment that another tab ha
 }
 
 test "an allotment that's refused doesn't undo what another tab's delivery took off" {
-  var tab = open_farm(farm_of(usual, ["North"]))
-  tab.click("I've placed this order")
-  tab.type("Start day", "Mon, Mar 1")
-  tab.click("Move the order")
+  var tab = open_placed(usual, others: ["North"])
+  move_to(tab, "Mon, Mar 1", "6:00 AM")
   tab = come_back(tab, 30h)
   tab.visit("/?field=2&step=canal")
   unheard_by(tab, other => other.click("Yes, the water ran"))
@@ -179,7 +177,8 @@ test "a number that's typed a key at a time is saved whole, though the first key
 }
 
 test "under a placed order, an allotment is saved as typed, or refused with the newest one kept" {
-  tab = north_beside_placed(usual)
+  tab = open_placed(usual, others: ["North"])
+  show_field(tab, "North")
   tab.click("Canal")
   unheard_by(tab, other => match each(0, 1, 2) {
     0 => click_all(other, ["Drop this order", "Drop it"])
@@ -197,25 +196,15 @@ test "under a placed order, an allotment is saved as typed, or refused with the 
 }
 
 test "a move with no start chosen doesn't undo another tab's" {
-  tab = open_with(usual)
-  tab.click("I've placed this order")
-  unheard_by(tab, other => {
-    other.type("Start day", "Tue, Mar 9")
-    other.click("Move the order")
-  })
-
+  tab = open_placed(usual)
+  unheard_by(tab, other => move_to(other, "Tue, Mar 9", "6:00 AM"))
   tab.click("Move the order")
   expect on_slip(tab, "Start") == "Tue, Mar 9 at 6:00 AM"
 }
 
 test "a tab that hasn't heard of a move moves the order to the day and hour that its lists show" {
-  tab = open_with(usual)
-  tab.click("I've placed this order")
-  unheard_by(tab, other => {
-    other.type("Start day", "Tue, Mar 9")
-    other.click("Move the order")
-  })
-
+  tab = open_placed(usual)
+  unheard_by(tab, other => move_to(other, "Tue, Mar 9", "6:00 AM"))
   tab.type("Start hour", "8:00 AM")
   tab.click("Move the order")
   expect request(tab) == "Sun, Mar 7 at 8:00 AM, 10 cfs, 25 hours"

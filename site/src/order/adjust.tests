@@ -1,6 +1,6 @@
 import test_tabs { css, wait }
 import time { Date }
-import ../helpers { on_slip, open_with, parched, usual }
+import ../helpers { click_all, on_slip, open_with, parched, usual }
 import ../rules/answers { Answers, Start, Wishes }
 import ../rules/canal { ClockHour }
 
@@ -33,7 +33,7 @@ test "a later start costs dry days, which aren't blamed on the canal" {
 test "a chosen start is dropped when an answer changes" {
   tab = open_with(usual)
   tab.type("Start day", "Wed, Mar 10")
-  for target in ["Field", "Level basins", "Order"] { tab.click(target) }
+  click_all(tab, ["Field", "Level basins", "Order"])
   expect on_slip(tab, "Start") == "Sun, Mar 7 at 6:00 AM"
 }
 

@@ -1,5 +1,5 @@
 import test_tabs { BrowserTab, css }
-import ../helpers { open_with, parched, usual }
+import ../helpers { open_placed, open_with, parched, usual }
 import ../rules/answers { Answers }
 
 with test_tabs
@@ -37,8 +37,7 @@ test "pointing at a day reads it out" {
 }
 
 test "the arrow keys read out a day, even once the order is placed and the ledger has gone" {
-  tab = open_with(usual)
-  tab.click("I've placed this order")
+  tab = open_placed(usual)
   tab.focus("Calendar")
   for key in ["tab", "right"] { tab.press(key) }
   expect tab.texts(css(".readout")) == ["End of Tue, Mar 2: 5.10 in (3.78 to 5.70)"]

@@ -1,20 +1,15 @@
 // What a delivery does to the rain.
 import test_tabs { BrowserTab, css }
-import ../helpers { click_all, come_back, farm_of, fullness, on_slip, open_farm, show_field, usual }
+import ../helpers {
+  click_all, come_back, fullness, move_to, on_slip, open_placed, show_field, usual,
+}
 
 with test_tabs
 
-fn placed_beside_north() -> BrowserTab {
-  tab = open_farm(farm_of(usual, ["North"]))
-  tab.click("I've placed this order")
-  tab
-}
-
 // Example's run ended at one on March 2, and it's three.
 fn after_an_early_run() -> BrowserTab {
-  tab = placed_beside_north()
-  tab.type("Start day", "Mon, Mar 1")
-  tab.click("Move the order")
+  tab = open_placed(usual, others: ["North"])
+  move_to(tab, "Mon, Mar 1", "6:00 AM")
   later = come_back(tab, 30h)
   show_field(later, "North")
   later
@@ -45,7 +40,7 @@ test "rain outlasts a delivery, for a field whose watering is then corrected" {
 }
 
 test "rain that fell after a run counts for the field that was watered" {
-  tab = come_back(placed_beside_north(), 240h)
+  tab = come_back(open_placed(usual, others: ["North"]), 240h)
   show_field(tab, "North")
   click_all(tab, ["Rain", "Add a rain"])
   tab.type("Inches of rain 2", "1")

@@ -15,7 +15,7 @@ const first_slip = "Wed, Mar 3 at 9:00 AM, 15 cfs for 24 hours"
 test "a slip that was phoned in can be kept after the page is closed" {
   tab = come_back(open_with(parched), 5m)
   expect on_slip(tab, "Start") == "Wed, Mar 3 at 10:00 AM"
-  for target in [offer, first_slip] { tab.click(target) }
+  click_all(tab, [offer, first_slip])
   expect tab.is_visible("Water is due Wed, Mar 3 at 3:00 PM")
 }
 
@@ -46,7 +46,7 @@ test "time on another step doesn't count as showing a slip" {
 
 test "a slip is on offer even when the page has no order to propose" {
   tab = come_back(open_with(parched), 5m)
-  for target in ["Squeeze", "75–100% full", "Crop", "Dented", "Weather"] { tab.click(target) }
+  click_all(tab, ["Squeeze", "75–100% full", "Crop", "Dented", "Weather"])
   tab.click(css("[name=coming][aria-label=Cool]"))
   expect offered(tab).has(first_slip) and tab.is_visible("No need to order yet")
 }
@@ -68,7 +68,7 @@ test "yesterday's slip stays on offer, once, though it's shown again before an a
   var tab = come_back(open_with(usual), 24h)
   slip = "Sun, Mar 7 at 6:00 AM, 10 cfs for 25 hours"
   expect on_slip(tab, "Duration") == "25 hours" and offered(tab).is_empty()
-  for target in ["Field", "Level basins"] { tab.click(target) }
+  click_all(tab, ["Field", "Level basins"])
   expect offered(tab) == [slip]
   tab = come_back(tab, 24h)
   expect offered(tab).count(other => other == slip) == 1
@@ -99,7 +99,7 @@ test "a delivery, starting over and opening the example each forget the slips" {
       tab = come_back(tab, 96h)
       tab.click("Yes, the water ran")
     }
-    :start_over => for target in ["Start over", "Erase"] { tab.click(target) }
+    :start_over => click_all(tab, ["Start over", "Erase"])
     :example => {
       tab.store(:local, "answers", none)
       tab.click("See an example")

@@ -1,23 +1,11 @@
 import test_tabs { BrowserTab, css, open_tab, role, wait }
 import ../helpers {
-  click_all, come_back, farm_of, north_beside_placed, on_slip, open_farm, open_with, parched,
-  request, saved_farm, show_field, unheard_by, usual,
+  click_all, come_back, largest, move_to, on_slip, open_placed, open_with, parched, request,
+  saved_farm, show_field, unheard_by, usual,
 }
 import ../rules/answers { Answers, Placed }
 
 with test_tabs
-
-fn open_placed(answers: Answers, zone: Str = "UTC") -> BrowserTab {
-  tab = open_with(answers, zone: zone)
-  tab.click("I've placed this order")
-  tab
-}
-
-fn move_to(tab: BrowserTab, day: Str, hour: Str) {
-  tab.type("Start day", day)
-  tab.type("Start hour", hour)
-  tab.click("Move the order")
-}
 
 fn options(tab: BrowserTab, list: Str) -> List<Text> {
   tab.texts(css("[aria-label='{list}'] option"))
@@ -98,7 +86,8 @@ test "a crop that's already short has fewer dry days from a sooner start, and mo
 }
 
 test "a move goes by the answers that the order was placed with, and the farm list follows" {
-  tab = north_beside_placed(usual)
+  tab = open_placed(usual, others: ["North"])
+  show_field(tab, "North")
   click_all(tab, ["Rain", "Add a rain"])
   tab.type("Day of rain 2", "2027-03-01")
   tab.type("Inches of rain 2", "1")
@@ -120,8 +109,7 @@ test "a tab that hasn't heard that the order is dropped says that it wasn't move
 }
 
 test "a move onto another field's run is refused, even if the tab hasn't heard of that run" {
-  tab = open_farm(farm_of(usual, ["North"]))
-  tab.click("I've placed this order")
+  tab = open_placed(usual, others: ["North"])
 
   // North's run is from Saturday at three until Example's starts.
   unheard_by(tab, other => {
@@ -139,7 +127,8 @@ test "a move onto another field's run is refused, even if the tab hasn't heard o
 }
 
 test "other fields plan around the start that an order has now" {
-  tab = north_beside_placed(usual)
+  tab = open_placed(usual, others: ["North"])
+  show_field(tab, "North")
   expect on_slip(tab, "Start") == "Sat, Mar 6 at 3:00 PM"
   show_field(tab, "Example")
   move_to(tab, "Tue, Mar 9", "8:00 AM")
@@ -219,19 +208,7 @@ test "an order that the one-field page placed at a skipped hour can be moved bac
 }
 
 test "the longest run on the largest terms can be moved to the last start, and recorded" {
-  answers = Answers {
-    ..usual,
-    acres: 10_000,
-    flows: [0.01, 1, 2, 3, 4, 5, 6, 8, 10, 12, 15, 500],
-    allotment: 100_000,
-    travel: 240,
-    notice: 240,
-    longest_run: 240,
-    first_start: 0,
-    last_start: 23,
-  }
-
-  var tab = open_placed(answers)
+  var tab = open_placed(Answers { ..largest, first_start: 0, last_start: 23 })
   move_to(tab, "Wed, Mar 31", "11:00 PM")
   expect on_slip(tab, "Ends at the field") == "Tue, Apr 20 at 11:00 PM"
   tab = come_back(tab, 24h * 51)

@@ -1,26 +1,15 @@
 // What the page shows of an order that was saved as moved.
-import json
-import test_tabs { BrowserTab, css }
-import ../helpers { come_back, on_slip, open_with, saved_farm, unheard_by, usual }
+import test_tabs { css }
+import ../helpers {
+  click_all, come_back, move_to, on_slip, open_placed, saved_farm, unheard_by, usual,
+}
 
 with test_tabs
 
-fn save_move(tab: BrowserTab, day: Int, hour: Int) {
-  var farm = saved_farm(tab)
-  placed = copy farm.bookings[1].placed
-  farm.move_order(1, placed, (day - 1) * 24 + hour)
-  tab.store(:local, "answers", json.encode(farm))
-}
-
-fn moved_example(day: Int, hour: Int) -> BrowserTab {
-  tab = open_with(usual)
-  tab.click("I've placed this order")
-  save_move(tab, day, hour)
-  tab
-}
-
 test "the headline, the slip, the chart, the copy and the calendar file have the new start" {
-  tab = moved_example(9, 8)
+  tab = open_placed(usual)
+  move_to(tab, "Tue, Mar 9", "8:00 AM")
+  tab.reload()
   expect tab.texts(css("h2")) == ["Water is due Tue, Mar 9 at 2:00 PM"]
   expect on_slip(tab, "Moved from") == "Sun, Mar 7 at 6:00 AM" and not tab.is_visible("Order by")
 
@@ -49,20 +38,21 @@ test "the headline, the slip, the chart, the copy and the calendar file have the
 }
 
 test "a delivery is judged by the forecast for the new start" {
-  var tab = moved_example(12, 6)
+  var tab = open_placed(usual)
+  move_to(tab, "Fri, Mar 12", "6:00 AM")
   expect on_slip(tab, "Dry days") == "4"
   tab = come_back(tab, 24h * 11 + 12h)
   tab.type("Hours that ran", "8")
   tab.click("Record these hours")
   expect saved_farm(tab).shared.allotment == 53.38
-  for target in ["No rain", "Next"] { tab.click(target) }
+  click_all(tab, ["No rain", "Next"])
   expect tab.texts(css("h2")) == ["Go and squeeze the soil"]
   expect tab.has_text(css("main"), "Your last watering ended on Fri, Mar 12, but")
 }
 
 test "a tab that hasn't heard of a move doesn't record the run at its old times" {
-  tab = come_back(moved_example(7, 6), 200h)
-  unheard_by(tab, other => save_move(other, 12, 6))
+  tab = come_back(open_placed(usual), 200h)
+  unheard_by(tab, other => move_to(other, "Fri, Mar 12", "6:00 AM"))
   tab.click("Yes, the water ran")
   expect tab.has_text(
     css(".toasts"),

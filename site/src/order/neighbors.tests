@@ -1,8 +1,8 @@
 import json
 import test_tabs { BrowserTab, css, open_tab }
 import ../helpers {
-  click_all, farm_of, north_beside_placed, on_slip, open_farm, open_with, parched, request,
-  saved_farm, show_field, usual,
+  click_all, farm_of, on_slip, open_farm, open_placed, open_with, parched, request, saved_farm,
+  show_field, usual,
 }
 import ../rules/answers { Answers, Placed }
 
@@ -11,7 +11,8 @@ with test_tabs
 fn said(tab: BrowserTab) -> List<Text> { tab.texts(css(".hindered p")) }
 
 test "a run that's in the way moves the start and rules out flows, and its field is named" {
-  tab = north_beside_placed(usual)
+  tab = open_placed(usual, others: ["North"])
+  show_field(tab, "North")
   expect request(tab) == "Sat, Mar 6 at 3:00 PM, 15 cfs, 15 hours"
   expect tab.texts(css(".stub dd"))[3..] == ["18.60 acre-feet", "20.73 acre-feet", "0"]
   expect tab.is_disabled("5 cfs") and tab.is_disabled("10 cfs")
@@ -33,7 +34,8 @@ test "a run that's in the way moves the start and rules out flows, and its field
 }
 
 test "a wait for the ditch is put down to the other field, unless a later start was chosen" {
-  tab = north_beside_placed(parched)
+  tab = open_placed(parched, others: ["North"])
+  show_field(tab, "North")
   expect request(tab) == "Thu, Mar 4 at 9:00 AM, 15 cfs, 24 hours"
   expect on_slip(tab, "Allotment after") == "0.48 acre-feet" and on_slip(tab, "Dry days") == "3"
   waiting = "Because of Example's order, water doesn't reach it until Thu, Mar 4 at 3:00 PM."
@@ -53,7 +55,8 @@ test "a wait for the ditch is put down to the other field, unless a later start 
 }
 
 test "water that's held is said to limit a run, or to leave no order" {
-  tab = north_beside_placed(Answers { ..usual, allotment: 21.6 })
+  tab = open_placed(Answers { ..usual, allotment: 21.6 }, others: ["North"])
+  show_field(tab, "North")
   expect said(tab).last()
     == "Example's order holds 20.67 acre-feet, which leaves 0.93 free. That cuts short the run at 5 and 10 cfs, and won't cover an hour of 15 cfs."
   expect tab.has_text(css(".afterward"), "The water that's free only gets")

@@ -1,20 +1,20 @@
 import test_tabs { BrowserTab, css, wait }
-import ../helpers { february, on_slip, open_with, parched, request, usual }
+import ../helpers { click_all, february, largest, on_slip, open_with, parched, request, usual }
 import ../rules/answers { Answers, Rain, Squeeze }
 
 with test_tabs
 
 test "the whole interview ends in a slip" {
   tab = test_tabs.open_tab("/")
-  for target in ["Sandy loam", "Next", "Tomatoes", "Fruit sizing", "Next"] { tab.click(target) }
+  click_all(tab, ["Sandy loam", "Next", "Tomatoes", "Fruit sizing", "Next"])
   tab.type("The watering ended on", "2027-02-27")
-  for target in ["Soaked", "Next", "No rain"] { tab.click(target) }
+  click_all(tab, ["Soaked", "Next", "No rain"])
   tab.click(css("[name=past][aria-label=Mild]"))
   tab.click(css("[name=coming][aria-label=Hot]"))
   tab.click("Next")
   tab.type("Size", "20")
   tab.type("Name or gate number", "Gate 7")
-  for target in ["Level basins", "Next"] { tab.click(target) }
+  click_all(tab, ["Level basins", "Next"])
   tab.type("Flows on offer", "4")
   tab.type("Allotment left", "30")
   tab.type("Canal travel time", "3")
@@ -65,7 +65,7 @@ test "wherever dry days are stated, it says if more are to follow" {
   tab.click("I've placed this order")
   tab.reload()
   expect on_slip(tab, "Dry days") == "At least 3"
-  for target in ["Copy", "Calendar"] { tab.click(target) }
+  click_all(tab, ["Copy", "Calendar"])
   expect (tab.copied() else "").ends_with("\nDry days: At least 3")
   expect tab.downloads()[0].text().replace("\r\n ", "").contains("Dry days: At least 3\r\n")
 }
@@ -120,22 +120,17 @@ test "the order says how sure it is, and a squeeze that wasn't asked for still c
   expect tab.texts(css(".confidence span")) == [
     "The root zone is about 79% full today, and could be 63–86%. At the dry end, the crop would run short on Wed, Mar 3.",
   ]
-  for target in ["Check it by hand", "25–50% full", "Order"] { tab.click(target) }
+  click_all(tab, ["Check it by hand", "25–50% full", "Order"])
   expect on_slip(tab, "Dry days") == "2"
 }
 
 test "the largest and smallest answers still make a slip" {
   tab = open_with(Answers {
-    ..usual,
+    ..largest,
     watered_on: helpers.today.plus_days(-60),
     squeeze_skipped_on: helpers.today,
     rain: List.filled_by(20, id => Rain { id, date: february(id + 1), inches: 50 }),
     acres: each(0.1, 10_000),
-    flows: [0.01, 1, 2, 3, 4, 5, 6, 8, 10, 12, 15, 500],
-    allotment: 100_000,
-    travel: 240,
-    notice: 240,
-    longest_run: 240,
   })
 
   expect on_slip(tab, "Reaches the field") == "Sun, Mar 21 at 9:00 AM"

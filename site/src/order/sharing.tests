@@ -1,5 +1,5 @@
 import test_tabs { BrowserTab, css, wait }
-import ../helpers { open_with, parched, usual }
+import ../helpers { click_all, open_with, parched, usual }
 import ../rules/answers { Answers }
 
 with test_tabs
@@ -63,6 +63,6 @@ test "the file says to order just while no order is placed, whichever slip was k
   tab.click(each("I've placed this order", "Wed, Mar 3 at 9:00 AM, 15 cfs for 24 hours"))
   if each(false, true) { tab.reload() }
   expect events(tab) == ["Canal water at the field"]
-  for target in ["Drop this order", "Drop it"] { tab.click(target) }
+  click_all(tab, ["Drop this order", "Drop it"])
   expect events(tab) == ["Last chance to order water", "Canal water at the field"]
 }

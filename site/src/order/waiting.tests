@@ -1,5 +1,8 @@
 import test_tabs { BrowserTab, css, open_blank_tab, open_tab, role, wait }
-import ../helpers { come_back, february, on_slip, open_with, parched, saved_farm, usual }
+import ../helpers {
+  click_all, come_back, february, largest, on_slip, open_placed, open_with, parched, saved_farm,
+  usual,
+}
 import ../rules/answers { Answers, Placed }
 import ../rules/canal { AcreFeet, Flow }
 
@@ -22,7 +25,7 @@ test "a placed order stays as it was, and then becomes the last watering" {
   tab = come_back(tab, 48h)
   tab.click("Yes, the water ran")
   expect tab.value("The watering ended on") == "2027-03-08"
-  for target in ["Soaked", "Next", "No rain", "Canal"] { tab.click(target) }
+  click_all(tab, ["Soaked", "Next", "No rain", "Canal"])
   expect tab.value("Allotment left") == "38.92"
   tab.click("Write my order")
   expect on_slip(tab, "Start") == "Fri, Mar 19 at 6:00 AM"
@@ -30,9 +33,9 @@ test "a placed order stays as it was, and then becomes the last watering" {
 
 test "dropping an order costs no allotment, and has to be confirmed" {
   tab = open_with(usual)
-  for target in ["I've placed this order", "Drop this order", "Keep it"] { tab.click(target) }
+  click_all(tab, ["I've placed this order", "Drop this order", "Keep it"])
   expect not tab.is_visible(role(:button, "Canal"))
-  for target in ["Drop this order", "Drop it", "Canal"] { tab.click(target) }
+  click_all(tab, ["Drop this order", "Drop it", "Canal"])
   expect tab.value("Allotment left") == "60.00"
 }
 
@@ -46,8 +49,7 @@ test "another tab can't change the answers under a placed order" {
 }
 
 test "two tabs that are open on a delivery take it off the allotment once" {
-  var tab = open_with(usual)
-  tab.click("I've placed this order")
+  var tab = open_placed(usual)
   tab = come_back(tab, 200h)
   other = open_tab("/")
   expect other.is_visible("Yes, the water ran")
@@ -56,18 +58,15 @@ test "two tabs that are open on a delivery take it off the allotment once" {
   other.click("Drop this order")
   tab.click("Yes, the water ran")
   other.click("Drop it")
-  for target in ["Soaked", "Next", "No rain", "Canal"] { other.click(target) }
+  click_all(other, ["Soaked", "Next", "No rain", "Canal"])
   expect other.value("Allotment left") == "39.33"
 }
 
 test "a tab that was asked to drop one order doesn't drop the next" {
-  tab = open_with(usual)
-  tab.click("I've placed this order")
+  tab = open_placed(usual)
   other = open_tab("/")
   other.click("Drop this order")
-  for target in ["Drop this order", "Drop it", "15 cfs", "I've placed this order"] {
-    tab.click(target)
-  }
+  click_all(tab, ["Drop this order", "Drop it", "15 cfs", "I've placed this order"])
 
   if other.is_visible("Drop it") { other.click("Drop it") }
   wait(1s)
@@ -94,7 +93,7 @@ test "a slip that was shown can be kept as it was, however the clock has changed
   slip = tab.texts(css(".slip dd"))
   wait(later)
   expect tab.texts(css(".slip dd")) != slip
-  for target in ["Field", "Order", "Did you place an earlier slip?"] { tab.click(target) }
+  click_all(tab, ["Field", "Order", "Did you place an earlier slip?"])
   tab.click("{slip[0]}, {slip[1]} for {slip[2]}")
   tab.reload()
   expect tab.is_visible("Drop this order") and tab.texts(css(".slip dd")) == slip
@@ -121,12 +120,6 @@ test "an earlier slip isn't offered once the allotment has changed under it" {
 // The example's order is 10 cfs for 25 hours, and reaches the field on Sunday, March 7 at noon.
 const until_arrival = 147h
 
-fn place_and_wait(answers: Answers, time: Duration) -> BrowserTab {
-  tab = open_with(answers)
-  tab.click("I've placed this order")
-  come_back(tab, time)
-}
-
 fn record_hours(tab: BrowserTab, hours: Str) {
   tab.type("Hours that ran", hours)
   tab.click("Record these hours")
@@ -134,18 +127,16 @@ fn record_hours(tab: BrowserTab, hours: Str) {
 
 // Gives the answers that a delivery leaves open, and reads the allotment.
 fn allotment_left(tab: BrowserTab) -> Text {
-  if tab.is_visible("Soaked") {
-    for target in ["Soaked", "Next"] { tab.click(target) }
-  }
+  if tab.is_visible("Soaked") { click_all(tab, ["Soaked", "Next"]) }
 
-  for target in ["No rain", "Next"] { tab.click(target) }
+  click_all(tab, ["No rain", "Next"])
   if tab.is_visible("50–75% full") { tab.click("50–75% full") }
   tab.click("Canal")
   tab.value("Allotment left")
 }
 
 test "a run that's cut off costs the hours that ran, once they're over" {
-  tab = place_and_wait(usual, until_arrival + 10h + 30m)
+  tab = come_back(open_placed(usual), until_arrival + 10h + 30m)
   saved = tab.stored(:local, "answers")
   for (hours, why) in [
     ("0", "Enter at least 1 hour. If no water came, drop the order."),
@@ -162,7 +153,7 @@ test "a run that's cut off costs the hours that ran, once they're over" {
 }
 
 test "after the run was due to end, all of it or a part can be recorded, but no more" {
-  tab = place_and_wait(usual, until_arrival + 26h)
+  tab = come_back(open_placed(usual), until_arrival + 26h)
   record_hours(tab, "26")
   expect tab.texts(role(:alert)) == ["The order was only for 25 hours."]
 
@@ -184,7 +175,7 @@ test "hours are taken just if they were ordered and are over, and cost just thei
   // None of these flows fills the soil, so each gets the longest run.
   flow = Flow.units(70 + tenths * 10)
   answers = Answers { ..usual, flows: [flow], longest_run: ordered + 1 }
-  tab = place_and_wait(answers, until_arrival + 1h * passed + 59m)
+  tab = come_back(open_placed(answers), until_arrival + 1h * passed + 59m)
   record_hours(tab, "{entered}")
 
   is_possible = 1 <= entered <= min(ordered + 1, passed)
@@ -195,7 +186,7 @@ test "hours are taken just if they were ordered and are over, and cost just thei
 }
 
 test "hours can't be given before the water is due, or as anything but a whole number" {
-  tab = place_and_wait(usual, until_arrival - 1m)
+  tab = come_back(open_placed(usual), until_arrival - 1m)
   expect not tab.is_visible("Hours that ran")
   wait(2h)
   record_hours(tab, each("", "one", "1 1", "-1", "1e0", "99999999999999999999"))
@@ -203,7 +194,7 @@ test "hours can't be given before the water is due, or as anything but a whole n
 }
 
 test "two tabs that both give the hours take them off once" {
-  tab = place_and_wait(usual, 200h)
+  tab = come_back(open_placed(usual), 200h)
   other = open_tab("/")
   saved = tab.stored(:local, "answers")
   record_hours(tab, "10")
@@ -234,10 +225,10 @@ test "the hours that ran are true hours when the clocks change under them" {
 }
 
 test "a delivery that was forecast to leave the soil dry is followed by a squeeze" {
-  tab = place_and_wait(Answers { ..parched, flows: [5], longest_run: 2 }, 57h)
+  tab = come_back(open_placed(Answers { ..parched, flows: [5], longest_run: 2 }), 57h)
   tab.click("Yes, the water ran")
   expect not tab.is_visible("How well did it soak in?")
-  for target in ["No rain", "Next"] { tab.click(target) }
+  click_all(tab, ["No rain", "Next"])
   expect tab.texts(css("h2")) == ["Go and squeeze the soil"] and tab.is_disabled("Order")
   expect not tab.is_visible("Go on without a squeeze")
   tab.click("25–50% full")
@@ -249,7 +240,7 @@ test "a delivery that was forecast to leave the soil dry is followed by a squeez
 test "it's the forecast for the hours that ran that counts, and not the whole order's" {
   // Sunday begins with 3.9 of 7.2 inches, and each hour brings 0.149. That's 56%, 58% and 60%.
   (hours, is_asked, left) = each(("1", false, "59.17"), ("2", false, "58.34"), ("3", true, "57.52"))
-  tab = place_and_wait(usual, until_arrival + 26h)
+  tab = come_back(open_placed(usual), until_arrival + 26h)
   record_hours(tab, hours)
   expect tab.is_visible("How well did it soak in?") == is_asked
   expect tab.is_disabled("Order") and allotment_left(tab) == left
@@ -258,16 +249,14 @@ test "it's the forecast for the hours that ran that counts, and not the whole or
 test "a delivery that the page has no forecast for is followed by a squeeze" {
   tab = open_with(parched)
   wait(2m)
-  for target in ["Field", "Level basins", "Order", "Did you place an earlier slip?"] {
-    tab.click(target)
-  }
+  click_all(tab, ["Field", "Level basins", "Order", "Did you place an earlier slip?"])
 
   tab.click("Wed, Mar 3 at 9:00 AM, 15 cfs for 24 hours")
   expect tab.count(css(".chart")) == 0
   later = come_back(tab, 96h)
   later.click("Yes, the water ran")
   expect not later.is_visible("How well did it soak in?")
-  for target in ["No rain", "Next"] { later.click(target) }
+  click_all(later, ["No rain", "Next"])
   expect later.texts(css("h2")) == ["Go and squeeze the soil"] and later.is_disabled("Order")
 }
 
@@ -276,20 +265,18 @@ test "how it soaked in only makes an order after a run that the page said would 
   forecast = tab.texts(css(".choice small"))[0].cut_text("Fills to ").1?.cut('%').0 else ""
   tab.click("I've placed this order")
   later = come_back(tab, 75h)
-  for target in ["Yes, the water ran", "Watering", each("Soaked", "Lightly"), "Next"] {
-    later.click(target)
-  }
+  click_all(later, ["Yes, the water ran", "Watering", each("Soaked", "Lightly"), "Next"])
 
   if later.is_visible("No rain") { later.click("No rain") }
   expect later.is_enabled("Order") == ((forecast.to_int() else panic("no forecast")) >= 60)
 }
 
 test "after a short delivery the page says why it needs a squeeze, and takes a watering by hand" {
-  tab = place_and_wait(Answers { ..parched, flows: [5], longest_run: 2 }, 81h)
-  for target in ["Yes, the water ran", "No rain", "Next"] { tab.click(target) }
+  tab = come_back(open_placed(Answers { ..parched, flows: [5], longest_run: 2 }), 81h)
+  click_all(tab, ["Yes, the water ran", "No rain", "Next"])
   why = "Your last watering ended on Wed, Mar 3, but there's no forecast that it got the root zone 60% full. So the balance starts from a squeeze, unless you enter a watering yourself."
   expect tab.is_visible(why)
-  for target in ["Watering", "Lightly"] { tab.click(target) }
+  click_all(tab, ["Watering", "Lightly"])
   expect tab.is_visible(why) and tab.is_disabled("Order")
   tab.type("The watering ended on", "2027-03-04")
   expect not tab.is_visible(why)
@@ -306,18 +293,8 @@ test "an order that an older page placed at a skipped hour still opens, as it wa
 }
 
 test "the longest run on the largest terms can be cut off in its last hour" {
-  answers = Answers {
-    ..usual,
-    acres: 10_000,
-    flows: [0.01, 1, 2, 3, 4, 5, 6, 8, 10, 12, 15, 500],
-    allotment: 100_000,
-    travel: 240,
-    notice: 240,
-    longest_run: 240,
-  }
-
   // That's 239 hours of 500 cfs, or 9,876.04 acre-feet.
-  tab = place_and_wait(answers, 24h * 31)
+  tab = come_back(open_placed(largest), 24h * 31)
   record_hours(tab, "239")
   expect tab.value("The watering ended on") == "2027-03-31"
   expect saved_farm(tab).shared.allotment == 90_123.96

@@ -1,6 +1,6 @@
 import json
 import test_tabs { css, role, wait }
-import ../helpers { come_back, fullness, on_slip, open_with, parched, today, usual, farm_of }
+import ../helpers { come_back, farm_of, fullness, on_slip, open_with, parched, today, usual }
 import ../rules/answers { Answers, Rain }
 
 with test_tabs

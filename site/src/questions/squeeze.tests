@@ -1,5 +1,5 @@
 import test_tabs { css, role }
-import ../helpers { february, open_with, parched, today, usual }
+import ../helpers { click_all, february, open_with, parched, today, usual }
 import ../rules/answers { Rain, Soak }
 
 with test_tabs
@@ -85,7 +85,7 @@ test "a squeeze isn't lost when the watering's date passes through its day" {
 test "taking back today's squeeze goes back to the one before it" {
   tab = open_with(Answers { ..squeezed, soak: each(Soak.soaked, Soak.forgotten) }, step: "squeeze")
   why = tab.texts(css(".question hgroup p"))
-  for target in ["75–100% full", "50–75% full"] { tab.click(target) }
+  click_all(tab, ["75–100% full", "50–75% full"])
   expect tab.texts(css(".question hgroup p")) == why
   tab.click("Go on without a squeeze")
   expect tab.texts(css(".gauge strong")) == ["About 24% full today"]
@@ -94,7 +94,7 @@ test "taking back today's squeeze goes back to the one before it" {
 test "a watering that isn't known needs a new squeeze, and not one from before it" {
   tab = open_with(squeezed, step: "watering")
   if each(true, false) { tab.type("The watering ended on", "2027-02-28") }
-  for target in ["I don't know", "Next", "No rain", "Next"] { tab.click(target) }
+  click_all(tab, ["I don't know", "Next", "No rain", "Next"])
   expect tab.address() == "/?step=squeeze" and tab.is_disabled("Order")
   tab.click("75–100% full")
   expect tab.is_enabled("Order") and tab.is_visible("About 87% full today")
@@ -102,7 +102,7 @@ test "a watering that isn't known needs a new squeeze, and not one from before i
 
 test "passing over \"I don't know\" doesn't cost a squeeze" {
   tab = open_with(squeezed, step: "watering")
-  for target in ["I don't know", "Mostly"] { tab.click(target) }
+  click_all(tab, ["I don't know", "Mostly"])
   expect tab.is_visible("About 24% full today")
 }
 

@@ -3,7 +3,7 @@ import widgets/combobox { MultiSelect, Option }
 import widgets/toasts
 import ../rules/agronomy { Method }
 import ../rules/answers { Answers }
-import ../rules/canal { AcreFeet, ClockHour, Flow, Hundredths }
+import ../rules/canal { ClockHour, Flow, Hundredths }
 import ../rules/plan { Acres }
 import ../session
 import ../words

@@ -1,8 +1,7 @@
 import json
 import test_tabs { BrowserTab, css, open_tab, role, wait }
 import ../helpers {
-  click_all, farm_of, north_beside_placed, on_slip, open_with, request, saved_farm, show_field,
-  usual,
+  click_all, farm_of, on_slip, open_placed, open_with, request, saved_farm, show_field, usual,
 }
 import ../rules/answers { Answers }
 import ../rules/canal { AcreFeet }
@@ -194,7 +193,8 @@ fn set_allotment(tab: BrowserTab, text: Str) {
 }
 
 test "while an order is placed, only the allotment can change, and it has to cover that order" {
-  tab = north_beside_placed(usual)
+  tab = open_placed(usual, others: ["North"])
+  show_field(tab, "North")
   tab.click("Canal")
   terms = [
     "Flows on offer", "Canal travel time", "Notice required", "Longest run", "Earliest start",
@@ -225,7 +225,8 @@ test "while an order is placed, only the allotment can change, and it has to cov
 }
 
 test "a refused allotment isn't cut to the part that could be read" {
-  tab = north_beside_placed(usual)
+  tab = open_placed(usual, others: ["North"])
+  show_field(tab, "North")
   tab.click("Canal")
   (keys, saved): (Text, AcreFeet) = each(
     ("3 0 0 x", 60),
@@ -239,7 +240,8 @@ test "a refused allotment isn't cut to the part that could be read" {
 }
 
 test "a tab that hasn't heard of an order can't change the terms under it" {
-  tab = north_beside_placed(usual)
+  tab = open_placed(usual, others: ["North"])
+  show_field(tab, "North")
   placed = tab.stored(:local, "answers")
   tab.store(:local, "answers", json.encode(farm_of(usual, ["North"])))
   tab.click("Canal")
@@ -251,7 +253,8 @@ test "a tab that hasn't heard of an order can't change the terms under it" {
 }
 
 test "the allotment that was changed under the lock isn't undone once the order is dropped" {
-  tab = north_beside_placed(usual)
+  tab = open_placed(usual, others: ["North"])
+  show_field(tab, "North")
   tab.click("Canal")
   tab.type("Allotment left", "30")
   tab.type("Allotment left", "x")

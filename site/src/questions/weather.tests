@@ -2,8 +2,8 @@ import json
 import random
 import test_tabs { BrowserTab, css, open_tab, wait }
 import ../helpers {
-  click_all, come_back, daily_use, february, fullness, on_slip, open_farm, farm_of, open_with,
-  request, deep_rooted, saved_farm, today, usual,
+  click_all, come_back, daily_use, deep_rooted, farm_of, february, fullness, on_slip, open_farm,
+  open_with, request, saved_farm, today, usual,
 }
 import ../rules/agronomy { Weather, daily_demand }
 import ../rules/answers { Answers, Placed }

@@ -1,7 +1,4 @@
-import ./example { example }
-
-const today = Date { year: 2027, month: 7, day: 15 }
-const usual = example(today)
+import ./samples { today, usual }
 
 test "rain that's dated tomorrow doesn't put off the shortage" {
   var given = usual

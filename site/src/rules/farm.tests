@@ -1,45 +1,36 @@
 import ./answers { Squeeze }
 import ./canal { Hour, RunHours }
-import ./example { example }
-
-const today = Date { year: 2027, month: 7, day: 15 }
-const usual = example(today)
-
-// An hour of 10 cfs is 0.826 acre-feet.
-fn order_of(hours: RunHours, start: Hour = 54) -> Placed {
-  order = usual.district()?.order(start, 10, hours) else panic("no order")
-  Placed { day: today, order, dry_days: 0 }
-}
+import ./samples { july, slip_of, today, usual }
 
 test "a delivery comes off the allotment once, and leaves what the slip said" {
   var farm = Farm(usual)
-  farm.place(1, order_of(25))
+  farm.place(1, slip_of(25))
   expect farm.shared.allotment == 60
-  farm.record_delivery(1, order_of(25), 25, today, today)
-  farm.record_delivery(1, order_of(25), 25, today, today)
-  expect farm.shared.allotment == 39.33 and order_of(25).order.allotment_left() == 39.33
+  farm.record_delivery(1, slip_of(25), 25, today, today)
+  farm.record_delivery(1, slip_of(25), 25, today, today)
+  expect farm.shared.allotment == 39.33 and slip_of(25).order.allotment_left() == 39.33
 }
 
 test "a delivery doesn't bring back an allotment that was lowered under it" {
   (lowered, left): (AcreFeet, AcreFeet) = each((30, 9.33), (5, 0))
-  var farm = Farm(Answers { ..usual, allotment: lowered, placed: order_of(25) })
-  farm.record_delivery(1, order_of(25), 25, today, today)
+  var farm = Farm(Answers { ..usual, allotment: lowered, placed: slip_of(25) })
+  farm.record_delivery(1, slip_of(25), 25, today, today)
   expect farm.shared.allotment == left
 }
 
 test "a tab that's out of date doesn't charge its hours to another order" {
-  var farm = Farm(Answers { ..usual, placed: order_of(20) })
-  farm.record_delivery(1, order_of(25), 10, today, today)
-  expect farm == Farm(Answers { ..usual, placed: order_of(20) })
+  var farm = Farm(Answers { ..usual, placed: slip_of(20) })
+  farm.record_delivery(1, slip_of(25), 10, today, today)
+  expect farm == Farm(Answers { ..usual, placed: slip_of(20) })
 }
 
 test "an order isn't kept over another, or once the terms have changed" {
-  var farm = Farm(Answers { ..usual, placed: order_of(25) })
-  farm.place(1, order_of(3))
-  expect farm.bookings[1].placed == order_of(25)
+  var farm = Farm(Answers { ..usual, placed: slip_of(25) })
+  farm.place(1, slip_of(3))
+  expect farm.bookings[1].placed == slip_of(25)
 
   farm = Farm(Answers { ..usual, allotment: 5 })
-  farm.place(1, order_of(25))
+  farm.place(1, slip_of(25))
   expect farm.bookings.is_empty()
 }
 
@@ -51,8 +42,6 @@ test "any answers that the one-field page saved are read strictly, and saved as 
   farm = Farm(Answers { ..given, placed: none })
   expect json.try_decode<Farm>(json.encode(farm))?.answers(1) == Answers { ..given, placed: none }
 }
-
-fn july(day: Int) -> Date { Date { year: 2027, month: 7, day } }
 
 fn two_fields(second: Answers = usual) -> Farm {
   var farm = Farm(usual)
@@ -71,27 +60,27 @@ test "a farm has up to 12 fields, whose numbers aren't used again" {
 
 test "a run may start as another ends, and not an hour sooner, whichever day it was written on" {
   var farm = two_fields()
-  farm.place(1, order_of(4, start: 58))
+  farm.place(1, slip_of(4, start: 58))
   for (day, start, hours, fits) in [
     (15, 54, 4, true), (15, 54, 5, false), (15, 54, 12, false), (15, 61, 1, false),
     (15, 62, 1, true), (16, 37, 1, false), (16, 38, 1, true), (14, 82, 1, false),
   ] {
-    slip = Placed { ..order_of(RunHours(hours), start: Hour(start)), day: july(day) }
+    slip = Placed { ..slip_of(RunHours(hours), start: Hour(start)), day: july(day) }
     expect farm.refusal(2, slip, Clocks {}) == if fits { none } else { some(:ditch_taken([1])) }
   }
 }
 
 test "an order is only kept if what's free covers it" {
   var farm = two_fields()
-  farm.place(1, order_of(48))
+  farm.place(1, slip_of(48))
   expect (farm.held(), farm.free()) == (39.67, 20.33)
-  expect farm.place(2, order_of(25, start: 102)) == :too_little_free
-  expect farm.place(2, order_of(24, start: 102)) is none and farm.bookings[2].free_after == 0.49
+  expect farm.place(2, slip_of(25, start: 102)) == :too_little_free
+  expect farm.place(2, slip_of(24, start: 102)) is none and farm.bookings[2].free_after == 0.49
 }
 
 test "a placed order locks the terms and its own field, and the allotment has to cover it" {
   var farm = two_fields()
-  farm.place(1, order_of(25))
+  farm.place(1, slip_of(25))
   expect not farm.answer(1, Answers { ..usual, acres: 2 }) and not farm.remove_field(1)
   expect not farm.answer(2, Answers { ..usual, travel: 7 })
   expect not farm.answer(2, Answers { ..usual, allotment: 20.66 })
@@ -101,10 +90,10 @@ test "a placed order locks the terms and its own field, and the allotment has to
 
 test "a slip outlasts another field's delivery, but not its own" {
   var farm = two_fields()
-  farm.place(1, order_of(25))
-  farm.record_delivery(1, order_of(25), 10, july(17), july(17))
-  expect farm.place(1, order_of(25)) == :terms_changed
-  expect farm.place(2, order_of(25)) is none and farm.bookings[2].free_after == 31.06
+  farm.place(1, slip_of(25))
+  farm.record_delivery(1, slip_of(25), 10, july(17), july(17))
+  expect farm.place(1, slip_of(25)) == :terms_changed
+  expect farm.place(2, slip_of(25)) is none and farm.bookings[2].free_after == 31.06
 }
 
 test "among several fields, a delivery erases just the rain that's over 60 days old" {
@@ -118,16 +107,16 @@ test "among several fields, a delivery erases just the rain that's over 60 days 
     )
   )
 
-  farm.place(1, order_of(25))
-  farm.record_delivery(1, order_of(25), 25, july(18), july(20))
+  farm.place(1, slip_of(25))
+  farm.record_delivery(1, slip_of(25), 25, july(18), july(20))
   expect farm.shared.rain == rain[1..]
   expect farm.answers(1).rain_checked_on is none and farm.answers(2).rain_checked_on == today
 }
 
 test "with one field, it erases just the rain from before the day that the run ended" {
   rain = [17, 18, 19].map(day => Rain { id: day, date: july(day), inches: 1 })
-  var farm = Farm(Answers { ..usual, rain, placed: order_of(25) })
-  farm.record_delivery(1, order_of(25), 25, july(18), july(20))
+  var farm = Farm(Answers { ..usual, rain, placed: slip_of(25) })
+  farm.record_delivery(1, slip_of(25), 25, july(18), july(20))
   expect farm.shared.rain == rain[1..]
 }
 
@@ -135,8 +124,8 @@ test "a chosen flow is dropped by a shared answer, and not by another field's ow
   var farm = two_fields()
   farm.wish(2, Wishes { flow: 5 })
   farm.answer(1, Answers { ..usual, acres: 2, rain_checked_on: july(16) })
-  farm.place(1, order_of(25))
-  farm.drop_order(1, order_of(25))
+  farm.place(1, slip_of(25))
+  farm.drop_order(1, slip_of(25))
   expect farm.answers(2).wishes.flow == 5
   farm.answer(1, Answers { ..usual, coming_weather: :hot })
   expect farm.answers(2).wishes.flow is none
@@ -144,30 +133,30 @@ test "a chosen flow is dropped by a shared answer, and not by another field's ow
 
 test "an order moves to the district's hours, from its slip's day to 30 days after that" {
   var farm = Farm(usual)
-  farm.place(1, order_of(25))
+  farm.place(1, slip_of(25))
   placed = copy farm
   for start in [5, 19, 30 * 24 + 19, 31 * 24 + 6] {
-    expect farm.move_order(1, order_of(25), start) == :start_not_allowed and farm == placed
+    expect farm.move_order(1, slip_of(25), start) == :start_not_allowed and farm == placed
   }
 
   for start in [6, 55, 30 * 24 + 18] {
-    expect farm.move_order(1, order_of(25), start) is none and farm.held() == 20.67
-    expect farm.bookings[1].order() == order_of(25, start: start).order
+    expect farm.move_order(1, slip_of(25), start) is none and farm.held() == 20.67
+    expect farm.bookings[1].order() == slip_of(25, start: start).order
   }
 
-  expect farm.move_order(1, order_of(25), 54) is none and farm == placed
+  expect farm.move_order(1, slip_of(25), 54) is none and farm == placed
 }
 
 test "a move keeps clear of other fields' runs, and frees the hours that it had" {
   var farm = two_fields()
-  farm.place(1, order_of(4, start: 58))
-  yesterday = Placed { ..order_of(4, start: 30), day: july(14) }
+  farm.place(1, slip_of(4, start: 58))
+  yesterday = Placed { ..slip_of(4, start: 30), day: july(14) }
   farm.place(2, yesterday)
   for (start, fits) in [(78, true), (79, false), (85, false), (86, true)] {
     expect farm.move_order(2, yesterday, start) == if fits { none } else { some(:ditch_taken([1])) }
   }
 
-  expect farm.move_order(1, order_of(4, start: 58), 6) is none
+  expect farm.move_order(1, slip_of(4, start: 58), 6) is none
   expect farm.move_order(2, yesterday, 30) == :ditch_taken([1]) and farm.bookings[2].moved_to == 86
 }
 
@@ -175,21 +164,21 @@ test "a moved run has the ditch for true hours, and can't start in one that's sk
   (shift, until) = each((1, 59), (-1, 57))
   clocks = Clocks { changed_at: 56, shift }
   var farm = Farm(usual)
-  farm.place(1, order_of(4, start: 6), clocks: clocks)
-  expect (farm.move_order(1, order_of(4, start: 6), 55, clocks: clocks) is none) == (shift == -1)
-  farm.move_order(1, order_of(4, start: 6), 54, clocks: clocks)
+  farm.place(1, slip_of(4, start: 6), clocks: clocks)
+  expect (farm.move_order(1, slip_of(4, start: 6), 55, clocks: clocks) is none) == (shift == -1)
+  farm.move_order(1, slip_of(4, start: 6), 54, clocks: clocks)
   expect farm.bookings[1].run == Run { from: 54, until }.shifted(today.day_number())
 }
 
 test "a tab that's out of date doesn't move another order" {
-  var farm = Farm(Answers { ..usual, placed: each(none, some(order_of(20))) })
+  var farm = Farm(Answers { ..usual, placed: each(none, some(slip_of(20))) })
   before = copy farm
-  expect farm.move_order(1, order_of(25), 78) == :order_gone and farm == before
+  expect farm.move_order(1, slip_of(25), 78) == :order_gone and farm == before
 }
 
 test "a saved move is only read if the terms allow it, and the ditch agrees" {
   midnight = today.day_number() * 24
-  saved = json.encode(Farm(Answers { ..usual, placed: order_of(25) }))
+  saved = json.encode(Farm(Answers { ..usual, placed: slip_of(25) }))
   for (start, from, is_read) in [
     (55, 55, true), (55, 54, false), (53, 53, false), (750, 750, false),
   ] {
@@ -202,18 +191,18 @@ test "a saved move is only read if the terms allow it, and the ditch agrees" {
 }
 
 test "a tab that hasn't heard of a move can drop the order, but not record it at its old times" {
-  var farm = Farm(Answers { ..usual, placed: order_of(25) })
-  farm.move_order(1, order_of(25), 78)
-  expect not farm.record_delivery(1, order_of(25), 25, today, today, moved_to: each(none, some(79)))
-  farm.drop_order(1, order_of(25))
+  var farm = Farm(Answers { ..usual, placed: slip_of(25) })
+  farm.move_order(1, slip_of(25), 78)
+  expect not farm.record_delivery(1, slip_of(25), 25, today, today, moved_to: each(none, some(79)))
+  farm.drop_order(1, slip_of(25))
   expect farm.bookings.is_empty() and farm.shared.allotment == 60
 }
 
 test "an order with no forecast gains none by moving to a start that its hours would suit" {
   // Two days from now, 25 hours are more than it takes, and in six they're just right.
-  var farm = Farm(Answers { ..usual, placed: order_of(25) })
-  expect usual.forecast(order_of(25, start: 150), Clocks {}) is not none
-  farm.move_order(1, order_of(25), 150)
+  var farm = Farm(Answers { ..usual, placed: slip_of(25) })
+  expect usual.forecast(slip_of(25, start: 150), Clocks {}) is not none
+  farm.move_order(1, slip_of(25), 150)
   expect farm.bookings[1].forecast(Clocks {}) is none
     and farm.bookings[1].dry_days(Clocks {}) is none
 }

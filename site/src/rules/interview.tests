@@ -1,11 +1,6 @@
 import ./agronomy { Crop, Soil, Stage }
 import ./answers { Feel, Rain, Squeeze }
-import ./example { example }
-
-fn july(day: Int) -> Date { Date { year: 2027, month: 7, day } }
-
-const today = july(15)
-const usual = example(today)
+import ./samples { july, today, usual }
 
 fn percent(answers: Answers) -> Int? { answers.estimate(today)?.percent(:likely) }
 

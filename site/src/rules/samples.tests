@@ -1,9 +1,18 @@
 // Values that several of the rules' tests start from.
+import time { Date }
+import ./answers { Placed }
 import ./balance { RootZone }
-import ./canal { District }
+import ./canal { District, Hour, RunHours }
 import ./estimate { Band, DaysAgo, Estimate }
+import ./example { example }
 import ./plan { Job }
 
+pub fn july(day: Int) -> Date { Date { year: 2027, month: 7, day } }
+
+pub const today = july(15)
+pub const usual = example(today)
+
+// The example's terms.
 pub fn district() -> District {
   District {
     flows: [5, 10, 15],
@@ -14,6 +23,12 @@ pub fn district() -> District {
     first_start: 6,
     last_start: 18,
   }
+}
+
+// An hour of 10 cfs is 0.826 acre-feet.
+pub fn slip_of(hours: RunHours, start: Hour = 54) -> Placed {
+  order = district().order(start, 10, hours) else panic("no order")
+  Placed { day: today, order, dry_days: 0 }
 }
 
 // Corn on loam, which was soaked some days ago and has used 0.3 inches a day since.

@@ -1,12 +1,5 @@
 import json
-import ./samples { district }
-
-const today = Date { year: 2027, month: 7, day: 15 }
-
-fn slip_of(hours: Int) -> Placed {
-  order = district().order(54, 10, hours) else panic("no order")
-  Placed { day: today, order, dry_days: 0 }
-}
+import ./samples { slip_of, today }
 
 fn hours_on_offer(slips: Slips, field: Int) -> List<Int> {
   slips
