@@ -1,8 +1,7 @@
-import json
 import test_tabs { BrowserTab, css, open_tab }
 import ./helpers {
-  click_all, come_back, farm_of, february, on_slip, open_farm, open_placed, open_with, request,
-  saved_farm, show_field, usual,
+  click_all, farm_of, february, on_slip, open_farm, open_placed, open_with, request, saved_farm,
+  show_field, usual,
 }
 import ./rules/answers { Answers }
 
@@ -78,56 +77,9 @@ test "there's no thirteenth field, and starting over erases them all" {
   expect tab.is_visible("See an example") and saved_farm(tab) == farm_of(Answers {}, [])
 }
 
-test "a placed order keeps its slip and chart, and its delivery leaves the rain to other fields" {
-  var tab = open_placed(usual, others: ["North"])
-  placed =
-    (tab.texts(css(".slip")), tab.attribute(css(".range"), "points"), tab.texts(css(".chart")))
-  show_field(tab, "North")
-  click_all(tab, ["Rain", "Add a rain"])
-  tab.type("Day of rain 2", "2027-03-01")
-  tab.type("Inches of rain 2", "1")
-  tab.click("Order")
-  expect request(tab) == "Wed, Mar 10 at 6:00 AM, 15 cfs, 16 hours"
-  expect on_slip(tab, "Allotment after") == "19.49 acre-feet"
-  show_field(tab, "Example")
-  expect (tab.texts(css(".slip")), tab.attribute(css(".range"), "points"), tab.texts(css(".chart")))
-    == placed
-
-  tab = come_back(tab, 24h * 7 + 5h)
-  tab.click("Yes, the water ran")
-  expect tab.is_visible("How well did it soak in?")
-  click_all(tab, ["Soaked", "Next"])
-  expect tab.texts(css("h2")) == ["Has it rained since?"] and tab.is_disabled("Weather")
-
-  // Fourteen days have used 4.2 of its 7.2 inches, and the rains put back 1.6.
-  show_field(tab, "North")
-  tab.click("Rain")
-  expect tab.count(css(".rain")) == 2 and tab.is_visible("About 64% full today")
-}
-
-test "a delivery is judged by the forecast that it was placed with" {
-  // Two hours were forecast to reach 58%, and the storm would make that 100%.
-  var tab = open_placed(usual, others: ["North"])
-  show_field(tab, "North")
-  tab.click("Rain")
-  tab.type("Inches of rain 1", "5")
-  tab = come_back(tab, 200h)
-  tab.type("Hours that ran", "2")
-  tab.click("Record these hours")
-  expect saved_farm(tab).answers(1).soak == :forgotten
-}
-
 test "checking the rain from one field checks it for the farm" {
   tab = open_farm(farm_of(Answers { ..usual, rain_checked_on: february(27) }, ["North"]))
   click_all(tab, ["Update rain and weather", "Next"])
   show_field(tab, "North")
   expect tab.is_visible(css(".slip")) and not tab.is_visible("Update rain and weather")
-}
-
-test "a tab that's out of date can't answer for a field that's gone" {
-  tab = open_farm(farm_of(usual, ["North"]))
-  tab.visit("/?field=2&step=soil")
-  tab.store(:local, "answers", json.encode(farm_of(usual, [])), is_heard: false)
-  tab.click("Clay")
-  expect saved_farm(tab) == farm_of(usual, []) and tab.has_text(css(".toasts"), "That wasn't saved")
 }

@@ -127,3 +127,18 @@ pub fn daily_use(tab: BrowserTab, days_on: Int) -> List<Depth> {
   known = saved_farm(tab).answers(1).estimate(date) else panic("no estimate")
   (known.past(:likely) + known.ahead(:likely, [0])).map(day => day.used)
 }
+
+pub fn record_hours(tab: BrowserTab, hours: Str) {
+  tab.type("Hours that ran", hours)
+  tab.click("Record these hours")
+}
+
+// Gives the answers that a delivery leaves open, and reads the allotment.
+pub fn allotment_left(tab: BrowserTab) -> Text {
+  if tab.is_visible("Soaked") { click_all(tab, ["Soaked", "Next"]) }
+
+  click_all(tab, ["No rain", "Next"])
+  if tab.is_visible("50–75% full") { tab.click("50–75% full") }
+  tab.click("Canal")
+  tab.value("Allotment left")
+}

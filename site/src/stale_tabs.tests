@@ -1,10 +1,10 @@
 // What a tab saves when it hasn't heard of another's changes.
 import json
-import test_tabs { BrowserTab, css, open_tab }
+import test_tabs { BrowserTab, css, open_tab, role, wait }
 import time { Date }
 import ./helpers {
-  click_all, come_back, february, move_to, on_slip, open_farm, open_placed, open_with, request,
-  saved_farm, show_field, today, unheard_by, usual,
+  allotment_left, click_all, come_back, farm_of, february, move_to, on_slip, open_farm, open_placed,
+  open_with, record_hours, request, saved_farm, show_field, today, unheard_by, usual,
 }
 import ./rules/answers { Answers, Rain, Squeeze, Start, Wishes }
 import ./rules/canal { Hundredths }
@@ -195,6 +195,81 @@ test "under a placed order, an allotment is saved as typed, or refused with the 
     == if says_not_saved(tab) { newest } else { Hundredths.read(text) }
 }
 
+test "Lately isn't saved for other days than the tab asked about" {
+  tab = come_back(open_farm(Farm(usual)), 96h, step: "weather")
+  var newest = usual
+  newest.set_forecast(:hot, Date { year: 2027, month: 3, day: 3 })
+  tab.store(:local, "answers", json.encode(Farm(newest)), is_heard: false)
+  tab.click(css("[name=past][aria-label=Cool]"))
+  expect says_not_saved(tab) and saved_farm(tab) == Farm(newest)
+  expect tab.is_visible("Lately, since Wed, Mar 3")
+}
+
+test "a tab that's out of date can't answer for a field that's gone" {
+  tab = open_farm(farm_of(usual, ["North"]))
+  tab.visit("/?field=2&step=soil")
+  tab.store(:local, "answers", json.encode(farm_of(usual, [])), is_heard: false)
+  tab.click("Clay")
+  expect saved_farm(tab) == farm_of(usual, []) and tab.has_text(css(".toasts"), "That wasn't saved")
+}
+
+test "a tab that hasn't heard of an order can't change the terms under it" {
+  tab = open_placed(usual, others: ["North"])
+  show_field(tab, "North")
+  placed = tab.stored(:local, "answers")
+  tab.store(:local, "answers", json.encode(farm_of(usual, ["North"])))
+  tab.click("Canal")
+  tab.store(:local, "answers", placed, is_heard: false)
+  tab.type(each("Allotment left", "Canal travel time"), "7")
+  expect tab.stored(:local, "answers") == placed
+    and tab.has_text(css(".toasts"), "That wasn't saved")
+  expect tab.value("Allotment left") == "60.00" and tab.value("Canal travel time") == "6"
+}
+
+test "of two tabs that place slips that don't both fit, the second says that its own wasn't kept" {
+  (answers, day, why, start): (Answers, Text, Text, Text) = each(
+    (usual, "Sun, Mar 7", "It would run into Example's order.", "Sat, Mar 6 at 3:00 PM"),
+    (
+      Answers { ..usual, allotment: 41 },
+      "Wed, Mar 10",
+      "It needs more water than is free.",
+      "Sun, Mar 7 at 6:00 AM",
+    ),
+  )
+
+  tab = open_farm(farm_of(answers, ["North"]))
+  tab.type("Start day", day)
+  north = open_tab("/?field=2")
+  before = tab.stored(:local, "answers")
+  tab.click("I've placed this order")
+  after = tab.stored(:local, "answers")
+  held = saved_farm(tab).held()
+  tab.close()
+
+  // North's tab has yet to hear of that when its button is pressed.
+  north.store(:local, "answers", before)
+  north.store(:local, "answers", after, is_heard: false)
+  expect request(north) == "Sun, Mar 7 at 6:00 AM, 10 cfs, 25 hours"
+  north.click("I've placed this order")
+  expect saved_farm(north).bookings.keys() == [1] and saved_farm(north).held() == held
+  expect north.has_text(
+    css(".toasts"),
+    "The order for Sun, Mar 7 at 6:00 AM, 10 cfs for 25 hours wasn't kept. {why}",
+  )
+  expect on_slip(north, "Start") == start and north.is_visible("I've placed this order")
+}
+
+test "a tab that was asked to drop one order doesn't drop the next" {
+  tab = open_placed(usual)
+  other = open_tab("/")
+  other.click("Drop this order")
+  click_all(tab, ["Drop this order", "Drop it", "15 cfs", "I've placed this order"])
+
+  if other.is_visible("Drop it") { other.click("Drop it") }
+  wait(1s)
+  expect tab.is_visible("Drop this order") and on_slip(tab, "Flow") == "15 cfs"
+}
+
 test "a move with no start chosen doesn't undo another tab's" {
   tab = open_placed(usual)
   unheard_by(tab, other => move_to(other, "Tue, Mar 9", "6:00 AM"))
@@ -211,12 +286,83 @@ test "a tab that hasn't heard of a move moves the order to the day and hour that
   expect on_slip(tab, "Moved from") == "Sun, Mar 7 at 6:00 AM"
 }
 
-test "Lately isn't saved for other days than the tab asked about" {
-  tab = come_back(open_farm(Farm(usual)), 96h, step: "weather")
-  var newest = usual
-  newest.set_forecast(:hot, Date { year: 2027, month: 3, day: 3 })
-  tab.store(:local, "answers", json.encode(Farm(newest)), is_heard: false)
-  tab.click(css("[name=past][aria-label=Cool]"))
-  expect says_not_saved(tab) and saved_farm(tab) == Farm(newest)
-  expect tab.is_visible("Lately, since Wed, Mar 3")
+test "a tab that hasn't heard that the order is dropped says that it wasn't moved" {
+  tab = open_placed(usual)
+  unheard_by(tab, other => click_all(other, ["Drop this order", "Drop it"]))
+  move_to(tab, "Tue, Mar 9", "8:00 AM")
+  expect tab.has_text(css(".toasts"), "The order wasn't moved to Tue, Mar 9 at 8:00 AM.")
+  expect saved_farm(tab).bookings.is_empty() and tab.is_visible("I've placed this order")
+}
+
+test "a move onto another field's run is refused, even if the tab hasn't heard of that run" {
+  tab = open_placed(usual, others: ["North"])
+
+  // North's run is from Saturday at three until Example's starts.
+  unheard_by(tab, other => {
+    show_field(other, "North")
+    other.click("I've placed this order")
+  })
+
+  saved = tab.stored(:local, "answers")
+  move_to(tab, "Fri, Mar 5", "3:00 PM")
+  expect tab.texts(role(:alert))
+    == ["The order wasn't moved to Fri, Mar 5 at 3:00 PM. It would run into North's order."]
+  expect tab.stored(:local, "answers") == saved and on_slip(tab, "Start") == "Sun, Mar 7 at 6:00 AM"
+  move_to(tab, "Fri, Mar 5", "2:00 PM")
+  expect tab.count(role(:alert)) == 0 and on_slip(tab, "Start") == "Fri, Mar 5 at 2:00 PM"
+}
+
+test "the lists follow another tab's move, and what's chosen for one order doesn't move the next" {
+  tab = open_placed(usual)
+  move_to(open_tab("/"), "Fri, Mar 12", "7:00 AM")
+  wait(1s)
+  expect (tab.value("Start day"), tab.value("Start hour")) == ("11", "7")
+  unheard_by(tab, other => {
+    click_all(other, ["Drop this order", "Drop it", "15 cfs", "I've placed this order"])
+  })
+
+  move_to(tab, "Tue, Mar 9", "8:00 AM")
+  expect tab.has_text(css(".toasts"), "The order wasn't moved to Tue, Mar 9 at 8:00 AM.")
+  expect request(tab) == "Sun, Mar 7 at 6:00 AM, 15 cfs, 17 hours" and tab.value("Start day") == "6"
+}
+
+test "a tab that hasn't heard of a move doesn't record the run at its old times" {
+  tab = come_back(open_placed(usual), 200h)
+  unheard_by(tab, other => move_to(other, "Fri, Mar 12", "6:00 AM"))
+  tab.click("Yes, the water ran")
+  expect tab.has_text(
+    css(".toasts"),
+    "That wasn't recorded, since another tab has moved the order.",
+  )
+  expect tab.is_visible("Water is due Fri, Mar 12 at 12:00 PM")
+    and saved_farm(tab).shared.allotment == 60
+}
+
+test "two tabs that are open on a delivery take it off the allotment once" {
+  var tab = open_placed(usual)
+  tab = come_back(tab, 200h)
+  other = open_tab("/")
+  expect other.is_visible("Yes, the water ran")
+
+  // The other tab's question is still open when the delivery is recorded.
+  other.click("Drop this order")
+  tab.click("Yes, the water ran")
+  other.click("Drop it")
+  click_all(other, ["Soaked", "Next", "No rain", "Canal"])
+  expect other.value("Allotment left") == "39.33"
+}
+
+test "two tabs that both give the hours take them off once" {
+  tab = come_back(open_placed(usual), 200h)
+  other = open_tab("/")
+  saved = tab.stored(:local, "answers")
+  record_hours(tab, "10")
+
+  // The other tab has yet to hear of that when its button is pressed.
+  recorded = tab.stored(:local, "answers")
+  tab.close()
+  other.store(:local, "answers", saved)
+  other.store(:local, "answers", recorded, is_heard: false)
+  record_hours(other, "20")
+  expect allotment_left(other) == "51.73"
 }

@@ -1,7 +1,9 @@
+// How the slip follows the clock, and which earlier slips stay on offer.
 import json
 import test_tabs { BrowserTab, css, open_tab, wait }
 import ../helpers {
-  click_all, come_back, farm_of, on_slip, open_farm, open_with, parched, show_field, usual,
+  click_all, come_back, farm_of, february, on_slip, open_farm, open_with, parched, show_field,
+  usual,
 }
 import ../rules/answers { Answers }
 import ../rules/canal { AcreFeet }
@@ -17,6 +19,50 @@ test "a slip that was phoned in can be kept after the page is closed" {
   expect on_slip(tab, "Start") == "Wed, Mar 3 at 10:00 AM"
   click_all(tab, [offer, first_slip])
   expect tab.is_visible("Water is due Wed, Mar 3 at 3:00 PM")
+}
+
+test "an order that was phoned in just before its deadline can be kept just after" {
+  tab = open_with(parched)
+  expect not tab.is_visible("Did you place an earlier slip?")
+  wait(8h + 58m)
+  expect tab.texts(css(".request dd")) == ["Wed, Mar 3 at 6:00 PM", "15 cfs", "24 hours"]
+  wait(5m)
+  expect tab.texts(css(".request dd")) == ["Thu, Mar 4 at 6:00 AM", "15 cfs", "25 hours"]
+  tab.click("Did you place an earlier slip?")
+  tab.click("Wed, Mar 3 at 6:00 PM, 15 cfs for 24 hours")
+  expect tab.is_visible("Water is due Thu, Mar 4 at 12:00 AM")
+  expect on_slip(tab, "Water used") == "29.76 acre-feet"
+}
+
+test "a slip that was shown can be kept as it was, however the clock has changed it" {
+  later = each(2m, 3h, 16h)
+  tab = open_with(parched)
+  if each(false, true) { tab.click("5 cfs") }
+  slip = tab.texts(css(".slip dd"))
+  wait(later)
+  expect tab.texts(css(".slip dd")) != slip
+  click_all(tab, ["Field", "Order", "Did you place an earlier slip?"])
+  tab.click("{slip[0]}, {slip[1]} for {slip[2]}")
+  tab.reload()
+  expect tab.is_visible("Drop this order") and tab.texts(css(".slip dd")) == slip
+}
+
+test "a slip doesn't change overnight while there's still time to give notice" {
+  tab = open_with(Answers { ..usual, watered_on: february(26), rain: [], past_weather: :hot })
+  if each(false, true) { tab.click("5 cfs") }
+  slip = tab.texts(css(".slip dd"))
+  wait(16h)
+  expect tab.is_visible("Update rain and weather") and tab.texts(css(".slip dd")) == slip
+}
+
+test "an earlier slip isn't offered once the allotment has changed under it" {
+  tab = open_with(parched)
+  wait(2m)
+  expect tab.is_visible("Did you place an earlier slip?")
+  tab.click("Canal")
+  tab.type("Allotment left", "5")
+  tab.click("Order")
+  expect not tab.is_visible("Did you place an earlier slip?")
 }
 
 // The earlier slips on the last screen. After some days away, it takes a squeeze to get there.

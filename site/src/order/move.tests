@@ -1,7 +1,7 @@
-import test_tabs { BrowserTab, css, open_tab, role, wait }
+import test_tabs { BrowserTab, css, open_tab, role }
 import ../helpers {
   click_all, come_back, largest, move_to, on_slip, open_placed, open_with, parched, request,
-  saved_farm, show_field, unheard_by, usual,
+  saved_farm, show_field, usual,
 }
 import ../rules/answers { Answers, Placed }
 
@@ -33,6 +33,37 @@ test "a moved order has its new times and dry days, and the same water, even aft
   moved = paper(tab)
   tab.reload()
   expect paper(tab) == moved and (tab.value("Start day"), tab.value("Start hour")) == ("8", "8")
+}
+
+test "the headline, the slip, the chart, the copy and the calendar file have the new start" {
+  tab = open_placed(usual)
+  move_to(tab, "Tue, Mar 9", "8:00 AM")
+  tab.reload()
+  expect tab.texts(css("h2")) == ["Water is due Tue, Mar 9 at 2:00 PM"]
+  expect on_slip(tab, "Moved from") == "Sun, Mar 7 at 6:00 AM" and not tab.is_visible("Order by")
+
+  // The chart begins on February 22.
+  expect tab.attribute(css("rect.dry"), "x") == "14" and tab.count(css("rect.dry")) == 1
+  expect tab.attribute(css(".run"), "x")?.starts_with("15.583") == true
+
+  tab.click("Copy")
+  expect tab.copied() == """
+    Canal water order
+    Example · 40-acre field
+    Start: Tue, Mar 9 at 8:00 AM
+    Flow: 10 cfs
+    Duration: 25 hours
+    Moved from: Sun, Mar 7 at 6:00 AM
+    Reaches the field: Tue, Mar 9 at 2:00 PM
+    Ends at the field: Wed, Mar 10 at 3:00 PM
+    Water used: 20.67 acre-feet
+    Allotment after: 39.33 acre-feet
+    Dry days: 1
+    """
+
+  tab.click("Calendar")
+  expect tab.downloads()[0].text().lines().filter(line => line.starts_with("DTSTART"))
+    == ["DTSTART:20270309T140000Z"]
 }
 
 test "any start hour of 31 days can be chosen, and moving back gives the slip that was placed" {
@@ -100,32 +131,6 @@ test "a move goes by the answers that the order was placed with, and the farm li
   expect tab.texts(css(".stats dd:not(.muted)")) == ["60.00", "20.67", "39.33"]
 }
 
-test "a tab that hasn't heard that the order is dropped says that it wasn't moved" {
-  tab = open_placed(usual)
-  unheard_by(tab, other => click_all(other, ["Drop this order", "Drop it"]))
-  move_to(tab, "Tue, Mar 9", "8:00 AM")
-  expect tab.has_text(css(".toasts"), "The order wasn't moved to Tue, Mar 9 at 8:00 AM.")
-  expect saved_farm(tab).bookings.is_empty() and tab.is_visible("I've placed this order")
-}
-
-test "a move onto another field's run is refused, even if the tab hasn't heard of that run" {
-  tab = open_placed(usual, others: ["North"])
-
-  // North's run is from Saturday at three until Example's starts.
-  unheard_by(tab, other => {
-    show_field(other, "North")
-    other.click("I've placed this order")
-  })
-
-  saved = tab.stored(:local, "answers")
-  move_to(tab, "Fri, Mar 5", "3:00 PM")
-  expect tab.texts(role(:alert))
-    == ["The order wasn't moved to Fri, Mar 5 at 3:00 PM. It would run into North's order."]
-  expect tab.stored(:local, "answers") == saved and on_slip(tab, "Start") == "Sun, Mar 7 at 6:00 AM"
-  move_to(tab, "Fri, Mar 5", "2:00 PM")
-  expect tab.count(role(:alert)) == 0 and on_slip(tab, "Start") == "Fri, Mar 5 at 2:00 PM"
-}
-
 test "other fields plan around the start that an order has now" {
   tab = open_placed(usual, others: ["North"])
   show_field(tab, "North")
@@ -143,20 +148,6 @@ test "other fields plan around the start that an order has now" {
   move_to(tab, "Sun, Mar 7", "6:00 AM")
   expect tab.has_text(role(:alert), "It would run into North's order.")
   expect on_slip(tab, "Start") == "Tue, Mar 9 at 8:00 AM"
-}
-
-test "the lists follow another tab's move, and what's chosen for one order doesn't move the next" {
-  tab = open_placed(usual)
-  move_to(open_tab("/"), "Fri, Mar 12", "7:00 AM")
-  wait(1s)
-  expect (tab.value("Start day"), tab.value("Start hour")) == ("11", "7")
-  unheard_by(tab, other => {
-    click_all(other, ["Drop this order", "Drop it", "15 cfs", "I've placed this order"])
-  })
-
-  move_to(tab, "Tue, Mar 9", "8:00 AM")
-  expect tab.has_text(css(".toasts"), "The order wasn't moved to Tue, Mar 9 at 8:00 AM.")
-  expect request(tab) == "Sun, Mar 7 at 6:00 AM, 15 cfs, 17 hours" and tab.value("Start day") == "6"
 }
 
 test "an order with no forecast has dry days that aren't known, until it's moved back" {

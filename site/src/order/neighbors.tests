@@ -1,5 +1,5 @@
 import json
-import test_tabs { BrowserTab, css, open_tab }
+import test_tabs { BrowserTab, css }
 import ../helpers {
   click_all, farm_of, on_slip, open_farm, open_placed, open_with, parched, request, saved_farm,
   show_field, usual,
@@ -107,39 +107,6 @@ test "a chosen start with none open after it is dropped, and doesn't come back" 
     css(".toasts"),
     "is dropped, since none from then on is clear of Example's order.",
   )
-}
-
-test "of two tabs that place slips that don't both fit, the second says that its own wasn't kept" {
-  (answers, day, why, start): (Answers, Text, Text, Text) = each(
-    (usual, "Sun, Mar 7", "It would run into Example's order.", "Sat, Mar 6 at 3:00 PM"),
-    (
-      Answers { ..usual, allotment: 41 },
-      "Wed, Mar 10",
-      "It needs more water than is free.",
-      "Sun, Mar 7 at 6:00 AM",
-    ),
-  )
-
-  tab = open_farm(farm_of(answers, ["North"]))
-  tab.type("Start day", day)
-  north = open_tab("/?field=2")
-  before = tab.stored(:local, "answers")
-  tab.click("I've placed this order")
-  after = tab.stored(:local, "answers")
-  held = saved_farm(tab).held()
-  tab.close()
-
-  // North's tab has yet to hear of that when its button is pressed.
-  north.store(:local, "answers", before)
-  north.store(:local, "answers", after, is_heard: false)
-  expect request(north) == "Sun, Mar 7 at 6:00 AM, 10 cfs, 25 hours"
-  north.click("I've placed this order")
-  expect saved_farm(north).bookings.keys() == [1] and saved_farm(north).held() == held
-  expect north.has_text(
-    css(".toasts"),
-    "The order for Sun, Mar 7 at 6:00 AM, 10 cfs for 25 hours wasn't kept. {why}",
-  )
-  expect on_slip(north, "Start") == start and north.is_visible("I've placed this order")
 }
 
 test "the ditch is taken for true hours, even by an order that the one-field page saved" {

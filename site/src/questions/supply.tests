@@ -1,7 +1,6 @@
-import json
 import test_tabs { BrowserTab, css, open_tab, role, wait }
 import ../helpers {
-  click_all, farm_of, on_slip, open_placed, open_with, request, saved_farm, show_field, usual,
+  click_all, on_slip, open_placed, open_with, request, saved_farm, show_field, usual,
 }
 import ../rules/answers { Answers }
 import ../rules/canal { AcreFeet }
@@ -237,19 +236,6 @@ test "a refused allotment isn't cut to the part that could be read" {
   tab.type("Allotment left", "")
   for key in keys.words() { tab.press(key) }
   expect saved_farm(tab).shared.allotment == saved
-}
-
-test "a tab that hasn't heard of an order can't change the terms under it" {
-  tab = open_placed(usual, others: ["North"])
-  show_field(tab, "North")
-  placed = tab.stored(:local, "answers")
-  tab.store(:local, "answers", json.encode(farm_of(usual, ["North"])))
-  tab.click("Canal")
-  tab.store(:local, "answers", placed, is_heard: false)
-  tab.type(each("Allotment left", "Canal travel time"), "7")
-  expect tab.stored(:local, "answers") == placed
-    and tab.has_text(css(".toasts"), "That wasn't saved")
-  expect tab.value("Allotment left") == "60.00" and tab.value("Canal travel time") == "6"
 }
 
 test "the allotment that was changed under the lock isn't undone once the order is dropped" {

@@ -18,7 +18,7 @@ test "a delivery doesn't bring back an allotment that was lowered under it" {
   expect farm.shared.allotment == left
 }
 
-test "a tab that's out of date doesn't charge its hours to another order" {
+test "one order's hours aren't charged to another" {
   var farm = Farm(Answers { ..usual, placed: slip_of(20) })
   farm.record_delivery(1, slip_of(25), 10, today, today)
   expect farm == Farm(Answers { ..usual, placed: slip_of(20) })
@@ -170,7 +170,7 @@ test "a moved run has the ditch for true hours, and can't start in one that's sk
   expect farm.bookings[1].run == Run { from: 54, until }.shifted(today.day_number())
 }
 
-test "a tab that's out of date doesn't move another order" {
+test "a move of an order that's gone doesn't move another" {
   var farm = Farm(Answers { ..usual, placed: each(none, some(slip_of(20))) })
   before = copy farm
   expect farm.move_order(1, slip_of(25), 78) == :order_gone and farm == before
@@ -190,7 +190,7 @@ test "a saved move is only read if the terms allow it, and the ditch agrees" {
   }
 }
 
-test "a tab that hasn't heard of a move can drop the order, but not record it at its old times" {
+test "a moved order can be dropped by its slip, but not recorded at its old times" {
   var farm = Farm(Answers { ..usual, placed: slip_of(25) })
   farm.move_order(1, slip_of(25), 78)
   expect not farm.record_delivery(1, slip_of(25), 25, today, today, moved_to: each(none, some(79)))
