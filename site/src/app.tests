@@ -1,5 +1,5 @@
-import test_tabs { BrowserTab, css, open_tab, role, wait }
-import ./helpers { click_all, on_slip, open_placed, open_with, parched }
+import test_tabs { css, open_tab, role, wait }
+import ./helpers { click_all, on_slip, open_placed, open_with, parched, unreadable }
 import ./rules/interview { Step }
 
 with test_tabs
@@ -61,54 +61,15 @@ test "on a phone, the next question starts at its top" {
   expect 0.0 <= tab.bounding_box(css("h2")).y <= 300.0
 }
 
-const unreadable = "Your saved answers couldn't be read, so the interview starts over. Check your allotment, and any order that you've placed, with your district."
-
-fn open_with_text(saved: Str) -> BrowserTab {
+test "answers that can't be read are said to be, until an answer is given" {
   tab = open_tab("/")
   expect not tab.is_visible(unreadable)
-  tab.store(:local, "answers", saved)
+  tab.store(:local, "answers", `{oops`)
   tab.reload()
-  tab
-}
-
-test "answers that can't be read are said to be, until an answer is given" {
-  tab = open_with_text(`{oops`)
   expect tab.is_visible("What's the soil like?") and tab.is_visible(unreadable)
   tab.reload()
   expect tab.is_visible(unreadable)
   tab.click("Loam")
-  expect not tab.is_visible(unreadable)
-}
-
-// What the page saved for a placed order, before it could record a part of a run.
-const earlier_answers = `{"soil":"loam","crop":"corn","stage":"peak","soak":"soaked","watered_on":"2027-02-22","rain":[{"id":1,"date":"2027-02-26","inches":0.60}],"is_rain_gauged":true,"rain_checked_on":"2027-03-01","past_weather":"warm","coming_weather":"warm","squeeze":{"date":"2027-03-01","soil":"loam","feel":"damp","is_watering_newer":false},"name":"Example","acres":40.00,"method":"furrows","flows":[5.00,10.00,15.00],"allotment":60.00,"travel":6,"notice":48,"longest_run":48,"first_start":6,"last_start":18,"wishes":{},"placed":{"day":"2027-03-01","order":{"district":{"flows":[5.00,10.00,15.00],"allotment":60.00,"notice":48,"travel":6,"longest_run":48,"first_start":6,"last_start":18},"start":57,"flow":15.00,"hours":24},"dry_days":2,"stays_short":false}}`
-
-test "an order that an earlier page saved still opens, with its forecast and no notice" {
-  tab = open_with_text(earlier_answers)
-  expect tab.is_visible("Water is due Wed, Mar 3 at 3:00 PM") and tab.is_visible(css(".chart"))
-  expect not tab.is_visible(unreadable)
-}
-
-test "however the answers are damaged, the notice stays until they're replaced, and no longer" {
-  tab = open_with_text(
-    each(
-      "",
-      "[]",
-      earlier_answers[..300],
-      earlier_answers.replace("loam", "peat"),
-      earlier_answers.replace(`"acres":40`, `"acres":-40`),
-      earlier_answers.replace(`"hours":24`, `"hours":49`),
-    )
-  )
-
-  tab.click("Next")
-  wait(2m)
-  tab.reload()
-  expect tab.is_visible(unreadable)
-  tab.click(each("Clay", "See an example"))
-  expect not tab.is_visible(unreadable)
-  click_all(tab, ["Start over", "Erase"])
-  tab.reload()
   expect not tab.is_visible(unreadable)
 }
 

@@ -38,13 +38,22 @@ pub const largest = Answers {
   longest_run: 240,
 }
 
-pub fn open_with(answers: Answers, step: Str = "order", zone: Str = "UTC") -> BrowserTab {
+// Opens the page on text that was saved, whether or not it's a farm.
+pub fn open_saved(text: Str, step: Str? = none, zone: Str = "UTC") -> BrowserTab {
   tab = open_blank_tab()
   tab.set_time_zone(zone)
   tab.visit("/")
-  tab.store(:local, "answers", json.encode(answers))
-  tab.visit("/?step={step}")
+  tab.store(:local, "answers", text)
+  tab.visit(address(step))
   tab
+}
+
+pub fn open_farm(farm: Farm, step: Str? = none, zone: Str = "UTC") -> BrowserTab {
+  open_saved(json.encode(farm), step: step, zone: zone)
+}
+
+pub fn open_with(answers: Answers, step: Str = "order", zone: Str = "UTC") -> BrowserTab {
+  open_farm(Farm(answers), step: step, zone: zone)
 }
 
 fn address(step: Str?) -> Text { step.map(name => "/?step={name}") else "/" }
@@ -82,13 +91,6 @@ pub fn farm_of(first: Answers, names: [Str]) -> Farm {
   }
 
   farm
-}
-
-pub fn open_farm(farm: Farm, zone: Str = "UTC", step: Str? = none) -> BrowserTab {
-  tab = open_with(Answers {}, zone: zone)
-  tab.store(:local, "answers", json.encode(farm))
-  tab.visit(address(step))
-  tab
 }
 
 // Places the first field's order, on a farm whose other fields are just like it.
@@ -141,4 +143,16 @@ pub fn allotment_left(tab: BrowserTab) -> Text {
   if tab.is_visible("50–75% full") { tab.click("50–75% full") }
   tab.click("Canal")
   tab.value("Allotment left")
+}
+
+pub const unreadable = "Your saved answers couldn't be read, so the interview starts over. Check your allotment, and any order that you've placed, with your district."
+
+// All that the slip and the chart show.
+pub fn paper(tab: BrowserTab) -> (List<Text>, List<Text?>, Int) {
+  drawn = [(".likely", "points"), (".range", "points"), (".unwatered", "points"), (".run", "x")]
+  (
+    tab.texts(css(".slip, .chart")),
+    drawn.map(it => tab.attribute(css(it.0), it.1)),
+    tab.count(css("rect.dry")),
+  )
 }

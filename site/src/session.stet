@@ -1,5 +1,4 @@
 // The page's state: the saved farm and slips, the time, and the field and step that are showing.
-import json
 import router
 import storage
 import time { Date }
@@ -8,66 +7,9 @@ import ./rules/answers { Answers, Placed, Start, Wishes }
 import ./rules/example { example }
 import ./rules/farm { Farm, first_field }
 import ./rules/interview { Step }
+import ./rules/older_saves/opening as older_saves
 import ./rules/slips { Slips }
 import ./wall_clock
-
-// How often another tab has changed the answers.
-pub var outside_changes = 0
-
-// How often an answer wasn't saved because of that.
-pub var refusals = 0
-
-// The one-field page saved its answers under the same key. They're read strictly, so that a damaged
-// farm doesn't pass for blank answers.
-pub fn read_farm(text: Str) -> Farm? {
-  if json.try_decode<Farm>(text) is some(found) { return found }
-  earlier = json.decode_strict<Answers>(text) catch _ { return none }
-  placed = earlier.placed else return Farm(earlier)
-  Farm(earlier, clocks: wall_clock.clocks(placed.day))
-}
-
-live saved = storage.slot(
-  "answers",
-  Farm(Answers {}),
-  from_text: read_farm,
-  on.outside_change: @outside_changes += 1,
-)
-
-fn upgraded(take found: Farm, on: Date) -> Farm {
-  var newer = found
-  newer.upgrade(on)
-  newer
-}
-
-pub live farm = upgraded(@saved.value, @today)
-
-// What an older page saved is upgraded for good, on the day that it's first seen.
-task save_upgrade {
-  restart on @outside_changes
-
-  on = @today
-  if @farm != @saved.value { @saved.change(it => it.upgrade(on)) }
-}
-
-// The field that's showing is in the address, so that each tab has its own.
-live requested_field = router.query("field")?.to_int() else first_field
-
-pub live number = if @farm.fields.has(@requested_field) {
-  @requested_field
-} else {
-  @farm.numbers()[0]
-}
-
-pub live has_several = @farm.fields.size > 1
-pub live given = @farm.answers(@number)
-pub live booking = copy @farm.bookings.get(@number)
-pub live is_blank = @farm.is_blank()
-pub live is_unreadable = @saved.is_unreadable
-
-// They're saved as the clock ticks, and not as the grower answers. So they're kept apart from the
-// answers, and a save that fails doesn't bring a notice each minute.
-live saved_slips = storage.slot("slips", Slips {}, shows_notice: false)
-pub live shown_slips = @saved_slips.value
 
 pub var now = Clock.now()
 pub live today = wall_clock.date_of(@now)
@@ -86,6 +28,42 @@ pub fn read_today() -> Date {
   @now = Clock.now()
   @today
 }
+
+// How often another tab has changed the answers.
+pub var outside_changes = 0
+
+// How often an answer wasn't saved because of that.
+pub var refusals = 0
+
+live slot = storage.slot(
+  "answers",
+  Farm(Answers {}),
+  from_text: older_saves.read_farm,
+  on.outside_change: @outside_changes += 1,
+)
+
+live saved = older_saves.upgrading(@slot, @today, @outside_changes)
+pub live farm = @saved.value
+
+// The field that's showing is in the address, so that each tab has its own.
+live requested_field = router.query("field")?.to_int() else first_field
+
+pub live number = if @farm.fields.has(@requested_field) {
+  @requested_field
+} else {
+  @farm.numbers()[0]
+}
+
+pub live has_several = @farm.fields.size > 1
+pub live given = @farm.answers(@number)
+pub live booking = copy @farm.bookings.get(@number)
+pub live is_blank = @farm.is_blank()
+pub live is_unreadable = @slot.is_unreadable
+
+// They're saved as the clock ticks, and not as the grower answers. So they're kept apart from the
+// answers, and a save that fails doesn't bring a notice each minute.
+live saved_slips = storage.slot("slips", Slips {}, shows_notice: false)
+pub live shown_slips = @saved_slips.value
 
 pub live estimated = @given.estimate(@today)
 
@@ -124,11 +102,8 @@ pub fn go_back() {
 pub fn change_farm<R: Owned>(change: pure fn(edit Farm, Int) -> R) -> R {
   // Without this, answering an open question would move the page on before Next was pressed.
   if @requested != @step { router.replace(address(@number, @step)) }
-  (field, on) = (@number, @today)
-  @saved.change(it => {
-    it.upgrade(on)
-    change(edit it, field)
-  })
+  field = @number
+  @saved.change(it => change(edit it, field))
 }
 
 fn refuse(why: Str) {
@@ -210,7 +185,7 @@ pub fn show_example() {
 
 pub fn start_over() {
   @saved_slips.set(Slips {})
-  @saved.set(Farm(Answers {}))
+  @slot.set(Farm(Answers {}))
   go_to(:soil)
 }
 

@@ -153,7 +153,7 @@ test "a delivery, starting over and opening the example each forget the slips" {
   }
 
   // The same terms are given again.
-  tab.store(:local, "answers", json.encode(parched))
+  tab.store(:local, "answers", json.encode(farm_of(parched, [])))
   tab.reload()
   expect offered(tab).is_empty()
 }

@@ -1,24 +1,14 @@
-import test_tabs { BrowserTab, css, open_tab, role }
+import test_tabs { BrowserTab, css, role }
 import ../helpers {
-  click_all, come_back, largest, move_to, on_slip, open_placed, open_with, parched, request,
+  click_all, come_back, largest, move_to, on_slip, open_placed, open_with, paper, parched, request,
   saved_farm, show_field, usual,
 }
-import ../rules/answers { Answers, Placed }
+import ../rules/answers { Answers }
 
 with test_tabs
 
 fn options(tab: BrowserTab, list: Str) -> List<Text> {
   tab.texts(css("[aria-label='{list}'] option"))
-}
-
-// All that the slip and the chart show.
-fn paper(tab: BrowserTab) -> (List<Text>, List<Text?>, Int) {
-  drawn = [(".likely", "points"), (".range", "points"), (".unwatered", "points"), (".run", "x")]
-  (
-    tab.texts(css(".slip, .chart")),
-    drawn.map(it => tab.attribute(css(it.0), it.1)),
-    tab.count(css("rect.dry")),
-  )
 }
 
 test "a moved order has its new times and dry days, and the same water, even after a reload" {
@@ -163,17 +153,6 @@ test "an order with no forecast has dry days that aren't known, until it's moved
   expect tab.texts(css(".slip")) == first
 }
 
-// The example's order, as the page saved it before orders could be moved.
-const saved_before = `{"fields":[[1,{"soil":"loam","crop":"corn","stage":"peak","soak":"soaked","watered_on":"2027-02-22","has_checked_rain":true,"name":"Example","acres":40.00,"method":"furrows","wishes":{},"used_elsewhere":0.00}]],"shared":{"rain":[{"id":1,"date":"2027-02-26","inches":0.60}],"is_rain_gauged":true,"rain_checked_on":"2027-03-01","past_weather":"warm","coming_weather":"warm","terms":{"flows":[5.00,10.00,15.00],"travel":6,"notice":48,"longest_run":48,"first_start":6,"last_start":18},"allotment":60.00},"bookings":[[1,{"placed":{"day":"2027-03-01","order":{"district":{"flows":[5.00,10.00,15.00],"allotment":60.00,"notice":48,"travel":6,"longest_run":48,"first_start":6,"last_start":18},"start":150,"flow":10.00,"hours":25},"dry_days":0,"stays_short":false,"spoken_for":0.00},"run":{"from":501222,"until":501247},"given":{"soil":"loam","crop":"corn","stage":"peak","soak":"soaked","watered_on":"2027-02-22","rain":[{"id":1,"date":"2027-02-26","inches":0.60}],"is_rain_gauged":true,"rain_checked_on":"2027-03-01","past_weather":"warm","coming_weather":"warm","name":"Example","acres":40.00,"method":"furrows","flows":[5.00,10.00,15.00],"allotment":60.00,"travel":6,"notice":48,"longest_run":48,"first_start":6,"last_start":18,"wishes":{}},"free_after":39.33}]],"last_number":1}`
-
-test "an order that an older page saved can be moved" {
-  tab = open_tab("/")
-  tab.store(:local, "answers", saved_before)
-  tab.reload()
-  move_to(tab, "Fri, Mar 12", "6:00 AM")
-  expect on_slip(tab, "Moved from") == "Sun, Mar 7 at 6:00 AM" and on_slip(tab, "Dry days") == "4"
-}
-
 test "an hour that the clocks skip isn't offered, and a run across it lasts true hours" {
   tab = open_placed(Answers { ..usual, first_start: 1, last_start: 3 }, zone: "America/Los_Angeles")
   expect on_slip(tab, "Duration") == "15 hours"
@@ -184,18 +163,6 @@ test "an hour that the clocks skip isn't offered, and a run across it lasts true
   expect on_slip(tab, "Ends at the field") == "Sun, Mar 14 at 11:00 PM"
   run = saved_farm(tab).bookings[1].run
   expect run.until - run.from == 16
-}
-
-test "an order that the one-field page placed at a skipped hour can be moved back to it" {
-  answers = Answers { ..usual, coming_weather: :cool, first_start: 2, last_start: 2 }
-  order = answers.district()?.order(13 * 24 + 2, 15, 16) else panic("no order")
-  placed = Placed { day: helpers.today, order, dry_days: 0 }
-  tab = open_with(Answers { ..answers, placed }, zone: "America/Los_Angeles")
-  first = paper(tab)
-  move_to(tab, "Mon, Mar 15", "2:00 AM")
-  expect on_slip(tab, "Moved from") == "Sun, Mar 14 at 3:00 AM"
-  move_to(tab, "Sun, Mar 14", "2:00 AM")
-  expect paper(tab) == first
 }
 
 test "the longest run on the largest terms can be moved to the last start, and recorded" {

@@ -1,10 +1,9 @@
-import json
 import test_tabs { BrowserTab, css }
 import ../helpers {
-  click_all, farm_of, on_slip, open_farm, open_placed, open_with, parched, request, saved_farm,
-  show_field, usual,
+  click_all, farm_of, on_slip, open_farm, open_placed, parched, request, saved_farm, show_field,
+  usual,
 }
-import ../rules/answers { Answers, Placed }
+import ../rules/answers { Answers }
 
 with test_tabs
 
@@ -107,18 +106,4 @@ test "a chosen start with none open after it is dropped, and doesn't come back" 
     css(".toasts"),
     "is dropped, since none from then on is clear of Example's order.",
   )
-}
-
-test "the ditch is taken for true hours, even by an order that the one-field page saved" {
-  // Twenty-five hours from six on March 13 end at eight, since the 14th has 23 hours.
-  cool = Answers { ..usual, coming_weather: :cool }
-  order = cool.district()?.order(12 * 24 + 6, 10, 25) else panic("no order")
-  placed = Placed { day: helpers.today, order, dry_days: 0 }
-  tab = open_with(Answers { ..cool, placed }, zone: "America/Los_Angeles")
-  tab.click("Add a field")
-  var farm = saved_farm(tab)
-  farm.answer(2, cool)
-  tab.store(:local, "answers", json.encode(farm))
-  tab.type("Start day", "Sat, Mar 13")
-  expect on_slip(tab, "Start") == "Sun, Mar 14 at 8:00 AM"
 }

@@ -1,7 +1,6 @@
 // A placed order, while it waits for its water.
 import test_tabs { css, open_tab, role, wait }
 import ../helpers { click_all, come_back, on_slip, open_with, parched, usual }
-import ../rules/answers { Answers, Placed }
 
 with test_tabs
 
@@ -43,12 +42,4 @@ test "another tab can't change the answers under a placed order" {
   tab.click("I've placed this order")
   wait(1s)
   expect not other.is_visible("Allotment left") and on_slip(other, "Dry days") == "2"
-}
-
-test "an order that an older page placed at a skipped hour still opens, as it was given" {
-  answers = Answers { ..usual, coming_weather: :cool, first_start: 2, last_start: 2 }
-  order = answers.district()?.order(13 * 24 + 2, 15, 16) else panic("no order")
-  placed = Placed { day: helpers.today, order, dry_days: 0 }
-  tab = open_with(Answers { ..answers, placed }, zone: "America/Los_Angeles")
-  expect on_slip(tab, "Start") == "Sun, Mar 14 at 3:00 AM" and tab.is_visible(css(".chart"))
 }

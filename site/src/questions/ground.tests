@@ -1,11 +1,9 @@
-import json
 import random
 import test_tabs { BrowserTab, css, open_tab }
 import ../helpers {
   click_all, come_back, daily_use, deep_rooted, farm_of, fullness, on_slip, open_farm, request,
   show_field, usual,
 }
-import ../rules/answers { Answers }
 import ../rules/agronomy { daily_demand }
 
 with test_tabs
@@ -54,17 +52,6 @@ test "the roots are today's throughout, and another field keeps its own stage" {
   expect tab.is_visible("Roots 33 in deep can reach") and fullness(tab) == 64
   show_field(tab, "North")
   expect fullness(tab) == 75
-}
-
-test "an older page's stage was chosen on the day that the rain was last checked" {
-  (away, full) = each((0h, 97), (72h, 73))
-  undated = Answers { ..usual, crop: :alfalfa, stage_chosen_on: none, weather_given_on: none }
-  tab = come_back(open_tab("/"), away)
-  saved = each(json.encode(undated), json.encode(farm_of(undated, [])))
-  tab.store(:local, "answers", saved, is_heard: false)
-  tab.visit("/?step=rain")
-  click_all(tab, ["Next", "Crop", "Just cut"])
-  expect fullness(tab) == full
 }
 
 // Opening a tab is slow, so this draws a few long histories and not many short ones.

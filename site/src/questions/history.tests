@@ -1,7 +1,6 @@
-import json
 import test_tabs { css, role, wait }
-import ../helpers { come_back, farm_of, fullness, on_slip, open_with, parched, today, usual }
-import ../rules/answers { Answers, Rain }
+import ../helpers { come_back, fullness, on_slip, open_with, parched, today, usual }
+import ../rules/answers { Answers }
 
 with test_tabs
 
@@ -112,21 +111,4 @@ test "a refused date stays in its field until its day comes, and the page says w
     == ["Tue, Mar 2 hadn't come when you entered it, so it doesn't count until you enter it again."]
   tab.type(field, "2027-03-02")
   expect tab.count(css("small.danger")) == 0 and tab.is_enabled("Order")
-}
-
-test "a date that an older page saved before its day had come is refused for good" {
-  undated = Answers { ..usual, stage_chosen_on: none, weather_given_on: none }
-  tomorrow = today.plus_days(1)
-  (answers, question) = each(
-    (Answers { ..undated, watered_on: tomorrow }, "When did you last water?"),
-    (
-      Answers { ..undated, rain: [Rain { id: 1, date: tomorrow, inches: 2 }] },
-      "Has it rained since?",
-    ),
-  )
-
-  tab = open_with(Answers {})
-  tab.store(:local, "answers", each(json.encode(answers), json.encode(farm_of(answers, []))))
-  if each(false, true) { tab.reload() }
-  expect come_back(tab, 24h).texts(css("h2")) == [question]
 }

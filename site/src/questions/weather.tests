@@ -1,12 +1,11 @@
-import json
 import random
 import test_tabs { BrowserTab, css, open_tab, wait }
 import ../helpers {
-  click_all, come_back, daily_use, deep_rooted, farm_of, february, fullness, on_slip, open_farm,
-  open_with, request, saved_farm, today, usual,
+  click_all, come_back, daily_use, deep_rooted, farm_of, fullness, on_slip, open_farm, open_with,
+  request, saved_farm, usual,
 }
 import ../rules/agronomy { Weather, daily_demand }
-import ../rules/answers { Answers, Placed }
+import ../rules/answers { Answers }
 import ../rules/clocks { Clocks }
 
 with test_tabs
@@ -141,35 +140,4 @@ test "an earlier slip's forecast has the weather that its days had" {
   ])
   (_, plan) = saved_farm(tab).bookings[1].forecast(Clocks {}) else panic("no forecast")
   expect plan.days[..4].map(day => day.used) == [300, 144, 144, 144]
-}
-
-// As an older page saved them.
-const undated = Answers {
-  ..usual,
-  past_weather: :cool,
-  coming_weather: :hot,
-  weather_given_on: none,
-}
-
-test "an older page's weather was given on the day that the rain was last checked" {
-  var tab = come_back(open_tab("/"), 96h)
-  saved = each(json.encode(undated), json.encode(farm_of(undated, [])))
-  tab.store(:local, "answers", saved, is_heard: false)
-  tab.visit("/")
-  expect fullness(tab) == 73
-  click_all(tab, ["Update rain and weather", "Next"])
-  tab.reload()
-  expect tab.is_visible("Lately, since Mon, Mar 1") and fullness(tab) == 73
-}
-
-test "an order that an older page placed keeps its slip and chart" {
-  // This slip was written on March 1, when the rain had last been checked on February 27.
-  job = undated.job(today, 57) else panic("no job")
-  placed = Placed(job, job.plans(job.start(8, none))[0], today)
-  var tab = open_with(Answers { ..undated, rain_checked_on: february(27), placed })
-  tab = come_back(tab, 96h)
-  expect request(tab) == "Mon, Mar 8 at 6:00 AM, 15 cfs, 16 hours"
-  expect tab.is_visible(css(".chart"))
-  (_, plan) = saved_farm(tab).bookings[1].forecast(Clocks {}) else panic("no forecast")
-  expect plan.days[0].morning == 7200 - 7 * 144 + 600 - 24 and plan.days[0].used == 384
 }

@@ -85,8 +85,6 @@ pub data Answers {
   first_start: ClockHour = 6,
   last_start: ClockHour = 18,
   wishes: Wishes = Wishes {},
-  // Only the one-field page kept its order here. A farm keeps it as a Booking.
-  placed: Placed? = none,
 }
 
 pub Soak is Json
@@ -96,7 +94,9 @@ pub Squeeze is Json
 pub Start is Json
 pub Wishes is Json
 pub Placed is Json
-pub Answers is Json
+
+// See older_saves/ for the order that was once saved here.
+pub Answers is Json { removed = ["placed"] }
 
 pub fn Start.hour_from(self, today: Date) -> Int { days_between(today, @date) * 24 + @hour }
 

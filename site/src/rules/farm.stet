@@ -10,6 +10,8 @@ import ./field { Field, Shared, Terms }
 import ./plan { Job, Plan }
 import ./starts { end_of_horizon }
 
+part older_saves/upgrade
+
 pub const first_field = 1
 pub const max_fields = 12
 
@@ -76,7 +78,7 @@ fn Booking.new(given: Answers, placed: Placed, free: AcreFeet, clocks: Clocks) -
   Booking {
     placed,
     run: placed.run(clocks),
-    given: Answers { ..given, allotment: placed.order.district.allotment, placed: none },
+    given: Answers { ..given, allotment: placed.order.district.allotment },
     free_after: free - placed.order.volume(),
   }
 }
@@ -158,42 +160,11 @@ pub fn Booking.start_hours(self, day: Size, clocks: Clocks) -> List<ClockHour> {
   hours
 }
 
-// A farm of one field. `clocks` counts from the day of its order, if that's placed.
-pub fn Farm.new(given: Answers, clocks: Clocks = Clocks {}) -> Farm {
-  var shared = Shared(given), bookings = Map<Int, Booking>()
-  if given.placed is some(placed) {
-    bookings[first_field] = Booking(given, placed, placed.order.district.allotment, clocks)
-
-    // A tab that was out of date could lower the allotment under an order, which has to be covered.
-    shared.allotment = max(given.allotment else 0, placed.order.volume())
-  }
-
+// A farm of one field.
+pub fn Farm.new(given: Answers) -> Farm {
   var fields = Map<Int, Field>()
   fields[first_field] = Field(given)
-  Farm { fields, shared, bookings, last_number: first_field }
-}
-
-// An older page didn't save when the weather or a stage was given.
-fn Farm.is_from_older_page(self) -> Bool {
-  @shared.has_undated_weather() or @fields.any((_, field) => field.has_undated_stage())
-}
-
-// They're taken as given when the rain was last checked, or today if it never was. That page also
-// saved the dates that it refused, so those that still haven't come are refused for good.
-pub fn Farm.upgrade(edit self, today: Date) {
-  if not @is_from_older_page() { return }
-  given_on = @shared.rain_checked_on else today
-  if @shared.has_undated_weather() { @shared.weather_given_on = given_on }
-  for edit rain in @shared.rain {
-    if rain.date is some(date) { rain.set_date(date, today) }
-  }
-
-  for _, edit field in @fields {
-    if field.has_undated_stage() { field.stage_chosen_on = given_on }
-    if field.watered_on is some(date) {
-      (field.watered_on, field.refused_watering) = judge_date(date, today)
-    }
-  }
+  Farm { fields, shared: Shared(given), bookings: Map(), last_number: first_field }
 }
 
 // Whether there are no answers to lose.

@@ -2,45 +2,34 @@ import ./answers { Squeeze }
 import ./canal { Hour, RunHours }
 import ./samples { july, slip_of, today, usual }
 
-test "a delivery comes off the allotment once, and leaves what the slip said" {
+fn farm_with(slip: Placed) -> Farm {
   var farm = Farm(usual)
-  farm.place(1, slip_of(25))
+  expect farm.place(1, slip) is none
+  farm
+}
+
+test "a delivery comes off the allotment once, and leaves what the slip said" {
+  var farm = farm_with(slip_of(25))
   expect farm.shared.allotment == 60
   farm.record_delivery(1, slip_of(25), 25, today, today)
   farm.record_delivery(1, slip_of(25), 25, today, today)
   expect farm.shared.allotment == 39.33 and slip_of(25).order.allotment_left() == 39.33
 }
 
-test "a delivery doesn't bring back an allotment that was lowered under it" {
-  (lowered, left): (AcreFeet, AcreFeet) = each((30, 9.33), (5, 0))
-  var farm = Farm(Answers { ..usual, allotment: lowered, placed: slip_of(25) })
-  farm.record_delivery(1, slip_of(25), 25, today, today)
-  expect farm.shared.allotment == left
-}
-
 test "one order's hours aren't charged to another" {
-  var farm = Farm(Answers { ..usual, placed: slip_of(20) })
+  var farm = farm_with(slip_of(20))
   farm.record_delivery(1, slip_of(25), 10, today, today)
-  expect farm == Farm(Answers { ..usual, placed: slip_of(20) })
+  expect farm == farm_with(slip_of(20))
 }
 
 test "an order isn't kept over another, or once the terms have changed" {
-  var farm = Farm(Answers { ..usual, placed: slip_of(25) })
+  var farm = farm_with(slip_of(25))
   farm.place(1, slip_of(3))
   expect farm.bookings[1].placed == slip_of(25)
 
   farm = Farm(Answers { ..usual, allotment: 5 })
   farm.place(1, slip_of(25))
   expect farm.bookings.is_empty()
-}
-
-test "any answers that the one-field page saved are read strictly, and saved as a farm" (
-  given: Answers,
-) {
-  expect json.try_decode<Farm>(json.encode(given)) is none
-  expect json.decode_strict<Answers>(json.encode(given)) == given
-  farm = Farm(Answers { ..given, placed: none })
-  expect json.try_decode<Farm>(json.encode(farm))?.answers(1) == Answers { ..given, placed: none }
 }
 
 fn two_fields(second: Answers = usual) -> Farm {
@@ -115,7 +104,8 @@ test "among several fields, a delivery erases just the rain that's over 60 days 
 
 test "with one field, it erases just the rain from before the day that the run ended" {
   rain = [17, 18, 19].map(day => Rain { id: day, date: july(day), inches: 1 })
-  var farm = Farm(Answers { ..usual, rain, placed: slip_of(25) })
+  var farm = Farm(Answers { ..usual, rain })
+  farm.place(1, slip_of(25))
   farm.record_delivery(1, slip_of(25), 25, july(18), july(20))
   expect farm.shared.rain == rain[1..]
 }
@@ -132,8 +122,7 @@ test "a chosen flow is dropped by a shared answer, and not by another field's ow
 }
 
 test "an order moves to the district's hours, from its slip's day to 30 days after that" {
-  var farm = Farm(usual)
-  farm.place(1, slip_of(25))
+  var farm = farm_with(slip_of(25))
   placed = copy farm
   for start in [5, 19, 30 * 24 + 19, 31 * 24 + 6] {
     expect farm.move_order(1, slip_of(25), start) == :start_not_allowed and farm == placed
@@ -171,14 +160,14 @@ test "a moved run has the ditch for true hours, and can't start in one that's sk
 }
 
 test "a move of an order that's gone doesn't move another" {
-  var farm = Farm(Answers { ..usual, placed: each(none, some(slip_of(20))) })
+  var farm = each(Farm(usual), farm_with(slip_of(20)))
   before = copy farm
   expect farm.move_order(1, slip_of(25), 78) == :order_gone and farm == before
 }
 
 test "a saved move is only read if the terms allow it, and the ditch agrees" {
   midnight = today.day_number() * 24
-  saved = json.encode(Farm(Answers { ..usual, placed: slip_of(25) }))
+  saved = json.encode(farm_with(slip_of(25)))
   for (start, from, is_read) in [
     (55, 55, true), (55, 54, false), (53, 53, false), (750, 750, false),
   ] {
@@ -191,7 +180,7 @@ test "a saved move is only read if the terms allow it, and the ditch agrees" {
 }
 
 test "a moved order can be dropped by its slip, but not recorded at its old times" {
-  var farm = Farm(Answers { ..usual, placed: slip_of(25) })
+  var farm = farm_with(slip_of(25))
   farm.move_order(1, slip_of(25), 78)
   expect not farm.record_delivery(1, slip_of(25), 25, today, today, moved_to: each(none, some(79)))
   farm.drop_order(1, slip_of(25))
@@ -200,7 +189,7 @@ test "a moved order can be dropped by its slip, but not recorded at its old time
 
 test "an order with no forecast gains none by moving to a start that its hours would suit" {
   // Two days from now, 25 hours are more than it takes, and in six they're just right.
-  var farm = Farm(Answers { ..usual, placed: slip_of(25) })
+  var farm = farm_with(slip_of(25))
   expect usual.forecast(slip_of(25, start: 150), Clocks {}) is not none
   farm.move_order(1, slip_of(25), 150)
   expect farm.bookings[1].forecast(Clocks {}) is none

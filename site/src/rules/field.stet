@@ -85,12 +85,6 @@ pub fn Field.take_in(edit self, changed: Answers) {
   self = Field { ..Field(changed), wishes: Wishes {}, used_elsewhere: @used_elsewhere }
 }
 
-pub fn Field.has_undated_stage(self) -> Bool { @stage is not none and @stage_chosen_on is none }
-
-pub fn Shared.has_undated_weather(self) -> Bool {
-  (@past_weather is not none or @coming_weather is not none) and @weather_given_on is none
-}
-
 pub fn Terms.new(given: Answers) -> Terms {
   Terms {
     flows: given.flows,
@@ -154,5 +148,5 @@ pub fn Field.answers(self, shared: Shared) -> Answers {
 
 // No answer is lost in being parted and put back together.
 pub proof fn the_parts_make_the_whole(given: Answers) {
-  claim Field(given).answers(Shared(given)) == Answers { ..given, placed: none }
+  claim Field(given).answers(Shared(given)) == given
 }

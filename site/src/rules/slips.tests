@@ -1,4 +1,3 @@
-import json
 import ./samples { slip_of, today }
 
 fn hours_on_offer(slips: Slips, field: Int) -> List<Int> {
@@ -16,11 +15,4 @@ test "each field has its own slips, even for the same order, and just those that
   expect hours_on_offer(slips, 1) == [1] and hours_on_offer(slips, 2) == [1, 2]
   slips.forget(2)
   expect hours_on_offer(slips, 1) == [1] and hours_on_offer(slips, 2).is_empty()
-}
-
-test "a slip that the one-field page saved is the first field's" {
-  placed = json.encode(slip_of(1)).replace(`,"spoken_for":0.00`, "")
-  slips =
-    json.decode<Slips>("\{\"shown\":[\{\"placed\":{placed},\"last_shown\":\"{Clock.now()}\"}]}")
-  expect not placed.contains("spoken_for") and hours_on_offer(slips, 1) == [1]
 }
