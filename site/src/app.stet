@@ -23,7 +23,7 @@ view Page() {
       </p>
     }
     if not session.is_blank { <FieldBar/> }
-    if session.booking is none and not session.is_listing { <Progress/> }
+    if session.placed_order is none and not session.is_listing { <Progress/> }
     if session.is_listing {
       <FarmList/>
     } else if session.step == :order {

@@ -1,7 +1,7 @@
 // The farm list: what's left of the allotment, and a line for each field.
 import icons { Icon }
 import ./order/draft
-import ./order/slip { Slip }
+import ./order/paper { Paper }
 import ./order/verdict
 import ./rules/interview
 import ./rules/plan { horizon_days }
@@ -21,18 +21,18 @@ fn names(numbers: [Int]) -> Text {
 fn summary(entry: Entry) -> (Text, Text) {
   given = session.farm.answers(entry.number)
   match entry.standing {
-    :slip(proposed) => {
-      slip = Slip(given, proposed)
-      caveat = if proposed.stays_short { "at least " } else { "" }
+    :slip(slip) => {
+      paper = Paper(given, slip)
+      caveat = if slip.stays_short { "at least " } else { "" }
       (
-        "Order by {words.day_and_time(slip.deadline())}, with {caveat}{words.dry_days(proposed.dry_days)}",
-        "It would take {slip.order.volume()} acre-feet.",
+        "Order by {words.day_and_time(paper.deadline())}, with {caveat}{words.dry_days(slip.dry_days)}",
+        "It would take {paper.order.volume()} acre-feet.",
       )
     }
-    :placed(booking) => {
-      slip = Slip.kept(booking)
-      reminder = if session.now >= slip.finish() { " Say whether the water ran." } else { "" }
-      ("Placed for {slip.summary()}", "It holds {slip.order.volume()} acre-feet.{reminder}")
+    :placed(placed) => {
+      paper = Paper.of_placed(placed)
+      reminder = if session.now >= paper.finish() { " Say whether the water ran." } else { "" }
+      ("Placed for {paper.summary()}", "It holds {paper.order.volume()} acre-feet.{reminder}")
     }
     :no_order(job) => (
       verdict.without_order(session.farm, job, session.today).headline,

@@ -3,7 +3,7 @@ import ./helpers {
   click_all, come_back, farm_of, february, largest, on_slip, open_farm, open_placed, open_with,
   parched, show_field, usual,
 }
-import ./rules/answers { Answers, Placed, Rain }
+import ./rules/answers { Answers, Rain, Slip }
 import ./rules/canal { AcreFeet }
 import ./rules/farm { Farm }
 
@@ -155,7 +155,7 @@ fn largest_farm(placed: Int) -> Farm {
   var farm = farm_of(answers, [""; 11])
   for number in 1..=placed {
     order = answers.district()?.order(number * 186, 1, 1) else panic("no order")
-    farm.place(number, Placed { day: helpers.today, order, dry_days: 0 })
+    farm.place(number, Slip { day: helpers.today, order, dry_days: 0 })
   }
 
   farm

@@ -4,7 +4,7 @@ import json
 import test_tabs { css, open_tab }
 import ./helpers { click_all, come_back, fullness, on_slip, request, show_field }
 import ./rules/farm { Farm }
-import ./rules/slips { Slips }
+import ./rules/shown_slips { ShownSlips }
 
 // Example and North were cool lately, and hot in the forecast. On March 5 the forecast became mild,
 // and Example was dented, placed and moved to March 29. North then entered rain for March 6.
@@ -29,5 +29,6 @@ test "a farm that was saved opens with its moved order, its history and its refu
 
 test "a farm and its slips are saved again with the same names and values" {
   expect json.normalize(json.encode(json.decode<Farm>(farm_text))) == json.normalize(farm_text)
-  expect json.normalize(json.encode(json.decode<Slips>(slips_text))) == json.normalize(slips_text)
+  expect json.normalize(json.encode(json.decode<ShownSlips>(slips_text)))
+    == json.normalize(slips_text)
 }

@@ -3,12 +3,12 @@ import router
 import storage
 import time { Date }
 import widgets/toasts
-import ./rules/answers { Answers, Placed, Start, Wishes }
+import ./rules/answers { Answers, Slip, Start, Wishes }
 import ./rules/example { example }
 import ./rules/farm { Farm, first_field }
 import ./rules/interview { Step }
 import ./rules/older_saves/opening as older_saves
-import ./rules/slips { Slips }
+import ./rules/shown_slips { ShownSlips }
 import ./wall_clock
 
 pub var now = Clock.now()
@@ -56,13 +56,13 @@ pub live number = if @farm.fields.has(@requested_field) {
 
 pub live has_several = @farm.fields.size > 1
 pub live given = @farm.answers(@number)
-pub live booking = copy @farm.bookings.get(@number)
+pub live placed_order = copy @farm.placed_orders.get(@number)
 pub live is_blank = @farm.is_blank()
 pub live is_unreadable = @slot.is_unreadable
 
 // They're saved as the clock ticks, and not as the grower answers. So they're kept apart from the
 // answers, and a save that fails doesn't bring a notice each minute.
-live saved_slips = storage.slot("slips", Slips {}, shows_notice: false)
+live saved_slips = storage.slot("slips", ShownSlips {}, shows_notice: false)
 pub live shown_slips = @saved_slips.value
 
 pub live estimated = @given.estimate(@today)
@@ -73,7 +73,7 @@ live requested = Step.from_name(router.query("step") else "") else Step.order
 live allowed = if Int(@requested) < Int(@furthest) { @requested } else { @furthest }
 
 // The questions are closed while an order is placed.
-pub live step = if @booking is none { @allowed } else { Step.order }
+pub live step = if @placed_order is none { @allowed } else { Step.order }
 pub live steps = interview.steps(@given, @today, @step)
 
 fn address(field: Int, to: Step) -> Href {
@@ -163,9 +163,9 @@ pub fn remove_field(field: Int) -> Bool {
   true
 }
 
-pub fn remember_slip(placed: Placed) {
+pub fn remember_slip(slip: Slip) {
   (field, at) = (@number, @now)
-  @saved_slips.change(it => it.remember(field, placed, at))
+  @saved_slips.change(it => it.remember(field, slip, at))
 }
 
 pub fn forget_slips(field: Int) { @saved_slips.change(it => it.forget(field)) }
@@ -179,12 +179,12 @@ pub fn show_example() {
   })
 
   if not is_opened { return refuse("answers that the example would replace") }
-  @saved_slips.set(Slips {})
+  @saved_slips.set(ShownSlips {})
   go_to(:order)
 }
 
 pub fn start_over() {
-  @saved_slips.set(Slips {})
+  @saved_slips.set(ShownSlips {})
   @slot.set(Farm(Answers {}))
   go_to(:soil)
 }

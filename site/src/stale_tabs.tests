@@ -251,7 +251,7 @@ test "of two tabs that place slips that don't both fit, the second says that its
   north.store(:local, "answers", after, is_heard: false)
   expect request(north) == "Sun, Mar 7 at 6:00 AM, 10 cfs, 25 hours"
   north.click("I've placed this order")
-  expect saved_farm(north).bookings.keys() == [1] and saved_farm(north).held() == held
+  expect saved_farm(north).placed_orders.keys() == [1] and saved_farm(north).held() == held
   expect north.has_text(
     css(".toasts"),
     "The order for Sun, Mar 7 at 6:00 AM, 10 cfs for 25 hours wasn't kept. {why}",
@@ -291,7 +291,7 @@ test "a tab that hasn't heard that the order is dropped says that it wasn't move
   unheard_by(tab, other => click_all(other, ["Drop this order", "Drop it"]))
   move_to(tab, "Tue, Mar 9", "8:00 AM")
   expect tab.has_text(css(".toasts"), "The order wasn't moved to Tue, Mar 9 at 8:00 AM.")
-  expect saved_farm(tab).bookings.is_empty() and tab.is_visible("I've placed this order")
+  expect saved_farm(tab).placed_orders.is_empty() and tab.is_visible("I've placed this order")
 }
 
 test "a move onto another field's run is refused, even if the tab hasn't heard of that run" {

@@ -12,7 +12,9 @@ pub live outlook = Outlook.of(session.farm, session.number, session.today, @soon
 pub live hindered = Hindrances.of(session.farm, try @outlook, session.today)
 
 // The order that's on the screen, if one is being proposed.
-live showing = if session.step == :order and session.booking is none and not session.is_listing {
+live showing = if session.step == :order
+    and session.placed_order is none
+    and not session.is_listing {
   @outlook?.slip
 } else {
   none
@@ -46,7 +48,7 @@ task drop_closed_start {
 }
 
 // There may be hundreds of slips, but they're from a few days.
-live slip_days = Set.of(session.shown_slips.shown.map(slip => slip.placed.day))
+live slip_days = Set.of(session.shown_slips.shown.map(it => it.slip.day))
 live clocks_from = Map.of(@slip_days.keys(), day => (day, wall_clock.clocks(day)))
 
 live on_offer = session.shown_slips.on_offer(
@@ -54,7 +56,7 @@ live on_offer = session.shown_slips.on_offer(
   session.now,
   session.today,
   @soonest,
-  placed => session.farm.refusal(session.number, placed, @clocks_from[placed.day]) is none,
+  slip => session.farm.refusal(session.number, slip, @clocks_from[slip.day]) is none,
 )
 
 pub live earlier = @on_offer.filter(it => it.request() != @showing?.request())

@@ -7,7 +7,7 @@ import ../helpers {
 }
 import ../rules/answers { Answers }
 import ../rules/canal { AcreFeet }
-import ../rules/slips { Slips }
+import ../rules/shown_slips { ShownSlips }
 
 with test_tabs
 
@@ -198,7 +198,8 @@ test "a delivery forgets its own field's slips, and leaves another's on offer" {
   tab.click("I've placed this order")
   tab = come_back(tab, 96h)
   tab.click("Yes, the water ran")
-  expect json.decode<Slips>(tab.stored(:local, "slips") else "").shown.all(slip => slip.field == 2)
+  expect json.decode<ShownSlips>(tab.stored(:local, "slips") else "").shown
+    .all(slip => slip.field == 2)
   show_field(tab, "North")
   expect offered(tab).has(first_slip)
 }

@@ -161,7 +161,7 @@ test "an hour that the clocks skip isn't offered, and a run across it lasts true
   expect options(tab, "Start hour") == ["1:00 AM", "3:00 AM"] and tab.value("Start hour") == "3"
   move_to(tab, "Sun, Mar 14", "1:00 AM")
   expect on_slip(tab, "Ends at the field") == "Sun, Mar 14 at 11:00 PM"
-  run = saved_farm(tab).bookings[1].run
+  run = saved_farm(tab).placed_orders[1].run
   expect run.until - run.from == 16
 }
 

@@ -9,8 +9,8 @@ import ../words
 fn flows(named: [Flow]) -> Text { "{words.listed(named.map(flow => words.trimmed(flow)))} cfs" }
 
 pub fn holding(farm: Farm) -> Text {
-  verb = if farm.bookings.size == 1 { "holds" } else { "hold" }
-  "{words.orders_of(farm, farm.bookings.keys())} {verb} {farm.held()} acre-feet, which leaves {farm.free()} free."
+  verb = if farm.placed_orders.size == 1 { "holds" } else { "hold" }
+  "{words.orders_of(farm, farm.placed_orders.keys())} {verb} {farm.held()} acre-feet, which leaves {farm.free()} free."
 }
 
 pub fn notes(farm: Farm, found: Hindrances, today: Date) -> List<Text> {
@@ -39,13 +39,13 @@ pub fn notes(farm: Farm, found: Hindrances, today: Date) -> List<Text> {
   said
 }
 
-pub fn why_not_kept(farm: Farm, refusal: Refusal) -> Text {
+pub fn why_not_placed(farm: Farm, refusal: Refusal) -> Text {
   match refusal {
     :field_removed => "Its field has been removed."
     :already_placed => "This field already has an order placed."
     :terms_changed => "The allotment or the district's terms have changed since it was written."
     :ditch_taken(fields) => "It would run into {words.orders_of(farm, fields)}."
-    :too_little_free if farm.bookings.is_empty() => "Only {farm.free()} acre-feet are left."
+    :too_little_free if farm.placed_orders.is_empty() => "Only {farm.free()} acre-feet are left."
     :too_little_free => "It needs more water than is free. {holding(farm)}"
   }
 }

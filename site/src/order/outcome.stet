@@ -1,6 +1,6 @@
 // The last screen, which has the order and what comes of it.
 import widgets/toasts
-import ../rules/answers { Placed }
+import ../rules/answers { Slip }
 import ../rules/plan { Job, Plan }
 import ../rules/timeline { Timeline }
 import ../session
@@ -11,26 +11,18 @@ import ./chart { Chart }
 import ./draft
 import ./ledger { Ledger }
 import ./neighbors
+import ./paper { Paper, SlipPaper }
 import ./sharing { Sharing }
-import ./slip { Slip, SlipPaper }
 import ./verdict { Verdict }
 import ./waiting { Waiting }
 
 pub view Outcome() {
   <main class="outcome">
-    if session.booking is some(booking) {
-      <Waiting booking={booking}/>
+    if session.placed_order is some(placed) {
+      <Waiting placed={placed}/>
     } else if draft.outlook is some(ahead) {
-      if ahead.chosen is some(plan)
-          and ahead.slip is some(proposed)
-          and ahead.short_day is some(day) {
-        <Proposal
-          job={ahead.job}
-          plans={ahead.plans}
-          plan={plan}
-          proposed={proposed}
-          short_day={day}
-        />
+      if ahead.chosen is some(plan) and ahead.slip is some(slip) and ahead.short_day is some(day) {
+        <Proposal job={ahead.job} plans={ahead.plans} plan={plan} slip={slip} short_day={day}/>
       } else {
         <NoOrder job={ahead.job}/>
       }
@@ -49,14 +41,14 @@ view NoOrder(job: Job) {
   <Ledger shown={@shown} today={session.today}/>
 }
 
-fn place(placed: Placed) {
-  (number, summary) = (session.number, Slip(session.given, placed).summary())
-  clocks = wall_clock.clocks(placed.day)
-  refusal = session.change_farm((it, field) => it.place(field, placed, clocks: clocks)) else return
+fn place(slip: Slip) {
+  (number, summary) = (session.number, Paper(session.given, slip).summary())
+  clocks = wall_clock.clocks(slip.day)
+  refusal = session.change_farm((it, field) => it.place(field, slip, clocks: clocks)) else return
 
-  // Another tab may have kept this very order.
-  if session.farm.bookings.get(number)?.placed.request() == placed.request() { return }
-  why = neighbors.why_not_kept(session.farm, refusal)
+  // Another tab may have placed this very order.
+  if session.farm.placed_orders.get(number)?.slip.request() == slip.request() { return }
+  why = neighbors.why_not_placed(session.farm, refusal)
   toasts.show(
     "The order for {summary} wasn't kept. {why} If your district has it, tell them.",
     kind: :error,
@@ -64,8 +56,8 @@ fn place(placed: Placed) {
   )
 }
 
-view Proposal(job: Job, plans: [Plan], plan: Plan, proposed: Placed, short_day: Size) {
-  live written = Slip(session.farm.named_answers(session.number), proposed)
+view Proposal(job: Job, plans: [Plan], plan: Plan, slip: Slip, short_day: Size) {
+  live paper = Paper(session.farm.named_answers(session.number), slip)
   live shown = Timeline(job, plan)
   live held_up_by = if draft.hindered is some(found) and not found.held_up_by.is_empty() {
     some(words.orders_of(session.farm, found.held_up_by))
@@ -73,14 +65,12 @@ view Proposal(job: Job, plans: [Plan], plan: Plan, proposed: Placed, short_day: 
     none
   }
 
-  <Headline said={verdict.with_order(job, short_day, plan, @written, @held_up_by)}/>
+  <Headline said={verdict.with_order(job, short_day, plan, @paper, @held_up_by)}/>
   <Hindered/>
   <Doubts job={job}/>
-  <Spread slip={@written}>
+  <Spread paper={@paper}>
     view button() {
-      <button class="primary screen-only" on.click={place(proposed)}>
-        "I've placed this order"
-      </button>
+      <button class="primary screen-only" on.click={place(slip)}>"I've placed this order"</button>
       if not draft.earlier.is_empty() { <EarlierSlips/> }
     }
     <Chart shown={@shown} order={copy plan.order} today={session.today}/>
@@ -114,18 +104,16 @@ view EarlierSlips() {
     <p class="muted">
       "The slip has changed with the time. Choose the one that your district has."
     </p>
-    for placed in draft.earlier.reversed() key placed.request() {
-      <button class="small" on.click={place(placed)}>
-        {Slip(session.given, placed).summary()}
-      </button>
+    for slip in draft.earlier.reversed() key slip.request() {
+      <button class="small" on.click={place(slip)}>{Paper(session.given, slip).summary()}</button>
     }
   </details>
 }
 
 // The slip and its buttons, with the children beside them.
-pub view Spread(slip: Slip, button: view(), children: view()) {
+pub view Spread(paper: Paper, button: view(), children: view()) {
   <div class="spread">
-    <div class="column"><SlipPaper slip={slip}/><Sharing slip={slip}/>button()</div>
+    <div class="column"><SlipPaper paper={paper}/><Sharing paper={paper}/>button()</div>
     <div class="column">children()</div>
   </div>
 }

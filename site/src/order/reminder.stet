@@ -1,22 +1,22 @@
 // An iCalendar file (RFC 5545) that reminds the grower to meet the water, and to order it if
 // that's yet to be done.
 import time
-import ./slip { Slip }
+import ./paper { Paper }
 
 const max_line_bytes = 75
 
-pub fn calendar(slip: Slip, now: Moment) -> Text {
+pub fn calendar(paper: Paper, now: Moment) -> Text {
   var lines: List<Text> = ["BEGIN:VCALENDAR", "VERSION:2.0", "PRODID:-//When to Order Water//EN"]
-  if not slip.is_placed {
-    lines += event(slip, "Last chance to order water", slip.deadline(), 0, now)
+  if not paper.is_placed {
+    lines += event(paper, "Last chance to order water", paper.deadline(), 0, now)
   }
 
-  lines += event(slip, "Canal water at the field", slip.arrival(), slip.order.hours, now)
+  lines += event(paper, "Canal water at the field", paper.arrival(), paper.order.hours, now)
   lines.push("END:VCALENDAR")
   lines.map(line => "{folded(line)}\r\n").join("")
 }
 
-fn event(slip: Slip, title: Str, at: Moment, hours: Int, now: Moment) -> List<Text> {
+fn event(paper: Paper, title: Str, at: Moment, hours: Int, now: Moment) -> List<Text> {
   [
     "BEGIN:VEVENT",
     "UID:when-to-order-water-{now.ms()}-{hours}",
@@ -24,7 +24,7 @@ fn event(slip: Slip, title: Str, at: Moment, hours: Int, now: Moment) -> List<Te
     "DTSTART:{stamp(at)}",
     "DURATION:PT{hours}H",
     "SUMMARY:{title}",
-    "DESCRIPTION:{escaped(slip.plain_text())}",
+    "DESCRIPTION:{escaped(paper.plain_text())}",
     "BEGIN:VALARM",
     "ACTION:DISPLAY",
     "DESCRIPTION:{title}",

@@ -2,8 +2,8 @@
 import browser
 import icons { Icon }
 import widgets/toasts
+import ./paper { Paper }
 import ./reminder
-import ./slip { Slip }
 
 action copy_text(text: Text) {
   skip if running
@@ -15,14 +15,16 @@ action copy_text(text: Text) {
   }
 }
 
-fn download_reminder(slip: Slip) {
-  Files.download(File([reminder.calendar(slip, Clock.now())], "water-order.ics"))
+fn download_reminder(paper: Paper) {
+  Files.download(File([reminder.calendar(paper, Clock.now())], "water-order.ics"))
 }
 
-pub view Sharing(slip: Slip) {
+pub view Sharing(paper: Paper) {
   <div class="sharing screen-only">
-    <button on.click={copy_text(slip.plain_text())}><Icon name={icons.clipboard}/>"Copy"</button>
+    <button on.click={copy_text(paper.plain_text())}><Icon name={icons.clipboard}/>"Copy"</button>
     <button on.click={Window.print()}><Icon name={icons.printer}/>"Print"</button>
-    <button on.click={download_reminder(slip)}><Icon name={icons.calendar_plus}/>"Calendar"</button>
+    <button on.click={download_reminder(paper)}>
+      <Icon name={icons.calendar_plus}/>"Calendar"
+    </button>
   </div>
 }

@@ -7,7 +7,7 @@ import ../rules/plan { Job, Plan, horizon_days }
 import ../wall_clock { date_after }
 import ../words
 import ./neighbors
-import ./slip { Slip }
+import ./paper { Paper }
 
 pub data Verdict { headline: Text, detail: Text, is_bad: Bool = false }
 
@@ -32,13 +32,19 @@ pub fn obstacle(farm: Farm, job: Job, today: Date) -> Text {
   }
 
   lack = "Nothing can be ordered, since {job.district.allotment} acre-feet won't cover an hour of the smallest flow."
-  if farm.bookings.is_empty() { lack } else { "{neighbors.holding(farm)} {lack}" }
+  if farm.placed_orders.is_empty() { lack } else { "{neighbors.holding(farm)} {lack}" }
 }
 
 // `held_up_by` names the other orders, if it's they that keep the water from coming sooner.
-pub fn with_order(job: Job, short_day: Size, plan: Plan, slip: Slip, held_up_by: Text?) -> Verdict {
-  opening = shortage(slip.day, short_day)
-  (deadline, arrival) = (words.day_and_time(slip.deadline()), words.day_and_time(slip.arrival()))
+pub fn with_order(
+  job: Job,
+  short_day: Size,
+  plan: Plan,
+  paper: Paper,
+  held_up_by: Text?,
+) -> Verdict {
+  opening = shortage(paper.day, short_day)
+  (deadline, arrival) = (words.day_and_time(paper.deadline()), words.day_and_time(paper.arrival()))
   if plan.dry_days() == 0 {
     return Verdict {
       headline: "Order by {deadline}",

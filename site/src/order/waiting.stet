@@ -3,8 +3,8 @@
 import widgets/dialog
 import widgets/toasts
 import ../questions/parts { Measure }
-import ../rules/answers { Placed }
-import ../rules/farm { Booking }
+import ../rules/answers { Slip }
+import ../rules/farm { PlacedOrder }
 import ../rules/timeline { Timeline }
 import ../session
 import ../wall_clock
@@ -12,32 +12,32 @@ import ../words
 import ./chart { Chart }
 import ./move { MoveForm }
 import ./outcome { Headline, Spread }
-import ./slip { Slip }
+import ./paper { Paper }
 import ./verdict { Verdict }
 
-fn status(slip: Slip, now: Moment) -> Verdict {
-  (arrival, finish) = (words.day_and_time(slip.arrival()), words.day_and_time(slip.finish()))
+fn status(paper: Paper, now: Moment) -> Verdict {
+  (arrival, finish) = (words.day_and_time(paper.arrival()), words.day_and_time(paper.finish()))
   afterward = "Come back once it has run, to record it and plan the next order."
-  if now < slip.arrival() {
+  if now < paper.arrival() {
     return Verdict { headline: "Water is due {arrival}", detail: afterward }
   }
 
-  if now < slip.finish() {
+  if now < paper.finish() {
     return Verdict { headline: "Water runs until {finish}", detail: afterward }
   }
 
   Verdict {
     headline: "Did the water run?",
-    detail: "It was due to end on {finish}. If it did, {slip.order.volume()} acre-feet come off your allotment.",
+    detail: "It was due to end on {finish}. If it did, {paper.order.volume()} acre-feet come off your allotment.",
   }
 }
 
-fn forecast(booking: Booking) -> Timeline? {
-  (job, plan) = try booking.forecast(wall_clock.clocks(booking.placed.day))
+fn forecast(placed: PlacedOrder) -> Timeline? {
+  (job, plan) = try placed.forecast(wall_clock.clocks(placed.slip.day))
   Timeline(job, plan)
 }
 
-action cancel(placed: Placed) {
+action cancel(slip: Slip) {
   skip if running
 
   detail = "This page can't reach your district, so tell them yourself."
@@ -48,18 +48,18 @@ action cancel(placed: Placed) {
     decline: "Keep it",
     is_destructive: true,
   ) {
-    session.change_farm((it, field) => it.drop_order(field, placed))
+    session.change_farm((it, field) => it.drop_order(field, slip))
   }
 }
 
-fn record_delivery(booking: Booking, hours: Int) {
-  (placed, moved_to) = (booking.placed, booking.moved_to)
-  ended_on = wall_clock.date_of(Slip.kept(booking).after(hours))
-  (clocks, today) = (wall_clock.clocks(placed.day), session.today)
+fn record_delivery(placed: PlacedOrder, hours: Int) {
+  (slip, moved_to) = (placed.slip, placed.moved_to)
+  ended_on = wall_clock.date_of(Paper.of_placed(placed).after(hours))
+  (clocks, today) = (wall_clock.clocks(slip.day), session.today)
   is_recorded = session.change_farm(
     (it, field) => it.record_delivery(
       field,
-      placed,
+      slip,
       hours,
       ended_on,
       today,
@@ -70,7 +70,7 @@ fn record_delivery(booking: Booking, hours: Int) {
 
   if is_recorded {
     session.forget_slips(session.number)
-  } else if session.booking?.placed == placed {
+  } else if session.placed_order?.slip == slip {
     toasts.show(
       "That wasn't recorded, since another tab has moved the order.",
       kind: :error,
@@ -80,57 +80,57 @@ fn record_delivery(booking: Booking, hours: Int) {
 }
 
 // Why so many hours can't have run, or none if they can.
-fn objection(slip: Slip, hours: Int, now: Moment) -> Text? {
+fn objection(paper: Paper, hours: Int, now: Moment) -> Text? {
   if hours < 1 {
     return "Enter at least 1 hour. If no water came, drop the order."
   }
 
-  if hours > slip.order.hours {
-    return "The order was only for {words.hours(slip.order.hours)}."
+  if hours > paper.order.hours {
+    return "The order was only for {words.hours(paper.order.hours)}."
   }
 
-  if slip.after(hours) <= now { return none }
-  "A run of {words.hours(hours)} wouldn't be over until {words.day_and_time(slip.after(hours))}."
+  if paper.after(hours) <= now { return none }
+  "A run of {words.hours(hours)} wouldn't be over until {words.day_and_time(paper.after(hours))}."
 }
 
-pub view Waiting(booking: Booking) {
-  live written = Slip.kept(booking)
+pub view Waiting(placed: PlacedOrder) {
+  live paper = Paper.of_placed(placed)
 
-  placed = booking.placed
+  slip = placed.slip
 
-  <Headline said={status(@written, session.now)}/>
+  <Headline said={status(@paper, session.now)}/>
   <div class="row screen-only">
-    if session.now >= @written.finish() {
-      <button class="primary" on.click={record_delivery(booking, placed.order.hours)}>
+    if session.now >= @paper.finish() {
+      <button class="primary" on.click={record_delivery(placed, slip.order.hours)}>
         "Yes, the water ran"
       </button>
     }
-    <button on.click={cancel(placed)}>"Drop this order"</button>
+    <button on.click={cancel(slip)}>"Drop this order"</button>
   </div>
-  if session.now >= @written.arrival() {
+  if session.now >= @paper.arrival() {
     // Hours that were typed or refused for one start say nothing of another.
-    <CutOff key={booking.run.from} booking={booking}/>
+    <CutOff key={placed.run.from} placed={placed}/>
   }
-  <MoveForm key={placed} booking={booking}/>
-  <Spread slip={@written}>
-    if forecast(booking) is some(shown) {
-      <Chart shown={shown} order={booking.order()} today={placed.day} today_label="Ordered"/>
+  <MoveForm key={slip} placed={placed}/>
+  <Spread paper={@paper}>
+    if forecast(placed) is some(shown) {
+      <Chart shown={shown} order={placed.order()} today={slip.day} today_label="Ordered"/>
     }
   </Spread>
 }
 
-view CutOff(booking: Booking) {
+view CutOff(placed: PlacedOrder) {
   var typed = ""
   var problem: Text? = none
 
   fn submit() {
     hours = @typed.trim().to_int() else {
-      @problem = "Enter a whole number of hours, from 1 to {booking.placed.order.hours}."
+      @problem = "Enter a whole number of hours, from 1 to {placed.slip.order.hours}."
       return
     }
 
-    @problem = objection(Slip.kept(booking), hours, session.now)
-    if @problem is none { record_delivery(booking, hours) }
+    @problem = objection(Paper.of_placed(placed), hours, session.now)
+    if @problem is none { record_delivery(placed, hours) }
   }
 
   <form class="cut-off screen-only" on.submit={submit()}>
@@ -138,7 +138,7 @@ view CutOff(booking: Booking) {
       "If the water was shut off early, only the hours that ran come off your allotment."
     </p>
     <div class="row">
-      <Measure label="Hours that ran" unit="of {booking.placed.order.hours}">
+      <Measure label="Hours that ran" unit="of {placed.slip.order.hours}">
         <input
           aria-label="Hours that ran"
           inputmode="numeric"

@@ -78,7 +78,7 @@ fn point_out_refusal() {
 pub view CanalQuestion() {
   var typed = session.given
   var is_allotment_refused = false
-  live is_locked = not session.farm.bookings.is_empty()
+  live is_locked = not session.farm.placed_orders.is_empty()
 
   task follow {
     restart on session.given
@@ -201,7 +201,7 @@ view HeldAllotment(edit is_refused: Bool) {
 }
 
 view LockedFlows() {
-  orders = words.orders_of(session.farm, session.farm.bookings.keys())
+  orders = words.orders_of(session.farm, session.farm.placed_orders.keys())
 
   <p class="alert">
     "The terms are locked for {orders}, with {session.farm.held()} acre-feet held. Only the allotment can change while an order is placed."

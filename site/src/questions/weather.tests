@@ -138,6 +138,6 @@ test "an earlier slip's forecast has the weather that its days had" {
     "Did you place an earlier slip?",
     "Sun, Mar 7 at 6:00 AM, 10 cfs for 6 hours",
   ])
-  (_, plan) = saved_farm(tab).bookings[1].forecast(Clocks {}) else panic("no forecast")
+  (_, plan) = saved_farm(tab).placed_orders[1].forecast(Clocks {}) else panic("no forecast")
   expect plan.days[..4].map(day => day.used) == [300, 144, 144, 144]
 }

@@ -35,10 +35,11 @@ pub data Start { date: Date, hour: ClockHour }
 // Where the grower wants something other than what's suggested.
 pub data Wishes { flow: Flow? = none, start: Start? = none }
 
-// An order as it's given to the district. Its hours count from the start of `day`. If the crop
-// `stays_short` when the run ends, more dry days follow those that are counted. The order's
-// allotment is what was free when it was written, and other fields had `spoken_for` the rest.
-pub data Placed {
+// An order as it's written for the district, whether or not anyone places it. Its hours count from
+// the start of `day`. If the crop `stays_short` when the run ends, more dry days follow those that
+// are counted. The order's allotment is what was free when it was written, and other fields had
+// `spoken_for` the rest.
+pub data Slip {
   day: Date,
   order: Order,
   dry_days: Int,
@@ -93,19 +94,19 @@ pub Rain is Json
 pub Squeeze is Json
 pub Start is Json
 pub Wishes is Json
-pub Placed is Json
+pub Slip is Json
 
 // See older_saves/ for the order that was once saved here.
 pub Answers is Json { removed = ["placed"] }
 
 pub fn Start.hour_from(self, today: Date) -> Int { days_between(today, @date) * 24 + @hour }
 
-pub fn Placed.new(job: Job, plan: Plan, today: Date) -> Placed {
+pub fn Slip.new(job: Job, plan: Plan, today: Date) -> Slip {
   claim result.order == plan.order and result.dry_days == plan.dry_waiting + plan.dry_filling
   claim plan.days.last() is some(last)
     and result.stays_short == (last.evening < job.estimate.zone.stress_line)
 
-  Placed {
+  Slip {
     day: today,
     order: plan.order,
     dry_days: plan.dry_days(),
@@ -113,15 +114,15 @@ pub fn Placed.new(job: Job, plan: Plan, today: Date) -> Placed {
   }
 }
 
-pub fn Placed.stated(self) -> DryDays { DryDays { count: @dry_days, is_at_least: @stays_short } }
+pub fn Slip.stated(self) -> DryDays { DryDays { count: @dry_days, is_at_least: @stays_short } }
 
 // What the district is asked for: the start, in hours from a fixed day, the flow and the duration.
-pub fn Placed.request(self) -> (Int, Flow, RunHours) {
+pub fn Slip.request(self) -> (Int, Flow, RunHours) {
   (@day.day_number() * 24 + @order.start, @order.flow, @order.hours)
 }
 
 // When it has the ditch, in hours from that same day. `clocks` counts from the order's own.
-pub fn Placed.run(self, clocks: Clocks) -> Run { Run(@order, clocks).shifted(@day.day_number()) }
+pub fn Slip.run(self, clocks: Clocks) -> Run { Run(@order, clocks).shifted(@day.day_number()) }
 
 table soak_band(soak: Soak) -> Band? {
   :soaked    => Band { driest: 90, likely: 100, wettest: 100 }
@@ -252,16 +253,16 @@ pub fn Rain.set_date(edit self, typed: Date?, today: Date) {
 
 // The answers that an order was placed with still give the same forecast.
 // An earlier slip may have been written on other answers, and then it has none.
-pub fn Answers.forecast(self, placed: Placed, clocks: Clocks) -> (Job, Plan)? {
-  job = try @job(placed.day, placed.order.start, clocks: clocks)
-  plans = job.plans(placed.order.start)
-  plan = try plans.first_where(it => it.order == placed.order and it.dry_days() == placed.dry_days)
+pub fn Answers.forecast(self, slip: Slip, clocks: Clocks) -> (Job, Plan)? {
+  job = try @job(slip.day, slip.order.start, clocks: clocks)
+  plans = job.plans(slip.order.start)
+  plan = try plans.first_where(it => it.order == slip.order and it.dry_days() == slip.dry_days)
   (job, copy plan)
 }
 
 // Whether the part that ran was forecast to leave the soil as full as "Lightly" would say.
-pub fn Answers.is_soak_worth_asking(self, placed: Placed, ran: Order, clocks: Clocks) -> Bool {
-  (job, _) = @forecast(placed, clocks) else return false
+pub fn Answers.is_soak_worth_asking(self, slip: Slip, ran: Order, clocks: Clocks) -> Bool {
+  (job, _) = @forecast(slip, clocks) else return false
   job.filled_by(ran) * 100 >= job.estimate.zone.capacity * least_soak_percent
 }
 

@@ -2,7 +2,7 @@ import ./answers { Squeeze }
 import ./canal { Hour, RunHours }
 import ./samples { july, slip_of, today, usual }
 
-fn farm_with(slip: Placed) -> Farm {
+fn farm_with(slip: Slip) -> Farm {
   var farm = Farm(usual)
   expect farm.place(1, slip) is none
   farm
@@ -25,11 +25,11 @@ test "one order's hours aren't charged to another" {
 test "an order isn't kept over another, or once the terms have changed" {
   var farm = farm_with(slip_of(25))
   farm.place(1, slip_of(3))
-  expect farm.bookings[1].placed == slip_of(25)
+  expect farm.placed_orders[1].slip == slip_of(25)
 
   farm = Farm(Answers { ..usual, allotment: 5 })
   farm.place(1, slip_of(25))
-  expect farm.bookings.is_empty()
+  expect farm.placed_orders.is_empty()
 }
 
 fn two_fields(second: Answers = usual) -> Farm {
@@ -54,7 +54,7 @@ test "a run may start as another ends, and not an hour sooner, whichever day it 
     (15, 54, 4, true), (15, 54, 5, false), (15, 54, 12, false), (15, 61, 1, false),
     (15, 62, 1, true), (16, 37, 1, false), (16, 38, 1, true), (14, 82, 1, false),
   ] {
-    slip = Placed { ..slip_of(RunHours(hours), start: Hour(start)), day: july(day) }
+    slip = Slip { ..slip_of(RunHours(hours), start: Hour(start)), day: july(day) }
     expect farm.refusal(2, slip, Clocks {}) == if fits { none } else { some(:ditch_taken([1])) }
   }
 }
@@ -64,7 +64,7 @@ test "an order is only kept if what's free covers it" {
   farm.place(1, slip_of(48))
   expect (farm.held(), farm.free()) == (39.67, 20.33)
   expect farm.place(2, slip_of(25, start: 102)) == :too_little_free
-  expect farm.place(2, slip_of(24, start: 102)) is none and farm.bookings[2].free_after == 0.49
+  expect farm.place(2, slip_of(24, start: 102)) is none and farm.placed_orders[2].free_after == 0.49
 }
 
 test "a placed order locks the terms and its own field, and the allotment has to cover it" {
@@ -82,7 +82,7 @@ test "a slip outlasts another field's delivery, but not its own" {
   farm.place(1, slip_of(25))
   farm.record_delivery(1, slip_of(25), 10, july(17), july(17))
   expect farm.place(1, slip_of(25)) == :terms_changed
-  expect farm.place(2, slip_of(25)) is none and farm.bookings[2].free_after == 31.06
+  expect farm.place(2, slip_of(25)) is none and farm.placed_orders[2].free_after == 31.06
 }
 
 test "among several fields, a delivery erases just the rain that's over 60 days old" {
@@ -130,7 +130,7 @@ test "an order moves to the district's hours, from its slip's day to 30 days aft
 
   for start in [6, 55, 30 * 24 + 18] {
     expect farm.move_order(1, slip_of(25), start) is none and farm.held() == 20.67
-    expect farm.bookings[1].order() == slip_of(25, start: start).order
+    expect farm.placed_orders[1].order() == slip_of(25, start: start).order
   }
 
   expect farm.move_order(1, slip_of(25), 54) is none and farm == placed
@@ -139,14 +139,15 @@ test "an order moves to the district's hours, from its slip's day to 30 days aft
 test "a move keeps clear of other fields' runs, and frees the hours that it had" {
   var farm = two_fields()
   farm.place(1, slip_of(4, start: 58))
-  yesterday = Placed { ..slip_of(4, start: 30), day: july(14) }
+  yesterday = Slip { ..slip_of(4, start: 30), day: july(14) }
   farm.place(2, yesterday)
   for (start, fits) in [(78, true), (79, false), (85, false), (86, true)] {
     expect farm.move_order(2, yesterday, start) == if fits { none } else { some(:ditch_taken([1])) }
   }
 
   expect farm.move_order(1, slip_of(4, start: 58), 6) is none
-  expect farm.move_order(2, yesterday, 30) == :ditch_taken([1]) and farm.bookings[2].moved_to == 86
+  expect farm.move_order(2, yesterday, 30) == :ditch_taken([1])
+    and farm.placed_orders[2].moved_to == 86
 }
 
 test "a moved run has the ditch for true hours, and can't start in one that's skipped" {
@@ -156,7 +157,7 @@ test "a moved run has the ditch for true hours, and can't start in one that's sk
   farm.place(1, slip_of(4, start: 6), clocks: clocks)
   expect (farm.move_order(1, slip_of(4, start: 6), 55, clocks: clocks) is none) == (shift == -1)
   farm.move_order(1, slip_of(4, start: 6), 54, clocks: clocks)
-  expect farm.bookings[1].run == Run { from: 54, until }.shifted(today.day_number())
+  expect farm.placed_orders[1].run == Run { from: 54, until }.shifted(today.day_number())
 }
 
 test "a move of an order that's gone doesn't move another" {
@@ -174,7 +175,7 @@ test "a saved move is only read if the terms allow it, and the ditch agrees" {
     text = saved
       .replace(`"free_after"`, "\"moved_to\":{start},\"free_after\"")
       .replace("\"from\":{midnight + 54}", "\"from\":{midnight + from}")
-    expect json.try_decode<Farm>(text)?.bookings[1].order().start
+    expect json.try_decode<Farm>(text)?.placed_orders[1].order().start
       == if is_read { some(start) } else { none }
   }
 }
@@ -184,7 +185,7 @@ test "a moved order can be dropped by its slip, but not recorded at its old time
   farm.move_order(1, slip_of(25), 78)
   expect not farm.record_delivery(1, slip_of(25), 25, today, today, moved_to: each(none, some(79)))
   farm.drop_order(1, slip_of(25))
-  expect farm.bookings.is_empty() and farm.shared.allotment == 60
+  expect farm.placed_orders.is_empty() and farm.shared.allotment == 60
 }
 
 test "an order with no forecast gains none by moving to a start that its hours would suit" {
@@ -192,6 +193,6 @@ test "an order with no forecast gains none by moving to a start that its hours w
   var farm = farm_with(slip_of(25))
   expect usual.forecast(slip_of(25, start: 150), Clocks {}) is not none
   farm.move_order(1, slip_of(25), 150)
-  expect farm.bookings[1].forecast(Clocks {}) is none
-    and farm.bookings[1].dry_days(Clocks {}) is none
+  expect farm.placed_orders[1].forecast(Clocks {}) is none
+    and farm.placed_orders[1].dry_days(Clocks {}) is none
 }

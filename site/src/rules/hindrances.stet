@@ -46,7 +46,7 @@ pub fn closed_by(farm: Farm, job: Job, today: Date, from: Int) -> List<Int> {
 
 // It's none if there's no order, or no other field has one placed.
 pub fn Hindrances.of(farm: Farm, ahead: Outlook, today: Date) -> Hindrances? {
-  if farm.bookings.is_empty() { return none }
+  if farm.placed_orders.is_empty() { return none }
   (job, short_day, start) = (ahead.job, try ahead.short_day, try ahead.slip?.order.start)
   wanted = job.start(short_day, ahead.wished)
   moved_by = in_the_way(farm, job, today, wanted, start)

@@ -2,7 +2,7 @@
 // two share only the figures in agronomy.stet.
 import time { Date }
 import ./agronomy { Crop, Method, Soil, Stage, Weather, daily_demand, root_zone }
-import ./answers { Answers, DryDays, Feel, Inches, Placed, Rain, Soak, Squeeze, Start, Wishes }
+import ./answers { Answers, DryDays, Feel, Inches, Rain, Slip, Soak, Squeeze, Start, Wishes }
 import ./canal { AcreFeet, ClockHour, Flow }
 import ./clocks { Clocks }
 import ./farm { Farm }
@@ -197,7 +197,7 @@ test "the orders agree with a plain model, and the chart shades the days that th
 
   plans = job.plans(job.start(short_day, none))
   offers = plans.map(plan => {
-    Placed { order, dry_days, stays_short, .. } = Placed(job, plan, today)
+    Slip { order, dry_days, stays_short, .. } = Slip(job, plan, today)
     Offer {
       start: order.start,
       flow: order.flow.units / 10,
@@ -239,12 +239,12 @@ test "a delivery costs the hours that ran, and asks how it soaked in just if the
 ) {
   job = model.answers().job(today, model.soonest) else return
   start = job.start(job.short_day() else return, none)
-  placed = Placed(job, job.plans(start).last() else return, today)
-  (arrival, flow) = (start + model.travel, placed.order.flow.units / 10)
-  hours = min(cut_after, placed.order.hours)
+  slip = Slip(job, job.plans(start).last() else return, today)
+  (arrival, flow) = (start + model.travel, slip.order.flow.units / 10)
+  hours = min(cut_after, slip.order.hours)
   var saved = Farm(model.answers())
-  saved.place(1, placed)
-  saved.record_delivery(1, placed, hours, today, today)
+  saved.place(1, slip)
+  saved.record_delivery(1, slip, hours, today, today)
   var given = saved.answers(1)
 
   used = (flow * 36_000 * hours).ceil_div(43_560)
@@ -267,23 +267,23 @@ test "a moved order's dry days, chart and delivery agree with the plain model" (
 ) {
   job = model.answers().job(today, model.soonest) else return
   first_plan = job.plans(job.start(job.short_day() else return, none)).last() else return
-  placed = Placed(job, first_plan, today)
-  (flow, hours) = (placed.order.flow.units / 10, placed.order.hours)
+  slip = Slip(job, first_plan, today)
+  (flow, hours) = (slip.order.flow.units / 10, slip.order.hours)
   var saved = Farm(model.answers())
-  saved.place(1, placed)
+  saved.place(1, slip)
   unmoved = copy saved
 
-  var start: Int = placed.order.start
+  var start: Int = slip.order.start
   for (day, hour) in moves {
     is_allowed = model.opens() <= hour <= model.closes()
-    expect (saved.move_order(1, placed, day * 24 + hour) is none) == is_allowed
+    expect (saved.move_order(1, slip, day * 24 + hour) is none) == is_allowed
     if is_allowed { start = day * 24 + hour }
 
     arrival = start + model.travel
     days = model.days((arrival + hours - 1) / 24 + 1, arrival: arrival, flow: flow, hours: hours)
-    expect saved.bookings[1].dry_days(Clocks {})
+    expect saved.placed_orders[1].dry_days(Clocks {})
       == DryDays { count: days.count(it => it.1), is_at_least: days[days.size - 1].1 }
-    (_, plan) = saved.bookings[1].forecast(Clocks {}) else panic("no forecast")
+    (_, plan) = saved.placed_orders[1].forecast(Clocks {}) else panic("no forecast")
     shown = Timeline(job, plan)
     expect List
         .filled_by(shown.likely.size, it => it - shown.today)
@@ -292,11 +292,18 @@ test "a moved order's dry days, chart and delivery agree with the plain model" (
   }
 
   var back = copy saved
-  back.move_order(1, placed, placed.order.start)
-  expect back == unmoved and back.bookings[1].forecast(Clocks {})?.1 == first_plan
+  back.move_order(1, slip, slip.order.start)
+  expect back == unmoved and back.placed_orders[1].forecast(Clocks {})?.1 == first_plan
 
   (arrival, ran) = (start + model.travel, min(cut_after, hours))
-  expect saved.record_delivery(1, placed, ran, today, today, moved_to: saved.bookings[1].moved_to)
+  expect saved.record_delivery(
+    1,
+    slip,
+    ran,
+    today,
+    today,
+    moved_to: saved.placed_orders[1].moved_to,
+  )
   days = model.days((arrival + ran - 1) / 24 + 1, arrival: arrival, flow: flow, hours: ran)
   is_short = days[days.size - 1].0 * 5 < root_zone(model.soil, model.crop, model.stage).capacity * 3
   expect (saved.answers(1).watered_on is none) == is_short
@@ -347,9 +354,9 @@ test "beside other fields' orders, the start and the flows agree with the plain 
     start = terms.next_start(max(0, near), Clocks {})
     order = terms.order(start, terms.flows[0], neighbor.hours) else panic("no order")
     hours = List.filled_by(order.hours, hour => start + hour)
-    slip = Placed { day: today, order, dry_days: 0 }
+    slip = Slip { day: today, order, dry_days: 0 }
     expect (farm.place(number, slip) is none) == not hours.any(hour => taken.has(hour))
-    if farm.bookings.has(number) {
+    if farm.placed_orders.has(number) {
       for hour in hours { taken.add(hour) }
     }
   }

@@ -1,6 +1,6 @@
 // What one field can order, given what the rest of the farm has placed.
 import time { Date }
-import ./answers { Answers, Placed }
+import ./answers { Answers, Slip }
 import ./canal { Hour }
 import ./clocks { Clocks }
 import ./farm { Farm }
@@ -15,7 +15,7 @@ pub data Outlook {
   wished: Int? = none,
   plans: List<Plan> = [],
   chosen: Plan? = none,
-  slip: Placed? = none,
+  slip: Slip? = none,
 }
 
 // It's none while an answer is missing.
@@ -23,7 +23,7 @@ pub fn Outlook.of(farm: Farm, number: Int, today: Date, soonest: Hour, clocks: C
   // No slip is proposed that takes water or ditch from an order that's placed.
   claim if result is some(ahead) and ahead.slip is some(slip) { slip.order.volume() <= farm.free() }
   claim if result is some(ahead) and ahead.slip is some(slip) {
-    every _, booking in farm.bookings { not booking.run.overlaps(slip.run(clocks)) }
+    every _, placed in farm.placed_orders { not placed.run.overlaps(slip.run(clocks)) }
   }
 
   given = Answers {
@@ -31,7 +31,7 @@ pub fn Outlook.of(farm: Farm, number: Int, today: Date, soonest: Hour, clocks: C
     allotment: try farm.shared.allotment.map(_ => farm.free()),
   }
 
-  taken = farm.bookings.map((_, booking) => booking.run.shifted(-today.day_number()))
+  taken = farm.placed_orders.map((_, placed) => placed.run.shifted(-today.day_number()))
   job = Job { ..try given.job(today, soonest, clocks: clocks), taken }
   short_day = job.short_day() else return Outlook { job, short_day: none }
 
@@ -46,6 +46,6 @@ pub fn Outlook.of(farm: Farm, number: Int, today: Date, soonest: Hour, clocks: C
     wished: if moved_to is none { none } else { wished },
     plans,
     chosen,
-    slip: Placed { ..Placed(job, chosen, today), spoken_for: farm.spoken_for(number) },
+    slip: Slip { ..Slip(job, chosen, today), spoken_for: farm.spoken_for(number) },
   }
 }

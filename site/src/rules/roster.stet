@@ -1,14 +1,14 @@
 // Where each field stands, for the farm list.
 import time { Date }
-import ./answers { Placed }
+import ./answers { Slip }
 import ./canal { Hour, Hundredths }
 import ./clocks { Clocks }
-import ./farm { Booking, Farm }
+import ./farm { Farm, PlacedOrder }
 import ./interview { Step }
 import ./outlook { Outlook }
 import ./plan { Job }
 
-pub type Standing = slip(Placed) | placed(Booking) | no_order(Job) | unanswered(Step) | no_need
+pub type Standing = slip(Slip) | placed(PlacedOrder) | no_order(Job) | unanswered(Step) | no_need
 
 pub data Entry { key number: Int, standing: Standing }
 
@@ -16,7 +16,7 @@ pub data Entry { key number: Int, standing: Standing }
 pub data Roster { entries: List<Entry>, clocks: Clocks }
 
 fn standing_of(farm: Farm, number: Int, today: Date, soonest: Hour, clocks: Clocks) -> Standing {
-  if farm.bookings.get(number) is some(booking) { return :placed(booking) }
+  if farm.placed_orders.get(number) is some(placed) { return :placed(placed) }
   step = interview.first_open(farm.answers(number), today)
   if step != :order { return :unanswered(step) }
   ahead = Outlook.of(farm, number, today, soonest, clocks) else panic("finished answers make a job")
@@ -30,12 +30,12 @@ fn Entry.rank(self) -> (Int, Int) {
     :slip(slip) => (0, slip.order.start)
     :no_order(_) => (1, 0)
     :unanswered(_) => (2, 0)
-    :placed(booking) => (3, booking.run.from)
+    :placed(placed) => (3, placed.run.from)
     :no_need => (4, 0)
   }
 }
 
-fn Entry.slip(self) -> Placed? {
+fn Entry.slip(self) -> Slip? {
   if @standing is :slip(slip) { slip } else { none }
 }
 

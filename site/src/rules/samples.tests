@@ -1,6 +1,6 @@
 // Values that several of the rules' tests start from.
 import time { Date }
-import ./answers { Placed }
+import ./answers { Slip }
 import ./balance { RootZone }
 import ./canal { District, Hour, RunHours }
 import ./estimate { Band, DaysAgo, Estimate }
@@ -26,9 +26,9 @@ pub fn district() -> District {
 }
 
 // An hour of 10 cfs is 0.826 acre-feet.
-pub fn slip_of(hours: RunHours, start: Hour = 54) -> Placed {
+pub fn slip_of(hours: RunHours, start: Hour = 54) -> Slip {
   order = district().order(start, 10, hours) else panic("no order")
-  Placed { day: today, order, dry_days: 0 }
+  Slip { day: today, order, dry_days: 0 }
 }
 
 // Corn on loam, which was soaked some days ago and has used 0.3 inches a day since.

@@ -5,26 +5,26 @@ import ../../helpers {
   click_all, come_back, february, fullness, move_to, on_slip, open_saved, open_with, paper, request,
   saved_farm, today, unreadable, usual,
 }
-import ../answers { Answers, Placed, Rain }
+import ../answers { Answers, Rain, Slip }
 import ../canal { AcreFeet, Flow, Hour, RunHours }
 import ../clocks { Clocks }
 import ../farm { Farm }
 import ../samples { slip_of }
-import ../slips { Slips }
+import ../shown_slips { ShownSlips }
 import ./opening { read_one_field_page }
 
 // As the one-field page would have saved them.
-fn one_field(given: Answers, placed: Placed? = none) -> Text {
+fn one_field(given: Answers, slip: Slip? = none) -> Text {
   text = json.encode(given)
-  json.merged(text, json.fill(`{"placed": ?}`, placed else return text))
+  json.merged(text, json.fill(`{"placed": ?}`, slip else return text))
 }
 
 test "any answers that the one-field page saved are read strictly, and saved as a farm" (
   given: Answers,
-  placed: Placed?,
+  slip: Slip?,
 ) {
-  text = one_field(given, placed: placed)
-  expect json.try_decode<Farm>(text) is none and read_one_field_page(text) == (given, placed)
+  text = one_field(given, slip: slip)
+  expect json.try_decode<Farm>(text) is none and read_one_field_page(text) == (given, slip)
   expect json.try_decode<Farm>(json.encode(Farm(given)))?.answers(1) == given
 }
 
@@ -37,10 +37,10 @@ test "a delivery doesn't bring back an allotment that was lowered under it" {
 }
 
 test "a slip that the one-field page saved is the first field's" {
-  placed = json.encode(slip_of(1)).replace(`,"spoken_for":0.00`, "")
+  slip = json.encode(slip_of(1)).replace(`,"spoken_for":0.00`, "")
   slips =
-    json.decode<Slips>("\{\"shown\":[\{\"placed\":{placed},\"last_shown\":\"{Clock.now()}\"}]}")
-  expect not placed.contains("spoken_for")
+    json.decode<ShownSlips>("\{\"shown\":[\{\"placed\":{slip},\"last_shown\":\"{Clock.now()}\"}]}")
+  expect not slip.contains("spoken_for")
   expect slips.on_offer(1, Clock.now(), samples.today, 55, _ => true) == [slip_of(1)]
 }
 
@@ -81,8 +81,8 @@ test "however the answers are damaged, the notice stays until they're replaced, 
 // Opens an order that the one-field page placed today, two weeks before the clocks go forward.
 fn open_in_california(given: Answers, start: Hour, flow: Flow, hours: RunHours) -> BrowserTab {
   order = given.district()?.order(start, flow, hours) else panic("no order")
-  placed = Placed { day: today, order, dry_days: 0 }
-  open_saved(one_field(given, placed: placed), zone: "America/Los_Angeles")
+  slip = Slip { day: today, order, dry_days: 0 }
+  open_saved(one_field(given, slip: slip), zone: "America/Los_Angeles")
 }
 
 const night_starts = Answers { ..usual, coming_weather: :cool, first_start: 2, last_start: 2 }
@@ -160,14 +160,13 @@ test "an older page's weather was given on the day that the rain was last checke
 test "an order that an older page placed keeps its slip and chart" with test_tabs {
   // This slip was written on March 1, when the rain had last been checked on February 27.
   job = undated_weather.job(today, 57) else panic("no job")
-  placed = Placed(job, job.plans(job.start(8, none))[0], today)
-  var tab = open_saved(
-    one_field(Answers { ..undated_weather, rain_checked_on: february(27) }, placed: placed)
-  )
+  slip = Slip(job, job.plans(job.start(8, none))[0], today)
+  var tab =
+    open_saved(one_field(Answers { ..undated_weather, rain_checked_on: february(27) }, slip: slip))
   tab = come_back(tab, 96h)
   expect request(tab) == "Mon, Mar 8 at 6:00 AM, 15 cfs, 16 hours"
   expect tab.is_visible(css(".chart"))
-  (_, plan) = saved_farm(tab).bookings[1].forecast(Clocks {}) else panic("no forecast")
+  (_, plan) = saved_farm(tab).placed_orders[1].forecast(Clocks {}) else panic("no forecast")
   expect plan.days[0].morning == 7200 - 7 * 144 + 600 - 24 and plan.days[0].used == 384
 }
 

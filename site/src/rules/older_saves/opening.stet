@@ -3,22 +3,22 @@ import json
 import storage
 import time { Date }
 import ../../wall_clock
-import ../answers { Answers, Placed }
+import ../answers { Answers, Slip }
 import ../farm { Farm }
 
 pub fn read_farm(text: Str) -> Farm? {
   if json.try_decode<Farm>(text) is some(found) { return found }
   (given, order) = read_one_field_page(text) catch _ { return none }
-  placed = order else return Farm(given)
-  Farm.from_one_field_page(given, placed, wall_clock.clocks(placed.day))
+  slip = order else return Farm(given)
+  Farm.from_one_field_page(given, slip, wall_clock.clocks(slip.day))
 }
 
 // That page saved its answers under the farm's key, with any placed order among them. They're read
 // strictly, so that a damaged farm doesn't pass for blank answers.
-pub fn read_one_field_page(text: Str) -> (Answers, Placed?) {
+pub fn read_one_field_page(text: Str) -> (Answers, Slip?) {
   (given, saved) = (json.decode_strict<Answers>(text), json.parse(text))
   if not saved.at("placed").has_value() { return (given, none) }
-  (given, saved.at("placed").decode_strict<Placed>())
+  (given, saved.at("placed").decode_strict<Slip>())
 }
 
 fn upgraded(take found: Farm, today: Date) -> Farm {

@@ -4,12 +4,12 @@ part of farm
 
 // The one-field page's answers and placed order, which stands whether or not it fits them. `clocks`
 // counts from that order's day.
-pub fn Farm.from_one_field_page(given: Answers, placed: Placed, clocks: Clocks) -> Farm {
+pub fn Farm.from_one_field_page(given: Answers, slip: Slip, clocks: Clocks) -> Farm {
   var farm = Farm(given)
 
   // A tab that was out of date could lower the allotment under an order, which has to be covered.
-  farm.shared.allotment = max(given.allotment else 0, placed.order.volume())
-  farm.bookings[first_field] = Booking(given, placed, placed.order.district.allotment, clocks)
+  farm.shared.allotment = max(given.allotment else 0, slip.order.volume())
+  farm.placed_orders[first_field] = PlacedOrder(given, slip, slip.order.district.allotment, clocks)
   farm
 }
 

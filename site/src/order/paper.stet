@@ -1,13 +1,13 @@
-// The order slip.
+// What a slip says on paper, once its names and times are filled in.
 import time { Date }
-import ../rules/answers { Answers, DryDays, Placed }
+import ../rules/answers { Answers, DryDays, Slip }
 import ../rules/canal { AcreFeet, Hour, Order }
-import ../rules/farm { Booking }
+import ../rules/farm { PlacedOrder }
 import ../wall_clock
 import ../words
 
 // The order's hours count from the start of `day`. `dry_days` is none if they aren't known.
-pub data Slip {
+pub data Paper {
   field: Text,
   day: Date,
   order: Order,
@@ -19,37 +19,37 @@ pub data Slip {
 
 data Line { key label: Text, value: Text }
 
-pub fn Slip.new(given: Answers, placed: Placed) -> Slip {
+pub fn Paper.new(given: Answers, slip: Slip) -> Paper {
   size = given.acres.map(acres => "{words.trimmed(acres)}-acre field") else ""
   field = if given.name.is_blank() { size } else { "{given.name.trim()} · {size}" }
-  Slip {
+  Paper {
     field,
-    day: placed.day,
-    order: placed.order,
-    free_after: placed.order.allotment_left(),
-    dry_days: placed.stated(),
+    day: slip.day,
+    order: slip.order,
+    free_after: slip.order.allotment_left(),
+    dry_days: slip.stated(),
   }
 }
 
-pub fn Slip.kept(booking: Booking) -> Slip {
-  placed = booking.placed
-  Slip {
-    ..Slip(booking.given, placed),
-    order: booking.order(),
-    free_after: booking.free_after,
-    dry_days: booking.dry_days(wall_clock.clocks(placed.day)),
+pub fn Paper.of_placed(placed: PlacedOrder) -> Paper {
+  slip = placed.slip
+  Paper {
+    ..Paper(placed.given, slip),
+    order: placed.order(),
+    free_after: placed.free_after,
+    dry_days: placed.dry_days(wall_clock.clocks(slip.day)),
     is_placed: true,
-    moved_from: booking.moved_to.map(_ => placed.order.start),
+    moved_from: placed.moved_to.map(_ => slip.order.start),
   }
 }
 
-pub fn Slip.start(self) -> Moment { wall_clock.moment(@day, @order.start) }
-pub fn Slip.deadline(self) -> Moment { @start() - 1h * @order.district.notice }
-pub fn Slip.arrival(self) -> Moment { @start() + 1h * @order.district.travel }
-pub fn Slip.after(self, hours: Int) -> Moment { @arrival() + 1h * hours }
-pub fn Slip.finish(self) -> Moment { @after(@order.hours) }
+pub fn Paper.start(self) -> Moment { wall_clock.moment(@day, @order.start) }
+pub fn Paper.deadline(self) -> Moment { @start() - 1h * @order.district.notice }
+pub fn Paper.arrival(self) -> Moment { @start() + 1h * @order.district.travel }
+pub fn Paper.after(self, hours: Int) -> Moment { @arrival() + 1h * hours }
+pub fn Paper.finish(self) -> Moment { @after(@order.hours) }
 
-fn Slip.for_district(self) -> List<Line> {
+fn Paper.for_district(self) -> List<Line> {
   [
     Line { label: "Start", value: words.day_and_time(@start()) },
     Line { label: "Flow", value: words.cfs(@order.flow) },
@@ -57,7 +57,7 @@ fn Slip.for_district(self) -> List<Line> {
   ]
 }
 
-fn Slip.for_grower(self) -> List<Line> {
+fn Paper.for_grower(self) -> List<Line> {
   [
     match @moved_from {
       some(first) => Line {
@@ -81,20 +81,20 @@ fn Slip.for_grower(self) -> List<Line> {
   ]
 }
 
-pub fn Slip.summary(self) -> Text {
+pub fn Paper.summary(self) -> Text {
   "{words.day_and_time(@start())}, {words.cfs(@order.flow)} for {words.hours(@order.hours)}"
 }
 
-pub fn Slip.plain_text(self) -> Text {
+pub fn Paper.plain_text(self) -> Text {
   lines = (@for_district() + @for_grower()).map(line => "{line.label}: {line.value}")
   "Canal water order\n{@field}\n{lines.join("\n")}"
 }
 
-pub view SlipPaper(slip: Slip) {
+pub view SlipPaper(paper: Paper) {
   <article class="slip" aria-label="Order slip">
-    <header><h3>"Canal water order"</h3><p>{slip.field}</p></header>
-    <dl class="request"><Lines lines={slip.for_district()}/></dl>
-    <dl class="stub"><Lines lines={slip.for_grower()}/></dl>
+    <header><h3>"Canal water order"</h3><p>{paper.field}</p></header>
+    <dl class="request"><Lines lines={paper.for_district()}/></dl>
+    <dl class="stub"><Lines lines={paper.for_grower()}/></dl>
   </article>
 }
 

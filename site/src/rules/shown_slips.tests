@@ -1,13 +1,13 @@
 import ./samples { slip_of, today }
 
-fn hours_on_offer(slips: Slips, field: Int) -> List<Int> {
+fn hours_on_offer(slips: ShownSlips, field: Int) -> List<Int> {
   slips
     .on_offer(field, Clock.now(), today, 55, it => it.order.hours != 3)
     .map(it => Int(it.order.hours))
 }
 
 test "each field has its own slips, even for the same order, and just those that fit are offered" {
-  var slips = Slips {}
+  var slips = ShownSlips {}
   for (field, hours) in [(1, 1), (2, 1), (2, 2), (2, 3)] {
     slips.remember(field, slip_of(hours), Clock.now())
   }
