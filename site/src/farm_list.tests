@@ -3,9 +3,10 @@ import ./helpers {
   click_all, come_back, farm_of, february, largest, on_slip, open_farm, open_placed, open_with,
   parched, show_field, usual,
 }
-import ./rules/answers { Answers, Rain, Slip }
+import ./rules/answers { Answers, Rain }
 import ./rules/canal { AcreFeet }
 import ./rules/farm { Farm }
+import ./rules/slip { Slip }
 
 with test_tabs
 

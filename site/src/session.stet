@@ -3,12 +3,13 @@ import router
 import storage
 import time { Date }
 import widgets/toasts
-import ./rules/answers { Answers, Slip, Start, Wishes }
+import ./rules/answers { Answers, Start, Wishes }
 import ./rules/example { example }
 import ./rules/farm { Farm, first_field }
 import ./rules/interview { Step }
 import ./rules/older_saves/opening as older_saves
 import ./rules/shown_slips { ShownSlips }
+import ./rules/slip { Slip }
 import ./wall_clock
 
 pub var now = Clock.now()

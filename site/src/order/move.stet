@@ -1,7 +1,7 @@
 // Moves a placed order to the start that the district gave.
 import widgets/toasts
 import ../rules/canal { ClockHour, Hour }
-import ../rules/farm { PlacedOrder }
+import ../rules/placed_order { PlacedOrder }
 import ../rules/plan { horizon_days }
 import ../session
 import ../wall_clock { date_after }

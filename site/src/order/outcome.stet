@@ -1,7 +1,7 @@
 // The last screen, which has the order and what comes of it.
 import widgets/toasts
-import ../rules/answers { Slip }
 import ../rules/plan { Job, Plan }
+import ../rules/slip { Slip }
 import ../rules/timeline { Timeline }
 import ../session
 import ../wall_clock

@@ -1,8 +1,9 @@
 // What a slip says on paper, once its names and times are filled in.
 import time { Date }
-import ../rules/answers { Answers, DryDays, Slip }
+import ../rules/answers { Answers }
 import ../rules/canal { AcreFeet, Hour, Order }
-import ../rules/farm { PlacedOrder }
+import ../rules/placed_order { PlacedOrder }
+import ../rules/slip { DryDays, Slip }
 import ../wall_clock
 import ../words
 

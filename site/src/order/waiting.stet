@@ -3,8 +3,9 @@
 import widgets/dialog
 import widgets/toasts
 import ../questions/parts { Measure }
-import ../rules/answers { Slip }
-import ../rules/farm { PlacedOrder }
+import ../rules/farm { Delivery }
+import ../rules/placed_order { PlacedOrder }
+import ../rules/slip { Slip }
 import ../rules/timeline { Timeline }
 import ../session
 import ../wall_clock
@@ -53,24 +54,15 @@ action cancel(slip: Slip) {
 }
 
 fn record_delivery(placed: PlacedOrder, hours: Int) {
-  (slip, moved_to) = (placed.slip, placed.moved_to)
   ended_on = wall_clock.date_of(Paper.of_placed(placed).after(hours))
-  (clocks, today) = (wall_clock.clocks(slip.day), session.today)
-  is_recorded = session.change_farm(
-    (it, field) => it.record_delivery(
-      field,
-      slip,
-      hours,
-      ended_on,
-      today,
-      moved_to: moved_to,
-      clocks: clocks,
-    )
-  )
+  delivery = Delivery { slip: placed.slip, moved_to: placed.moved_to, hours, ended_on }
+  (clocks, today) = (wall_clock.clocks(placed.slip.day), session.today)
+  is_recorded =
+    session.change_farm((it, field) => it.record_delivery(field, delivery, today, clocks: clocks))
 
   if is_recorded {
     session.forget_slips(session.number)
-  } else if session.placed_order?.slip == slip {
+  } else if session.placed_order?.slip == placed.slip {
     toasts.show(
       "That wasn't recorded, since another tab has moved the order.",
       kind: :error,

@@ -11,14 +11,14 @@ fn farm_with(slip: Slip) -> Farm {
 test "a delivery comes off the allotment once, and leaves what the slip said" {
   var farm = farm_with(slip_of(25))
   expect farm.shared.allotment == 60
-  farm.record_delivery(1, slip_of(25), 25, today, today)
-  farm.record_delivery(1, slip_of(25), 25, today, today)
+  farm.record_delivery(1, Delivery { slip: slip_of(25), hours: 25, ended_on: today }, today)
+  farm.record_delivery(1, Delivery { slip: slip_of(25), hours: 25, ended_on: today }, today)
   expect farm.shared.allotment == 39.33 and slip_of(25).order.allotment_left() == 39.33
 }
 
 test "one order's hours aren't charged to another" {
   var farm = farm_with(slip_of(20))
-  farm.record_delivery(1, slip_of(25), 10, today, today)
+  farm.record_delivery(1, Delivery { slip: slip_of(25), hours: 10, ended_on: today }, today)
   expect farm == farm_with(slip_of(20))
 }
 
@@ -80,7 +80,7 @@ test "a placed order locks the terms and its own field, and the allotment has to
 test "a slip outlasts another field's delivery, but not its own" {
   var farm = two_fields()
   farm.place(1, slip_of(25))
-  farm.record_delivery(1, slip_of(25), 10, july(17), july(17))
+  farm.record_delivery(1, Delivery { slip: slip_of(25), hours: 10, ended_on: july(17) }, july(17))
   expect farm.place(1, slip_of(25)) == :terms_changed
   expect farm.place(2, slip_of(25)) is none and farm.placed_orders[2].free_after == 31.06
 }
@@ -97,7 +97,7 @@ test "among several fields, a delivery erases just the rain that's over 60 days 
   )
 
   farm.place(1, slip_of(25))
-  farm.record_delivery(1, slip_of(25), 25, july(18), july(20))
+  farm.record_delivery(1, Delivery { slip: slip_of(25), hours: 25, ended_on: july(18) }, july(20))
   expect farm.shared.rain == rain[1..]
   expect farm.answers(1).rain_checked_on is none and farm.answers(2).rain_checked_on == today
 }
@@ -106,7 +106,7 @@ test "with one field, it erases just the rain from before the day that the run e
   rain = [17, 18, 19].map(day => Rain { id: day, date: july(day), inches: 1 })
   var farm = Farm(Answers { ..usual, rain })
   farm.place(1, slip_of(25))
-  farm.record_delivery(1, slip_of(25), 25, july(18), july(20))
+  farm.record_delivery(1, Delivery { slip: slip_of(25), hours: 25, ended_on: july(18) }, july(20))
   expect farm.shared.rain == rain[1..]
 }
 
@@ -183,7 +183,11 @@ test "a saved move is only read if the terms allow it, and the ditch agrees" {
 test "a moved order can be dropped by its slip, but not recorded at its old times" {
   var farm = farm_with(slip_of(25))
   farm.move_order(1, slip_of(25), 78)
-  expect not farm.record_delivery(1, slip_of(25), 25, today, today, moved_to: each(none, some(79)))
+  expect not farm.record_delivery(
+    1,
+    Delivery { slip: slip_of(25), moved_to: each(none, some(79)), hours: 25, ended_on: today },
+    today,
+  )
   farm.drop_order(1, slip_of(25))
   expect farm.placed_orders.is_empty() and farm.shared.allotment == 60
 }
@@ -191,7 +195,7 @@ test "a moved order can be dropped by its slip, but not recorded at its old time
 test "an order with no forecast gains none by moving to a start that its hours would suit" {
   // Two days from now, 25 hours are more than it takes, and in six they're just right.
   var farm = farm_with(slip_of(25))
-  expect usual.forecast(slip_of(25, start: 150), Clocks {}) is not none
+  expect slip_of(25, start: 150).forecast(usual, Clocks {}) is not none
   farm.move_order(1, slip_of(25), 150)
   expect farm.placed_orders[1].forecast(Clocks {}) is none
     and farm.placed_orders[1].dry_days(Clocks {}) is none

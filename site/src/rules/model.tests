@@ -2,13 +2,14 @@
 // two share only the figures in agronomy.stet.
 import time { Date }
 import ./agronomy { Crop, Method, Soil, Stage, Weather, daily_demand, root_zone }
-import ./answers { Answers, DryDays, Feel, Inches, Rain, Slip, Soak, Squeeze, Start, Wishes }
+import ./answers { Answers, Feel, Inches, Rain, Soak, Squeeze, Start, Wishes }
 import ./canal { AcreFeet, ClockHour, Flow }
 import ./clocks { Clocks }
-import ./farm { Farm }
+import ./farm { Delivery, Farm }
 import ./interview
 import ./outlook { Outlook }
 import ./plan { Acres }
+import ./slip { DryDays, Slip }
 import ./timeline { Timeline }
 
 const today = Date { year: 2028, month: 3, day: 4 }
@@ -244,7 +245,7 @@ test "a delivery costs the hours that ran, and asks how it soaked in just if the
   hours = min(cut_after, slip.order.hours)
   var saved = Farm(model.answers())
   saved.place(1, slip)
-  saved.record_delivery(1, slip, hours, today, today)
+  saved.record_delivery(1, Delivery { slip, hours, ended_on: today }, today)
   var given = saved.answers(1)
 
   used = (flow * 36_000 * hours).ceil_div(43_560)
@@ -296,14 +297,14 @@ test "a moved order's dry days, chart and delivery agree with the plain model" (
   expect back == unmoved and back.placed_orders[1].forecast(Clocks {})?.1 == first_plan
 
   (arrival, ran) = (start + model.travel, min(cut_after, hours))
-  expect saved.record_delivery(
-    1,
+  delivery = Delivery {
     slip,
-    ran,
-    today,
-    today,
     moved_to: saved.placed_orders[1].moved_to,
-  )
+    hours: ran,
+    ended_on: today,
+  }
+
+  expect saved.record_delivery(1, delivery, today)
   days = model.days((arrival + ran - 1) / 24 + 1, arrival: arrival, flow: flow, hours: ran)
   is_short = days[days.size - 1].0 * 5 < root_zone(model.soil, model.crop, model.stage).capacity * 3
   expect (saved.answers(1).watered_on is none) == is_short

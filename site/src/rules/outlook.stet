@@ -1,10 +1,11 @@
 // What one field can order, given what the rest of the farm has placed.
 import time { Date }
-import ./answers { Answers, Slip }
+import ./answers { Answers }
 import ./canal { Hour }
 import ./clocks { Clocks }
 import ./farm { Farm }
 import ./plan { Job, Plan }
+import ./slip { Slip }
 import ./starts
 
 // `wished` is the start that the grower chose, unless none is open from then on. `chosen` is the

@@ -1,12 +1,13 @@
 // Where each field stands, for the farm list.
 import time { Date }
-import ./answers { Slip }
 import ./canal { Hour, Hundredths }
 import ./clocks { Clocks }
-import ./farm { Farm, PlacedOrder }
+import ./farm { Farm }
 import ./interview { Step }
 import ./outlook { Outlook }
+import ./placed_order { PlacedOrder }
 import ./plan { Job }
+import ./slip { Slip }
 
 pub type Standing = slip(Slip) | placed(PlacedOrder) | no_order(Job) | unanswered(Step) | no_need
 

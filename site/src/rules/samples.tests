@@ -1,11 +1,11 @@
 // Values that several of the rules' tests start from.
 import time { Date }
-import ./answers { Slip }
 import ./balance { RootZone }
 import ./canal { District, Hour, RunHours }
 import ./estimate { Band, DaysAgo, Estimate }
 import ./example { example }
 import ./plan { Job }
+import ./slip { Slip }
 
 pub fn july(day: Int) -> Date { Date { year: 2027, month: 7, day } }
 

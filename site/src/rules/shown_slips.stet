@@ -2,9 +2,9 @@
 // before the clock moved the slip on.
 import json { Json }
 import time { Date }
-import ./answers { Slip }
 import ./canal { Hour }
 import ./farm { first_field }
+import ./slip { Slip }
 
 const time_on_offer = 24h * 14
 

@@ -5,12 +5,13 @@ import ../../helpers {
   click_all, come_back, february, fullness, move_to, on_slip, open_saved, open_with, paper, request,
   saved_farm, today, unreadable, usual,
 }
-import ../answers { Answers, Rain, Slip }
+import ../answers { Answers, Rain }
 import ../canal { AcreFeet, Flow, Hour, RunHours }
 import ../clocks { Clocks }
-import ../farm { Farm }
+import ../farm { Delivery, Farm }
 import ../samples { slip_of }
 import ../shown_slips { ShownSlips }
+import ../slip { Slip }
 import ./opening { read_one_field_page }
 
 // As the one-field page would have saved them.
@@ -32,7 +33,11 @@ test "a delivery doesn't bring back an allotment that was lowered under it" {
   (lowered, left): (AcreFeet, AcreFeet) = each((30, 9.33), (5, 0))
   given = Answers { ..samples.usual, allotment: lowered }
   var farm = Farm.from_one_field_page(given, slip_of(25), Clocks {})
-  farm.record_delivery(1, slip_of(25), 25, samples.today, samples.today)
+  farm.record_delivery(
+    1,
+    Delivery { slip: slip_of(25), hours: 25, ended_on: samples.today },
+    samples.today,
+  )
   expect farm.shared.allotment == left
 }
 

@@ -3,8 +3,9 @@ import json
 import storage
 import time { Date }
 import ../../wall_clock
-import ../answers { Answers, Slip }
+import ../answers { Answers }
 import ../farm { Farm }
+import ../slip { Slip }
 
 pub fn read_farm(text: Str) -> Farm? {
   if json.try_decode<Farm>(text) is some(found) { return found }
