@@ -96,7 +96,7 @@ view CurrentQuestion() {
     :watering => <WateringQuestion key={session.today}/>
     :rain => <RainQuestion key={session.today}/>
     :weather => <WeatherQuestion/>
-    :squeeze => if session.given.soil is some(soil) { <SqueezeQuestion soil={soil}/> }
+    :squeeze => if session.given.own.soil is some(soil) { <SqueezeQuestion soil={soil}/> }
     :field => <FieldQuestion/>
     :canal => <CanalQuestion/>
     :order => {}

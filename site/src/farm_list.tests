@@ -3,9 +3,10 @@ import ./helpers {
   click_all, come_back, farm_of, february, largest, on_slip, open_farm, open_placed, open_with,
   parched, show_field, usual,
 }
-import ./rules/answers { Answers, Rain }
+import ./rules/answers { Answers }
 import ./rules/canal { AcreFeet }
 import ./rules/farm { Farm }
+import ./rules/samples { amended, rain_on }
 import ./rules/slip { Slip }
 
 with test_tabs
@@ -39,7 +40,7 @@ test "slips that overlap hold nothing, and are warned of" {
   var farm = farm_of(usual, ["North"])
   is_later = each(false, true)
   if is_later {
-    farm.answer(2, Answers { ..farm.answers(2), watered_on: february(28) })
+    farm.answer(2, amended(farm.answers(2), it => it.own.watered_on.counted = february(28)))
   }
 
   tab = open_farm(farm)
@@ -72,9 +73,18 @@ test "slips that only touch don't overlap, and are warned of just if they need m
 
 test "slips come first, by soonest deadline, and every other field says why it has none" {
   var farm = farm_of(usual, ["Late", "Easy", "Usual", "Parched"])
-  farm.answer(2, Answers { ..farm.answers(2), watered_on: february(28) })
-  farm.answer(3, Answers { ..farm.answers(3), stage: :late, soil: :clay, crop: :grain })
-  farm.answer(5, Answers { ..parched, name: "Parched", acres: 400 })
+  farm.answer(2, amended(farm.answers(2), it => it.own.watered_on.counted = february(28)))
+  farm.answer(3, amended(farm.answers(3), it => {
+    it.own.stage = :late
+    it.own.soil = :clay
+    it.own.crop = :grain
+  }))
+
+  farm.answer(5, amended(parched, it => {
+    it.own.name = "Parched"
+    it.own.acres = 400
+  }))
+
   _ = farm.add_field()
   tab = open_farm(farm)
   click_all(tab, ["I've placed this order", "Farm list"])
@@ -142,16 +152,15 @@ test "the list is one press from any step, and fits a phone with 12 long names" 
 
 // Nothing fills so large a field, so each needs the ditch for ten days, which no gap here has.
 fn largest_farm(placed: Int) -> Farm {
-  answers = Answers {
-    ..largest,
-    watered_on: helpers.today.plus_days(-60),
-    squeeze_skipped_on: helpers.today,
-    rain: List.filled_by(20, id => Rain { id, date: february(id + 1), inches: 0.1 }),
-    flows: [0.01, 1, 2, 3, 4, 5, 6, 8, 10, 12, 15, 50],
-    notice: 0,
-    first_start: 0,
-    last_start: 23,
-  }
+  answers = amended(largest, it => {
+    it.own.watered_on.counted = helpers.today.plus_days(-60)
+    it.own.squeeze_skipped_on = helpers.today
+    it.sky.rain = List.filled_by(20, id => rain_on(february(id + 1), 0.1, id: id))
+    it.terms.flows = [0.01, 1, 2, 3, 4, 5, 6, 8, 10, 12, 15, 50]
+    it.terms.notice = 0
+    it.terms.first_start = 0
+    it.terms.last_start = 23
+  })
 
   var farm = farm_of(answers, [""; 11])
   for number in 1..=placed {

@@ -4,6 +4,7 @@ import ./helpers {
   show_field, usual,
 }
 import ./rules/answers { Answers }
+import ./rules/samples { amended }
 
 with test_tabs
 
@@ -45,7 +46,7 @@ test "what's typed for one field isn't shown for another at the same step" {
 }
 
 test "a field with no name has a number among several, and a placed slip keeps its heading" {
-  tab = open_farm(farm_of(Answers { ..usual, name: "" }, [" ", ""]))
+  tab = open_farm(farm_of(amended(usual, it => it.own.name = ""), [" ", ""]))
   expect names(tab) == ["Field 1", "Field 2", "Field 3"]
     and tab.is_visible("Field 1 · 40-acre field")
   click_all(tab, ["Remove this field", "Remove"])
@@ -78,7 +79,7 @@ test "there's no thirteenth field, and starting over erases them all" {
 }
 
 test "checking the rain from one field checks it for the farm" {
-  tab = open_farm(farm_of(Answers { ..usual, rain_checked_on: february(27) }, ["North"]))
+  tab = open_farm(farm_of(amended(usual, it => it.sky.rain_checked_on = february(27)), ["North"]))
   click_all(tab, ["Update rain and weather", "Next"])
   show_field(tab, "North")
   expect tab.is_visible(css(".slip")) and not tab.is_visible("Update rain and weather")

@@ -10,7 +10,7 @@ pub view FieldCard(given: Answers, estimated: Estimate?) {
     <Scene given={given} full={estimated?.percent(:likely) else 0}/>
     <div class="findings">
       if estimated is some(known) { <Gauge known={known}/> }
-      if given.soil is none {
+      if given.own.soil is none {
         <p class="muted">
           "Canal water has to be ordered days before the crop needs it. This works out what's left among the roots, and when to call."
         </p>
@@ -21,16 +21,16 @@ pub view FieldCard(given: Answers, estimated: Estimate?) {
 }
 
 view Facts(given: Answers) {
-  soil = given.soil else return
+  soil = given.own.soil else return
 
   <dl class="facts">
     <div><dt>"A foot of soil holds"</dt><dd>"{words.inches(soil.holds)} in"</dd></div>
-    if given.crop is some(crop) and given.stage is some(stage) {
+    if given.own.crop is some(crop) and given.own.stage is some(stage) {
       <div>
         <dt>"Roots {root_inches(crop, stage)} in deep can reach"</dt>
         <dd>"{words.inches(root_zone(soil, crop, stage).capacity)} in"</dd>
       </div>
-      if given.coming_weather is some(weather) {
+      if given.sky.coming_weather is some(weather) {
         <div>
           <dt>"Each day ahead, the crop wants"</dt>
           <dd>"{words.inches(daily_demand(crop, stage, weather))} in"</dd>

@@ -1,8 +1,9 @@
 import test_tabs { css }
 import ./helpers { open_with, usual }
+import ./rules/samples { amended }
 
 test "the card follows the answers" with test_tabs {
-  tab = open_with(Answers { ..usual, coming_weather: :hot }, step: "soil")
+  tab = open_with(amended(usual, it => it.sky.coming_weather = :hot), step: "soil")
   expect tab.texts(css(".facts dd")) == ["1.80 in", "7.20 in", "0.38 in"]
   expect tab.texts(css(".gauge p > *")) == ["About 79% full today", "Could be 63–86%"]
   expect tab.count(css(".drop")) == 79

@@ -6,6 +6,7 @@ import ./rules/answers { Answers, Squeeze }
 import ./rules/balance { Depth }
 import ./rules/example { example }
 import ./rules/farm { Farm }
+import ./rules/samples { amended }
 
 pub const today = Date { year: 2027, month: 3, day: 1 }
 
@@ -15,28 +16,27 @@ pub fn february(day: Int) -> Date { Date { year: 2027, month: 2, day } }
 pub const usual = example(today)
 
 // Today's squeeze found 2.664 inches, which is well under the line.
-pub const parched = Answers { ..usual, squeeze: Squeeze { date: today, soil: :loam, feel: :damp } }
+pub const parched =
+  amended(usual, it => it.own.squeeze = Squeeze { date: today, soil: :loam, feel: :damp })
 
 // Alfalfa on clay that was soaked two days ago. Twelve hot days don't make it short, so each uses
 // all that the crop wants.
-pub const deep_rooted = Answers {
-  ..usual,
-  soil: :clay,
-  crop: :alfalfa,
-  watered_on: february(27),
-  rain: [],
-}
+pub const deep_rooted = amended(usual, it => {
+  it.own.soil = :clay
+  it.own.crop = :alfalfa
+  it.own.watered_on.counted = february(27)
+  it.sky.rain = []
+})
 
 // The largest field and terms that can be entered.
-pub const largest = Answers {
-  ..usual,
-  acres: 10_000,
-  flows: [0.01, 1, 2, 3, 4, 5, 6, 8, 10, 12, 15, 500],
-  allotment: 100_000,
-  travel: 240,
-  notice: 240,
-  longest_run: 240,
-}
+pub const largest = amended(usual, it => {
+  it.own.acres = 10_000
+  it.terms.flows = [0.01, 1, 2, 3, 4, 5, 6, 8, 10, 12, 15, 500]
+  it.allotment = 100_000
+  it.terms.travel = 240
+  it.terms.notice = 240
+  it.terms.longest_run = 240
+})
 
 // Opens the page on text that was saved, whether or not it's a farm.
 pub fn open_saved(text: Str, step: Str? = none, zone: Str = "UTC") -> BrowserTab {
@@ -87,7 +87,7 @@ pub fn request(tab: BrowserTab) -> Text { tab.texts(css(".request dd")).join(", 
 pub fn farm_of(first: Answers, names: [Str]) -> Farm {
   var farm = Farm(first)
   for name in names {
-    farm.answer(farm.add_field() else panic("no room"), Answers { ..first, name })
+    farm.answer(farm.add_field() else panic("no room"), amended(first, it => it.own.name = name))
   }
 
   farm

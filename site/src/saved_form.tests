@@ -1,8 +1,10 @@
-// What's saved keeps its form. The texts here came from the page, so don't edit them to fit the
-// code.
+// What's saved keeps its form. The texts here were written by an earlier build, so don't edit them
+// to fit the code.
 import json
 import test_tabs { css, open_tab }
-import ./helpers { click_all, come_back, fullness, on_slip, request, show_field }
+import ./helpers { click_all, come_back, february, fullness, on_slip, request, show_field }
+import ./rules/answers { Answers }
+import ./rules/entered_date { EnteredDate }
 import ./rules/farm { Farm }
 import ./rules/shown_slips { ShownSlips }
 
@@ -31,4 +33,18 @@ test "a farm and its slips are saved again with the same names and values" {
   expect json.normalize(json.encode(json.decode<Farm>(farm_text))) == json.normalize(farm_text)
   expect json.normalize(json.encode(json.decode<ShownSlips>(slips_text)))
     == json.normalize(slips_text)
+}
+
+// Every answer is given, and no two dates are alike. A placed order saves them in the first form.
+const every_answer = `{"soil":"clay","crop":"cotton","stage":"late","stage_chosen_on":"2027-02-01","earlier_stages":[{"until":"2027-02-02","stage":"peak"}],"soak":"light","watered_on":"2027-02-03","refused_watering":"2027-02-04","forgotten_on":"2027-02-05","doubtful_run_on":"2027-02-06","rain":[{"id":7,"date":"2027-02-07","inches":0.50,"refused_date":"2027-02-08"}],"is_rain_gauged":true,"rain_checked_on":"2027-02-09","past_weather":"cool","coming_weather":"hot","weather_given_on":"2027-02-10","earlier_weather":[{"until":"2027-02-11","weather":"mild"}],"squeeze":{"date":"2027-02-12","soil":"clay","feel":"wet","is_watering_newer":false},"replaced_squeeze":{"date":"2027-02-13","soil":"loam","feel":"dry","is_watering_newer":false},"squeeze_skipped_on":"2027-02-14","name":"West","acres":2.00,"method":"basins","flows":[3.00],"allotment":4.00,"travel":5,"notice":null,"longest_run":6,"first_start":7,"last_start":8,"wishes":{"flow":3.00,"start":{"date":"2027-02-15","hour":7}}}`
+const every_answer_in_a_farm = `{"fields":[[1,{"soil":"clay","crop":"cotton","stage":"late","stage_chosen_on":"2027-02-01","earlier_stages":[{"until":"2027-02-02","stage":"peak"}],"soak":"light","watered_on":"2027-02-03","refused_watering":"2027-02-04","forgotten_on":"2027-02-05","doubtful_run_on":"2027-02-06","has_checked_rain":true,"squeeze":{"date":"2027-02-12","soil":"clay","feel":"wet","is_watering_newer":false},"replaced_squeeze":{"date":"2027-02-13","soil":"loam","feel":"dry","is_watering_newer":false},"squeeze_skipped_on":"2027-02-14","name":"West","acres":2.00,"method":"basins","wishes":{"flow":3.00,"start":{"date":"2027-02-15","hour":7}},"used_elsewhere":0.00}]],"shared":{"rain":[{"id":7,"date":"2027-02-07","inches":0.50,"refused_date":"2027-02-08"}],"is_rain_gauged":true,"rain_checked_on":"2027-02-09","past_weather":"cool","coming_weather":"hot","weather_given_on":"2027-02-10","earlier_weather":[{"until":"2027-02-11","weather":"mild"}],"terms":{"flows":[3.00],"travel":5,"notice":null,"longest_run":6,"first_start":7,"last_start":8},"allotment":4.00},"bookings":[],"last_number":1}`
+
+test "every answer keeps its saved name, and each refused date stays apart from its twin" {
+  (given, farm) =
+    (json.decode_strict<Answers>(every_answer), json.decode_strict<Farm>(every_answer_in_a_farm))
+  expect farm == Farm(given)
+  expect given.own.watered_on == EnteredDate { counted: february(3), refused: february(4) }
+  expect given.sky.rain[0].date == EnteredDate { counted: february(7), refused: february(8) }
+  expect json.normalize(json.encode(given)) == json.normalize(every_answer)
+  expect json.normalize(json.encode(farm)) == json.normalize(every_answer_in_a_farm)
 }

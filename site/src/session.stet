@@ -192,7 +192,7 @@ pub fn start_over() {
 
 pub fn wish(wishes: Wishes) {
   save(
-    (it, field) => it.answers(field).wishes,
+    (it, field) => it.answers(field).own.wishes,
     (it, field) => {
       it.wish(field, wishes)
       true
@@ -203,7 +203,7 @@ pub fn wish(wishes: Wishes) {
 // Nothing changes if another tab has chosen a different start since.
 pub fn drop_start(start: Start) {
   change_farm((it, field) => {
-    wishes = it.fields.get(field)?.wishes else return
+    wishes = it.fields.get(field)?.own.wishes else return
     if wishes.start == start { it.wish(field, Wishes { ..wishes, start: none }) }
   })
 }

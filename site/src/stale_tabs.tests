@@ -6,9 +6,10 @@ import ./helpers {
   allotment_left, click_all, come_back, farm_of, february, move_to, on_slip, open_farm, open_placed,
   open_with, record_hours, request, saved_farm, show_field, today, unheard_by, usual,
 }
-import ./rules/answers { Answers, Rain, Squeeze, Start, Wishes }
+import ./rules/answers { Answers, Squeeze, Start, Wishes }
 import ./rules/canal { Hundredths }
 import ./rules/farm { Farm }
+import ./rules/samples { amended, rain_on }
 
 with test_tabs
 
@@ -49,35 +50,33 @@ test "the example doesn't replace a farm that another tab has begun" {
 }
 
 // Another tab has changed the answers that no other builds on.
-const retyped = Answers {
-  ..usual,
-  stage: :late,
-  soak: :mostly,
-  watered_on: february(25),
-  is_rain_gauged: false,
-  past_weather: :hot,
-  coming_weather: :cool,
-  name: "West",
-  acres: 80,
-  method: :basins,
-  allotment: 10,
-  travel: 9,
-  notice: 24,
-  longest_run: 30,
-  first_start: 5,
-  last_start: 20,
-}
+const retyped = amended(usual, it => {
+  it.own.stage = :late
+  it.own.soak = :mostly
+  it.own.watered_on.counted = february(25)
+  it.sky.is_rain_gauged = false
+  it.sky.past_weather = :hot
+  it.sky.coming_weather = :cool
+  it.own.name = "West"
+  it.own.acres = 80
+  it.own.method = :basins
+  it.allotment = 10
+  it.terms.travel = 9
+  it.terms.notice = 24
+  it.terms.longest_run = 30
+  it.terms.first_start = 5
+  it.terms.last_start = 20
+})
 
 // It has changed the rest too, and its rain has the id of the one that it removed.
-const overhauled = Answers {
-  ..retyped,
-  soil: :clay,
-  crop: :cotton,
-  rain: [Rain { id: 1, date: february(27), inches: 1 }],
-  squeeze: Squeeze { date: today, soil: :clay, feel: :damp },
-  flows: [5, 12],
-  wishes: Wishes { flow: 12, start: Start { date: today, hour: 20 } },
-}
+const overhauled = amended(retyped, it => {
+  it.own.soil = :clay
+  it.own.crop = :cotton
+  it.sky.rain = [rain_on(february(27), 1)]
+  it.own.squeeze = Squeeze { date: today, soil: :clay, feel: :damp }
+  it.terms.flows = [5, 12]
+  it.own.wishes = Wishes { flow: 12, start: Start { date: today, hour: 20 } }
+})
 
 // Every control that saves an answer, with what's typed in it, or none if it's pressed.
 table Control  | step: Str  | target: Str                      | typed: Str? {
@@ -113,36 +112,39 @@ table Control  | step: Str  | target: Str                      | typed: Str? {
 // What a grower who sees the usual answers means by it.
 fn Control.change(self, edit given: Answers) {
   // Any answer drops the flow and the start that were chosen.
-  if self is not :flow | :start | :check_rain | :gauge { given.wishes = Wishes {} }
-  edit rain = given.rain
-  is_same_rain = rain == usual.rain
+  if self is not :flow | :start | :check_rain | :gauge { given.own.wishes = Wishes {} }
+  edit rain = given.sky.rain
+  is_same_rain = rain == usual.sky.rain
   match self {
-    :soil => given.soil = :sand
-    :crop => given.crop = :orchard
-    :stage => if given.crop == :corn { given.stage = :early }
-    :watered_on => given.set_watered_on(february(20), today)
-    :soak => given.soak = :light
-    :add_rain => rain.push(Rain { id: 2, date: february(28) })
-    :rain_date => if is_same_rain { rain[0].date = none }
+    :soil => given.own.soil = :sand
+    :crop => given.own.crop = :orchard
+    :stage => if given.own.crop == :corn { given.own.stage = :early }
+    :watered_on => given.own.set_watered_on(february(20), today)
+    :soak => given.own.soak = :light
+    :add_rain => rain.push(rain_on(february(28), none, id: 2))
+    :rain_date => if is_same_rain { rain[0].date.counted = none }
     :rain_inches => if is_same_rain { rain[0].inches = 2 }
     :remove_rain => if is_same_rain { rain.clear() }
     :gauge | :check_rain => {}
-    :lately => given.past_weather = :mild
-    :forecast => given.coming_weather = :mild
-    :squeeze => given.squeeze = Squeeze { date: today, soil: :loam, feel: :wet }
-    :skip_squeeze => given.squeeze_skipped_on = today
-    :acres => given.acres = 3
-    :field_name => given.name = "E"
-    :method => given.method = :sprinklers
-    :add_flow => given.flows = (given.flows + [7]).sorted()
+    :lately => given.sky.past_weather = :mild
+    :forecast => given.sky.coming_weather = :mild
+    :squeeze => given.own.squeeze = Squeeze { date: today, soil: :loam, feel: :wet }
+    :skip_squeeze => given.own.squeeze_skipped_on = today
+    :acres => given.own.acres = 3
+    :field_name => given.own.name = "E"
+    :method => given.own.method = :sprinklers
+    :add_flow => given.terms.flows = (given.terms.flows + [7]).sorted()
     :allotment => given.allotment = 5
-    :travel => given.travel = 7
-    :notice => given.notice = 7
-    :longest_run => given.longest_run = 7
-    :first_start => given.first_start = 7
-    :last_start => given.last_start = 7
-    :flow => given.wishes.flow = 5
-    :start => given.wishes.start = Start { date: Date { year: 2027, month: 3, day: 7 }, hour: 7 }
+    :travel => given.terms.travel = 7
+    :notice => given.terms.notice = 7
+    :longest_run => given.terms.longest_run = 7
+    :first_start => given.terms.first_start = 7
+    :last_start => given.terms.last_start = 7
+    :flow => given.own.wishes.flow = 5
+    :start => given.own.wishes.start = Start {
+      date: Date { year: 2027, month: 3, day: 7 },
+      hour: 7,
+    }
   }
 }
 
@@ -169,7 +171,7 @@ test "a number that's typed a key at a time is saved whole, though the first key
   tab = open_farm(Farm(usual), step: control.step)
   tab.type(control.target, "")
   var newest = saved_farm(tab)
-  newest.answer(1, Answers { ..newest.answers(1), name: "West" })
+  newest.answer(1, amended(newest.answers(1), it => it.own.name = "West"))
   tab.store(:local, "answers", json.encode(newest), is_heard: false)
   for key in ["2", "5"] { tab.press(key) }
   tab.reload()
@@ -198,7 +200,7 @@ test "under a placed order, an allotment is saved as typed, or refused with the 
 test "Lately isn't saved for other days than the tab asked about" {
   tab = come_back(open_farm(Farm(usual)), 96h, step: "weather")
   var newest = usual
-  newest.set_forecast(:hot, Date { year: 2027, month: 3, day: 3 })
+  newest.sky.set_forecast(:hot, Date { year: 2027, month: 3, day: 3 })
   tab.store(:local, "answers", json.encode(Farm(newest)), is_heard: false)
   tab.click(css("[name=past][aria-label=Cool]"))
   expect says_not_saved(tab) and saved_farm(tab) == Farm(newest)

@@ -43,7 +43,7 @@ pub view Adjustments(job: Job, plans: [Plan], clashes: [Clash], chosen: Order) {
           }
           hint={summary(job, plan)}
           is_chosen={flow == chosen.flow}
-          on.choose={session.wish(Wishes { ..session.given.wishes, flow })}
+          on.choose={session.wish(Wishes { ..session.given.own.wishes, flow })}
         />
       }
     </Choices>
@@ -53,7 +53,7 @@ pub view Adjustments(job: Job, plans: [Plan], clashes: [Clash], chosen: Order) {
 view StartPicker(job: Job, chosen: Order) {
   fn choose(day: Int, hour: ClockHour) {
     start = Start { date: date_after(session.today, day), hour }
-    session.wish(Wishes { ..session.given.wishes, start })
+    session.wish(Wishes { ..session.given.own.wishes, start })
   }
 
   // The clocks may skip a day's last start, and the order mustn't slide to the day after.
@@ -75,7 +75,7 @@ view StartPicker(job: Job, chosen: Order) {
         <option value="{other}">{words.o_clock(other)}</option>
       }
     </select>
-    if session.given.wishes != (Wishes {}) {
+    if session.given.own.wishes != (Wishes {}) {
       <button class="link" on.click={session.wish(Wishes {})}>
         "Go back to the suggested order"
       </button>

@@ -1,8 +1,9 @@
 import test_tabs { css, wait }
 import time { Date }
 import ../helpers { click_all, on_slip, open_with, parched, usual }
-import ../rules/answers { Answers, Start, Wishes }
+import ../rules/answers { Start, Wishes }
 import ../rules/canal { ClockHour }
+import ../rules/samples { amended }
 
 with test_tabs
 
@@ -46,7 +47,7 @@ test "a chosen start moves on once it's too late to give notice" {
 }
 
 test "a trickle that can't keep up with the crop has dry days too" {
-  tab = open_with(Answers { ..usual, flows: [0.1] })
+  tab = open_with(amended(usual, it => it.terms.flows = [0.1]))
   expect tab.has_text(
     css(".verdict"),
     "too little to keep up. There will be 2 dry days while it runs.",
@@ -55,7 +56,12 @@ test "a trickle that can't keep up with the crop has dry days too" {
 
 test "a flow that ends the shortage is suggested over one that stops sooner and doesn't" {
   // An hour of 15 cfs leaves the crop short from Wednesday on. The trickle ends that on Friday.
-  tab = open_with(Answers { ..parched, acres: 6, allotment: 2.4, flows: [0.5, 15] })
+  tab = open_with(amended(parched, it => {
+    it.own.acres = 6
+    it.allotment = 2.4
+    it.terms.flows = [0.5, 15]
+  }))
+
   expect tab.texts(css(".choice small")) == [
     "48 hours and 1.99 acre-feet. Fills to 57%, with 4 dry days.",
     "1 hour and 1.24 acre-feet. Fills to 52%, with at least 3 dry days.",
@@ -64,7 +70,12 @@ test "a flow that ends the shortage is suggested over one that stops sooner and 
 }
 
 test "if no flow ends the shortage, one isn't suggested just because its count stops sooner" {
-  tab = open_with(Answers { ..parched, acres: 10, allotment: 2.4, flows: [1, 15] })
+  tab = open_with(amended(parched, it => {
+    it.own.acres = 10
+    it.allotment = 2.4
+    it.terms.flows = [1, 15]
+  }))
+
   expect tab.texts(css(".choice small")) == [
     "29 hours and 2.40 acre-feet. Fills to 52%, with at least 4 dry days.",
     "1 hour and 1.24 acre-feet. Fills to 43%, with at least 3 dry days.",
@@ -73,7 +84,11 @@ test "if no flow ends the shortage, one isn't suggested just because its count s
 }
 
 // In California this crop runs short on March 15, and the clocks skip 2 AM on the 14th.
-const night_starts = Answers { ..usual, coming_weather: :cool, first_start: 2, last_start: 2 }
+const night_starts = amended(usual, it => {
+  it.sky.coming_weather = :cool
+  it.terms.first_start = 2
+  it.terms.last_start = 2
+})
 
 test "a start that the clocks skip is neither suggested nor offered" {
   tab = open_with(night_starts, zone: "America/Los_Angeles")
@@ -90,7 +105,13 @@ test "the other hours of that night can be chosen, and the start stays on the da
     (1, 3, ["1:00 AM", "3:00 AM"], "3:00 AM"),
   )
 
-  tab = open_with(Answers { ..night_starts, first_start, last_start }, zone: "America/Los_Angeles")
+  tab = open_with(
+    amended(night_starts, it => {
+      it.terms.first_start = first_start
+      it.terms.last_start = last_start
+    }),
+    zone: "America/Los_Angeles",
+  )
   tab.type("Start day", "Sat, Mar 13")
   tab.type("Start hour", "2:00 AM")
   tab.type("Start day", "Sun, Mar 14")
@@ -100,7 +121,10 @@ test "the other hours of that night can be chosen, and the start stays on the da
 
 test "a skipped start that was chosen on an earlier visit moves to the next that's allowed" {
   start = Start { date: Date { year: 2027, month: 3, day: 14 }, hour: 2 }
-  tab = open_with(Answers { ..night_starts, wishes: Wishes { start } }, zone: "America/Los_Angeles")
+  tab = open_with(
+    amended(night_starts, it => it.own.wishes = Wishes { start }),
+    zone: "America/Los_Angeles",
+  )
   expect on_slip(tab, "Start") == "Mon, Mar 15 at 2:00 AM"
 }
 
@@ -111,7 +135,13 @@ test "every start that can be chosen is at the district's hour, wherever the clo
     ("America/Nuuk", 23, "11:00 PM", "Sat, Mar 27"),
   )
 
-  tab = open_with(Answers { ..usual, first_start: hour, last_start: hour }, zone: zone)
+  tab = open_with(
+    amended(usual, it => {
+      it.terms.first_start = hour
+      it.terms.last_start = hour
+    }),
+    zone: zone,
+  )
   days = tab.texts(css("[aria-label='Start day'] option"))
   expect days.size >= 27 and not days.has(skipped)
   for day in days {

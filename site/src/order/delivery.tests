@@ -4,8 +4,8 @@ import ../helpers {
   allotment_left, click_all, come_back, fullness, largest, move_to, on_slip, open_placed, open_with,
   parched, record_hours, request, saved_farm, show_field, usual,
 }
-import ../rules/answers { Answers }
 import ../rules/canal { AcreFeet, Flow }
+import ../rules/samples { amended }
 
 with test_tabs
 
@@ -51,7 +51,11 @@ test "hours are taken just if they were ordered and are over, and cost just thei
 
   // None of these flows fills the soil, so each gets the longest run.
   flow = Flow.units(70 + tenths * 10)
-  answers = Answers { ..usual, flows: [flow], longest_run: ordered + 1 }
+  answers = amended(usual, it => {
+    it.terms.flows = [flow]
+    it.terms.longest_run = ordered + 1
+  })
+
   tab = come_back(open_placed(answers), until_arrival + 1h * passed + 59m)
   record_hours(tab, "{entered}")
 
@@ -72,7 +76,11 @@ test "hours can't be given before the water is due, or as anything but a whole n
 
 test "the hours that ran are true hours when the clocks change under them" {
   // The water reaches the field at noon on March 13, and the 14th has 23 hours.
-  answers = Answers { ..usual, coming_weather: :cool, flows: [5] }
+  answers = amended(usual, it => {
+    it.sky.coming_weather = :cool
+    it.terms.flows = [5]
+  })
+
   var tab = open_with(answers, zone: "America/Los_Angeles")
   tab.type("Start day", "Sat, Mar 13")
   tab.click("I've placed this order")
@@ -87,7 +95,13 @@ test "the hours that ran are true hours when the clocks change under them" {
 }
 
 test "a delivery that was forecast to leave the soil dry is followed by a squeeze" {
-  tab = come_back(open_placed(Answers { ..parched, flows: [5], longest_run: 2 }), 57h)
+  tab = come_back(
+    open_placed(amended(parched, it => {
+      it.terms.flows = [5]
+      it.terms.longest_run = 2
+    })),
+    57h,
+  )
   tab.click("Yes, the water ran")
   expect not tab.is_visible("How well did it soak in?")
   click_all(tab, ["No rain", "Next"])
@@ -123,7 +137,11 @@ test "a delivery that the page has no forecast for is followed by a squeeze" {
 }
 
 test "how it soaked in only makes an order after a run that the page said would reach 60%" {
-  tab = open_with(Answers { ..parched, flows: [15], longest_run: each(1, 8, 9, 10, 11, 20) })
+  tab = open_with(amended(parched, it => {
+    it.terms.flows = [15]
+    it.terms.longest_run = each(1, 8, 9, 10, 11, 20)
+  }))
+
   forecast = tab.texts(css(".choice small"))[0].cut_text("Fills to ").1?.cut('%').0 else ""
   tab.click("I've placed this order")
   later = come_back(tab, 75h)
@@ -134,7 +152,13 @@ test "how it soaked in only makes an order after a run that the page said would 
 }
 
 test "after a short delivery the page says why it needs a squeeze, and takes a watering by hand" {
-  tab = come_back(open_placed(Answers { ..parched, flows: [5], longest_run: 2 }), 81h)
+  tab = come_back(
+    open_placed(amended(parched, it => {
+      it.terms.flows = [5]
+      it.terms.longest_run = 2
+    })),
+    81h,
+  )
   click_all(tab, ["Yes, the water ran", "No rain", "Next"])
   why = "Your last watering ended on Wed, Mar 3, but there's no forecast that it got the root zone 60% full. So the balance starts from a squeeze, unless you enter a watering yourself."
   expect tab.is_visible(why)
@@ -163,7 +187,7 @@ test "a delivery is judged by the forecast that it was placed with" {
   tab = come_back(tab, 200h)
   tab.type("Hours that ran", "2")
   tab.click("Record these hours")
-  expect saved_farm(tab).answers(1).soak == :forgotten
+  expect saved_farm(tab).answers(1).own.soak == :forgotten
 }
 
 test "a delivery is judged by the forecast for the new start" {

@@ -6,7 +6,7 @@ import ../session
 import ../wall_clock
 import ../words
 
-pub live soonest = wall_clock.soonest(session.today, session.now, session.given.notice else 0)
+pub live soonest = wall_clock.soonest(session.today, session.now, session.given.terms.notice else 0)
 pub live clocks = wall_clock.clocks(session.today)
 pub live outlook = Outlook.of(session.farm, session.number, session.today, @soonest, @clocks)
 pub live hindered = Hindrances.of(session.farm, try @outlook, session.today)
@@ -28,14 +28,14 @@ task remember_shown {
 }
 
 live is_start_closed =
-  @showing is not none and session.given.wishes.start is not none and @outlook?.wished is none
+  @showing is not none and session.given.own.wishes.start is not none and @outlook?.wished is none
 
 // A start that was chosen is dropped if none is open from then on.
 task drop_closed_start {
   restart on @is_start_closed, session.number
 
   if not @is_start_closed { return }
-  (some(ahead), some(start)) = (@outlook, session.given.wishes.start) else return
+  (some(ahead), some(start)) = (@outlook, session.given.own.wishes.start) else return
   fields =
     hindrances.closed_by(session.farm, ahead.job, session.today, start.hour_from(session.today))
   session.drop_start(start)

@@ -7,6 +7,7 @@ import ../helpers {
 }
 import ../rules/answers { Answers }
 import ../rules/canal { AcreFeet }
+import ../rules/samples { amended }
 import ../rules/shown_slips { ShownSlips }
 
 with test_tabs
@@ -48,7 +49,12 @@ test "a slip that was shown can be kept as it was, however the clock has changed
 }
 
 test "a slip doesn't change overnight while there's still time to give notice" {
-  tab = open_with(Answers { ..usual, watered_on: february(26), rain: [], past_weather: :hot })
+  tab = open_with(amended(usual, it => {
+    it.own.watered_on.counted = february(26)
+    it.sky.rain = []
+    it.sky.past_weather = :hot
+  }))
+
   if each(false, true) { tab.click("5 cfs") }
   slip = tab.texts(css(".slip dd"))
   wait(16h)
@@ -121,7 +127,7 @@ test "yesterday's slip stays on offer, once, though it's shown again before an a
 }
 
 test "two tabs keep each other's slips" {
-  tab = open_with(Answers { ..parched, notice: 47 })
+  tab = open_with(amended(parched, it => it.terms.notice = 47))
   other = open_tab("/")
   wait(2m)
   other.click("5 cfs")
@@ -183,7 +189,12 @@ test "an earlier slip is off offer just while another field's run overlaps it" {
 test "an earlier slip that's clear of another field's run is on offer just if it's covered" {
   // North's slip takes 29.76 acre-feet, and so does Example's from Thursday.
   (allotment, is_offered): (AcreFeet, Bool) = each((59.52, true), (59.51, false))
-  tab = after_north_was_shown(Answers { ..parched, allotment, flows: [15], longest_run: 24 })
+  tab = after_north_was_shown(amended(parched, it => {
+    it.allotment = allotment
+    it.terms.flows = [15]
+    it.terms.longest_run = 24
+  }))
+
   tab.type("Start day", "Thu, Mar 4")
   tab.click("I've placed this order")
   show_field(tab, "North")

@@ -1,6 +1,7 @@
 import test_tabs { css }
 import ../helpers { february, open_with, parched, usual }
-import ../rules/answers { Answers, Rain }
+import ../rules/answers { Answers }
+import ../rules/samples { amended, rain_on }
 
 with test_tabs
 
@@ -11,8 +12,8 @@ fn rows(answers: Answers) -> List<Text> {
 }
 
 test "a storm's excess is lost that day, and changes nothing after it" {
-  wet = rows(Answers { ..usual, rain: [Rain { id: 1, date: february(26), inches: 2 }] })
-  wetter = rows(Answers { ..usual, rain: [Rain { id: 1, date: february(26), inches: 9 }] })
+  wet = rows(amended(usual, it => it.sky.rain = [rain_on(february(26), 2)]))
+  wetter = rows(amended(usual, it => it.sky.rain = [rain_on(february(26), 9)]))
   expect wet[4] == "Fri, Feb 26 | 2.00 | 0.00 | 0.80 | 0.30 | 6.90"
   expect wetter[4] == "Fri, Feb 26 | 9.00 | 0.00 | 7.80 | 0.30 | 6.90"
   expect wet[5..] == wetter[5..]

@@ -3,7 +3,7 @@ import ../helpers {
   click_all, come_back, largest, move_to, on_slip, open_placed, open_with, paper, parched, request,
   saved_farm, show_field, usual,
 }
-import ../rules/answers { Answers }
+import ../rules/samples { amended }
 
 with test_tabs
 
@@ -112,7 +112,7 @@ test "a move goes by the answers that the order was placed with, and the farm li
   click_all(tab, ["Rain", "Add a rain"])
   tab.type("Day of rain 2", "2027-03-01")
   tab.type("Inches of rain 2", "1")
-  expect saved_farm(tab).shared.rain.sum(rain => rain.inches?.units else 0) == 160
+  expect saved_farm(tab).shared.sky.rain.sum(rain => rain.inches?.units else 0) == 160
   show_field(tab, "Example")
   move_to(tab, "Fri, Mar 12", "6:00 AM")
   expect on_slip(tab, "Dry days") == "4"
@@ -154,7 +154,13 @@ test "an order with no forecast has dry days that aren't known, until it's moved
 }
 
 test "an hour that the clocks skip isn't offered, and a run across it lasts true hours" {
-  tab = open_placed(Answers { ..usual, first_start: 1, last_start: 3 }, zone: "America/Los_Angeles")
+  tab = open_placed(
+    amended(usual, it => {
+      it.terms.first_start = 1
+      it.terms.last_start = 3
+    }),
+    zone: "America/Los_Angeles",
+  )
   expect on_slip(tab, "Duration") == "15 hours"
   tab.type("Start hour", "2:00 AM")
   tab.type("Start day", "Sun, Mar 14")
@@ -166,7 +172,11 @@ test "an hour that the clocks skip isn't offered, and a run across it lasts true
 }
 
 test "the longest run on the largest terms can be moved to the last start, and recorded" {
-  var tab = open_placed(Answers { ..largest, first_start: 0, last_start: 23 })
+  var tab = open_placed(amended(largest, it => {
+    it.terms.first_start = 0
+    it.terms.last_start = 23
+  }))
+
   move_to(tab, "Wed, Mar 31", "11:00 PM")
   expect on_slip(tab, "Ends at the field") == "Tue, Apr 20 at 11:00 PM"
   tab = come_back(tab, 24h * 51)

@@ -4,6 +4,7 @@ import ../helpers {
   usual,
 }
 import ../rules/answers { Answers }
+import ../rules/samples { amended }
 
 with test_tabs
 
@@ -79,7 +80,11 @@ test "a field whose order is out of the way isn't named" {
 }
 
 // Each field needs the ditch for ten days, and the first start there is is Wednesday's at nine.
-const thirsty = Answers { ..parched, acres: 4000, allotment: 9000, longest_run: 240 }
+const thirsty = amended(parched, it => {
+  it.own.acres = 4000
+  it.allotment = 9000
+  it.terms.longest_run = 240
+})
 
 test "with no start open there's no order, and the dry days are stated" {
   tab = open_farm(farm_of(thirsty, ["B", "C", "North"]))
@@ -101,7 +106,7 @@ test "a chosen start with none open after it is dropped, and doesn't come back" 
   show_field(tab, "North")
   tab.type("Start day", "Sat, Mar 20")
   expect on_slip(tab, "Start") == "Wed, Mar 3 at 9:00 AM"
-    and saved_farm(tab).answers(2).wishes.start is none
+    and saved_farm(tab).answers(2).own.wishes.start is none
   expect tab.has_text(
     css(".toasts"),
     "is dropped, since none from then on is clear of Example's order.",

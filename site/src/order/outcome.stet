@@ -135,7 +135,7 @@ view Confidence(job: Job) {
 
 // What the grower could do to make the estimate better.
 view Doubts(job: Job) {
-  if session.given.rain_checked_on is some(date) and date < session.today {
+  if session.given.sky.rain_checked_on is some(date) and date < session.today {
     <p class="doubt alert warning">
       <span>"You last checked the rain on {words.day(date)}."</span>
       <button class="small" on.click={session.go_to(:rain)}>"Update rain and weather"</button>

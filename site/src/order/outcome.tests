@@ -1,6 +1,7 @@
 import test_tabs { BrowserTab, css, wait }
 import ../helpers { click_all, february, largest, on_slip, open_with, parched, request, usual }
-import ../rules/answers { Answers, Rain, Squeeze }
+import ../rules/answers { Answers, Squeeze }
+import ../rules/samples { amended, rain_on }
 
 with test_tabs
 
@@ -47,7 +48,11 @@ test "dry days are stated when water can't come in time" {
 
 test "a run that the allotment cuts short says so, and that the drought goes on" {
   // An acre-foot is two hours of 5 cfs, which adds 0.148 inches to Wednesday's 2.239.
-  tab = open_with(Answers { ..parched, allotment: 1, flows: [5] })
+  tab = open_with(amended(parched, it => {
+    it.allotment = 1
+    it.terms.flows = [5]
+  }))
+
   expect on_slip(tab, "Duration") == "2 hours"
     and on_slip(tab, "Allotment after") == "0.17 acre-feet"
   expect tab.texts(css(".verdict h2")) == ["At least 3 dry days. Order by Mon, Mar 1 at 9:00 AM"]
@@ -59,7 +64,11 @@ test "a run that the allotment cuts short says so, and that the drought goes on"
 }
 
 test "wherever dry days are stated, it says if more are to follow" {
-  tab = open_with(Answers { ..parched, allotment: 1, flows: [5] })
+  tab = open_with(amended(parched, it => {
+    it.allotment = 1
+    it.terms.flows = [5]
+  }))
+
   expect tab.texts(css(".choice small"))
     == ["2 hours and 0.83 acre-feet. Fills to 33%, with at least 3 dry days."]
   tab.click("I've placed this order")
@@ -71,7 +80,7 @@ test "wherever dry days are stated, it says if more are to follow" {
 }
 
 test "a flow that ends the shortage has an exact count" {
-  tab = open_with(Answers { ..parched, flows: [15] })
+  tab = open_with(amended(parched, it => it.terms.flows = [15]))
   expect tab.texts(css(".choice small"))[0].ends_with("Fills to 100%, with 2 dry days.")
 }
 
@@ -82,7 +91,11 @@ test "with no allotment there's no slip, and the dry days are still stated" {
 }
 
 test "a reserve that lasts the month needs no order" {
-  tab = open_with(Answers { ..usual, stage: :late, coming_weather: :cool })
+  tab = open_with(amended(usual, it => {
+    it.own.stage = :late
+    it.sky.coming_weather = :cool
+  }))
+
   expect tab.texts(css(".verdict h2")) == ["No need to order yet"]
 }
 
@@ -95,12 +108,11 @@ test "a page that's left open never offers a start that it's too late to order" 
 }
 
 test "old rain and a skipped squeeze are both pointed out" {
-  tab = open_with(Answers {
-    ..usual,
-    soak: :light,
-    squeeze_skipped_on: helpers.today,
-    rain_checked_on: february(27),
-  })
+  tab = open_with(amended(usual, it => {
+    it.own.soak = :light
+    it.own.squeeze_skipped_on = helpers.today
+    it.sky.rain_checked_on = february(27)
+  }))
 
   expect tab.texts(css(".doubt span")) == [
     "You last checked the rain on Sat, Feb 27.",
@@ -110,7 +122,7 @@ test "old rain and a skipped squeeze are both pointed out" {
 
 test "notice is its full length when the clocks go forward" {
   // This reserve lasts until March 15, and California loses an hour early on the 14th.
-  tab = open_with(Answers { ..usual, coming_weather: :cool }, zone: "America/Los_Angeles")
+  tab = open_with(amended(usual, it => it.sky.coming_weather = :cool), zone: "America/Los_Angeles")
   expect on_slip(tab, "Start") == "Sun, Mar 14 at 6:00 AM"
   expect on_slip(tab, "Order by") == "Fri, Mar 12 at 5:00 AM"
 }
@@ -125,21 +137,20 @@ test "the order says how sure it is, and a squeeze that wasn't asked for still c
 }
 
 test "the largest and smallest answers still make a slip" {
-  tab = open_with(Answers {
-    ..largest,
-    watered_on: helpers.today.plus_days(-60),
-    squeeze_skipped_on: helpers.today,
-    rain: List.filled_by(20, id => Rain { id, date: february(id + 1), inches: 50 }),
-    acres: each(0.1, 10_000),
-  })
+  tab = open_with(amended(largest, it => {
+    it.own.watered_on.counted = helpers.today.plus_days(-60)
+    it.own.squeeze_skipped_on = helpers.today
+    it.sky.rain = List.filled_by(20, id => rain_on(february(id + 1), 50, id: id))
+    it.own.acres = each(0.1, 10_000)
+  }))
 
   expect on_slip(tab, "Reaches the field") == "Sun, Mar 21 at 9:00 AM"
 }
 
 test "a storm's excess doesn't reach the slip" {
   // Either storm fills the soil on February 26. Twelve days of 0.3 inches then take it to the line.
-  rain = Rain { id: 1, date: february(26), inches: each(1.2, 50) }
-  tab = open_with(Answers { ..usual, rain: [rain] })
+  rain = rain_on(february(26), each(1.2, 50))
+  tab = open_with(amended(usual, it => it.sky.rain = [rain]))
   expect tab.has_text(css(".verdict"), "runs short on Wed, Mar 10.")
   expect tab.texts(css(".request dd")) == ["Tue, Mar 9 at 6:00 AM", "10 cfs", "25 hours"]
 }
@@ -152,7 +163,7 @@ fn open_in_california(answers: Answers, days: Int, offset: Duration) -> BrowserT
   wait(24h * days + offset)
   date = helpers.today.plus_days(days) else panic("no such day")
   squeeze = Squeeze { date, soil: :loam, feel: :damp }
-  open_with(Answers { ..answers, squeeze }, zone: "America/Los_Angeles")
+  open_with(amended(answers, it => it.own.squeeze = squeeze), zone: "America/Los_Angeles")
 }
 
 test "the first start leaves the full notice when the clocks change before it" {
@@ -168,7 +179,15 @@ test "the first start leaves the full notice when the clocks change before it" {
 
 test "a day isn't rescued by water that the change of clocks holds up until the next" {
   // It's Thursday, March 11. The water leaves on Saturday at six, and Sunday has 23 hours.
-  tab = open_in_california(Answers { ..usual, acres: 2, travel: 29, first_start: 18 }, 10, 8h)
+  tab = open_in_california(
+    amended(usual, it => {
+      it.own.acres = 2
+      it.terms.travel = 29
+      it.terms.first_start = 18
+    }),
+    10,
+    8h,
+  )
   expect on_slip(tab, "Reaches the field") == "Mon, Mar 15 at 12:00 AM"
   expect on_slip(tab, "Dry days") == "4"
 }
@@ -179,7 +198,12 @@ const before_changes: List<(Int, Duration)> = [(10, 8h), (248, 7h)]
 test "whenever water arrives around a change of clocks, the days before the slip's are dry" {
   // An hour fills so small a field. The water leaves on Saturday at six.
   (days, offset) = each(before_changes)
-  answers = Answers { ..usual, acres: 0.5, first_start: 18, travel: each(5, 6, 29, 30, 31) }
+  answers = amended(usual, it => {
+    it.own.acres = 0.5
+    it.terms.first_start = 18
+    it.terms.travel = each(5, 6, 29, 30, 31)
+  })
+
   tab = open_in_california(answers, days, offset)
   waited = ["Thu", "Fri", "Sat", "Sun", "Mon"].find(on_slip(tab, "Reaches the field")[..3])
   expect on_slip(tab, "Dry days").to_int() == waited
@@ -189,7 +213,14 @@ test "a run brings an hour less or more on the day that the clocks change" {
   // Each hour brings 0.0149 inches, and the run lasts from Saturday until Tuesday.
   (change, sunday) = each((0, "0.34"), (1, "0.37"))
   (days, offset) = before_changes[change]
-  tab = open_in_california(Answers { ..usual, flows: [1], longest_run: 72 }, days, offset)
+  tab = open_in_california(
+    amended(usual, it => {
+      it.terms.flows = [1]
+      it.terms.longest_run = 72
+    }),
+    days,
+    offset,
+  )
   tab.click("See the balance, day by day")
   expect tab.texts(css(".ledger td")).chunks(6).map(cells => cells[2])[3..5] == [sunday, "0.36"]
 }
@@ -197,7 +228,13 @@ test "a run brings an hour less or more on the day that the clocks change" {
 test "the suggested start allows for an hour that's lost on the way" {
   // The crop runs short on March 15, and the 14th has 23 hours.
   (travel, start) = each((41, "Sat, Mar 13"), (42, "Fri, Mar 12"))
-  tab = open_with(Answers { ..usual, coming_weather: :cool, travel }, zone: "America/Los_Angeles")
+  tab = open_with(
+    amended(usual, it => {
+      it.sky.coming_weather = :cool
+      it.terms.travel = travel
+    }),
+    zone: "America/Los_Angeles",
+  )
   expect on_slip(tab, "Start") == "{start} at 6:00 AM"
 }
 

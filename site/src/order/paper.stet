@@ -21,8 +21,8 @@ pub data Paper {
 data Line { key label: Text, value: Text }
 
 pub fn Paper.new(given: Answers, slip: Slip) -> Paper {
-  size = given.acres.map(acres => "{words.trimmed(acres)}-acre field") else ""
-  field = if given.name.is_blank() { size } else { "{given.name.trim()} · {size}" }
+  size = given.own.acres.map(acres => "{words.trimmed(acres)}-acre field") else ""
+  field = if given.own.name.is_blank() { size } else { "{given.own.name.trim()} · {size}" }
   Paper {
     field,
     day: slip.day,

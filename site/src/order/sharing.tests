@@ -1,6 +1,6 @@
 import test_tabs { BrowserTab, css, wait }
 import ../helpers { click_all, open_with, parched, usual }
-import ../rules/answers { Answers }
+import ../rules/samples { amended }
 
 with test_tabs
 
@@ -23,7 +23,7 @@ test "the slip is copied as text" {
 }
 
 test "the calendar file has the deadline and the run" {
-  tab = open_with(Answers { ..usual, name: "Peña; east, top" }, zone: "America/Phoenix")
+  tab = open_with(amended(usual, it => it.own.name = "Peña; east, top"), zone: "America/Phoenix")
   tab.click("Calendar")
   file = tab.downloads()[0].text()
   lines = file.lines()

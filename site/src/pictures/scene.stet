@@ -9,8 +9,8 @@ const units_per_inch = 2.2
 
 // There's a drop among the roots for each percent that they're `full`.
 pub view Scene(given: Answers, full: Int) {
-  (crop, stage) = (given.crop else Crop.corn, given.stage else Stage.peak)
-  weather = given.coming_weather else given.past_weather else Weather.mild
+  (crop, stage) = (given.own.crop else Crop.corn, given.own.stage else Stage.peak)
+  weather = given.sky.coming_weather else given.sky.past_weather else Weather.mild
   depth = F64(root_inches(crop, stage)) * units_per_inch
 
   <svg class="scene sky-{weather.name}" viewBox="0 0 400 285" aria-hidden="true">
@@ -19,7 +19,7 @@ pub view Scene(given: Answers, full: Int) {
     <path class="cloud" d="M46 62a11 11 0 0 1 4-21a15 15 0 0 1 28-3a12 12 0 0 1 6 24Z"/>
     <path class="hills" d="M0 140V112L44 92L86 110L140 84L210 114L270 96L340 118L400 100V140Z"/>
     <g transform="translate(0 {ground_level})">
-      <Earth soil={given.soil else :loam} width={400.0} height={145.0} grains={360}/>
+      <Earth soil={given.own.soil else :loam} width={400.0} height={145.0} grains={360}/>
       <path fill="#cfc8b8" d="M2-3H88L68 36H22Z"/>
       <path fill="#3b9cc6" d="M11 4H79L65 31H25Z"/>
       for drop in 1..=full { <Drop number={drop} depth={depth}/> }

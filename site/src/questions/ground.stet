@@ -35,8 +35,8 @@ pub view SoilQuestion() {
           group="soil"
           label={soil.label}
           hint={soil_hint(soil)}
-          is_chosen={session.given.soil == soil}
-          on.choose={session.answer(it => it.soil = soil)}
+          is_chosen={session.given.own.soil == soil}
+          on.choose={session.answer(it => it.own.soil = soil)}
         >
           <SoilPatch soil={soil}/>
         </Choice>
@@ -53,7 +53,10 @@ pub view CropQuestion() {
 
   fn set_stage(stage: Stage) {
     today = session.read_today()
-    session.answer_on((farm, field) => farm.fields[field].crop, it => it.set_stage(stage, today))
+    session.answer_on(
+      (farm, field) => farm.fields[field].own.crop,
+      it => it.set_stage(stage, today),
+    )
   }
 
   <Question
@@ -65,20 +68,20 @@ pub view CropQuestion() {
         <Choice
           group="crop"
           label={crop.label}
-          is_chosen={session.given.crop == crop}
+          is_chosen={session.given.own.crop == crop}
           on.choose={set_crop(crop)}
         >
           <CropPortrait crop={crop}/>
         </Choice>
       }
     </Choices>
-    if session.given.crop is some(crop) {
+    if session.given.own.crop is some(crop) {
       <Choices legend="How far along is it?">
         for stage in Stage.all {
           <Choice
             group="stage"
             label={stage_names(crop)[Int(stage)]}
-            is_chosen={session.given.stage == stage}
+            is_chosen={session.given.own.stage == stage}
             on.choose={set_stage(stage)}
           />
         }

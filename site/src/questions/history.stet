@@ -22,7 +22,7 @@ table weather_hint(weather: Weather) -> Str {
 }
 
 pub view WateringQuestion() {
-  live saved = session.given.typed_watering(session.today)
+  live saved = session.given.own.watered_on.showing(session.today)
   var watered_on = @saved
 
   task follow {
@@ -33,17 +33,17 @@ pub view WateringQuestion() {
 
   fn save(date: Date?) {
     today = session.read_today()
-    session.answer(it => it.set_watered_on(date, today))
+    session.answer(it => it.own.set_watered_on(date, today))
   }
 
   fn choose(soak: Soak) {
     today = session.today
-    session.answer(it => it.set_soak(soak, today))
+    session.answer(it => it.own.set_soak(soak, today))
   }
 
   <Question title="When did you last water?" lead="The moisture balance starts from that day.">
     <DoubtfulRun/>
-    if session.given.soak != :forgotten {
+    if session.given.own.soak != :forgotten {
       <label class="date">
         "The watering ended on"
         <input
@@ -53,7 +53,7 @@ pub view WateringQuestion() {
           on.input={save(@watered_on)}
         />
       </label>
-      <RefusedDate refused={session.given.refused_watering}/>
+      <RefusedDate refused={session.given.own.watered_on.refused}/>
     }
     <Choices legend="How well did it soak in?">
       for soak in Soak.all {
@@ -62,7 +62,7 @@ pub view WateringQuestion() {
           group="soak"
           label={label}
           hint={hint}
-          is_chosen={session.given.soak == soak}
+          is_chosen={session.given.own.soak == soak}
           on.choose={choose(soak)}
         />
       }
@@ -83,7 +83,7 @@ view RefusedDate(refused: Date?) {
 }
 
 pub view DoubtfulRun() {
-  date = session.given.doubtful_run_on else return
+  date = session.given.own.doubtful_run_on else return
 
   <p class="alert warning">
     "Your last watering ended on {words.day(date)}, but there's no forecast that it got the root zone {least_soak_percent}% full. So the balance starts from a squeeze, unless you enter a watering yourself."
@@ -93,18 +93,18 @@ pub view DoubtfulRun() {
 pub view RainQuestion() {
   fn confirm() {
     today = session.today
-    session.answer(it => it.rain_checked_on = today)
+    session.answer(it => it.sky.rain_checked_on = today)
   }
 
   fn add() {
     yesterday = session.today.plus_days(-1)
-    session.answer(it => it.add_rain(yesterday))
+    session.answer(it => it.sky.add_rain(yesterday))
   }
 
   <Question
     title="Has it rained since?"
     lead="Give each day's rain by itself. What the soil couldn't hold that day is gone, and isn't counted later."
-    next_label={if session.given.rain.is_empty() { "No rain" } else { "Next" }}
+    next_label={if session.given.sky.rain.is_empty() { "No rain" } else { "Next" }}
     on.confirm={confirm()}
   >
     if session.has_several {
@@ -113,15 +113,15 @@ pub view RainQuestion() {
       </p>
     }
     <div class="rains" tabindex="-1">
-      for index, rain in session.given.rain { <RainRow rain={rain} number={index + 1}/> }
+      for index, rain in session.given.sky.rain { <RainRow rain={rain} number={index + 1}/> }
       <button type="button" on.click={add()}><Icon name={icons.cloud_rain}/>"Add a rain"</button>
     </div>
-    if not session.given.rain.is_empty() {
+    if not session.given.sky.rain.is_empty() {
       <label>
         <input
           type="checkbox"
-          checked={session.given.is_rain_gauged}
-          on.change={session.answer(it => it.is_rain_gauged = checked)}
+          checked={session.given.sky.is_rain_gauged}
+          on.change={session.answer(it => it.sky.is_rain_gauged = checked)}
         />
         "I read this from a rain gauge"
       </label>
@@ -130,13 +130,13 @@ pub view RainQuestion() {
 }
 
 view RainRow(rain: Rain, number: Int) {
-  var typed_date = rain.typed_date(session.today)
+  var typed_date = rain.date.showing(session.today)
   var typed_inches = rain.inches
 
   task follow {
     restart on rain
 
-    (@typed_date, @typed_inches) = (rain.typed_date(session.today), rain.inches)
+    (@typed_date, @typed_inches) = (rain.date.showing(session.today), rain.inches)
   }
 
   fn save_date(date: Date?) {
@@ -152,9 +152,9 @@ view RainRow(rain: Rain, number: Int) {
   fn save(change: pure fn(edit List<Rain>, Size)) {
     id = rain.id
     session.answer_on(
-      (farm, _) => farm.shared.rain.filter(other => other.id == id),
-      it => if it.rain.find_where(other => other.id == id) is some(row) {
-        change(edit it.rain, row)
+      (farm, _) => farm.shared.sky.rain.filter(other => other.id == id),
+      it => if it.sky.rain.find_where(other => other.id == id) is some(row) {
+        change(edit it.sky.rain, row)
       },
     )
   }
@@ -180,10 +180,10 @@ view RainRow(rain: Rain, number: Int) {
     <button type="button" class="ghost icon" aria-label="Remove rain {number}" on.click={remove()}>
       <Icon name={icons.x}/>
     </button>
-    <RefusedDate refused={rain.refused_date}/>
-    if rain.date is some(date) and not session.given.counts_rain_on(date) {
+    <RefusedDate refused={rain.date.refused}/>
+    if rain.date.counted is some(date) and not session.given.own.counts_rain_on(date) {
       <small class="muted">
-        if session.given.standing_squeeze()?.date == date {
+        if session.given.own.standing_squeeze()?.date == date {
           "That day's squeeze is taken to have felt this. If it fell afterward, squeeze again."
         } else if session.has_several {
           "This isn't added here, since this field starts from a later watering or squeeze."
@@ -196,19 +196,19 @@ view RainRow(rain: Rain, number: Int) {
 }
 
 pub view WeatherQuestion() {
-  live lately = session.given.lately(session.today)
+  live lately = session.given.sky.lately(session.today)
 
   fn set_lately(weather: Weather) {
     today = session.read_today()
     session.answer_on(
-      (farm, field) => farm.answers(field).lately(today).since,
-      it => it.set_lately(weather, today),
+      (farm, field) => farm.answers(field).sky.lately(today).since,
+      it => it.sky.set_lately(weather, today),
     )
   }
 
   fn set_forecast(weather: Weather) {
     today = session.read_today()
-    session.answer(it => it.set_forecast(weather, today))
+    session.answer(it => it.sky.set_forecast(weather, today))
   }
 
   <Question
@@ -224,7 +224,7 @@ pub view WeatherQuestion() {
     <WeatherChoices
       group="coming"
       legend="In the forecast"
-      chosen={session.given.coming_weather}
+      chosen={session.given.sky.coming_weather}
       on.choose={set_forecast(value)}
     />
   </Question>

@@ -1,11 +1,11 @@
 import test_tabs { css, role, wait }
 import ../helpers { come_back, fullness, on_slip, open_with, parched, today, usual }
-import ../rules/answers { Answers }
+import ../rules/samples { amended }
 
 with test_tabs
 
 test "a watering needs a day, unless it's forgotten" {
-  tab = open_with(Answers { ..usual, watered_on: none })
+  tab = open_with(amended(usual, it => it.own.watered_on.counted = none))
   tab.click("Next")
   expect tab.texts(role(:alert)) == ["Enter the day that the watering ended."]
   tab.type("The watering ended on", "2027-03-02")

@@ -1,7 +1,7 @@
 // The hand-squeeze test. Its signs are shortened from the NRCS guide to judging moisture by feel.
 import ../pictures/soil { Handful }
 import ../rules/agronomy { Soil }
-import ../rules/answers { Answers, Feel, Squeeze, feel_band }
+import ../rules/answers { Answers, Feel, OwnAnswers, Squeeze, feel_band }
 import ../rules/estimate { Estimate }
 import ../session
 import ./history { DoubtfulRun }
@@ -42,7 +42,7 @@ fn reason(estimate: Estimate?) -> Text {
 }
 
 pub view SqueezeQuestion(soil: Soil) {
-  live todays_feel = if session.given.standing_squeeze() is some(squeeze)
+  live todays_feel = if session.given.own.standing_squeeze() is some(squeeze)
       and squeeze.date == session.today {
     some(squeeze.feel)
   } else {
@@ -53,18 +53,24 @@ pub view SqueezeQuestion(soil: Soil) {
   live unsqueezed = if @todays_feel is none {
     session.estimated
   } else {
-    Answers { ..session.given, squeeze: session.given.replaced_squeeze }.estimate(session.today)
+    own = OwnAnswers { ..session.given.own, squeeze: session.given.own.replaced_squeeze }
+    Answers { ..session.given, own }.estimate(session.today)
   }
 
   fn record(feel: Feel) {
     squeeze = Squeeze { date: session.today, soil, feel }
-    session.answer_on((farm, field) => farm.fields[field].soil, it => it.record_squeeze(squeeze))
+    session.answer_on(
+      (farm, field) => farm.fields[field].own.soil,
+      it => it.own.record_squeeze(squeeze),
+    )
   }
 
   fn go_without() {
     today = session.today
-    is_saved =
-      session.answer_on((farm, field) => farm.fields[field].squeeze, it => it.skip_squeeze(today))
+    is_saved = session.answer_on(
+      (farm, field) => farm.fields[field].own.squeeze,
+      it => it.own.skip_squeeze(today),
+    )
     if is_saved { session.go_on() }
   }
 

@@ -1,6 +1,7 @@
 import test_tabs { css, role }
 import ../helpers { click_all, february, open_with, parched, today, usual }
-import ../rules/answers { Rain, Soak }
+import ../rules/answers { Soak }
+import ../rules/samples { amended, rain_on }
 
 with test_tabs
 
@@ -12,13 +13,23 @@ test "a close estimate goes past the squeeze" {
 
 test "an estimate that's just as close as a squeeze doesn't ask for one" {
   // It's from 55% to 80% full.
-  tab = open_with(Answers { ..usual, soak: :mostly, watered_on: february(26), rain: [] })
+  tab = open_with(amended(usual, it => {
+    it.own.soak = :mostly
+    it.own.watered_on.counted = february(26)
+    it.sky.rain = []
+  }))
+
   expect tab.is_enabled("Order")
 }
 
 test "a wide estimate asks for a squeeze, and says how wide it is" {
   // Four days from 70% at 0.36 leave 3.6 of 7.2 inches, and from 90% at 0.24 they leave 5.52.
-  tab = open_with(Answers { ..usual, soak: :mostly, watered_on: february(25), rain: [] })
+  tab = open_with(amended(usual, it => {
+    it.own.soak = :mostly
+    it.own.watered_on.counted = february(25)
+    it.sky.rain = []
+  }))
+
   why = "The soil could be anywhere from 50% to 77% full, which is too uncertain to order on."
   expect tab.is_visible(why) and tab.is_visible("Squeeze") and tab.is_disabled("Order")
   tab.click("50–75% full")
@@ -39,7 +50,11 @@ test "an old estimate asks for a squeeze, and says how old it is" {
 }
 
 test "a forgotten watering can't go on without one" {
-  tab = open_with(Answers { ..usual, soak: :forgotten, soil: :clay })
+  tab = open_with(amended(usual, it => {
+    it.own.soak = :forgotten
+    it.own.soil = :clay
+  }))
+
   expect tab.is_visible("Hard clods that are tough to crumble.")
   expect not tab.is_visible("Go on without a squeeze")
   tab.click("Next")
@@ -47,14 +62,13 @@ test "a forgotten watering can't go on without one" {
 }
 
 test "a squeeze can follow a watering on the same day" {
-  guess = Rain { id: 1, date: today, inches: 1 }
-  tab = open_with(Answers {
-    ..usual,
-    soak: :light,
-    watered_on: today,
-    rain: [guess],
-    is_rain_gauged: false,
-  })
+  guess = rain_on(today, 1)
+  tab = open_with(amended(usual, it => {
+    it.own.soak = :light
+    it.own.watered_on.counted = today
+    it.sky.rain = [guess]
+    it.sky.is_rain_gauged = false
+  }))
 
   expect tab.is_disabled("Order")
   tab.click("75–100% full")
@@ -69,12 +83,11 @@ test "a watering can follow a squeeze on the same day" {
 }
 
 // On February 24 the soil was damp, which leaves it 24% full by today.
-const squeezed = Answers {
-  ..usual,
-  watered_on: february(10),
-  rain: [],
-  squeeze: Squeeze { date: february(24), soil: :loam, feel: :damp },
-}
+const squeezed = amended(usual, it => {
+  it.own.watered_on.counted = february(10)
+  it.sky.rain = []
+  it.own.squeeze = Squeeze { date: february(24), soil: :loam, feel: :damp }
+})
 
 test "a squeeze isn't lost when the watering's date passes through its day" {
   tab = open_with(squeezed, step: "watering")
@@ -83,7 +96,10 @@ test "a squeeze isn't lost when the watering's date passes through its day" {
 }
 
 test "taking back today's squeeze goes back to the one before it" {
-  tab = open_with(Answers { ..squeezed, soak: each(Soak.soaked, Soak.forgotten) }, step: "squeeze")
+  tab = open_with(
+    amended(squeezed, it => it.own.soak = each(Soak.soaked, Soak.forgotten)),
+    step: "squeeze",
+  )
   why = tab.texts(css(".question hgroup p"))
   click_all(tab, ["75–100% full", "50–75% full"])
   expect tab.texts(css(".question hgroup p")) == why
@@ -108,7 +124,7 @@ test "passing over \"I don't know\" doesn't cost a squeeze" {
 
 test "a storm that may have come after yesterday's squeeze asks for another" {
   squeeze = Squeeze { date: february(28), soil: :loam, feel: :damp }
-  tab = open_with(Answers { ..squeezed, squeeze }, step: "rain")
+  tab = open_with(amended(squeezed, it => it.own.squeeze = squeeze), step: "rain")
   expect tab.is_enabled("Order")
   tab.click("Add a rain")
   tab.type("Inches of rain 1", "3")

@@ -10,15 +10,15 @@ import ../words
 import ./parts { Choice, Choices, Measure, Question }
 
 pub view FieldQuestion() {
-  var acres = session.given.acres
+  var acres = session.given.own.acres
 
   task follow {
-    restart on session.given.acres
+    restart on session.given.own.acres
 
-    @acres = session.given.acres
+    @acres = session.given.own.acres
   }
 
-  fn save(size: Acres?) { session.answer(it => it.acres = size) }
+  fn save(size: Acres?) { session.answer(it => it.own.acres = size) }
 
   <Question
     title="How big is the field?"
@@ -32,8 +32,8 @@ pub view FieldQuestion() {
         <input
           aria-label="Name or gate number"
           maxlength="60"
-          value={session.given.name}
-          on.input={session.answer(it => it.name = copy value)}
+          value={session.given.own.name}
+          on.input={session.answer(it => it.own.name = copy value)}
         />
       </Measure>
     </div>
@@ -43,8 +43,8 @@ pub view FieldQuestion() {
           group="method"
           label={method.label}
           hint="About {method.efficiency}% reaches the roots"
-          is_chosen={session.given.method == method}
-          on.choose={session.answer(it => it.method = method)}
+          is_chosen={session.given.own.method == method}
+          on.choose={session.answer(it => it.own.method = method)}
         />
       }
     </Choices>
@@ -133,8 +133,8 @@ pub view CanalQuestion() {
           aria-label="Canal travel time"
           inputmode="numeric"
           disabled={@is_locked}
-          value={edit @typed.travel}
-          on.input={save((it, terms) => it.travel = terms.travel)}
+          value={edit @typed.terms.travel}
+          on.input={save((it, terms) => it.terms.travel = terms.terms.travel)}
         />
       </Measure>
       <Measure label="Notice required" unit="hours">
@@ -142,8 +142,8 @@ pub view CanalQuestion() {
           aria-label="Notice required"
           inputmode="numeric"
           disabled={@is_locked}
-          value={edit @typed.notice}
-          on.input={save((it, terms) => it.notice = terms.notice)}
+          value={edit @typed.terms.notice}
+          on.input={save((it, terms) => it.terms.notice = terms.terms.notice)}
         />
       </Measure>
       <Measure label="Longest run" unit="hours">
@@ -151,21 +151,21 @@ pub view CanalQuestion() {
           aria-label="Longest run"
           inputmode="numeric"
           disabled={@is_locked}
-          value={edit @typed.longest_run}
-          on.input={save((it, terms) => it.longest_run = terms.longest_run)}
+          value={edit @typed.terms.longest_run}
+          on.input={save((it, terms) => it.terms.longest_run = terms.terms.longest_run)}
         />
       </Measure>
       <HourSelect
         label="Earliest start"
-        hour={session.given.first_start}
+        hour={session.given.terms.first_start}
         is_locked={@is_locked}
-        on.choose={session.answer(it => it.first_start = value)}
+        on.choose={session.answer(it => it.terms.first_start = value)}
       />
       <HourSelect
         label="Latest start"
-        hour={session.given.last_start}
+        hour={session.given.terms.last_start}
         is_locked={@is_locked}
-        on.choose={session.answer(it => it.last_start = value)}
+        on.choose={session.answer(it => it.terms.last_start = value)}
       />
     </div>
   </Question>
@@ -208,7 +208,7 @@ view LockedFlows() {
   </p>
   <label>
     "Flows on offer"
-    <input disabled value={session.given.flows.map(flow => words.cfs(flow)).join(", ")}/>
+    <input disabled value={session.given.terms.flows.map(flow => words.cfs(flow)).join(", ")}/>
   </label>
 }
 
@@ -229,7 +229,7 @@ view Flows() {
 
     var flows = chosen.filter_map(read_flow).sorted()
     flows.dedup()
-    session.answer_on((farm, _) => copy farm.shared.terms.flows, it => it.flows = copy flows)
+    session.answer_on((farm, _) => copy farm.shared.terms.flows, it => it.terms.flows = copy flows)
   }
 
   <div class="flows" on.keyup={if event.key == "Enter" { @is_refusal_unseen = false }}>
@@ -237,7 +237,7 @@ view Flows() {
     <MultiSelect
       id="flows"
       allows_custom={true}
-      chosen={session.given.flows.map(flow_option)}
+      chosen={session.given.terms.flows.map(flow_option)}
       options={[]}
       no_options=""
       on.change={choose(value)}

@@ -2,8 +2,8 @@ import test_tabs { BrowserTab, css, open_tab, role, wait }
 import ../helpers {
   click_all, on_slip, open_placed, open_with, request, saved_farm, show_field, usual,
 }
-import ../rules/answers { Answers }
 import ../rules/canal { AcreFeet }
+import ../rules/samples { amended }
 
 with test_tabs
 
@@ -19,7 +19,7 @@ fn head_for_order(tab: BrowserTab, exit: Exit) {
 }
 
 test "flows are sorted, kept once each, and refused if they aren't flows" {
-  tab = open_with(Answers { ..usual, flows: [] })
+  tab = open_with(amended(usual, it => it.terms.flows = []))
   tab.click("Write my order")
   expect tab.texts(role(:alert)) == ["Add at least one flow."]
   tab.paste("Flows on offer", "10, 2.5 cfs, 10.0, 0")
@@ -28,7 +28,7 @@ test "flows are sorted, kept once each, and refused if they aren't flows" {
 }
 
 test "a field of no size isn't taken" {
-  tab = open_with(Answers { ..usual, acres: none }, step: "field")
+  tab = open_with(amended(usual, it => it.own.acres = none), step: "field")
   tab.type("Size", each("0", "-4", "forty"))
   tab.click("Next")
   expect tab.address() == "/?step=field"
@@ -112,7 +112,7 @@ test "two tabs that both change the terms keep each other's numbers" {
 }
 
 test "Enter doesn't add a flow that wasn't typed" {
-  tab = open_with(Answers { ..usual, flows: [2, 5] }, step: "canal")
+  tab = open_with(amended(usual, it => it.terms.flows = [2, 5]), step: "canal")
   tab.click("Flows on offer")
   for key in each("enter", "2 enter").words() { tab.press(key) }
   tab.click("Canal")
@@ -122,7 +122,7 @@ test "Enter doesn't add a flow that wasn't typed" {
 test "the flows are just those that were typed, whatever is repeated or left blank" {
   keys = ["", "1", "2", "3"]
   entries = [each(keys), each(keys)]
-  tab = open_with(Answers { ..usual, flows: [] }, step: "canal")
+  tab = open_with(amended(usual, it => it.terms.flows = []), step: "canal")
   for entry in entries {
     tab.click("Flows on offer")
     if not entry.is_empty() { tab.press(entry) }

@@ -5,8 +5,8 @@ import ../helpers {
   request, saved_farm, usual,
 }
 import ../rules/agronomy { Weather, daily_demand }
-import ../rules/answers { Answers }
 import ../rules/clocks { Clocks }
+import ../rules/samples { amended }
 
 with test_tabs
 
@@ -116,7 +116,11 @@ test "a forecast that's given just after midnight doesn't reach back to yesterda
 }
 
 test "days that no forecast was given for are asked about" {
-  var tab = open_with(Answers { ..deep_rooted, past_weather: none, coming_weather: none })
+  var tab = open_with(amended(deep_rooted, it => {
+    it.sky.past_weather = none
+    it.sky.coming_weather = none
+  }))
+
   choose(tab, "past", "Cool")
   tab = come_back(tab, 48h)
   expect tab.is_visible("Lately, since Mon, Mar 1") and chosen(tab, "past") is none
@@ -130,7 +134,13 @@ test "days that no forecast was given for are asked about" {
 
 test "an earlier slip's forecast has the weather that its days had" {
   // The allotment sets the hours, so the order is the same in any weather.
-  var tab = come_back(open_with(Answers { ..usual, allotment: 5, flows: [10] }), 24h)
+  var tab = come_back(
+    open_with(amended(usual, it => {
+      it.allotment = 5
+      it.terms.flows = [10]
+    })),
+    24h,
+  )
   tab.click("Weather")
   choose(tab, "coming", "Cool")
   click_all(tab, [

@@ -1,12 +1,12 @@
 // The farm as it's saved: its fields, the answers that they share, and the orders that are placed.
 import json { Json }
 import time { Date, days_between }
-import ./answers { Answers, Rain, Wishes, judge_date }
+import ./answers { Answers, Field, OwnAnswers, Rain, Shared, Sky, Wishes }
 import ./canal { AcreFeet, District, Hour, Hundredths }
 import ./clocks { Clocks }
 import ./ditch { Run }
+import ./entered_date { EnteredDate }
 import ./estimate { max_days_known }
-import ./field { Field, Shared, Terms }
 import ./placed_order { PlacedOrder, volume }
 import ./slip { Slip }
 
@@ -67,13 +67,15 @@ pub fn Farm.answers(self, number: Int) -> Answers { @fields[number].answers(@sha
 
 // Among several fields, one with no name goes by its number.
 pub fn Farm.name(self, number: Int) -> Text {
-  name = @fields[number].name.trim()
+  name = @fields[number].own.name.trim()
   if name.is_empty() and @fields.size > 1 { "Field {number}" } else { name }
 }
 
 // What a slip is written from.
 pub fn Farm.named_answers(self, number: Int) -> Answers {
-  Answers { ..@answers(number), name: @name(number) }
+  var named = @answers(number)
+  named.own.name = @name(number)
+  named
 }
 
 pub fn Farm.held(self) -> AcreFeet { AcreFeet.units(@placed_orders.values().sum(volume)) }
@@ -125,7 +127,7 @@ pub fn Farm.is_covered_by(self, allotment: AcreFeet?) -> Bool {
 
 // Saves a field's answers, and returns false if it may not.
 pub fn Farm.answer(edit self, number: Int, changed: Answers) -> ignorable Bool {
-  spec keeps_terms = Terms(changed) == old @shared.terms
+  spec keeps_terms = changed.terms == old @shared.terms
     and changed.allotment is some(left)
     and left.units >= old @placed_orders.values().sum(volume)
   spec is_open = old @fields.has(number) and not old @placed_orders.has(number)
@@ -133,25 +135,23 @@ pub fn Farm.answer(edit self, number: Int, changed: Answers) -> ignorable Bool {
   claim if result { @shared.allotment == changed.allotment } else { identical(self, old self) }
 
   if not @fields.has(number) or @placed_orders.has(number) { return false }
-  if not @placed_orders.is_empty() and Terms(changed) != @shared.terms { return false }
+  if not @placed_orders.is_empty() and changed.terms != @shared.terms { return false }
   if not @is_covered_by(changed.allotment) { return false }
   if changed == @answers(number) { return true }
 
   // An answer that the fields share drops what was chosen for any of them.
-  shared = Shared { ..Shared(changed), rain_checked_on: @shared.rain_checked_on }
+  var shared = Shared(changed)
+  shared.sky.rain_checked_on = @shared.sky.rain_checked_on
   if shared != @shared {
-    for _, edit field in @fields { field.wishes = Wishes {} }
+    for _, edit field in @fields { field.own.wishes = Wishes {} }
   }
 
   @fields[number].take_in(changed)
-  @shared = Shared {
-    ..shared,
-    rain_checked_on: changed.rain_checked_on else shared.rain_checked_on,
-  }
-
+  if changed.sky.rain_checked_on is some(date) { shared.sky.rain_checked_on = date }
+  @shared = shared
   true
 }
 
 pub fn Farm.wish(edit self, number: Int, wishes: Wishes) {
-  if edit @fields.get(number) is some(field) { field.wishes = wishes }
+  if edit @fields.get(number) is some(field) { field.own.wishes = wishes }
 }

@@ -1,6 +1,6 @@
 import ./answers { Squeeze }
 import ./canal { Hour, RunHours }
-import ./samples { july, slip_of, today, usual }
+import ./samples { amended, july, rain_on, slip_of, today, usual }
 
 fn farm_with(slip: Slip) -> Farm {
   var farm = Farm(usual)
@@ -39,7 +39,7 @@ fn two_fields(second: Answers = usual) -> Farm {
 }
 
 test "a farm has up to 12 fields, whose numbers aren't used again" {
-  var farm = Farm(Answers { ..usual, name: " " })
+  var farm = Farm(amended(usual, it => it.own.name = " "))
   expect farm.name(1) == "" and not farm.remove_field(1)
   for number in 2..=12 { expect farm.add_field() == number }
   expect farm.add_field() is none and farm.name(1) == "Field 1"
@@ -70,11 +70,14 @@ test "an order is only kept if what's free covers it" {
 test "a placed order locks the terms and its own field, and the allotment has to cover it" {
   var farm = two_fields()
   farm.place(1, slip_of(25))
-  expect not farm.answer(1, Answers { ..usual, acres: 2 }) and not farm.remove_field(1)
-  expect not farm.answer(2, Answers { ..usual, travel: 7 })
+  expect not farm.answer(1, amended(usual, it => it.own.acres = 2)) and not farm.remove_field(1)
+  expect not farm.answer(2, amended(usual, it => it.terms.travel = 7))
   expect not farm.answer(2, Answers { ..usual, allotment: 20.66 })
   expect not farm.answer(2, Answers { ..usual, allotment: none })
-  expect farm.answer(2, Answers { ..usual, allotment: 20.67, acres: 2 }) and farm.free() == 0
+  expect farm.answer(2, amended(usual, it => {
+    it.allotment = 20.67
+    it.own.acres = 2
+  })) and farm.free() == 0
 }
 
 test "a slip outlasts another field's delivery, but not its own" {
@@ -86,39 +89,53 @@ test "a slip outlasts another field's delivery, but not its own" {
 }
 
 test "among several fields, a delivery erases just the rain that's over 60 days old" {
-  rain = [61, 60, 8, 6, 0].map(ago => Rain { id: ago, date: july(20).plus_days(-ago), inches: 1 })
+  rain = [61, 60, 8, 6, 0].map(ago => rain_on(july(20).plus_days(-ago), 1, id: ago))
   squeeze = Squeeze { date: july(12), soil: :loam, feel: :wet }
   var farm = two_fields(
     second: each(
-      Answers { ..usual, rain, watered_on: july(11) },
-      Answers { ..usual, rain, squeeze },
-      Answers { ..usual, rain, soak: :forgotten },
+      amended(usual, it => {
+        it.sky.rain = rain
+        it.own.watered_on.counted = july(11)
+      }),
+      amended(usual, it => {
+        it.sky.rain = rain
+        it.own.squeeze = squeeze
+      }),
+      amended(usual, it => {
+        it.sky.rain = rain
+        it.own.soak = :forgotten
+      }),
     )
   )
 
   farm.place(1, slip_of(25))
   farm.record_delivery(1, Delivery { slip: slip_of(25), hours: 25, ended_on: july(18) }, july(20))
-  expect farm.shared.rain == rain[1..]
-  expect farm.answers(1).rain_checked_on is none and farm.answers(2).rain_checked_on == today
+  expect farm.shared.sky.rain == rain[1..]
+  expect farm.answers(1).sky.rain_checked_on is none
+    and farm.answers(2).sky.rain_checked_on == today
 }
 
 test "with one field, it erases just the rain from before the day that the run ended" {
-  rain = [17, 18, 19].map(day => Rain { id: day, date: july(day), inches: 1 })
-  var farm = Farm(Answers { ..usual, rain })
+  rain = [17, 18, 19].map(day => rain_on(july(day), 1, id: day))
+  var farm = Farm(amended(usual, it => it.sky.rain = rain))
   farm.place(1, slip_of(25))
   farm.record_delivery(1, Delivery { slip: slip_of(25), hours: 25, ended_on: july(18) }, july(20))
-  expect farm.shared.rain == rain[1..]
+  expect farm.shared.sky.rain == rain[1..]
 }
 
 test "a chosen flow is dropped by a shared answer, and not by another field's own" {
   var farm = two_fields()
   farm.wish(2, Wishes { flow: 5 })
-  farm.answer(1, Answers { ..usual, acres: 2, rain_checked_on: july(16) })
+  farm.answer(1, amended(usual, it => {
+    it.own.acres = 2
+    it.sky.rain_checked_on = july(16)
+  }))
+
   farm.place(1, slip_of(25))
   farm.drop_order(1, slip_of(25))
-  expect farm.answers(2).wishes.flow == 5
-  farm.answer(1, Answers { ..usual, coming_weather: :hot })
-  expect farm.answers(2).wishes.flow is none
+  expect farm.answers(2).own.wishes.flow == 5
+  farm.answer(1, amended(usual, it => it.sky.coming_weather = :hot))
+  expect farm.answers(2).own.wishes.flow is none
 }
 
 test "an order moves to the district's hours, from its slip's day to 30 days after that" {

@@ -23,47 +23,50 @@ pub fn needs_squeeze(answers: Answers, today: Date) -> Bool {
 // What to tell a grower who tries to leave a step too soon, or none if the step is done.
 pub fn missing(answers: Answers, step: Step, today: Date) -> Text? {
   match step {
-    :soil if answers.soil is none => "Choose a soil."
-    :crop if answers.crop is none => "Choose a crop."
-    :crop if answers.stage is none => "Choose how far along it is."
+    :soil if answers.own.soil is none => "Choose a soil."
+    :crop if answers.own.crop is none => "Choose a crop."
+    :crop if answers.own.stage is none => "Choose how far along it is."
     :watering => missing_watering(answers, today)
     :rain => missing_rain(answers, today)
-    :weather if answers.past_weather is none => "Choose the weather that you've had."
-    :weather if answers.coming_weather is none => "Choose the weather that's coming."
+    :weather if answers.sky.past_weather is none => "Choose the weather that you've had."
+    :weather if answers.sky.coming_weather is none => "Choose the weather that's coming."
     :squeeze if is_squeeze_due(answers, today) => "Choose the handful that's most like yours."
-    :field if answers.acres is none => "Enter the size of the field."
-    :field if answers.method is none => "Choose how you water it."
+    :field if answers.own.acres is none => "Enter the size of the field."
+    :field if answers.own.method is none => "Choose how you water it."
     :canal => missing_canal(answers)
     else => none
   }
 }
 
 fn missing_watering(answers: Answers, today: Date) -> Text? {
-  if answers.soak is none { return "Choose how well it soaked in." }
-  if answers.soak == :forgotten { return none }
-  date = answers.typed_watering(today) else return "Enter the day that the watering ended."
+  if answers.own.soak is none { return "Choose how well it soaked in." }
+  if answers.own.soak == :forgotten { return none }
+  date = answers.own.watered_on.showing(today) else return "Enter the day that the watering ended."
   if date > today { "That day hasn't come yet." } else { none }
 }
 
 fn missing_rain(answers: Answers, today: Date) -> Text? {
-  for rain in answers.rain {
-    (some(date), some(_)) = (rain.typed_date(today), rain.inches)
+  for rain in answers.sky.rain {
+    (some(date), some(_)) = (rain.date.showing(today), rain.inches)
       else return "Give each rain a day and an amount, or remove it."
     if date > today { return "Only count rain that has already fallen." }
   }
 
-  if answers.rain_checked_on is none { "Say whether it has rained." } else { none }
+  if answers.sky.rain_checked_on is none { "Say whether it has rained." } else { none }
 }
 
 // A squeeze can be put off for the day, as long as there's some estimate to go on.
 fn is_squeeze_due(answers: Answers, today: Date) -> Bool {
-  is_skipped = answers.squeeze_skipped_on == today and answers.estimate(today) is not none
+  is_skipped = answers.own.squeeze_skipped_on == today and answers.estimate(today) is not none
   needs_squeeze(answers, today) and not is_skipped
 }
 
 fn missing_canal(answers: Answers) -> Text? {
-  if answers.flows.is_empty() { return "Add at least one flow." }
-  if answers.first_start > answers.last_start { return "The latest start is before the earliest." }
+  if answers.terms.flows.is_empty() { return "Add at least one flow." }
+  if answers.terms.first_start > answers.terms.last_start {
+    return "The latest start is before the earliest."
+  }
+
   if answers.district() is none { "Fill in each of the district's numbers." } else { none }
 }
 
@@ -91,6 +94,6 @@ pub proof fn finished_answers_make_a_job(
 // The steps to list. The squeeze is among them only once it's been asked for or taken.
 pub fn steps(answers: Answers, today: Date, current: Step) -> List<Step> {
   is_asked = Int(first_open(answers, today)) >= Int(Step.squeeze) and needs_squeeze(answers, today)
-  has_squeeze = is_asked or current == :squeeze or answers.standing_squeeze() is not none
+  has_squeeze = is_asked or current == :squeeze or answers.own.standing_squeeze() is not none
   Step.all.filter(step => step != :squeeze or has_squeeze)
 }

@@ -1,11 +1,11 @@
 import ./agronomy { Crop, Soil, Stage }
-import ./answers { Feel, Rain, Squeeze }
-import ./samples { july, today, usual }
+import ./answers { Feel, Squeeze }
+import ./samples { amended, july, rain_on, today, usual }
 
 fn percent(answers: Answers) -> Int? { answers.estimate(today)?.percent(:likely) }
 
 fn squeezed_on(date: Date) -> Answers {
-  Answers { ..usual, squeeze: Squeeze { date, soil: :loam, feel: :moist } }
+  amended(usual, it => it.own.squeeze = Squeeze { date, soil: :loam, feel: :moist })
 }
 
 test "a recent soaking needs no squeeze" {
@@ -17,17 +17,18 @@ test "a recent soaking needs no squeeze" {
 }
 
 test "an uncertain estimate asks for a squeeze, which can be put off for a day" {
-  unsure = Answers { ..usual, soak: :mostly }
+  unsure = amended(usual, it => it.own.soak = :mostly)
   expect first_open(unsure, today) == :squeeze
-  skipped = Answers { ..unsure, squeeze_skipped_on: today }
+  skipped = amended(unsure, it => it.own.squeeze_skipped_on = today)
   expect first_open(skipped, today) == :order
   expect first_open(skipped, july(16)) == :squeeze
 }
 
 test "with nothing to go on, the squeeze can't be put off" {
-  skipped = Answers { ..usual, squeeze_skipped_on: today }
-  expect first_open(Answers { ..skipped, soak: :forgotten }, today) == :squeeze
-  expect first_open(Answers { ..skipped, watered_on: today.plus_days(-61) }, today) == :squeeze
+  skipped = amended(usual, it => it.own.squeeze_skipped_on = today)
+  expect first_open(amended(skipped, it => it.own.soak = :forgotten), today) == :squeeze
+  expect first_open(amended(skipped, it => it.own.watered_on.counted = today.plus_days(-61)), today)
+    == :squeeze
 }
 
 test "a squeeze replaces the books, and the rain that it felt isn't added again" {
@@ -40,18 +41,26 @@ test "a squeeze replaces the books, and the rain that it felt isn't added again"
 
 test "a squeeze lapses at the next watering, or with another soil" {
   expect percent(squeezed_on(july(7))) == 79
-  expect Answers { ..squeezed_on(today), soil: :clay }.standing_squeeze() is none
+  expect amended(squeezed_on(today), it => it.own.soil = :clay).own.standing_squeeze() is none
 }
 
 test "dates that haven't come are refused" {
-  expect first_open(Answers { ..usual, watered_on: july(16) }, today) == :watering
-  forecast = Rain { id: 1, date: july(16), inches: 1 }
-  expect first_open(Answers { ..usual, rain: [forecast] }, today) == :rain
+  expect first_open(amended(usual, it => it.own.watered_on.counted = july(16)), today) == :watering
+  forecast = rain_on(july(16), 1)
+  expect first_open(amended(usual, it => it.sky.rain = [forecast]), today) == :rain
 }
 
 test "today's squeeze always settles it" (soil: Soil, crop: Crop, stage: Stage, feel: Feel) {
   squeeze = Squeeze { date: today, soil, feel }
-  expect not needs_squeeze(Answers { ..usual, soil, crop, stage, squeeze }, today)
+  expect not needs_squeeze(
+    amended(usual, it => {
+      it.own.soil = soil
+      it.own.crop = crop
+      it.own.stage = stage
+      it.own.squeeze = squeeze
+    }),
+    today,
+  )
 }
 
 test "answers that reach the order always make a job" (given: Answers) {

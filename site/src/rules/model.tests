@@ -2,9 +2,12 @@
 // two share only the figures in agronomy.stet.
 import time { Date }
 import ./agronomy { Crop, Method, Soil, Stage, Weather, daily_demand, root_zone }
-import ./answers { Answers, Feel, Inches, Rain, Soak, Squeeze, Start, Wishes }
+import ./answers {
+  Answers, Feel, Inches, OwnAnswers, Rain, Sky, Soak, Squeeze, Start, Terms, Wishes,
+}
 import ./canal { AcreFeet, ClockHour, Flow }
 import ./clocks { Clocks }
+import ./entered_date { EnteredDate }
 import ./farm { Delivery, Farm }
 import ./interview
 import ./outlook { Outlook }
@@ -60,32 +63,38 @@ fn Model.closes(self) -> ClockHour { max(@gate_hours.0, @gate_hours.1) }
 
 fn Model.answers(self) -> Answers {
   var given = Answers {
-    soil: @soil,
-    crop: @crop,
-    method: @method,
-    soak: @soak,
-    watered_on: date(@watered),
-    squeeze: @squeeze.map(it => Squeeze { date: date(it.0), soil: @soil, feel: it.1 }),
-    rain: List.filled_by(@rain.size, id => Rain {
-      id,
-      date: date(@rain[id].0),
-      inches: Inches.units(@rain[id].1 * 10),
-    }),
-    acres: Acres.units(@acres * 100),
-    flows: @flows.map(flow => Flow.units(flow * 10)),
+    own: OwnAnswers {
+      soil: @soil,
+      crop: @crop,
+      method: @method,
+      soak: @soak,
+      watered_on: EnteredDate { counted: date(@watered) },
+      squeeze: @squeeze.map(it => Squeeze { date: date(it.0), soil: @soil, feel: it.1 }),
+      acres: Acres.units(@acres * 100),
+    },
+    sky: Sky {
+      rain: List.filled_by(@rain.size, id => Rain {
+        id,
+        date: EnteredDate { counted: date(@rain[id].0) },
+        inches: Inches.units(@rain[id].1 * 10),
+      }),
+    },
+    terms: Terms {
+      flows: @flows.map(flow => Flow.units(flow * 10)),
+      travel: @travel,
+      longest_run: @longest_run,
+      first_start: @opens(),
+      last_start: @closes(),
+    },
     allotment: AcreFeet.units(Int(@allotment_tenths) * 10),
-    travel: @travel,
-    longest_run: @longest_run,
-    first_start: @opens(),
-    last_start: @closes(),
   }
 
   if @first_stage is some((stage, _)) { given.set_stage(stage, today.plus_days(-21) else today) }
   given.set_stage(@stage, date(@first_stage?.1 else 0))
-  given.set_lately(@past, date(@weather_given))
-  given.set_forecast(@coming, date(@weather_given))
+  given.sky.set_lately(@past, date(@weather_given))
+  given.sky.set_forecast(@coming, date(@weather_given))
   if @new_forecast is some((ago, weather)) and ago <= @weather_given {
-    given.set_forecast(weather, date(ago))
+    given.sky.set_forecast(weather, date(ago))
   }
 
   given
@@ -254,8 +263,8 @@ test "a delivery costs the hours that ran, and asks how it soaked in just if the
   days = model.days((arrival + hours - 1) / 24 + 1, arrival: arrival, flow: flow, hours: hours)
   is_short = days[days.size - 1].0 * 5 < root_zone(model.soil, model.crop, model.stage).capacity * 3
   expect (interview.first_open(given, today) == :watering) != is_short
-  given.set_soak(:light, today)
-  given.skip_squeeze(today)
+  given.own.set_soak(:light, today)
+  given.own.skip_squeeze(today)
   expect (given.job(today, 0) is none) == is_short
 }
 
@@ -307,7 +316,7 @@ test "a moved order's dry days, chart and delivery agree with the plain model" (
   expect saved.record_delivery(1, delivery, today)
   days = model.days((arrival + ran - 1) / 24 + 1, arrival: arrival, flow: flow, hours: ran)
   is_short = days[days.size - 1].0 * 5 < root_zone(model.soil, model.crop, model.stage).capacity * 3
-  expect (saved.answers(1).watered_on is none) == is_short
+  expect (saved.answers(1).own.watered_on.counted is none) == is_short
   used = (flow * 36_000 * ran).ceil_div(43_560)
   expect saved.shared.allotment?.units == Int(model.allotment_tenths) * 10 - used
 }

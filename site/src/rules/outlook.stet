@@ -36,11 +36,11 @@ pub fn Outlook.of(farm: Farm, number: Int, today: Date, soonest: Hour, clocks: C
   job = Job { ..try given.job(today, soonest, clocks: clocks), taken }
   short_day = job.short_day() else return Outlook { job, short_day: none }
 
-  wished = given.wishes.start.map(it => it.hour_from(today))
+  wished = given.own.wishes.start.map(it => it.hour_from(today))
   moved_to = if wished is some(hour) { starts.next_open(job, hour) } else { none }
   start = moved_to else starts.suggested(job, short_day) else return Outlook { job, short_day }
   plans = job.plans(start)
-  chosen = plans[plans.find_where(plan => plan.order.flow == given.wishes.flow) else 0]
+  chosen = plans[plans.find_where(plan => plan.order.flow == given.own.wishes.flow) else 0]
   Outlook {
     job,
     short_day,

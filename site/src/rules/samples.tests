@@ -1,7 +1,9 @@
-// Values that several of the rules' tests start from.
+// Values that several of the rules' tests start from, and ways to vary them.
 import time { Date }
+import ./answers { Answers, Inches, Rain }
 import ./balance { RootZone }
 import ./canal { District, Hour, RunHours }
+import ./entered_date { EnteredDate }
 import ./estimate { Band, DaysAgo, Estimate }
 import ./example { example }
 import ./plan { Job }
@@ -11,6 +13,18 @@ pub fn july(day: Int) -> Date { Date { year: 2027, month: 7, day } }
 
 pub const today = july(15)
 pub const usual = example(today)
+
+// The same answers, but for a change.
+pub fn amended(given: Answers, change: fn(edit Answers)) -> Answers {
+  var changed = copy given
+  change(edit changed)
+  changed
+}
+
+// Its date counts, even if that day is still to come.
+pub fn rain_on(date: Date?, inches: Inches?, id: Int = 1) -> Rain {
+  Rain { id, date: EnteredDate { counted: date }, inches }
+}
 
 // The example's terms.
 pub fn district() -> District {

@@ -17,15 +17,15 @@ pub fn Answers.estimate(self, today: Date) -> Estimate? {
     }
   }
 
-  (crop, stage, _) = (try @crop, try @stage, try @past_weather)
-  coming_demand = daily_demand(crop, stage, try @coming_weather)
-  (known_on, band) = try @last_known()
+  (crop, stage, _) = (try @own.crop, try @own.stage, try @sky.past_weather)
+  coming_demand = daily_demand(crop, stage, try @sky.coming_weather)
+  (known_on, band) = try @own.last_known()
   days_ago = try DaysAgo.of(days_between(known_on, today))
-  zone = root_zone(try @soil, crop, stage)
+  zone = root_zone(try @own.soil, crop, stage)
 
   // An earlier slip's forecast is seen from its own day, and the answers may have changed since.
-  last_replaced = @earlier_stages.map(it => it.until).max() else today
-  last_change = max(today, max(@weather_given_on else today, last_replaced))
+  last_replaced = @own.earlier_stages.map(it => it.until).max() else today
+  last_change = max(today, max(@sky.weather_given_on else today, last_replaced))
   demands = List.filled_by(
     days_between(known_on, last_change),
     i => @demand_on(known_on.day_number() + i, today) else panic("the weather is given"),
@@ -35,53 +35,54 @@ pub fn Answers.estimate(self, today: Date) -> Estimate? {
     zone,
     band: Band { ..band, wettest: min(100, band.wettest + zone.percent(@doubtful_rain(today))) },
     days_ago,
-    rain: @rain.filter_map(rain => @rainfall(rain, today)),
-    is_rain_gauged: @is_rain_gauged,
+    rain: @sky.rain.filter_map(rain => @rainfall(rain, today)),
+    is_rain_gauged: @sky.is_rain_gauged,
     demands,
     coming_demand,
   }
 }
 
 pub fn Answers.district(self) -> District? {
-  if @flows.is_empty() or @first_start > @last_start { return none }
+  if @terms.flows.is_empty() or @terms.first_start > @terms.last_start { return none }
   District {
-    flows: @flows,
+    flows: @terms.flows,
     allotment: try @allotment,
-    notice: try @notice,
-    travel: try @travel,
-    longest_run: try @longest_run,
-    first_start: @first_start,
-    last_start: @last_start,
+    notice: try @terms.notice,
+    travel: try @terms.travel,
+    longest_run: try @terms.longest_run,
+    first_start: @terms.first_start,
+    last_start: @terms.last_start,
   }
 }
 
 pub fn Answers.job(self, today: Date, soonest: Hour, clocks: Clocks = Clocks {}) -> Job? {
   // The flows and the allotment that an order is held to are the ones that the grower gave.
   claim if result is some(job) {
-    job.district.flows == @flows and job.district.allotment == @allotment
+    job.district.flows == @terms.flows and job.district.allotment == @allotment
   }
 
   // So are the district's other terms.
   claim if result is some(job) {
-    (job.district.travel == @travel
-        and job.district.notice == @notice
-        and job.district.longest_run == @longest_run)
-      and (job.district.first_start, job.district.last_start) == (@first_start, @last_start)
+    (job.district.travel == @terms.travel
+        and job.district.notice == @terms.notice
+        and job.district.longest_run == @terms.longest_run)
+      and (job.district.first_start, job.district.last_start)
+        == (@terms.first_start, @terms.last_start)
   }
 
   claim if result is some(job) {
     job.estimate == @estimate(today)
-      and job.acres == @acres
+      and job.acres == @own.acres
       and (job.soonest, job.clocks) == (soonest, clocks)
   }
 
   // There's no order without a squeeze or a watering's date, whatever else is answered or skipped.
-  claim if @squeeze is none and @watered_on is none { result is none }
+  claim if @own.squeeze is none and @own.watered_on.counted is none { result is none }
 
   Job {
     estimate: try @estimate(today),
-    acres: try @acres,
-    efficiency: (try @method).efficiency,
+    acres: try @own.acres,
+    efficiency: (try @own.method).efficiency,
     district: try @district(),
     soonest,
     clocks,

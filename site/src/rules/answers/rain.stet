@@ -3,29 +3,24 @@ part of answers
 
 pub type Inches = Decimal(2) where 0 <= it <= 50, "Enter from 0 to 50 inches."
 
-// The date and the amount are blank while a row is being filled in. A date that hadn't come when it
-// was typed is no answer, and is only kept in `refused_date` to say so.
-pub data Rain { key id: Int, date: Date?, inches: Inches? = none, refused_date: Date? = none }
-
-pub Rain is Json
-
-pub fn Rain.typed_date(self, today: Date) -> Date? { showing(@date, @refused_date, today) }
+// The date and the amount are blank while a row is being filled in.
+pub data Rain { key id: Int, date: EnteredDate, inches: Inches? = none }
 
 pub fn Rain.set_date(edit self, typed: Date?, today: Date) {
   // It has a day just if that has come.
-  claim @date == if typed is some(date) and date <= today { typed } else { none }
+  claim @date.counted == if typed is some(date) and date <= today { typed } else { none }
   claim @inches == old @inches
 
-  (@date, @refused_date) = judge_date(typed, today)
+  @date = EnteredDate(typed, today)
 }
 
-pub fn Answers.add_rain(edit self, date: Date?) {
+pub fn Sky.add_rain(edit self, date: Date?) {
   id = (@rain.map(rain => rain.id).max() else 0) + 1
-  @rain.push(Rain { id, date })
+  @rain.push(Rain { id, date: EnteredDate { counted: date } })
 }
 
 // A squeeze is taken to have felt the rain of its own day, but rain adds to that day's watering.
-pub fn Answers.counts_rain_on(self, date: Date) -> Bool {
+pub fn OwnAnswers.counts_rain_on(self, date: Date) -> Bool {
   if @standing_squeeze() is some(squeeze) { return date > squeeze.date }
   @last_watered() is some(watered) and date >= watered
 }
@@ -33,17 +28,19 @@ pub fn Answers.counts_rain_on(self, date: Date) -> Bool {
 // The rain that may have fallen just after the squeeze, on the same day. One that was taken today
 // has the last word, since it can be taken again.
 fn Answers.doubtful_rain(self, today: Date) -> Depth {
-  squeeze = @standing_squeeze() else return 0
+  squeeze = @own.standing_squeeze() else return 0
   if squeeze.date == today { return 0 }
-  @rain.filter(rain => rain.date == squeeze.date).sum(rain => (rain.inches?.units else 0) * 10)
+  @sky.rain
+    .filter(rain => rain.date.counted == squeeze.date)
+    .sum(rain => (rain.inches?.units else 0) * 10)
 }
 
 fn Answers.rainfall(self, rain: Rain, today: Date) -> Rainfall? {
   // Rain whose date was refused has none, so it's left out on every day.
-  claim if rain.date is none { result is none }
+  claim if rain.date.counted is none { result is none }
 
-  (date, inches) = (try rain.date, try rain.inches)
+  (date, inches) = (try rain.date.counted, try rain.inches)
   days_ago = days_between(date, today)
-  if days_ago < 0 or not @counts_rain_on(date) { return none }
+  if days_ago < 0 or not @own.counts_rain_on(date) { return none }
   Rainfall { days_ago, depth: inches.units * 10 }
 }

@@ -9,50 +9,52 @@ pub EarlierStage is Json
 
 // What the crop wants on the day with this number.
 fn Answers.demand_on(self, day: Int, today: Date) -> Depth? {
-  (crop, weather) = (try @crop, try @weather_on(day, today))
-  earlier = @earlier_stages
+  (crop, weather) = (try @own.crop, try @sky.weather_on(day, today))
+  earlier = @own.earlier_stages
     .filter(it => day < it.until.day_number())
     .map(it => daily_demand(crop, it.stage, weather))
-  max(daily_demand(crop, try @stage, weather), earlier.max() else 0)
+  max(daily_demand(crop, try @own.stage, weather), earlier.max() else 0)
 }
 
 // Another crop starts afresh, at the stage that's showing.
 pub fn Answers.set_crop(edit self, crop: Crop, today: Date) {
-  claim @crop == crop and @stage == old @stage
-  claim if old @crop == crop {
+  claim @own.crop == crop and @own.stage == old @own.stage
+  claim if old @own.crop == crop {
     self == old self
   } else {
-    @earlier_stages.is_empty() and @stage_chosen_on == today
+    @own.earlier_stages.is_empty() and @own.stage_chosen_on == today
   }
 
-  if @crop == crop { return }
-  @crop = crop
-  @stage_chosen_on = today
-  @earlier_stages = []
+  if @own.crop == crop { return }
+  @own.crop = crop
+  @own.stage_chosen_on = today
+  @own.earlier_stages = []
 }
 
 pub fn Answers.set_stage(edit self, stage: Stage, today: Date) {
-  claim @stage == stage and @stage_chosen_on == today
+  claim @own.stage == stage and @own.stage_chosen_on == today
 
   // Only the last choice on a day counts.
-  claim if old @stage_chosen_on == today { self == Answers { ..old self, stage } }
+  claim if old @own.stage_chosen_on == today {
+    self == Answers { ..old self, own: OwnAnswers { ..old @own, stage } }
+  }
 
   // Replacing a stage from another day never makes a day that's over less thirsty. That day takes
   // the new stage just if it's thirstier.
-  claim if old @stage_chosen_on != today and @crop is some(crop) {
+  claim if old @own.stage_chosen_on != today and @own.crop is some(crop) {
     every day: DayNumber {
       if day < today.day_number()
           and (old self).demand_on(day, today) is some(before)
-          and @weather_on(day, today) is some(weather) {
+          and @sky.weather_on(day, today) is some(weather) {
         @demand_on(day, today) == max(before, daily_demand(crop, stage, weather))
       }
     }
   }
 
-  if @stage_chosen_on != today and @stage is some(replaced) {
-    @earlier_stages.push(EarlierStage { until: today, stage: replaced })
+  if @own.stage_chosen_on != today and @own.stage is some(replaced) {
+    @own.earlier_stages.push(EarlierStage { until: today, stage: replaced })
   }
 
-  @stage = stage
-  @stage_chosen_on = today
+  @own.stage = stage
+  @own.stage_chosen_on = today
 }

@@ -31,8 +31,8 @@ pub table feel_band(feel: Feel) -> Band {
   :wet   => Band { driest: 75, likely: 87, wettest: 100 }
 }
 
-pub fn Answers.last_watered(self) -> Date? {
-  if @soak == :forgotten { none } else { @watered_on }
+pub fn OwnAnswers.last_watered(self) -> Date? {
+  if @soak == :forgotten { none } else { @watered_on.counted }
 }
 
 // Of a watering and a squeeze on the same day, the one that's entered last is taken as the later.
@@ -43,33 +43,29 @@ fn Squeeze.is_before(self, watered_on: Date) -> Bool {
 // A squeeze counts until the field is watered, and a watering that isn't known may have been as
 // late as the day that was said. Each soil has its own signs, so a squeeze that was read against
 // another soil's doesn't count either.
-pub fn Answers.standing_squeeze(self) -> Squeeze? {
+pub fn OwnAnswers.standing_squeeze(self) -> Squeeze? {
   squeeze = try @squeeze
-  watered_by = if @soak == :forgotten { @forgotten_on } else { @watered_on }
+  watered_by = if @soak == :forgotten { @forgotten_on } else { @watered_on.counted }
   if watered_by is some(date) and squeeze.is_before(date) { return none }
   if @soil == squeeze.soil { squeeze } else { none }
 }
 
-pub fn Answers.typed_watering(self, today: Date) -> Date? {
-  showing(@watered_on, @refused_watering, today)
-}
-
-pub fn Answers.set_watered_on(edit self, typed: Date?, today: Date) {
+pub fn OwnAnswers.set_watered_on(edit self, typed: Date?, today: Date) {
   // It's the last watering just if its day has come, and otherwise there's none.
-  claim @watered_on == if typed is some(date) and date <= today { typed } else { none }
+  claim @watered_on.counted == if typed is some(date) and date <= today { typed } else { none }
 
-  (@watered_on, @refused_watering) = judge_date(typed, today)
+  @watered_on = EnteredDate(typed, today)
   @doubtful_run_on = none
   if edit @squeeze is some(squeeze) { squeeze.is_watering_newer = true }
   if edit @replaced_squeeze is some(squeeze) { squeeze.is_watering_newer = true }
 }
 
-pub fn Answers.set_soak(edit self, soak: Soak, today: Date) {
+pub fn OwnAnswers.set_soak(edit self, soak: Soak, today: Date) {
   // The estimate never starts from a squeeze that the watering could have followed.
   claim if @standing_squeeze() is some(squeeze) {
     if soak == :forgotten {
       squeeze.date >= today
-    } else if @watered_on is some(date) {
+    } else if @watered_on.counted is some(date) {
       squeeze.date >= date
     }
   }
@@ -78,13 +74,13 @@ pub fn Answers.set_soak(edit self, soak: Soak, today: Date) {
   if soak == :forgotten { @forgotten_on = today }
 }
 
-pub fn Answers.record_squeeze(edit self, squeeze: Squeeze) {
+pub fn OwnAnswers.record_squeeze(edit self, squeeze: Squeeze) {
   if @squeeze?.date != squeeze.date { @replaced_squeeze = @squeeze }
   @squeeze = squeeze
 }
 
 // Going without a squeeze also takes back one that was given today.
-pub fn Answers.skip_squeeze(edit self, today: Date) {
+pub fn OwnAnswers.skip_squeeze(edit self, today: Date) {
   if @squeeze?.date == today { @squeeze = @replaced_squeeze.take() }
   @squeeze_skipped_on = today
 }
@@ -92,22 +88,22 @@ pub fn Answers.skip_squeeze(edit self, today: Date) {
 // A delivery becomes the last watering, and the grower is asked how it went.
 pub fn Answers.count_as_watering(edit self, ended_on: Date, is_soak_worth_asking: Bool) {
   if is_soak_worth_asking {
-    @set_watered_on(ended_on, ended_on)
-    @soak = none
+    @own.set_watered_on(ended_on, ended_on)
+    @own.soak = none
   } else {
     // With no date, a press on "Lightly" can't count this run. It takes a watering that's entered.
-    @set_watered_on(none, ended_on)
-    @set_soak(:forgotten, ended_on)
-    @doubtful_run_on = ended_on
+    @own.set_watered_on(none, ended_on)
+    @own.set_soak(:forgotten, ended_on)
+    @own.doubtful_run_on = ended_on
   }
 
-  @squeeze = none
-  @replaced_squeeze = none
-  @rain_checked_on = none
+  @own.squeeze = none
+  @own.replaced_squeeze = none
+  @sky.rain_checked_on = none
 }
 
 // The last day on which the soil's state was known, and what it was.
-fn Answers.last_known(self) -> (Date, Band)? {
+fn OwnAnswers.last_known(self) -> (Date, Band)? {
   if @standing_squeeze() is some(squeeze) { return (squeeze.date, feel_band(squeeze.feel)) }
-  (try @watered_on, try soak_band(try @soak))
+  (try @watered_on.counted, try soak_band(try @soak))
 }

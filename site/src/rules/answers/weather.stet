@@ -9,14 +9,14 @@ pub Spell is Json
 
 // Here `day` is a day's number. An order that an older page placed doesn't say when its weather was
 // given, and takes that to be its own day.
-fn Answers.weather_on(self, day: Int, today: Date) -> Weather? {
+fn Sky.weather_on(self, day: Int, today: Date) -> Weather? {
   if day >= (@weather_given_on else today).day_number() { return @coming_weather }
   spell = @earlier_weather.first_where(it => day < it.until.day_number()) else return @past_weather
   spell.weather
 }
 
 // Says the same of each day that's over, but with the forecast counted from today.
-fn Answers.carry_weather_to(edit self, today: Date) {
+fn Sky.carry_weather_to(edit self, today: Date) {
   // The clock may have been set back since.
   until = min(@weather_given_on else today, today)
   if @earlier_weather.find_where(spell => spell.until >= until) is some(index) {
@@ -35,13 +35,13 @@ fn Answers.carry_weather_to(edit self, today: Date) {
 // The days up to yesterday that "Lately" is about, which are all of them if there's no `since`.
 pub data Lately { since: Date?, weather: Weather? }
 
-pub fn Answers.lately(self, today: Date) -> Lately {
+pub fn Sky.lately(self, today: Date) -> Lately {
   var carried = copy self
   carried.carry_weather_to(today)
   Lately { since: carried.earlier_weather.last()?.until, weather: carried.past_weather }
 }
 
-pub fn Answers.set_lately(edit self, weather: Weather, today: Date) {
+pub fn Sky.set_lately(edit self, weather: Weather, today: Date) {
   // Just the days that were asked about change.
   spec since = (old self).lately(today).since
   claim every day: Int {
@@ -58,7 +58,7 @@ pub fn Answers.set_lately(edit self, weather: Weather, today: Date) {
   @past_weather = weather
 }
 
-pub fn Answers.set_forecast(edit self, weather: Weather, today: Date) {
+pub fn Sky.set_forecast(edit self, weather: Weather, today: Date) {
   // It counts from today, and never changes the weather of a day that's over.
   claim every day: Int {
     if day >= today.day_number() {

@@ -7,7 +7,7 @@ pub data Delivery { slip: Slip, moved_to: Hour? = none, hours: Int, ended_on: Da
 
 // Whether a delivery erases this rain.
 fn Farm.is_done_with(self, rain: Rain, ended_on: Date, today: Date) -> Bool {
-  date = rain.date else return false
+  date = rain.date.counted else return false
   if @fields.size > 1 { days_between(date, today) > max_days_known } else { date < ended_on }
 }
 
@@ -51,19 +51,21 @@ pub fn Farm.record_delivery(
     and job.filled_by(part) * 100 >= job.estimate.zone.capacity * 60
   claim if is_taken {
     @fields.get(number) is some(field)
-      and (field.squeeze is none and field.replaced_squeeze is none and not field.has_checked_rain)
+      and (field.own.squeeze is none
+        and field.own.replaced_squeeze is none
+        and not field.has_checked_rain)
       and if is_enough {
-        field.watered_on == delivery.ended_on and field.soak is none
+        field.own.watered_on.counted == delivery.ended_on and field.own.soak is none
       } else {
-        field.watered_on is none and field.soak == :forgotten
+        field.own.watered_on.counted is none and field.own.soak == :forgotten
       }
   }
 
   // No rain is lost that could still count. Another field's answers may yet be put back as far as
   // 60 days, and a lone field starts again from the day that its run ended.
-  claim every rain in old @shared.rain {
-    @shared.rain.has(rain)
-      or (rain.date is some(date)
+  claim every rain in old @shared.sky.rain {
+    @shared.sky.rain.has(rain)
+      or (rain.date.counted is some(date)
         and if @fields.size > 1 {
           days_between(date, today) > 60
         } else {
@@ -73,14 +75,15 @@ pub fn Farm.record_delivery(
 
   // The rest is erased, and what's kept stays as it was.
   claim if is_taken {
-    @shared.rain
-      == old @shared.rain.filter(rain => not @is_done_with(rain, delivery.ended_on, today))
+    @shared.sky.rain
+      == old @shared.sky.rain.filter(rain => not @is_done_with(rain, delivery.ended_on, today))
   }
 
   placed = @placed_orders.get(number) else return false
   if placed.slip != delivery.slip or placed.moved_to != delivery.moved_to { return false }
   ran = placed.order().cut_to(delivery.hours) else return false
-  @shared.rain = @shared.rain.filter(rain => not @is_done_with(rain, delivery.ended_on, today))
+  @shared.sky.rain =
+    @shared.sky.rain.filter(rain => not @is_done_with(rain, delivery.ended_on, today))
   for other, edit field in @fields {
     if other != number { field.used_elsewhere += ran.volume() }
   }

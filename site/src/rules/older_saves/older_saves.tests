@@ -5,11 +5,11 @@ import ../../helpers {
   click_all, come_back, february, fullness, move_to, on_slip, open_saved, open_with, paper, request,
   saved_farm, today, unreadable, usual,
 }
-import ../answers { Answers, Rain }
+import ../answers { Answers }
 import ../canal { AcreFeet, Flow, Hour, RunHours }
 import ../clocks { Clocks }
 import ../farm { Delivery, Farm }
-import ../samples { slip_of }
+import ../samples { amended, rain_on, slip_of }
 import ../shown_slips { ShownSlips }
 import ../slip { Slip }
 import ./opening { read_one_field_page }
@@ -90,7 +90,11 @@ fn open_in_california(given: Answers, start: Hour, flow: Flow, hours: RunHours) 
   open_saved(one_field(given, slip: slip), zone: "America/Los_Angeles")
 }
 
-const night_starts = Answers { ..usual, coming_weather: :cool, first_start: 2, last_start: 2 }
+const night_starts = amended(usual, it => {
+  it.sky.coming_weather = :cool
+  it.terms.first_start = 2
+  it.terms.last_start = 2
+})
 
 test "an order that an older page placed at a skipped hour still opens, as it was given"
     with test_tabs {
@@ -111,7 +115,7 @@ test "an order that the one-field page placed at a skipped hour can be moved bac
 test "the ditch is taken for true hours, even by an order that the one-field page saved"
     with test_tabs {
   // Twenty-five hours from six on March 13 end at eight, since the 14th has 23 hours.
-  cool = Answers { ..usual, coming_weather: :cool }
+  cool = amended(usual, it => it.sky.coming_weather = :cool)
   tab = open_in_california(cool, 12 * 24 + 6, 10, 25)
   tab.click("Add a field")
   var farm = saved_farm(tab)
@@ -131,14 +135,16 @@ test "an order that an older page saved can be moved" with test_tabs {
 }
 
 // From before the stage and the weather were dated.
-const undated = Answers { ..usual, stage_chosen_on: none, weather_given_on: none }
+const undated = amended(usual, it => {
+  it.own.stage_chosen_on = none
+  it.sky.weather_given_on = none
+})
 
-const undated_weather = Answers {
-  ..usual,
-  past_weather: :cool,
-  coming_weather: :hot,
-  weather_given_on: none,
-}
+const undated_weather = amended(usual, it => {
+  it.sky.past_weather = :cool
+  it.sky.coming_weather = :hot
+  it.sky.weather_given_on = none
+})
 
 // Both the one-field page and a later one saved such answers.
 fn either_form(given: Answers) -> Text { each(one_field(given), json.encode(Farm(given))) }
@@ -146,7 +152,12 @@ fn either_form(given: Answers) -> Text { each(one_field(given), json.encode(Farm
 test "an older page's stage was chosen on the day that the rain was last checked" with test_tabs {
   (away, full) = each((0h, 97), (72h, 73))
   tab = come_back(open_tab("/"), away)
-  tab.store(:local, "answers", either_form(Answers { ..undated, crop: :alfalfa }), is_heard: false)
+  tab.store(
+    :local,
+    "answers",
+    either_form(amended(undated, it => it.own.crop = :alfalfa)),
+    is_heard: false,
+  )
   tab.visit("/?step=rain")
   click_all(tab, ["Next", "Crop", "Just cut"])
   expect fullness(tab) == full
@@ -166,8 +177,9 @@ test "an order that an older page placed keeps its slip and chart" with test_tab
   // This slip was written on March 1, when the rain had last been checked on February 27.
   job = undated_weather.job(today, 57) else panic("no job")
   slip = Slip(job, job.plans(job.start(8, none))[0], today)
-  var tab =
-    open_saved(one_field(Answers { ..undated_weather, rain_checked_on: february(27) }, slip: slip))
+  var tab = open_saved(
+    one_field(amended(undated_weather, it => it.sky.rain_checked_on = february(27)), slip: slip)
+  )
   tab = come_back(tab, 96h)
   expect request(tab) == "Mon, Mar 8 at 6:00 AM, 15 cfs, 16 hours"
   expect tab.is_visible(css(".chart"))
@@ -178,11 +190,8 @@ test "an order that an older page placed keeps its slip and chart" with test_tab
 test "a date that an older page saved before its day had come is refused for good" with test_tabs {
   tomorrow = today.plus_days(1)
   (answers, question) = each(
-    (Answers { ..undated, watered_on: tomorrow }, "When did you last water?"),
-    (
-      Answers { ..undated, rain: [Rain { id: 1, date: tomorrow, inches: 2 }] },
-      "Has it rained since?",
-    ),
+    (amended(undated, it => it.own.watered_on.counted = tomorrow), "When did you last water?"),
+    (amended(undated, it => it.sky.rain = [rain_on(tomorrow, 2)]), "Has it rained since?"),
   )
 
   tab = open_with(Answers {})

@@ -13,33 +13,33 @@ pub fn Farm.from_one_field_page(given: Answers, slip: Slip, clocks: Clocks) -> F
   farm
 }
 
-fn has_undated_stage(field: Field) -> Bool {
-  field.stage is not none and field.stage_chosen_on is none
+fn has_undated_stage(own: OwnAnswers) -> Bool {
+  own.stage is not none and own.stage_chosen_on is none
 }
 
-fn has_undated_weather(shared: Shared) -> Bool {
-  (shared.past_weather is not none or shared.coming_weather is not none)
-    and shared.weather_given_on is none
+fn has_undated_weather(sky: Sky) -> Bool {
+  (sky.past_weather is not none or sky.coming_weather is not none) and sky.weather_given_on is none
 }
 
 // An older page didn't save when the weather or a stage was given. They're taken as given when the
 // rain was last checked, or today if it never was. That page also saved the dates that it refused,
 // so those that still haven't come are refused for good.
 pub fn Farm.upgrade(edit self, today: Date) {
-  if not has_undated_weather(@shared) and not @fields.any((_, it) => has_undated_stage(it)) {
+  if not has_undated_weather(@shared.sky)
+      and not @fields.any((_, it) => has_undated_stage(it.own)) {
     return
   }
 
-  given_on = @shared.rain_checked_on else today
-  if has_undated_weather(@shared) { @shared.weather_given_on = given_on }
-  for edit rain in @shared.rain {
-    if rain.date is some(date) { rain.set_date(date, today) }
+  given_on = @shared.sky.rain_checked_on else today
+  if has_undated_weather(@shared.sky) { @shared.sky.weather_given_on = given_on }
+  for edit rain in @shared.sky.rain {
+    if rain.date.counted is some(date) { rain.set_date(date, today) }
   }
 
   for _, edit field in @fields {
-    if has_undated_stage(field) { field.stage_chosen_on = given_on }
-    if field.watered_on is some(date) {
-      (field.watered_on, field.refused_watering) = judge_date(date, today)
+    if has_undated_stage(field.own) { field.own.stage_chosen_on = given_on }
+    if field.own.watered_on.counted is some(date) {
+      field.own.watered_on = EnteredDate(date, today)
     }
   }
 }

@@ -13,12 +13,13 @@ pub proof fn only_the_last_date_typed_counts(
 
 // Going without a squeeze comes to the same, whether or not one was tried first.
 pub proof fn a_squeeze_can_be_taken_back(given: Answers, tried: Squeeze) {
-  claim skipped(squeezed(given, tried), tried.date).squeeze == skipped(given, tried.date).squeeze
+  claim skipped(squeezed(given, tried), tried.date).own.squeeze
+    == skipped(given, tried.date).own.squeeze
 }
 
 // With no answer changed, a day wants the same water whichever day it's seen from.
 pub proof fn time_passing_changes_no_day(given: Answers, today: Date, later: Date, day: DayNumber) {
-  require given.weather_given_on is not none
+  require given.sky.weather_given_on is not none
 
   spec (from_today, from_later) = (day - today.day_number(), day - later.day_number())
   claim if given.estimate(today) is some(first) and given.estimate(later) is some(second) {
@@ -28,18 +29,18 @@ pub proof fn time_passing_changes_no_day(given: Answers, today: Date, later: Dat
 
 spec fn watered(given: Answers, date: Date?, today: Date) -> Answers {
   var changed = given
-  changed.set_watered_on(date, today)
+  changed.own.set_watered_on(date, today)
   changed
 }
 
 spec fn squeezed(given: Answers, squeeze: Squeeze) -> Answers {
   var changed = given
-  changed.record_squeeze(squeeze)
+  changed.own.record_squeeze(squeeze)
   changed
 }
 
 spec fn skipped(given: Answers, today: Date) -> Answers {
   var changed = given
-  changed.skip_squeeze(today)
+  changed.own.skip_squeeze(today)
   changed
 }
