@@ -69,6 +69,7 @@ test "however the answers are damaged, the notice stays until they're replaced, 
       one_field_text.replace("loam", "peat"),
       one_field_text.replace(`"acres":40`, `"acres":-40`),
       one_field_text.replace(`"hours":24`, `"hours":49`),
+      one_field_text.replace(`"stays_short"`, `"stays"`),
     )
   )
 

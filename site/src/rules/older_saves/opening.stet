@@ -1,5 +1,5 @@
 // Upgrades what an older page saved as it's opened, so that the session only sees today's farm.
-import json
+import json { Json }
 import storage
 import time { Date }
 import ../../wall_clock
@@ -17,10 +17,13 @@ pub fn read_farm(text: Str) -> Farm? {
 // That page saved its answers under the farm's key, with any placed order among them. They're read
 // strictly, so that a damaged farm doesn't pass for blank answers.
 pub fn read_one_field_page(text: Str) -> (Answers, Slip?) {
-  (given, saved) = (json.decode_strict<Answers>(text), json.parse(text))
-  if not saved.at("placed").has_value() { return (given, none) }
-  (given, saved.at("placed").decode_strict<Slip>())
+  (json.decode_strict<Answers>(text), json.decode_strict<OneFieldOrder>(text).placed)
 }
+
+// The answers' reader skips that order, and this one takes nothing else.
+data OneFieldOrder { placed: Slip? = none, answers: json.Unknown }
+
+OneFieldOrder is Json
 
 fn upgraded(take found: Farm, today: Date) -> Farm {
   var newer = found
