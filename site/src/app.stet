@@ -31,7 +31,7 @@ view Page() {
     } else {
       <main class="interview">
         // Its fields hold what was typed in them, so they start over when that wasn't saved.
-        <CurrentQuestion key={(session.number, session.refusals)}/>
+        <CurrentQuestion key={(session.number, session.unsaved_entries)}/>
         <FieldCard given={session.given} estimated={session.estimated}/>
       </main>
     }

@@ -23,8 +23,14 @@ task keep_time {
   }
 }
 
-// `today` may be behind the clock, as when a laptop has just woken. An answer that counts from
-// today is dated by this, so that it can't reach back to a day that's over.
+// `today` may be behind the clock by a tick, or by days when a laptop has just woken. This catches
+// it up, for two kinds of answer. A crop, a stage or the weather counts from today, and mustn't
+// reach back to a day that's over. A typed date is refused if it's after today.
+//
+// The other answers take `today` as the screen has it, and rewrite no day. If it's behind, a
+// squeeze, a skipped one or a check of the rain only seems older, and is asked for again sooner. A
+// new rain's day and a chosen start are on the screen, and a delivery erases no more rain. A
+// watering that isn't known sets aside the squeezes from before the screen's day.
 pub fn read_today() -> Date {
   @now = Clock.now()
   @today
@@ -33,8 +39,8 @@ pub fn read_today() -> Date {
 // How often another tab has changed the answers.
 pub var outside_changes = 0
 
-// How often an answer wasn't saved because of that.
-pub var refusals = 0
+// How often an entry wasn't saved because of that.
+pub var unsaved_entries = 0
 
 live slot = storage.slot(
   "answers",
@@ -107,8 +113,8 @@ pub fn change_farm<R: Owned>(change: pure fn(edit Farm, Int) -> R) -> R {
   @saved.change(it => change(edit it, field))
 }
 
-fn refuse(why: Str) {
-  @refusals += 1
+fn report_unsaved(why: Str) {
+  @unsaved_entries += 1
   toasts.show("That wasn't saved, since another tab has {why}.", kind: :error, duration: 10s)
 }
 
@@ -129,8 +135,8 @@ fn save<T: Equal + Owned>(
 
   match saving {
     :done => {}
-    :closed => refuse("placed an order or removed this field")
-    :out_of_date => refuse("changed your answers. Look them over, and try again")
+    :closed => report_unsaved("placed an order or removed this field")
+    :out_of_date => report_unsaved("changed your answers. Look them over, and try again")
   }
 
   saving == :done
@@ -179,7 +185,10 @@ pub fn show_example() {
     true
   })
 
-  if not is_opened { return refuse("answers that the example would replace") }
+  if not is_opened {
+    return report_unsaved("answers that the example would replace")
+  }
+
   @saved_slips.set(ShownSlips {})
   go_to(:order)
 }

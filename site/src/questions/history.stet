@@ -3,9 +3,10 @@ import icons { Icon }
 import time { Date }
 import ../rules/agronomy { Weather }
 import ../rules/answers { Inches, Rain, Soak, least_soak_percent }
+import ../rules/entered_date { EnteredDate }
 import ../session
 import ../words
-import ./parts { Choice, Choices, Question }
+import ./parts { Choice, Choices, Follow, Question }
 
 table soak_words(soak: Soak) -> (Str, Str) {
   :soaked    => ("Soaked", "A full set. It was wet to the bottom of the roots.")
@@ -22,15 +23,6 @@ table weather_hint(weather: Weather) -> Str {
 }
 
 pub view WateringQuestion() {
-  live saved = session.given.own.watered_on.showing(session.today)
-  var watered_on = @saved
-
-  task follow {
-    restart on @saved
-
-    @watered_on = @saved
-  }
-
   fn save(date: Date?) {
     today = session.read_today()
     session.answer(it => it.own.set_watered_on(date, today))
@@ -46,12 +38,7 @@ pub view WateringQuestion() {
     if session.given.own.soak != :forgotten {
       <label class="date">
         "The watering ended on"
-        <input
-          type="date"
-          max="{session.today}"
-          value={edit @watered_on}
-          on.input={save(@watered_on)}
-        />
+        <DateInput saved={session.given.own.watered_on} on.enter={save(value)}/>
       </label>
       <RefusedDate refused={session.given.own.watered_on.refused}/>
     }
@@ -68,6 +55,14 @@ pub view WateringQuestion() {
       }
     </Choices>
   </Question>
+}
+
+view DateInput(saved: EnteredDate, on.enter: Date?, ...input) {
+  live showing = saved.showing(session.today)
+  var typed = @showing
+
+  <Follow saved={@showing} typed={edit @typed}/>
+  <input type="date" max="{session.today}" value={edit @typed} on.input={on.enter(@typed)} .../>
 }
 
 view RefusedDate(refused: Date?) {
@@ -130,14 +125,7 @@ pub view RainQuestion() {
 }
 
 view RainRow(rain: Rain, number: Int) {
-  var typed_date = rain.date.showing(session.today)
   var typed_inches = rain.inches
-
-  task follow {
-    restart on rain
-
-    (@typed_date, @typed_inches) = (rain.date.showing(session.today), rain.inches)
-  }
 
   fn save_date(date: Date?) {
     today = session.read_today()
@@ -159,14 +147,9 @@ view RainRow(rain: Rain, number: Int) {
     )
   }
 
+  <Follow saved={rain.inches} typed={edit @typed_inches}/>
   <div class="rain">
-    <input
-      type="date"
-      aria-label="Day of rain {number}"
-      max="{session.today}"
-      value={edit @typed_date}
-      on.input={save_date(@typed_date)}
-    />
+    <DateInput aria-label="Day of rain {number}" saved={rain.date} on.enter={save_date(value)}/>
     <span class="input">
       <input
         inputmode="decimal"

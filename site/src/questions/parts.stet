@@ -1,9 +1,4 @@
 // The pieces that every question is made of.
-//
-// A field for a number or a date is tied to an optional var, which is saved at each key. Text that
-// can't be read is then saved as no answer, so however the step is left, the old one isn't used.
-// A task has that var follow what's saved. Starting the field over would lose the keys that come
-// after the one at which a tab hears of another's changes.
 import icons { Icon }
 import ../rules/interview
 import ../session
@@ -85,4 +80,16 @@ pub view Measure(label: Str, unit: Str = "", hint: Str = "", children: view()) {
     <span class="input">children()<span class="muted">{unit}</span></span>
     if not hint.is_empty() { <small class="muted">{hint}</small> }
   </label>
+}
+
+// An input for a number or a date is tied to an optional var, which is saved at each key. Text that
+// can't be read is then saved as no answer, so however the step is left, the old one isn't used.
+// This has that var follow what's saved. Starting the input over would lose the keys that come
+// after the one at which a tab hears of another's changes.
+pub view Follow<T: Copy + Equal + Owned>(saved: T, edit typed: T) {
+  task follow {
+    restart on saved
+
+    @typed = saved
+  }
 }

@@ -1,4 +1,3 @@
 .fields { display: grid; grid-template-columns: repeat(2, minmax(0, 1fr)); gap: 1rem }
-.flows { display: grid; gap: .35rem }
-.refused { grid-area: 2 / 1 / auto / -1 }
+.put-back { grid-area: 2 / 1 / auto / -1 }
 .alert { overflow-wrap: anywhere }

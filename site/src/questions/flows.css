@@ -1,0 +1,2 @@
+.flows { display: grid; gap: .35rem }
+.alert { overflow-wrap: anywhere }
