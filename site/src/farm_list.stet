@@ -23,9 +23,8 @@ fn summary(entry: Entry) -> (Text, Text) {
   match entry.standing {
     :slip(slip) => {
       paper = Paper(given, slip)
-      caveat = if slip.stays_short { "at least " } else { "" }
       (
-        "Order by {words.day_and_time(paper.deadline())}, with {caveat}{words.dry_days(slip.dry_days)}",
+        "Order by {words.day_and_time(paper.deadline())}, with {words.stated_days(slip.stated())}",
         "It would take {paper.order.volume()} acre-feet.",
       )
     }

@@ -3,6 +3,7 @@ import locale
 import time { Date, TimeOfDay }
 import ./rules/canal { ClockHour, Hundredths }
 import ./rules/farm { Farm }
+import ./rules/slip { DryDays }
 import ./wall_clock
 
 // A number without the zeros at its end, so that 2.50 is "2.5".
@@ -20,6 +21,16 @@ pub fn cfs(flow: Hundredths) -> Text { "{trimmed(flow)} cfs" }
 pub fn hours(count: Int) -> Text { count.with_noun("hour", "hours") }
 
 pub fn dry_days(count: Int) -> Text { count.with_noun("dry day", "dry days") }
+
+fn caveat(dry: DryDays) -> Str {
+  if dry.is_at_least { "at least " } else { "" }
+}
+
+// As in "at least 3 dry days", and "at least 3".
+pub fn stated_days(dry: DryDays) -> Text { "{caveat(dry)}{dry_days(dry.count)}" }
+pub fn stated_count(dry: DryDays) -> Text { "{caveat(dry)}{dry.count}" }
+
+pub fn capitalized(phrase: Str) -> Text { phrase[..1].upper_ascii() + phrase[1..] }
 
 // Thousandths of an inch, to the nearest hundredth.
 pub fn inches(depth: Int) -> Hundredths { Hundredths.units((depth + 5) / 10) }

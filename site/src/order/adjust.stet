@@ -4,6 +4,7 @@ import ../rules/answers { Start, Wishes }
 import ../rules/canal { ClockHour, Order }
 import ../rules/hindrances { Clash }
 import ../rules/plan { Job, Plan, horizon_days }
+import ../rules/slip { DryDays }
 import ../session
 import ../wall_clock { date_after }
 import ../words
@@ -12,8 +13,7 @@ fn summary(job: Job, plan: Plan) -> Text {
   cost = "{words.hours(plan.order.hours)} and {plan.order.volume()} acre-feet."
   filling = "Fills to {job.estimate.zone.percent(plan.filled_to())}%"
   if plan.dry_days() == 0 { return "{cost} {filling}." }
-  caveat = if job.stays_short(plan) { "at least " } else { "" }
-  "{cost} {filling}, with {caveat}{words.dry_days(plan.dry_days())}."
+  "{cost} {filling}, with {words.stated_days(DryDays(job, plan))}."
 }
 
 // The first of `plans` is the one to suggest.

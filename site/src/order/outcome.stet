@@ -9,11 +9,11 @@ import ../words
 import ./adjust { Adjustments }
 import ./chart { Chart }
 import ./draft
+import ./layout { Headline, Spread }
 import ./ledger { Ledger }
 import ./neighbors
-import ./paper { Paper, SlipPaper }
-import ./sharing { Sharing }
-import ./verdict { Verdict }
+import ./paper { Paper }
+import ./verdict
 import ./waiting { Waiting }
 
 pub view Outcome() {
@@ -108,21 +108,6 @@ view EarlierSlips() {
       <button class="small" on.click={place(slip)}>{Paper(session.given, slip).summary()}</button>
     }
   </details>
-}
-
-// The slip and its buttons, with the children beside them.
-pub view Spread(paper: Paper, button: view(), children: view()) {
-  <div class="spread">
-    <div class="column"><SlipPaper paper={paper}/><Sharing paper={paper}/>button()</div>
-    <div class="column">children()</div>
-  </div>
-}
-
-pub view Headline(said: Verdict) {
-  <hgroup class="verdict" class.bad={said.is_bad}>
-    <h2 tabindex="-1" autofocus>{said.headline}</h2>
-    <p>{said.detail}</p>
-  </hgroup>
 }
 
 view Confidence(job: Job) {

@@ -73,11 +73,7 @@ fn Paper.for_grower(self) -> List<Line> {
     Line { label: "Allotment after", value: "{@free_after} acre-feet" },
     Line {
       label: "Dry days",
-      value: match @dry_days {
-        some(dry) if dry.is_at_least => "At least {dry.count}"
-        some(dry) => "{dry.count}"
-        none => "Not known"
-      },
+      value: @dry_days.map(dry => words.capitalized(words.stated_count(dry))) else "Not known",
     },
   ]
 }

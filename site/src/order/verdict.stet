@@ -4,6 +4,7 @@ import ../rules/canal { Order }
 import ../rules/farm { Farm }
 import ../rules/hindrances
 import ../rules/plan { Job, Plan, horizon_days }
+import ../rules/slip { DryDays }
 import ../wall_clock { date_after }
 import ../words
 import ./neighbors
@@ -52,9 +53,8 @@ pub fn with_order(
     }
   }
 
-  caveat = if job.stays_short(plan) { "At least " } else { "" }
   Verdict {
-    headline: "{caveat}{words.dry_days(plan.dry_days())}. Order by {deadline}",
+    headline: "{words.capitalized(words.stated_days(DryDays(job, plan)))}. Order by {deadline}",
     detail: "{opening} {lateness(job, short_day, plan.order, arrival, held_up_by)} {dry_spell(plan)}",
     is_bad: true,
   }

@@ -91,7 +91,7 @@ pub fn PlacedOrder.dry_days(self, clocks: Clocks) -> DryDays? {
 
   if @moved_to is none { return @slip.stated() }
   (job, plan) = try @forecast(clocks)
-  Slip(job, plan, @slip.day).stated()
+  DryDays(job, plan)
 }
 
 // It can always go back to its first start, which an older page may have put at a skipped hour.

@@ -18,22 +18,22 @@ pub data Slip {
   spoken_for: Hundredths = 0,
 }
 
-// The dry days that a slip states.
+// The dry days that a slip states. More follow them if it `is_at_least`.
 pub data DryDays { count: Int, is_at_least: Bool }
 
 pub Slip is Json
+
+pub fn DryDays.new(job: Job, plan: Plan) -> DryDays {
+  DryDays { count: plan.dry_days(), is_at_least: job.stays_short(plan) }
+}
 
 pub fn Slip.new(job: Job, plan: Plan, today: Date) -> Slip {
   claim result.order == plan.order and result.dry_days == plan.dry_waiting + plan.dry_filling
   claim plan.days.last() is some(last)
     and result.stays_short == (last.evening < job.estimate.zone.stress_line)
 
-  Slip {
-    day: today,
-    order: plan.order,
-    dry_days: plan.dry_days(),
-    stays_short: job.stays_short(plan),
-  }
+  dry = DryDays(job, plan)
+  Slip { day: today, order: plan.order, dry_days: dry.count, stays_short: dry.is_at_least }
 }
 
 pub fn Slip.stated(self) -> DryDays { DryDays { count: @dry_days, is_at_least: @stays_short } }
