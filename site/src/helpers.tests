@@ -28,6 +28,13 @@ pub const deep_rooted = amended(usual, it => {
   it.sky.rain = []
 })
 
+// In California this crop runs short on March 15, and the clocks skip 2 AM on the 14th.
+pub const night_starts = amended(usual, it => {
+  it.sky.coming_weather = :cool
+  it.terms.first_start = 2
+  it.terms.last_start = 2
+})
+
 // The largest field and terms that can be entered.
 pub const largest = amended(usual, it => {
   it.own.acres = 10_000

@@ -1,6 +1,6 @@
 import test_tabs { css, wait }
 import time { Date }
-import ../helpers { click_all, on_slip, open_with, parched, usual }
+import ../helpers { click_all, night_starts, on_slip, open_with, parched, usual }
 import ../rules/answers { Start, Wishes }
 import ../rules/canal { ClockHour }
 import ../rules/samples { amended }
@@ -82,13 +82,6 @@ test "if no flow ends the shortage, one isn't suggested just because its count s
   ]
   expect on_slip(tab, "Flow") == "1 cfs"
 }
-
-// In California this crop runs short on March 15, and the clocks skip 2 AM on the 14th.
-const night_starts = amended(usual, it => {
-  it.sky.coming_weather = :cool
-  it.terms.first_start = 2
-  it.terms.last_start = 2
-})
 
 test "a start that the clocks skip is neither suggested nor offered" {
   tab = open_with(night_starts, zone: "America/Los_Angeles")

@@ -1,5 +1,6 @@
 // How the answers are saved. Their parts are flattened into one object, and an EnteredDate is two
-// members of it. Only a new EnteredDate needs anything added here.
+// members of it. A new answer in OwnAnswers, Sky or Terms needs nothing here, unless it's such a
+// date. A new member of a type that has a stand-in has to be added to that too.
 part of answers
 
 // Its date is saved by SavedOwn.

@@ -2,8 +2,8 @@
 import json
 import test_tabs { BrowserTab, css, open_tab, wait }
 import ../../helpers {
-  click_all, come_back, february, fullness, move_to, on_slip, open_saved, open_with, paper, request,
-  saved_farm, today, unreadable, usual,
+  click_all, come_back, february, fullness, move_to, night_starts, on_slip, open_saved, open_with,
+  paper, request, saved_farm, today, unreadable, usual,
 }
 import ../answers { Answers }
 import ../canal { AcreFeet, Flow, Hour, RunHours }
@@ -85,27 +85,26 @@ test "however the answers are damaged, the notice stays until they're replaced, 
 }
 
 // Opens an order that the one-field page placed today, two weeks before the clocks go forward.
-fn open_in_california(given: Answers, start: Hour, flow: Flow, hours: RunHours) -> BrowserTab {
+fn open_order_in_california(
+  given: Answers,
+  start: Hour,
+  flow: Flow,
+  hours: RunHours,
+) -> BrowserTab {
   order = given.district()?.order(start, flow, hours) else panic("no order")
   slip = Slip { day: today, order, dry_days: 0 }
   open_saved(one_field(given, slip: slip), zone: "America/Los_Angeles")
 }
 
-const night_starts = amended(usual, it => {
-  it.sky.coming_weather = :cool
-  it.terms.first_start = 2
-  it.terms.last_start = 2
-})
-
 test "an order that an older page placed at a skipped hour still opens, as it was given"
     with test_tabs {
-  tab = open_in_california(night_starts, 13 * 24 + 2, 15, 16)
+  tab = open_order_in_california(night_starts, 13 * 24 + 2, 15, 16)
   expect on_slip(tab, "Start") == "Sun, Mar 14 at 3:00 AM" and tab.is_visible(css(".chart"))
 }
 
 test "an order that the one-field page placed at a skipped hour can be moved back to it"
     with test_tabs {
-  tab = open_in_california(night_starts, 13 * 24 + 2, 15, 16)
+  tab = open_order_in_california(night_starts, 13 * 24 + 2, 15, 16)
   first = paper(tab)
   move_to(tab, "Mon, Mar 15", "2:00 AM")
   expect on_slip(tab, "Moved from") == "Sun, Mar 14 at 3:00 AM"
@@ -117,7 +116,7 @@ test "the ditch is taken for true hours, even by an order that the one-field pag
     with test_tabs {
   // Twenty-five hours from six on March 13 end at eight, since the 14th has 23 hours.
   cool = amended(usual, it => it.sky.coming_weather = :cool)
-  tab = open_in_california(cool, 12 * 24 + 6, 10, 25)
+  tab = open_order_in_california(cool, 12 * 24 + 6, 10, 25)
   tab.click("Add a field")
   var farm = saved_farm(tab)
   farm.answer(2, cool)
