@@ -40,7 +40,7 @@ test "slips that overlap hold nothing, and are warned of" {
   var farm = farm_of(usual, ["North"])
   is_later = each(false, true)
   if is_later {
-    farm.answer(2, amended(farm.answers(2), it => it.own.watered_on.counted = february(28)))
+    farm.answer(2, amended(farm.answers(2), it => it.own.watered_on.value.counted = february(28)))
   }
 
   tab = open_farm(farm)
@@ -73,7 +73,7 @@ test "slips that only touch don't overlap, and are warned of just if they need m
 
 test "slips come first, by soonest deadline, and every other field says why it has none" {
   var farm = farm_of(usual, ["Late", "Easy", "Usual", "Parched"])
-  farm.answer(2, amended(farm.answers(2), it => it.own.watered_on.counted = february(28)))
+  farm.answer(2, amended(farm.answers(2), it => it.own.watered_on.value.counted = february(28)))
   farm.answer(3, amended(farm.answers(3), it => {
     it.own.stage = :late
     it.own.soil = :clay
@@ -153,7 +153,7 @@ test "the list is one press from any step, and fits a phone with 12 long names" 
 // Nothing fills so large a field, so each needs the ditch for ten days, which no gap here has.
 fn largest_farm(placed: Int) -> Farm {
   answers = amended(largest, it => {
-    it.own.watered_on.counted = helpers.today.plus_days(-60)
+    it.own.watered_on.value.counted = helpers.today.plus_days(-60)
     it.own.squeeze_skipped_on = helpers.today
     it.sky.rain = List.filled_by(20, id => rain_on(february(id + 1), 0.1, id: id))
     it.terms.flows = [0.01, 1, 2, 3, 4, 5, 6, 8, 10, 12, 15, 50]

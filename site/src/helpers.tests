@@ -24,7 +24,7 @@ pub const parched =
 pub const deep_rooted = amended(usual, it => {
   it.own.soil = :clay
   it.own.crop = :alfalfa
-  it.own.watered_on.counted = february(27)
+  it.own.watered_on.value.counted = february(27)
   it.sky.rain = []
 })
 

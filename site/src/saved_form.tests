@@ -3,8 +3,7 @@
 import json
 import test_tabs { css, open_tab }
 import ./helpers { click_all, come_back, february, fullness, on_slip, request, show_field }
-import ./rules/answers { Answers }
-import ./rules/entered_date { EnteredDate }
+import ./rules/answers { Answers, EnteredDate }
 import ./rules/farm { Farm }
 import ./rules/shown_slips { ShownSlips }
 
@@ -43,7 +42,7 @@ test "every answer keeps its saved name, and each refused date stays apart from 
   (given, farm) =
     (json.decode_strict<Answers>(every_answer), json.decode_strict<Farm>(every_answer_in_a_farm))
   expect farm == Farm(given)
-  expect given.own.watered_on == EnteredDate { counted: february(3), refused: february(4) }
+  expect given.own.watered_on.value == EnteredDate { counted: february(3), refused: february(4) }
   expect given.sky.rain[0].date == EnteredDate { counted: february(7), refused: february(8) }
   expect json.normalize(json.encode(given)) == json.normalize(every_answer)
   expect json.normalize(json.encode(farm)) == json.normalize(every_answer_in_a_farm)

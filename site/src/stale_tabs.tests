@@ -53,7 +53,7 @@ test "the example doesn't replace a farm that another tab has begun" {
 const retyped = amended(usual, it => {
   it.own.stage = :late
   it.own.soak = :mostly
-  it.own.watered_on.counted = february(25)
+  it.own.watered_on.value.counted = february(25)
   it.sky.is_rain_gauged = false
   it.sky.past_weather = :hot
   it.sky.coming_weather = :cool

@@ -50,7 +50,7 @@ test "a slip that was shown can be kept as it was, however the clock has changed
 
 test "a slip doesn't change overnight while there's still time to give notice" {
   tab = open_with(amended(usual, it => {
-    it.own.watered_on.counted = february(26)
+    it.own.watered_on.value.counted = february(26)
     it.sky.rain = []
     it.sky.past_weather = :hot
   }))

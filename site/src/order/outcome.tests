@@ -138,7 +138,7 @@ test "the order says how sure it is, and a squeeze that wasn't asked for still c
 
 test "the largest and smallest answers still make a slip" {
   tab = open_with(amended(largest, it => {
-    it.own.watered_on.counted = helpers.today.plus_days(-60)
+    it.own.watered_on.value.counted = helpers.today.plus_days(-60)
     it.own.squeeze_skipped_on = helpers.today
     it.sky.rain = List.filled_by(20, id => rain_on(february(id + 1), 50, id: id))
     it.own.acres = each(0.1, 10_000)

@@ -2,8 +2,7 @@
 import icons { Icon }
 import time { Date }
 import ../rules/agronomy { Weather }
-import ../rules/answers { Inches, Rain, Soak, least_soak_percent }
-import ../rules/entered_date { EnteredDate }
+import ../rules/answers { EnteredDate, Inches, Rain, Soak, least_soak_percent }
 import ../session
 import ../words
 import ./parts { Choice, Choices, Follow, Question }
@@ -38,9 +37,9 @@ pub view WateringQuestion() {
     if session.given.own.soak != :forgotten {
       <label class="date">
         "The watering ended on"
-        <DateInput saved={session.given.own.watered_on} on.enter={save(value)}/>
+        <DateInput saved={session.given.own.watered_on.value} on.enter={save(value)}/>
       </label>
-      <RefusedDate refused={session.given.own.watered_on.refused}/>
+      <RefusedDate refused={session.given.own.watered_on.value.refused}/>
     }
     <Choices legend="How well did it soak in?">
       for soak in Soak.all {

@@ -5,7 +5,7 @@ import ../rules/samples { amended }
 with test_tabs
 
 test "a watering needs a day, unless it's forgotten" {
-  tab = open_with(amended(usual, it => it.own.watered_on.counted = none))
+  tab = open_with(amended(usual, it => it.own.watered_on.value.counted = none))
   tab.click("Next")
   expect tab.texts(role(:alert)) == ["Enter the day that the watering ended."]
   tab.type("The watering ended on", "2027-03-02")

@@ -15,7 +15,7 @@ test "an estimate that's just as close as a squeeze doesn't ask for one" {
   // It's from 55% to 80% full.
   tab = open_with(amended(usual, it => {
     it.own.soak = :mostly
-    it.own.watered_on.counted = february(26)
+    it.own.watered_on.value.counted = february(26)
     it.sky.rain = []
   }))
 
@@ -26,7 +26,7 @@ test "a wide estimate asks for a squeeze, and says how wide it is" {
   // Four days from 70% at 0.36 leave 3.6 of 7.2 inches, and from 90% at 0.24 they leave 5.52.
   tab = open_with(amended(usual, it => {
     it.own.soak = :mostly
-    it.own.watered_on.counted = february(25)
+    it.own.watered_on.value.counted = february(25)
     it.sky.rain = []
   }))
 
@@ -65,7 +65,7 @@ test "a squeeze can follow a watering on the same day" {
   guess = rain_on(today, 1)
   tab = open_with(amended(usual, it => {
     it.own.soak = :light
-    it.own.watered_on.counted = today
+    it.own.watered_on.value.counted = today
     it.sky.rain = [guess]
     it.sky.is_rain_gauged = false
   }))
@@ -84,7 +84,7 @@ test "a watering can follow a squeeze on the same day" {
 
 // On February 24 the soil was damp, which leaves it 24% full by today.
 const squeezed = amended(usual, it => {
-  it.own.watered_on.counted = february(10)
+  it.own.watered_on.value.counted = february(10)
   it.sky.rain = []
   it.own.squeeze = Squeeze { date: february(24), soil: :loam, feel: :damp }
 })

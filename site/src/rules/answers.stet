@@ -7,12 +7,11 @@ import ./agronomy { Crop, Method, Soil, Stage, Weather, daily_demand, root_zone 
 import ./balance { Depth }
 import ./canal { AcreFeet, ClockHour, District, Flow, Hour, Hundredths, RunHours, WaitHours }
 import ./clocks { Clocks }
-import ./entered_date { EnteredDate }
 import ./estimate { Band, DaysAgo, Estimate, Rainfall }
 import ./plan { Acres, Job }
 
 part answers/job, answers/rain, answers/stages, answers/watering, answers/weather
-part answers/field, answers/saved_form, proofs/answers
+part answers/entered_date, answers/field, answers/saved_form, proofs/answers
 
 // A new answer goes in one of the three records below, with a default, and is then saved.
 pub data Answers {
@@ -30,7 +29,7 @@ pub data OwnAnswers {
   stage_chosen_on: Date? = none,
   earlier_stages: List<EarlierStage> = [],
   soak: Soak? = none,
-  watered_on: EnteredDate = EnteredDate {},
+  watered_on: Flat<EnteredDate> = Flat(EnteredDate {}),
   // The day that the grower said that the last watering wasn't known.
   forgotten_on: Date? = none,
   // The day that the last watering ended, if it was a delivery that can't be counted from.

@@ -1,7 +1,7 @@
 // A field to look at before describing your own.
+import format { Flat }
 import time { Date }
-import ./answers { Answers, OwnAnswers, Rain, Sky, Terms }
-import ./entered_date { EnteredDate }
+import ./answers { Answers, EnteredDate, OwnAnswers, Rain, Sky, Terms }
 
 pub fn example(today: Date) -> Answers {
   Answers {
@@ -11,7 +11,7 @@ pub fn example(today: Date) -> Answers {
       stage: :peak,
       stage_chosen_on: today,
       soak: :soaked,
-      watered_on: EnteredDate(today.plus_days(-7), today),
+      watered_on: Flat(EnteredDate(today.plus_days(-7), today)),
       name: "Example",
       acres: 40,
       method: :furrows,

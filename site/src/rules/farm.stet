@@ -1,11 +1,10 @@
 // The farm as it's saved: its fields, the answers that they share, and the orders that are placed.
 import json { Json }
 import time { Date, days_between }
-import ./answers { Answers, Field, OwnAnswers, Rain, Shared, Sky, Wishes }
+import ./answers { Answers, EnteredDate, Field, OwnAnswers, Rain, Shared, Sky, Wishes }
 import ./canal { AcreFeet, District, Hour, Hundredths }
 import ./clocks { Clocks }
 import ./ditch { Run }
-import ./entered_date { EnteredDate }
 import ./estimate { max_days_known }
 import ./placed_order { PlacedOrder, volume }
 import ./slip { Slip }

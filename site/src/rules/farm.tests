@@ -95,7 +95,7 @@ test "among several fields, a delivery erases just the rain that's over 60 days 
     second: each(
       amended(usual, it => {
         it.sky.rain = rain
-        it.own.watered_on.counted = july(11)
+        it.own.watered_on.value.counted = july(11)
       }),
       amended(usual, it => {
         it.sky.rain = rain

@@ -41,7 +41,8 @@ pub fn missing(answers: Answers, step: Step, today: Date) -> Text? {
 fn missing_watering(answers: Answers, today: Date) -> Text? {
   if answers.own.soak is none { return "Choose how well it soaked in." }
   if answers.own.soak == :forgotten { return none }
-  date = answers.own.watered_on.showing(today) else return "Enter the day that the watering ended."
+  date =
+    answers.own.watered_on.value.showing(today) else return "Enter the day that the watering ended."
   if date > today { "That day hasn't come yet." } else { none }
 }
 

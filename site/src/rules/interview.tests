@@ -27,8 +27,10 @@ test "an uncertain estimate asks for a squeeze, which can be put off for a day" 
 test "with nothing to go on, the squeeze can't be put off" {
   skipped = amended(usual, it => it.own.squeeze_skipped_on = today)
   expect first_open(amended(skipped, it => it.own.soak = :forgotten), today) == :squeeze
-  expect first_open(amended(skipped, it => it.own.watered_on.counted = today.plus_days(-61)), today)
-    == :squeeze
+  expect first_open(
+    amended(skipped, it => it.own.watered_on.value.counted = today.plus_days(-61)),
+    today,
+  ) == :squeeze
 }
 
 test "a squeeze replaces the books, and the rain that it felt isn't added again" {
@@ -45,7 +47,8 @@ test "a squeeze lapses at the next watering, or with another soil" {
 }
 
 test "dates that haven't come are refused" {
-  expect first_open(amended(usual, it => it.own.watered_on.counted = july(16)), today) == :watering
+  expect first_open(amended(usual, it => it.own.watered_on.value.counted = july(16)), today)
+    == :watering
   forecast = rain_on(july(16), 1)
   expect first_open(amended(usual, it => it.sky.rain = [forecast]), today) == :rain
 }

@@ -1,13 +1,13 @@
 // Compares everything from the answers to the order with a plain model of README.md's rules. The
 // two share only the figures in agronomy.stet.
+import format { Flat }
 import time { Date }
 import ./agronomy { Crop, Method, Soil, Stage, Weather, daily_demand, root_zone }
 import ./answers {
-  Answers, Feel, Inches, OwnAnswers, Rain, Sky, Soak, Squeeze, Start, Terms, Wishes,
+  Answers, EnteredDate, Feel, Inches, OwnAnswers, Rain, Sky, Soak, Squeeze, Start, Terms, Wishes,
 }
 import ./canal { AcreFeet, ClockHour, Flow }
 import ./clocks { Clocks }
-import ./entered_date { EnteredDate }
 import ./farm { Delivery, Farm }
 import ./interview
 import ./outlook { Outlook }
@@ -68,7 +68,7 @@ fn Model.answers(self) -> Answers {
       crop: @crop,
       method: @method,
       soak: @soak,
-      watered_on: EnteredDate { counted: date(@watered) },
+      watered_on: Flat(EnteredDate { counted: date(@watered) }),
       squeeze: @squeeze.map(it => Squeeze { date: date(it.0), soil: @soil, feel: it.1 }),
       acres: Acres.units(@acres * 100),
     },
@@ -316,7 +316,7 @@ test "a moved order's dry days, chart and delivery agree with the plain model" (
   expect saved.record_delivery(1, delivery, today)
   days = model.days((arrival + ran - 1) / 24 + 1, arrival: arrival, flow: flow, hours: ran)
   is_short = days[days.size - 1].0 * 5 < root_zone(model.soil, model.crop, model.stage).capacity * 3
-  expect (saved.answers(1).own.watered_on.counted is none) == is_short
+  expect (saved.answers(1).own.watered_on.value.counted is none) == is_short
   used = (flow * 36_000 * ran).ceil_div(43_560)
   expect saved.shared.allotment?.units == Int(model.allotment_tenths) * 10 - used
 }

@@ -1,9 +1,8 @@
 // Values that several of the rules' tests start from, and ways to vary them.
 import time { Date }
-import ./answers { Answers, Inches, Rain }
+import ./answers { Answers, EnteredDate, Inches, Rain }
 import ./balance { RootZone }
 import ./canal { District, Hour, RunHours }
-import ./entered_date { EnteredDate }
 import ./estimate { Band, DaysAgo, Estimate }
 import ./example { example }
 import ./plan { Job }

@@ -77,7 +77,7 @@ pub fn Answers.job(self, today: Date, soonest: Hour, clocks: Clocks = Clocks {})
   }
 
   // There's no order without a squeeze or a watering's date, whatever else is answered or skipped.
-  claim if @own.squeeze is none and @own.watered_on.counted is none { result is none }
+  claim if @own.squeeze is none and @own.watered_on.value.counted is none { result is none }
 
   Job {
     estimate: try @estimate(today),

@@ -32,7 +32,7 @@ pub table feel_band(feel: Feel) -> Band {
 }
 
 pub fn OwnAnswers.last_watered(self) -> Date? {
-  if @soak == :forgotten { none } else { @watered_on.counted }
+  if @soak == :forgotten { none } else { @watered_on.value.counted }
 }
 
 // Of a watering and a squeeze on the same day, the one that's entered last is taken as the later.
@@ -45,16 +45,17 @@ fn Squeeze.is_before(self, watered_on: Date) -> Bool {
 // another soil's doesn't count either.
 pub fn OwnAnswers.standing_squeeze(self) -> Squeeze? {
   squeeze = try @squeeze
-  watered_by = if @soak == :forgotten { @forgotten_on } else { @watered_on.counted }
+  watered_by = if @soak == :forgotten { @forgotten_on } else { @watered_on.value.counted }
   if watered_by is some(date) and squeeze.is_before(date) { return none }
   if @soil == squeeze.soil { squeeze } else { none }
 }
 
 pub fn OwnAnswers.set_watered_on(edit self, typed: Date?, today: Date) {
   // It's the last watering just if its day has come, and otherwise there's none.
-  claim @watered_on.counted == if typed is some(date) and date <= today { typed } else { none }
+  claim @watered_on.value.counted
+    == if typed is some(date) and date <= today { typed } else { none }
 
-  @watered_on = EnteredDate(typed, today)
+  @watered_on.value = EnteredDate(typed, today)
   @doubtful_run_on = none
   if edit @squeeze is some(squeeze) { squeeze.is_watering_newer = true }
   if edit @replaced_squeeze is some(squeeze) { squeeze.is_watering_newer = true }
@@ -65,7 +66,7 @@ pub fn OwnAnswers.set_soak(edit self, soak: Soak, today: Date) {
   claim if @standing_squeeze() is some(squeeze) {
     if soak == :forgotten {
       squeeze.date >= today
-    } else if @watered_on.counted is some(date) {
+    } else if @watered_on.value.counted is some(date) {
       squeeze.date >= date
     }
   }
@@ -105,5 +106,5 @@ pub fn Answers.count_as_watering(edit self, ended_on: Date, is_soak_worth_asking
 // The last day on which the soil's state was known, and what it was.
 fn OwnAnswers.last_known(self) -> (Date, Band)? {
   if @standing_squeeze() is some(squeeze) { return (squeeze.date, feel_band(squeeze.feel)) }
-  (try @watered_on.counted, try soak_band(try @soak))
+  (try @watered_on.value.counted, try soak_band(try @soak))
 }

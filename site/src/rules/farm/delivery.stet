@@ -55,9 +55,9 @@ pub fn Farm.record_delivery(
         and field.own.replaced_squeeze is none
         and not field.has_checked_rain)
       and if is_enough {
-        field.own.watered_on.counted == delivery.ended_on and field.own.soak is none
+        field.own.watered_on.value.counted == delivery.ended_on and field.own.soak is none
       } else {
-        field.own.watered_on.counted is none and field.own.soak == :forgotten
+        field.own.watered_on.value.counted is none and field.own.soak == :forgotten
       }
   }
 

@@ -190,7 +190,10 @@ test "an order that an older page placed keeps its slip and chart" with test_tab
 test "a date that an older page saved before its day had come is refused for good" with test_tabs {
   tomorrow = today.plus_days(1)
   (answers, question) = each(
-    (amended(undated, it => it.own.watered_on.counted = tomorrow), "When did you last water?"),
+    (
+      amended(undated, it => it.own.watered_on.value.counted = tomorrow),
+      "When did you last water?",
+    ),
     (amended(undated, it => it.sky.rain = [rain_on(tomorrow, 2)]), "Has it rained since?"),
   )
 

@@ -38,8 +38,8 @@ pub fn Farm.upgrade(edit self, today: Date) {
 
   for _, edit field in @fields {
     if has_undated_stage(field.own) { field.own.stage_chosen_on = given_on }
-    if field.own.watered_on.counted is some(date) {
-      field.own.watered_on = EnteredDate(date, today)
+    if field.own.watered_on.value.counted is some(date) {
+      field.own.watered_on.value = EnteredDate(date, today)
     }
   }
 }

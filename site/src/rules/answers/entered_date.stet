@@ -1,5 +1,5 @@
 // A date for something that has happened, such as rain or a watering.
-import time { Date }
+part of answers
 
 // One that hadn't come when it was typed is no answer, and is only kept as `refused` to say so.
 pub data EnteredDate { counted: Date? = none, refused: Date? = none }
