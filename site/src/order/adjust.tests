@@ -21,6 +21,13 @@ test "each flow is compared, and choosing one rewrites the slip" {
   expect tab.has_text(css(".afterward"), "longest run only gets the root zone 95% full.")
 }
 
+test "on a wide screen, the start is under the slip and the flows are under the chart" {
+  tab = open_with(usual)
+  tab.resize(1280, 800)
+  expect tab.bounding_box("Start day").x == tab.bounding_box(css(".slip")).x
+  expect tab.bounding_box(css(".choices")).x == tab.bounding_box(css(".chart")).x
+}
+
 test "a later start costs dry days, which aren't blamed on the canal" {
   tab = open_with(usual)
   tab.type("Start day", "Wed, Mar 10")

@@ -2,9 +2,5 @@
 .verdict p { overflow-wrap: anywhere; max-width: 58rem; margin-top: .4rem; font-size: 1.05rem }
 .verdict.bad h2 { color: var(--drought) }
 
-.spread { display: grid; grid-template-columns: 23rem minmax(0, 1fr); gap: 1.5rem 2rem; align-items: start }
+.spread { display: grid; grid-template-columns: var(--outcome-columns); gap: 1.5rem 2rem; align-items: start }
 .column { display: grid; grid-template-columns: minmax(0, 1fr); gap: .75rem }
-
-@media (max-width: 58rem) {
-  .spread { grid-template-columns: minmax(0, 1fr) }
-}
